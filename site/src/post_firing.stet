@@ -1,0 +1,37 @@
+// The form with which staff post kiln dates.
+import ../../share/days { Day, date_of }
+import ../../share/pottery { FiringKind }
+import ../../src/kiln
+import ./layout { Field, FormButtons, FormDialog }
+
+pub view PostFiringDialog(today: Day, on.close) {
+  <FormDialog title="Post a firing" on.close={on.close()}>
+    <form
+      on.submit={
+        await Server.kiln.post(form)
+        on.close()
+      }
+    >
+      <label>
+        "Kind"
+        <select name="kind">
+          for kind in FiringKind.all { <option value={kind.name}>{kind.title}</option> }
+        </select>
+      </label>
+      <div class="field-pair">
+        <Field label="Date" name="date" type="date" min="{date_of(today)}" required/>
+        <label>
+          "Repeat"
+          <select name="weeks">
+            <option value="1">"Just once"</option>
+            for weeks in [2, 4, 8, 12] {
+              <option value="{weeks}">"Weekly, {weeks} times"</option>
+            }
+          </select>
+        </label>
+      </div>
+      <Field label="Note" name="note" placeholder="Cone 6, big kiln" autocomplete="off"/>
+      <FormButtons accept="Post" on.close={on.close()}/>
+    </form>
+  </FormDialog>
+}
