@@ -1,11 +1,11 @@
 // What the server saves, and the rules that every change has to follow. Rows are held in memory,
 // and each change is synced to a log on disk before the reply is sent.
-import time
 import server/members
 import server/saved_state
 import server/store
-import ../share/days { Day, day_of }
+import ../share/days { Day }
 import ./model/firing { Firing }
+import ./model/studio { Studio }
 import ./roles { Role }
 
 // A form shows the message that follows each `where`.
@@ -13,6 +13,8 @@ pub type UserName = Text
   where not it.is_blank() and it.char_count() <= 100, "Enter a name of up to 100 characters."
 
 pub type State {
+  pub studio: Studio = Studio {},
+
   // By user id. Show these to others, and not email addresses.
   pub names: store.Table<Text, UserName> = store.Table(),
   pub firings: store.Table<Text, Firing> = store.Table(),  // by id
@@ -20,7 +22,7 @@ pub type State {
 
 pub State is store.Tables
 
-pub fn State.today(self, now: Moment) -> Day { day_of(time.date(now)) }
+pub fn State.today(self, now: Moment) -> Day { @studio.today(now) }
 pub fn State.all_firings(self) -> List<Firing> { @firings.all().values() }
 
 pub const database = saved_state.Database<State>.new()
@@ -42,11 +44,15 @@ pub State is saved_state.Stored {
   // This runs after every change, whichever mutation, job or sign-up made it. If a rule is broken,
   // nothing is saved. A rule with a `proved require` is also proved for every mutation.
   fn rules(before: State, after: State, edit tx: saved_state.Tx) {
-    State { names, firings } = after
+    State { studio, names, firings } = after
     is_staff = tx.role >= Role.staff.rank()
 
     only_own_name = names.all_changes(before.names, (member_id, _, _) => member_id == tx.user_id)
     tx.guard_rule("only staff can set someone else's name", only_own_name or is_staff)
+
+    may_set_up = studio == before.studio or tx.role >= Role.admin.rank()
+    kept_settings = tx.keeps_rule("only an admin changes the settings", may_set_up)
+    proved require kept_settings
 
     staff_run_kiln = firings.all_changes(before.firings, (_, _, _) => is_staff)
     kept_staff_run_kiln = tx.keeps_rule("only staff run the kiln", staff_run_kiln)

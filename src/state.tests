@@ -23,3 +23,9 @@ test "only staff run the kiln" {
   expect is_allowed("sam", Role.staff.rank(), current => current.firings.put("new", firing))
   expect not is_allowed("ann", current => current.firings.put("new", firing))
 }
+
+test "only an admin changes the settings" {
+  tokyo = Studio { time_zone: "Asia/Tokyo" }
+  expect is_allowed("ada", Role.admin.rank(), current => { current.studio = tokyo })
+  expect not is_allowed("sam", Role.staff.rank(), current => { current.studio = tokyo })
+}

@@ -38,6 +38,9 @@ pub view Shell(children: view()) in Layout {
         if @me.is_staff {
           <NavLink section="people" icon={icons.users} label="People"/>
         }
+        if @me.is_admin {
+          <NavLink section="settings" icon={icons.settings} label="Settings"/>
+        }
       </nav>
       <div class="row">
         <a class="account-link" href="/account" aria-label="Your account">

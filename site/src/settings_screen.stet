@@ -1,0 +1,54 @@
+// The studio's settings, for admins.
+import editing { Draft }
+import text_search
+import widgets/combobox { Combobox }
+import widgets/toasts
+import ../../src/studio_settings
+import ./layout { Field, Shell }
+
+view SettingsScreen() at "/settings" in Shell {
+  live saved = await Server.studio_settings.current()
+  live zones = await Server.studio_settings.time_zones()
+  var draft = Draft.of(@saved)
+  live typed_zone = @draft.time_zone.text()
+
+  <title>"Settings"</title>
+  <h1>"Settings"</h1>
+  <form
+    class="card short-form"
+    edits={edit @draft}
+    key="studio"
+    on.submit={
+      await Server.studio_settings.update(form)
+      toasts.show("The settings are saved.", kind: :success)
+    }
+  >
+    <hgroup>
+      <h2>"Time to finish"</h2>
+      <p class="muted">
+        "The fewest days that a departing member gets once a piece is out of the kiln. Anyone who has already given a leaving date keeps the numbers that they had."
+      </p>
+    </hgroup>
+    <div class="field-pair">
+      <Field label="Days for glazing" type="number" value={edit @draft.glazing_days}/>
+      <Field label="Days for collecting" type="number" value={edit @draft.collecting_days}/>
+    </div>
+    <hgroup>
+      <h2>"Time zone"</h2>
+      <p class="muted">"A day ends at midnight here. Type a city to search."</p>
+    </hgroup>
+    <div>
+      <Combobox
+        aria-label="Time zone"
+        form-part={edit @draft.time_zone}
+        text={@typed_zone}
+        options={@zones.filter(zone => text_search.contains(zone.replace("_", " "), @typed_zone))}
+        on.input={@draft.time_zone.set(value)}
+        on.pick={@draft.time_zone.set(value)}
+      >
+        view row(zone) { {zone} }
+      </Combobox>
+    </div>
+    <footer><button class="primary">"Save"</button></footer>
+  </form>
+}
