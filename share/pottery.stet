@@ -9,3 +9,26 @@ pub type FiringStatus = planned | done | canceled
 
 // A form shows the message that follows each `where`.
 pub type Note = Text where it.char_count() <= 200, "Keep the note to 200 characters."
+
+pub type PieceName = Text
+  where not it.is_blank() and it.char_count() <= 60, "Name the piece, in up to 60 characters."
+
+pub table Shape | title: Str {
+  mug           | "Mug"
+  bowl          | "Bowl"
+  plate         | "Plate"
+  vase          | "Vase"
+  jar           | "Jar"
+  teapot        | "Teapot"
+  other         | "Something else"
+}
+
+// What a piece's owner says about it, and may edit at any time.
+pub data Description { name: PieceName, shape: Shape = :mug, note: Note = "" }
+
+pub table Stage | title: Str               | awaits: FiringKind? {
+  raw           | "Needs its first firing"  | some(:bisque)
+  bisqued       | "Ready to glaze"          | none
+  glazed        | "Needs its second firing" | some(:glaze)
+  finished      | "Ready to collect"        | none
+}

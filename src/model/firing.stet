@@ -1,5 +1,46 @@
-// A date on which the kiln is fired.
+// The kiln's firings, and which of them a piece waits for.
 import /share/days { Day }
 import /share/pottery { FiringKind, FiringStatus, Note }
 
 pub data Firing { kind: FiringKind, day: Day, note: Note = "", status: FiringStatus = :planned }
+
+// Every firing that was ever posted, in any order, as they stand `today`.
+pub data Kiln { firings: List<Firing>, today: Day }
+
+// Whether a piece that has waited `since` that day can still go into this firing.
+pub fn Firing.can_take(self, kind: FiringKind, since: Day) -> Bool {
+  @status is :planned and @kind == kind and since <= @day
+}
+
+// The same, but whatever has become of the firing. If one was done on the very day that the piece
+// began to wait, the piece is taken to have come too late for it.
+fn Firing.could_have_taken(self, kind: FiringKind, since: Day) -> Bool {
+  @kind == kind and (since < @day or (since == @day and @status is not :done))
+}
+
+// The day of the firing that the piece will go into, if one is posted.
+pub fn Kiln.next_firing(self, kind: FiringKind, since: Day) -> Day? {
+  claim if result is some(day) { any firing in @firings { firing.can_take(kind, since) and firing.day == day } }
+  claim every firing in @firings {
+    if firing.can_take(kind, since) { result is some(day) and day <= firing.day }
+  }
+
+  @firings.filter(firing => firing.can_take(kind, since)).map(firing => firing.day).min()
+}
+
+// The day of the first firing that the piece could have been in. Canceling one doesn't move it.
+pub fn Kiln.first_due(self, kind: FiringKind, since: Day) -> Day? {
+  claim if result is some(day) {
+    any firing in @firings { firing.could_have_taken(kind, since) and firing.day == day }
+  }
+  claim every firing in @firings {
+    if firing.could_have_taken(kind, since) { result is some(day) and day <= firing.day }
+  }
+
+  @firings.filter(firing => firing.could_have_taken(kind, since)).map(firing => firing.day).min()
+}
+
+// The day on which the piece should come out. An overdue firing can't be done before today.
+pub fn Kiln.expected_out(self, kind: FiringKind, since: Day) -> Day? {
+  max(try @next_firing(kind, since), @today)
+}

@@ -1,0 +1,26 @@
+// A piece of pottery, and how far along it is.
+import /share/days { Day }
+import /share/pottery { Description, Stage }
+
+pub data Piece { id: Text, description: Description, begun_on: Day, progress: Progress }
+
+// `since` is the day on which it began to wait for the kiln. A glazed piece remembers its first
+// firing, in case it was marked glazed by mistake.
+pub type Progress =
+  | raw(since: Day)
+  | bisqued(Fired)
+  | glazed(since: Day, bisque: Fired)
+  | finished(Fired)
+
+// A piece came out of the kiln `on` one day. It was `due` on the day of the first firing that it
+// could have been in, which is earlier if that one was canceled, ran late or left it out.
+pub data Fired { on: Day, due: Day } where due <= on
+
+pub fn Piece.stage(self) -> Stage {
+  match @progress {
+    :raw(_) => :raw
+    :bisqued(_) => :bisqued
+    :glazed(_, _) => :glazed
+    :finished(_) => :finished
+  }
+}

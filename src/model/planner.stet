@@ -1,0 +1,101 @@
+// Works out a piece's remaining steps, and the days that its owner has for them. No plan is ever
+// saved, so none can be out of date. promises.stet proves what holds of all of them.
+import /share/days { Day }
+import /share/plan { KilnStep, Plan, Visit, Window }
+import ./firing { Kiln }
+import ./leaving { Leaving }
+import ./piece { Piece }
+
+pub fn plan_for(piece: Piece, leaving: Leaving?, kiln: Kiln) -> Plan {
+  notice = leaving else return plan_while_staying(piece, kiln)
+  if notice.earns_days(piece) {
+    plan_with_days(piece, notice, kiln)
+  } else {
+    plan_without_days(piece, kiln)
+  }
+}
+
+fn plan_while_staying(piece: Piece, kiln: Kiln) -> Plan {
+  (first_firing, second_firing) = firings_awaited(piece, kiln)
+  if second_firing is some(step) {
+    Plan { first_firing, glazing: :done, second_firing: step, collecting: :any_day }
+  } else {
+    Plan { first_firing, glazing: :any_day, second_firing: :once_glazed, collecting: :any_day }
+  }
+}
+
+// A piece that earns no days still goes into the firing that it's waiting for.
+fn plan_without_days(piece: Piece, kiln: Kiln) -> Plan {
+  (first_firing, second_firing) = firings_awaited(piece, kiln)
+  if second_firing is some(step) {
+    Plan { first_firing, glazing: :done, second_firing: step, collecting: :not_earned }
+  } else {
+    Plan { first_firing, glazing: :not_earned, second_firing: :skipped, collecting: :not_earned }
+  }
+}
+
+// The piece's first firing, and its second if it has been glazed.
+fn firings_awaited(piece: Piece, kiln: Kiln) -> (KilnStep, KilnStep?) {
+  match piece.progress {
+    :raw(since) => (booking(kiln.expected_out(:bisque, since)), none)
+    :bisqued(_) => (:done, none)
+    :glazed(since, _) => (:done, some(booking(kiln.expected_out(:glaze, since))))
+    :finished(_) => (:done, some(:done))
+  }
+}
+
+fn plan_with_days(piece: Piece, leaving: Leaving, kiln: Kiln) -> Plan {
+  match piece.progress {
+    :raw(since) => {
+      (out, due) = (kiln.expected_out(:bisque, since), kiln.first_due(:bisque, since))
+      glazing = window_after(out, due, leaving.allowance.glazing, leaving)
+      plan_to_glaze(booking(out), glazing, leaving, kiln)
+    }
+    :bisqued(fired) => {
+      glazing = window_after(fired.on, fired.due, leaving.allowance.glazing, leaving)
+      plan_to_glaze(:done, glazing, leaving, kiln)
+    }
+    :glazed(since, _) => {
+      (out, due) = (kiln.expected_out(:glaze, since), kiln.first_due(:glaze, since))
+      plan_to_collect(booking(out), window_after(out, due, leaving.allowance.collecting, leaving))
+    }
+    :finished(fired) => plan_to_collect(
+      :done,
+      window_after(fired.on, fired.due, leaving.allowance.collecting, leaving),
+    )
+  }
+}
+
+// The days that follow a firing. They're counted from when the piece was `due`, and begin when it's
+// `out`, so a delay moves them all and takes none away.
+fn window_after(out: Day?, due: Day?, allowance: Int, leaving: Leaving) -> Window {
+  promised_until = max(leaving.last_day, leaving.given_on + allowance)
+  days = if due is some(day) { max(allowance, promised_until - day) } else { allowance }
+  Window { days, first: day_after(out) }
+}
+
+// The owner may use every one of their glazing days, so the second firing comes after the last.
+fn plan_to_glaze(first_firing: KilnStep, glazing: Window, leaving: Leaving, kiln: Kiln) -> Plan {
+  days = leaving.allowance.collecting
+  (glazing_step, second_firing, collect_after) = match glazing.last() {
+    none => (Visit.earned(glazing), KilnStep.once_glazed, glazing.last())
+    some(last) if last < kiln.today => (Visit.missed, KilnStep.skipped, some(last))
+    some(last) => {
+      out = kiln.expected_out(:glaze, last + 1)
+      (Visit.earned(glazing), booking(out), out)
+    }
+  }
+
+  collecting = Window { days, first: day_after(collect_after) }
+  Plan { first_firing, glazing: glazing_step, second_firing, collecting: :earned(collecting) }
+}
+
+fn plan_to_collect(second_firing: KilnStep, collecting: Window) -> Plan {
+  Plan { first_firing: :done, glazing: :done, second_firing, collecting: :earned(collecting) }
+}
+
+fn booking(out: Day?) -> KilnStep {
+  if out is some(day) { :booked(day) } else { :not_posted }
+}
+
+fn day_after(day: Day?) -> Day? { (try day) + 1 }

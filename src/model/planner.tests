@@ -1,0 +1,101 @@
+// Plans that were worked out by hand. Days are small numbers, the last day is 20, and the allowance
+// is 5 days for glazing and 7 for collecting.
+import /share/pottery { Description, FiringKind, FiringStatus }
+import ./firing { Firing }
+import ./piece { Fired, Progress }
+import ./studio { Allowance }
+
+const notice = Leaving { last_day: 20, given_on: 1, allowance: Allowance {} }
+
+fn pot(progress: Progress, begun_on: Day = 0) -> Piece {
+  Piece { id: "pot", description: Description { name: "Pot" }, begun_on, progress }
+}
+
+fn at(kind: FiringKind, day: Day, status: FiringStatus = :planned) -> Firing {
+  Firing { kind, day, status }
+}
+
+fn between(first: Day, last: Day) -> Visit { :earned(Window { days: last - first + 1, first }) }
+fn undated(days: Int) -> Visit { :earned(Window { days, first: none }) }
+
+fn plan_on(today: Day, piece: Piece, firings: List<Firing>) -> Plan {
+  plan_for(piece, notice, Kiln { firings, today })
+}
+
+test "a raw piece gets a firing, days to glaze, the next firing after those, and days to collect" {
+  firings = [at(:glaze, 40), at(:glaze, 23), at(:bisque, 25), at(:glaze, 24), at(:bisque, 18)]
+  expect plan_on(2, pot(:raw(2)), firings) == Plan {
+    first_firing: :booked(18),
+    glazing: between(19, 23),
+    second_firing: :booked(24),
+    collecting: between(25, 31),
+  }
+}
+
+test "a piece that's ready in good time needs no days after the last" {
+  expect plan_on(2, pot(:raw(2)), [at(:bisque, 5)]).glazing == between(6, 20)
+  expect plan_on(6, pot(:finished(Fired { on: 5, due: 5 })), []).collecting == between(6, 20)
+}
+
+test "a canceled firing moves all of a piece's days, even those within the membership" {
+  firings = [at(:bisque, 5, :canceled), at(:bisque, 12), at(:glaze, 18, :canceled), at(:glaze, 30)]
+  expect plan_on(2, pot(:raw(2)), firings).glazing == between(13, 27)
+  expect plan_on(9, pot(:glazed(9, Fired { on: 1, due: 1 })), firings).collecting == between(31, 37)
+}
+
+test "with no firing to wait for, a piece keeps its number of days" {
+  expect plan_on(2, pot(:raw(2)), [at(:bisque, 5, :canceled), at(:glaze, 30)]) == Plan {
+    first_firing: :not_posted,
+    glazing: undated(15),
+    second_firing: :once_glazed,
+    collecting: undated(7),
+  }
+}
+
+test "an overdue firing doesn't use up anyone's days" {
+  expect plan_on(22, pot(:raw(2)), [at(:bisque, 18)]).glazing == between(23, 27)
+}
+
+test "a piece can go into a firing on the day that it's ready, but not an earlier one" {
+  firings = [at(:bisque, 4), at(:bisque, 5), at(:bisque, 9)]
+  expect plan_on(5, pot(:raw(5)), firings).first_firing == :booked(5)
+  expect plan_on(5, pot(:raw(5)), [at(:bisque, 5, :done), at(:bisque, 9)]).glazing
+    == between(10, 20)
+}
+
+test "a piece that isn't glazed in time can be collected unglazed" {
+  bisqued = pot(:bisqued(Fired { on: 18, due: 18 }))
+  expect plan_on(23, bisqued, []).glazing == between(19, 23)
+  expect plan_on(24, bisqued, [at(:glaze, 30)]) == Plan {
+    first_firing: :done,
+    glazing: :missed,
+    second_firing: :skipped,
+    collecting: between(24, 30),
+  }
+}
+
+test "short notice still gives the whole allowance" {
+  sudden = Leaving { ..notice, given_on: 20 }
+  plan = plan_for(pot(:bisqued(Fired { on: 3, due: 3 })), sudden, Kiln { firings: [], today: 20 })
+  expect plan.glazing == between(4, 25)
+}
+
+test "a piece begun on the last day earns days, and one begun a day later doesn't" {
+  firings = [at(:bisque, 22), at(:glaze, 40)]
+  expect plan_on(21, pot(:raw(21), begun_on: 20), firings).glazing == between(23, 27)
+  expect plan_on(21, pot(:raw(21), begun_on: 21), firings) == Plan {
+    first_firing: :booked(22),
+    glazing: :not_earned,
+    second_firing: :skipped,
+    collecting: :not_earned,
+  }
+}
+
+test "a member who is staying may come in on any day" {
+  expect plan_for(pot(:raw(2)), none, Kiln { firings: [at(:bisque, 5)], today: 2 }) == Plan {
+    first_firing: :booked(5),
+    glazing: :any_day,
+    second_firing: :once_glazed,
+    collecting: :any_day,
+  }
+}
