@@ -27,5 +27,8 @@ pub fn Window.includes(self, day: Day) -> Bool {
   @first is some(first) and first <= day < first + @days
 }
 
-pub fn Visit.days(self) -> Int { if self is :earned(window) { window.days } else { 0 } }
+pub fn Visit.days(self) -> Int {
+  if self is :earned(window) { window.days } else { 0 }
+}
+
 pub fn Visit.includes(self, day: Day) -> Bool { self is :earned(window) and window.includes(day) }

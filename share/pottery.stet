@@ -26,7 +26,7 @@ pub table Shape | title: Str {
 // What a piece's owner says about it, and may edit at any time.
 pub data Description { name: PieceName, shape: Shape = :mug, note: Note = "" }
 
-pub table Stage | title: Str               | awaits: FiringKind? {
+pub table Stage | title: Str                | awaits: FiringKind? {
   raw           | "Needs its first firing"  | some(:bisque)
   bisqued       | "Ready to glaze"          | none
   glazed        | "Needs its second firing" | some(:glaze)

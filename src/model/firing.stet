@@ -20,7 +20,10 @@ fn Firing.could_have_taken(self, kind: FiringKind, since: Day) -> Bool {
 
 // The day of the firing that the piece will go into, if one is posted.
 pub fn Kiln.next_firing(self, kind: FiringKind, since: Day) -> Day? {
-  claim if result is some(day) { any firing in @firings { firing.can_take(kind, since) and firing.day == day } }
+  claim if result is some(day) {
+    any firing in @firings { firing.can_take(kind, since) and firing.day == day }
+  }
+
   claim every firing in @firings {
     if firing.can_take(kind, since) { result is some(day) and day <= firing.day }
   }
@@ -33,6 +36,7 @@ pub fn Kiln.first_due(self, kind: FiringKind, since: Day) -> Day? {
   claim if result is some(day) {
     any firing in @firings { firing.could_have_taken(kind, since) and firing.day == day }
   }
+
   claim every firing in @firings {
     if firing.could_have_taken(kind, since) { result is some(day) and day <= firing.day }
   }

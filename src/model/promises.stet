@@ -1,0 +1,90 @@
+// What every plan promises a departing member. `stet prove` proves these for any piece, any leaving
+// date and any list of firings.
+import /share/days { Day }
+import /share/plan { Visit }
+import ./firing { Firing, Kiln }
+import ./leaving { Leaving }
+import ./piece { Piece }
+import ./planner { plan_for }
+
+pub proof fn only_earlier_pieces_earn_days(piece: Piece, leaving: Leaving, kiln: Kiln) {
+  spec plan = plan_for(piece, leaving, kiln)
+  claim (plan.collecting is :earned(_)) == (piece.begun_on <= leaving.last_day)
+  claim if piece.begun_on > leaving.last_day {
+    plan.collecting is :not_earned and plan.glazing is :not_earned | :done
+  }
+}
+
+pub proof fn each_step_gets_its_allowance(piece: Piece, leaving: Leaving, kiln: Kiln) {
+  require piece.begun_on <= leaving.last_day
+
+  spec plan = plan_for(piece, leaving, kiln)
+  claim plan.collecting.days() >= leaving.allowance.collecting
+  claim if piece.progress is :raw(_) { plan.glazing.days() >= leaving.allowance.glazing }
+  claim if piece.progress is :bisqued(fired) {
+    plan.glazing.days() >= leaving.allowance.glazing
+      or (plan.glazing is :missed
+        and kiln.today > leaving.last_day
+        and kiln.today > fired.on + leaving.allowance.glazing)
+  }
+}
+
+// Nobody is told to come for a pot that's still in the kiln, or to glaze after it has been fired.
+pub proof fn steps_come_in_order(piece: Piece, leaving: Leaving, kiln: Kiln, day: Day) {
+  spec plan = plan_for(piece, leaving, kiln)
+  claim if plan.glazing.includes(day) {
+    (plan.first_firing is :done or (plan.first_firing is :booked(first) and first < day))
+      and (if plan.second_firing is :booked(second) { day < second })
+  }
+
+  claim if plan.collecting.includes(day) {
+    plan.second_firing is :done | :skipped
+      or (plan.second_firing is :booked(second) and second < day)
+  }
+}
+
+// A piece that has never been delayed gets no more than its allowance after the last day.
+pub proof fn days_are_just_enough(piece: Piece, leaving: Leaving, kiln: Kiln, day: Day) {
+  spec plan = plan_for(piece, leaving, kiln)
+  spec (glazing, collecting) = (leaving.allowance.glazing, leaving.allowance.collecting)
+  claim if piece.progress is :bisqued(fired)
+      and fired.on == fired.due
+      and plan.glazing.includes(day) {
+    day <= leaving.last_day or day <= max(fired.on, leaving.given_on) + glazing
+  }
+
+  claim if piece.progress is :finished(fired)
+      and fired.on == fired.due
+      and plan.collecting.includes(day) {
+    day <= leaving.last_day or day <= max(fired.on, leaving.given_on) + collecting
+  }
+}
+
+// `after` is `before` with any number of its planned firings canceled.
+spec fn only_cancels(before: Kiln, after: Kiln) -> Bool {
+  after.today == before.today
+    and after.firings.size == before.firings.size
+    and every i, was in before.firings {
+      after.firings[i] == was
+        or (was.status is :planned and after.firings[i] == Firing { ..was, status: :canceled })
+    }
+}
+
+// `later` ends no sooner than `earlier`, or has lost its dates.
+spec fn ends_no_sooner(later: Visit, earlier: Visit) -> Bool {
+  if later is :earned(moved) and moved.first is some(first) {
+    earlier is :earned(was)
+      and was.first is some(old_first)
+      and first + moved.days >= old_first + was.days
+  }
+}
+
+pub proof fn canceling_takes_no_days(piece: Piece, leaving: Leaving, before: Kiln, after: Kiln) {
+  require only_cancels(before, after)
+
+  spec was = plan_for(piece, leaving, before)
+  spec now = plan_for(piece, leaving, after)
+  claim now.glazing.days() >= was.glazing.days()
+  claim now.collecting.days() >= was.collecting.days()
+  claim ends_no_sooner(now.glazing, was.glazing) and ends_no_sooner(now.collecting, was.collecting)
+}
