@@ -32,3 +32,10 @@ pub table Stage | title: Str                | awaits: FiringKind? {
   glazed        | "Needs its second firing" | some(:glaze)
   finished      | "Ready to collect"        | none
 }
+
+// How a piece left its shelf.
+pub table Outcome | title: Str {
+  collected       | "Collected"
+  discarded       | "Broken or recycled"
+  left_behind     | "Left behind"
+}

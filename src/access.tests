@@ -1,9 +1,13 @@
+import calls { Edit }
 import server/access_test { Customer }
-import server/scenarios { anonymous }
+import server/scenarios { TestClient, anonymous }
 import server/two_worlds
+import ../share/pottery { Description }
 import ./account { joined, signed_in }
+import ./helpers { own_id, record_piece, take_off_piece }
 import ./main { play }
 import ./people { invited }
+import ./pieces
 
 // This fails if a user can see or change what's another's, or use what's only for staff. It finds
 // each export by itself, and what's meant for everyone is listed here.
@@ -44,6 +48,7 @@ fn set_up_users(name: Str) -> Customer {
   expect signed_out.post("/_calls/sign_out", "").status() == 204
   ((clerk, _), (leaver, leaver_id)) =
     (invited("clerk-{name}", :staff), invited("left-{name}", :staff))
+  use_shelf(user, name)
   Customer {
     people: [user],
     staff: [copy admin, copy clerk],  // They may see every user's data.
@@ -51,4 +56,15 @@ fn set_up_users(name: Str) -> Customer {
     refused: [(signed_out, "/_calls/account/me"), (clerk, only_for_admins)],
     leavers: [(leaver, admin.new_call(Server.people.set_disabled(leaver_id, true)))],
   }
+}
+
+// The test copies these calls, since it can't guess which pieces they'd work on.
+fn use_shelf(member: TestClient, name: Str) {
+  (owner_id, mug) = (own_id(member), record_piece(member, "{name} mug", :bisqued))
+  renaming = Edit.of(Description { name: "{name} mug" }, Description { name: "{name} cup" })
+  _ = member.send(Server.pieces.describe(owner_id, mug, renaming))
+  member.send(Server.pieces.mark_glazed(owner_id, mug))
+  member.send(Server.pieces.mark_unglazed(owner_id, mug))
+  take_off_piece(member, "{name} cup", :collected)
+  member.send(Server.pieces.put_back(owner_id, mug))
 }

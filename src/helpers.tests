@@ -1,9 +1,13 @@
 // What the scenes share. Each starts on Monday, March 1, 2027, just after 09:00 UTC.
+import calls { Seen }
 import time
 import server/scenarios { TestClient }
 import ../share/days { Day, date_of, day_of }
-import ../share/pottery { FiringKind }
+import ../share/pottery { Description, FiringKind, Outcome, Stage }
+import ./account
 import ./kiln
+import ./pieces
+import ./shelves { PlannedPiece, ShelfView }
 
 // The count runs on into April, so `march(32)` is April 1, and `march(0)` is February 28.
 pub fn march(number: Int) -> Day {
@@ -12,4 +16,22 @@ pub fn march(number: Int) -> Day {
 
 pub fn post_firing(staff: TestClient, kind: FiringKind, day: Day) {
   staff.send(Server.kiln.post(kind, date_of(day), 1, ""))
+}
+
+pub fn own_id(member: TestClient) -> Text { member.send(Server.account.me()).id }
+pub fn shelf_of(member: TestClient) -> ShelfView { member.send(Server.shelves.one(none)) }
+
+pub fn piece_named(member: TestClient, name: Str) -> PlannedPiece {
+  shelf_of(member).pieces.first_where(it => it.shown.description.name == name)
+    else panic("it isn't on the shelf")
+}
+
+// Returns the piece's id.
+pub fn record_piece(member: TestClient, name: Str, stage: Stage, begun_on: Day = march(1)) -> Text {
+  member.send(Server.pieces.record(own_id(member), Description { name }, stage, date_of(begun_on)))
+}
+
+pub fn take_off_piece(member: TestClient, name: Str, outcome: Outcome) {
+  seen = Seen.of(piece_named(member, name).shown)
+  member.send(Server.pieces.take_off(own_id(member), seen, outcome))
 }

@@ -43,7 +43,7 @@ export mutation post(
 fn add_firing(edit db: State, edit tx: Tx, firing: Firing) {
   if firing.day < db.today(tx.now) { fail calls.invalid("That day has passed.", field: "date") }
 
-  is_duplicate = db.all_firings().any(other => {
+  is_duplicate = db.firings.all().values().any(other => {
     other.status is :planned and other.kind == firing.kind and other.day == firing.day
   })
 

@@ -5,7 +5,9 @@ import ./account
 import ./account_mail
 import ./kiln
 import ./people
+import ./pieces
 import ./reset
+import ./shelves
 import ./state { database }
 import ./studio_settings
 
@@ -21,7 +23,9 @@ pub fn add(edit router: backend.Router) {
   account.add_routes(edit router)
   kiln.add_routes(edit router)
   people.add_routes(edit router)
+  pieces.add_routes(edit router)
   reset.add_routes(edit router)
+  shelves.add_routes(edit router)
   studio_settings.add_routes(edit router)
   backend.add_sign_out(edit router, database)
   router.background(() => account_mail.send_codes(database))

@@ -1,10 +1,12 @@
 // What the server saves, and the rules that every change has to follow. Rows are held in memory,
 // and each change is synced to a log on disk before the reply is sent.
 import server/members
+import server/private_rows { Private }
 import server/saved_state
 import server/store
 import ../share/days { Day }
-import ./model/firing { Firing }
+import ./model/firing { Firing, Kiln }
+import ./model/shelf { Shelf }
 import ./model/studio { Studio }
 import ./roles { Role }
 
@@ -17,13 +19,21 @@ pub type State {
 
   // By user id. Show these to others, and not email addresses.
   pub names: store.Table<Text, UserName> = store.Table(),
-  pub firings: store.Table<Text, Firing> = store.Table(),  // by id
+  pub firings: store.Table<Text, Firing> = store.Table(),          // by id
+  pub shelves: store.Table<Text, Private<Shelf>> = store.Table(),  // by owner's id
 }
 
 pub State is store.Tables
 
 pub fn State.today(self, now: Moment) -> Day { @studio.today(now) }
-pub fn State.all_firings(self) -> List<Firing> { @firings.all().values() }
+
+pub fn State.kiln(self, now: Moment) -> Kiln {
+  Kiln { firings: @firings.all().values(), today: @today(now) }
+}
+
+pub fn State.save_shelf(edit self, owner_id: Str, take shelf: Shelf) {
+  @shelves.put(owner_id, Private(owner_id, shelf))
+}
 
 pub const database = saved_state.Database<State>.new()
 
@@ -44,7 +54,7 @@ pub State is saved_state.Stored {
   // This runs after every change, whichever mutation, job or sign-up made it. If a rule is broken,
   // nothing is saved. A rule with a `proved require` is also proved for every mutation.
   fn rules(before: State, after: State, edit tx: saved_state.Tx) {
-    State { studio, names, firings } = after
+    State { studio, names, firings, shelves } = after
     is_staff = tx.role >= Role.staff.rank()
 
     only_own_name = names.all_changes(before.names, (member_id, _, _) => member_id == tx.user_id)
@@ -57,5 +67,9 @@ pub State is saved_state.Stored {
     staff_run_kiln = firings.all_changes(before.firings, (_, _, _) => is_staff)
     kept_staff_run_kiln = tx.keeps_rule("only staff run the kiln", staff_run_kiln)
     proved require kept_staff_run_kiln
+
+    only_own_shelf = shelves.all_changes(before.shelves, (id, _, _) => id == tx.user_id or is_staff)
+    kept_own_shelf = tx.keeps_rule("only its owner and staff change a shelf", only_own_shelf)
+    proved require kept_own_shelf
   }
 }

@@ -29,3 +29,9 @@ test "only an admin changes the settings" {
   expect is_allowed("ada", Role.admin.rank(), current => { current.studio = tokyo })
   expect not is_allowed("sam", Role.staff.rank(), current => { current.studio = tokyo })
 }
+
+test "only its owner and staff change a shelf" {
+  expect is_allowed("ann", current => current.save_shelf("ann", Shelf {}))
+  expect is_allowed("sam", Role.staff.rank(), current => current.save_shelf("ann", Shelf {}))
+  expect not is_allowed("bo", current => current.save_shelf("ann", Shelf {}))
+}

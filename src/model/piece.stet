@@ -24,3 +24,14 @@ pub fn Piece.stage(self) -> Stage {
     :finished(_) => :finished
   }
 }
+
+// The progress of a piece that's recorded `today`, when it has already reached this stage.
+pub fn progress_at(stage: Stage, today: Day) -> Progress {
+  fired = Fired { on: today, due: today }
+  match stage {
+    :raw => :raw(today)
+    :bisqued => :bisqued(fired)
+    :glazed => :glazed(today, fired)
+    :finished => :finished(fired)
+  }
+}

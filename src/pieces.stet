@@ -1,0 +1,120 @@
+// What a member does with their pieces. Staff can do the same for them.
+import calls { Edit, Seen }
+import time
+import server/backend { Tx, User }
+import ../share/pottery { Description, Outcome, Stage }
+import ./access
+import ./dates
+import ./model/piece { Piece, progress_at }
+import ./model/shelf { Shelf, max_pieces }
+import ./state { State }
+
+// A piece as someone saw it when they decided to take it off the shelf.
+pub data ShownPiece { id: Text, description: Description, stage: Stage }
+
+pub fn ShownPiece.new(piece: Piece) -> ShownPiece {
+  ShownPiece { id: piece.id, description: piece.description, stage: piece.stage() }
+}
+
+export mutation record(
+  user: User,
+  edit db: State,
+  edit tx: Tx,
+  owner_id: Text,
+  description: Description,
+  stage: Stage,
+  begun: time.Date,
+) -> Text {
+  var shelf = access.shelf(db, user, owner_id)
+  today = db.today(tx.now)
+  begun_on = dates.nearby_day(begun, today, "begun")
+  if begun_on > today {
+    fail calls.invalid("Record a piece once you've begun it.", field: "begun")
+  }
+
+  id = tx.new_id()
+  add_piece(edit shelf, Piece { id, description, begun_on, progress: progress_at(stage, today) })
+  db.save_shelf(owner_id, shelf)
+  id
+}
+
+export mutation describe(
+  user: User,
+  edit db: State,
+  owner_id: Text,
+  id: Text,
+  change: Edit<Description>,
+) -> Description {
+  var shelf = access.shelf(db, user, owner_id)
+  position = position_of(shelf, id)
+  description = change.over(shelf.pieces[position].description)
+  shelf.pieces[position].description = description
+  db.save_shelf(owner_id, shelf)
+  description
+}
+
+export mutation mark_glazed(user: User, edit db: State, edit tx: Tx, owner_id: Text, id: Text) {
+  var shelf = access.shelf(db, user, owner_id)
+  edit piece = shelf.pieces[position_of(shelf, id)]
+  piece.progress = match piece.progress {
+    :raw(_) => fail calls.invalid("That piece hasn't had its first firing yet.")
+    :bisqued(fired) => :glazed(db.today(tx.now), fired)
+    else => fail calls.invalid("That piece is already glazed.")
+  }
+
+  db.save_shelf(owner_id, shelf)
+}
+
+// For a piece that was marked glazed by mistake.
+export mutation mark_unglazed(user: User, edit db: State, owner_id: Text, id: Text) {
+  var shelf = access.shelf(db, user, owner_id)
+  edit piece = shelf.pieces[position_of(shelf, id)]
+  piece.progress = match piece.progress {
+    :glazed(_, fired) => :bisqued(fired)
+    :finished(_) => fail calls.invalid("That piece has already had its second firing.")
+    else => fail calls.invalid("That piece isn't marked glazed.")
+  }
+
+  db.save_shelf(owner_id, shelf)
+}
+
+export mutation take_off(
+  user: User,
+  edit db: State,
+  edit tx: Tx,
+  owner_id: Text,
+  seen: Seen<ShownPiece>,
+  outcome: Outcome,
+) {
+  var shelf = access.shelf(db, user, owner_id)
+  if outcome is :left_behind {
+    fail calls.invalid("A piece is only left behind when its shelf is released.")
+  }
+
+  position = position_of(shelf, seen.value.id)
+  seen.check_unchanged(ShownPiece(shelf.pieces[position]))
+  shelf.take_off(position, outcome, db.today(tx.now))
+  db.save_shelf(owner_id, shelf)
+}
+
+export mutation put_back(user: User, edit db: State, owner_id: Text, id: Text) {
+  var shelf = access.shelf(db, user, owner_id)
+  position = shelf.past.find_where(it => it.piece.id == id)
+    else fail calls.not_found("That piece isn't among those that left the shelf.")
+  returned = shelf.past.remove(position).piece
+  add_piece(edit shelf, returned)
+  db.save_shelf(owner_id, shelf)
+}
+
+fn position_of(shelf: Shelf, id: Str) -> Int {
+  shelf.pieces.find_where(piece => piece.id == id)
+    else fail calls.not_found("That piece is no longer on the shelf.")
+}
+
+fn add_piece(edit shelf: Shelf, take piece: Piece) {
+  if shelf.pieces.size >= max_pieces {
+    fail calls.invalid("A shelf holds {max_pieces} pieces. Take some off it first.")
+  }
+
+  shelf.pieces.push(piece)
+}
