@@ -33,3 +33,16 @@ expect day_text(0) == "Thu, Jan 1" and day_text(364) == "Thu, Dec 31"
 
 expect [7, 9, 10, 11, 13].map(day => distance_text(day, 10)).join("/")
   == "3 days ago/yesterday/today/tomorrow/in 3 days"
+
+// As in "Mar 4–9" or "Mar 30 – Apr 2".
+pub fn range_text(first: Day, last: Day) -> Text {
+  if first == last { return month_and_day(first) }
+  if date_of(first).year_month() == date_of(last).year_month() {
+    "{month_and_day(first)}–{date_of(last).day}"
+  } else {
+    "{month_and_day(first)} – {month_and_day(last)}"
+  }
+}
+
+expect range_text(3, 3) == "Jan 4" and range_text(3, 8) == "Jan 4–9"
+expect range_text(29, 32) == "Jan 30 – Feb 2"

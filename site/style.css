@@ -12,6 +12,8 @@
   --kiln-wash: light-dark(#fbe7db, #43251a);
   --glazing: light-dark(#1f5f94, #93c5f0);
   --glazing-wash: light-dark(#dfecf8, #1a3145);
+  --collecting: light-dark(#1f6a52, #8ad6ba);
+  --collecting-wash: light-dark(#dcf1e7, #17382d);
 }
 
 .account-link { display: flex; align-items: center; gap: .5rem; color: inherit; text-decoration: none }
@@ -19,6 +21,9 @@
 .form-dialog { width: 32rem }
 .form-dialog > h2 { margin-bottom: 1rem }
 .field-pair { display: grid; grid-template-columns: repeat(auto-fit, minmax(11rem, 1fr)); gap: 1rem; align-items: start }
+
+.pot-row { display: flex; justify-content: center; align-items: end }
+.small-pots { --pot-size: 2rem }
 
 .date-tile { flex: none; width: 4.5rem; padding: .4rem 0; border-radius: var(--radius); text-align: center; line-height: 1.25 }
 .date-tile small { display: block; color: inherit }

@@ -1,5 +1,6 @@
 // What the scenes share. Each starts on Monday, March 1, 2027, just after 09:00 UTC.
 import calls { Seen }
+import test_tabs { BrowserTab, css }
 import time
 import server/scenarios { TestClient }
 import ../share/days { Day, date_of, day_of }
@@ -35,3 +36,6 @@ pub fn take_off_piece(member: TestClient, name: Str, outcome: Outcome) {
   seen = Seen.of(piece_named(member, name).shown)
   member.send(Server.pieces.take_off(own_id(member), seen, outcome))
 }
+
+// What the screen says of each step of each piece.
+pub fn steps_shown(tab: BrowserTab) -> Text { tab.texts(css(".steps b")).join(" | ") }

@@ -8,12 +8,13 @@ import ./kiln_screen
 import ./people_screen
 import ./reset_screens
 import ./settings_screen
+import ./shelf_screen
 import ./sign_in { SignInForm }
 
 const config = site.Config {}
 
 view Home() at "/" in Shell {
-  task go_to_first_screen { router.replace("/kiln") }
+  task go_to_first_screen { router.replace("/shelf") }
 }
 
 // This takes a screen's place if there's no such address, or if a query that the screen awaits is

@@ -34,6 +34,7 @@ pub view Shell(children: view()) in Layout {
     <header>
       <a class="brand" href="/"><Icon name={icons.amphora}/>"Last Pots"</a>
       <nav aria-label="Main">
+        <NavLink section="shelf" icon={icons.coffee} label="My shelf"/>
         <NavLink section="kiln" icon={icons.flame} label="Kiln"/>
         if @me.is_staff {
           <NavLink section="people" icon={icons.users} label="People"/>

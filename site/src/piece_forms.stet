@@ -1,0 +1,82 @@
+// The forms for recording a piece and for editing it.
+import editing { Draft }
+import ../../share/days { Day, date_of }
+import ../../share/pottery { Description, Shape, Stage }
+import ../../src/pieces { ShownPiece }
+import ./layout { Field, FormButtons, FormDialog }
+
+pub view RecordPieceDialog(owner_id: Text, today: Day, on.close) {
+  var draft = Draft<Description>.blank()
+
+  <FormDialog title="Record a piece" on.close={on.close()}>
+    <form
+      edits={edit @draft}
+      key={owner_id}
+      on.submit={
+        _ = await Server.pieces.record(owner_id, form)
+        on.close()
+      }
+    >
+      <DescriptionFields description={edit @draft}/>
+      <div class="field-pair">
+        <label>
+          "Stage"
+          <select name="stage">
+            for stage in Stage.all { <option value={stage.name}>{stage.title}</option> }
+          </select>
+        </label>
+        <Field
+          label="Begun on"
+          name="begun"
+          type="date"
+          value="{date_of(today)}"
+          max="{date_of(today)}"
+          required
+        />
+      </div>
+      <FormButtons accept="Put it on the shelf" on.close={on.close()}/>
+    </form>
+  </FormDialog>
+}
+
+pub view EditPieceDialog(owner_id: Text, piece: ShownPiece, on.close) {
+  var draft = Draft.of(piece.description)
+
+  <FormDialog title="Edit a piece" on.close={on.close()}>
+    <form
+      edits={edit @draft}
+      key={piece.id}
+      on.submit={
+        await Server.pieces.describe(owner_id, piece.id, form)
+        on.close()
+      }
+    >
+      <DescriptionFields description={edit @draft}/>
+      <FormButtons accept="Save" on.close={on.close()}/>
+    </form>
+  </FormDialog>
+}
+
+view DescriptionFields(edit description: Draft<Description>) {
+  <div class="field-pair">
+    <Field
+      label="Name"
+      value={edit @description.name}
+      placeholder="Tall blue mug"
+      required
+      autocomplete="off"
+    />
+    <label>
+      "Shape"
+      <select value={edit @description.shape}>
+        for shape in Shape.all { <option value={shape.name}>{shape.title}</option> }
+      </select>
+    </label>
+  </div>
+  <Field
+    label="Note"
+    value={edit @description.note}
+    placeholder="Clay, glaze or your mark, to help staff find it"
+    autocomplete="off"
+  />
+}
