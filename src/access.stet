@@ -3,6 +3,8 @@
 import calls
 import server/backend { User }
 import server/private_rows
+import ../share/days { Day }
+import ../share/plan { Plan }
 import ./model/shelf { Shelf }
 import ./roles { Role }
 import ./state { State }
@@ -19,4 +21,37 @@ pub fn shelf(db: State, user: User, owner_id: Str) -> Shelf {
 
   stored = db.shelves.get(owner_id) else return Shelf {}
   stored.read(private_rows.read_as(owner_id)) else panic("a shelf is saved under its owner's id")
+}
+
+// ## What takes staff, once a membership or a deadline has passed
+// The shelf's screen asks these too, so it offers only what the server would allow.
+
+pub fn may_change_last_day(user: User, held: Shelf, today: Day) -> Bool {
+  is_staff(user) or not held.membership_has_ended(today)
+}
+
+pub fn check_may_change_last_day(user: User, held: Shelf, today: Day) {
+  if not may_change_last_day(user, held, today) {
+    fail calls.forbidden("Your membership has ended, so only staff can change its last day.")
+  }
+}
+
+pub fn check_may_leave_on(user: User, last_day: Day, today: Day) {
+  if last_day < today and not is_staff(user) {
+    fail calls.invalid("That day has passed. Choose today or later.", field: "date")
+  }
+}
+
+// Otherwise a former member could earn days for a new piece by giving it an earlier date.
+pub fn check_may_record(user: User, held: Shelf, begun_on: Day, today: Day) {
+  if held.leaving is some(leaving) and begun_on <= leaving.last_day < today and not is_staff(user) {
+    fail calls.invalid(
+      "Your membership has ended. Ask staff to record a piece that you began before then.",
+      field: "begun",
+    )
+  }
+}
+
+pub fn may_mark_glazed(user: User, plan: Plan) -> Bool {
+  is_staff(user) or plan.glazing is not :missed | :not_earned
 }

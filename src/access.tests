@@ -1,13 +1,15 @@
-import calls { Edit }
+import calls { Edit, Seen }
 import server/access_test { Customer }
 import server/scenarios { TestClient, anonymous }
 import server/two_worlds
+import ../share/days { date_of }
 import ../share/pottery { Description }
 import ./account { joined, signed_in }
-import ./helpers { own_id, record_piece, take_off_piece }
+import ./helpers { leave_on, march, own_id, post_firing, record_piece, take_off_piece }
 import ./main { play }
 import ./people { invited }
 import ./pieces
+import ./departures
 
 // This fails if a user can see or change what's another's, or use what's only for staff. It finds
 // each export by itself, and what's meant for everyone is listed here.
@@ -32,6 +34,18 @@ test "only staff can tell what a member's email address is" with scenarios {
       () => admin.post_call(Server.people.invite("Ann", "ann@example.com", :member)),
       () => admin.post_call(Server.people.invite("Ann", "amy@example.com", :member)),
     )
+  })
+}
+
+test "only staff can tell when a member is leaving, or what they're making" with scenarios {
+  set_time_limit(5m)
+  two_worlds.run(play, worlds => {
+    (ann, bo) = (joined("ann"), joined("bo"))
+    post_firing(signed_in("admin"), :bisque, march(4))
+    _ = worlds.secretly(owner: ann, outsiders: [bo], () => {
+      _ = record_piece(ann, "Surprise", :raw)
+      ann.post_call(Server.departures.set_last_day(own_id(ann), Seen.of(none), date_of(march(9))))
+    })
   })
 }
 
@@ -67,4 +81,7 @@ fn use_shelf(member: TestClient, name: Str) {
   member.send(Server.pieces.mark_unglazed(owner_id, mug))
   take_off_piece(member, "{name} cup", :collected)
   member.send(Server.pieces.put_back(owner_id, mug))
+  _ = record_piece(member, "{name} bowl", :raw)
+  take_off_piece(member, "{name} bowl", :discarded)
+  leave_on(member, march(20))
 }

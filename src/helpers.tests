@@ -2,10 +2,11 @@
 import calls { Seen }
 import test_tabs { BrowserTab, css }
 import time
-import server/scenarios { TestClient }
+import server/scenarios { TestClient, move_clock, wait }
 import ../share/days { Day, date_of, day_of }
 import ../share/pottery { Description, FiringKind, Outcome, Stage }
 import ./account
+import ./departures
 import ./kiln
 import ./pieces
 import ./shelves { PlannedPiece, ShelfView }
@@ -13,6 +14,11 @@ import ./shelves { PlannedPiece, ShelfView }
 // The count runs on into April, so `march(32)` is April 1, and `march(0)` is February 28.
 pub fn march(number: Int) -> Day {
   day_of(time.Date { year: 2027, month: 3, day: 1 }) + number - 1
+}
+
+pub fn skip_days(days: Int) {
+  move_clock(24h * days)
+  wait(3s)  // for open screens to catch up
 }
 
 pub fn post_firing(staff: TestClient, kind: FiringKind, day: Day) {
@@ -35,6 +41,11 @@ pub fn record_piece(member: TestClient, name: Str, stage: Stage, begun_on: Day =
 pub fn take_off_piece(member: TestClient, name: Str, outcome: Outcome) {
   seen = Seen.of(piece_named(member, name).shown)
   member.send(Server.pieces.take_off(own_id(member), seen, outcome))
+}
+
+pub fn leave_on(member: TestClient, day: Day) {
+  seen = Seen.of(shelf_of(member).last_day)
+  member.send(Server.departures.set_last_day(own_id(member), seen, date_of(day)))
 }
 
 // What the screen says of each step of each piece.

@@ -6,6 +6,7 @@ import ../share/pottery { Description, Outcome, Stage }
 import ./access
 import ./dates
 import ./model/piece { Piece, progress_at }
+import ./model/planner { plan_for }
 import ./model/shelf { Shelf, max_pieces }
 import ./state { State }
 
@@ -32,6 +33,7 @@ export mutation record(
     fail calls.invalid("Record a piece once you've begun it.", field: "begun")
   }
 
+  access.check_may_record(user, shelf, begun_on, today)
   id = tx.new_id()
   add_piece(edit shelf, Piece { id, description, begun_on, progress: progress_at(stage, today) })
   db.save_shelf(owner_id, shelf)
@@ -55,24 +57,34 @@ export mutation describe(
 
 export mutation mark_glazed(user: User, edit db: State, edit tx: Tx, owner_id: Text, id: Text) {
   var shelf = access.shelf(db, user, owner_id)
-  edit piece = shelf.pieces[position_of(shelf, id)]
-  piece.progress = match piece.progress {
+  (position, kiln) = (position_of(shelf, id), db.kiln(tx.now))
+  fired = match shelf.pieces[position].progress {
     :raw(_) => fail calls.invalid("That piece hasn't had its first firing yet.")
-    :bisqued(fired) => :glazed(db.today(tx.now), fired)
+    :bisqued(bisque) => copy bisque
     else => fail calls.invalid("That piece is already glazed.")
   }
 
+  if not access.may_mark_glazed(user, plan_for(shelf.pieces[position], shelf.leaving, kiln)) {
+    fail calls.forbidden("That piece has no glazing days left. If you did glaze it, tell staff.")
+  }
+
+  shelf.pieces[position].progress = :glazed(kiln.today, fired)
   db.save_shelf(owner_id, shelf)
 }
 
 // For a piece that was marked glazed by mistake.
-export mutation mark_unglazed(user: User, edit db: State, owner_id: Text, id: Text) {
+export mutation mark_unglazed(user: User, edit db: State, edit tx: Tx, owner_id: Text, id: Text) {
   var shelf = access.shelf(db, user, owner_id)
-  edit piece = shelf.pieces[position_of(shelf, id)]
-  piece.progress = match piece.progress {
+  position = position_of(shelf, id)
+  shelf.pieces[position].progress = match shelf.pieces[position].progress {
     :glazed(_, fired) => :bisqued(fired)
     :finished(_) => fail calls.invalid("That piece has already had its second firing.")
     else => fail calls.invalid("That piece isn't marked glazed.")
+  }
+
+  // Its days for collecting it unglazed may have passed too, while it waited for the kiln.
+  if plan_for(shelf.pieces[position], shelf.leaving, db.kiln(tx.now)).glazing is :missed {
+    fail calls.invalid("Its glazing days are over, so it will be fired as it is.")
   }
 
   db.save_shelf(owner_id, shelf)

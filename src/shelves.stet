@@ -5,6 +5,7 @@ import ../share/plan { Plan }
 import ../share/pottery { Outcome }
 import ./access
 import ./account
+import ./model/piece { Piece }
 import ./model/planner { plan_for }
 import ./pieces { ShownPiece }
 import ./state { State }
@@ -14,11 +15,14 @@ pub data ShelfView {
   owner_name: Text,
   is_mine: Bool,
   today: Day,
+  last_day: Day?,
+  clear_on: Day?,
+  may_change_last_day: Bool,
   pieces: List<PlannedPiece>,
   past: List<PastPieceView>,
 }
 
-pub data PlannedPiece { shown: ShownPiece, begun_on: Day, plan: Plan }
+pub data PlannedPiece { shown: ShownPiece, begun_on: Day, plan: Plan, may_mark_glazed: Bool }
 pub data PastPieceView { shown: ShownPiece, outcome: Outcome, on: Day }
 
 // With no `owner_id`, this is the user's own shelf.
@@ -30,15 +34,23 @@ export query one(user: User, db: State, now: Now, owner_id: Text?) -> ShelfView 
     owner_name: account.name_of(db, id),
     is_mine: id == user.id,
     today: kiln.today,
-    pieces: shelf.pieces.map(piece => PlannedPiece {
-      shown: ShownPiece(piece),
-      begun_on: piece.begun_on,
-      plan: plan_for(piece, none, kiln),
-    }),
+    last_day: shelf.last_day(),
+    clear_on: shelf.clear_on(kiln),
+    may_change_last_day: access.may_change_last_day(user, shelf, kiln.today),
+    pieces: shelf.pieces.map(piece => planned(user, piece, plan_for(piece, shelf.leaving, kiln))),
     past: shelf.past.map(it => PastPieceView {
       shown: ShownPiece(it.piece),
       outcome: it.outcome,
       on: it.on,
     }),
+  }
+}
+
+fn planned(user: User, piece: Piece, plan: Plan) -> PlannedPiece {
+  PlannedPiece {
+    shown: ShownPiece(piece),
+    begun_on: piece.begun_on,
+    plan,
+    may_mark_glazed: piece.stage() is :bisqued and access.may_mark_glazed(user, plan),
   }
 }

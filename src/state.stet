@@ -7,6 +7,7 @@ import server/store
 import ../share/days { Day }
 import ./model/firing { Firing, Kiln }
 import ./model/shelf { Shelf }
+import ./model/shelf_rules
 import ./model/studio { Studio }
 import ./roles { Role }
 
@@ -71,5 +72,17 @@ pub State is saved_state.Stored {
     only_own_shelf = shelves.all_changes(before.shelves, (id, _, _) => id == tx.user_id or is_staff)
     kept_own_shelf = tx.keeps_rule("only its owner and staff change a shelf", only_own_shelf)
     proved require kept_own_shelf
+
+    no_late_days = shelves.all_changes(before.shelves, (_, was, now) => {
+      is_staff or shelf_rules.gains_no_late_days(opened(was), opened(now), before.today(tx.now))
+    })
+
+    tx.guard_rule("a former member can't give themselves days", no_late_days)
   }
+}
+
+// A shelf that has no row is empty.
+fn opened(row: Private<Shelf>?) -> Shelf {
+  stored = row else return Shelf {}
+  stored.read(private_rows.read_as(stored.owner)) else panic("an owner can read their row")
 }

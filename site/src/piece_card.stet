@@ -36,7 +36,7 @@ pub view PieceCard(owner_id: Text, piece: PlannedPiece, today: Day) {
         </small>
       </div>
       <div class="row">
-        if @stage is :bisqued {
+        if piece.may_mark_glazed {
           <button
             aria-label="Mark {@name} glazed"
             on.click={await Server.pieces.mark_glazed(owner_id, @id)}

@@ -6,6 +6,7 @@ import ./firing { Firing, Kiln }
 import ./leaving { Leaving }
 import ./piece { Piece }
 import ./planner { plan_for }
+import ./shelf { Shelf }
 
 pub proof fn only_earlier_pieces_earn_days(piece: Piece, leaving: Leaving, kiln: Kiln) {
   spec plan = plan_for(piece, leaving, kiln)
@@ -87,4 +88,23 @@ pub proof fn canceling_takes_no_days(piece: Piece, leaving: Leaving, before: Kil
   claim now.glazing.days() >= was.glazing.days()
   claim now.collecting.days() >= was.collecting.days()
   claim ends_no_sooner(now.glazing, was.glazing) and ends_no_sooner(now.collecting, was.collecting)
+}
+
+// The day for clearing a shelf comes after everything that's planned for every piece on it.
+pub proof fn clearing_comes_last(shelf: Shelf, kiln: Kiln, piece: Piece, day: Day) {
+  spec plan = plan_for(piece, shelf.leaving, kiln)
+  claim if shelf.clear_on(kiln) is some(clear_on) {
+    shelf.leaving is some(leaving) and leaving.last_day < clear_on
+  }
+
+  claim if shelf.pieces.has(piece) and shelf.clear_on(kiln) is some(clear_on) {
+    plan.first_firing is not :not_posted
+      and plan.second_firing is not :not_posted
+      and if plan.glazing.includes(day)
+          or plan.collecting.includes(day)
+          or plan.first_firing == :booked(day)
+          or plan.second_firing == :booked(day) {
+            day < clear_on
+          }
+  }
 }

@@ -1,14 +1,74 @@
 // A member's shelf. It's saved as one row, so a rule can see all of its pieces at once.
 import /share/days { Day }
+import /share/plan { Plan }
 import /share/pottery { Outcome }
+import ./firing { Kiln }
+import ./leaving { Leaving }
 import ./piece { Piece }
+import ./planner { plan_for }
+import ./studio { Allowance }
 
 pub const max_pieces = 200
 
-// `past` has the pieces that have left the shelf, with the latest first.
-pub data Shelf { pieces: List<Piece> = [], past: List<PastPiece> = [] }
+pub data Shelf {
+  leaving: Leaving? = none,
+  pieces: List<Piece> = [],
+  past: List<PastPiece> = [],  // the pieces that have left it, with the latest first
+}
 
 pub data PastPiece { piece: Piece, outcome: Outcome, on: Day }
+
+pub fn Shelf.last_day(self) -> Day? { @leaving?.last_day }
+
+pub fn Shelf.membership_has_ended(self, today: Day) -> Bool {
+  @leaving is some(leaving) and leaving.last_day < today
+}
+
+pub fn Shelf.plans(self, kiln: Kiln) -> List<Plan> {
+  @pieces.map(piece => plan_for(piece, @leaving, kiln))
+}
+
+// The first day on which staff may clear the shelf. There's none if its owner is staying, or if a
+// piece needs a firing that hasn't been posted.
+pub fn Shelf.clear_on(self, kiln: Kiln) -> Day? {
+  claim if result is some(day) {
+    @leaving is some(notice)
+      and notice.last_day < day
+      and every piece in @pieces { needed_until(piece, notice, kiln) is some(last) and last < day }
+  }
+
+  leaving = try @leaving
+  var latest = leaving.last_day
+  for done, piece in @pieces {
+    invariant leaving.last_day <= latest
+    invariant every earlier in @pieces[..done] {
+      needed_until(earlier, leaving, kiln) is some(last) and last <= latest
+    }
+
+    latest = max(latest, try needed_until(piece, leaving, kiln))
+  }
+
+  latest + 1
+}
+
+// The last day on which a piece needs its shelf, if that's known.
+fn needed_until(piece: Piece, leaving: Leaving, kiln: Kiln) -> Day? {
+  plan = plan_for(piece, leaving, kiln)
+  if plan.collecting is :earned(window) { return window.last() }
+
+  // A piece that earns no days only holds the shelf until it has been fired.
+  match (plan.first_firing, plan.second_firing) {
+    (:booked(day), _) | (_, :booked(day)) => day
+    (:not_posted, _) | (_, :not_posted) => none
+    else => leaving.last_day
+  }
+}
+
+// `allowance` only applies to someone's first notice.
+pub fn Shelf.give_notice(edit self, last_day: Day, today: Day, allowance: Allowance) {
+  if @last_day() == last_day { return }
+  @leaving = Leaving { last_day, given_on: today, allowance: @leaving?.allowance else allowance }
+}
 
 pub fn Shelf.take_off(edit self, position: Int, outcome: Outcome, today: Day) {
   @past.insert(0, PastPiece { piece: @pieces.remove(position), outcome, on: today })

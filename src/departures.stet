@@ -1,0 +1,46 @@
+// Giving, changing and withdrawing a leaving date.
+import calls { Seen }
+import time
+import server/backend { Now, Tx, User }
+import ../share/days { Day, day_of }
+import ./access
+import ./dates
+import ./state { State }
+
+// What a leaving date would mean, before it's given.
+pub data Preview { clear_on: Day? }
+
+export query preview(user: User, db: State, now: Now, owner_id: Text, date: time.Date) -> Preview {
+  var shelf = access.shelf(db, user, owner_id)
+  kiln = db.kiln(now)
+  shelf.give_notice(day_of(date), kiln.today, db.studio.allowance)
+  Preview { clear_on: shelf.clear_on(kiln) }
+}
+
+// `seen` is the last day that the screen showed, if it showed one.
+export mutation set_last_day(
+  user: User,
+  edit db: State,
+  edit tx: Tx,
+  owner_id: Text,
+  seen: Seen<Day?>,
+  date: time.Date,
+) {
+  var shelf = access.shelf(db, user, owner_id)
+  today = db.today(tx.now)
+  access.check_may_change_last_day(user, shelf, today)
+  seen.check_unchanged(shelf.last_day())
+
+  last_day = dates.nearby_day(date, today, "date")
+  access.check_may_leave_on(user, last_day, today)
+  shelf.give_notice(last_day, today, db.studio.allowance)
+  db.save_shelf(owner_id, shelf)
+}
+
+export mutation stay(user: User, edit db: State, edit tx: Tx, owner_id: Text, seen: Seen<Day?>) {
+  var shelf = access.shelf(db, user, owner_id)
+  access.check_may_change_last_day(user, shelf, db.today(tx.now))
+  seen.check_unchanged(shelf.last_day())
+  shelf.leaving = none
+  db.save_shelf(owner_id, shelf)
+}

@@ -1,0 +1,123 @@
+import calls { Edit }
+import server/scenarios
+import ../share/days { date_of }
+import ../share/pottery { Description }
+import ./account { joined, signed_in }
+import ./helpers {
+  leave_on, march, own_id, piece_named, post_firing, record_piece, shelf_of, skip_days,
+}
+import ./main { play }
+import ./pieces
+import ./studio_settings { Settings }
+
+with scenarios
+
+test "the shelf is kept for the slowest piece, and the preview says so without saving" {
+  play(() => {
+    (sam, ann) = (signed_in("admin"), joined("ann"))
+    _ = (record_piece(ann, "Raw", :raw), record_piece(ann, "Done", :finished))
+    previewing = Server.departures.preview(own_id(ann), date_of(march(10)))
+    expect ann.send(previewing).clear_on is none
+
+    // The raw piece is glazed from the 10th to the 14th, and collected from the 17th to the 23rd.
+    post_firing(sam, :bisque, march(9))
+    post_firing(sam, :glaze, march(16))
+    expect ann.send(previewing).clear_on == march(24) and shelf_of(ann).last_day is none
+    leave_on(ann, march(10))
+    expect shelf_of(ann).clear_on == march(24)
+  })
+}
+
+test "an empty shelf can be cleared the day after the last day" {
+  play(() => {
+    ann = joined("ann")
+    leave_on(ann, march(1))
+    expect shelf_of(ann).clear_on == march(2)
+  })
+}
+
+test "a member can change or withdraw their date until it has passed, and then only staff can" {
+  play(() => {
+    (sam, ann) = (signed_in("admin"), joined("ann"))
+    expect leave_on(ann, march(0)) fails e and e.message.starts_with("That day has passed.")
+    leave_on(ann, march(1))
+    ann.send(Server.departures.stay(own_id(ann), Seen.of(some(march(1)))))
+    leave_on(ann, march(2))
+    skip_days(1)
+    expect shelf_of(ann).may_change_last_day
+
+    skip_days(1)
+    staying = Server.departures.stay(own_id(ann), Seen.of(some(march(2))))
+    expect not shelf_of(ann).may_change_last_day
+    expect leave_on(ann, march(9)) fails e and e.kind is :forbidden
+    expect ann.send(staying) fails e and e.kind is :forbidden
+    sam.send(staying)
+    expect shelf_of(ann).last_day is none
+  })
+}
+
+test "a date from an old screen doesn't replace a newer one" {
+  play(() => {
+    (sam, ann) = (signed_in("admin"), joined("ann"))
+    leave_on(ann, march(20))
+    expect sam.send(
+      Server.departures.set_last_day(own_id(ann), Seen.of(none), date_of(march(5)))
+    ) fails e and e.code == "changed_elsewhere"
+    expect sam.send(Server.departures.stay(own_id(ann), Seen.of(some(march(5))))) fails e
+      and e.code == "changed_elsewhere"
+  })
+}
+
+test "a former member's new piece earns no days, and only staff can give it an earlier date" {
+  play(() => {
+    (sam, ann) = (signed_in("admin"), joined("ann"))
+    leave_on(ann, march(1))
+    skip_days(1)
+    expect record_piece(ann, "Backdated", :finished, begun_on: march(1)) fails e
+      and e.message.contains("Ask staff")
+
+    late = record_piece(ann, "Late", :bisqued, begun_on: march(2))
+    expect piece_named(ann, "Late").plan.glazing is :not_earned
+    expect ann.send(Server.pieces.mark_glazed(own_id(ann), late)) fails e and e.kind is :forbidden
+    expect shelf_of(ann).clear_on == march(2)
+
+    forgotten = Description { name: "Forgotten" }
+    _ = sam.send(Server.pieces.record(own_id(ann), forgotten, :finished, date_of(march(1))))
+    expect shelf_of(ann).clear_on == march(10)
+  })
+}
+
+test "when the glazing days are over, only staff can mark a piece glazed, and nobody can undo it" {
+  play(() => {
+    (sam, ann) = (signed_in("admin"), joined("ann"))
+    (mug, bowl) = (record_piece(ann, "Mug", :bisqued), record_piece(ann, "Bowl", :bisqued))
+    leave_on(ann, march(2))
+    skip_days(5)
+    ann.send(Server.pieces.mark_glazed(own_id(ann), mug))
+
+    skip_days(1)
+    glazing = Server.pieces.mark_glazed(own_id(ann), bowl)
+    expect not piece_named(ann, "Bowl").may_mark_glazed
+    expect ann.send(glazing) fails e and e.kind is :forbidden
+    sam.send(glazing)
+    expect sam.send(Server.pieces.mark_unglazed(own_id(ann), bowl)) fails e
+      and e.message.contains("glazing days are over")
+  })
+}
+
+test "a smaller allowance takes nothing from someone who has already given a date" {
+  play(() => {
+    (admin, ann, bo) = (signed_in("admin"), joined("ann"), joined("bo"))
+    _ = (record_piece(ann, "Mug", :finished), record_piece(bo, "Mug", :finished))
+    leave_on(ann, march(1))
+    usual = admin.send(Server.studio_settings.current())
+    _ = admin.send(Server.studio_settings.update(Edit.of(usual, Settings {
+      ..usual,
+      collecting_days: 2,
+    })))
+
+    leave_on(ann, march(2))
+    leave_on(bo, march(2))
+    expect shelf_of(ann).clear_on == march(9) and shelf_of(bo).clear_on == march(4)
+  })
+}

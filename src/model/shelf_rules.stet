@@ -1,0 +1,19 @@
+// The tests that `State.rules` puts to each change of a shelf. They're written apart from the code
+// that makes those changes, so that one slip can't get into both.
+import /share/days { Day }
+import ./piece { Piece }
+import ./shelf { Shelf }
+
+// Once a membership has ended, its last day stays, and no new piece is dated before it.
+pub fn gains_no_late_days(was: Shelf, now: Shelf, today: Day) -> Bool {
+  leaving = was.leaving else return true
+  today <= leaving.last_day
+    or (now.leaving == leaving
+      and now.pieces.all(piece => piece.begun_on > leaving.last_day or was_recorded(piece, was)))
+}
+
+fn was_recorded(piece: Piece, shelf: Shelf) -> Bool {
+  shelf.pieces.any(other => is_same(other, piece)) or shelf.past.any(it => is_same(it.piece, piece))
+}
+
+fn is_same(a: Piece, b: Piece) -> Bool { a.id == b.id and a.begun_on == b.begun_on }
