@@ -11,9 +11,9 @@
   --kiln: light-dark(#a2431c, #f3a47f);
   --kiln-wash: light-dark(#fbe7db, #43251a);
   --glazing: light-dark(#1f5f94, #93c5f0);
-  --glazing-wash: light-dark(#dfecf8, #1a3145);
+  --glazing-wash: light-dark(#d3e5f7, #1a3145);
   --collecting: light-dark(#1f6a52, #8ad6ba);
-  --collecting-wash: light-dark(#dcf1e7, #17382d);
+  --collecting-wash: light-dark(#d2eddc, #17382d);
 }
 
 .account-link { display: flex; align-items: center; gap: .5rem; color: inherit; text-decoration: none }
@@ -21,6 +21,14 @@
 .form-dialog { width: 32rem }
 .form-dialog > h2 { margin-bottom: 1rem }
 .field-pair { display: grid; grid-template-columns: repeat(auto-fit, minmax(11rem, 1fr)); gap: 1rem; align-items: start }
+
+.with-aside { display: grid; gap: 1.5rem; align-items: start; margin-top: 1.5rem }
+@media (width < 40rem) { .stats dt + dd { font-size: 1.25rem } }
+.with-aside > aside:empty { display: none }
+@media (width >= 60rem) { .with-aside:has(> aside:not(:empty)) { grid-template-columns: minmax(0, 1fr) 21rem } }
+
+.staying { display: flex; flex-wrap: wrap; align-items: center; gap: .75rem; padding: .75rem 1rem; border-radius: var(--radius); background: var(--muted) }
+.staying > p { flex: 1 1 14rem }
 
 .pot-row { display: flex; justify-content: center; align-items: end }
 .small-pots { --pot-size: 2rem }

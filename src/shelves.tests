@@ -1,8 +1,8 @@
 // The shelf's screen.
-import test_tabs { css }
+import test_tabs { css, role }
 import server/scenarios { wait }
 import ./account { joined, signed_in }
-import ./helpers { march, post_firing, record_piece, shelf_of, steps_shown }
+import ./helpers { leave_on, march, skip_days, post_firing, record_piece, shelf_of, steps_shown }
 import ./main { play }
 
 with scenarios, test_tabs
@@ -78,5 +78,57 @@ test "a piece is recorded once, whatever the network does" {
     tab.click("Put it on the shelf")
     wait(45s)
     expect shelf_of(ann).pieces.size == 1
+  })
+}
+
+test "a member gives a leaving date, and sees their extra days" {
+  play(() => {
+    (sam, ann) = (signed_in("admin"), joined("ann"))
+    _ = (record_piece(ann, "Mug", :raw), record_piece(ann, "Bowl", :glazed))
+    post_firing(sam, :bisque, march(4))
+    for day in [march(5), march(11)] { post_firing(sam, :glaze, day) }
+
+    tab = ann.open_tab("/shelf")
+    tab.click("Give a leaving date")
+    tab.type("Last day as a member", "2027-03-06")
+    expect tab.has_text(css("dialog"), "the shelf could be cleared from Fri, Mar 19.")
+    tab.click("Save the date")
+
+    expect steps_shown(tab)
+      == "Thu, Mar 4 | Mar 5–9 | Thu, Mar 11 | Mar 12–18 | Done | Done | Fri, Mar 5 | Mar 6–12"
+    expect tab.texts(css(".leaving dt + dd")) == ["Sat, Mar 6", "Still a member", "Fri, Mar 19"]
+    expect tab.texts(css(".runs li")) == ["Glaze Mar 7–9", "Collect Mar 7–18"]
+    expect tab.count(css(".day.member")) == 6
+    expect tab.texts(css(".day.glazing")) == ["7", "8", "9"]
+    expect tab.count(css(".day.collecting")) == 12
+    expect tab.is_visible(role(:img, "Thu, Mar 11: collect, firing"))
+      and tab.is_visible(role(:img, "Fri, Mar 19: shelf cleared"))
+
+    tab.click("Change the last day")
+    tab.click("Not leaving after all")
+    expect tab.is_visible("Give a leaving date")
+  })
+}
+
+test "a former member's screen counts down their days" {
+  play(() => {
+    ann = joined("ann")
+    _ = record_piece(ann, "Mug", :bisqued)
+    leave_on(ann, march(2))
+    skip_days(2)
+    tab = ann.open_tab("/shelf")
+    expect tab.texts(css(".leaving dt + dd")) == ["Tue, Mar 2", "Glazing only", "No date yet"]
+    expect steps_shown(tab) == "Done | Until Mar 6 | No date yet | 7 days"
+    expect tab.is_visible("4 days left") and tab.is_visible("Mark Mug glazed")
+    expect not tab.is_visible("Change the last day")
+
+    skip_days(4)
+    expect tab.texts(css(".leaving dt + dd")) == ["Tue, Mar 2", "Collecting only", "Sun, Mar 14"]
+    expect steps_shown(tab) == "Done | Time ran out | Skipped | Until Mar 13"
+    expect not tab.is_visible("Mark Mug glazed")
+
+    skip_days(7)
+    expect tab.texts(css(".leaving dt + dd")) == ["Tue, Mar 2", "No visit", "Sun, Mar 14"]
+    expect tab.is_visible("None are left.")
   })
 }

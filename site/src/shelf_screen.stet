@@ -3,7 +3,9 @@ import icons { Icon }
 import ../../share/days { month_and_day }
 import ../../src/pieces
 import ../../src/shelves { ShelfView }
+import ./calendar { ExtraDays }
 import ./layout { Shell }
+import ./leaving_panel { LeavingPanel }
 import ./piece_card { PieceCard }
 import ./piece_forms { RecordPieceDialog }
 import ./pot { Pot }
@@ -43,12 +45,25 @@ view ShelfPage(shelf: ShelfView) {
     />
   }
 
-  <div class="stack">
-    if shelf.pieces.is_empty() { <EmptyShelf/> }
-    for piece in shelf.pieces key piece.shown.id {
-      <PieceCard owner_id={shelf.owner_id} piece={piece} today={shelf.today}/>
-    }
-    if not shelf.past.is_empty() { <PastPieces shelf={shelf}/> }
+  <LeavingPanel shelf={shelf}/>
+  <div class="with-aside">
+    <div class="stack">
+      if shelf.pieces.is_empty() { <EmptyShelf/> }
+      for piece in shelf.pieces key piece.shown.id {
+        <PieceCard owner_id={shelf.owner_id} piece={piece} today={shelf.today}/>
+      }
+      if not shelf.past.is_empty() { <PastPieces shelf={shelf}/> }
+    </div>
+    <aside class="stack">
+      if shelf.last_day is some(last_day) {
+        <ExtraDays
+          plans={shelf.pieces.map(piece => piece.plan)}
+          last_day={last_day}
+          today={shelf.today}
+          clear_on={shelf.clear_on}
+        />
+      }
+    </aside>
   </div>
 }
 

@@ -32,9 +32,9 @@ pub fn Shelf.plans(self, kiln: Kiln) -> List<Plan> {
 // piece needs a firing that hasn't been posted.
 pub fn Shelf.clear_on(self, kiln: Kiln) -> Day? {
   claim if result is some(day) {
-    @leaving is some(notice)
-      and notice.last_day < day
-      and every piece in @pieces { needed_until(piece, notice, kiln) is some(last) and last < day }
+    @leaving is some(notice) and notice.last_day < day and every piece in @pieces {
+      needed_until(piece, notice, kiln) is some(last) and last < day
+    }
   }
 
   leaving = try @leaving
