@@ -26,11 +26,11 @@ pub table Shape | title: Str {
 // What a piece's owner says about it, and may edit at any time.
 pub data Description { name: PieceName, shape: Shape = :mug, note: Note = "" }
 
-pub table Stage | title: Str                | awaits: FiringKind? {
-  raw           | "Needs its first firing"  | some(:bisque)
-  bisqued       | "Ready to glaze"          | none
-  glazed        | "Needs its second firing" | some(:glaze)
-  finished      | "Ready to collect"        | none
+pub table Stage | title: Str {
+  raw           | "Needs its first firing"
+  bisqued       | "Ready to glaze"
+  glazed        | "Needs its second firing"
+  finished      | "Ready to collect"
 }
 
 // How a piece left its shelf.

@@ -1,7 +1,7 @@
 // Who may see and do what. Shelves are private rows, and main.stet claims that queries and
 // mutations can only look inside one through this file.
 import calls
-import server/backend { User }
+import server/backend { Staff, User }
 import server/private_rows
 import ../share/days { Day }
 import ../share/plan { Plan }
@@ -21,6 +21,17 @@ pub fn shelf(db: State, user: User, owner_id: Str) -> Shelf {
 
   stored = db.shelves.get(owner_id) else return Shelf {}
   stored.read(private_rows.read_as(owner_id)) else panic("a shelf is saved under its owner's id")
+}
+
+// Every shelf that has been used, by its owner's id.
+pub fn all_shelves(db: State, _staff: Staff) -> Map<Text, Shelf> {
+  var shelves = Map<Text, Shelf>()
+  for stored in db.shelves.all().values() {
+    shelves[stored.owner] =
+      stored.read(private_rows.read_as(stored.owner)) else panic("an owner can read their row")
+  }
+
+  shelves
 }
 
 // ## What takes staff, once a membership or a deadline has passed

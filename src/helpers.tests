@@ -1,5 +1,5 @@
 // What the scenes share. Each starts on Monday, March 1, 2027, just after 09:00 UTC.
-import calls { Seen }
+import calls { ExportCall, Seen }
 import test_tabs { BrowserTab, css }
 import time
 import server/scenarios { TestClient, move_clock, wait }
@@ -7,6 +7,7 @@ import ../share/days { Day, date_of, day_of }
 import ../share/pottery { Description, FiringKind, Outcome, Stage }
 import ./account
 import ./departures
+import ./firings
 import ./kiln
 import ./pieces
 import ./shelves { PlannedPiece, ShelfView }
@@ -23,6 +24,25 @@ pub fn skip_days(days: Int) {
 
 pub fn post_firing(staff: TestClient, kind: FiringKind, day: Day) {
   staff.send(Server.kiln.post(kind, date_of(day), 1, ""))
+}
+
+// The id of the firing that's planned for a day.
+pub fn firing_on(client: TestClient, day: Day) -> Text {
+  client.send(Server.kiln.schedule()).planned.first_where(it => it.day == day)?.id
+    else panic("none is planned")
+}
+
+// The call that the firing's screen would send, as it is now.
+pub fn marking_done(staff: TestClient, day: Day, left_out: List<Text> = []) -> ExportCall<()> {
+  load = staff.send(Server.firings.load(firing_on(staff, day)))
+  listed = load.shelves.flat_map(shelf => shelf.pieces.map(piece => piece.id))
+  Server.firings.mark_done(load.firing.id, Seen.of(listed), left_out)
+}
+
+pub fn finish_firing(staff: TestClient, day: Day) { staff.send(marking_done(staff, day)) }
+
+pub fn cancel_firing(staff: TestClient, day: Day) {
+  staff.send(Server.firings.cancel(firing_on(staff, day), none))
 }
 
 pub fn own_id(member: TestClient) -> Text { member.send(Server.account.me()).id }

@@ -15,12 +15,13 @@ pub data Schedule { today: Day, planned: List<ListedFiring> }
 
 pub type Weeks = Int where 1 <= it <= 12, "Choose from 1 to 12 weeks."
 
-fn listed(id: Str, firing: Firing) -> ListedFiring {
+pub fn ListedFiring.new(id: Str, firing: Firing) -> ListedFiring {
   ListedFiring { id, kind: firing.kind, day: firing.day, note: firing.note, status: firing.status }
 }
 
 export query schedule(_user: User, db: State, now: Now) -> Schedule {
-  firings = db.firings.all().map(row => listed(row.key(), row.value())).sorted_by(it => it.day)
+  firings =
+    db.firings.all().map(row => ListedFiring(row.key(), row.value())).sorted_by(it => it.day)
   Schedule { today: db.today(now), planned: firings.filter(it => it.status is :planned) }
 }
 
@@ -40,7 +41,7 @@ export mutation post(
   }
 }
 
-fn add_firing(edit db: State, edit tx: Tx, firing: Firing) {
+pub fn add_firing(edit db: State, edit tx: Tx, firing: Firing) {
   if firing.day < db.today(tx.now) { fail calls.invalid("That day has passed.", field: "date") }
 
   is_duplicate = db.firings.all().values().any(other => {

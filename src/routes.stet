@@ -4,6 +4,7 @@ import server/http
 import ./account
 import ./account_mail
 import ./departures
+import ./firings
 import ./kiln
 import ./people
 import ./pieces
@@ -23,6 +24,7 @@ pub fn config() -> http.Config {
 pub fn add(edit router: backend.Router) {
   account.add_routes(edit router)
   departures.add_routes(edit router)
+  firings.add_routes(edit router)
   kiln.add_routes(edit router)
   people.add_routes(edit router)
   pieces.add_routes(edit router)

@@ -69,6 +69,21 @@ pub State is saved_state.Stored {
     kept_staff_run_kiln = tx.keeps_rule("only staff run the kiln", staff_run_kiln)
     proved require kept_staff_run_kiln
 
+    firings_are_final = firings.all_changes(before.firings, (_, was, now) => {
+      posted = was else return true
+      posted.status is :planned and now?.kind == posted.kind and now?.day == posted.day
+    })
+
+    kept_firings =
+      tx.keeps_rule("a firing keeps its date, and is only settled once", firings_are_final)
+    proved require kept_firings
+
+    cancels_none = firings.all_changes(before.firings, (_, _, now) => now?.status != :canceled)
+    tx.guard_rule(
+      "a canceled firing takes no days from anyone",
+      cancels_none or everyone_keeps_days(before, after, tx.now),
+    )
+
     only_own_shelf = shelves.all_changes(before.shelves, (id, _, _) => id == tx.user_id or is_staff)
     kept_own_shelf = tx.keeps_rule("only its owner and staff change a shelf", only_own_shelf)
     proved require kept_own_shelf
@@ -79,6 +94,14 @@ pub State is saved_state.Stored {
 
     tx.guard_rule("a former member can't give themselves days", no_late_days)
   }
+}
+
+fn everyone_keeps_days(before: State, after: State, now: Moment) -> Bool {
+  (kiln_was, kiln_now) = (before.kiln(now), after.kiln(now))
+  before.shelves.all().keys().all(id => {
+    (was, is_now) = (opened(before.shelves.get(id)), opened(after.shelves.get(id)))
+    shelf_rules.keeps_days(was, kiln_was, is_now, kiln_now)
+  })
 }
 
 // A shelf that has no row is empty.

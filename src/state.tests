@@ -27,6 +27,7 @@ fn is_allowed(
 ) -> Bool {
   var before = State {}
   before.firings.insert("bisque", Firing { kind: :bisque, day: 12 })
+  before.firings.insert("canceled", Firing { kind: :glaze, day: 11, status: :canceled })
   before.save_shelf("ann", shelf)
   var after = copy before, tx = saved_state.fake_tx(user_id, Moment.epoch() + 240h, role)
   make_edit(edit after)
@@ -70,4 +71,34 @@ test "a former member can't give themselves days" {
   )
   expect not is_allowed("ann", current => current.save_shelf("ann", cheat))
   expect is_allowed("sam", Role.staff.rank(), current => current.save_shelf("ann", cheat))
+}
+
+test "a firing keeps its date, and is only settled once" {
+  (staff, planned) = (Role.staff.rank(), Firing { kind: :bisque, day: 12 })
+  expect is_allowed("sam", staff, current => current.firings.put("bisque", Firing {
+    ..planned,
+    status: :done,
+  }))
+
+  moved = each(Firing { ..planned, day: 13 }, Firing { ..planned, kind: :glaze })
+  expect not is_allowed("sam", staff, current => current.firings.put("bisque", moved))
+  expect not is_allowed("sam", staff, current => current.firings.remove("bisque"))
+  expect not is_allowed("sam", staff, current => current.firings.put("canceled", Firing {
+    kind: :glaze,
+    day: 11,
+  }))
+}
+
+test "a canceled firing takes no days from anyone" {
+  (staff, canceled) = (Role.staff.rank(), Firing { kind: :bisque, day: 12, status: :canceled })
+  expect is_allowed("sam", staff, current => current.firings.put("bisque", canceled))
+
+  allowance = each(Allowance { glazing: 4 }, Allowance { collecting: 6 })
+  expect not is_allowed("sam", staff, current => {
+    current.firings.put("bisque", canceled)
+    current.save_shelf("ann", Shelf {
+      ..anns_shelf(),
+      leaving: Leaving { ..leaving_on(2), allowance },
+    })
+  })
 }

@@ -1,6 +1,6 @@
 // A piece of pottery, and how far along it is.
 import /share/days { Day }
-import /share/pottery { Description, Stage }
+import /share/pottery { Description, FiringKind, Stage }
 
 pub data Piece { id: Text, description: Description, begun_on: Day, progress: Progress }
 
@@ -22,6 +22,15 @@ pub fn Piece.stage(self) -> Stage {
     :bisqued(_) => :bisqued
     :glazed(_, _) => :glazed
     :finished(_) => :finished
+  }
+}
+
+// The kind of firing that a piece awaits, and the day since which it has.
+pub fn Piece.awaited(self) -> (FiringKind, Day)? {
+  match @progress {
+    :raw(since) => (:bisque, since)
+    :glazed(since, _) => (:glaze, since)
+    else => none
   }
 }
 

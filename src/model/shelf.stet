@@ -2,9 +2,9 @@
 import /share/days { Day }
 import /share/plan { Plan }
 import /share/pottery { Outcome }
-import ./firing { Kiln }
+import ./firing { Firing, Kiln }
 import ./leaving { Leaving }
-import ./piece { Piece }
+import ./piece { Fired, Piece }
 import ./planner { plan_for }
 import ./studio { Allowance }
 
@@ -73,4 +73,26 @@ pub fn Shelf.give_notice(edit self, last_day: Day, today: Day, allowance: Allowa
 pub fn Shelf.take_off(edit self, position: Int, outcome: Outcome, today: Day) {
   @past.insert(0, PastPiece { piece: @pieces.remove(position), outcome, on: today })
   @past.truncate(max_pieces)
+}
+
+// The pieces to load into a firing. Once its day has come, that's all those that it can take, even
+// if an earlier firing is still waiting to be marked done.
+pub fn Shelf.load_for(self, firing: Firing, kiln: Kiln) -> List<Piece> {
+  @pieces.filter(piece => {
+    (kind, since) = piece.awaited() else return false
+    firing.can_take(kind, since)
+      and (firing.day <= kiln.today or kiln.next_firing(kind, since) == firing.day)
+  })
+}
+
+// Moves on the pieces that were in a firing. `kiln` still has it as planned.
+pub fn Shelf.fire(edit self, firing: Firing, left_out: [Text], kiln: Kiln) {
+  for edit piece in @pieces {
+    (kind, since) = piece.awaited() else continue
+    if not firing.can_take(kind, since) or left_out.has(piece.id) { continue }
+
+    due = kiln.first_due(kind, since) else panic("this firing could take it")
+    fired = Fired { on: kiln.today, due }
+    piece.progress = if kind is :bisque { :bisqued(fired) } else { :finished(fired) }
+  }
 }

@@ -1,7 +1,9 @@
 // The tests that `State.rules` puts to each change of a shelf. They're written apart from the code
 // that makes those changes, so that one slip can't get into both.
 import /share/days { Day }
+import ./firing { Kiln }
 import ./piece { Piece }
+import ./planner { plan_for }
 import ./shelf { Shelf }
 
 // Once a membership has ended, its last day stays, and no new piece is dated before it.
@@ -17,3 +19,14 @@ fn was_recorded(piece: Piece, shelf: Shelf) -> Bool {
 }
 
 fn is_same(a: Piece, b: Piece) -> Bool { a.id == b.id and a.begun_on == b.begun_on }
+
+// Every piece is still there, with at least as many days for glazing and for collecting.
+pub fn keeps_days(was: Shelf, kiln_was: Kiln, now: Shelf, kiln_now: Kiln) -> Bool {
+  was.leaving is none or was.pieces.all(piece => {
+    kept = now.pieces.first_where(other => other.id == piece.id) else return false
+    (before, after) =
+      (plan_for(piece, was.leaving, kiln_was), plan_for(kept, now.leaving, kiln_now))
+    after.glazing.days() >= before.glazing.days()
+      and after.collecting.days() >= before.collecting.days()
+  })
+}

@@ -1,0 +1,118 @@
+import tasks
+import server/scenarios
+import ../share/days { date_of }
+import ../share/plan { Visit, Window }
+import ./account { joined, signed_in }
+import ./helpers {
+  cancel_firing, finish_firing, firing_on, leave_on, march, marking_done, own_id, piece_named,
+  post_firing, record_piece, shelf_of, skip_days,
+}
+import ./main { play }
+
+with scenarios
+
+fn between(first: Day, last: Day) -> Visit { :earned(Window { days: last - first + 1, first }) }
+
+test "a firing takes the pieces that were waiting for its kind by its day" {
+  play(() => {
+    (sam, ann) = (signed_in("admin"), joined("ann"))
+    _ = (record_piece(ann, "Raw", :raw), record_piece(ann, "Glazed", :glazed))
+    post_firing(sam, :bisque, march(2))
+    expect finish_firing(sam, march(2)) fails e
+      and e.message == "That firing isn't until Tue, Mar 2."
+
+    skip_days(2)
+    _ = record_piece(ann, "Too late", :raw)
+    finish_firing(sam, march(2))
+    expect shelf_of(ann).pieces.map(it => it.shown.stage.name).join(" ") == "bisqued glazed raw"
+  })
+}
+
+test "a piece has as many days after a cancellation, a full kiln and a late unloading" {
+  play(() => {
+    (sam, ann) = (signed_in("admin"), joined("ann"))
+    mug = record_piece(ann, "Mug", :raw)
+    leave_on(ann, march(10))
+    for day in [march(2), march(4), march(6)] { post_firing(sam, :bisque, day) }
+    expect piece_named(ann, "Mug").plan.glazing == between(march(3), march(10))
+
+    cancel_firing(sam, march(2))
+    expect piece_named(ann, "Mug").plan.glazing == between(march(5), march(12))
+
+    skip_days(3)
+    sam.send(marking_done(sam, march(4), left_out: [mug]))
+    expect piece_named(ann, "Mug").plan.glazing == between(march(7), march(14))
+
+    skip_days(5)
+    finish_firing(sam, march(6))
+    expect piece_named(ann, "Mug").plan.glazing == between(march(10), march(17))
+  })
+}
+
+test "a cancellation can post a later firing, and its preview is what then happens" {
+  play(() => {
+    (sam, ann, bo) = (signed_in("admin"), joined("ann"), joined("bo"))
+    _ = (record_piece(ann, "Mug", :glazed), record_piece(bo, "Bowl", :glazed))
+    leave_on(ann, march(3))
+    post_firing(sam, :glaze, march(5))
+    id = firing_on(sam, march(5))
+    expect sam.send(Server.firings.delays_if_canceled(id, none)).map(it => it.becomes) == [none]
+    expect sam.send(Server.firings.delays_if_canceled(id, date_of(march(9))))
+      == [Delay { owner_id: own_id(ann), owner_name: "ann", was: march(13), becomes: march(17) }]
+
+    expect sam.send(Server.firings.cancel(id, date_of(march(5)))) fails e
+      and e.message == "Choose a day after Fri, Mar 5."
+    sam.send(Server.firings.cancel(id, date_of(march(9))))
+    expect shelf_of(ann).clear_on == march(17)
+  })
+}
+
+test "a piece that's recorded while the kiln's list is open isn't taken to have been fired" {
+  play(() => {
+    (sam, ann) = (signed_in("admin"), joined("ann"))
+    post_firing(sam, :bisque, march(1))
+    from_old_screen = marking_done(sam, march(1))
+    _ = record_piece(ann, "Mug", :raw)
+    expect sam.send(from_old_screen) fails e and e.message.contains("Check the list again.")
+    expect piece_named(ann, "Mug").shown.stage is :raw
+  })
+}
+
+test "if one person marks a firing done as another cancels it, just one of those happens" {
+  play(() => {
+    simulate(only: [], () => {
+      (sam, ann) = (signed_in("admin"), joined("ann"))
+      _ = record_piece(ann, "Mug", :raw)
+      post_firing(sam, :bisque, march(1))
+      both = [marking_done(sam, march(1)), Server.firings.cancel(firing_on(sam, march(1)), none)]
+      replies = tasks.map_index(2, i => sam.post_call(both[i]))
+      expect replies.count(reply => reply.status() == 200) == 1
+      expect replies.any(reply => reply.contains("That firing has already been"))
+      expect (piece_named(ann, "Mug").shown.stage is :bisqued) == (replies[0].status() == 200)
+    })
+  })
+}
+
+test "a firing is saved for every shelf or for none, even if the server crashes" {
+  play(() => {
+    (sam, ann, bo) = (signed_in("admin"), joined("ann"), joined("bo"))
+    _ = (record_piece(ann, "Mug", :raw), record_piece(bo, "Mug", :raw))
+    post_firing(sam, :bisque, march(1))
+    marking = marking_done(sam, march(1))
+    _ = simulate(() => sam.post_call(marking))
+    is_done = sam.send(Server.kiln.schedule()).planned.is_empty()
+    for member in [ann, bo] {
+      expect (piece_named(member, "Mug").shown.stage is :bisqued) == is_done
+    }
+  })
+}
+
+test "a member can't open a load, mark it done or cancel it" {
+  play(() => {
+    (sam, ann) = (signed_in("admin"), joined("ann"))
+    post_firing(sam, :bisque, march(1))
+    expect ann.send(Server.firings.load(firing_on(ann, march(1)))) fails e and e.kind is :forbidden
+    expect ann.send(marking_done(sam, march(1))) fails e and e.kind is :forbidden
+    expect cancel_firing(ann, march(1)) fails e and e.kind is :forbidden
+  })
+}
