@@ -1,7 +1,7 @@
 // Who may see and do what. Shelves are private rows, and main.stet claims that queries and
 // mutations can only look inside one through this file.
 import calls
-import server/backend { Staff, User }
+import server/backend { User }
 import server/private_rows
 import ../share/days { Day }
 import ../share/plan { Plan }
@@ -24,7 +24,11 @@ pub fn shelf(db: State, user: User, owner_id: Str) -> Shelf {
 }
 
 // Every shelf that has been used, by its owner's id.
-pub fn all_shelves(db: State, _staff: Staff) -> Map<Text, Shelf> {
+pub fn all_shelves(db: State, user: User) -> Map<Text, Shelf> {
+  claim if succeeds { user.role >= Role.staff.rank() }
+
+  if not is_staff(user) { fail calls.forbidden("Only staff can see every shelf.") }
+
   var shelves = Map<Text, Shelf>()
   for stored in db.shelves.all().values() {
     shelves[stored.owner] =

@@ -1,7 +1,7 @@
 // What staff do with a firing that has been posted: load it and mark it done, or cancel it.
 import calls { Seen }
 import time
-import server/backend { Now, Staff, Tx }
+import server/backend { Now, Staff, Tx, User }
 import ../share/days { Day, day_of, day_text }
 import ./access
 import ./account
@@ -32,7 +32,7 @@ export query load(staff: Staff, db: State, now: Now, id: Text) -> Load {
 
 fn to_load(db: State, staff: Staff, firing: Firing, kiln: Kiln) -> List<ShelfLoad> {
   var loads = List<ShelfLoad>()
-  for owner_id, shelf in access.all_shelves(db, staff) {
+  for owner_id, shelf in access.all_shelves(db, User.of_staff(staff)) {
     pieces = shelf.load_for(firing, kiln).map(piece => ShownPiece(piece))
     if pieces.is_empty() { continue }
     owner_name = account.name_of(db, owner_id)
@@ -60,7 +60,7 @@ export mutation mark_done(
   waiting = to_load(db, staff, firing, kiln).flat_map(it => it.pieces.map(piece => piece.id))
   seen.check_unchanged(waiting, "The pieces for this firing have changed. Check the list again.")
 
-  for owner_id, shelf in access.all_shelves(db, staff) {
+  for owner_id, shelf in access.all_shelves(db, User.of_staff(staff)) {
     var unloaded = copy shelf
     unloaded.fire(firing, left_out, kiln)
     if unloaded != shelf { db.save_shelf(owner_id, unloaded) }
@@ -102,7 +102,7 @@ export query delays_if_canceled(
   if date is some(later) { after.firings.push(Firing { ..firing, day: day_of(later) }) }
 
   var delays = List<Delay>()
-  for owner_id, shelf in access.all_shelves(db, staff) {
+  for owner_id, shelf in access.all_shelves(db, User.of_staff(staff)) {
     if shelf.leaving is none or shelf.plans(before) == shelf.plans(after) { continue }
     (was, becomes) = (shelf.clear_on(before), shelf.clear_on(after))
     delays.push(Delay { owner_id, owner_name: account.name_of(db, owner_id), was, becomes })

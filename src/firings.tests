@@ -1,5 +1,6 @@
 import tasks
-import server/scenarios
+import test_tabs { css }
+import server/scenarios { becomes_true }
 import ../share/days { date_of }
 import ../share/plan { Visit, Window }
 import ./account { joined, signed_in }
@@ -114,5 +115,47 @@ test "a member can't open a load, mark it done or cancel it" {
     expect ann.send(Server.firings.load(firing_on(ann, march(1)))) fails e and e.kind is :forbidden
     expect ann.send(marking_done(sam, march(1))) fails e and e.kind is :forbidden
     expect cancel_firing(ann, march(1)) fails e and e.kind is :forbidden
+  })
+}
+
+// ## Through the page
+
+test "staff leave a piece out of a firing, and its owner sees it in the next" with test_tabs {
+  play(() => {
+    (sam, ann, bo) = (signed_in("admin"), joined("ann"), joined("bo"))
+    _ = (record_piece(ann, "Mug", :raw), record_piece(ann, "Vase", :raw))
+    _ = (record_piece(bo, "Bowl", :raw), record_piece(bo, "Plate", :glazed))
+    for day in [march(1), march(8)] { post_firing(sam, :bisque, day) }
+    (office, home) = (sam.open_tab("/kiln"), ann.open_tab("/kiln"))
+    expect office.texts(css("li a")) == ["Open · 3 pieces", "Open · 0 pieces"]
+    expect home.texts(css(".own-pieces")) == ["Yours: Mug, Vase"] and home.count(css("li a")) == 0
+
+    office.click("Open the bisque firing on Mar 1")
+    expect office.texts(css(".load-piece")) == ["Mug", "Vase", "Bowl"]
+    office.click("ann's Vase")
+    office.click("Mark done with 2 pieces")
+    office.click("Yes, it's done")
+    expect office.texts(css("li a")) == ["Open · 1 piece"]
+    expect office.texts(css(".settled li")) == ["Bisque firing, Mon, Mar 1 Done"]
+    expect becomes_true(5s, () => home.is_visible("Yours: Vase"))
+  })
+}
+
+test "staff see whom a cancellation delays, and the member's days move" with test_tabs {
+  play(() => {
+    (sam, ann) = (signed_in("admin"), joined("ann"))
+    _ = record_piece(ann, "Mug", :glazed)
+    leave_on(ann, march(3))
+    post_firing(sam, :glaze, march(5))
+    (office, home) = (sam.open_tab("/kiln/{firing_on(sam, march(5))}"), ann.open_tab("/shelf"))
+    expect office.is_visible("1 piece so far. It can be marked done from Fri, Mar 5.")
+
+    office.click("Cancel this firing")
+    expect office.texts(css(".delays li")) == ["ann Mar 13 → no date"]
+    office.type("Fire instead on (optional)", "2027-03-09")
+    expect office.texts(css(".delays li")) == ["ann Mar 13 → Mar 17"]
+    office.click("Cancel the firing")
+    expect office.texts(css(".settled li")) == ["Glaze firing, Fri, Mar 5 Canceled"]
+    expect becomes_true(5s, () => home.texts(css(".runs li")) == ["Collect Mar 10–16"])
   })
 }

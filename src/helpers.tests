@@ -28,7 +28,7 @@ pub fn post_firing(staff: TestClient, kind: FiringKind, day: Day) {
 
 // The id of the firing that's planned for a day.
 pub fn firing_on(client: TestClient, day: Day) -> Text {
-  client.send(Server.kiln.schedule()).planned.first_where(it => it.day == day)?.id
+  client.send(Server.kiln.schedule()).planned.first_where(it => it.firing.day == day)?.firing.id
     else panic("none is planned")
 }
 

@@ -4,14 +4,20 @@ import time
 import server/backend { Now, Staff, Tx, User }
 import ../share/days { Day, day_text }
 import ../share/pottery { FiringKind, FiringStatus, Note }
+import ./access
 import ./dates
 import ./model/firing { Firing }
 import ./state { State }
 
 pub data ListedFiring { key id: Text, kind: FiringKind, day: Day, note: Text, status: FiringStatus }
 
-// `planned` has the soonest first.
-pub data Schedule { today: Day, planned: List<ListedFiring> }
+// `own_pieces` has the names of the user's pieces that will be in it. Only staff get the count.
+pub data PlannedFiring { firing: ListedFiring, own_pieces: List<Text>, piece_count: Int? }
+
+// `planned` has the soonest first, and `settled` the latest.
+pub data Schedule { today: Day, planned: List<PlannedFiring>, settled: List<ListedFiring> }
+
+const settled_shown = 12
 
 pub type Weeks = Int where 1 <= it <= 12, "Choose from 1 to 12 weeks."
 
@@ -19,10 +25,30 @@ pub fn ListedFiring.new(id: Str, firing: Firing) -> ListedFiring {
   ListedFiring { id, kind: firing.kind, day: firing.day, note: firing.note, status: firing.status }
 }
 
-export query schedule(_user: User, db: State, now: Now) -> Schedule {
-  firings =
-    db.firings.all().map(row => ListedFiring(row.key(), row.value())).sorted_by(it => it.day)
-  Schedule { today: db.today(now), planned: firings.filter(it => it.status is :planned) }
+export query schedule(user: User, db: State, now: Now) -> Schedule {
+  (kiln, own_shelf) = (db.kiln(now), access.shelf(db, user, user.id))
+  all_shelves = if access.is_staff(user) {
+    some(access.all_shelves(db, user).values())
+  } else {
+    none
+  }
+
+  var planned = List<PlannedFiring>(), settled = List<ListedFiring>()
+  for (id, firing) in db.firings.all().to_list().sorted_by(((_, it)) => it.day) {
+    if firing.status is not :planned {
+      settled.insert(0, ListedFiring(id, firing))
+      continue
+    }
+
+    planned.push(PlannedFiring {
+      firing: ListedFiring(id, firing),
+      own_pieces: own_shelf.load_for(firing, kiln).map(piece => Text(piece.description.name)),
+      piece_count: all_shelves.map(all => all.sum(shelf => shelf.load_for(firing, kiln).size)),
+    })
+  }
+
+  settled.truncate(settled_shown)
+  Schedule { today: kiln.today, planned, settled }
 }
 
 // Posts a firing on `date`, and on the same weekday after that until there are `weeks` of them.

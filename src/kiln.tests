@@ -40,7 +40,7 @@ test "a firing isn't posted in the past, years ahead, or twice" {
     expect sam.send(Server.kiln.post(:bisque, date_of(march(1)), 2, "")) fails e
       and e.message == "There's already a bisque firing on Mon, Mar 8."
     post_firing(sam, :glaze, march(8))
-    expect sam.send(Server.kiln.schedule()).planned.map(it => it.day) == [march(8), march(8)]
+    expect sam.send(Server.kiln.schedule()).planned.map(it => it.firing.day) == [march(8), march(8)]
   })
 }
 

@@ -1,8 +1,9 @@
 // The kiln's dates.
 import icons { Icon }
-import ../../share/days { Day, distance_text, month_and_day, weekday }
+import ../../share/days { day_text }
 import ../../src/account
-import ../../src/kiln { ListedFiring }
+import ../../src/kiln
+import ./firing_row { FiringRow }
 import ./layout { Shell }
 import ./post_firing { PostFiringDialog }
 
@@ -29,20 +30,27 @@ view KilnScreen() at "/kiln" in Shell {
   }
 
   if @schedule.planned.is_empty() { <p class="empty">"No firings are posted yet."</p> }
-  <ul class="list planned-firings">
-    for firing in @schedule.planned { <FiringRow firing={firing} today={@schedule.today}/> }
+  <ul class="list">
+    for planned in @schedule.planned key planned.firing.id {
+      <FiringRow planned={planned} today={@schedule.today}/>
+    }
   </ul>
-}
 
-view FiringRow(firing: ListedFiring, today: Day) {
-  <li>
-    <p class="date-tile {firing.kind.name}">
-      <small>"{weekday(firing.day)} "</small>
-      <b>{month_and_day(firing.day)}</b>
-    </p>
-    <div>
-      <h3>{firing.kind.title} <span class="muted">" {distance_text(firing.day, today)}"</span></h3>
-      if not firing.note.is_blank() { <small>{firing.note}</small> }
-    </div>
-  </li>
+  if not @schedule.settled.is_empty() {
+    <section>
+      <h2>"Done or canceled"</h2>
+      <ul class="list settled">
+        for firing in @schedule.settled {
+          <li>
+            <div>"{firing.kind.title}, {day_text(firing.day)} "</div>
+            if firing.status is :done {
+              <span class="badge success">"Done"</span>
+            } else {
+              <span class="badge">"Canceled"</span>
+            }
+          </li>
+        }
+      </ul>
+    </section>
+  }
 }

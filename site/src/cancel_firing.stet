@@ -1,0 +1,64 @@
+// Canceling a firing, with a look at whom it would delay.
+import router
+import time
+import widgets/toasts
+import ../../share/days { Day, date_of, day_text, month_and_day }
+import ../../src/firings
+import ../../src/kiln { ListedFiring }
+import ./layout { Field, FormButtons, FormDialog }
+
+pub view CancelFiringDialog(firing: ListedFiring, on.close) {
+  var instead: time.Date? = none
+  live delays = Server.firings.delays_if_canceled(firing.id, @instead)
+
+  <FormDialog
+    title="Cancel the {firing.kind.noun} on {day_text(firing.day)}?"
+    on.close={on.close()}
+  >
+    <form
+      on.submit={
+        await Server.firings.cancel(firing.id, form)
+        toasts.show("The firing is canceled.")
+        router.push("/kiln")
+      }
+    >
+      <p class="muted">
+        "Its pieces wait for the next one. Nobody loses a day for glazing or collecting."
+      </p>
+      <Field
+        label="Fire instead on (optional)"
+        name="date"
+        type="date"
+        min="{date_of(firing.day + 1)}"
+        value={edit @instead}
+      />
+      if @delays is some(delays) {
+        if delays.is_empty() {
+          <p class="alert">"This delays nobody who is leaving."</p>
+        } else {
+          <h3>"When their shelves could be cleared"</h3>
+          <ul class="list delays">
+            for delay in delays {
+              <li>
+                <div>{delay.owner_name}</div> <span>
+                  " {change_text(delay.was, delay.becomes)}"
+                </span>
+              </li>
+            }
+          </ul>
+        }
+      }
+      <FormButtons accept="Cancel the firing" on.close={on.close()}/>
+    </form>
+  </FormDialog>
+}
+
+fn change_text(was: Day?, becomes: Day?) -> Text {
+  if was == becomes {
+    "still {short_text(was)}"
+  } else {
+    "{short_text(was)} → {short_text(becomes)}"
+  }
+}
+
+fn short_text(day: Day?) -> Text { day.map(it => month_and_day(it)) else "no date" }

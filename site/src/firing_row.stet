@@ -1,0 +1,33 @@
+// A planned firing, as a row of a list.
+import ../../share/days { Day, distance_text, month_and_day, weekday }
+import ../../src/kiln { PlannedFiring }
+
+pub view FiringRow(planned: PlannedFiring, today: Day) {
+  live firing = planned.firing
+
+  <li>
+    <p class="date-tile {@firing.kind.name}">
+      <small>"{weekday(@firing.day)} "</small>
+      <b>{month_and_day(@firing.day)}</b>
+    </p>
+    <div>
+      <h3>
+        {@firing.kind.title} <span class="muted">" {distance_text(@firing.day, today)}"</span>
+      </h3>
+      if not @firing.note.is_blank() { <small>{@firing.note}</small> }
+      if not planned.own_pieces.is_empty() {
+        <p class="own-pieces">"Yours: {planned.own_pieces.join(", ")}"</p>
+      }
+    </div>
+    if planned.piece_count is some(count) {
+      if @firing.day < today { <span class="badge warning">"Overdue"</span> }
+      <a
+        class="button"
+        href="/kiln/{@firing.id}"
+        aria-label="Open the {@firing.kind.noun} on {month_and_day(@firing.day)}"
+      >
+        "Open · {count.with_noun("piece", "pieces")}"
+      </a>
+    }
+  </li>
+}
