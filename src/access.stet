@@ -23,6 +23,18 @@ pub fn shelf(db: State, user: User, owner_id: Str) -> Shelf {
   stored.read(private_rows.read_as(owner_id)) else panic("a shelf is saved under its owner's id")
 }
 
+// The same, for a change that a released shelf can't take.
+pub fn shelf_in_use(db: State, user: User, owner_id: Str) -> Shelf {
+  held = shelf(db, user, owner_id)
+  if held.released_on is not none {
+    fail calls.invalid(
+      "This shelf has been released. Staff can open it again for a returning member."
+    )
+  }
+
+  held
+}
+
 // Every shelf that has been used, by its owner's id.
 pub fn all_shelves(db: State, user: User) -> Map<Text, Shelf> {
   claim if succeeds { user.role >= Role.staff.rank() }
@@ -42,7 +54,7 @@ pub fn all_shelves(db: State, user: User) -> Map<Text, Shelf> {
 // The shelf's screen asks these too, so it offers only what the server would allow.
 
 pub fn may_change_last_day(user: User, held: Shelf, today: Day) -> Bool {
-  is_staff(user) or not held.membership_has_ended(today)
+  is_staff(user) or (held.released_on is none and not held.membership_has_ended(today))
 }
 
 pub fn check_may_change_last_day(user: User, held: Shelf, today: Day) {

@@ -26,7 +26,7 @@ export mutation set_last_day(
   seen: Seen<Day?>,
   date: time.Date,
 ) {
-  var shelf = access.shelf(db, user, owner_id)
+  var shelf = access.shelf_in_use(db, user, owner_id)
   today = db.today(tx.now)
   access.check_may_change_last_day(user, shelf, today)
   seen.check_unchanged(shelf.last_day())
@@ -37,10 +37,12 @@ export mutation set_last_day(
   db.save_shelf(owner_id, shelf)
 }
 
+// Staff also call this to welcome a former member back.
 export mutation stay(user: User, edit db: State, edit tx: Tx, owner_id: Text, seen: Seen<Day?>) {
   var shelf = access.shelf(db, user, owner_id)
   access.check_may_change_last_day(user, shelf, db.today(tx.now))
   seen.check_unchanged(shelf.last_day())
   shelf.leaving = none
+  shelf.released_on = none
   db.save_shelf(owner_id, shelf)
 }

@@ -57,13 +57,20 @@ export mutation mark_done(
     fail calls.invalid("That firing isn't until {day_text(firing.day)}.")
   }
 
-  waiting = to_load(db, staff, firing, kiln).flat_map(it => it.pieces.map(piece => piece.id))
+  loads = to_load(db, staff, firing, kiln)
+  waiting = loads.flat_map(it => it.pieces.map(piece => piece.id))
   seen.check_unchanged(waiting, "The pieces for this firing have changed. Check the list again.")
 
-  for owner_id, shelf in access.all_shelves(db, User.of_staff(staff)) {
-    var unloaded = copy shelf
-    unloaded.fire(firing, left_out, kiln)
-    if unloaded != shelf { db.save_shelf(owner_id, unloaded) }
+  spec original = db.shelves
+  for owner_id in loads.map(it => it.owner_id) {
+    // This shows the prover that a firing never releases a shelf.
+    invariant every other: Text {
+      identical(db.shelves.row(other), original.row(other)) or db.has_shelf_in_use(other)
+    }
+
+    var shelf = access.shelf_in_use(db, User.of_staff(staff), owner_id)
+    shelf.fire(firing, left_out, kiln)
+    db.save_shelf(owner_id, shelf)
   }
 
   db.firings.put(id, Firing { ..firing, status: :done })

@@ -11,6 +11,7 @@ import ./firings
 import ./kiln
 import ./pieces
 import ./shelves { PlannedPiece, ShelfView }
+import ./upkeep { ShownShelf }
 
 // The count runs on into April, so `march(32)` is April 1, and `march(0)` is February 28.
 pub fn march(number: Int) -> Day {
@@ -66,6 +67,17 @@ pub fn take_off_piece(member: TestClient, name: Str, outcome: Outcome) {
 pub fn leave_on(member: TestClient, day: Day) {
   seen = Seen.of(shelf_of(member).last_day)
   member.send(Server.departures.set_last_day(own_id(member), seen, date_of(day)))
+}
+
+// The call that would release a member's shelf, as it is now.
+pub fn releasing(member: TestClient) -> ExportCall<()> {
+  shelf = shelf_of(member)
+  shown = shelf.pieces.map(piece => piece.shown)
+  Server.upkeep.release(Seen.of(ShownShelf {
+    owner_id: shelf.owner_id,
+    last_day: shelf.last_day,
+    pieces: shown,
+  }))
 }
 
 // What the screen says of each step of each piece.

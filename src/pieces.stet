@@ -26,7 +26,7 @@ export mutation record(
   stage: Stage,
   begun: time.Date,
 ) -> Text {
-  var shelf = access.shelf(db, user, owner_id)
+  var shelf = access.shelf_in_use(db, user, owner_id)
   today = db.today(tx.now)
   begun_on = dates.nearby_day(begun, today, "begun")
   if begun_on > today {
@@ -47,7 +47,7 @@ export mutation describe(
   id: Text,
   change: Edit<Description>,
 ) -> Description {
-  var shelf = access.shelf(db, user, owner_id)
+  var shelf = access.shelf_in_use(db, user, owner_id)
   position = position_of(shelf, id)
   description = change.over(shelf.pieces[position].description)
   shelf.pieces[position].description = description
@@ -56,7 +56,7 @@ export mutation describe(
 }
 
 export mutation mark_glazed(user: User, edit db: State, edit tx: Tx, owner_id: Text, id: Text) {
-  var shelf = access.shelf(db, user, owner_id)
+  var shelf = access.shelf_in_use(db, user, owner_id)
   (position, kiln) = (position_of(shelf, id), db.kiln(tx.now))
   fired = match shelf.pieces[position].progress {
     :raw(_) => fail calls.invalid("That piece hasn't had its first firing yet.")
@@ -74,7 +74,7 @@ export mutation mark_glazed(user: User, edit db: State, edit tx: Tx, owner_id: T
 
 // For a piece that was marked glazed by mistake.
 export mutation mark_unglazed(user: User, edit db: State, edit tx: Tx, owner_id: Text, id: Text) {
-  var shelf = access.shelf(db, user, owner_id)
+  var shelf = access.shelf_in_use(db, user, owner_id)
   position = position_of(shelf, id)
   shelf.pieces[position].progress = match shelf.pieces[position].progress {
     :glazed(_, fired) => :bisqued(fired)
@@ -98,7 +98,7 @@ export mutation take_off(
   seen: Seen<ShownPiece>,
   outcome: Outcome,
 ) {
-  var shelf = access.shelf(db, user, owner_id)
+  var shelf = access.shelf_in_use(db, user, owner_id)
   if outcome is :left_behind {
     fail calls.invalid("A piece is only left behind when its shelf is released.")
   }
@@ -110,7 +110,7 @@ export mutation take_off(
 }
 
 export mutation put_back(user: User, edit db: State, owner_id: Text, id: Text) {
-  var shelf = access.shelf(db, user, owner_id)
+  var shelf = access.shelf_in_use(db, user, owner_id)
   position = shelf.past.find_where(it => it.piece.id == id)
     else fail calls.not_found("That piece isn't among those that left the shelf.")
   returned = shelf.past.remove(position).piece

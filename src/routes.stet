@@ -12,6 +12,7 @@ import ./reset
 import ./shelves
 import ./state { database }
 import ./studio_settings
+import ./upkeep
 
 // To keep one user from filling the server, add `calls_per_tenant` (`stet doc OVERLOAD`).
 pub fn config() -> http.Config {
@@ -31,6 +32,7 @@ pub fn add(edit router: backend.Router) {
   reset.add_routes(edit router)
   shelves.add_routes(edit router)
   studio_settings.add_routes(edit router)
+  upkeep.add_routes(edit router)
   backend.add_sign_out(edit router, database)
   router.background(() => account_mail.send_codes(database))
   router.background(() => account_mail.send_links(database))

@@ -17,6 +17,7 @@ pub data ShelfView {
   today: Day,
   last_day: Day?,
   clear_on: Day?,
+  released_on: Day?,
   may_change_last_day: Bool,
   pieces: List<PlannedPiece>,
   past: List<PastPieceView>,
@@ -36,6 +37,7 @@ export query one(user: User, db: State, now: Now, owner_id: Text?) -> ShelfView 
     today: kiln.today,
     last_day: shelf.last_day(),
     clear_on: shelf.clear_on(kiln),
+    released_on: shelf.released_on,
     may_change_last_day: access.may_change_last_day(user, shelf, kiln.today),
     pieces: shelf.pieces.map(piece => planned(user, piece, plan_for(piece, shelf.leaving, kiln))),
     past: shelf.past.map(it => PastPieceView {

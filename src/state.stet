@@ -36,6 +36,10 @@ pub fn State.save_shelf(edit self, owner_id: Str, take shelf: Shelf) {
   @shelves.put(owner_id, Private(owner_id, shelf))
 }
 
+pub spec fn State.has_shelf_in_use(self, owner_id: Text) -> Bool {
+  @shelves.row(owner_id) is some(stored) and opened(stored).released_on is none
+}
+
 pub const database = saved_state.Database<State>.new()
 
 // Users sign in with an email address that they've shown is theirs. Their session is in a cookie.
@@ -93,6 +97,38 @@ pub State is saved_state.Stored {
     })
 
     tx.guard_rule("a former member can't give themselves days", no_late_days)
+
+    staff_release = shelves.all_changes(before.shelves, (_, was, now) => {
+      is_staff or opened(was).released_on == opened(now).released_on
+    })
+
+    kept_staff_release =
+      tx.keeps_rule("only staff release a shelf, or open it again", staff_release)
+    proved require kept_staff_release
+
+    // A shelf whose row is removed is as good as released.
+    kiln_comes_first = shelves.all_changes(before.shelves, (_, was, now) => {
+      is_cleared = now is none or shelf_rules.is_release(opened(was), opened(now))
+      not (is_cleared and shelf_rules.has_piece_for_kiln(opened(was)))
+    })
+
+    kept_kiln_first =
+      tx.keeps_rule("no shelf is released while a piece awaits a firing", kiln_comes_first)
+    proved require kept_kiln_first
+
+    stays_empty = shelves.all_changes(before.shelves, (_, _, now) => {
+      shelf = opened(now)
+      shelf.released_on is none or shelf.pieces.is_empty()
+    })
+
+    tx.guard_rule("nothing is put on a released shelf", stays_empty)
+
+    in_good_time = shelves.all_changes(before.shelves, (_, was, now) => {
+      not shelf_rules.is_release(opened(was), opened(now))
+        or (opened(was).clear_on(before.kiln(tx.now)) is some(day) and day <= before.today(tx.now))
+    })
+
+    tx.guard_rule("no shelf is released before its owner's days are over", in_good_time)
   }
 }
 

@@ -2,7 +2,7 @@
 // would notice if a rule were weakened or removed.
 import ../share/pottery { Description }
 import ./model/leaving { Leaving }
-import ./model/piece { Piece, Progress }
+import ./model/piece { Fired, Piece, Progress }
 import ./model/studio { Allowance }
 
 fn pot(id: Str, begun_on: Day, progress: Progress) -> Piece {
@@ -18,13 +18,8 @@ fn anns_shelf() -> Shelf {
   Shelf { leaving: leaving_on(2), pieces: [pot("mug", 1, :raw(1))] }
 }
 
-// Returns whether the rules let `user_id` make this edit on day 10.
-fn is_allowed(
-  user_id: Str,
-  role: Int = 0,
-  shelf: Shelf = anns_shelf(),
-  make_edit: fn(edit State),
-) -> Bool {
+// Returns the name of the rule that stops `user_id` from making this edit on day 10, if one does.
+fn broken_rule(user_id: Str, role: Int, shelf: Shelf, make_edit: fn(edit State)) -> Text? {
   var before = State {}
   before.firings.insert("bisque", Firing { kind: :bisque, day: 12 })
   before.firings.insert("canceled", Firing { kind: :glaze, day: 11, status: :canceled })
@@ -32,7 +27,11 @@ fn is_allowed(
   var after = copy before, tx = saved_state.fake_tx(user_id, Moment.epoch() + 240h, role)
   make_edit(edit after)
   saved_state.run_rules(before, after, edit tx)
-  tx.broken_rule is none
+  tx.broken_rule.map(error => "{error.text()}")
+}
+
+fn is_allowed(user_id: Str, role: Int = 0, make_edit: fn(edit State)) -> Bool {
+  broken_rule(user_id, role, anns_shelf(), make_edit) is none
 }
 
 test "only staff can set someone else's name" {
@@ -101,4 +100,35 @@ test "a canceled firing takes no days from anyone" {
       leaving: Leaving { ..leaving_on(2), allowance },
     })
   })
+}
+
+// What stops someone from releasing Ann's shelf when it has just this piece on it.
+fn objection_to_release(user_id: Str, role: Role, piece: Piece) -> Text? {
+  released = Shelf { leaving: leaving_on(2), released_on: 10 }
+  broken_rule(user_id, role.rank(), Shelf { ..anns_shelf(), pieces: [piece] }, current => {
+    current.save_shelf("ann", released)
+  })
+}
+
+test "a shelf is only released by staff, with nothing for the kiln, once its days are over" {
+  (fired, fired_later) = (Fired { on: 2, due: 2 }, Fired { on: 3, due: 3 })
+  expect objection_to_release("sam", :staff, pot("mug", 1, :finished(fired))) is none
+  expect objection_to_release("ann", :member, pot("mug", 1, :finished(fired)))
+    == "only staff release a shelf, or open it again"
+  expect objection_to_release("sam", :staff, pot("mug", 3, each(:raw(3), :glazed(3, fired))))
+    == "no shelf is released while a piece awaits a firing"
+  expect objection_to_release("sam", :staff, pot("mug", 1, :finished(fired_later)))
+    == "no shelf is released before its owner's days are over"
+  expect not is_allowed("sam", Role.staff.rank(), current => current.shelves.remove("ann"))
+}
+
+test "nothing is put on a released shelf" {
+  released = Shelf { leaving: leaving_on(2), released_on: 9 }
+  refilled = Shelf { ..released, pieces: [pot("mug", 1, :raw(10))] }
+  expect broken_rule(
+    "sam",
+    Role.staff.rank(),
+    released,
+    current => current.save_shelf("ann", refilled),
+  ) == "nothing is put on a released shelf"
 }

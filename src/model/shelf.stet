@@ -10,8 +10,13 @@ import ./studio { Allowance }
 
 pub const max_pieces = 200
 
+// What's written on the shelf itself, such as "B4". It may be blank.
+pub type Label = Text where it.char_count() <= 20, "Keep the label to 20 characters."
+
 pub data Shelf {
+  label: Label = "",
   leaving: Leaving? = none,
+  released_on: Day? = none,
   pieces: List<Piece> = [],
   past: List<PastPiece> = [],  // the pieces that have left it, with the latest first
 }
@@ -87,6 +92,8 @@ pub fn Shelf.load_for(self, firing: Firing, kiln: Kiln) -> List<Piece> {
 
 // Moves on the pieces that were in a firing. `kiln` still has it as planned.
 pub fn Shelf.fire(edit self, firing: Firing, left_out: [Text], kiln: Kiln) {
+  claim @released_on == old @released_on
+
   for edit piece in @pieces {
     (kind, since) = piece.awaited() else continue
     if not firing.can_take(kind, since) or left_out.has(piece.id) { continue }
@@ -95,4 +102,35 @@ pub fn Shelf.fire(edit self, firing: Firing, left_out: [Text], kiln: Kiln) {
     fired = Fired { on: kiln.today, due }
     piece.progress = if kind is :bisque { :bisqued(fired) } else { :finished(fired) }
   }
+}
+
+// Why a shelf can't be released.
+pub type Hold = already_released | awaits_firing(piece_name: Text) | staying | no_date | until(Day)
+
+pub fn Shelf.hold(self, kiln: Kiln) -> Hold? {
+  // The rules would all hold if no shelf were ever released, so this claims exactly when one can
+  // be.
+  claim (result is none)
+    == (@released_on is none
+      and @clear_on(kiln) is some(day)
+      and day <= kiln.today
+      and every piece in @pieces { piece.progress is :bisqued(_) | :finished(_) })
+
+  if @released_on is not none { return :already_released }
+  if @pieces.first_where(piece => piece.awaited() is not none) is some(waiting) {
+    return :awaits_firing(waiting.description.name)
+  }
+
+  if @leaving is none { return :staying }
+  clear_on = @clear_on(kiln) else return :no_date
+  if kiln.today < clear_on { :until(clear_on) } else { none }
+}
+
+pub fn Shelf.release(edit self, today: Day) {
+  left_behind = @pieces.map(piece => PastPiece { piece, outcome: :left_behind, on: today })
+  @past = left_behind + @past
+  @past.truncate(max_pieces)
+  @pieces.clear()
+  @label = ""
+  @released_on = today
 }

@@ -30,3 +30,11 @@ pub fn keeps_days(was: Shelf, kiln_was: Kiln, now: Shelf, kiln_now: Kiln) -> Boo
       and after.collecting.days() >= before.collecting.days()
   })
 }
+
+pub fn is_release(was: Shelf, now: Shelf) -> Bool {
+  was.released_on is none and now.released_on is not none
+}
+
+pub fn has_piece_for_kiln(shelf: Shelf) -> Bool {
+  shelf.pieces.any(piece => piece.progress is :raw(_) | :glazed(_, _))
+}

@@ -1,0 +1,58 @@
+// What only staff do to a shelf: label it, and release it once its owner is finished with it.
+import calls { Edit, Seen }
+import unicode
+import server/backend { Staff, Tx, User }
+import ../share/days { Day, day_text }
+import ./access
+import ./model/shelf { Hold, Label, Shelf }
+import ./pieces { ShownPiece }
+import ./state { State }
+
+// A shelf as staff saw it when they decided to release it.
+pub data ShownShelf { owner_id: Text, last_day: Day?, pieces: List<ShownPiece> }
+
+pub fn ShownShelf.new(owner_id: Str, held: Shelf) -> ShownShelf {
+  ShownShelf { owner_id, last_day: held.last_day(), pieces: held.pieces.map(it => ShownPiece(it)) }
+}
+
+export mutation release(staff: Staff, edit db: State, edit tx: Tx, seen: Seen<ShownShelf>) {
+  (owner_id, kiln) = (seen.value.owner_id, db.kiln(tx.now))
+  var shelf = access.shelf(db, User.of_staff(staff), owner_id)
+
+  // This goes by the saved shelf, and comes first since it says more than "it has changed".
+  if shelf.hold(kiln) is some(hold) { fail calls.invalid(reason_for(hold)) }
+  seen.check_unchanged(ShownShelf(owner_id, shelf))
+  shelf.release(kiln.today)
+  db.save_shelf(owner_id, shelf)
+}
+
+fn reason_for(hold: Hold) -> Text {
+  match hold {
+    :already_released => "That shelf has already been released."
+    :awaits_firing(name) => "That shelf can't be released, because “{name}” awaits a firing."
+    :staying => "That shelf can't be released, because its owner isn't leaving."
+    :no_date => "That shelf can't be released, because a piece needs a firing that isn't posted."
+    :until(day) => "That shelf can't be released until {day_text(day)}."
+  }
+}
+
+// Two people can't share a label, or releasing one's shelf would clear the other's pots.
+export mutation set_label(
+  staff: Staff,
+  edit db: State,
+  owner_id: Text,
+  change: Edit<Label>,
+) -> Label {
+  user = User.of_staff(staff)
+  var shelf = access.shelf_in_use(db, user, owner_id)
+  label = change.over(shelf.label)
+  is_taken = access.all_shelves(db, user).any((id, other) => {
+    id != owner_id and unicode.name_key(other.label) == unicode.name_key(label)
+  })
+
+  if is_taken and not label.is_blank() { fail calls.invalid("Someone else has shelf {label}.") }
+
+  shelf.label = label
+  db.save_shelf(owner_id, shelf)
+  label
+}

@@ -1,0 +1,152 @@
+import tasks
+import server/scenarios { TestClient, kill, start }
+import ../share/days { date_of }
+import ../share/pottery { Description }
+import ./account { joined, signed_in }
+import ./helpers {
+  cancel_firing, finish_firing, leave_on, march, own_id, post_firing, record_piece, releasing,
+  shelf_of, skip_days, take_off_piece,
+}
+import ./main { play }
+import ./people { invited }
+import ./departures
+import ./shelves
+
+with scenarios
+
+fn refusal(staff: TestClient, member: TestClient) -> Text {
+  staff.send(releasing(member)) catch e { return e.message }
+  "none"
+}
+
+test "a shelf is kept through both firings and every extra day, and no longer" {
+  play(() => {
+    (sam, ann) = (signed_in("admin"), joined("ann"))
+    expect refusal(sam, ann).ends_with("its owner isn't leaving.")
+    mug = record_piece(ann, "Mug", :raw)
+    leave_on(ann, march(1))
+    post_firing(sam, :bisque, march(2))
+
+    skip_days(1)
+    expect refusal(sam, ann).ends_with("“Mug” awaits a firing.")
+    finish_firing(sam, march(2))
+    expect refusal(sam, ann).ends_with("a piece needs a firing that isn't posted.")
+
+    skip_days(1)
+    ann.send(Server.pieces.mark_glazed(own_id(ann), mug))
+    post_firing(sam, :glaze, march(4))
+    cancel_firing(sam, march(4))
+    skip_days(10)
+    expect refusal(sam, ann).ends_with("“Mug” awaits a firing.")
+
+    post_firing(sam, :glaze, march(13))
+    finish_firing(sam, march(13))
+    kill()
+    start([])
+    skip_days(7)
+    expect refusal(sam, ann) == "That shelf can't be released until Sun, Mar 21."
+    skip_days(1)
+    expect refusal(sam, ann) == "none"
+    expect shelf_of(ann).pieces.is_empty() and shelf_of(ann).past[0].outcome is :left_behind
+    expect refusal(sam, ann) == "That shelf has already been released."
+  })
+}
+
+test "collecting the last piece frees the shelf early" {
+  play(() => {
+    (sam, ann) = (signed_in("admin"), joined("ann"))
+    _ = record_piece(ann, "Mug", :finished)
+    leave_on(ann, march(1))
+    take_off_piece(ann, "Mug", :collected)
+    expect refusal(sam, ann).ends_with("until Tue, Mar 2.")
+    skip_days(1)
+    expect ann.send(releasing(ann)) fails e and e.kind is :forbidden
+    expect refusal(sam, ann) == "none"
+  })
+}
+
+test "an old screen can't release a shelf that has a piece for the kiln, or one it didn't show" {
+  play(() => {
+    (sam, ann) = (signed_in("admin"), joined("ann"))
+    leave_on(ann, march(1))
+    skip_days(1)
+    from_old_screen = releasing(ann)
+    _ = record_piece(ann, "Late", :raw, begun_on: march(2))
+    expect sam.send(from_old_screen) fails e and e.message.ends_with("“Late” awaits a firing.")
+
+    post_firing(sam, :bisque, march(2))
+    finish_firing(sam, march(2))
+    expect sam.send(from_old_screen) fails e and e.code == "changed_elsewhere"
+    expect refusal(sam, ann) == "none"
+  })
+}
+
+test "if a piece is recorded as its shelf is released, just one of those happens" {
+  play(() => {
+    simulate(only: [], () => {
+      (sam, ann) = (signed_in("admin"), joined("ann"))
+      leave_on(ann, march(1))
+      skip_days(1)
+      calls = [
+        sam.new_call(releasing(ann)),
+        ann.new_call(
+          Server.pieces.record(own_id(ann), Description { name: "Mug" }, :raw, date_of(march(2)))
+        ),
+      ]
+      replies = tasks.map_index(2, i => calls[i].send())
+      expect replies.count(reply => reply.status() == 200) == 1
+      expect (shelf_of(ann).released_on is none) == (shelf_of(ann).pieces.size == 1)
+      expect shelf_of(ann).past.is_empty()
+    })
+  })
+}
+
+test "a released shelf takes nothing until staff welcome its owner back" {
+  play(() => {
+    (sam, ann) = (signed_in("admin"), joined("ann"))
+    mug = record_piece(ann, "Mug", :finished)
+    leave_on(ann, march(1))
+    skip_days(8)
+    sam.send(releasing(ann))
+    putting_back = Server.pieces.put_back(own_id(ann), mug)
+    expect sam.send(putting_back) fails e and e.message.contains("has been released")
+    expect record_piece(ann, "Bowl", :raw, march(9)) fails e
+      and e.message.contains("has been released")
+
+    returning = Server.departures.stay(own_id(ann), Seen.of(some(march(1))))
+    expect ann.send(returning) fails e and e.kind is :forbidden
+    sam.send(returning)
+    ann.send(putting_back)
+  })
+}
+
+test "a label belongs to one shelf until that's released" {
+  play(() => {
+    (sam, ann, bo) = (signed_in("admin"), joined("ann"), joined("bo"))
+    labeling = Server.upkeep.set_label(own_id(bo), Edit.of("", "b4"))
+    _ = sam.send(Server.upkeep.set_label(own_id(ann), Edit.of("", "B4")))
+    expect sam.send(labeling) fails e and e.message == "Someone else has shelf b4."
+    expect bo.send(labeling) fails e and e.kind is :forbidden
+
+    leave_on(ann, march(1))
+    skip_days(1)
+    sam.send(releasing(ann))
+    expect sam.send(labeling) == "b4"
+  })
+}
+
+test "an invitation isn't deleted while that person has pieces on their shelf" {
+  play(() => {
+    sam = signed_in("admin")
+    sam.send(Server.people.invite("Cy", "cy@example.com", :member))
+    id = sam.send(Server.people.list()).first_where(it => it.is_invited)?.id else never
+    _ = sam.send(Server.pieces.record(id, Description { name: "Mug" }, :raw, date_of(march(1))))
+    expect sam.send(Server.people.withdraw(id)) fails e
+      and e.message.contains("pieces on their shelf")
+
+    mug = Seen.of(sam.send(Server.shelves.one(id)).pieces[0].shown)
+    sam.send(Server.pieces.take_off(id, mug, :discarded))
+    sam.send(Server.people.withdraw(id))
+    expect sam.send(Server.shelves.one(id)) fails e and e.kind is :not_found
+  })
+}
