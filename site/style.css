@@ -27,8 +27,8 @@
 .with-aside > aside:empty { display: none }
 @media (width >= 60rem) { .with-aside:has(> aside:not(:empty)) { grid-template-columns: minmax(0, 1fr) 21rem } }
 
-.staying { display: flex; flex-wrap: wrap; align-items: center; gap: .75rem; padding: .75rem 1rem; border-radius: var(--radius); background: var(--muted) }
-.staying > p { flex: 1 1 14rem }
+.banner { display: flex; flex-wrap: wrap; align-items: center; gap: .75rem; padding: .75rem 1rem; border-radius: var(--radius); background: var(--muted) }
+.banner > p { flex: 1 1 14rem }
 
 .pot-row { display: flex; justify-content: center; align-items: end }
 .small-pots { --pot-size: 2rem }

@@ -7,18 +7,23 @@ import ./access
 import ./account
 import ./model/piece { Piece }
 import ./model/planner { plan_for }
+import ./model/shelf { Label }
 import ./pieces { ShownPiece }
 import ./state { State }
+import ./upkeep { ShownShelf }
 
 pub data ShelfView {
   owner_id: Text,
   owner_name: Text,
   is_mine: Bool,
+  label: Label,
   today: Day,
   last_day: Day?,
   clear_on: Day?,
   released_on: Day?,
   may_change_last_day: Bool,
+  may_manage: Bool,
+  to_release: ShownShelf?,  // Only staff get this, once they may release it.
   pieces: List<PlannedPiece>,
   past: List<PastPieceView>,
 }
@@ -30,15 +35,19 @@ pub data PastPieceView { shown: ShownPiece, outcome: Outcome, on: Day }
 export query one(user: User, db: State, now: Now, owner_id: Text?) -> ShelfView {
   id = owner_id else user.id
   (shelf, kiln) = (access.shelf(db, user, id), db.kiln(now))
+  may_manage = access.is_staff(user)
   ShelfView {
     owner_id: id,
     owner_name: account.name_of(db, id),
     is_mine: id == user.id,
+    label: shelf.label,
     today: kiln.today,
     last_day: shelf.last_day(),
     clear_on: shelf.clear_on(kiln),
     released_on: shelf.released_on,
     may_change_last_day: access.may_change_last_day(user, shelf, kiln.today),
+    may_manage,
+    to_release: if may_manage and shelf.hold(kiln) is none { ShownShelf(id, shelf) } else { none },
     pieces: shelf.pieces.map(piece => planned(user, piece, plan_for(piece, shelf.leaving, kiln))),
     past: shelf.past.map(it => PastPieceView {
       shown: ShownPiece(it.piece),

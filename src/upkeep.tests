@@ -1,5 +1,6 @@
 import tasks
-import server/scenarios { TestClient, kill, start }
+import test_tabs { css }
+import server/scenarios { TestClient, kill, start, wait }
 import ../share/days { date_of }
 import ../share/pottery { Description }
 import ./account { joined, signed_in }
@@ -148,5 +149,51 @@ test "an invitation isn't deleted while that person has pieces on their shelf" {
     sam.send(Server.pieces.take_off(id, mug, :discarded))
     sam.send(Server.people.withdraw(id))
     expect sam.send(Server.shelves.one(id)) fails e and e.kind is :not_found
+  })
+}
+
+// ## Through the page
+
+test "staff label a shelf, release it, and welcome its owner back" with test_tabs {
+  play(() => {
+    ann = joined("ann")
+    _ = record_piece(ann, "Mug", :finished)
+    leave_on(ann, march(1))
+    office = signed_in("admin").open_tab("/shelves/{own_id(ann)}")
+    office.click("Label")
+    office.type("Shelf label", "B4")
+    office.click("Save")
+    expect office.is_visible("Shelf B4 · 1 piece") and not office.is_visible("Release ann's shelf")
+
+    skip_days(8)
+    home = ann.open_tab("/shelf")
+    expect not home.is_visible("Label") and not home.is_visible("Release ann's shelf")
+    office.click("Release ann's shelf")
+    expect office.is_visible("These will be recorded as left behind: Mug.")
+    office.click("Release")
+    wait(3s)
+    expect home.is_visible("This shelf was released on Tue, Mar 9.")
+    expect not home.is_visible("Record a piece") and not home.is_visible("Welcome ann back")
+
+    office.click("Welcome ann back")
+    wait(3s)
+    expect home.is_visible("Record a piece")
+  })
+}
+
+test "a release that's overtaken by a glazed piece is refused, and says why" with test_tabs {
+  play(() => {
+    (sam, ann) = (signed_in("admin"), joined("ann"))
+    mug = record_piece(ann, "Mug", :bisqued)
+    leave_on(ann, march(1))
+    skip_days(13)
+    office = sam.open_tab("/shelves/{own_id(ann)}")
+    office.click("Release ann's shelf")
+    office.set_network(:late_request(2s))
+    office.click("Release")
+    sam.send(Server.pieces.mark_glazed(own_id(ann), mug))
+    wait(5s)
+    expect office.has_text(css("body"), "can't be released, because “Mug” awaits a firing.")
+    expect shelf_of(ann).released_on is none
   })
 }

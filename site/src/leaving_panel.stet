@@ -30,7 +30,7 @@ pub view LeavingPanel(shelf: ShelfView) {
       <ClearingStat shelf={shelf}/>
     </dl>
   } else {
-    <div class="staying">
+    <div class="banner">
       <Icon name={icons.calendar_clock}/>
       <p>
         <b>"No leaving date. "</b>

@@ -1,6 +1,6 @@
 // A shelf. Members open their own, and staff open anyone's.
 import icons { Icon }
-import ../../share/days { month_and_day }
+import ../../share/days { day_text, month_and_day }
 import ../../src/pieces
 import ../../src/shelves { ShelfView }
 import ./calendar { ExtraDays }
@@ -9,6 +9,7 @@ import ./leaving_panel { LeavingPanel }
 import ./piece_card { PieceCard }
 import ./piece_forms { RecordPieceDialog }
 import ./pot { Pot }
+import ./staff_tools { LabelButton, ReleaseButton, WelcomeBackButton }
 
 view MyShelf() at "/shelf" in Shell {
   live shelf = await Server.shelves.one(none)
@@ -23,39 +24,29 @@ view MembersShelf(owner_id: Text) at "/shelves/{owner_id}" in Shell {
 }
 
 view ShelfPage(shelf: ShelfView) {
-  live title = if shelf.is_mine { "My shelf" } else { "{shelf.owner_name}'s shelf" }
-  var is_recording = false
-
-  <title>{@title}</title>
-  <header>
-    <hgroup>
-      <h1>{@title}</h1>
-      <p>{shelf.pieces.size.with_noun("piece", "pieces")}</p>
-    </hgroup>
-    <button class="primary" on.click={@is_recording = true}>
-      <Icon name={icons.plus}/>
-      "Record a piece"
-    </button>
-  </header>
-  if @is_recording {
-    <RecordPieceDialog
-      owner_id={shelf.owner_id}
-      today={shelf.today}
-      on.close={@is_recording = false}
-    />
+  <ShelfHeader shelf={shelf}/>
+  if shelf.released_on is some(day) {
+    <div class="banner">
+      <Icon name={icons.archive}/>
+      <p>
+        <b>"This shelf was released on {day_text(day)}. "</b>
+        "Staff can open it again for a returning member."
+      </p>
+      if shelf.may_manage { <WelcomeBackButton shelf={shelf}/> }
+    </div>
+  } else {
+    <LeavingPanel shelf={shelf}/>
   }
-
-  <LeavingPanel shelf={shelf}/>
   <div class="with-aside">
     <div class="stack">
-      if shelf.pieces.is_empty() { <EmptyShelf/> }
+      if shelf.pieces.is_empty() and shelf.released_on is none { <EmptyShelf/> }
       for piece in shelf.pieces key piece.shown.id {
         <PieceCard owner_id={shelf.owner_id} piece={piece} today={shelf.today}/>
       }
       if not shelf.past.is_empty() { <PastPieces shelf={shelf}/> }
     </div>
     <aside class="stack">
-      if shelf.last_day is some(last_day) {
+      if shelf.last_day is some(last_day) and shelf.released_on is none {
         <ExtraDays
           plans={shelf.pieces.map(piece => piece.plan)}
           last_day={last_day}
@@ -65,6 +56,39 @@ view ShelfPage(shelf: ShelfView) {
       }
     </aside>
   </div>
+}
+
+view ShelfHeader(shelf: ShelfView) {
+  live title = if shelf.is_mine { "My shelf" } else { "{shelf.owner_name}'s shelf" }
+  var is_recording = false
+
+  <title>{@title}</title>
+  <header>
+    <hgroup>
+      <h1>{@title}</h1>
+      <p>
+        if not shelf.label.is_blank() { "Shelf {shelf.label} · " }
+        {shelf.pieces.size.with_noun("piece", "pieces")}
+      </p>
+    </hgroup>
+    if shelf.released_on is none {
+      if shelf.may_manage { <LabelButton shelf={shelf}/> }
+      if shelf.to_release is some(shown) {
+        <ReleaseButton shelf={shown} owner_name={shelf.owner_name}/>
+      }
+      <button class="primary" on.click={@is_recording = true}>
+        <Icon name={icons.plus}/>
+        "Record a piece"
+      </button>
+    }
+  </header>
+  if @is_recording {
+    <RecordPieceDialog
+      owner_id={shelf.owner_id}
+      today={shelf.today}
+      on.close={@is_recording = false}
+    />
+  }
 }
 
 view EmptyShelf() {
@@ -87,13 +111,15 @@ view PastPieces(shelf: ShelfView) {
         <li>
           <Pot shape={past.shown.description.shape} stage={past.shown.stage}/>
           <div>{name} <small>"{past.outcome.title}, {month_and_day(past.on)}"</small></div>
-          <button
-            class="ghost small"
-            aria-label="Put {name} back"
-            on.click={await Server.pieces.put_back(shelf.owner_id, past.shown.id)}
-          >
-            "Put back"
-          </button>
+          if shelf.released_on is none {
+            <button
+              class="ghost small"
+              aria-label="Put {name} back"
+              on.click={await Server.pieces.put_back(shelf.owner_id, past.shown.id)}
+            >
+              "Put back"
+            </button>
+          }
         </li>
       }
     </ul>
