@@ -9,6 +9,7 @@ import ./kiln
 import ./people
 import ./pieces
 import ./reset
+import ./roster
 import ./shelves
 import ./state { database }
 import ./studio_settings
@@ -30,6 +31,7 @@ pub fn add(edit router: backend.Router) {
   people.add_routes(edit router)
   pieces.add_routes(edit router)
   reset.add_routes(edit router)
+  roster.add_routes(edit router)
   shelves.add_routes(edit router)
   studio_settings.add_routes(edit router)
   upkeep.add_routes(edit router)

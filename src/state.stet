@@ -36,6 +36,11 @@ pub fn State.save_shelf(edit self, owner_id: Str, take shelf: Shelf) {
   @shelves.put(owner_id, Private(owner_id, shelf))
 }
 
+// A new member's shelf is listed from the start, so that staff can label it.
+pub fn State.add_shelf(edit self, owner_id: Str) {
+  if not @shelves.has(owner_id) { @save_shelf(owner_id, Shelf {}) }
+}
+
 pub spec fn State.has_shelf_in_use(self, owner_id: Text) -> Bool {
   @shelves.row(owner_id) is some(stored) and opened(stored).released_on is none
 }

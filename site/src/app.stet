@@ -8,6 +8,7 @@ import ./firing_screen
 import ./kiln_screen
 import ./people_screen
 import ./reset_screens
+import ./roster_screen
 import ./settings_screen
 import ./shelf_screen
 import ./sign_in { SignInForm }

@@ -37,6 +37,7 @@ pub view Shell(children: view()) in Layout {
         <NavLink section="shelf" icon={icons.coffee} label="My shelf"/>
         <NavLink section="kiln" icon={icons.flame} label="Kiln"/>
         if @me.is_staff {
+          <NavLink section="shelves" icon={icons.library} label="Shelves"/>
           <NavLink section="people" icon={icons.users} label="People"/>
         }
         if @me.is_admin {

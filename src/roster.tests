@@ -1,0 +1,36 @@
+import test_tabs { css }
+import server/scenarios
+import ./account { joined, signed_in }
+import ./helpers { leave_on, march, record_piece, releasing, skip_days }
+import ./main { play }
+import ./people { invited }
+
+with scenarios
+
+test "staff see every member's shelf, with those to act on first" with test_tabs {
+  play(() => {
+    sam = signed_in("admin")
+    (_, _, cy, di, ed) = (joined("ann"), invited("bo"), joined("cy"), joined("di"), joined("ed"))
+    (flo, _) = (joined("flo"), invited("clerk", :staff))
+    _ = (record_piece(cy, "Mug", :raw), record_piece(cy, "Bowl", :finished))
+    _ = record_piece(di, "Vase", :finished)
+    leave_on(cy, march(20))
+    for member in [di, ed, copy flo] { leave_on(member, march(1)) }
+    skip_days(1)
+    sam.send(releasing(flo))
+
+    tab = sam.open_tab("/shelves")
+    expect tab.texts(css("tbody tr")) == [
+      "ed Ready to release 0 0 Mon, Mar 1 Tue, Mar 2",
+      "di Finishing up 1 0 Mon, Mar 1 Tue, Mar 9",
+      "cy Leaving 2 1 Sat, Mar 20 Needs a firing",
+      "ann Member 0 0",
+      "bo Member 0 0",
+      "flo Released 0 0 Mon, Mar 1",
+    ]
+
+    tab.click("cy")
+    expect tab.is_visible("cy's shelf")
+    expect cy.send(Server.roster.list()) fails e and e.kind is :forbidden
+  })
+}
