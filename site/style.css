@@ -37,6 +37,8 @@
 .date-tile small { display: block; color: inherit }
 .date-tile.bisque { color: var(--kiln); background: var(--kiln-wash) }
 .date-tile.glaze { color: var(--glazing); background: var(--glazing-wash) }
+.for-glazing { color: var(--glazing); background: var(--glazing-wash) }
+.for-collecting { color: var(--collecting); background: var(--collecting-wash) }
 .own-pieces { color: var(--primary-text); font-size: .875rem }
 h3 > .muted { font: 400 .875rem var(--font-sans) }
 

@@ -68,7 +68,7 @@ fn set_up_users(name: Str) -> Customer {
     staff: [copy admin, copy clerk],  // They may see every user's data.
     staff_only: [
       "/_calls/people/*", "/_calls/studio_settings/*", "/_calls/kiln/post", "/_calls/firings/*",
-      "/_calls/upkeep/*", "/_calls/roster/*",
+      "/_calls/upkeep/*", "/_calls/desk/*", "/_calls/roster/*",
     ],
     refused: [(signed_out, "/_calls/account/me"), (clerk, only_for_admins)],
     leavers: [(leaver, admin.new_call(Server.people.set_disabled(leaver_id, true)))],

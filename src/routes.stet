@@ -4,6 +4,7 @@ import server/http
 import ./account
 import ./account_mail
 import ./departures
+import ./desk
 import ./firings
 import ./kiln
 import ./people
@@ -26,6 +27,7 @@ pub fn config() -> http.Config {
 pub fn add(edit router: backend.Router) {
   account.add_routes(edit router)
   departures.add_routes(edit router)
+  desk.add_routes(edit router)
   firings.add_routes(edit router)
   kiln.add_routes(edit router)
   people.add_routes(edit router)

@@ -2,6 +2,7 @@
 import calls { CallError }
 import router
 import site
+import ../../src/account
 import ./layout { Layout, Shell }
 import ./account_screen
 import ./firing_screen
@@ -12,11 +13,16 @@ import ./roster_screen
 import ./settings_screen
 import ./shelf_screen
 import ./sign_in { SignInForm }
+import ./today_screen
 
 const config = site.Config {}
 
 view Home() at "/" in Shell {
-  task go_to_first_screen { router.replace("/shelf") }
+  live me = await Server.account.me()
+
+  task go_to_first_screen {
+    router.replace(if @me.is_staff { "/today" } else { "/shelf" })
+  }
 }
 
 // This takes a screen's place if there's no such address, or if a query that the screen awaits is

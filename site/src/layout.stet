@@ -34,11 +34,14 @@ pub view Shell(children: view()) in Layout {
     <header>
       <a class="brand" href="/"><Icon name={icons.amphora}/>"Last Pots"</a>
       <nav aria-label="Main">
-        <NavLink section="shelf" icon={icons.coffee} label="My shelf"/>
-        <NavLink section="kiln" icon={icons.flame} label="Kiln"/>
         if @me.is_staff {
+          <NavLink section="today" icon={icons.sun} label="Today"/>
+          <NavLink section="kiln" icon={icons.flame} label="Kiln"/>
           <NavLink section="shelves" icon={icons.library} label="Shelves"/>
           <NavLink section="people" icon={icons.users} label="People"/>
+        } else {
+          <NavLink section="shelf" icon={icons.coffee} label="My shelf"/>
+          <NavLink section="kiln" icon={icons.flame} label="Kiln"/>
         }
         if @me.is_admin {
           <NavLink section="settings" icon={icons.settings} label="Settings"/>

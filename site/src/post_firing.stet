@@ -4,8 +4,9 @@ import ../../share/pottery { FiringKind }
 import ../../src/kiln
 import ./layout { Field, FormButtons, FormDialog }
 
-pub view PostFiringDialog(today: Day, on.close) {
+pub view PostFiringDialog(today: Day, kind: FiringKind = :bisque, on.close) {
   <FormDialog title="Post a firing" on.close={on.close()}>
+    // allow(unchecked-edit): this only adds a firing, and the kind is just a suggestion.
     <form
       on.submit={
         await Server.kiln.post(form)
@@ -14,8 +15,8 @@ pub view PostFiringDialog(today: Day, on.close) {
     >
       <label>
         "Kind"
-        <select name="kind">
-          for kind in FiringKind.all { <option value={kind.name}>{kind.title}</option> }
+        <select name="kind" value={kind.name}>
+          for choice in FiringKind.all { <option value={choice.name}>{choice.title}</option> }
         </select>
       </label>
       <div class="field-pair">

@@ -40,6 +40,7 @@ view RosterScreen() at "/shelves" in Shell {
       <h1>"Shelves"</h1>
       <p>"Open one to see its pieces, or to act for its owner."</p>
     </hgroup>
+    <a class="button" href="/shelf">"My own shelf"</a>
   </header>
   <data_table.Toolbar table={@table}/>
   <data_table.Table table={@table} label="Shelves" empty="Shelves appear here as members join.">

@@ -1,0 +1,63 @@
+// What staff need to know today.
+import server/backend { Now, Staff, User }
+import ../share/days { Day }
+import ../share/plan { Plan }
+import ../share/pottery { FiringKind }
+import ../share/visits { Run, extra_days }
+import ./access
+import ./account
+import ./model/piece { Piece }
+import ./state { State }
+import ./upkeep { ShownShelf }
+
+pub data Desk {
+  visitors: List<Visitor> = [],
+  to_release: List<Releasable> = [],
+  gaps: List<Gap> = [],
+}
+
+// A former member who may come in today, and what for.
+pub data Visitor { key owner_id: Text, name: Text, runs: List<Run> }
+
+pub data Releasable { name: Text, label: Text, shelf: ShownShelf }
+
+// Pieces that have no firing to go into. One on or after the day `from` would take them all.
+pub data Gap { key kind: FiringKind, pieces: Int, from: Day }
+
+export query overview(staff: Staff, db: State, now: Now) -> Desk {
+  kiln = db.kiln(now)
+  var desk = Desk {}, needs = List<(FiringKind, Day)>()
+  for owner_id, shelf in access.all_shelves(db, User.of_staff(staff)) {
+    (name, plans) = (account.name_of(db, owner_id), shelf.plans(kiln))
+    for i, piece in shelf.pieces {
+      if firing_needed(piece, plans[i]) is some(need) { needs.push(need) }
+    }
+
+    last_day = shelf.last_day() else continue
+    runs = extra_days(plans, last_day).filter(run => run.first <= kiln.today <= run.last)
+    if not runs.is_empty() { desk.visitors.push(Visitor { owner_id, name, runs }) }
+    if shelf.hold(kiln) is none {
+      desk.to_release.push(Releasable {
+        name,
+        label: shelf.label,
+        shelf: ShownShelf(owner_id, shelf),
+      })
+    }
+  }
+
+  desk.visitors.sort_by(visitor => visitor.name.lower_ascii())
+  desk.gaps = FiringKind.all.filter_map(kind => gap(kind, needs, kiln.today))
+  desk
+}
+
+// The kind of firing that a piece's plan lacks, and the first day on which one would do.
+fn firing_needed(piece: Piece, plan: Plan) -> (FiringKind, Day)? {
+  if plan.first_firing is not :not_posted and plan.second_firing is not :not_posted { return none }
+  if plan.glazing is :earned(window) and window.last() is some(last) { return (:glaze, last + 1) }
+  piece.awaited()
+}
+
+fn gap(kind: FiringKind, needs: [(FiringKind, Day)], today: Day) -> Gap? {
+  days = needs.filter(need => need.0 == kind).map(need => need.1)
+  Gap { kind, pieces: days.size, from: max(try days.max(), today) }
+}
