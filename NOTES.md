@@ -46,4 +46,4 @@
 - A shelf holds at most 200 pieces. It remembers the last 200 that left it, which can be put back until it's released.
 - Releasing a shelf records what's still on it as left behind, and frees its label. No two shelves in use share a label.
 - An invitation can't be deleted while there are pieces on that person's shelf.
-- A member is told, on their shelf and by email, when a firing takes, leaves out or delays their pieces, and when staff change their leaving date, take a piece off their shelf or release it.
+- A member is told, on their shelf and by email, when posting, finishing or canceling a firing changes the plan for one of their pieces. They're also told when staff change their leaving date, take a piece off their shelf or release it. The shelf shows the latest ten updates.

@@ -7,7 +7,7 @@ import ../share/days { Day }
 import ../share/plan { Plan }
 import ./model/shelf { Shelf }
 import ./roles { Role }
-import ./state { State }
+import ./state { State, Update }
 
 pub fn is_staff(user: User) -> Bool { user.role >= Role.staff.rank() }
 
@@ -48,6 +48,19 @@ pub fn all_shelves(db: State, user: User) -> Map<Text, Shelf> {
   }
 
   shelves
+}
+
+// What a shelf's owner has been told, with the latest first. It's empty for a stranger.
+pub fn updates(db: State, user: User, owner_id: Str) -> List<Update> {
+  claim result.is_empty() or user.id == owner_id or user.role >= Role.staff.rank()
+
+  if user.id != owner_id and not is_staff(user) { return [] }
+  reader = private_rows.read_as(owner_id)
+  db.updates.all()
+    .under(owner_id)
+    .reversed()
+    .values()
+    .filter_map(stored => copy stored.read(reader))
 }
 
 // ## What takes staff, once a membership or a deadline has passed

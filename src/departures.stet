@@ -2,9 +2,11 @@
 import calls { Seen }
 import time
 import server/backend { Now, Tx, User }
-import ../share/days { Day, day_of }
+import ../share/days { Day, day_of, day_text }
 import ./access
 import ./dates
+import ./model/wording
+import ./news
 import ./state { State }
 
 // What a leaving date would mean, before it's given.
@@ -35,6 +37,8 @@ export mutation set_last_day(
   access.check_may_leave_on(user, last_day, today)
   shelf.give_notice(last_day, today, db.studio.allowance)
   db.save_shelf(owner_id, shelf)
+  line = wording.clearing(shelf, db.kiln(tx.now))
+  news.tell(edit db, edit tx, owner_id, "Staff set your last day to {day_text(last_day)}.", [line])
 }
 
 // Staff also call this to welcome a former member back.
@@ -45,4 +49,5 @@ export mutation stay(user: User, edit db: State, edit tx: Tx, owner_id: Text, se
   shelf.leaving = none
   shelf.released_on = none
   db.save_shelf(owner_id, shelf)
+  news.tell(edit db, edit tx, owner_id, "Staff removed your leaving date.")
 }

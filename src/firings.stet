@@ -8,6 +8,7 @@ import ./account
 import ./dates
 import ./kiln { ListedFiring }
 import ./model/firing { Firing, Kiln }
+import ./news
 import ./pieces { ShownPiece }
 import ./state { State }
 
@@ -61,6 +62,7 @@ export mutation mark_done(
   waiting = loads.flat_map(it => it.pieces.map(piece => piece.id))
   seen.check_unchanged(waiting, "The pieces for this firing have changed. Check the list again.")
 
+  earlier = news.plans_now(db, staff, tx.now)
   spec original = db.shelves
   for owner_id in loads.map(it => it.owner_id) {
     // This shows the prover that a firing never releases a shelf.
@@ -74,11 +76,13 @@ export mutation mark_done(
   }
 
   db.firings.put(id, Firing { ..firing, status: :done })
+  news.tell_those_affected(edit db, edit tx, staff, earlier, "{title_of(firing)} is done.")
 }
 
 // With a `date`, this also posts a firing to take its place.
-export mutation cancel(_staff: Staff, edit db: State, edit tx: Tx, id: Text, date: time.Date?) {
+export mutation cancel(staff: Staff, edit db: State, edit tx: Tx, id: Text, date: time.Date?) {
   firing = still_planned(db, id)
+  earlier = news.plans_now(db, staff, tx.now)
   db.firings.put(id, Firing { ..firing, status: :canceled })
   if date is some(later) {
     day = dates.nearby_day(later, db.today(tx.now), "date")
@@ -88,6 +92,8 @@ export mutation cancel(_staff: Staff, edit db: State, edit tx: Tx, id: Text, dat
 
     kiln.add_firing(edit db, edit tx, Firing { ..firing, day })
   }
+
+  news.tell_those_affected(edit db, edit tx, staff, earlier, "{title_of(firing)} is canceled.")
 }
 
 // How a cancellation would move the day for clearing one departing member's shelf.
@@ -117,6 +123,8 @@ export query delays_if_canceled(
 
   delays
 }
+
+fn title_of(firing: Firing) -> Text { "The {firing.kind.noun} on {day_text(firing.day)}" }
 
 fn find(db: State, id: Str) -> Firing {
   db.firings.get(id) else fail calls.not_found("There's no such firing.")

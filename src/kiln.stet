@@ -7,6 +7,7 @@ import ../share/pottery { FiringKind, FiringStatus, Note }
 import ./access
 import ./dates
 import ./model/firing { Firing }
+import ./news
 import ./state { State }
 
 pub data ListedFiring { key id: Text, kind: FiringKind, day: Day, note: Text, status: FiringStatus }
@@ -53,7 +54,7 @@ export query schedule(user: User, db: State, now: Now) -> Schedule {
 
 // Posts a firing on `date`, and on the same weekday after that until there are `weeks` of them.
 export mutation post(
-  _staff: Staff,
+  staff: Staff,
   edit db: State,
   edit tx: Tx,
   kind: FiringKind,
@@ -62,9 +63,18 @@ export mutation post(
   note: Note,
 ) {
   first = dates.nearby_day(date, db.today(tx.now), "date")
+  earlier = news.plans_now(db, staff, tx.now)
   for week in 0..weeks {
     add_firing(edit db, edit tx, Firing { kind, day: first + 7 * week, note })
   }
+
+  headline = if weeks == 1 {
+    "A {kind.noun} is posted for {day_text(first)}."
+  } else {
+    "Weekly {kind.noun}s are posted from {day_text(first)}."
+  }
+
+  news.tell_those_affected(edit db, edit tx, staff, earlier, headline)
 }
 
 pub fn add_firing(edit db: State, edit tx: Tx, firing: Firing) {

@@ -18,8 +18,13 @@ import ./people
 import ./routes
 import ./state { database }
 
-// Nothing else can look inside a saved shelf.
-claim never uses private_rows.read_as except [access.shelf, access.all_shelves, state.State.rules]
+// Nothing else can look inside a saved shelf, or what its owner was told.
+claim never uses private_rows.read_as except [
+  access.shelf,
+  access.all_shelves,
+  access.updates,
+  state.State.rules,
+]
 
 fn main() {
   system.private_file_modes()  // so that this machine's other users can't read what it saves

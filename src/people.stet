@@ -78,6 +78,7 @@ export mutation withdraw(staff: Staff, edit db: State, edit tx: Tx, id: Text) {
     fail calls.invalid("There are pieces on their shelf. Take those off it first.")
   }
 
+  for key in db.updates.all().under(id).keys() { db.updates.remove(key) }
   db.shelves.remove(id)
   db.names.remove(id)
 }

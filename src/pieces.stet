@@ -8,6 +8,7 @@ import ./dates
 import ./model/piece { Piece, progress_at }
 import ./model/planner { plan_for }
 import ./model/shelf { Shelf, max_pieces }
+import ./news
 import ./state { State }
 
 // A piece as someone saw it when they decided to take it off the shelf.
@@ -107,6 +108,8 @@ export mutation take_off(
   seen.check_unchanged(ShownPiece(shelf.pieces[position]))
   shelf.take_off(position, outcome, db.today(tx.now))
   db.save_shelf(owner_id, shelf)
+  line = "{seen.value.description.name}: {outcome.title.lower_ascii()}."
+  news.tell(edit db, edit tx, owner_id, "Staff took a piece off your shelf.", [line])
 }
 
 export mutation put_back(user: User, edit db: State, owner_id: Text, id: Text) {

@@ -26,10 +26,12 @@ pub data ShelfView {
   to_release: ShownShelf?,  // Only staff get this, once they may release it.
   pieces: List<PlannedPiece>,
   past: List<PastPieceView>,
+  updates: List<UpdateView>,
 }
 
 pub data PlannedPiece { shown: ShownPiece, begun_on: Day, plan: Plan, may_mark_glazed: Bool }
 pub data PastPieceView { shown: ShownPiece, outcome: Outcome, on: Day }
+pub data UpdateView { on: Day, headline: Text, lines: List<Text> }
 
 // With no `owner_id`, this is the user's own shelf.
 export query one(user: User, db: State, now: Now, owner_id: Text?) -> ShelfView {
@@ -54,6 +56,8 @@ export query one(user: User, db: State, now: Now, owner_id: Text?) -> ShelfView 
       outcome: it.outcome,
       on: it.on,
     }),
+    updates: access.updates(db, user, id)
+      .map(it => UpdateView { on: it.on, headline: it.headline, lines: it.lines }),
   }
 }
 

@@ -15,6 +15,9 @@ import ./roles { Role }
 pub type UserName = Text
   where not it.is_blank() and it.char_count() <= 100, "Enter a name of up to 100 characters."
 
+// Something that a member was told about their shelf.
+pub data Update { on: Day, headline: Text, lines: List<Text> }
+
 pub type State {
   pub studio: Studio = Studio {},
 
@@ -22,6 +25,9 @@ pub type State {
   pub names: store.Table<Text, UserName> = store.Table(),
   pub firings: store.Table<Text, Firing> = store.Table(),          // by id
   pub shelves: store.Table<Text, Private<Shelf>> = store.Table(),  // by owner's id
+
+  // By their owner's id, and then their own.
+  pub updates: store.Table<(Text, Text), Private<Update>> = store.Table(),
 }
 
 pub State is store.Tables
@@ -64,11 +70,14 @@ pub State is saved_state.Stored {
   // This runs after every change, whichever mutation, job or sign-up made it. If a rule is broken,
   // nothing is saved. A rule with a `proved require` is also proved for every mutation.
   fn rules(before: State, after: State, edit tx: saved_state.Tx) {
-    State { studio, names, firings, shelves } = after
+    State { studio, names, firings, shelves, updates } = after
     is_staff = tx.role >= Role.staff.rank()
 
     only_own_name = names.all_changes(before.names, (member_id, _, _) => member_id == tx.user_id)
     tx.guard_rule("only staff can set someone else's name", only_own_name or is_staff)
+
+    staff_tell = updates.all_changes(before.updates, (_, _, _) => is_staff)
+    tx.guard_rule("only what staff do is reported to a member", staff_tell)
 
     may_set_up = studio == before.studio or tx.role >= Role.admin.rank()
     kept_settings = tx.keeps_rule("only an admin changes the settings", may_set_up)

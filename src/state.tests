@@ -132,3 +132,9 @@ test "nothing is put on a released shelf" {
     current => current.save_shelf("ann", refilled),
   ) == "nothing is put on a released shelf"
 }
+
+test "only what staff do is reported to a member" {
+  update = Private("ann", Update { on: 10, headline: "Hello", lines: [] })
+  expect is_allowed("sam", Role.staff.rank(), current => current.updates.put(("ann", "1"), update))
+  expect not is_allowed("bo", current => current.updates.put(("ann", "1"), update))
+}

@@ -5,6 +5,7 @@ import server/backend { Staff, Tx, User }
 import ../share/days { Day, day_text }
 import ./access
 import ./model/shelf { Hold, Label, Shelf }
+import ./news
 import ./pieces { ShownPiece }
 import ./state { State }
 
@@ -22,8 +23,15 @@ export mutation release(staff: Staff, edit db: State, edit tx: Tx, seen: Seen<Sh
   // This goes by the saved shelf, and comes first since it says more than "it has changed".
   if shelf.hold(kiln) is some(hold) { fail calls.invalid(reason_for(hold)) }
   seen.check_unchanged(ShownShelf(owner_id, shelf))
+  line = match shelf.pieces.size {
+    0 => "Nothing was left on it. Thank you for potting with us."
+    1 => "1 piece was left behind."
+    else => "{shelf.pieces.size} pieces were left behind."
+  }
+
   shelf.release(kiln.today)
   db.save_shelf(owner_id, shelf)
+  news.tell(edit db, edit tx, owner_id, "Your shelf has been released.", [line])
 }
 
 fn reason_for(hold: Hold) -> Text {

@@ -54,6 +54,7 @@ view ShelfPage(shelf: ShelfView) {
           clear_on={shelf.clear_on}
         />
       }
+      if not shelf.updates.is_empty() { <Updates shelf={shelf}/> }
     </aside>
   </div>
 }
@@ -124,4 +125,19 @@ view PastPieces(shelf: ShelfView) {
       }
     </ul>
   </details>
+}
+
+view Updates(shelf: ShelfView) {
+  <div class="card stack">
+    <h2>"Updates"</h2>
+    <ul class="updates" tabindex="0" aria-label="Updates">
+      for i, update in shelf.updates key i {
+        <li>
+          <small>{month_and_day(update.on)}</small>
+          <b>{update.headline}</b>
+          for j, line in update.lines key j { <p>{line}</p> }
+        </li>
+      }
+    </ul>
+  </div>
 }

@@ -1,0 +1,63 @@
+// Puts a change of plans into words, for the member whose shelf it is.
+import /share/days { day_text, range_text }
+import /share/plan { KilnStep, Plan, Visit }
+import /share/pottery { Stage }
+import ./firing { Kiln }
+import ./shelf { Shelf }
+
+const most_pieces_named = 6
+
+// Says where each piece stands if its plan isn't what it `was`. It's empty if none has changed.
+pub fn changes(shelf: Shelf, was: [Plan], kiln: Kiln) -> List<Text> {
+  var lines = List<Text>()
+  for i, plan in shelf.plans(kiln) {
+    piece = shelf.pieces[i]
+    if was.get(i) != plan {
+      lines.push("{piece.description.name}: {next_steps(piece.stage(), plan)}.")
+    }
+  }
+
+  if lines.size > most_pieces_named {
+    others = lines.size - most_pieces_named
+    lines.truncate(most_pieces_named)
+    lines.push("And {others} more.")
+  }
+
+  if not lines.is_empty() and shelf.leaving is not none { lines.push(clearing(shelf, kiln)) }
+  lines
+}
+
+pub fn clearing(shelf: Shelf, kiln: Kiln) -> Text {
+  day = shelf.clear_on(kiln) else return "Your shelf is kept until the firings it needs are posted."
+  "Your shelf can be cleared from {day_text(day)}."
+}
+
+fn next_steps(stage: Stage, plan: Plan) -> Text {
+  steps = [
+    firing_text("first firing", plan.first_firing),
+    visit_text("glaze", plan.glazing, stage is :bisqued),
+    firing_text("second firing", plan.second_firing),
+    visit_text("collect", plan.collecting, stage is :finished),
+  ]
+  said = steps.filter_map(step => step)
+  if said.is_empty() { "out of the kiln, with no extra days" } else { said.join(", ") }
+}
+
+fn firing_text(name: Str, step: KilnStep) -> Text? {
+  match step {
+    :booked(day) => "{name} {range_text(day, day)}"
+    :not_posted => "{name} not posted yet"
+    else => none
+  }
+}
+
+fn visit_text(verb: Str, visit: Visit, is_next: Bool) -> Text? {
+  match visit {
+    :any_day if is_next => "ready to {verb}"
+    :earned(window) => match (window.first, window.last()) {
+      (some(first), some(last)) => "{verb} {range_text(first, last)}"
+      else => "{window.days.with_noun("day", "days")} to {verb}"
+    }
+    else => none
+  }
+}

@@ -1,0 +1,90 @@
+// Tells a member what staff have done that affects them. It's shown on their shelf, and mailed too,
+// since someone who has left won't be looking at the page.
+import json { Json }
+import smtp
+import server/backend { Staff, Tx, User }
+import server/jobs
+import server/mail
+import server/private_rows { Private }
+import ../share/plan { Plan }
+import ./access
+import ./mail_settings
+import ./model/wording
+import ./state { database, State, Update }
+
+const updates_kept = 10
+
+// Nobody is told of what they did themselves.
+pub fn tell(edit db: State, edit tx: Tx, owner_id: Str, headline: Str, lines: [Text] = []) {
+  if owner_id == tx.user_id { return }
+
+  update = Update { on: db.today(tx.now), headline, lines: lines.map(line => copy line) }
+  db.updates.insert((owner_id, tx.new_id()), Private(owner_id, update))
+  for i, key in db.updates.all().under(owner_id).reversed().keys() {
+    if i >= updates_kept { db.updates.remove(key) }
+  }
+
+  text = lines.map(line => "{line}\n").join("")
+  Letters {}.add(edit tx, owner_id, Letter { to: owner_id, subject: headline, text })
+}
+
+// Every shelf's plans, by its owner's id, from before a change to the kiln.
+pub type EarlierPlans = Map<Text, List<Plan>>
+
+pub fn plans_now(db: State, staff: Staff, now: Moment) -> EarlierPlans {
+  kiln = db.kiln(now)
+  var plans = Map<Text, List<Plan>>()
+  for owner_id, shelf in access.all_shelves(db, User.of_staff(staff)) {
+    plans[owner_id] = shelf.plans(kiln)
+  }
+
+  plans
+}
+
+pub fn tell_those_affected(
+  edit db: State,
+  edit tx: Tx,
+  staff: Staff,
+  earlier: EarlierPlans,
+  headline: Str,
+) {
+  kiln = db.kiln(tx.now)
+  for owner_id, shelf in access.all_shelves(db, User.of_staff(staff)) {
+    lines = wording.changes(shelf, earlier.get(owner_id) else continue, kiln)
+    if not lines.is_empty() { tell(edit db, edit tx, owner_id, headline, lines) }
+  }
+}
+
+// ## Mail
+
+// `to` is a member's id.
+data Letter { to: Text, subject: Text, text: Text }
+Letter is Json { is_saved = true }
+
+data Letters {}
+
+Letters is jobs.Queue {
+  name = "letters"
+  Value = Letter
+}
+
+// Sends the letters until the server stops.
+pub fn send_letters() { Letters {}.run_calls(database, :one_peer, send) }
+
+// If mail isn't set up, which the log says at the start, the update is only on the shelf.
+fn send(job: jobs.Job<Letter>) {
+  (mailer, site_url) = (mail_settings.mailer(), mail_settings.site_url()) catch _ { return }
+  member = database.members().get(job.value.to) else return
+  if member.disabled or member.invited { return }
+
+  address = smtp.Address.parse_international(member.name) else return
+  link: Href = "{site_url}/shelf"
+  message = smtp.Mail {
+    sender: smtp.Mailbox { name: "Last Pots", address: mailer.sender },
+    to: [smtp.Mailbox { name: "", address }],
+    subject: job.value.subject,
+    text: "{job.value.subject}\n\n{job.value.text}\nYour shelf has the latest dates: {link}\n",
+  }
+
+  jobs.require_sent(mail.try_send_smtp(mailer.relay, job.idempotency_key, message))
+}
