@@ -5,6 +5,7 @@
 
 :root {
   --font-heading: "Iowan Old Style", "Palatino Linotype", Palatino, Georgia, serif;
+  --font-size: 15px;
   --radius: 10px;
 
   /* Each kind of day has one color everywhere, with a pale wash to go behind it. */
@@ -15,6 +16,11 @@
   --collecting: light-dark(#1f6a52, #8ad6ba);
   --collecting-wash: light-dark(#d2eddc, #17382d);
 }
+
+h2 { font-family: var(--font-heading); font-size: 1.2rem }
+main section { border-top-color: var(--border) }
+.list > li { align-items: center }
+.list h3 { margin: 0 }
 
 .account-link { display: flex; align-items: center; gap: .5rem; color: inherit; text-decoration: none }
 .short-form { max-width: 30rem }

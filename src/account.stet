@@ -1,5 +1,5 @@
 // Joining, signing in, and a user's own account.
-import calls
+import calls { Edit }
 import server/backend { Password, Session, User }
 import ../share/joining { anyone_may_join }
 import ./access
@@ -11,15 +11,21 @@ pub type UserName = state.UserName
 
 pub fn name_of(db: State, user_id: Str) -> Text { db.names.get(user_id) else "" }
 
-pub data Me { id: Text, name: Text, is_staff: Bool, is_admin: Bool }
+pub data Me { id: Text, name: UserName, is_staff: Bool, is_admin: Bool }
 
 export query me(user: User, db: State) -> Me {
   Me {
     id: user.id,
-    name: name_of(db, user.id),
+    name: db.names.get(user.id) else panic("every account is given a name"),
     is_staff: access.is_staff(user),
     is_admin: user.role >= Role.admin.rank(),
   }
+}
+
+export mutation rename(user: User, edit db: State, change: Edit<UserName>) -> UserName {
+  name = change.over(db.names.get(user.id) else fail calls.not_found())
+  db.names.put(user.id, name)
+  name
 }
 
 // The page calls this twice: the first call mails a code, and the second brings it. Without that, a
