@@ -29,7 +29,10 @@ main section { border-top-color: var(--border) }
 .field-pair { display: grid; grid-template-columns: repeat(auto-fit, minmax(11rem, 1fr)); gap: 1rem; align-items: start }
 
 .with-aside { display: grid; gap: 1.5rem; align-items: start; margin-top: 1.5rem }
-@media (width < 40rem) { .stats dt + dd { font-size: 1.25rem } }
+@media (width < 40rem) {
+  .stats dt + dd { font-size: 1.25rem }
+  .stats > :last-child { grid-column: 1 / -1 }
+}
 .with-aside > aside:empty { display: none }
 @media (width >= 60rem) { .with-aside:has(> aside:not(:empty)) { grid-template-columns: minmax(0, 1fr) 21rem } }
 
@@ -43,6 +46,7 @@ main section { border-top-color: var(--border) }
 .date-tile small { display: block; color: inherit }
 .date-tile.bisque { color: var(--kiln); background: var(--kiln-wash) }
 .date-tile.glaze { color: var(--glazing); background: var(--glazing-wash) }
+.badges { display: flex; flex-wrap: wrap; gap: .25rem; margin: .25rem 0 0 }
 .for-glazing { color: var(--glazing); background: var(--glazing-wash) }
 .for-collecting { color: var(--collecting); background: var(--collecting-wash) }
 .own-pieces { color: var(--primary-text); font-size: .875rem }

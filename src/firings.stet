@@ -40,7 +40,8 @@ fn to_load(db: State, staff: Staff, firing: Firing, kiln: Kiln) -> List<ShelfLoa
     loads.push(ShelfLoad { owner_id, owner_name, last_day: shelf.last_day(), pieces })
   }
 
-  loads.sorted_by(it => it.owner_name.lower_ascii())
+  // If the kiln is too small, those who are leaving should be loaded first.
+  loads.sorted_by(it => (it.last_day is none, it.owner_name.lower_ascii()))
 }
 
 // `seen` has the ids of the pieces that the screen listed, so that one which has been recorded

@@ -126,16 +126,17 @@ test "staff leave a piece out of a firing, and its owner sees it in the next" wi
     _ = (record_piece(ann, "Mug", :raw), record_piece(ann, "Vase", :raw))
     _ = (record_piece(bo, "Bowl", :raw), record_piece(bo, "Plate", :glazed))
     for day in [march(1), march(8)] { post_firing(sam, :bisque, day) }
+    leave_on(bo, march(30))
     (office, home) = (sam.open_tab("/kiln"), ann.open_tab("/kiln"))
-    expect office.texts(css("li a")) == ["Open · 3 pieces", "Open · 0 pieces"]
+    expect office.texts(css("li a")) == ["3 pieces", "0 pieces"]
     expect home.texts(css(".own-pieces")) == ["Yours: Mug, Vase"] and home.count(css("li a")) == 0
 
     office.click("Open the bisque firing on Mar 1")
-    expect office.texts(css(".load-piece")) == ["Mug", "Vase", "Bowl"]
+    expect office.texts(css(".load-piece")) == ["Bowl", "Mug", "Vase"]
     office.click("ann's Vase")
     office.click("Mark done with 2 pieces")
     office.click("Yes, it's done")
-    expect office.texts(css("li a")) == ["Open · 1 piece"]
+    expect office.texts(css("li a")) == ["1 piece"]
     expect office.texts(css(".settled li")) == ["Bisque firing, Mon, Mar 1 Done"]
     expect becomes_true(5s, () => home.is_visible("Yours: Vase"))
   })

@@ -2,7 +2,9 @@
 import test_tabs { css, role }
 import server/scenarios { wait }
 import ./account { joined, signed_in }
-import ./helpers { leave_on, march, skip_days, post_firing, record_piece, shelf_of, steps_shown }
+import ./helpers {
+  firing_on, leave_on, march, own_id, skip_days, post_firing, record_piece, shelf_of, steps_shown,
+}
 import ./main { play }
 
 with scenarios, test_tabs
@@ -130,5 +132,45 @@ test "a former member's screen counts down their days" {
     skip_days(7)
     expect tab.texts(css(".leaving dt + dd")) == ["Tue, Mar 2", "No visit", "Sun, Mar 14"]
     expect tab.is_visible("None are left.")
+  })
+}
+
+test "a former member is told that a new piece earns no days" {
+  play(() => {
+    ann = joined("ann")
+    leave_on(ann, march(1))
+    skip_days(1)
+    tab = ann.open_tab("/shelf")
+    tab.click("Record a piece")
+    expect tab.has_text(css("dialog"), "begun after Mon, Mar 1 earns no extra days.")
+    tab.type("Name", "Late mug")
+    tab.click("Put it on the shelf")
+    expect tab.has_text(css(".piece"), "This was begun after the last day of membership")
+    expect steps_shown(tab) == "No date yet | No extra days | Skipped | No extra days"
+  })
+}
+
+test "every screen fits a phone, even with the longest names" {
+  play(() => {
+    (sam, ann) = (signed_in("admin"), joined("annemarie-van-der-westhuizen"))
+    _ = (record_piece(ann, "W".repeat(60), :raw), record_piece(ann, "Bowl", :finished))
+    post_firing(sam, :bisque, march(1))
+    leave_on(ann, march(1))
+    skip_days(1)
+    tab = sam.open_tab("/today")
+    tab.resize(360, 740)
+    (shelf, firing) = (own_id(ann), firing_on(sam, march(1)))
+    paths: List<Text> = [
+      "/today",
+      "/kiln",
+      "/kiln/{firing}",
+      "/shelves",
+      "/shelves/{shelf}",
+      "/people",
+    ]
+    for path in paths {
+      tab.visit(path)
+      expect not tab.overflows_horizontally(css("html"))
+    }
   })
 }

@@ -1,4 +1,5 @@
 // A planned firing, as a row of a list.
+import icons { Icon }
 import ../../share/days { Day, distance_text, month_and_day, weekday }
 import ../../src/kiln { PlannedFiring }
 
@@ -15,18 +16,21 @@ pub view FiringRow(planned: PlannedFiring, today: Day) {
         {@firing.kind.title} <span class="muted">" {distance_text(@firing.day, today)}"</span>
       </h3>
       if not @firing.note.is_blank() { <small>{@firing.note}</small> }
+      if @firing.day < today {
+        <p class="badges"><span class="badge warning">"Not marked done yet"</span></p>
+      }
       if not planned.own_pieces.is_empty() {
         <p class="own-pieces">"Yours: {planned.own_pieces.join(", ")}"</p>
       }
     </div>
     if planned.piece_count is some(count) {
-      if @firing.day < today { <span class="badge warning">"Overdue"</span> }
       <a
         class="button"
         href="/kiln/{@firing.id}"
         aria-label="Open the {@firing.kind.noun} on {month_and_day(@firing.day)}"
       >
-        "Open · {count.with_noun("piece", "pieces")}"
+        {count.with_noun("piece", "pieces")}
+        <Icon name={icons.chevron_right}/>
       </a>
     }
   </li>

@@ -16,7 +16,7 @@ view KilnScreen() at "/kiln" in Shell {
   <header>
     <hgroup>
       <h1>"Kiln"</h1>
-      <p>"A piece goes into the first firing of its kind after it's ready."</p>
+      <p>"A piece's first firing is a bisque firing, and its second is a glaze firing."</p>
     </hgroup>
     if @me.is_staff {
       <button class="primary" on.click={@is_posting = true}>

@@ -63,7 +63,7 @@ view TodayStat(shelf: ShelfView, last_day: Day) {
         }
       </dd>
       if @next is some(next) {
-        <dd>"{next.purpose.title} from {day_text(next.first)}"</dd>
+        <dd>"Next: {next.purpose.title.lower_ascii()} from {day_text(next.first)}"</dd>
       }
     }
   </div>

@@ -66,6 +66,11 @@ pub view PieceCard(owner_id: Text, piece: PlannedPiece, today: Day) {
         </Menu>
       </div>
     </header>
+    if piece.plan.collecting is :not_earned {
+      <p class="alert warning">
+        "This was begun after the last day of membership, so it earns no extra days."
+      </p>
+    }
     <Steps plan={piece.plan} stage={@stage} today={today}/>
   </article>
   if @is_editing {

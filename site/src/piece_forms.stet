@@ -1,11 +1,11 @@
 // The forms for recording a piece and for editing it.
 import editing { Draft }
-import ../../share/days { Day, date_of }
+import ../../share/days { Day, date_of, day_text }
 import ../../share/pottery { Description, Shape, Stage }
 import ../../src/pieces { ShownPiece }
 import ./layout { Field, FormButtons, FormDialog }
 
-pub view RecordPieceDialog(owner_id: Text, today: Day, on.close) {
+pub view RecordPieceDialog(owner_id: Text, today: Day, last_day: Day?, on.close) {
   var draft = Draft<Description>.blank()
 
   <FormDialog title="Record a piece" on.close={on.close()}>
@@ -34,6 +34,11 @@ pub view RecordPieceDialog(owner_id: Text, today: Day, on.close) {
           required
         />
       </div>
+      if last_day is some(day) and day < today {
+        <p class="alert warning">
+          "A piece that's begun after {day_text(day)} earns no extra days. Only staff can record an earlier one now."
+        </p>
+      }
       <FormButtons accept="Put it on the shelf" on.close={on.close()}/>
     </form>
   </FormDialog>

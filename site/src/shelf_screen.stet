@@ -87,6 +87,7 @@ view ShelfHeader(shelf: ShelfView) {
     <RecordPieceDialog
       owner_id={shelf.owner_id}
       today={shelf.today}
+      last_day={shelf.last_day}
       on.close={@is_recording = false}
     />
   }

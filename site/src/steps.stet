@@ -48,7 +48,9 @@ view FiringStep(title: Str, step: KilnStep, is_next: Bool, today: Day) {
 }
 
 view VisitStep(title: Str, color: Literal, visit: Visit, is_next: Bool, today: Day) {
-  live standing = standing_of(visit is :done, visit is :missed | :not_earned, is_next)
+  live has_run_out = visit is :earned(window) and window.last() is some(last) and last < today
+  live standing =
+    standing_of(visit is :done, visit is :missed | :not_earned or @has_run_out, is_next)
 
   <Step
     title={title}

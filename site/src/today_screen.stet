@@ -65,12 +65,16 @@ view GapAlert(gap: Gap, today: Day) {
 view VisitorRow(visitor: Visitor) {
   <li>
     <Avatar name={visitor.name}/>
-    <div><a href="/shelves/{visitor.owner_id}">{visitor.name}</a></div>
-    for run in visitor.runs key run.purpose {
-      <span class="badge for-{run.purpose.name}">
-        "{run.purpose.title} until {month_and_day(run.last)}"
-      </span>
-    }
+    <div>
+      <a href="/shelves/{visitor.owner_id}">{visitor.name}</a>
+      <p class="badges">
+        for run in visitor.runs key run.purpose {
+          <span class="badge for-{run.purpose.name}">
+            "{run.purpose.title} until {month_and_day(run.last)}"
+          </span>
+        }
+      </p>
+    </div>
   </li>
 }
 
@@ -83,7 +87,7 @@ view ReleasableRow(ready: Releasable) {
       <a href="/shelves/{ready.shelf.owner_id}">{ready.name}</a>
       <small>
         if not ready.label.is_blank() { "Shelf {ready.label} · " }
-        if @left == 0 { "Empty" } else { "{@left.with_noun("piece", "pieces")} left behind" }
+        if @left == 0 { "Empty" } else { "{@left.with_noun("piece", "pieces")} left" }
       </small>
     </div>
     <ReleaseButton shelf={ready.shelf} owner_name={ready.name}/>
