@@ -76,7 +76,12 @@ export mutation mark_done(
     db.save_shelf(owner_id, shelf)
   }
 
-  db.firings.put(id, Firing { ..firing, status: :done })
+  db.firings.put(id, Firing {
+    ..firing,
+    status: :done,
+    left_out: waiting.filter(it => left_out.has(it)),
+  })
+
   news.tell_those_affected(edit db, edit tx, staff, earlier, "{title_of(firing)} is done.")
 }
 

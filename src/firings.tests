@@ -50,6 +50,18 @@ test "a piece has as many days after a cancellation, a full kiln and a late unlo
   })
 }
 
+test "a piece that's left out of the first firing it was due in loses no days" {
+  play(() => {
+    (sam, ann) = (signed_in("admin"), joined("ann"))
+    mug = record_piece(ann, "Mug", :glazed)
+    leave_on(ann, march(20))
+    for day in [march(1), march(8)] { post_firing(sam, :glaze, day) }
+    expect piece_named(ann, "Mug").plan.collecting == between(march(2), march(20))
+    sam.send(marking_done(sam, march(1), left_out: [mug]))
+    expect piece_named(ann, "Mug").plan.collecting == between(march(9), march(27))
+  })
+}
+
 test "a cancellation can post a later firing, and its preview is what then happens" {
   play(() => {
     (sam, ann, bo) = (signed_in("admin"), joined("ann"), joined("bo"))

@@ -2,7 +2,13 @@
 import /share/days { Day }
 import /share/pottery { FiringKind, FiringStatus, Note }
 
-pub data Firing { kind: FiringKind, day: Day, note: Note = "", status: FiringStatus = :planned }
+pub data Firing {
+  kind: FiringKind,
+  day: Day,
+  note: Note = "",
+  status: FiringStatus = :planned,
+  left_out: List<Text> = [],  // the ids of the pieces that were waiting for it, but didn't go in
+}
 
 // Every firing that was ever posted, in any order, as they stand `today`.
 pub data Kiln { firings: List<Firing>, today: Day }
@@ -12,10 +18,9 @@ pub fn Firing.can_take(self, kind: FiringKind, since: Day) -> Bool {
   @status is :planned and @kind == kind and since <= @day
 }
 
-// The same, but whatever has become of the firing. If one was done on the very day that the piece
-// began to wait, the piece is taken to have come too late for it.
-fn Firing.could_have_taken(self, kind: FiringKind, since: Day) -> Bool {
-  @kind == kind and (since < @day or (since == @day and @status is not :done))
+// The same, but also true if the firing has been canceled, or was done without the piece.
+fn Firing.could_have_taken(self, piece_id: Text, kind: FiringKind, since: Day) -> Bool {
+  @kind == kind and since <= @day and (@status is not :done or @left_out.has(piece_id))
 }
 
 // The day of the firing that the piece will go into, if one is posted.
@@ -32,16 +37,21 @@ pub fn Kiln.next_firing(self, kind: FiringKind, since: Day) -> Day? {
 }
 
 // The day of the first firing that the piece could have been in. Canceling one doesn't move it.
-pub fn Kiln.first_due(self, kind: FiringKind, since: Day) -> Day? {
+pub fn Kiln.first_due(self, piece_id: Text, kind: FiringKind, since: Day) -> Day? {
   claim if result is some(day) {
-    any firing in @firings { firing.could_have_taken(kind, since) and firing.day == day }
+    any firing in @firings {
+      firing.could_have_taken(piece_id, kind, since) and firing.day == day
+    }
   }
 
   claim every firing in @firings {
-    if firing.could_have_taken(kind, since) { result is some(day) and day <= firing.day }
+    if firing.could_have_taken(piece_id, kind, since) { result is some(day) and day <= firing.day }
   }
 
-  @firings.filter(firing => firing.could_have_taken(kind, since)).map(firing => firing.day).min()
+  @firings
+    .filter(firing => firing.could_have_taken(piece_id, kind, since))
+    .map(firing => firing.day)
+    .min()
 }
 
 // The day on which the piece should come out. An overdue firing can't be done before today.

@@ -47,7 +47,7 @@ fn firings_awaited(piece: Piece, kiln: Kiln) -> (KilnStep, KilnStep?) {
 fn plan_with_days(piece: Piece, leaving: Leaving, kiln: Kiln) -> Plan {
   match piece.progress {
     :raw(since) => {
-      (out, due) = (kiln.expected_out(:bisque, since), kiln.first_due(:bisque, since))
+      (out, due) = (kiln.expected_out(:bisque, since), kiln.first_due(piece.id, :bisque, since))
       glazing = window_after(out, due, leaving.allowance.glazing, leaving)
       plan_to_glaze(booking(out), glazing, leaving, kiln)
     }
@@ -56,7 +56,7 @@ fn plan_with_days(piece: Piece, leaving: Leaving, kiln: Kiln) -> Plan {
       plan_to_glaze(:done, glazing, leaving, kiln)
     }
     :glazed(since, _) => {
-      (out, due) = (kiln.expected_out(:glaze, since), kiln.first_due(:glaze, since))
+      (out, due) = (kiln.expected_out(:glaze, since), kiln.first_due(piece.id, :glaze, since))
       plan_to_collect(booking(out), window_after(out, due, leaving.allowance.collecting, leaving))
     }
     :finished(fired) => plan_to_collect(

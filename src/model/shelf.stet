@@ -98,7 +98,7 @@ pub fn Shelf.fire(edit self, firing: Firing, left_out: [Text], kiln: Kiln) {
     (kind, since) = piece.awaited() else continue
     if not firing.can_take(kind, since) or left_out.has(piece.id) { continue }
 
-    due = kiln.first_due(kind, since) else panic("this firing could take it")
+    due = kiln.first_due(piece.id, kind, since) else panic("this firing could take it")
     fired = Fired { on: kiln.today, due }
     piece.progress = if kind is :bisque { :bisqued(fired) } else { :finished(fired) }
   }

@@ -1,0 +1,53 @@
+// Runs a kiln at random, and watches what happens to one piece's days.
+import /share/pottery { Description, FiringKind }
+import ./piece { Progress }
+
+type Few = Int where 0 <= it <= 3
+type LastDay = Int where 0 <= it <= 20
+type Step = post(FiringKind, Few) | cancel(Few) | finish(Few, is_left_out: Bool) | sleep
+
+fn shelf_with(progress: Progress, last_day: Day) -> Shelf {
+  Shelf {
+    leaving: Leaving { last_day, given_on: 0, allowance: Allowance {} },
+    pieces: [Piece { id: "mug", description: Description { name: "Mug" }, begun_on: 0, progress }],
+  }
+}
+
+fn take_step(edit shelf: Shelf, edit kiln: Kiln, step: Step) {
+  match step {
+    :post(kind, ahead) => kiln.firings.push(Firing { kind, day: kiln.today + ahead })
+    :cancel(i) => if kiln.firings.get(i)?.status == :planned { kiln.firings[i].status = :canceled }
+    :finish(i, is_left_out) => {
+      firing = copy (kiln.firings.get(i) else return)
+      if firing.status is not :planned or firing.day > kiln.today { return }
+      left_out: List<Text> = if is_left_out { ["mug"] } else { [] }
+      shelf.fire(firing, left_out, kiln)
+      kiln.firings[i] = Firing { ..firing, status: :done, left_out }
+    }
+    :sleep => kiln.today += 1
+  }
+}
+
+test "nothing that happens to the kiln takes a day from a piece" (
+  steps: List<Step>,
+  last_day: LastDay,
+  is_glazed: Bool,
+) {
+  progress: Progress = if is_glazed { :glazed(0, Fired { on: 0, due: 0 }) } else { :raw(0) }
+  var shelf = shelf_with(progress, last_day), kiln = Kiln { firings: [], today: 0 }
+  for step in steps {
+    was = copy shelf.plans(kiln)[0]
+    take_step(edit shelf, edit kiln, step)
+    now = copy shelf.plans(kiln)[0]
+    has_run_out = now.glazing is :missed and (step is :sleep or was.glazing is :missed)
+    expect now.glazing.days() >= was.glazing.days() or has_run_out
+    expect now.collecting.days() >= was.collecting.days()
+  }
+}
+
+test "a piece that's left out on the day that it was recorded loses no days" {
+  var shelf = shelf_with(:raw(0), 20), kiln = Kiln { firings: [], today: 0 }
+  steps: List<Step> = [:post(:bisque, 0), :post(:bisque, 3), :finish(0, true)]
+  for step in steps { take_step(edit shelf, edit kiln, step) }
+  expect shelf.plans(kiln)[0].glazing.days() == 20
+}
