@@ -43,7 +43,7 @@
 
 ### Shelves
 - A piece can be recorded at any stage. Its start date can't be in the future, and can't be edited.
-- A shelf holds at most 200 pieces. It remembers the last 200 that left it, which can be put back until it's released.
+- A shelf holds at most 200 pieces. It remembers the last 200 that left it, which can be put back until it's released. A former member can only put one back on the day that it was taken off.
 - Releasing a shelf records what's still on it as left behind, and frees its label. No two shelves in use share a label.
 - An invitation can't be deleted while there are pieces on that person's shelf.
 - A member is told, on their shelf and by email, when posting, finishing or canceling a firing changes the plan for one of their pieces. They're also told when staff change their leaving date, take a piece off their shelf or release it. The shelf shows the latest ten updates.

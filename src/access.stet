@@ -5,7 +5,7 @@ import server/backend { User }
 import server/private_rows
 import ../share/days { Day }
 import ../share/plan { Plan }
-import ./model/shelf { Shelf }
+import ./model/shelf { PastPiece, Shelf }
 import ./roles { Role }
 import ./state { State, Update }
 
@@ -90,6 +90,12 @@ pub fn check_may_record(user: User, held: Shelf, begun_on: Day, today: Day) {
       field: "begun",
     )
   }
+}
+
+// A former member can undo a slip, but can't bring back a piece to earn days for it again.
+pub fn may_put_back(user: User, held: Shelf, past: PastPiece, today: Day) -> Bool {
+  held.released_on is none
+    and (is_staff(user) or past.on == today or not held.membership_has_ended(today))
 }
 
 pub fn may_mark_glazed(user: User, plan: Plan) -> Bool {

@@ -5,6 +5,7 @@ import ../share/pottery { Description }
 import ./account { joined, signed_in }
 import ./helpers {
   leave_on, march, own_id, piece_named, post_firing, record_piece, shelf_of, skip_days,
+  take_off_piece,
 }
 import ./main { play }
 import ./pieces
@@ -102,6 +103,23 @@ test "when the glazing days are over, only staff can mark a piece glazed, and no
     sam.send(glazing)
     expect sam.send(Server.pieces.mark_unglazed(own_id(ann), bowl)) fails e
       and e.message.contains("glazing days are over")
+  })
+}
+
+test "a former member can only put a piece back on the day that it was taken off" {
+  play(() => {
+    (sam, ann) = (signed_in("admin"), joined("ann"))
+    putting_back = Server.pieces.put_back(own_id(ann), record_piece(ann, "Mug", :raw))
+    leave_on(ann, march(1))
+    skip_days(1)
+    take_off_piece(ann, "Mug", :collected)
+    ann.send(putting_back)
+
+    take_off_piece(ann, "Mug", :collected)
+    skip_days(1)
+    expect not shelf_of(ann).past[0].may_put_back
+    expect ann.send(putting_back) fails e and e.message.contains("ask staff")
+    sam.send(putting_back)
   })
 }
 

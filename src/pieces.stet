@@ -112,10 +112,14 @@ export mutation take_off(
   news.tell(edit db, edit tx, owner_id, "Staff took a piece off your shelf.", [line])
 }
 
-export mutation put_back(user: User, edit db: State, owner_id: Text, id: Text) {
+export mutation put_back(user: User, edit db: State, edit tx: Tx, owner_id: Text, id: Text) {
   var shelf = access.shelf_in_use(db, user, owner_id)
   position = shelf.past.find_where(it => it.piece.id == id)
     else fail calls.not_found("That piece isn't among those that left the shelf.")
+  if not access.may_put_back(user, shelf, shelf.past[position], db.today(tx.now)) {
+    fail calls.forbidden("Your membership has ended, so ask staff to put that piece back.")
+  }
+
   returned = shelf.past.remove(position).piece
   add_piece(edit shelf, returned)
   db.save_shelf(owner_id, shelf)

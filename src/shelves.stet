@@ -30,7 +30,7 @@ pub data ShelfView {
 }
 
 pub data PlannedPiece { shown: ShownPiece, begun_on: Day, plan: Plan, may_mark_glazed: Bool }
-pub data PastPieceView { shown: ShownPiece, outcome: Outcome, on: Day }
+pub data PastPieceView { shown: ShownPiece, outcome: Outcome, on: Day, may_put_back: Bool }
 pub data UpdateView { on: Day, headline: Text, lines: List<Text> }
 
 // With no `owner_id`, this is the user's own shelf.
@@ -51,10 +51,11 @@ export query one(user: User, db: State, now: Now, owner_id: Text?) -> ShelfView 
     may_manage,
     to_release: if may_manage and shelf.hold(kiln) is none { ShownShelf(id, shelf) } else { none },
     pieces: shelf.pieces.map(piece => planned(user, piece, plan_for(piece, shelf.leaving, kiln))),
-    past: shelf.past.map(it => PastPieceView {
-      shown: ShownPiece(it.piece),
-      outcome: it.outcome,
-      on: it.on,
+    past: shelf.past.map(past => PastPieceView {
+      shown: ShownPiece(past.piece),
+      outcome: past.outcome,
+      on: past.on,
+      may_put_back: access.may_put_back(user, shelf, past, kiln.today),
     }),
     updates: access.updates(db, user, id)
       .map(it => UpdateView { on: it.on, headline: it.headline, lines: it.lines }),

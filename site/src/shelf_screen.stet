@@ -113,7 +113,7 @@ view PastPieces(shelf: ShelfView) {
         <li>
           <Pot shape={past.shown.description.shape} stage={past.shown.stage}/>
           <div>{name} <small>"{past.outcome.title}, {month_and_day(past.on)}"</small></div>
-          if shelf.released_on is none {
+          if past.may_put_back {
             <button
               class="ghost small"
               aria-label="Put {name} back"

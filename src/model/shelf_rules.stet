@@ -6,16 +6,20 @@ import ./piece { Piece }
 import ./planner { plan_for }
 import ./shelf { Shelf }
 
-// Once a membership has ended, its last day stays, and no new piece is dated before it.
+// Once a membership has ended, its last day stays, and no piece that would earn days is added,
+// unless it was on the shelf earlier today.
 pub fn gains_no_late_days(was: Shelf, now: Shelf, today: Day) -> Bool {
   leaving = was.leaving else return true
   today <= leaving.last_day
     or (now.leaving == leaving
-      and now.pieces.all(piece => piece.begun_on > leaving.last_day or was_recorded(piece, was)))
+      and now.pieces.all(
+        piece => piece.begun_on > leaving.last_day or was_there(piece, was, today)
+      ))
 }
 
-fn was_recorded(piece: Piece, shelf: Shelf) -> Bool {
-  shelf.pieces.any(other => is_same(other, piece)) or shelf.past.any(it => is_same(it.piece, piece))
+fn was_there(piece: Piece, shelf: Shelf, today: Day) -> Bool {
+  shelf.pieces.any(other => is_same(other, piece))
+    or shelf.past.any(past => past.on == today and is_same(past.piece, piece))
 }
 
 fn is_same(a: Piece, b: Piece) -> Bool { a.id == b.id and a.begun_on == b.begun_on }
