@@ -64,25 +64,35 @@ export mutation mark_done(
   seen.check_unchanged(waiting, "The pieces for this firing have changed. Check the list again.")
 
   earlier = news.plans_now(db, staff, tx.now)
-  spec original = db.shelves
-  for owner_id in loads.map(it => it.owner_id) {
-    // This shows the prover that a firing never releases a shelf.
-    invariant every other: Text {
-      identical(db.shelves.row(other), original.row(other)) or db.has_shelf_in_use(other)
+  fire_shelves(edit db, staff, loads.map(it => it.owner_id), firing, left_out, kiln)
+  missed = waiting.filter(piece_id => left_out.has(piece_id))
+  db.firings.put(id, Firing { ..firing, status: :done, left_out: missed })
+  news.tell_those_affected(edit db, edit tx, staff, earlier, "{title_of(firing)} is done.")
+}
+
+fn fire_shelves(
+  edit db: State,
+  staff: Staff,
+  owner_ids: [Text],
+  firing: Firing,
+  left_out: [Text],
+  kiln: Kiln,
+) {
+  // This only changes shelves, and releases none of them.
+  claim identical(db, State { ..old db, shelves: db.shelves })
+  claim every id: Text {
+    identical(db.shelves.row(id), (old db).shelves.row(id)) or db.has_shelf_in_use(id)
+  }
+
+  for owner_id in owner_ids {
+    invariant every id: Text {
+      identical(db.shelves.row(id), (old db).shelves.row(id)) or db.has_shelf_in_use(id)
     }
 
     var shelf = access.shelf_in_use(db, User.of_staff(staff), owner_id)
     shelf.fire(firing, left_out, kiln)
     db.save_shelf(owner_id, shelf)
   }
-
-  db.firings.put(id, Firing {
-    ..firing,
-    status: :done,
-    left_out: waiting.filter(it => left_out.has(it)),
-  })
-
-  news.tell_those_affected(edit db, edit tx, staff, earlier, "{title_of(firing)} is done.")
 }
 
 // With a `date`, this also posts a firing to take its place.

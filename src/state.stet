@@ -1,13 +1,16 @@
 // What the server saves, and the rules that every change has to follow. Rows are held in memory,
 // and each change is synced to a log on disk before the reply is sent.
+part rules
+
 import server/members
 import server/private_rows { Private }
 import server/saved_state
 import server/store
 import ../share/days { Day }
 import ./model/firing { Firing, Kiln }
+import ./model/piece { Piece }
+import ./model/planner { plan_for }
 import ./model/shelf { Shelf }
-import ./model/shelf_rules
 import ./model/studio { Studio }
 import ./roles { Role }
 
@@ -73,7 +76,8 @@ pub State is saved_state.Stored {
     State { studio, names, firings, shelves, updates } = after
     is_staff = tx.role >= Role.staff.rank()
 
-    only_own_name = names.all_changes(before.names, (member_id, _, _) => member_id == tx.user_id)
+    // ## Who may change what
+    only_own_name = names.all_changes(before.names, (id, _, _) => id == tx.user_id)
     tx.guard_rule("only staff can set someone else's name", only_own_name or is_staff)
 
     staff_tell = updates.all_changes(before.updates, (_, _, _) => is_staff)
@@ -84,78 +88,35 @@ pub State is saved_state.Stored {
     proved require kept_settings
 
     staff_run_kiln = firings.all_changes(before.firings, (_, _, _) => is_staff)
-    kept_staff_run_kiln = tx.keeps_rule("only staff run the kiln", staff_run_kiln)
-    proved require kept_staff_run_kiln
-
-    firings_are_final = firings.all_changes(before.firings, (_, was, now) => {
-      posted = was else return true
-      posted.status is :planned and now?.kind == posted.kind and now?.day == posted.day
-    })
-
-    kept_firings =
-      tx.keeps_rule("a firing keeps its date, and is only settled once", firings_are_final)
-    proved require kept_firings
-
-    cancels_none = firings.all_changes(before.firings, (_, _, now) => now?.status != :canceled)
-    tx.guard_rule(
-      "a canceled firing takes no days from anyone",
-      cancels_none or everyone_keeps_days(before, after, tx.now),
-    )
+    kept_kiln = tx.keeps_rule("only staff run the kiln", staff_run_kiln)
+    proved require kept_kiln
 
     only_own_shelf = shelves.all_changes(before.shelves, (id, _, _) => id == tx.user_id or is_staff)
     kept_own_shelf = tx.keeps_rule("only its owner and staff change a shelf", only_own_shelf)
     proved require kept_own_shelf
 
-    no_late_days = shelves.all_changes(before.shelves, (_, was, now) => {
-      is_staff or shelf_rules.gains_no_late_days(opened(was), opened(now), before.today(tx.now))
-    })
+    staff_release = is_staff or no_release_changes(before, after)
+    kept_releases = tx.keeps_rule("only staff release a shelf, or open it again", staff_release)
+    proved require kept_releases
 
+    // ## A departing member's days
+    are_final = firings_are_final(before, after)
+    kept_firings = tx.keeps_rule("a firing keeps its date, and is only settled once", are_final)
+    proved require kept_firings
+
+    days_are_kept = canceling_keeps_days(before, after, tx.now)
+    tx.guard_rule("a canceled firing takes no days from anyone", days_are_kept)
+
+    no_late_days = is_staff or nobody_gains_late_days(before, after, tx.now)
     tx.guard_rule("a former member can't give themselves days", no_late_days)
 
-    staff_release = shelves.all_changes(before.shelves, (_, was, now) => {
-      is_staff or opened(was).released_on == opened(now).released_on
-    })
+    // ## Releasing a shelf
+    kiln_first = releases_wait_for_kiln(before, after)
+    kept_waiting = tx.keeps_rule("no shelf is released while a piece awaits a firing", kiln_first)
+    proved require kept_waiting
 
-    kept_staff_release =
-      tx.keeps_rule("only staff release a shelf, or open it again", staff_release)
-    proved require kept_staff_release
-
-    // A shelf whose row is removed is as good as released.
-    kiln_comes_first = shelves.all_changes(before.shelves, (_, was, now) => {
-      is_cleared = now is none or shelf_rules.is_release(opened(was), opened(now))
-      not (is_cleared and shelf_rules.has_piece_for_kiln(opened(was)))
-    })
-
-    kept_kiln_first =
-      tx.keeps_rule("no shelf is released while a piece awaits a firing", kiln_comes_first)
-    proved require kept_kiln_first
-
-    stays_empty = shelves.all_changes(before.shelves, (_, _, now) => {
-      shelf = opened(now)
-      shelf.released_on is none or shelf.pieces.is_empty()
-    })
-
-    tx.guard_rule("nothing is put on a released shelf", stays_empty)
-
-    in_good_time = shelves.all_changes(before.shelves, (_, was, now) => {
-      not shelf_rules.is_release(opened(was), opened(now))
-        or (opened(was).clear_on(before.kiln(tx.now)) is some(day) and day <= before.today(tx.now))
-    })
-
-    tx.guard_rule("no shelf is released before its owner's days are over", in_good_time)
+    days_first = releases_wait_for_days(before, after, tx.now)
+    tx.guard_rule("no shelf is released before its owner's days are over", days_first)
+    tx.guard_rule("nothing is put on a released shelf", released_shelves_are_empty(before, after))
   }
-}
-
-fn everyone_keeps_days(before: State, after: State, now: Moment) -> Bool {
-  (kiln_was, kiln_now) = (before.kiln(now), after.kiln(now))
-  before.shelves.all().keys().all(id => {
-    (was, is_now) = (opened(before.shelves.get(id)), opened(after.shelves.get(id)))
-    shelf_rules.keeps_days(was, kiln_was, is_now, kiln_now)
-  })
-}
-
-// A shelf that has no row is empty.
-fn opened(row: Private<Shelf>?) -> Shelf {
-  stored = row else return Shelf {}
-  stored.read(private_rows.read_as(stored.owner)) else panic("an owner can read their row")
 }

@@ -1,0 +1,98 @@
+// The longer tests that `State.rules` puts to each change. They're written apart from the code that
+// makes the changes, so that one slip can't get into both.
+part of state
+
+// A shelf that has no row is empty.
+fn opened(row: Private<Shelf>?) -> Shelf {
+  stored = row else return Shelf {}
+  stored.read(private_rows.read_as(stored.owner)) else panic("an owner can read their row")
+}
+
+// ## A departing member's days
+
+fn firings_are_final(before: State, after: State) -> Bool {
+  after.firings.all_changes(before.firings, (_, old_firing, new_firing) => {
+    posted = old_firing else return true
+    posted.status is :planned and new_firing?.kind == posted.kind and new_firing?.day == posted.day
+  })
+}
+
+fn canceling_keeps_days(before: State, after: State, now: Moment) -> Bool {
+  cancels_none =
+    after.firings.all_changes(before.firings, (_, _, firing) => firing?.status != :canceled)
+  if cancels_none { return true }
+
+  (old_kiln, new_kiln) = (before.kiln(now), after.kiln(now))
+  before.shelves.all().keys().all(id => {
+    keeps_days(opened(before.shelves.get(id)), old_kiln, opened(after.shelves.get(id)), new_kiln)
+  })
+}
+
+// Every piece is still there, with at least as many days for glazing and for collecting.
+fn keeps_days(old_shelf: Shelf, old_kiln: Kiln, new_shelf: Shelf, new_kiln: Kiln) -> Bool {
+  if old_shelf.leaving is none { return true }
+  old_shelf.pieces.all(piece => {
+    kept = new_shelf.pieces.first_where(other => other.id == piece.id) else return false
+    old_plan = plan_for(piece, old_shelf.leaving, old_kiln)
+    new_plan = plan_for(kept, new_shelf.leaving, new_kiln)
+    new_plan.glazing.days() >= old_plan.glazing.days()
+      and new_plan.collecting.days() >= old_plan.collecting.days()
+  })
+}
+
+// Once a membership has ended, its last day stays, and no piece that would earn days is added,
+// unless it was on the shelf earlier today.
+fn nobody_gains_late_days(before: State, after: State, now: Moment) -> Bool {
+  after.shelves.all_changes(before.shelves, (_, old_row, new_row) => {
+    (old_shelf, new_shelf) = (opened(old_row), opened(new_row))
+    leaving = old_shelf.leaving else return true
+    today = before.today(now)
+    if today <= leaving.last_day { return true }
+
+    earning = new_shelf.pieces.filter(piece => piece.begun_on <= leaving.last_day)
+    new_shelf.leaving == leaving and earning.all(piece => was_there(piece, old_shelf, today))
+  })
+}
+
+fn was_there(piece: Piece, shelf: Shelf, today: Day) -> Bool {
+  shelf.pieces.any(other => is_same(other, piece))
+    or shelf.past.any(past => past.on == today and is_same(past.piece, piece))
+}
+
+fn is_same(a: Piece, b: Piece) -> Bool { a.id == b.id and a.begun_on == b.begun_on }
+
+// ## Releasing a shelf
+
+fn is_release(old_shelf: Shelf, new_shelf: Shelf) -> Bool {
+  old_shelf.released_on is none and new_shelf.released_on is not none
+}
+
+fn no_release_changes(before: State, after: State) -> Bool {
+  after.shelves.all_changes(before.shelves, (_, old_row, new_row) => {
+    opened(old_row).released_on == opened(new_row).released_on
+  })
+}
+
+// A shelf whose row is removed is as good as released.
+fn releases_wait_for_kiln(before: State, after: State) -> Bool {
+  after.shelves.all_changes(before.shelves, (_, old_row, new_row) => {
+    is_cleared = new_row is none or is_release(opened(old_row), opened(new_row))
+    needs_kiln = opened(old_row).pieces.any(piece => piece.progress is :raw(_) | :glazed(_, _))
+    not (is_cleared and needs_kiln)
+  })
+}
+
+fn releases_wait_for_days(before: State, after: State, now: Moment) -> Bool {
+  after.shelves.all_changes(before.shelves, (_, old_row, new_row) => {
+    if not is_release(opened(old_row), opened(new_row)) { return true }
+    kiln = before.kiln(now)
+    opened(old_row).clear_on(kiln) is some(day) and day <= kiln.today
+  })
+}
+
+fn released_shelves_are_empty(before: State, after: State) -> Bool {
+  after.shelves.all_changes(before.shelves, (_, _, row) => {
+    shelf = opened(row)
+    shelf.released_on is none or shelf.pieces.is_empty()
+  })
+}
