@@ -197,3 +197,19 @@ test "a release that's overtaken by a glazed piece is refused, and says why" wit
     expect shelf_of(ann).released_on is none
   })
 }
+
+test "the question about a release is withdrawn if a piece is glazed meanwhile" with test_tabs {
+  play(() => {
+    (sam, ann) = (signed_in("admin"), joined("ann"))
+    mug = record_piece(ann, "Mug", :bisqued)
+    leave_on(ann, march(1))
+    skip_days(13)
+    office = sam.open_tab("/today")
+    office.click("Release ann's shelf")
+    sam.send(Server.pieces.mark_glazed(own_id(ann), mug))
+    wait(5s)
+    expect office.count(css("dialog")) == 0 and office.is_visible("No shelf is ready to release.")
+    expect office.has_text(css("body"), "This page changed before you")
+    expect shelf_of(ann).released_on is none
+  })
+}
