@@ -6,7 +6,7 @@ import ../share/days { Day, day_text }
 import ../share/pottery { FiringKind, FiringStatus, Note }
 import ./access
 import ./dates
-import ./model/firing { Firing }
+import ./model/firing { Firing, Kiln, Wait }
 import ./news
 import ./state { State }
 
@@ -28,11 +28,7 @@ pub fn ListedFiring.new(id: Str, firing: Firing) -> ListedFiring {
 
 export query schedule(user: User, db: State, now: Now) -> Schedule {
   (kiln, own_shelf) = (db.kiln(now), access.shelf(db, user, user.id))
-  all_shelves = if access.is_staff(user) {
-    some(access.all_shelves(db, user).values())
-  } else {
-    none
-  }
+  waits = if access.is_staff(user) { some(all_waits(db, user, kiln)) } else { none }
 
   var planned = List<PlannedFiring>(), settled = List<ListedFiring>()
   for (id, firing) in db.firings.all().to_list().sorted_by(((_, it)) => it.day) {
@@ -44,12 +40,17 @@ export query schedule(user: User, db: State, now: Now) -> Schedule {
     planned.push(PlannedFiring {
       firing: ListedFiring(id, firing),
       own_pieces: own_shelf.load_for(firing, kiln).map(piece => Text(piece.description.name)),
-      piece_count: all_shelves.map(all => all.sum(shelf => shelf.load_for(firing, kiln).size)),
+      piece_count: waits.map(all => all.count(wait => firing.loads(wait, kiln.today))),
     })
   }
 
   settled.truncate(settled_shown)
   Schedule { today: kiln.today, planned, settled }
+}
+
+fn all_waits(db: State, user: User, kiln: Kiln) -> List<Wait> {
+  shelves = access.all_shelves(db, user).values()
+  shelves.flat_map(shelf => shelf.pieces.filter_map(piece => kiln.wait_of(piece)))
 }
 
 // Posts a firing on `date`, and on the same weekday after that until there are `weeks` of them.

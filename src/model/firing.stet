@@ -1,6 +1,7 @@
 // The kiln's firings, and which of them a piece waits for.
 import /share/days { Day }
 import /share/pottery { FiringKind, FiringStatus, Note }
+import ./piece { Piece }
 
 pub data Firing {
   kind: FiringKind,
@@ -57,4 +58,18 @@ pub fn Kiln.first_due(self, piece_id: Text, kind: FiringKind, since: Day) -> Day
 // The day on which the piece should come out. An overdue firing can't be done before today.
 pub fn Kiln.expected_out(self, kind: FiringKind, since: Day) -> Day? {
   max(try @next_firing(kind, since), @today)
+}
+
+// A piece's wait for the kiln. `next` is the day of the firing that it will go into.
+pub data Wait { kind: FiringKind, since: Day, next: Day? }
+
+pub fn Kiln.wait_of(self, piece: Piece) -> Wait? {
+  (kind, since) = try piece.awaited()
+  Wait { kind, since, next: @next_firing(kind, since) }
+}
+
+// Whether to load a piece into this firing. Once its day has come, that's every piece that it can
+// take, even if an earlier firing is still waiting to be marked done.
+pub fn Firing.loads(self, wait: Wait, today: Day) -> Bool {
+  @can_take(wait.kind, wait.since) and (@day <= today or wait.next == @day)
 }

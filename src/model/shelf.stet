@@ -80,14 +80,8 @@ pub fn Shelf.take_off(edit self, position: Int, outcome: Outcome, today: Day) {
   @past.truncate(max_pieces)
 }
 
-// The pieces to load into a firing. Once its day has come, that's all those that it can take, even
-// if an earlier firing is still waiting to be marked done.
 pub fn Shelf.load_for(self, firing: Firing, kiln: Kiln) -> List<Piece> {
-  @pieces.filter(piece => {
-    (kind, since) = piece.awaited() else return false
-    firing.can_take(kind, since)
-      and (firing.day <= kiln.today or kiln.next_firing(kind, since) == firing.day)
-  })
+  @pieces.filter(piece => kiln.wait_of(piece) is some(wait) and firing.loads(wait, kiln.today))
 }
 
 // Moves on the pieces that were in a firing. `kiln` still has it as planned.
