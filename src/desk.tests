@@ -57,3 +57,17 @@ test "staff are told which firings are missing, and can post them from there" {
       == ["2 pieces have no glaze firing to go into. Post one for Sun, Mar 14 or later."]
   })
 }
+
+test "a former member is listed through their last extra day, and then their shelf is" {
+  play(() => {
+    (sam, ann) = (signed_in("admin"), joined("ann"))
+    _ = record_piece(ann, "Mug", :finished)
+    leave_on(ann, march(1))
+    tab = sam.open_tab("/today")
+    skip_days(7)
+    expect tab.texts(css(".visitors a")) == ["ann"] and tab.count(css(".releasable li")) == 0
+    skip_days(1)
+    expect tab.count(css(".visitors li")) == 0
+    expect tab.texts(css(".releasable small")) == ["1 piece left"]
+  })
+}

@@ -172,3 +172,17 @@ test "staff see whom a cancellation delays, and the member's days move" with tes
     expect becomes_true(5s, () => home.texts(css(".runs li")) == ["Collect Mar 10–16"])
   })
 }
+
+test "a firing that nobody marked done is flagged, and doesn't hold up today's" with test_tabs {
+  play(() => {
+    (sam, ann) = (signed_in("admin"), joined("ann"))
+    _ = record_piece(ann, "Mug", :raw)
+    for day in [march(1), march(2), march(3)] { post_firing(sam, :bisque, day) }
+    skip_days(1)
+    office = sam.open_tab("/kiln")
+    expect office.texts(css("li .badge")) == ["Not marked done yet"]
+    expect office.texts(css("li a")) == ["1 piece", "1 piece", "0 pieces"]
+    finish_firing(sam, march(2))
+    expect piece_named(ann, "Mug").shown.stage is :bisqued
+  })
+}

@@ -1,6 +1,7 @@
 // The shelf's screen.
 import test_tabs { css, role }
 import server/scenarios { wait }
+import ../share/pottery { Stage }
 import ./account { joined, signed_in }
 import ./helpers {
   firing_on, leave_on, march, own_id, skip_days, post_firing, record_piece, shelf_of, steps_shown,
@@ -151,6 +152,7 @@ test "a former member is told that a new piece earns no days" {
 }
 
 test "every screen fits a phone, even with the longest names" {
+  set_time_limit(2m)
   play(() => {
     (sam, ann) = (signed_in("admin"), joined("annemarie-van-der-westhuizen"))
     _ = (record_piece(ann, "W".repeat(60), :raw), record_piece(ann, "Bowl", :finished))
@@ -172,5 +174,48 @@ test "every screen fits a phone, even with the longest names" {
       tab.visit(path)
       expect not tab.overflows_horizontally(css("html"))
     }
+  })
+}
+
+test "the last day of membership counts, and so does the last day for collecting" {
+  play(() => {
+    (sam, ann) = (signed_in("admin"), joined("ann"))
+    _ = (record_piece(ann, "Mug", :finished), record_piece(ann, "Jar", :glazed))
+    post_firing(sam, :glaze, march(20))
+    leave_on(ann, march(1))
+    tab = ann.open_tab("/shelf")
+    expect tab.is_visible("Still a member")
+
+    skip_days(7)
+    expect steps_shown(tab).starts_with("Done | Done | Done | Until Mar 8 |")
+    expect tab.is_visible("today is the last day") and tab.is_visible("Collecting only")
+    expect tab.is_visible("Next: collect from Sun, Mar 21")
+
+    skip_days(1)
+    expect steps_shown(tab).starts_with("Done | Done | Done | Time ran out |")
+    expect tab.is_visible("No visit") and tab.texts(css(".runs li")) == ["Collect Mar 21–27"]
+  })
+}
+
+test "the calendar for a distant leaving date shows the weeks around it" {
+  play(() => {
+    ann = joined("ann")
+    leave_on(ann, march(150))
+    tab = ann.open_tab("/shelf")
+    expect tab.count(css(".day")) == 14 and tab.is_visible("None are needed.")
+    expect tab.is_visible(role(:img, "Wed, Jul 28: member"))
+    expect tab.is_visible(role(:img, "Thu, Jul 29: shelf cleared"))
+  })
+}
+
+test "clicking and typing at random breaks nothing" {
+  set_time_limit(2m)
+  play(() => {
+    (sam, ann) = (signed_in("admin"), joined("ann"))
+    for stage in Stage.all { _ = record_piece(ann, stage.name, stage) }
+    post_firing(sam, :bisque, march(1))
+    leave_on(ann, march(3))
+    client = if each(true, false) { ann } else { sam }
+    client.open_tab("/").run_random_steps(60)
   })
 }
