@@ -3,6 +3,7 @@
 ## Open questions for the owner
 - **How long is "just enough"?** The brief gives no number. A piece gets at least 5 days for glazing and 7 for collecting, and an admin can change both.
 - **Do a member's ordinary days count among the days that a cancellation can't reduce?** We took the generous reading, and they do. If a piece comes out of the kiln a week late, its deadline moves a week, even if its owner is still a member then.
+- **Are days counted for each piece, or for each member?** For each piece. If a cancellation moves one piece's days on top of another's, each keeps its number, but their owner has fewer separate days in all.
 - **Is the studio closed on some days?** We assumed not. Every calendar day counts.
 - **Should a piece that was begun after the last day hold up a shelf?** The brief says that no shelf is released while a piece awaits a firing, so it does, until it's fired or someone takes it off the shelf.
 - **May anyone create an account?** For now, yes. They see only the kiln dates and their own shelf.
@@ -29,20 +30,23 @@
 - A day is a day in the studio's time zone, which is UTC until an admin sets it. The last day is still a day of membership.
 - The days for glazing or collecting begin the day after the piece comes out of the kiln. They run to the last day of membership, or for the studio's allowance if that ends later.
 - Someone who gives short notice still has the whole allowance, counted from the day after they gave it.
-- Those days are counted from the first firing that the piece could have been in. So none are lost if that firing is canceled, is marked done late, or leaves the piece out.
+- Those days are counted from the first firing that the piece could have been in. So none are lost if that firing is canceled, is marked done late, or leaves the piece out. A firing that was canceled before the piece was recorded counts too.
 - If no firing is posted for a piece, it keeps its number of days, and they have no dates yet. Nor has its shelf a day for clearing.
 - A plan assumes that a piece is glazed on its last glazing day. Glazing it sooner, or a newly posted firing, can bring the later dates forward.
 - A piece that isn't glazed in time gets the collecting allowance, to be taken home unglazed. Only staff can still mark it glazed.
+- A piece whose collecting days are over can still be marked collected, until its shelf is released.
+- A glazed piece can be marked unglazed again, unless its glazing days are over.
 - A leaving date keeps the allowances that applied when it was first given.
 - A member's leaving date is today or later. Staff can enter one that has passed. No date is over two years from today.
 
 ### The kiln
 - A firing takes the pieces that were waiting for its kind by its date. Staff untick any that didn't go in, and those wait for the next.
 - A firing can't be posted for a day that has passed, or marked done before its day. Two of one kind can't be planned for the same day.
+- A firing is moved by canceling it and naming a later day, which posts a new one.
 - A firing that's overdue is treated as today's until staff mark it done or canceled.
 
 ### Shelves
-- A piece can be recorded at any stage. Its start date can't be in the future, and can't be edited.
+- A piece can be recorded at any stage. Its start date can't be in the future, and can't be edited. One that's recorded as already fired counts as having come out of the kiln that day.
 - A shelf holds at most 200 pieces. It remembers the last 200 that left it, which can be put back until it's released. A former member can only put one back on the day that it was taken off.
 - Releasing a shelf records what's still on it as left behind, and frees its label. No two shelves in use share a label.
 - An invitation can't be deleted while there are pieces on that person's shelf.
