@@ -1,7 +1,7 @@
 // What every plan promises a departing member. `stet prove` proves these for any piece, any leaving
 // date and any list of firings.
 import /share/days { Day }
-import /share/plan { Visit }
+import /share/plan { Plan, Visit }
 import ./firing { Firing, Kiln }
 import ./leaving { Leaving }
 import ./piece { Piece }
@@ -88,6 +88,67 @@ pub proof fn canceling_takes_no_days(piece: Piece, leaving: Leaving, before: Kil
   claim now.glazing.days() >= was.glazing.days()
   claim now.collecting.days() >= was.collecting.days()
   claim ends_no_sooner(now.glazing, was.glazing) and ends_no_sooner(now.collecting, was.collecting)
+}
+
+// Each of the firings `before` is still there `after`, though a planned one may have been canceled.
+// Any others may have been posted.
+pub spec fn cancels_or_posts(before: Kiln, after: Kiln) -> Bool {
+  after.today == before.today and every was in before.firings {
+    after.firings.has(was)
+      or (was.status is :planned and after.firings.has(Firing { ..was, status: :canceled }))
+  }
+}
+
+// This covers moving a firing, which cancels one and posts another.
+pub proof fn rescheduling_takes_no_days(piece: Piece, leaving: Leaving, before: Kiln, after: Kiln) {
+  require cancels_or_posts(before, after)
+
+  spec was = plan_for(piece, leaving, before)
+  spec now = plan_for(piece, leaving, after)
+  claim now.glazing.days() >= was.glazing.days()
+  claim now.collecting.days() >= was.collecting.days()
+}
+
+// `after` is `before` with one planned firing moved to a later `day`.
+spec fn moves(before: Kiln, after: Kiln, moved: Firing, day: Day) -> Bool {
+  cancels_or_posts(before, after)
+    and before.firings.has(moved)
+    and moved.status is :planned
+    and moved.day < day
+    and every firing in after.firings {
+      before.firings.has(firing)
+        or firing == Firing { ..moved, status: :canceled }
+        or firing == Firing { ..moved, day }
+    }
+}
+
+// Whether a piece is ready too late for a firing, but in time for it once it's moved to `day`.
+spec fn only_catches_later(piece: Piece, plan: Plan, moved: Firing, day: Day) -> Bool {
+  match (piece.progress, moved.kind) {
+    (:raw(since), :bisque) | (:glazed(since, _), :glaze) => moved.day < since <= day
+    (_, :glaze) => plan.glazing is :earned(window)
+      and window.first is some(first)
+      and moved.day < first + window.days <= day
+    else => false
+  }
+}
+
+// A deadline only comes forward for a piece that gains a firing which it would have missed.
+pub proof fn moving_brings_no_deadline_forward(
+  piece: Piece,
+  leaving: Leaving,
+  before: Kiln,
+  after: Kiln,
+  moved: Firing,
+  day: Day,
+) {
+  require moves(before, after, moved, day)
+
+  spec was = plan_for(piece, leaving, before)
+  spec now = plan_for(piece, leaving, after)
+  claim if not only_catches_later(piece, was, moved, day) {
+    ends_no_sooner(now.glazing, was.glazing) and ends_no_sooner(now.collecting, was.collecting)
+  }
 }
 
 // The day for clearing a shelf comes after everything that's planned for every piece on it.
