@@ -13,7 +13,8 @@ import server/http
 import server/private_rows
 import server/saved_state
 import ./access
-import ./model/promises  // so that a release proves them
+import ./model/limits    // so that a release proves them
+import ./model/promises  // and these
 import ./people
 import ./routes
 import ./state { database }

@@ -44,6 +44,15 @@ pub proof fn steps_come_in_order(piece: Piece, leaving: Leaving, kiln: Kiln, day
   }
 }
 
+// However long the kiln keeps a piece waiting, none of its days goes by meanwhile.
+pub proof fn waiting_uses_no_days(piece: Piece, leaving: Leaving, kiln: Kiln, day: Day) {
+  require piece.progress is :raw(_) | :glazed(_, _)
+
+  spec plan = plan_for(piece, leaving, kiln)
+  claim plan.glazing is not :missed
+  claim if plan.glazing.includes(day) or plan.collecting.includes(day) { day > kiln.today }
+}
+
 // A piece that has never been delayed gets no more than its allowance after the last day.
 pub proof fn days_are_just_enough(piece: Piece, leaving: Leaving, kiln: Kiln, day: Day) {
   spec plan = plan_for(piece, leaving, kiln)

@@ -42,6 +42,15 @@ pub fn Shelf.clear_on(self, kiln: Kiln) -> Day? {
     }
   }
 
+  claim if @leaving is some(notice) {
+    match result {
+      some(day) => day - 1 == notice.last_day or any piece in @pieces {
+        needed_until(piece, notice, kiln) is some(last) and last == day - 1
+      }
+      none => any piece in @pieces { needed_until(piece, notice, kiln) is none }
+    }
+  }
+
   leaving = try @leaving
   var latest = leaving.last_day
   for done, piece in @pieces {
@@ -49,6 +58,9 @@ pub fn Shelf.clear_on(self, kiln: Kiln) -> Day? {
     invariant every earlier in @pieces[..done] {
       needed_until(earlier, leaving, kiln) is some(last) and last <= latest
     }
+
+    invariant latest == leaving.last_day
+      or any earlier in @pieces[..done] { needed_until(earlier, leaving, kiln) == latest }
 
     latest = max(latest, try needed_until(piece, leaving, kiln))
   }

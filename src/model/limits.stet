@@ -1,0 +1,171 @@
+// Exactly which days a departing member gets, so that they're never more than enough. These are
+// worded from NOTES.md, and share no helper with the planner.
+import /share/days { Day }
+import /share/plan { Plan, Visit }
+import /share/pottery { FiringKind }
+import ./firing { Firing, Kiln }
+import ./leaving { Leaving }
+import ./piece { Piece }
+import ./planner { plan_for }
+import ./shelf { Shelf }
+
+// The last day for a step, if the piece comes out of the kiln on the day that it's `due`.
+spec fn deadline(leaving: Leaving, allowance: Int, due: Int) -> Int {
+  max(leaving.last_day, max(due, leaving.given_on) + allowance)
+}
+
+// The days begin once the piece is `out`, and the deadline moves by as much as it was delayed.
+spec fn follows_firing(visit: Visit, leaving: Leaving, allowance: Int, due: Int, out: Int) -> Bool {
+  runs(visit, out + 1, deadline(leaving, allowance, due) + (out - due))
+}
+
+spec fn runs(visit: Visit, first: Int, last: Int) -> Bool {
+  visit is :earned(window) and window.first == some(first) and window.days == last - first + 1
+}
+
+spec fn has_no_dates(visit: Visit) -> Bool { visit is :earned(window) and window.first is none }
+
+// ## A piece that has come out of the kiln, on time or late
+
+pub proof fn fired_piece_gets_just_its_days(piece: Piece, leaving: Leaving, kiln: Kiln) {
+  require piece.begun_on <= leaving.last_day
+
+  spec plan = plan_for(piece, leaving, kiln)
+  spec (glazing, collecting) = (leaving.allowance.glazing, leaving.allowance.collecting)
+  claim if piece.progress is :finished(fired) {
+    follows_firing(plan.collecting, leaving, collecting, fired.due, fired.on)
+  }
+
+  claim if piece.progress is :bisqued(fired) {
+    last = deadline(leaving, glazing, fired.due) + (fired.on - fired.due)
+    if kiln.today <= last {
+      runs(plan.glazing, fired.on + 1, last)
+    } else {
+      plan.glazing is :missed and runs(plan.collecting, last + 1, last + collecting)
+    }
+  }
+}
+
+// ## A piece that awaits a firing
+
+spec fn is_open(firing: Firing, kind: FiringKind, since: Int) -> Bool {
+  firing.kind == kind and firing.day >= since and firing.status is :planned
+}
+
+spec fn was_open(firing: Firing, piece: Piece, kind: FiringKind, since: Int) -> Bool {
+  firing.kind == kind and firing.day >= since and match firing.status {
+    :planned | :canceled => true
+    :done => firing.left_out.has(piece.id)
+  }
+}
+
+// The soonest firing that's still open to a piece that's ready `since` that day.
+spec fn is_next(next: Firing, kiln: Kiln, kind: FiringKind, since: Int) -> Bool {
+  kiln.firings.has(next) and is_open(next, kind, since) and every other in kiln.firings {
+    if is_open(other, kind, since) { next.day <= other.day }
+  }
+}
+
+// The soonest firing that was ever open to the piece.
+spec fn is_first(first: Firing, piece: Piece, kiln: Kiln, kind: FiringKind, since: Int) -> Bool {
+  kiln.firings.has(first) and was_open(first, piece, kind, since) and every other in kiln.firings {
+    if was_open(other, piece, kind, since) { first.day <= other.day }
+  }
+}
+
+pub proof fn waiting_piece_gets_just_its_days(
+  piece: Piece,
+  leaving: Leaving,
+  kiln: Kiln,
+  kind: FiringKind,
+  since: Day,
+  first: Firing,
+  next: Firing,
+) {
+  require piece.begun_on <= leaving.last_day
+  require match piece.progress {
+    :raw(day) => kind is :bisque and since == day
+    :glazed(day, _) => kind is :glaze and since == day
+    else => false
+  }
+
+  spec plan = plan_for(piece, leaving, kiln)
+  spec step = if kind is :bisque { plan.first_firing } else { plan.second_firing }
+  spec visit = if kind is :bisque { plan.glazing } else { plan.collecting }
+  spec allowance = if kind is :bisque {
+    leaving.allowance.glazing
+  } else {
+    leaving.allowance.collecting
+  }
+
+  // An overdue firing counts as today's.
+  spec out = max(next.day, kiln.today)
+  claim if is_first(first, piece, kiln, kind, since) and is_next(next, kiln, kind, since) {
+    step == :booked(out) and follows_firing(visit, leaving, allowance, first.day, out)
+  }
+
+  // It has the same number of days whether or not they have dates.
+  claim if is_first(first, piece, kiln, kind, since) {
+    visit.days() == deadline(leaving, allowance, first.day) - first.day
+  }
+
+  claim if not (any firing in kiln.firings { was_open(firing, piece, kind, since) }) {
+    visit.days() == allowance
+  }
+
+  claim if not (any firing in kiln.firings { is_open(firing, kind, since) }) {
+    step is :not_posted and has_no_dates(visit)
+  }
+}
+
+// ## Collecting a piece that has yet to be glazed
+
+pub proof fn unglazed_piece_gets_just_the_allowance(
+  piece: Piece,
+  leaving: Leaving,
+  kiln: Kiln,
+  next: Firing,
+) {
+  require piece.begun_on <= leaving.last_day and piece.progress is :raw(_) | :bisqued(_)
+
+  spec plan = plan_for(piece, leaving, kiln)
+  claim plan.collecting.days() == leaving.allowance.collecting
+  claim if has_no_dates(plan.glazing) { has_no_dates(plan.collecting) }
+
+  // It goes into the first glaze firing after its last day for glazing.
+  claim if plan.glazing is :earned(window) and window.first is some(first) {
+    ready = first + window.days
+    (if is_next(next, kiln, :glaze, ready) {
+      plan.second_firing == :booked(next.day)
+        and runs(plan.collecting, next.day + 1, next.day + leaving.allowance.collecting)
+    })
+      and if not (any firing in kiln.firings { is_open(firing, :glaze, ready) }) {
+        plan.second_firing is :not_posted and has_no_dates(plan.collecting)
+      }
+  }
+}
+
+// ## Clearing the shelf
+
+spec fn needs_shelf_on(plan: Plan, day: Int) -> Bool {
+  (plan.collecting is :earned(window)
+      and window.first is some(first)
+      and first <= day < first + window.days)
+    or (plan.first_firing is :booked(bisque) and bisque == day)
+    or (plan.second_firing is :booked(glaze) and glaze == day)
+}
+
+// The shelf was still needed on the day before its day for clearing. It only lacks that day while
+// its owner is staying, or a firing that it needs hasn't been posted.
+pub proof fn clearing_comes_no_later(shelf: Shelf, leaving: Leaving, kiln: Kiln) {
+  require shelf.leaving == leaving
+
+  claim match shelf.clear_on(kiln) {
+    some(day) => day - 1 == leaving.last_day
+      or any piece in shelf.pieces { needs_shelf_on(plan_for(piece, leaving, kiln), day - 1) }
+    none => any piece in shelf.pieces {
+      plan = plan_for(piece, leaving, kiln)
+      plan.first_firing is :not_posted or plan.second_firing is :not_posted
+    }
+  }
+}
