@@ -15,6 +15,7 @@ pub fn is_staff(user: User) -> Bool { user.role >= Role.staff.rank() }
 // shelf yet has an empty one.
 pub fn shelf(db: State, user: User, owner_id: Str) -> Shelf {
   claim if succeeds { user.id == owner_id or user.role >= Role.staff.rank() }
+  claim if succeeds { identical(result, db.shelf_of(owner_id)) }
 
   may_open = user.id == owner_id or is_staff(user)
   if not (may_open and db.names.has(owner_id)) { fail calls.not_found("There's no such shelf.") }
@@ -25,6 +26,9 @@ pub fn shelf(db: State, user: User, owner_id: Str) -> Shelf {
 
 // The same, for a change that a released shelf can't take.
 pub fn shelf_in_use(db: State, user: User, owner_id: Str) -> Shelf {
+  claim if succeeds { user.id == owner_id or user.role >= Role.staff.rank() }
+  claim if succeeds { identical(result, db.shelf_of(owner_id)) and result.released_on is none }
+
   held = shelf(db, user, owner_id)
   if held.released_on is not none {
     fail calls.invalid(

@@ -7,6 +7,8 @@ import ../share/days { Day, day_of }
 const two_years = 731
 
 pub fn nearby_day(date: time.Date, today: Day, field: Str) -> Day {
+  claim if succeeds { today - two_years <= result <= today + two_years }
+
   day = day_of(date)
   if (day - today).abs() > two_years {
     fail calls.invalid("Choose a date within two years of today.", field: field)

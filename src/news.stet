@@ -16,6 +16,8 @@ const updates_kept = 10
 
 // Nobody is told of what they did themselves.
 pub fn tell(edit db: State, edit tx: Tx, owner_id: Str, headline: Str, lines: [Text] = []) {
+  claim identical(db, State { ..old db, updates: db.updates })
+
   if owner_id == tx.user_id { return }
 
   update = Update { on: db.today(tx.now), headline, lines: lines.map(line => copy line) }
@@ -48,6 +50,8 @@ pub fn tell_those_affected(
   earlier: EarlierPlans,
   headline: Str,
 ) {
+  claim identical(db, State { ..old db, updates: db.updates })
+
   kiln = db.kiln(tx.now)
   for owner_id, shelf in access.all_shelves(db, User.of_staff(staff)) {
     lines = wording.changes(shelf, earlier.get(owner_id) else continue, kiln)

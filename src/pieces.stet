@@ -35,8 +35,9 @@ export mutation record(
   }
 
   access.check_may_record(user, shelf, begun_on, today)
+  check_has_room(shelf)
   id = tx.new_id()
-  add_piece(edit shelf, Piece { id, description, begun_on, progress: progress_at(stage, today) })
+  shelf.add(Piece { id, description, begun_on, progress: progress_at(stage, today) })
   db.save_shelf(owner_id, shelf)
   id
 }
@@ -51,7 +52,7 @@ export mutation describe(
   var shelf = access.shelf_in_use(db, user, owner_id)
   position = position_of(shelf, id)
   description = change.over(shelf.pieces[position].description)
-  shelf.pieces[position].description = description
+  shelf.describe(position, description)
   db.save_shelf(owner_id, shelf)
   description
 }
@@ -69,7 +70,7 @@ export mutation mark_glazed(user: User, edit db: State, edit tx: Tx, owner_id: T
     fail calls.forbidden("That piece has no glazing days left. If you did glaze it, tell staff.")
   }
 
-  shelf.pieces[position].progress = :glazed(kiln.today, fired)
+  shelf.set_progress(position, :glazed(kiln.today, fired))
   db.save_shelf(owner_id, shelf)
 }
 
@@ -77,11 +78,13 @@ export mutation mark_glazed(user: User, edit db: State, edit tx: Tx, owner_id: T
 export mutation mark_unglazed(user: User, edit db: State, edit tx: Tx, owner_id: Text, id: Text) {
   var shelf = access.shelf_in_use(db, user, owner_id)
   position = position_of(shelf, id)
-  shelf.pieces[position].progress = match shelf.pieces[position].progress {
-    :glazed(_, fired) => :bisqued(fired)
+  fired = match shelf.pieces[position].progress {
+    :glazed(_, bisque) => copy bisque
     :finished(_) => fail calls.invalid("That piece has already had its second firing.")
     else => fail calls.invalid("That piece isn't marked glazed.")
   }
+
+  shelf.set_progress(position, :bisqued(fired))
 
   // Its days for collecting it unglazed may have passed too, while it waited for the kiln.
   if plan_for(shelf.pieces[position], shelf.leaving, db.kiln(tx.now)).glazing is :missed {
@@ -120,8 +123,8 @@ export mutation put_back(user: User, edit db: State, edit tx: Tx, owner_id: Text
     fail calls.forbidden("Your membership has ended, so ask staff to put that piece back.")
   }
 
-  returned = shelf.past.remove(position).piece
-  add_piece(edit shelf, returned)
+  check_has_room(shelf)
+  shelf.put_back(position)
   db.save_shelf(owner_id, shelf)
 }
 
@@ -130,10 +133,8 @@ fn position_of(shelf: Shelf, id: Str) -> Int {
     else fail calls.not_found("That piece is no longer on the shelf.")
 }
 
-fn add_piece(edit shelf: Shelf, take piece: Piece) {
+fn check_has_room(shelf: Shelf) {
   if shelf.pieces.size >= max_pieces {
     fail calls.invalid("A shelf holds {max_pieces} pieces. Take some off it first.")
   }
-
-  shelf.pieces.push(piece)
 }

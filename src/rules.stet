@@ -40,26 +40,11 @@ fn keeps_days(old_shelf: Shelf, old_kiln: Kiln, new_shelf: Shelf, new_kiln: Kiln
   })
 }
 
-// Once a membership has ended, its last day stays, and no piece that would earn days is added,
-// unless it was on the shelf earlier today.
 fn nobody_gains_late_days(before: State, after: State, now: Moment) -> Bool {
   after.shelves.all_changes(before.shelves, (_, old_row, new_row) => {
-    (old_shelf, new_shelf) = (opened(old_row), opened(new_row))
-    leaving = old_shelf.leaving else return true
-    today = before.today(now)
-    if today <= leaving.last_day { return true }
-
-    earning = new_shelf.pieces.filter(piece => piece.begun_on <= leaving.last_day)
-    new_shelf.leaving == leaving and earning.all(piece => was_there(piece, old_shelf, today))
+    changes.gains_no_late_days(opened(old_row), opened(new_row), before.today(now))
   })
 }
-
-fn was_there(piece: Piece, shelf: Shelf, today: Day) -> Bool {
-  shelf.pieces.any(other => is_same(other, piece))
-    or shelf.past.any(past => past.on == today and is_same(past.piece, piece))
-}
-
-fn is_same(a: Piece, b: Piece) -> Bool { a.id == b.id and a.begun_on == b.begun_on }
 
 // ## Releasing a shelf
 

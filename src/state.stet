@@ -7,6 +7,7 @@ import server/private_rows { Private }
 import server/saved_state
 import server/store
 import ../share/days { Day }
+import ./model/changes
 import ./model/firing { Firing, Kiln }
 import ./model/piece { Piece }
 import ./model/planner { plan_for }
@@ -42,6 +43,11 @@ pub fn State.kiln(self, now: Moment) -> Kiln {
 }
 
 pub fn State.save_shelf(edit self, owner_id: Str, take shelf: Shelf) {
+  claim identical(self, State { ..old self, shelves: @shelves })
+  claim @shelves.differs_only_at((old self).shelves, owner_id)
+  claim @shelves.row(owner_id) is some(stored) and stored.owner == owner_id
+  claim identical(@shelf_of(owner_id), shelf)
+
   @shelves.put(owner_id, Private(owner_id, shelf))
 }
 
@@ -49,6 +55,8 @@ pub fn State.save_shelf(edit self, owner_id: Str, take shelf: Shelf) {
 pub fn State.add_shelf(edit self, owner_id: Str) {
   if not @shelves.has(owner_id) { @save_shelf(owner_id, Shelf {}) }
 }
+
+pub spec fn State.shelf_of(self, owner_id: Str) -> Shelf { opened(@shelves.row(owner_id)) }
 
 pub spec fn State.has_shelf_in_use(self, owner_id: Text) -> Bool {
   @shelves.row(owner_id) is some(stored) and opened(stored).released_on is none
@@ -108,7 +116,8 @@ pub State is saved_state.Stored {
     tx.guard_rule("a canceled firing takes no days from anyone", days_are_kept)
 
     no_late_days = is_staff or nobody_gains_late_days(before, after, tx.now)
-    tx.guard_rule("a former member can't give themselves days", no_late_days)
+    kept_last_days = tx.keeps_rule("a former member can't give themselves days", no_late_days)
+    proved require kept_last_days
 
     // ## Releasing a shelf
     kiln_first = releases_wait_for_kiln(before, after)
@@ -116,7 +125,11 @@ pub State is saved_state.Stored {
     proved require kept_waiting
 
     days_first = releases_wait_for_days(before, after, tx.now)
-    tx.guard_rule("no shelf is released before its owner's days are over", days_first)
-    tx.guard_rule("nothing is put on a released shelf", released_shelves_are_empty(before, after))
+    kept_days = tx.keeps_rule("no shelf is released before its owner's days are over", days_first)
+    proved require kept_days
+
+    stay_empty = released_shelves_are_empty(before, after)
+    kept_empty = tx.keeps_rule("nothing is put on a released shelf", stay_empty)
+    proved require kept_empty
   }
 }

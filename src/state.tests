@@ -3,6 +3,7 @@
 import ../share/pottery { Description }
 import ./model/leaving { Leaving }
 import ./model/piece { Fired, Piece, Progress }
+import ./model/shelf { PastPiece }
 import ./model/studio { Allowance }
 
 fn pot(id: Str, begun_on: Day, progress: Progress) -> Piece {
@@ -59,17 +60,45 @@ test "only its owner and staff change a shelf" {
   expect not is_allowed("bo", current => current.save_shelf("ann", emptied))
 }
 
+// What stops someone from turning Ann's shelf from one of these into the other.
+fn objection(user_id: Str, role: Role, was: Shelf, now: Shelf) -> Text? {
+  broken_rule(user_id, role.rank(), was, current => current.save_shelf("ann", now))
+}
+
+fn with_piece(shelf: Shelf, piece: Piece) -> Shelf {
+  Shelf { ..shelf, pieces: shelf.pieces + [piece] }
+}
+
+const no_late_days = "a former member can't give themselves days"
+
 test "a former member can't give themselves days" {
-  late = Shelf { ..anns_shelf(), pieces: [pot("new", 3, :raw(10))] }
-  expect is_allowed("ann", current => current.save_shelf("ann", late))
+  late = with_piece(anns_shelf(), pot("new", 3, :raw(10)))
+  expect objection("ann", :member, anns_shelf(), late) is none
 
   cheat = each(
     Shelf { ..anns_shelf(), leaving: none },
     Shelf { ..anns_shelf(), leaving: leaving_on(3) },
-    Shelf { ..anns_shelf(), pieces: [pot("new", 2, :raw(10))] },
+    Shelf { ..anns_shelf(), leaving: Leaving { ..leaving_on(2), given_on: 10 } },
+    with_piece(anns_shelf(), pot("new", 2, :raw(10))),
   )
-  expect not is_allowed("ann", current => current.save_shelf("ann", cheat))
-  expect is_allowed("sam", Role.staff.rank(), current => current.save_shelf("ann", cheat))
+  expect objection("ann", :member, anns_shelf(), cheat) == no_late_days
+  expect objection("sam", :staff, anns_shelf(), cheat) is none
+}
+
+test "someone is still a member on their last day, and not on the next" {
+  expect objection("ann", :member, Shelf { leaving: leaving_on(10) }, Shelf {}) is none
+  expect objection("ann", :member, Shelf { leaving: leaving_on(9) }, Shelf {}) == no_late_days
+}
+
+// Ann's shelf once the mug has been taken off it.
+fn emptied_on(on: Day) -> Shelf {
+  past = PastPiece { piece: anns_shelf().pieces[0], outcome: :discarded, on }
+  Shelf { ..anns_shelf(), pieces: [], past: [past] }
+}
+
+test "a former member can only put back what was taken off today" {
+  expect objection("ann", :member, emptied_on(10), anns_shelf()) is none
+  expect objection("ann", :member, emptied_on(9), anns_shelf()) == no_late_days
 }
 
 test "a firing keeps its date, and is only settled once" {

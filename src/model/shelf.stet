@@ -1,10 +1,11 @@
 // A member's shelf. It's saved as one row, so a rule can see all of its pieces at once.
 import /share/days { Day }
 import /share/plan { Plan }
-import /share/pottery { Outcome }
+import /share/pottery { Description, Outcome }
+import ./changes { gains_no_late_days }
 import ./firing { Firing, Kiln }
 import ./leaving { Leaving }
-import ./piece { Fired, Piece }
+import ./piece { Fired, Piece, Progress }
 import ./planner { plan_for }
 import ./studio { Allowance }
 
@@ -87,10 +88,54 @@ pub fn Shelf.give_notice(edit self, last_day: Day, today: Day, allowance: Allowa
   @leaving = Leaving { last_day, given_on: today, allowance: @leaving?.allowance else allowance }
 }
 
+// ## Changing its pieces
+// Each of these claims what `State.rules` asks of it. That's proved far sooner here than inside a
+// mutation.
+
+pub fn Shelf.add(edit self, take piece: Piece) {
+  claim identical(self, Shelf { ..old self, pieces: @pieces })
+  claim every today: Day {
+    (@leaving is some(leaving) and piece.begun_on <= leaving.last_day < today)
+      or gains_no_late_days(old self, self, today)
+  }
+
+  @pieces.push(piece)
+}
+
+pub fn Shelf.describe(edit self, position: Int, take description: Description) {
+  claim identical(self, Shelf { ..old self, pieces: @pieces })
+  claim every today: Day { gains_no_late_days(old self, self, today) }
+
+  @pieces[position].description = description
+}
+
+pub fn Shelf.set_progress(edit self, position: Int, progress: Progress) {
+  claim identical(self, Shelf { ..old self, pieces: @pieces })
+  claim every today: Day { gains_no_late_days(old self, self, today) }
+
+  @pieces[position].progress = progress
+}
+
 pub fn Shelf.take_off(edit self, position: Int, outcome: Outcome, today: Day) {
+  claim identical(self, Shelf { ..old self, pieces: @pieces, past: @past })
+  claim gains_no_late_days(old self, self, today)
+
   @past.insert(0, PastPiece { piece: @pieces.remove(position), outcome, on: today })
   @past.truncate(max_pieces)
 }
+
+pub fn Shelf.put_back(edit self, position: Int) {
+  require 0 <= position < @past.size
+  claim identical(self, Shelf { ..old self, pieces: @pieces, past: @past })
+  claim every today: Day {
+    (@membership_has_ended(today) and (old @past)[position].on != today)
+      or gains_no_late_days(old self, self, today)
+  }
+
+  @pieces.push(@past.remove(position).piece)
+}
+
+// ## Firing
 
 pub fn Shelf.load_for(self, firing: Firing, kiln: Kiln) -> List<Piece> {
   @pieces.filter(piece => kiln.wait_of(piece) is some(wait) and firing.loads(wait, kiln.today))
@@ -109,6 +154,8 @@ pub fn Shelf.fire(edit self, firing: Firing, left_out: [Text], kiln: Kiln) {
     piece.progress = if kind is :bisque { :bisqued(fired) } else { :finished(fired) }
   }
 }
+
+// ## Releasing
 
 // Why a shelf can't be released.
 pub type Hold = already_released | awaits_firing(piece_name: Text) | staying | no_date | until(Day)
