@@ -27,7 +27,9 @@ pub fn shelf(db: State, user: User, owner_id: Str) -> Shelf {
 // The same, for a change that a released shelf can't take.
 pub fn shelf_in_use(db: State, user: User, owner_id: Str) -> Shelf {
   claim if succeeds { user.id == owner_id or user.role >= Role.staff.rank() }
-  claim if succeeds { identical(result, db.shelf_of(owner_id)) and result.released_on is none }
+  claim if succeeds {
+    identical(result, db.shelf_of(owner_id)) and result.released_on is none
+  }
 
   held = shelf(db, user, owner_id)
   if held.released_on is not none {
@@ -42,13 +44,22 @@ pub fn shelf_in_use(db: State, user: User, owner_id: Str) -> Shelf {
 // Every shelf that has been used, by its owner's id.
 pub fn all_shelves(db: State, user: User) -> Map<Text, Shelf> {
   claim if succeeds { user.role >= Role.staff.rank() }
+  claim if succeeds {
+    every id: Text {
+      if db.shelves.row(id) is none {
+        not result.has(id)
+      } else {
+        result.get(id) == db.shelf_of(id)
+      }
+    }
+  }
 
   if not is_staff(user) { fail calls.forbidden("Only staff can see every shelf.") }
 
   var shelves = Map<Text, Shelf>()
-  for stored in db.shelves.all().values() {
-    shelves[stored.owner] =
-      stored.read(private_rows.read_as(stored.owner)) else panic("an owner can read their row")
+  for (owner_id, stored) in db.shelves.all().to_list() {
+    shelves[owner_id] = stored.read(private_rows.read_as(owner_id))
+      else panic("a shelf is saved under its owner's id")
   }
 
   shelves

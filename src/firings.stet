@@ -3,11 +3,14 @@ import calls { Seen }
 import time
 import server/backend { Now, Staff, Tx, User }
 import ../share/days { Day, day_of, day_text }
+import ../share/pottery { FiringStatus }
 import ./access
 import ./account
 import ./dates
 import ./kiln { ListedFiring }
+import ./model/changes { is_fired, waits_for }
 import ./model/firing { Firing, Kiln }
+import ./model/shelf { Shelf }
 import ./news
 import ./pieces { ShownPiece }
 import ./state { State }
@@ -32,8 +35,19 @@ export query load(staff: Staff, db: State, now: Now, id: Text) -> Load {
 }
 
 fn to_load(db: State, staff: Staff, firing: Firing, kiln: Kiln) -> List<ShelfLoad> {
+  // Once a firing's day has come, staff are shown every piece that's waiting for it.
+  spec is_due = firing.status is :planned and firing.day <= kiln.today
+  claim if succeeds and is_due {
+    every id: Text { lists_waiting(result, id, db.shelf_of(id), firing) }
+  }
+
   var loads = List<ShelfLoad>()
-  for owner_id, shelf in access.all_shelves(db, User.of_staff(staff)) {
+  shelves = access.all_shelves(db, User.of_staff(staff))
+  for owner_id, shelf in shelves {
+    invariant if is_due {
+      every id, held in shelves { _rest.has(id) or lists_waiting(loads, id, held, firing) }
+    }
+
     pieces = shelf.load_for(firing, kiln).map(piece => ShownPiece(piece))
     if pieces.is_empty() { continue }
     owner_name = account.name_of(db, owner_id)
@@ -42,6 +56,16 @@ fn to_load(db: State, staff: Staff, firing: Firing, kiln: Kiln) -> List<ShelfLoa
 
   // If the kiln is too small, those who are leaving should be loaded first.
   loads.sorted_by(it => (it.last_day is none, it.owner_name.lower_ascii()))
+}
+
+spec fn lists_waiting(loads: [ShelfLoad], owner_id: Str, shelf: Shelf, firing: Firing) -> Bool {
+  every piece in shelf.pieces {
+    if waits_for(piece, firing) {
+      any load in loads {
+        load.owner_id == owner_id and any it in load.pieces { it.id == piece.id }
+      }
+    }
+  }
 }
 
 // `seen` has the ids of the pieces that the screen listed, so that one which has been recorded
@@ -54,6 +78,20 @@ export mutation mark_done(
   seen: Seen<List<Text>>,
   left_out: List<Text>,
 ) {
+  spec today = (old db).today((old tx).now)
+  claim if succeeds {
+    only_settles(old db, db, id, :done) and keeps_shelves_in_use(old db, db)
+  }
+
+  claim if succeeds {
+    db.firings.row(id) is some(done)
+      and done.day <= today
+      and leaves_out_just(left_out, old db, done)
+      and every owner_id: Text {
+        is_fired((old db).shelf_of(owner_id), db.shelf_of(owner_id), done, done.left_out, today)
+      }
+  }
+
   (firing, kiln) = (still_planned(db, id), db.kiln(tx.now))
   if firing.day > kiln.today {
     fail calls.invalid("That firing isn't until {day_text(firing.day)}.")
@@ -61,13 +99,44 @@ export mutation mark_done(
 
   loads = to_load(db, staff, firing, kiln)
   waiting = loads.flat_map(it => it.pieces.map(piece => piece.id))
+  prove every owner_id: Text {
+    every piece in db.shelf_of(owner_id).pieces {
+      if waits_for(piece, firing) { waiting.has(piece.id) }
+    }
+  }
+
   seen.check_unchanged(waiting, "The pieces for this firing have changed. Check the list again.")
 
   earlier = news.plans_now(db, staff, tx.now)
-  fire_shelves(edit db, staff, loads.map(it => it.owner_id), firing, left_out, kiln)
   missed = waiting.filter(piece_id => left_out.has(piece_id))
+  fire_shelves(edit db, staff, loads.map(it => it.owner_id), firing, missed, kiln)
   db.firings.put(id, Firing { ..firing, status: :done, left_out: missed })
   news.tell_those_affected(edit db, edit tx, staff, earlier, "{title_of(firing)} is done.")
+}
+
+spec fn only_settles(before: State, after: State, id: Str, status: FiringStatus) -> Bool {
+  after.studio == before.studio
+    and after.firings.differs_only_at(before.firings, id)
+    and before.firings.row(id) is some(posted)
+    and posted.status is :planned
+    and after.firings.row(id) is some(settled)
+    and settled == Firing { ..posted, status, left_out: settled.left_out }
+}
+
+spec fn keeps_shelves_in_use(before: State, after: State) -> Bool {
+  every id: Text {
+    identical(after.shelves.row(id), before.shelves.row(id))
+      or (after.shelves.row(id) is not none and after.shelf_of(id).released_on is none)
+  }
+}
+
+// Of the pieces that were waiting for the firing, it left out the `unticked` ones and no others.
+spec fn leaves_out_just(unticked: [Text], db: State, firing: Firing) -> Bool {
+  every owner_id: Text {
+    every piece in db.shelf_of(owner_id).pieces {
+      if waits_for(piece, firing) { firing.left_out.has(piece.id) == unticked.has(piece.id) }
+    }
+  }
 }
 
 fn fire_shelves(
@@ -78,15 +147,27 @@ fn fire_shelves(
   left_out: [Text],
   kiln: Kiln,
 ) {
-  // This only changes shelves, and releases none of them.
-  claim identical(db, State { ..old db, shelves: db.shelves })
-  claim every id: Text {
-    identical(db.shelves.row(id), (old db).shelves.row(id)) or db.has_shelf_in_use(id)
+  proved require firing.status is :planned
+  proved require every id: Text {
+    owner_ids.has(id) or not (any piece in db.shelf_of(id).pieces { waits_for(piece, firing) })
   }
 
-  for owner_id in owner_ids {
+  claim identical(db, State { ..old db, shelves: db.shelves })
+  claim keeps_shelves_in_use(old db, db)
+  claim if succeeds {
+    every id: Text {
+      is_fired((old db).shelf_of(id), db.shelf_of(id), firing, left_out, kiln.today)
+    }
+  }
+
+  for done, owner_id in owner_ids {
+    invariant keeps_shelves_in_use(old db, db)
     invariant every id: Text {
-      identical(db.shelves.row(id), (old db).shelves.row(id)) or db.has_shelf_in_use(id)
+      if owner_ids[..done].has(id) {
+        is_fired((old db).shelf_of(id), db.shelf_of(id), firing, left_out, kiln.today)
+      } else {
+        identical(db.shelves.row(id), (old db).shelves.row(id))
+      }
     }
 
     var shelf = access.shelf_in_use(db, User.of_staff(staff), owner_id)

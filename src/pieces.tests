@@ -91,9 +91,9 @@ test "only its owner and staff can open a shelf or touch its pieces" {
 test "a full shelf takes no more pieces" {
   var shelf = Shelf {}
   mug = Piece { id: "", description: Description { name: "Mug" }, begun_on: 0, progress: :raw(0) }
-  for _ in 0..200 {
+  for i in 0..200 {
     check_has_room(shelf)
-    shelf.add(mug)
+    shelf.add(Piece { ..mug, id: "{i}" })
   }
 
   expect check_has_room(shelf) fails e and e.message.starts_with("A shelf holds 200 pieces.")

@@ -81,3 +81,31 @@ fn released_shelves_are_empty(before: State, after: State) -> Bool {
     shelf.released_on is none or shelf.pieces.is_empty()
   })
 }
+
+// ## Each piece's stage
+
+fn marks_one_done(before: State, after: State) -> Bool {
+  not after.firings.all_changes(before.firings, (_, _, firing) => firing?.status != :done)
+}
+
+// If a firing is marked done, the next rule says what happens to each shelf that was there.
+fn pieces_keep_their_history(before: State, after: State, now: Moment) -> Bool {
+  is_firing = marks_one_done(before, after)
+  after.shelves.all_changes(before.shelves, (_, old_row, new_row) => {
+    (is_firing and old_row is not none)
+      or changes.keeps_history(opened(old_row), opened(new_row), before.today(now))
+  })
+}
+
+fn done_firings_move_their_pieces(before: State, after: State, now: Moment) -> Bool {
+  after.firings.all_changes(before.firings, (_, _, row) => {
+    firing = row else return true
+    if firing.status is not :done { return true }
+
+    today = before.today(now)
+    firing.day <= today and before.shelves.all().keys().all(id => {
+      (old_shelf, new_shelf) = (opened(before.shelves.get(id)), opened(after.shelves.get(id)))
+      changes.is_fired(old_shelf, new_shelf, firing, firing.left_out, today)
+    })
+  })
+}

@@ -58,10 +58,6 @@ pub fn State.add_shelf(edit self, owner_id: Str) {
 
 pub spec fn State.shelf_of(self, owner_id: Str) -> Shelf { opened(@shelves.row(owner_id)) }
 
-pub spec fn State.has_shelf_in_use(self, owner_id: Text) -> Bool {
-  @shelves.row(owner_id) is some(stored) and opened(stored).released_on is none
-}
-
 pub const database = saved_state.Database<State>.new()
 
 // Users sign in with an email address that they've shown is theirs. Their session is in a cookie.
@@ -131,5 +127,14 @@ pub State is saved_state.Stored {
     stay_empty = released_shelves_are_empty(before, after)
     kept_empty = tx.keeps_rule("nothing is put on a released shelf", stay_empty)
     proved require kept_empty
+
+    // ## Each piece's stage
+    in_step = pieces_keep_their_history(before, after, tx.now)
+    kept_history = tx.keeps_rule("a piece keeps its start date, and skips no step", in_step)
+    proved require kept_history
+
+    are_moved = done_firings_move_their_pieces(before, after, tx.now)
+    kept_loads = tx.keeps_rule("a firing moves on just the pieces that were in it", are_moved)
+    proved require kept_loads
   }
 }

@@ -14,7 +14,7 @@ fn leaving_on(last_day: Day) -> Leaving {
   Leaving { last_day, given_on: 0, allowance: Allowance {} }
 }
 
-// Ann's last day was day 2, and her mug is waiting for the firing on day 12.
+// Ann's last day was day 2, and her mug is waiting for its first firing.
 fn anns_shelf() -> Shelf {
   Shelf { leaving: leaving_on(2), pieces: [pot("mug", 1, :raw(1))] }
 }
@@ -23,6 +23,7 @@ fn anns_shelf() -> Shelf {
 fn broken_rule(user_id: Str, role: Int, shelf: Shelf, make_edit: fn(edit State)) -> Text? {
   var before = State {}
   before.firings.insert("bisque", Firing { kind: :bisque, day: 12 })
+  before.firings.insert("today's", Firing { kind: :bisque, day: 10 })
   before.firings.insert("canceled", Firing { kind: :glaze, day: 11, status: :canceled })
   before.save_shelf("ann", shelf)
   var after = copy before, tx = saved_state.fake_tx(user_id, Moment.epoch() + 240h, role)
@@ -54,7 +55,7 @@ test "only an admin changes the settings" {
 }
 
 test "only its owner and staff change a shelf" {
-  emptied = Shelf { ..anns_shelf(), pieces: [] }
+  emptied = emptied_on(10)
   expect is_allowed("ann", current => current.save_shelf("ann", emptied))
   expect is_allowed("sam", Role.staff.rank(), current => current.save_shelf("ann", emptied))
   expect not is_allowed("bo", current => current.save_shelf("ann", emptied))
@@ -103,10 +104,7 @@ test "a former member can only put back what was taken off today" {
 
 test "a firing keeps its date, and is only settled once" {
   (staff, planned) = (Role.staff.rank(), Firing { kind: :bisque, day: 12 })
-  expect is_allowed("sam", staff, current => current.firings.put("bisque", Firing {
-    ..planned,
-    status: :done,
-  }))
+  expect objection_to_firing(Shelf {}, Shelf {}) is none
 
   moved = each(Firing { ..planned, day: 13 }, Firing { ..planned, kind: :glaze })
   expect not is_allowed("sam", staff, current => current.firings.put("bisque", moved))
@@ -148,7 +146,8 @@ test "a shelf is only released by staff, with nothing for the kiln, once its day
     == "no shelf is released while a piece awaits a firing"
   expect objection_to_release("sam", :staff, pot("mug", 1, :finished(fired_later)))
     == "no shelf is released before its owner's days are over"
-  expect not is_allowed("sam", Role.staff.rank(), current => current.shelves.remove("ann"))
+  expect broken_rule("sam", Role.staff.rank(), anns_shelf(), it => it.shelves.remove("ann"))
+    == "no shelf is released while a piece awaits a firing"
 }
 
 test "nothing is put on a released shelf" {
@@ -166,4 +165,106 @@ test "only what staff do is reported to a member" {
   update = Private("ann", Update { on: 10, headline: "Hello", lines: [] })
   expect is_allowed("sam", Role.staff.rank(), current => current.updates.put(("ann", "1"), update))
   expect not is_allowed("bo", current => current.updates.put(("ann", "1"), update))
+}
+
+// ## Each piece's stage
+
+const skips_no_step = "a piece keeps its start date, and skips no step"
+const moves_its_load = "a firing moves on just the pieces that were in it"
+const earlier = Fired { on: 2, due: 2 }
+const just_now = Fired { on: 10, due: 10 }
+
+fn mug_at(progress: Progress, begun_on: Day = 1) -> Shelf {
+  Shelf { pieces: [pot("mug", begun_on, progress)] }
+}
+
+test "without a firing, a piece can only be marked glazed today, or unglazed" {
+  stages: List<Progress> = [
+    :raw(1), :raw(10), :bisqued(earlier), :bisqued(just_now), :glazed(3, earlier),
+    :glazed(10, earlier), :finished(earlier), :finished(just_now),
+  ]
+  var allowed = List<(Int, Int)>()
+  for i, was in stages {
+    for j, now in stages {
+      refusal = objection("sam", :staff, mug_at(was), mug_at(now))
+      expect refusal is none or refusal == skips_no_step
+      if refusal is none and i != j { allowed.push((i, j)) }
+    }
+  }
+
+  expect allowed == [(2, 5), (4, 2), (5, 2)]
+}
+
+test "a piece keeps its start date, even while it's off the shelf" {
+  expect objection("sam", :staff, mug_at(:raw(10)), mug_at(:raw(10), each(0, 2))) == skips_no_step
+
+  altered = each(pot("mug", 0, :raw(1)), pot("mug", 1, :raw(10)), pot("mug", 1, :bisqued(just_now)))
+  put_back = Shelf { ..anns_shelf(), pieces: [altered] }
+  expect objection("sam", :staff, emptied_on(10), put_back) == skips_no_step
+
+  var taken_off = emptied_on(10)
+  taken_off.past[0].piece = altered
+  expect objection("sam", :staff, each(anns_shelf(), emptied_on(10)), taken_off) == skips_no_step
+}
+
+test "a piece only leaves its shelf by being listed as having left today" {
+  expect objection("sam", :staff, anns_shelf(), emptied_on(10)) is none
+  slip = each(emptied_on(9), Shelf { ..anns_shelf(), pieces: [] })
+  expect objection("sam", :staff, anns_shelf(), slip) == skips_no_step
+  expect objection("sam", :staff, emptied_on(9), emptied_on(10)) == skips_no_step
+  expect broken_rule("sam", Role.staff.rank(), mug_at(:finished(earlier)), current => {
+    current.shelves.remove("ann")
+  }) == skips_no_step
+}
+
+test "a new piece has been begun, and didn't reach its stage before today" {
+  expect objection("ann", :member, Shelf {}, mug_at(:glazed(10, just_now), begun_on: 10)) is none
+  slip = each(
+    mug_at(:raw(10), begun_on: 11),
+    mug_at(:raw(9)),
+    mug_at(:glazed(9, just_now)),
+    mug_at(:finished(Fired { on: 10, due: 9 })),
+  )
+  expect objection("ann", :member, Shelf {}, slip) == skips_no_step
+}
+
+// What stops staff from marking a bisque firing done, while Ann's shelf changes like this.
+fn objection_to_firing(
+  was: Shelf,
+  now: Shelf,
+  left_out: List<Text> = [],
+  id: Str = "today's",
+) -> Text? {
+  broken_rule("sam", Role.staff.rank(), was, current => {
+    _ = current.firings.update(id, it => { it = Firing { ..it, status: :done, left_out } })
+    current.save_shelf("ann", now)
+  })
+}
+
+test "a firing moves on each piece that was in it, by one stage" {
+  (raw, fired) = (mug_at(:raw(each(1, 10))), mug_at(:bisqued(just_now)))
+  expect objection_to_firing(raw, fired) is none
+  slip = each(
+    copy raw,
+    Shelf {},
+    mug_at(:finished(just_now)),
+    mug_at(:bisqued(earlier)),
+    mug_at(:bisqued(just_now), begun_on: 0),
+    Shelf { ..fired, leaving: leaving_on(20) },
+  )
+  expect objection_to_firing(raw, slip) == moves_its_load
+}
+
+test "a firing leaves alone a piece that was left out, came too late or needs the other kind" {
+  (raw, late, glazed) = (mug_at(:raw(1)), mug_at(:raw(11)), mug_at(:glazed(3, earlier)))
+  expect objection_to_firing(raw, raw, left_out: ["mug"]) is none
+  expect objection_to_firing(raw, mug_at(:bisqued(just_now)), left_out: ["mug"]) == moves_its_load
+  expect objection_to_firing(late, late) is none
+  expect objection_to_firing(late, mug_at(:bisqued(just_now))) == moves_its_load
+  expect objection_to_firing(glazed, glazed) is none
+  expect objection_to_firing(glazed, mug_at(:finished(just_now))) == moves_its_load
+}
+
+test "a firing isn't done before its day" {
+  expect objection_to_firing(Shelf {}, Shelf {}, id: "bisque") == moves_its_load
 }

@@ -1,10 +1,13 @@
 // What a change may do to one shelf. `State.rules` asks these of every change. They're written
 // apart from the code that makes the changes, so that one slip can't get into both.
 import /share/days { Day }
-import ./piece { Piece }
+import ./firing { Firing }
+import ./piece { Piece, Progress }
 import ./shelf { Shelf }
 
 fn is_same(a: Piece, b: Piece) -> Bool { a.id == b.id and a.begun_on == b.begun_on }
+
+// ## A former member
 
 // Once a membership has ended, its last day stays, and no piece that would earn days is added,
 // unless it was on the shelf earlier today.
@@ -17,4 +20,87 @@ pub fn gains_no_late_days(was: Shelf, now: Shelf, today: Day) -> Bool {
       or (any _, other in was.pieces { is_same(other, piece) })
       or (any _, past in was.past { past.on == today and is_same(past.piece, piece) })
   }
+}
+
+// ## Each piece's history
+
+// Apart from a firing, a piece's stage only changes by being marked glazed or unglazed.
+pub fn may_become(was: Progress, now: Progress, today: Day) -> Bool {
+  match (was, now) {
+    (:bisqued(fired), :glazed(since, bisque)) => bisque == fired and since == today
+    (:glazed(_, bisque), :bisqued(fired)) => fired == bisque
+    else => now == was
+  }
+}
+
+fn continues(was: Piece, now: Piece, today: Day) -> Bool {
+  is_same(was, now) and may_become(was.progress, now.progress, today)
+}
+
+// A piece that's being recorded has been begun, and its stage dates from today.
+pub fn is_fresh(piece: Piece, today: Day) -> Bool {
+  piece.begun_on <= today and match piece.progress {
+    :raw(since) => since == today
+    :bisqued(fired) | :finished(fired) => fired.on == today and fired.due == today
+    :glazed(since, fired) => since == today and fired.on == today and fired.due == today
+  }
+}
+
+fn is_unknown(piece: Piece, shelf: Shelf) -> Bool {
+  (every _, other in shelf.pieces { other.id != piece.id })
+    and every _, past in shelf.past { past.piece.id != piece.id }
+}
+
+// What holds of any change that doesn't mark a firing done. The list of pieces that have left is
+// covered too, or a piece could be taken off, altered there and put back.
+pub fn keeps_history(was: Shelf, now: Shelf, today: Day) -> Bool {
+  is_released = was.released_on is none and now.released_on is not none
+  none_vanishes = is_released or every _, piece in was.pieces {
+    (any _, kept in now.pieces { continues(piece, kept, today) })
+      or any _, past in now.past { past.piece == piece }
+  }
+
+  each_has_a_source = every _, piece in now.pieces {
+    (any _, earlier in was.pieces { continues(earlier, piece, today) })
+      or (any _, past in was.past { past.piece == piece })
+      or (is_fresh(piece, today) and is_unknown(piece, was))
+  }
+
+  past_is_true = every _, past in now.past {
+    was.past.has(past) or (past.on == today and was.pieces.has(past.piece))
+  }
+
+  none_vanishes and each_has_a_source and past_is_true
+}
+
+// ## Marking a firing done
+
+pub fn waits_for(piece: Piece, firing: Firing) -> Bool {
+  match (piece.progress, firing.kind) {
+    (:raw(since), :bisque) | (:glazed(since, _), :glaze) => since <= firing.day
+    else => false
+  }
+}
+
+fn has_come_out(was: Piece, now: Piece, today: Day) -> Bool {
+  is_same(was, now) and now.description == was.description and match (was.progress, now.progress) {
+    (:raw(_), :bisqued(fired)) | (:glazed(_, _), :finished(fired)) => fired.on == today
+    else => false
+  }
+}
+
+// A piece that was waiting for the firing has moved on by one stage, unless it was left out.
+pub fn follows(was: Piece, now: Piece, firing: Firing, left_out: [Text], today: Day) -> Bool {
+  if waits_for(was, firing) and not left_out.has(was.id) {
+    has_come_out(was, now, today)
+  } else {
+    now == was
+  }
+}
+
+// That's true of each piece, and nothing else has changed.
+pub fn is_fired(was: Shelf, now: Shelf, firing: Firing, left_out: [Text], today: Day) -> Bool {
+  now == Shelf { ..was, pieces: now.pieces }
+    and now.pieces.size == was.pieces.size
+    and every i, piece in was.pieces { follows(piece, now.pieces[i], firing, left_out, today) }
 }

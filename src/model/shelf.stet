@@ -2,7 +2,7 @@
 import /share/days { Day }
 import /share/plan { Plan }
 import /share/pottery { Description, Outcome }
-import ./changes { gains_no_late_days }
+import ./changes { follows, gains_no_late_days, is_fired, is_fresh, keeps_history, may_become }
 import ./firing { Firing, Kiln }
 import ./leaving { Leaving }
 import ./piece { Fired, Piece, Progress }
@@ -99,26 +99,41 @@ pub fn Shelf.add(edit self, take piece: Piece) {
       or gains_no_late_days(old self, self, today)
   }
 
+  claim every today: Day {
+    if is_fresh(piece, today) { keeps_history(old self, self, today) }
+  }
+
+  if @pieces.any(it => it.id == piece.id) or @past.any(it => it.piece.id == piece.id) {
+    panic("no id is used twice")
+  }
+
   @pieces.push(piece)
 }
 
 pub fn Shelf.describe(edit self, position: Int, take description: Description) {
   claim identical(self, Shelf { ..old self, pieces: @pieces })
   claim every today: Day { gains_no_late_days(old self, self, today) }
+  claim every today: Day { keeps_history(old self, self, today) }
 
   @pieces[position].description = description
 }
 
 pub fn Shelf.set_progress(edit self, position: Int, progress: Progress) {
+  require 0 <= position < @pieces.size
   claim identical(self, Shelf { ..old self, pieces: @pieces })
   claim every today: Day { gains_no_late_days(old self, self, today) }
+  claim every today: Day {
+    if may_become((old @pieces)[position].progress, progress, today) {
+      keeps_history(old self, self, today)
+    }
+  }
 
   @pieces[position].progress = progress
 }
 
 pub fn Shelf.take_off(edit self, position: Int, outcome: Outcome, today: Day) {
   claim identical(self, Shelf { ..old self, pieces: @pieces, past: @past })
-  claim gains_no_late_days(old self, self, today)
+  claim gains_no_late_days(old self, self, today) and keeps_history(old self, self, today)
 
   @past.insert(0, PastPiece { piece: @pieces.remove(position), outcome, on: today })
   @past.truncate(max_pieces)
@@ -132,6 +147,8 @@ pub fn Shelf.put_back(edit self, position: Int) {
       or gains_no_late_days(old self, self, today)
   }
 
+  claim every today: Day { keeps_history(old self, self, today) }
+
   @pieces.push(@past.remove(position).piece)
 }
 
@@ -143,9 +160,15 @@ pub fn Shelf.load_for(self, firing: Firing, kiln: Kiln) -> List<Piece> {
 
 // Moves on the pieces that were in a firing. `kiln` still has it as planned.
 pub fn Shelf.fire(edit self, firing: Firing, left_out: [Text], kiln: Kiln) {
-  claim @released_on == old @released_on
+  proved require firing.status is :planned
+  claim is_fired(old self, self, firing, left_out, kiln.today)
 
-  for edit piece in @pieces {
+  for at, edit piece in @pieces {
+    invariant @pieces.size == (old @pieces).size and @pieces[at..] == (old @pieces)[at..]
+    invariant every i in 0..at {
+      follows((old @pieces)[i], @pieces[i], firing, left_out, kiln.today)
+    }
+
     (kind, since) = piece.awaited() else continue
     if not firing.can_take(kind, since) or left_out.has(piece.id) { continue }
 
@@ -180,6 +203,9 @@ pub fn Shelf.hold(self, kiln: Kiln) -> Hold? {
 }
 
 pub fn Shelf.release(edit self, today: Day) {
+  claim @released_on == today and @pieces.is_empty() and @leaving == old @leaving
+  claim if old @released_on is none { keeps_history(old self, self, today) }
+
   left_behind = @pieces.map(piece => PastPiece { piece, outcome: :left_behind, on: today })
   @past = left_behind + @past
   @past.truncate(max_pieces)
