@@ -3,7 +3,6 @@ import calls { Seen }
 import time
 import server/backend { Now, Staff, Tx, User }
 import ../share/days { Day, day_of, day_text }
-import ../share/pottery { FiringStatus }
 import ./access
 import ./account
 import ./dates
@@ -78,19 +77,15 @@ export mutation mark_done(
   seen: Seen<List<Text>>,
   left_out: List<Text>,
 ) {
-  spec today = (old db).today((old tx).now)
   claim if succeeds {
-    only_settles(old db, db, id, :done) and keeps_shelves_in_use(old db, db)
+    state.only_fires(old db, db, id, (old db).kiln((old tx).now))
   }
 
   claim if succeeds {
-    db.firings.row(id) is some(done)
-      and done.day <= today
-      and leaves_out_just(left_out, old db, done)
-      and every owner_id: Text {
-        is_fired((old db).shelf_of(owner_id), db.shelf_of(owner_id), done, done.left_out, today)
-      }
+    db.firings.row(id) is some(done) and leaves_out_just(left_out, old db, done)
   }
+
+  claim if succeeds { keeps_shelves_in_use(old db, db) }
 
   (firing, kiln) = (still_planned(db, id), db.kiln(tx.now))
   if firing.day > kiln.today {
@@ -112,15 +107,6 @@ export mutation mark_done(
   fire_shelves(edit db, staff, loads.map(it => it.owner_id), firing, missed, kiln)
   db.firings.put(id, Firing { ..firing, status: :done, left_out: missed })
   news.tell_those_affected(edit db, edit tx, staff, earlier, "{title_of(firing)} is done.")
-}
-
-spec fn only_settles(before: State, after: State, id: Str, status: FiringStatus) -> Bool {
-  after.studio == before.studio
-    and after.firings.differs_only_at(before.firings, id)
-    and before.firings.row(id) is some(posted)
-    and posted.status is :planned
-    and after.firings.row(id) is some(settled)
-    and settled == Firing { ..posted, status, left_out: settled.left_out }
 }
 
 spec fn keeps_shelves_in_use(before: State, after: State) -> Bool {
@@ -156,7 +142,7 @@ fn fire_shelves(
   claim keeps_shelves_in_use(old db, db)
   claim if succeeds {
     every id: Text {
-      is_fired((old db).shelf_of(id), db.shelf_of(id), firing, left_out, kiln.today)
+      is_fired((old db).shelf_of(id), db.shelf_of(id), firing, left_out, kiln)
     }
   }
 
@@ -164,7 +150,7 @@ fn fire_shelves(
     invariant keeps_shelves_in_use(old db, db)
     invariant every id: Text {
       if owner_ids[..done].has(id) {
-        is_fired((old db).shelf_of(id), db.shelf_of(id), firing, left_out, kiln.today)
+        is_fired((old db).shelf_of(id), db.shelf_of(id), firing, left_out, kiln)
       } else {
         identical(db.shelves.row(id), (old db).shelves.row(id))
       }

@@ -2,9 +2,11 @@
 import calls { Edit, Seen }
 import time
 import server/backend { Tx, User }
+import ../share/days { Day }
 import ../share/pottery { Description, Outcome, Stage }
 import ./access
 import ./dates
+import ./model/changes
 import ./model/piece { Piece, progress_at }
 import ./model/planner { plan_for }
 import ./model/shelf { Shelf, max_pieces }
@@ -27,6 +29,8 @@ export mutation record(
   stage: Stage,
   begun: time.Date,
 ) -> Text {
+  claim if succeeds { only_edits_pieces(old db, db, user, owner_id, (old db).today((old tx).now)) }
+
   var shelf = access.shelf_in_use(db, user, owner_id)
   today = db.today(tx.now)
   begun_on = dates.nearby_day(begun, today, "begun")
@@ -116,6 +120,8 @@ export mutation take_off(
 }
 
 export mutation put_back(user: User, edit db: State, edit tx: Tx, owner_id: Text, id: Text) {
+  claim if succeeds { only_edits_pieces(old db, db, user, owner_id, (old db).today((old tx).now)) }
+
   var shelf = access.shelf_in_use(db, user, owner_id)
   position = shelf.past.find_where(it => it.piece.id == id)
     else fail calls.not_found("That piece isn't among those that left the shelf.")
@@ -126,6 +132,18 @@ export mutation put_back(user: User, edit db: State, edit tx: Tx, owner_id: Text
   check_has_room(shelf)
   shelf.put_back(position)
   db.save_shelf(owner_id, shelf)
+}
+
+// All that the proofs of `State.rules` need to know of a mutation that adds a piece.
+spec fn only_edits_pieces(before: State, after: State, user: User, owner_id: Str, today: Day) -> Bool {
+  (was, now) = (before.shelf_of(owner_id), after.shelf_of(owner_id))
+  identical(after, State { ..before, shelves: after.shelves })
+    and after.shelves.differs_only_at(before.shelves, owner_id)
+    and after.shelves.row(owner_id)?.owner == owner_id
+    and was.released_on is none
+    and now.released_on is none
+    and changes.keeps_history(was, now, today)
+    and (access.is_staff(user) or (user.id == owner_id and changes.gains_no_late_days(was, now, today)))
 }
 
 fn position_of(shelf: Shelf, id: Str) -> Int {

@@ -17,27 +17,24 @@ fn firings_are_final(before: State, after: State) -> Bool {
   })
 }
 
-fn canceling_keeps_days(before: State, after: State, now: Moment) -> Bool {
-  cancels_none =
-    after.firings.all_changes(before.firings, (_, _, firing) => firing?.status != :canceled)
-  if cancels_none { return true }
+fn kiln_changes_keep_days(before: State, after: State, now: Moment) -> Bool {
+  claim if only_reschedules(before, after) { result }
+  claim every id: Text {
+    if only_fires(before, after, id, before.kiln(now)) { result }
+  }
+
+  is_unchanged = after.firings.all_changes(before.firings, (_, _, _) => false)
+  if is_unchanged { return true }
 
   (old_kiln, new_kiln) = (before.kiln(now), after.kiln(now))
-  before.shelves.all().keys().all(id => {
-    keeps_days(opened(before.shelves.get(id)), old_kiln, opened(after.shelves.get(id)), new_kiln)
-  })
-}
+  for id in before.shelves.all().keys() {
+    (old_shelf, new_shelf) = (opened(before.shelves.get(id)), opened(after.shelves.get(id)))
+    is_kept = changes.keeps_days(old_shelf, old_kiln, new_shelf, new_kiln)
+    proof kiln_keeps_days(before, after, old_kiln, new_kiln, id)
+    if not is_kept { return false }
+  }
 
-// Every piece is still there, with at least as many days for glazing and for collecting.
-fn keeps_days(old_shelf: Shelf, old_kiln: Kiln, new_shelf: Shelf, new_kiln: Kiln) -> Bool {
-  if old_shelf.leaving is none { return true }
-  old_shelf.pieces.all(piece => {
-    kept = new_shelf.pieces.first_where(other => other.id == piece.id) else return false
-    old_plan = plan_for(piece, old_shelf.leaving, old_kiln)
-    new_plan = plan_for(kept, new_shelf.leaving, new_kiln)
-    new_plan.glazing.days() >= old_plan.glazing.days()
-      and new_plan.collecting.days() >= old_plan.collecting.days()
-  })
+  true
 }
 
 fn nobody_gains_late_days(before: State, after: State, now: Moment) -> Bool {
@@ -102,10 +99,10 @@ fn done_firings_move_their_pieces(before: State, after: State, now: Moment) -> B
     firing = row else return true
     if firing.status is not :done { return true }
 
-    today = before.today(now)
-    firing.day <= today and before.shelves.all().keys().all(id => {
+    kiln = before.kiln(now)
+    firing.day <= kiln.today and before.shelves.all().keys().all(id => {
       (old_shelf, new_shelf) = (opened(before.shelves.get(id)), opened(after.shelves.get(id)))
-      changes.is_fired(old_shelf, new_shelf, firing, firing.left_out, today)
+      changes.is_fired(old_shelf, new_shelf, firing, firing.left_out, kiln)
     })
   })
 }

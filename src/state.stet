@@ -1,6 +1,7 @@
 // What the server saves, and the rules that every change has to follow. Rows are held in memory,
 // and each change is synced to a log on disk before the reply is sent.
 part rules
+part kiln_proofs
 
 import server/members
 import server/private_rows { Private }
@@ -9,8 +10,7 @@ import server/store
 import ../share/days { Day }
 import ./model/changes
 import ./model/firing { Firing, Kiln }
-import ./model/piece { Piece }
-import ./model/planner { plan_for }
+import ./model/promises
 import ./model/shelf { Shelf }
 import ./model/studio { Studio }
 import ./roles { Role }
@@ -108,8 +108,9 @@ pub State is saved_state.Stored {
     kept_firings = tx.keeps_rule("a firing keeps its date, and is only settled once", are_final)
     proved require kept_firings
 
-    days_are_kept = canceling_keeps_days(before, after, tx.now)
-    tx.guard_rule("a canceled firing takes no days from anyone", days_are_kept)
+    loses_none = kiln_changes_keep_days(before, after, tx.now)
+    kept_plans = tx.keeps_rule("no change to the kiln takes days from anyone", loses_none)
+    proved require kept_plans
 
     no_late_days = is_staff or nobody_gains_late_days(before, after, tx.now)
     kept_last_days = tx.keeps_rule("a former member can't give themselves days", no_late_days)

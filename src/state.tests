@@ -115,18 +115,34 @@ test "a firing keeps its date, and is only settled once" {
   }))
 }
 
+const takes_no_days = "no change to the kiln takes days from anyone"
+
 test "a canceled firing takes no days from anyone" {
   (staff, canceled) = (Role.staff.rank(), Firing { kind: :bisque, day: 12, status: :canceled })
   expect is_allowed("sam", staff, current => current.firings.put("bisque", canceled))
 
   allowance = each(Allowance { glazing: 4 }, Allowance { collecting: 6 })
-  expect not is_allowed("sam", staff, current => {
+  expect broken_rule("sam", staff, anns_shelf(), current => {
     current.firings.put("bisque", canceled)
+    if each(false, true) {
+      current.firings.put("moved", Firing { kind: :bisque, day: 15 })
+    }
+
     current.save_shelf("ann", Shelf {
       ..anns_shelf(),
       leaving: Leaving { ..leaving_on(2), allowance },
     })
-  })
+  }) == takes_no_days
+}
+
+test "a firing that's done takes no days from a piece that it took, or left out" {
+  raw = Shelf { ..mug_at(:raw(1)), leaving: leaving_on(30) }
+  expect objection_to_firing(raw, raw, left_out: ["mug"]) is none
+  expect objection_to_firing(raw, raw) == takes_no_days
+
+  fired = Shelf { ..mug_at(:bisqued(just_now)), leaving: leaving_on(30) }
+  expect objection_to_firing(raw, fired) is none
+  expect objection_to_firing(raw, Shelf { ..fired, leaving: leaving_on(29) }) == takes_no_days
 }
 
 // What stops someone from releasing Ann's shelf when it has just this piece on it.
@@ -249,6 +265,7 @@ test "a firing moves on each piece that was in it, by one stage" {
     Shelf {},
     mug_at(:finished(just_now)),
     mug_at(:bisqued(earlier)),
+    mug_at(:bisqued(Fired { on: 10, due: 9 })),
     mug_at(:bisqued(just_now), begun_on: 0),
     Shelf { ..fired, leaving: leaving_on(20) },
   )

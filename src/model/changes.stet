@@ -1,8 +1,11 @@
 // What a change may do to one shelf. `State.rules` asks these of every change. They're written
 // apart from the code that makes the changes, so that one slip can't get into both.
 import /share/days { Day }
-import ./firing { Firing }
+import /share/plan { Plan }
+import /share/pottery { FiringKind }
+import ./firing { Firing, Kiln }
 import ./piece { Piece, Progress }
+import ./planner { plan_for }
 import ./shelf { Shelf }
 
 fn is_same(a: Piece, b: Piece) -> Bool { a.id == b.id and a.begun_on == b.begun_on }
@@ -82,25 +85,46 @@ pub fn waits_for(piece: Piece, firing: Firing) -> Bool {
   }
 }
 
-fn has_come_out(was: Piece, now: Piece, today: Day) -> Bool {
+// It came out today, and its days count from the first firing that it could have been in.
+fn has_come_out(was: Piece, now: Piece, kind: FiringKind, kiln: Kiln) -> Bool {
   is_same(was, now) and now.description == was.description and match (was.progress, now.progress) {
-    (:raw(_), :bisqued(fired)) | (:glazed(_, _), :finished(fired)) => fired.on == today
+    (:raw(since), :bisqued(fired)) | (:glazed(since, _), :finished(fired)) =>
+      fired.on == kiln.today and kiln.first_due(was.id, kind, since) == fired.due
     else => false
   }
 }
 
 // A piece that was waiting for the firing has moved on by one stage, unless it was left out.
-pub fn follows(was: Piece, now: Piece, firing: Firing, left_out: [Text], today: Day) -> Bool {
+// `kiln` still has the firing as planned.
+pub fn follows(was: Piece, now: Piece, firing: Firing, left_out: [Text], kiln: Kiln) -> Bool {
   if waits_for(was, firing) and not left_out.has(was.id) {
-    has_come_out(was, now, today)
+    has_come_out(was, now, firing.kind, kiln)
   } else {
     now == was
   }
 }
 
 // That's true of each piece, and nothing else has changed.
-pub fn is_fired(was: Shelf, now: Shelf, firing: Firing, left_out: [Text], today: Day) -> Bool {
+pub fn is_fired(was: Shelf, now: Shelf, firing: Firing, left_out: [Text], kiln: Kiln) -> Bool {
   now == Shelf { ..was, pieces: now.pieces }
     and now.pieces.size == was.pieces.size
-    and every i, piece in was.pieces { follows(piece, now.pieces[i], firing, left_out, today) }
+    and every i, piece in was.pieces { follows(piece, now.pieces[i], firing, left_out, kiln) }
+}
+
+// ## A departing member's days
+
+pub fn has_as_many_days(was: Plan, now: Plan) -> Bool {
+  now.glazing.days() >= was.glazing.days() and now.collecting.days() >= was.collecting.days()
+}
+
+// Every piece is still in its place, with at least as many days for glazing and for collecting.
+pub fn keeps_days(was: Shelf, before: Kiln, now: Shelf, after: Kiln) -> Bool {
+  if was.leaving is none { return true }
+  now.pieces.size >= was.pieces.size and every i, piece in was.pieces {
+    now.pieces[i].id == piece.id
+      and has_as_many_days(
+        plan_for(piece, was.leaving, before),
+        plan_for(now.pieces[i], now.leaving, after),
+      )
+  }
 }

@@ -2,6 +2,7 @@
 // date and any list of firings.
 import /share/days { Day }
 import /share/plan { Plan, Visit }
+import ./changes { follows, is_fired, keeps_days }
 import ./firing { Firing, Kiln }
 import ./leaving { Leaving }
 import ./piece { Piece }
@@ -159,6 +160,69 @@ pub proof fn moving_brings_no_deadline_forward(
     ends_no_sooner(now.glazing, was.glazing) and ends_no_sooner(now.collecting, was.collecting)
   }
 }
+
+// `after` is `before` with a firing that was planned now `done`.
+pub spec fn finishes(before: Kiln, after: Kiln, done: Firing) -> Bool {
+  after.today == before.today
+    and done.status is :done
+    and done.day <= before.today
+    and after.firings.has(done)
+    and every was in before.firings {
+      after.firings.has(was)
+        or (was.kind == done.kind and was.day == done.day and was.status is :planned)
+    }
+}
+
+// Whether the piece was in the firing, was left out or wasn't waiting for it, and however late the
+// firing is marked done.
+pub proof fn finishing_takes_no_days(
+  piece: Piece,
+  fired: Piece,
+  leaving: Leaving,
+  before: Kiln,
+  after: Kiln,
+  done: Firing,
+) {
+  require finishes(before, after, done) and follows(piece, fired, done, done.left_out, before)
+
+  spec was = plan_for(piece, leaving, before)
+  spec now = plan_for(fired, leaving, after)
+  claim now.glazing.days() >= was.glazing.days()
+  claim now.collecting.days() >= was.collecting.days()
+}
+
+// ## The same for a whole shelf, as `State.rules` asks it
+
+pub proof fn rescheduling_keeps_days(shelf: Shelf, before: Kiln, after: Kiln) {
+  require cancels_or_posts(before, after)
+  claim keeps_days(shelf, before, shelf, after)
+
+  if shelf.leaving is some(leaving) {
+    prove every piece in shelf.pieces {
+      changes.has_as_many_days(plan_for(piece, leaving, before), plan_for(piece, leaving, after))
+    } by {
+      rescheduling_takes_no_days(piece, leaving, before, after)
+    }
+  }
+}
+
+pub proof fn finishing_keeps_days(was: Shelf, now: Shelf, before: Kiln, after: Kiln, done: Firing) {
+  require finishes(before, after, done) and is_fired(was, now, done, done.left_out, before)
+  claim keeps_days(was, before, now, after)
+
+  if was.leaving is some(leaving) {
+    prove every i, piece in was.pieces {
+      changes.has_as_many_days(
+        plan_for(piece, leaving, before),
+        plan_for(now.pieces[i], leaving, after),
+      )
+    } by {
+      finishing_takes_no_days(piece, now.pieces[i], leaving, before, after, done)
+    }
+  }
+}
+
+// ## Clearing a shelf
 
 // The day for clearing a shelf comes after everything that's planned for every piece on it.
 pub proof fn clearing_comes_last(shelf: Shelf, kiln: Kiln, piece: Piece, day: Day) {

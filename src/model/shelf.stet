@@ -161,12 +161,12 @@ pub fn Shelf.load_for(self, firing: Firing, kiln: Kiln) -> List<Piece> {
 // Moves on the pieces that were in a firing. `kiln` still has it as planned.
 pub fn Shelf.fire(edit self, firing: Firing, left_out: [Text], kiln: Kiln) {
   proved require firing.status is :planned
-  claim is_fired(old self, self, firing, left_out, kiln.today)
+  claim is_fired(old self, self, firing, left_out, kiln)
 
   for at, edit piece in @pieces {
     invariant @pieces.size == (old @pieces).size and @pieces[at..] == (old @pieces)[at..]
     invariant every i in 0..at {
-      follows((old @pieces)[i], @pieces[i], firing, left_out, kiln.today)
+      follows((old @pieces)[i], @pieces[i], firing, left_out, kiln)
     }
 
     (kind, since) = piece.awaited() else continue

@@ -1,0 +1,64 @@
+// Carries what model/promises.stet proves of a list of firings over to the saved table of them.
+part of state
+
+// Firings have been canceled or posted, and the shelves and the settings are as they were.
+pub spec fn only_reschedules(before: State, after: State) -> Bool {
+  after.studio == before.studio and identical(after.shelves, before.shelves) and every id: Text {
+    if before.firings.row(id) is some(was) {
+      after.firings.row(id) == was
+        or (was.status is :planned and after.firings.row(id) == Firing { ..was, status: :canceled })
+    }
+  }
+}
+
+// One firing, whose day has come, has been marked done, and its pieces have moved on.
+pub spec fn only_fires(before: State, after: State, id: Text, kiln: Kiln) -> Bool {
+  after.studio == before.studio
+    and after.firings.differs_only_at(before.firings, id)
+    and before.firings.row(id) is some(posted)
+    and posted.status is :planned
+    and posted.day <= kiln.today
+    and after.firings.row(id) is some(done)
+    and done == Firing { ..posted, status: :done, left_out: done.left_out }
+    and every owner_id: Text {
+      changes.is_fired(
+        before.shelf_of(owner_id),
+        after.shelf_of(owner_id),
+        done,
+        done.left_out,
+        kiln,
+      )
+    }
+}
+
+spec fn lists_firings(kiln: Kiln, db: State) -> Bool {
+  (every id: Text {
+    if db.firings.row(id) is some(firing) { kiln.firings.has(firing) }
+  })
+    and every firing in kiln.firings {
+      any id: Text { db.firings.row(id) == firing }
+    }
+}
+
+proof fn kiln_keeps_days(before: State, after: State, was: Kiln, now: Kiln, owner_id: Text) {
+  require lists_firings(was, before) and lists_firings(now, after)
+  require if after.studio == before.studio { now.today == was.today }
+
+  spec (old_shelf, new_shelf) = (before.shelf_of(owner_id), after.shelf_of(owner_id))
+
+  require changes.keeps_days(old_shelf, was, new_shelf, now) returns _
+
+  claim if only_reschedules(before, after) or any id: Text { only_fires(before, after, id, was) } {
+    changes.keeps_days(old_shelf, was, new_shelf, now)
+  }
+
+  if only_reschedules(before, after) { promises.rescheduling_keeps_days(old_shelf, was, now) }
+  prove every id: Text {
+    if only_fires(before, after, id, was) { changes.keeps_days(old_shelf, was, new_shelf, now) }
+  } by {
+    if after.firings.row(id) is some(done) {
+      prove promises.finishes(was, now, done)
+      promises.finishing_keeps_days(old_shelf, new_shelf, was, now, done)
+    }
+  }
+}
