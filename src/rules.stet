@@ -106,3 +106,11 @@ fn done_firings_move_their_pieces(before: State, after: State, now: Moment) -> B
     })
   })
 }
+
+fn pieces_are_listed_once(before: State, after: State) -> Bool {
+  after.shelves.all_changes(before.shelves, (_, _, row) => {
+    shelf = opened(row)
+    ids = shelf.pieces.map(piece => piece.id) + shelf.past.map(past => past.piece.id)
+    Set.of(ids).size == ids.size
+  })
+}

@@ -137,5 +137,8 @@ pub State is saved_state.Stored {
     are_moved = done_firings_move_their_pieces(before, after, tx.now)
     kept_loads = tx.keeps_rule("a firing moves on just the pieces that were in it", are_moved)
     proved require kept_loads
+
+    // The rules above, and a firing's list of what it left out, know a piece by its id.
+    tx.guard_rule("no piece is listed twice", pieces_are_listed_once(before, after))
   }
 }

@@ -233,6 +233,12 @@ test "a piece only leaves its shelf by being listed as having left today" {
   }) == skips_no_step
 }
 
+test "no piece is listed twice" {
+  was = each(anns_shelf(), emptied_on(10))
+  doubled = with_piece(was, anns_shelf().pieces[0])
+  expect objection("ann", :member, was, doubled) == "no piece is listed twice"
+}
+
 test "a new piece has been begun, and didn't reach its stage before today" {
   expect objection("ann", :member, Shelf {}, mug_at(:glazed(10, just_now), begun_on: 10)) is none
   slip = each(
