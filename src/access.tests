@@ -15,7 +15,7 @@ import ./departures
 // each export by itself, and what's meant for everyone is listed here.
 test "each route keeps users apart" with scenarios {
   set_time_limit(5m)
-  access_test.run(play, set_up_users, [
+  access_test.run(play_with_a_firing, set_up_users, [
     :shared("/_calls/account/join"),
     :shared("/_calls/reset/*"),
     :shared("/_calls/kiln/schedule"),
@@ -46,6 +46,8 @@ test "only staff can tell when a member is leaving, or what they're making" with
       _ = record_piece(ann, "Surprise", :raw)
       ann.post_call(Server.departures.set_last_day(own_id(ann), Seen.of(none), date_of(march(9))))
     })
+
+    _ = bo.post_call(Server.departures.preview(own_id(ann), date_of(march(20))))
   })
 }
 
@@ -54,6 +56,14 @@ const only_for_admins = """
   /_calls/people/* /_calls/studio_settings/* except /_calls/people/list /_calls/people/invite
   /_calls/people/withdraw /_calls/people/set_disabled /_calls/studio_settings/time_zones
   """
+
+// With no firing posted, a shelf has no day for clearing, and the preview has nothing to leak.
+fn play_with_a_firing(scene: fn()) {
+  play(() => {
+    post_firing(signed_in("admin"), :glaze, march(40))
+    scene()
+  })
+}
 
 // This is called for each of two users, on one server. If the test can't make an export work, it
 // prints a line to add here, and a release waits for that.
@@ -87,4 +97,5 @@ fn use_shelf(member: TestClient, name: Str) {
   _ = record_piece(member, "{name} bowl", :raw)
   take_off_piece(member, "{name} bowl", :discarded)
   leave_on(member, march(20))
+  expect member.send(Server.departures.preview(owner_id, date_of(march(20)))).clear_on == march(48)
 }

@@ -4,19 +4,20 @@ import time
 import server/backend { Now, Tx, User }
 import ../share/days { Day, day_of, day_text }
 import ./access
+import ./account
 import ./dates
 import ./model/wording
 import ./news
 import ./state { State }
 
-// What a leaving date would mean, before it's given.
-pub data Preview { clear_on: Day? }
+// What a leaving date would mean, before it's given. access.tests knows whose it is by the name.
+pub data Preview { owner_name: Text, clear_on: Day? }
 
 export query preview(user: User, db: State, now: Now, owner_id: Text, date: time.Date) -> Preview {
   var shelf = access.shelf(db, user, owner_id)
   kiln = db.kiln(now)
   shelf.give_notice(day_of(date), kiln.today, db.studio.allowance)
-  Preview { clear_on: shelf.clear_on(kiln) }
+  Preview { owner_name: account.name_of(db, owner_id), clear_on: shelf.clear_on(kiln) }
 }
 
 // `seen` is the last day that the screen showed, if it showed one.

@@ -1,5 +1,5 @@
 import calls { Edit }
-import server/scenarios
+import server/scenarios { anonymous }
 import ../share/days { date_of }
 import ../share/pottery { Description }
 import ./account { joined, signed_in }
@@ -26,6 +26,21 @@ test "the shelf is kept for the slowest piece, and the preview says so without s
     expect ann.send(previewing).clear_on == march(24) and shelf_of(ann).last_day is none
     leave_on(ann, march(10))
     expect shelf_of(ann).clear_on == march(24)
+  })
+}
+
+test "only its owner and staff can preview a date, and a stranger can't tell that the shelf exists" {
+  play(() => {
+    (sam, ann, bo) = (signed_in("admin"), joined("ann"), joined("bo"))
+    _ = record_piece(ann, "Mug", :finished)
+    previewing = Server.departures.preview(own_id(ann), date_of(march(2)))
+    expect ann.send(previewing).clear_on == march(9) and sam.send(previewing).clear_on == march(9)
+    expect anonymous().send(previewing) fails e and e.kind is :signed_out
+    for id in [own_id(ann), "nobody"] {
+      expect bo.send(Server.departures.preview(id, date_of(march(2)))) fails e
+        and e.kind is :not_found
+        and e.message == "There's no such shelf."
+    }
   })
 }
 

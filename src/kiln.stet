@@ -7,6 +7,7 @@ import ../share/pottery { FiringKind, FiringStatus, Note }
 import ./access
 import ./dates
 import ./model/firing { Firing, Kiln, Wait }
+import ./model/shelf { Shelf }
 import ./news
 import ./state { State }
 
@@ -29,9 +30,18 @@ pub fn ListedFiring.new(id: Str, firing: Firing) -> ListedFiring {
 export query schedule(user: User, db: State, now: Now) -> Schedule {
   (kiln, own_shelf) = (db.kiln(now), access.shelf(db, user, user.id))
   waits = if access.is_staff(user) { some(all_waits(db, user, kiln)) } else { none }
+  schedule_of(db.firings.all().to_list(), kiln, own_shelf, waits)
+}
 
+// This isn't given the store, so it's easy to prove that it shows nobody else's shelf.
+fn schedule_of(
+  firings: [(Text, Firing)],
+  kiln: Kiln,
+  own_shelf: Shelf,
+  waits: List<Wait>?,
+) -> Schedule {
   var planned = List<PlannedFiring>(), settled = List<ListedFiring>()
-  for (id, firing) in db.firings.all().to_list().sorted_by(((_, it)) => it.day) {
+  for (id, firing) in firings.sorted_by(((_, it)) => it.day) {
     if firing.status is not :planned {
       settled.insert(0, ListedFiring(id, firing))
       continue

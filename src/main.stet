@@ -16,6 +16,7 @@ import ./access
 import ./model/limits    // so that a release proves them
 import ./model/promises  // and these
 import ./people
+import ./privacy
 import ./routes
 import ./state { database }
 
