@@ -1,0 +1,210 @@
+// A slow, plain model of the studio, written from NOTES.md. It shares no logic with the server, and
+// seasons.tests compares the two. Each change returns whether it's allowed.
+import ../share/days { Day }
+import ../share/plan { Visit, Window }
+import ../share/pottery { FiringKind, FiringStatus, Stage }
+
+// These are short, so that they run out within a test.
+pub const glazing_days = 2
+pub const collecting_days = 3
+
+// `out` and `due` are of its latest firing. It has waited for the kiln `since` a day.
+pub data Pot { id: Text, begun: Day, stage: Stage, since: Day, out: Day, due: Day, off_on: Day? = none }
+
+pub data Notice { last_day: Day, given_on: Day }
+
+// `pots` includes those that have been taken off.
+pub data Locker { pots: List<Pot> = [], notice: Notice? = none, is_released: Bool = false }
+
+pub data Booking {
+  id: Text,
+  kind: FiringKind,
+  day: Day,
+  status: FiringStatus = :planned,
+  left_out: List<Text> = [],
+}
+
+pub data Ledger { today: Day, lockers: List<Locker>, bookings: List<Booking> = [] }
+
+pub fn Locker.on_shelf(self) -> List<Pot> { @pots.filter(pot => pot.off_on is none) }
+
+pub fn Pot.awaits(self) -> FiringKind? {
+  match @stage {
+    :raw => :bisque
+    :glazed => :glaze
+    else => none
+  }
+}
+
+pub fn Pot.fits(self, booking: Booking) -> Bool {
+  @off_on is none and @awaits() == booking.kind and @since <= booking.day
+}
+
+// ## Days
+
+// Looks through the calendar, a day at a time.
+fn Ledger.first_day(self, kind: FiringKind, from: Day, counts: fn(Booking) -> Bool) -> Day? {
+  for day in from..@today + 30 {
+    if @bookings.any(it => it.kind == kind and it.day == day and counts(it)) { return day }
+  }
+
+  none
+}
+
+fn Ledger.comes_out(self, kind: FiringKind, from: Day) -> Day? {
+  max(try @first_day(kind, from, it => it.status is :planned), @today)
+}
+
+// The days that follow the firing that a pot awaits, or else the one that it last had.
+fn Ledger.next_days(self, pot: Pot, notice: Notice, allowance: Int) -> Window {
+  var out: Day? = pot.out, due: Day? = pot.due
+  if pot.awaits() is some(kind) {
+    out = @comes_out(kind, pot.since)
+    due = @first_day(kind, pot.since, it => it.status is not :done or it.left_out.has(pot.id))
+  }
+
+  var days = allowance
+  if due is some(day) {
+    while day + days < notice.last_day or day + days < notice.given_on + allowance { days += 1 }
+  }
+
+  Window { days, first: out.map(day => day + 1) }
+}
+
+fn last_of(window: Window) -> Day? { window.first.map(first => first + window.days - 1) }
+
+// A pot's days for glazing, and for collecting.
+pub fn Ledger.visits(self, locker: Locker, pot: Pot) -> (Visit, Visit) {
+  is_glazed = pot.stage is :glazed | :finished
+  notice = locker.notice else return (if is_glazed { :done } else { :any_day }, :any_day)
+  if pot.begun > notice.last_day { return (if is_glazed { :done } else { :not_earned }, :not_earned) }
+  if is_glazed { return (:done, :earned(@next_days(pot, notice, collecting_days))) }
+
+  glazing = @next_days(pot, notice, glazing_days)
+  last = last_of(glazing)
+    else return (:earned(glazing), :earned(Window { days: collecting_days, first: none }))
+  if last < @today { return (:missed, :earned(Window { days: collecting_days, first: last + 1 })) }
+
+  first = @comes_out(:glaze, last + 1).map(day => day + 1)
+  (:earned(glazing), :earned(Window { days: collecting_days, first }))
+}
+
+pub fn Ledger.clear_on(self, locker: Locker) -> Day? {
+  var needed = [(try locker.notice).last_day].list()
+  for pot in locker.on_shelf() {
+    if @visits(locker, pot).1 is :earned(window) { needed.push(try last_of(window)) }
+    if pot.awaits() is some(kind) { needed.push(try @comes_out(kind, pot.since)) }
+  }
+
+  (try needed.max()) + 1
+}
+
+// ## Changes to a shelf
+
+// Someone who acts on one member's shelf. That's its owner, unless they're staff.
+pub data Actor { shelf: Int, is_staff: Bool }
+
+fn Ledger.is_former(self, actor: Actor) -> Bool {
+  not actor.is_staff and @lockers[actor.shelf].notice is some(it) and it.last_day < @today
+}
+
+pub fn Ledger.record(edit self, actor: Actor, id: Str, stage: Stage, begun: Day) -> Bool {
+  locker = @lockers[actor.shelf]
+  would_earn = locker.notice is some(notice) and begun <= notice.last_day
+  if locker.is_released or begun > @today or (@is_former(actor) and would_earn) { return false }
+  @lockers[actor.shelf].pots.push(Pot { id, begun, stage, since: @today, out: @today, due: @today })
+  true
+}
+
+pub fn Ledger.glaze(edit self, actor: Actor, index: Int) -> Bool {
+  pot = copy @lockers[actor.shelf].pots[index]
+  has_days = @visits(@lockers[actor.shelf], pot).0 is :any_day | :earned(_)
+  if pot.off_on is not none or pot.stage is not :bisqued { return false }
+  if not (has_days or actor.is_staff) { return false }
+  @lockers[actor.shelf].pots[index] = Pot { ..pot, stage: :glazed, since: @today }
+  true
+}
+
+pub fn Ledger.unglaze(edit self, actor: Actor, index: Int) -> Bool {
+  pot = copy @lockers[actor.shelf].pots[index]
+  unglazed = Pot { ..pot, stage: :bisqued }
+  if pot.off_on is not none or pot.stage is not :glazed { return false }
+  if @visits(@lockers[actor.shelf], unglazed).0 is :missed { return false }
+  @lockers[actor.shelf].pots[index] = unglazed
+  true
+}
+
+pub fn Ledger.take_off(edit self, actor: Actor, index: Int) -> Bool {
+  if @lockers[actor.shelf].pots[index].off_on is not none { return false }
+  @lockers[actor.shelf].pots[index].off_on = @today
+  true
+}
+
+pub fn Ledger.put_back(edit self, actor: Actor, index: Int) -> Bool {
+  off_on = @lockers[actor.shelf].pots[index].off_on else return false
+  if @lockers[actor.shelf].is_released or (@is_former(actor) and off_on != @today) { return false }
+  @lockers[actor.shelf].pots[index].off_on = none
+  true
+}
+
+pub fn Ledger.leave(edit self, actor: Actor, last_day: Day) -> Bool {
+  if @lockers[actor.shelf].is_released or @is_former(actor) { return false }
+  if last_day < @today and not actor.is_staff { return false }
+  if @lockers[actor.shelf].notice?.last_day != last_day {
+    @lockers[actor.shelf].notice = Notice { last_day, given_on: @today }
+  }
+
+  true
+}
+
+pub fn Ledger.stay(edit self, actor: Actor) -> Bool {
+  if @is_former(actor) { return false }
+  @lockers[actor.shelf].notice = none
+  @lockers[actor.shelf].is_released = false
+  true
+}
+
+pub fn Ledger.release(edit self, shelf: Int) -> Bool {
+  locker = @lockers[shelf]
+  if locker.is_released or locker.on_shelf().any(pot => pot.awaits() is not none) { return false }
+  if not (@clear_on(locker) is some(day) and day <= @today) { return false }
+  for edit pot in @lockers[shelf].pots { pot.off_on = pot.off_on else @today }
+  @lockers[shelf].is_released = true
+  true
+}
+
+// ## Changes to the kiln
+
+pub fn Ledger.may_post(self, kind: FiringKind, day: Day) -> Bool {
+  day >= @today and not @bookings.any(it => it.status is :planned and it.kind == kind and it.day == day)
+}
+
+pub fn Ledger.cancel(edit self, index: Int, moved_to: Day?) -> Bool {
+  Booking { kind, day, status, .. } = copy @bookings[index]
+  if status is not :planned { return false }
+  if moved_to is some(later) and not (later > day and @may_post(kind, later)) { return false }
+  @bookings[index].status = :canceled
+  true
+}
+
+pub fn Ledger.finish(edit self, index: Int, unticked: [Text]) -> Bool {
+  booking = copy @bookings[index]
+  if booking.status is not :planned or booking.day > @today { return false }
+  before = copy self
+  for edit locker in @lockers {
+    for edit pot in locker.pots {
+      if not pot.fits(booking) { continue }
+      if unticked.has(pot.id) {
+        @bookings[index].left_out.push(pot.id)
+        continue
+      }
+
+      due = before.first_day(booking.kind, pot.since, it => it.status is not :done or it.left_out.has(pot.id))
+      stage: Stage = if booking.kind is :bisque { :bisqued } else { :finished }
+      pot = Pot { ..pot, stage, out: before.today, due: due else never }
+    }
+  }
+
+  @bookings[index].status = :done
+  true
+}

@@ -1,0 +1,223 @@
+// Runs the studio at random for a few weeks, on the real server and in the model of ledger.tests.
+// They have to agree on what's allowed, and on every piece's stage and days.
+import calls { Edit, ExportCall, Seen }
+import random
+import server/scenarios { TestClient, kill, move_clock, start }
+import ../share/days { Day, date_of }
+import ../share/pottery { Description, FiringKind, Stage }
+import ./account { joined, signed_in }
+import ./departures
+import ./firings
+import ./helpers { march, own_id, releasing, shelf_of }
+import ./kiln
+import ./ledger { Actor, Booking, Ledger, Locker, Pot }
+import ./main { play }
+import ./pieces { ShownPiece }
+import ./studio_settings { Settings }
+
+type Step =
+  | record
+  | glaze
+  | unglaze
+  | take_off
+  | put_back
+  | leave
+  | stay
+  | release
+  | post
+  | cancel
+  | move
+  | finish
+  | sleep
+  | restart
+
+// A step is drawn as often as it's listed.
+const mix: List<Step> = [
+  :record, :record, :record, :glaze, :glaze, :glaze, :unglaze, :take_off, :put_back, :put_back,
+  :leave, :leave, :leave, :stay, :release, :release, :release, :post, :post, :post, :cancel, :move,
+  :finish, :finish, :finish, :finish, :sleep, :sleep, :sleep, :sleep, :restart,
+]
+
+data Season {
+  staff: TestClient,
+  members: List<TestClient>,
+  ids: List<Text>,
+  model: Ledger,
+  dice: random.Rng,
+}
+
+fn Season.new(seed: Int) -> Season {
+  (staff, members) = (signed_in("admin"), [joined("ann"), joined("bo")].list())
+  usual = staff.send(Server.studio_settings.current())
+  short = Settings {
+    ..usual,
+    glazing_days: ledger.glazing_days,
+    collecting_days: ledger.collecting_days,
+  }
+
+  _ = staff.send(Server.studio_settings.update(Edit.of(usual, short)))
+  model = Ledger { today: march(1), lockers: [Locker {}, Locker {}] }
+  Season { staff, ids: members.map(it => own_id(it)), members, model, dice: random.new(seed) }
+}
+
+// Returns none if the call is refused. A broken rule or a panic fails the test.
+fn answer<T: Owned>(client: TestClient, call: ExportCall<T>) -> T? {
+  client.send(call) catch e {
+    expect e.kind is :invalid | :forbidden | :not_found
+    return none
+  }
+}
+
+fn works(client: TestClient, call: ExportCall<()>) -> Bool { answer(client, call) is not none }
+
+// Each of these takes a step in both, and returns whether the server and the model allowed it.
+fn Season.change_shelf(edit self, step: Step) -> (Bool, Bool) {
+  actor = Actor { shelf: @dice.below(2), is_staff: @dice.below(3) == 0 }
+  (owner, id) = (copy @members[actor.shelf], copy @ids[actor.shelf])
+  client = if actor.is_staff { copy @staff } else { copy owner }
+  seen = Seen.of(@model.lockers[actor.shelf].notice?.last_day)
+  match step {
+    :record => {
+      (stage, begun) = (Stage.all[@dice.below(4)], @model.today + 1 - @dice.below(6))
+      made =
+        answer(client, Server.pieces.record(id, Description { name: "Pot" }, stage, date_of(begun)))
+      (made is not none, @model.record(actor, made else "", stage, begun))
+    }
+    :leave => {
+      day = @model.today - 1 + @dice.below(7)
+      (
+        works(client, Server.departures.set_last_day(id, seen, date_of(day))),
+        @model.leave(actor, day),
+      )
+    }
+    :stay => (works(client, Server.departures.stay(id, seen)), @model.stay(actor))
+    :release => (works(@staff, releasing(owner)), @model.release(actor.shelf))
+    else => @change_piece(step, actor, client)
+  }
+}
+
+fn suits(step: Step, pot: Pot) -> Bool {
+  match step {
+    :glaze => pot.stage is :bisqued
+    :unglaze => pot.stage is :glazed
+    else => (pot.off_on is none) == (step is :take_off)
+  }
+}
+
+fn Season.change_piece(edit self, step: Step, actor: Actor, client: TestClient) -> (Bool, Bool) {
+  (pots, id) = (copy @model.lockers[actor.shelf].pots, copy @ids[actor.shelf])
+  if pots.is_empty() { return (false, false) }
+
+  // This is often a piece that the step suits.
+  drawn = @dice.below(pots.size)
+  index = drawn + (pots[drawn..].find_where(it => suits(step, it)) else 0)
+  pot = pots[index]
+  seen =
+    Seen.of(ShownPiece { id: pot.id, description: Description { name: "Pot" }, stage: pot.stage })
+  match step {
+    :glaze => (works(client, Server.pieces.mark_glazed(id, pot.id)), @model.glaze(actor, index))
+    :unglaze =>
+      (works(client, Server.pieces.mark_unglazed(id, pot.id)), @model.unglaze(actor, index))
+    :take_off =>
+      (works(client, Server.pieces.take_off(id, seen, :collected)), @model.take_off(actor, index))
+    else => (works(client, Server.pieces.put_back(id, pot.id)), @model.put_back(actor, index))
+  }
+}
+
+fn Season.change_kiln(edit self, step: Step) -> (Bool, Bool) {
+  day = @model.today - 1 + @dice.below(6)
+  if step is :post {
+    kind = FiringKind.all[@dice.below(2)]
+    allowed =
+      (works(@staff, Server.kiln.post(kind, date_of(day), 1, "")), @model.may_post(kind, day))
+    if allowed.0 { @book(kind, day) }
+    return allowed
+  }
+
+  // This is usually a firing that's still planned.
+  if @model.bookings.is_empty() { return (false, false) }
+  drawn = @dice.below(@model.bookings.size)
+  index = drawn + (@model.bookings[drawn..].find_where(it => it.status is :planned) else 0)
+  id = copy @model.bookings[index].id
+  if step is :finish {
+    load = @staff.send(Server.firings.load(id))
+    listed = load.shelves.flat_map(shelf => shelf.pieces.map(piece => piece.id))
+    pot_ids = @model.lockers.flat_map(locker => locker.pots.map(pot => pot.id))
+    unticked = pot_ids.filter(_ => @dice.below(4) == 0)
+    call = Server.firings.mark_done(id, Seen.of(listed), unticked)
+    return (works(@staff, call), @model.finish(index, unticked))
+  }
+
+  later = if step is :move { some(day) } else { none }
+  call = Server.firings.cancel(id, later.map(it => date_of(it)))
+  allowed = (works(@staff, call), @model.cancel(index, later))
+  if allowed.0 and step is :move { @book(@model.bookings[index].kind, day) }
+  allowed
+}
+
+// Tells the model of a new firing, under the id that the server gave it.
+fn Season.book(edit self, kind: FiringKind, day: Day) {
+  planned = @staff.send(Server.kiln.schedule()).planned.map(it => it.firing)
+  posted =
+    planned.first_where(it => it.kind == kind and it.day == day) else panic("it isn't posted")
+  @model.bookings.push(Booking { id: posted.id, kind, day })
+}
+
+fn Season.take_step(edit self, step: Step) -> Bool {
+  (on_server, in_model) = match step {
+    :post | :cancel | :move | :finish => @change_kiln(step)
+    :sleep => {
+      // Everyone would be signed out after 30 days.
+      days = min(1, march(29) - @model.today)
+      move_clock(24h * days)
+      @model.today += days
+      (true, true)
+    }
+    :restart => {
+      kill()
+      start([])
+      (true, true)
+    }
+    else => @change_shelf(step)
+  }
+
+  expect (step, on_server) == (step, in_model)
+  on_server
+}
+
+fn Season.compare(self) {
+  for i, locker in @model.lockers {
+    shelf = shelf_of(@members[i])
+    expect shelf.last_day == locker.notice?.last_day and shelf.clear_on == @model.clear_on(locker)
+    expect (shelf.released_on is not none) == locker.is_released
+
+    (shown, pots) = (shelf.pieces.sorted_by(it => it.shown.id), locker.on_shelf())
+    expect shown.map(it => (it.shown.id, it.shown.stage, it.begun_on))
+      == pots.map(pot => (pot.id, pot.stage, pot.begun))
+    expect shown.map(it => (it.plan.glazing, it.plan.collecting))
+      == pots.map(pot => @model.visits(locker, pot))
+  }
+}
+
+// Returns the steps that were allowed.
+fn run_season(seed: Int) -> Set<Step> {
+  var season = Season(seed), allowed = Set<Step>()
+  for _ in 0..250 {
+    step = mix[season.dice.below(mix.size)]
+    if season.take_step(step) { allowed.add(step) }
+    season.compare()
+  }
+
+  allowed
+}
+
+test "the server agrees with a plain model of the studio" (seed: u32) with scenarios {
+  set_time_limit(5m)
+  play(() => { _ = run_season(seed) })
+}
+
+// The two would also agree if a season never got as far as a firing or a release.
+test "a season takes every kind of step" with scenarios {
+  set_time_limit(2m)
+  play(() => { expect run_season(2).size == Step.all.size })
+}
