@@ -9,7 +9,15 @@ pub const glazing_days = 2
 pub const collecting_days = 3
 
 // `out` and `due` are of its latest firing. It has waited for the kiln `since` a day.
-pub data Pot { id: Text, begun: Day, stage: Stage, since: Day, out: Day, due: Day, off_on: Day? = none }
+pub data Pot {
+  id: Text,
+  begun: Day,
+  stage: Stage,
+  since: Day,
+  out: Day,
+  due: Day,
+  off_on: Day? = none,
+}
 
 pub data Notice { last_day: Day, given_on: Day }
 
@@ -77,13 +85,20 @@ fn last_of(window: Window) -> Day? { window.first.map(first => first + window.da
 pub fn Ledger.visits(self, locker: Locker, pot: Pot) -> (Visit, Visit) {
   is_glazed = pot.stage is :glazed | :finished
   notice = locker.notice else return (if is_glazed { :done } else { :any_day }, :any_day)
-  if pot.begun > notice.last_day { return (if is_glazed { :done } else { :not_earned }, :not_earned) }
-  if is_glazed { return (:done, :earned(@next_days(pot, notice, collecting_days))) }
+  if pot.begun > notice.last_day {
+    return (if is_glazed { :done } else { :not_earned }, :not_earned)
+  }
+
+  if is_glazed {
+    return (:done, :earned(@next_days(pot, notice, collecting_days)))
+  }
 
   glazing = @next_days(pot, notice, glazing_days)
   last = last_of(glazing)
     else return (:earned(glazing), :earned(Window { days: collecting_days, first: none }))
-  if last < @today { return (:missed, :earned(Window { days: collecting_days, first: last + 1 })) }
+  if last < @today {
+    return (:missed, :earned(Window { days: collecting_days, first: last + 1 }))
+  }
 
   first = @comes_out(:glaze, last + 1).map(day => day + 1)
   (:earned(glazing), :earned(Window { days: collecting_days, first }))
@@ -176,7 +191,8 @@ pub fn Ledger.release(edit self, shelf: Int) -> Bool {
 // ## Changes to the kiln
 
 pub fn Ledger.may_post(self, kind: FiringKind, day: Day) -> Bool {
-  day >= @today and not @bookings.any(it => it.status is :planned and it.kind == kind and it.day == day)
+  day >= @today
+    and not @bookings.any(it => it.status is :planned and it.kind == kind and it.day == day)
 }
 
 pub fn Ledger.cancel(edit self, index: Int, moved_to: Day?) -> Bool {
@@ -199,7 +215,11 @@ pub fn Ledger.finish(edit self, index: Int, unticked: [Text]) -> Bool {
         continue
       }
 
-      due = before.first_day(booking.kind, pot.since, it => it.status is not :done or it.left_out.has(pot.id))
+      due = before.first_day(
+        booking.kind,
+        pot.since,
+        it => it.status is not :done or it.left_out.has(pot.id),
+      )
       stage: Stage = if booking.kind is :bisque { :bisqued } else { :finished }
       pot = Pot { ..pot, stage, out: before.today, due: due else never }
     }

@@ -29,7 +29,9 @@ export mutation record(
   stage: Stage,
   begun: time.Date,
 ) -> Text {
-  claim if succeeds { only_edits_pieces(old db, db, user, owner_id, (old db).today((old tx).now)) }
+  claim if succeeds {
+    only_edits_pieces(old db, db, user, owner_id, (old db).today((old tx).now))
+  }
 
   var shelf = access.shelf_in_use(db, user, owner_id)
   today = db.today(tx.now)
@@ -120,7 +122,9 @@ export mutation take_off(
 }
 
 export mutation put_back(user: User, edit db: State, edit tx: Tx, owner_id: Text, id: Text) {
-  claim if succeeds { only_edits_pieces(old db, db, user, owner_id, (old db).today((old tx).now)) }
+  claim if succeeds {
+    only_edits_pieces(old db, db, user, owner_id, (old db).today((old tx).now))
+  }
 
   var shelf = access.shelf_in_use(db, user, owner_id)
   position = shelf.past.find_where(it => it.piece.id == id)
@@ -135,7 +139,13 @@ export mutation put_back(user: User, edit db: State, edit tx: Tx, owner_id: Text
 }
 
 // All that the proofs of `State.rules` need to know of a mutation that adds a piece.
-spec fn only_edits_pieces(before: State, after: State, user: User, owner_id: Str, today: Day) -> Bool {
+spec fn only_edits_pieces(
+  before: State,
+  after: State,
+  user: User,
+  owner_id: Str,
+  today: Day,
+) -> Bool {
   (was, now) = (before.shelf_of(owner_id), after.shelf_of(owner_id))
   identical(after, State { ..before, shelves: after.shelves })
     and after.shelves.differs_only_at(before.shelves, owner_id)
@@ -143,7 +153,8 @@ spec fn only_edits_pieces(before: State, after: State, user: User, owner_id: Str
     and was.released_on is none
     and now.released_on is none
     and changes.keeps_history(was, now, today)
-    and (access.is_staff(user) or (user.id == owner_id and changes.gains_no_late_days(was, now, today)))
+    and (access.is_staff(user)
+      or (user.id == owner_id and changes.gains_no_late_days(was, now, today)))
 }
 
 fn position_of(shelf: Shelf, id: Str) -> Int {

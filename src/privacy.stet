@@ -72,7 +72,8 @@ pub fn schedule_keeps_secret(
   proof_only(identical(before, after))
 }
 
-pub fn account_keeps_secret(edit db: State, user: User, secret: Secret) -> ProofOnly<Bool> fails nothing {
+pub fn account_keeps_secret(edit db: State, user: User, secret: Secret) -> ProofOnly<Bool>
+    fails nothing {
   claim result
 
   if secret.is_open_to(user) { return proof_only(true) }
