@@ -5,7 +5,7 @@ import server/two_worlds
 import ../share/days { date_of }
 import ../share/pottery { Description }
 import ./account { joined, signed_in }
-import ./helpers { leave_on, march, own_id, post_firing, record_piece, take_off_piece }
+import ./helpers { leave_on, march, own_id, piece_named, post_firing, record_piece, take_off_piece }
 import ./main { play }
 import ./people { invited }
 import ./pieces
@@ -40,10 +40,14 @@ test "only staff can tell what a member's email address is" with scenarios {
 test "only staff can tell when a member is leaving, or what they're making" with scenarios {
   set_time_limit(5m)
   two_worlds.run(play, worlds => {
-    (ann, bo) = (joined("ann"), joined("bo"))
-    post_firing(signed_in("admin"), :bisque, march(4))
+    (sam, ann, bo) = (signed_in("admin"), joined("ann"), joined("bo"))
+    post_firing(sam, :bisque, march(4))
     _ = worlds.secretly(owner: ann, outsiders: [bo], () => {
-      _ = record_piece(ann, "Surprise", :raw)
+      _ = (record_piece(ann, "Surprise", :raw), record_piece(ann, "Cracked", :raw))
+
+      // This leaves an update on her shelf.
+      cracked = Seen.of(piece_named(ann, "Cracked").shown)
+      sam.send(Server.pieces.take_off(own_id(ann), cracked, :discarded))
       ann.post_call(Server.departures.set_last_day(own_id(ann), Seen.of(none), date_of(march(9))))
     })
 
