@@ -10,7 +10,7 @@
 
 ## Rules that always hold
 1. Only a piece that was begun on or before its owner's last day earns extra days.
-2. A canceled firing never leaves a piece with fewer days for glazing, or fewer for collecting.
+2. A canceled firing never leaves a piece with fewer days for glazing, or fewer for collecting. Nor does one that's moved, posted or marked done.
 3. A shelf is never released while one of its pieces awaits a firing, whatever the screen showed.
 4. A shelf is never released before its owner's last day and all their extra days are over.
 5. Once a membership has ended, only staff can change its last day, or record a piece as begun before it.
@@ -18,6 +18,8 @@
 7. Only staff post, finish or cancel a firing, and only staff release a shelf.
 8. A firing keeps its date and its kind. Once it's done or canceled, it stays that way.
 9. Only an admin changes the studio's settings.
+10. A piece stops awaiting a firing only by a firing that staff mark done, by being marked unglazed, or by leaving the shelf. Its start date never changes.
+11. A firing that's marked done moves on every piece that was waiting for it, apart from those that staff left out, and no others.
 
 ## Who may do what
 - **A visitor** can only sign in or join.
@@ -42,7 +44,7 @@
 ### The kiln
 - A firing takes the pieces that were waiting for its kind by its date. Staff untick any that didn't go in, and those wait for the next.
 - A firing can't be posted for a day that has passed, or marked done before its day. Two of one kind can't be planned for the same day.
-- A firing is moved by canceling it and naming a later day, which posts a new one.
+- A firing is moved by canceling it and naming a later day, which posts a new one. A piece that was too late for the old day can go into it, which can bring that piece's dates forward.
 - A firing that's overdue is treated as today's until staff mark it done or canceled.
 
 ### Shelves

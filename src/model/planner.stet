@@ -1,5 +1,5 @@
 // Works out a piece's remaining steps, and the days that its owner has for them. No plan is ever
-// saved, so none can be out of date. promises.stet proves what holds of all of them.
+// saved, so none can be out of date. promises.stet and limits.stet prove what holds of them.
 import /share/days { Day }
 import /share/plan { KilnStep, Plan, Visit, Window }
 import ./firing { Kiln }
