@@ -64,6 +64,10 @@ export mutation describe(
 }
 
 export mutation mark_glazed(user: User, edit db: State, edit tx: Tx, owner_id: Text, id: Text) {
+  claim if succeeds {
+    only_edits_pieces(old db, db, user, owner_id, (old db).today((old tx).now))
+  }
+
   var shelf = access.shelf_in_use(db, user, owner_id)
   (position, kiln) = (position_of(shelf, id), db.kiln(tx.now))
   fired = match shelf.pieces[position].progress {
@@ -82,6 +86,10 @@ export mutation mark_glazed(user: User, edit db: State, edit tx: Tx, owner_id: T
 
 // For a piece that was marked glazed by mistake.
 export mutation mark_unglazed(user: User, edit db: State, edit tx: Tx, owner_id: Text, id: Text) {
+  claim if succeeds {
+    only_edits_pieces(old db, db, user, owner_id, (old db).today((old tx).now))
+  }
+
   var shelf = access.shelf_in_use(db, user, owner_id)
   position = position_of(shelf, id)
   fired = match shelf.pieces[position].progress {
@@ -108,6 +116,10 @@ export mutation take_off(
   seen: Seen<ShownPiece>,
   outcome: Outcome,
 ) {
+  claim if succeeds {
+    only_edits_pieces(old db, db, user, owner_id, (old db).today((old tx).now))
+  }
+
   var shelf = access.shelf_in_use(db, user, owner_id)
   if outcome is :left_behind {
     fail calls.invalid("A piece is only left behind when its shelf is released.")
@@ -138,7 +150,7 @@ export mutation put_back(user: User, edit db: State, edit tx: Tx, owner_id: Text
   db.save_shelf(owner_id, shelf)
 }
 
-// All that the proofs of `State.rules` need to know of a mutation that adds a piece.
+// All that the proofs of `State.rules` need to know of a mutation that edits a shelf's pieces.
 spec fn only_edits_pieces(
   before: State,
   after: State,
@@ -147,9 +159,7 @@ spec fn only_edits_pieces(
   today: Day,
 ) -> Bool {
   (was, now) = (before.shelf_of(owner_id), after.shelf_of(owner_id))
-  identical(after, State { ..before, shelves: after.shelves })
-    and after.shelves.differs_only_at(before.shelves, owner_id)
-    and after.shelves.row(owner_id)?.owner == owner_id
+  after.only_saves_shelf(before, owner_id)
     and was.released_on is none
     and now.released_on is none
     and changes.keeps_history(was, now, today)

@@ -18,6 +18,7 @@ fn firings_are_final(before: State, after: State) -> Bool {
 }
 
 fn kiln_changes_keep_days(before: State, after: State, now: Moment) -> Bool {
+  claim if identical(before.firings, after.firings) { result }
   claim if only_reschedules(before, after) { result }
   claim every id: Text {
     if only_fires(before, after, id, before.kiln(now)) { result }

@@ -58,6 +58,13 @@ pub fn State.add_shelf(edit self, owner_id: Str) {
 
 pub spec fn State.shelf_of(self, owner_id: Str) -> Shelf { opened(@shelves.row(owner_id)) }
 
+// Of the shelves, the kiln and the settings, only this shelf may have changed since `before`.
+pub spec fn State.only_saves_shelf(self, before: State, owner_id: Str) -> Bool {
+  identical(self, State { ..before, shelves: @shelves, updates: @updates })
+    and @shelves.differs_only_at(before.shelves, owner_id)
+    and @shelves.row(owner_id) is not none
+}
+
 pub const database = saved_state.Database<State>.new()
 
 // Users sign in with an email address that they've shown is theirs. Their session is in a cookie.

@@ -4,6 +4,8 @@ import unicode
 import server/backend { Staff, Tx, User }
 import ../share/days { Day, day_text }
 import ./access
+import ./model/changes
+import ./model/firing { Kiln }
 import ./model/shelf { Hold, Label, Shelf }
 import ./news
 import ./pieces { ShownPiece }
@@ -17,6 +19,10 @@ pub fn ShownShelf.new(owner_id: Str, held: Shelf) -> ShownShelf {
 }
 
 export mutation release(staff: Staff, edit db: State, edit tx: Tx, seen: Seen<ShownShelf>) {
+  claim if succeeds {
+    only_releases(old db, db, seen.value.owner_id, (old db).kiln((old tx).now))
+  }
+
   (owner_id, kiln) = (seen.value.owner_id, db.kiln(tx.now))
   var shelf = access.shelf(db, User.of_staff(staff), owner_id)
 
@@ -32,6 +38,17 @@ export mutation release(staff: Staff, edit db: State, edit tx: Tx, seen: Seen<Sh
   shelf.release(kiln.today)
   db.save_shelf(owner_id, shelf)
   news.tell(edit db, edit tx, owner_id, "Your shelf has been released.", [line])
+}
+
+// All that the proofs of `State.rules` need to know of a release.
+spec fn only_releases(before: State, after: State, owner_id: Str, kiln: Kiln) -> Bool {
+  (was, now) = (before.shelf_of(owner_id), after.shelf_of(owner_id))
+  after.only_saves_shelf(before, owner_id)
+    and was.clear_on(kiln) is some(day)
+    and day <= kiln.today
+    and (every piece in was.pieces { piece.progress is :bisqued(_) | :finished(_) })
+    and now.pieces.is_empty()
+    and changes.keeps_history(was, now, kiln.today)
 }
 
 fn reason_for(hold: Hold) -> Text {
