@@ -2,10 +2,11 @@ import calls { Edit }
 import server/scenarios { anonymous }
 import ../share/days { date_of }
 import ../share/pottery { Description }
+import ../share/plan { Visit, Window }
 import ./account { joined, signed_in }
 import ./helpers {
-  leave_on, march, own_id, piece_named, post_firing, record_piece, shelf_of, skip_days,
-  take_off_piece,
+  cancel_firing, finish_firing, leave_on, march, own_id, piece_named, post_firing, record_piece,
+  shelf_of, skip_days, take_off_piece,
 }
 import ./main { play }
 import ./pieces
@@ -135,6 +136,44 @@ test "a former member can only put a piece back on the day that it was taken off
     expect not shelf_of(ann).past[0].may_put_back
     expect ann.send(putting_back) fails e and e.message.contains("ask staff")
     sam.send(putting_back)
+  })
+}
+
+test "a piece earns nothing for the weeks that it spent at home while the kiln was fired" {
+  play(() => {
+    (sam, ann) = (signed_in("admin"), joined("ann"))
+    mug = record_piece(ann, "Mug", :raw)
+    for day in [march(2), march(3), march(28)] { post_firing(sam, :bisque, day) }
+    cancel_firing(sam, march(2))
+    take_off_piece(ann, "Mug", :collected)
+    skip_days(2)
+    finish_firing(sam, march(3))
+
+    skip_days(24)
+    ann.send(Server.pieces.put_back(own_id(ann), mug))
+    leave_on(ann, march(27))
+    expect piece_named(ann, "Mug").plan.glazing
+      == Visit.earned(Window { days: 5, first: march(29) })
+  })
+}
+
+test "a piece that's put back before it has missed a firing keeps what a cancellation gave it" {
+  play(() => {
+    (sam, ann) = (signed_in("admin"), joined("ann"))
+
+    // Today's firing is over before the mug is recorded, so that's not one that it missed.
+    post_firing(sam, :bisque, march(1))
+    finish_firing(sam, march(1))
+    mug = record_piece(ann, "Mug", :raw)
+    leave_on(ann, march(20))
+    for day in [march(2), march(9)] { post_firing(sam, :bisque, day) }
+    cancel_firing(sam, march(2))
+    take_off_piece(ann, "Mug", :discarded)
+
+    skip_days(4)
+    ann.send(Server.pieces.put_back(own_id(ann), mug))
+    expect piece_named(ann, "Mug").plan.glazing
+      == Visit.earned(Window { days: 18, first: march(10) })
   })
 }
 
