@@ -17,6 +17,7 @@ pub data Pot {
   out: Day,
   due: Day,
   off_on: Day? = none,
+  has_missed_firing: Bool = false,  // since it was taken off
 }
 
 pub data Notice { last_day: Day, given_on: Day }
@@ -158,7 +159,9 @@ pub fn Ledger.take_off(edit self, actor: Actor, index: Int) -> Bool {
 pub fn Ledger.put_back(edit self, actor: Actor, index: Int) -> Bool {
   off_on = @lockers[actor.shelf].pots[index].off_on else return false
   if @lockers[actor.shelf].is_released or (@is_former(actor) and off_on != @today) { return false }
-  @lockers[actor.shelf].pots[index].off_on = none
+  pot = copy @lockers[actor.shelf].pots[index]
+  since = if pot.has_missed_firing { @today } else { pot.since }
+  @lockers[actor.shelf].pots[index] = Pot { ..pot, since, off_on: none, has_missed_firing: false }
   true
 }
 
@@ -209,6 +212,10 @@ pub fn Ledger.finish(edit self, index: Int, unticked: [Text]) -> Bool {
   before = copy self
   for edit locker in @lockers {
     for edit pot in locker.pots {
+      if pot.off_on is not none and pot.awaits() == booking.kind and pot.since < booking.day {
+        pot.has_missed_firing = true
+      }
+
       if not pot.fits(booking) { continue }
       if unticked.has(pot.id) {
         @bookings[index].left_out.push(pot.id)

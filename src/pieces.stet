@@ -2,11 +2,11 @@
 import calls { Edit, Seen }
 import time
 import server/backend { Tx, User }
-import ../share/days { Day }
 import ../share/pottery { Description, Outcome, Stage }
 import ./access
 import ./dates
 import ./model/changes
+import ./model/firing { Kiln }
 import ./model/piece { Piece, progress_at }
 import ./model/planner { plan_for }
 import ./model/shelf { Shelf, max_pieces }
@@ -30,7 +30,7 @@ export mutation record(
   begun: time.Date,
 ) -> Text {
   claim if succeeds {
-    only_edits_pieces(old db, db, user, owner_id, (old db).today((old tx).now))
+    only_edits_pieces(old db, db, user, owner_id, (old db).kiln((old tx).now))
   }
 
   var shelf = access.shelf_in_use(db, user, owner_id)
@@ -65,7 +65,7 @@ export mutation describe(
 
 export mutation mark_glazed(user: User, edit db: State, edit tx: Tx, owner_id: Text, id: Text) {
   claim if succeeds {
-    only_edits_pieces(old db, db, user, owner_id, (old db).today((old tx).now))
+    only_edits_pieces(old db, db, user, owner_id, (old db).kiln((old tx).now))
   }
 
   var shelf = access.shelf_in_use(db, user, owner_id)
@@ -87,7 +87,7 @@ export mutation mark_glazed(user: User, edit db: State, edit tx: Tx, owner_id: T
 // For a piece that was marked glazed by mistake.
 export mutation mark_unglazed(user: User, edit db: State, edit tx: Tx, owner_id: Text, id: Text) {
   claim if succeeds {
-    only_edits_pieces(old db, db, user, owner_id, (old db).today((old tx).now))
+    only_edits_pieces(old db, db, user, owner_id, (old db).kiln((old tx).now))
   }
 
   var shelf = access.shelf_in_use(db, user, owner_id)
@@ -117,7 +117,7 @@ export mutation take_off(
   outcome: Outcome,
 ) {
   claim if succeeds {
-    only_edits_pieces(old db, db, user, owner_id, (old db).today((old tx).now))
+    only_edits_pieces(old db, db, user, owner_id, (old db).kiln((old tx).now))
   }
 
   var shelf = access.shelf_in_use(db, user, owner_id)
@@ -135,7 +135,7 @@ export mutation take_off(
 
 export mutation put_back(user: User, edit db: State, edit tx: Tx, owner_id: Text, id: Text) {
   claim if succeeds {
-    only_edits_pieces(old db, db, user, owner_id, (old db).today((old tx).now))
+    only_edits_pieces(old db, db, user, owner_id, (old db).kiln((old tx).now))
   }
 
   var shelf = access.shelf_in_use(db, user, owner_id)
@@ -156,15 +156,15 @@ spec fn only_edits_pieces(
   after: State,
   user: User,
   owner_id: Str,
-  today: Day,
+  kiln: Kiln,
 ) -> Bool {
   (was, now) = (before.shelf_of(owner_id), after.shelf_of(owner_id))
   after.only_saves_shelf(before, owner_id)
     and was.released_on is none
     and now.released_on is none
-    and changes.keeps_history(was, now, today)
+    and changes.keeps_history(was, now, kiln)
     and (access.is_staff(user)
-      or (user.id == owner_id and changes.gains_no_late_days(was, now, today)))
+      or (user.id == owner_id and changes.gains_no_late_days(was, now, kiln.today)))
 }
 
 fn position_of(shelf: Shelf, id: Str) -> Int {

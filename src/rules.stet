@@ -91,7 +91,7 @@ fn pieces_keep_their_history(before: State, after: State, now: Moment) -> Bool {
   is_firing = marks_one_done(before, after)
   after.shelves.all_changes(before.shelves, (_, old_row, new_row) => {
     (is_firing and old_row is not none)
-      or changes.keeps_history(opened(old_row), opened(new_row), before.today(now))
+      or changes.keeps_history(opened(old_row), opened(new_row), before.kiln(now))
   })
 }
 

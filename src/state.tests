@@ -25,6 +25,8 @@ fn broken_rule(user_id: Str, role: Int, shelf: Shelf, make_edit: fn(edit State))
   before.firings.insert("bisque", Firing { kind: :bisque, day: 12 })
   before.firings.insert("today's", Firing { kind: :bisque, day: 10 })
   before.firings.insert("canceled", Firing { kind: :glaze, day: 11, status: :canceled })
+  before.firings.insert("done", Firing { kind: :bisque, day: 1, status: :done, left_out: ["jar"] })
+  before.firings.insert("done too", Firing { kind: :glaze, day: 1, status: :done })
   before.save_shelf("ann", shelf)
   var after = copy before, tx = saved_state.fake_tx(user_id, Moment.epoch() + 240h, role)
   make_edit(edit after)
@@ -221,6 +223,34 @@ test "a piece keeps its start date, even while it's off the shelf" {
   var taken_off = emptied_on(10)
   taken_off.past[0].piece = altered
   expect objection("sam", :staff, each(anns_shelf(), emptied_on(10)), taken_off) == skips_no_step
+}
+
+// What stops staff from putting back a piece that was taken off at one stage, at the other.
+fn objection_to_return(id: Str, was: Progress, now: Progress) -> Text? {
+  past = PastPiece { piece: pot(id, 0, was), outcome: :collected, on: 1 }
+  objection("sam", :staff, Shelf { past: [past] }, Shelf { pieces: [pot(id, 0, now)] })
+}
+
+test "a piece that's put back begins its wait again just if it was away for a firing" {
+  // Both kinds of firing were done on day 1, and the bisque firing left out the jar.
+  long_ago = Fired { on: 0, due: 0 }
+  stages: List<Progress> = [
+    :raw(0),
+    :raw(1),
+    :raw(10),
+    :glazed(0, long_ago),
+    :glazed(10, long_ago),
+    :glazed(10, just_now),
+    :bisqued(long_ago),
+  ]
+  for i, becomes in [2, 1, 2, 4, 4, 5, 6] {
+    for j, now in stages {
+      expect (objection_to_return("mug", stages[i], now) is none) == (j == becomes)
+    }
+  }
+
+  expect objection_to_return("jar", :raw(0), :raw(0)) is none
+  expect objection_to_return("jar", :raw(0), :raw(10)) == skips_no_step
 }
 
 test "a piece only leaves its shelf by being listed as having left today" {

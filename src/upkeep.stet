@@ -48,7 +48,7 @@ spec fn only_releases(before: State, after: State, owner_id: Str, kiln: Kiln) ->
     and day <= kiln.today
     and (every piece in was.pieces { piece.progress is :bisqued(_) | :finished(_) })
     and now.pieces.is_empty()
-    and changes.keeps_history(was, now, kiln.today)
+    and changes.keeps_history(was, now, kiln)
 }
 
 fn reason_for(hold: Hold) -> Text {

@@ -54,9 +54,35 @@ fn is_unknown(piece: Piece, shelf: Shelf) -> Bool {
     and every _, past in shelf.past { past.piece.id != piece.id }
 }
 
+// A firing has been done that neither took the piece nor left it out, so it wasn't on its shelf.
+// One on the day that its wait began doesn't count, since that may have been over by then.
+fn was_away(piece: Piece, kiln: Kiln) -> Bool {
+  any _, firing in kiln.firings {
+    firing.status is :done
+      and not firing.left_out.has(piece.id)
+      and match (piece.progress, firing.kind) {
+        (:raw(since), :bisque) | (:glazed(since, _), :glaze) => since < firing.day
+        else => false
+      }
+  }
+}
+
+// A wait earns days, so it mustn't reach back past a firing for which the piece was away. Any other
+// piece is put back as it was, and keeps what a cancellation gave it.
+fn comes_back(was: Piece, now: Piece, kiln: Kiln) -> Bool {
+  if not was_away(was, kiln) { return now == was }
+
+  is_same(was, now) and now.description == was.description and match (was.progress, now.progress) {
+    (:raw(_), :raw(since)) => since == kiln.today
+    (:glazed(_, earlier), :glazed(since, bisque)) => since == kiln.today and bisque == earlier
+    else => false
+  }
+}
+
 // What holds of any change that doesn't mark a firing done. The list of pieces that have left is
 // covered too, or a piece could be taken off, altered there and put back.
-pub fn keeps_history(was: Shelf, now: Shelf, today: Day) -> Bool {
+pub fn keeps_history(was: Shelf, now: Shelf, kiln: Kiln) -> Bool {
+  today = kiln.today
   is_released = was.released_on is none and now.released_on is not none
   none_vanishes = is_released or every _, piece in was.pieces {
     (any _, kept in now.pieces { continues(piece, kept, today) })
@@ -65,7 +91,7 @@ pub fn keeps_history(was: Shelf, now: Shelf, today: Day) -> Bool {
 
   each_has_a_source = every _, piece in now.pieces {
     (any _, earlier in was.pieces { continues(earlier, piece, today) })
-      or (any _, past in was.past { past.piece == piece })
+      or (any _, past in was.past { comes_back(past.piece, piece, kiln) })
       or (is_fresh(piece, today) and is_unknown(piece, was))
   }
 

@@ -99,8 +99,8 @@ pub fn Shelf.add(edit self, take piece: Piece) {
       or gains_no_late_days(old self, self, today)
   }
 
-  claim every today: Day {
-    if is_fresh(piece, today) { keeps_history(old self, self, today) }
+  claim every kiln: Kiln {
+    if is_fresh(piece, kiln.today) { keeps_history(old self, self, kiln) }
   }
 
   if @pieces.any(it => it.id == piece.id) or @past.any(it => it.piece.id == piece.id) {
@@ -113,7 +113,7 @@ pub fn Shelf.add(edit self, take piece: Piece) {
 pub fn Shelf.describe(edit self, position: Int, take description: Description) {
   claim identical(self, Shelf { ..old self, pieces: @pieces })
   claim every today: Day { gains_no_late_days(old self, self, today) }
-  claim every today: Day { keeps_history(old self, self, today) }
+  claim every kiln: Kiln { keeps_history(old self, self, kiln) }
 
   @pieces[position].description = description
 }
@@ -122,9 +122,9 @@ pub fn Shelf.set_progress(edit self, position: Int, progress: Progress) {
   require 0 <= position < @pieces.size
   claim identical(self, Shelf { ..old self, pieces: @pieces })
   claim every today: Day { gains_no_late_days(old self, self, today) }
-  claim every today: Day {
-    if may_become((old @pieces)[position].progress, progress, today) {
-      keeps_history(old self, self, today)
+  claim every kiln: Kiln {
+    if may_become((old @pieces)[position].progress, progress, kiln.today) {
+      keeps_history(old self, self, kiln)
     }
   }
 
@@ -133,7 +133,10 @@ pub fn Shelf.set_progress(edit self, position: Int, progress: Progress) {
 
 pub fn Shelf.take_off(edit self, position: Int, outcome: Outcome, today: Day) {
   claim identical(self, Shelf { ..old self, pieces: @pieces, past: @past })
-  claim gains_no_late_days(old self, self, today) and keeps_history(old self, self, today)
+  claim gains_no_late_days(old self, self, today)
+  claim every kiln: Kiln {
+    if kiln.today == today { keeps_history(old self, self, kiln) }
+  }
 
   @past.insert(0, PastPiece { piece: @pieces.remove(position), outcome, on: today })
   @past.truncate(max_pieces)
@@ -147,7 +150,7 @@ pub fn Shelf.put_back(edit self, position: Int) {
       or gains_no_late_days(old self, self, today)
   }
 
-  claim every today: Day { keeps_history(old self, self, today) }
+  claim every kiln: Kiln { keeps_history(old self, self, kiln) }
 
   @pieces.push(@past.remove(position).piece)
 }
@@ -204,7 +207,9 @@ pub fn Shelf.hold(self, kiln: Kiln) -> Hold? {
 
 pub fn Shelf.release(edit self, today: Day) {
   claim @released_on == today and @pieces.is_empty() and @leaving == old @leaving
-  claim if old @released_on is none { keeps_history(old self, self, today) }
+  claim every kiln: Kiln {
+    if old @released_on is none and kiln.today == today { keeps_history(old self, self, kiln) }
+  }
 
   left_behind = @pieces.map(piece => PastPiece { piece, outcome: :left_behind, on: today })
   @past = left_behind + @past
