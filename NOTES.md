@@ -33,6 +33,7 @@
 - The days for glazing or collecting begin the day after the piece comes out of the kiln. They run to the last day of membership, or for the studio's allowance if that ends later.
 - Someone who gives short notice still has the whole allowance, counted from the day after they gave it.
 - Those days are counted from the first firing that the piece could have been in. So none are lost if that firing is canceled, is marked done late, or leaves the piece out. A firing that was canceled before the piece was recorded counts too.
+- A piece that misses a firing by being off its shelf begins its wait again on the day that it's put back, as a new piece would. Any other is put back as it was.
 - If no firing is posted for a piece, it keeps its number of days, and they have no dates yet. Nor has its shelf a day for clearing.
 - A plan assumes that a piece is glazed on its last glazing day. Glazing it sooner, or a newly posted firing, can bring the later dates forward.
 - A piece that isn't glazed in time gets the collecting allowance, to be taken home unglazed. Only staff can still mark it glazed.

@@ -29,8 +29,8 @@ export mutation record(
   stage: Stage,
   begun: time.Date,
 ) -> Text {
-  claim if succeeds {
-    only_edits_pieces(old db, db, user, owner_id, (old db).kiln((old tx).now))
+  claim if succeeds and (old db).kiln((old tx).now) returns kiln {
+    only_edits_pieces(old db, db, user, owner_id, kiln)
   }
 
   var shelf = access.shelf_in_use(db, user, owner_id)
@@ -116,8 +116,8 @@ export mutation take_off(
   seen: Seen<ShownPiece>,
   outcome: Outcome,
 ) {
-  claim if succeeds {
-    only_edits_pieces(old db, db, user, owner_id, (old db).kiln((old tx).now))
+  claim if succeeds and (old db).kiln((old tx).now) returns kiln {
+    only_edits_pieces(old db, db, user, owner_id, kiln)
   }
 
   var shelf = access.shelf_in_use(db, user, owner_id)
@@ -141,12 +141,13 @@ export mutation put_back(user: User, edit db: State, edit tx: Tx, owner_id: Text
   var shelf = access.shelf_in_use(db, user, owner_id)
   position = shelf.past.find_where(it => it.piece.id == id)
     else fail calls.not_found("That piece isn't among those that left the shelf.")
-  if not access.may_put_back(user, shelf, shelf.past[position], db.today(tx.now)) {
+  kiln = db.kiln(tx.now)
+  if not access.may_put_back(user, shelf, shelf.past[position], kiln.today) {
     fail calls.forbidden("Your membership has ended, so ask staff to put that piece back.")
   }
 
   check_has_room(shelf)
-  shelf.put_back(position)
+  shelf.put_back(position, kiln)
   db.save_shelf(owner_id, shelf)
 }
 

@@ -60,6 +60,15 @@ pub fn Kiln.expected_out(self, kind: FiringKind, since: Day) -> Day? {
   max(try @next_firing(kind, since), @today)
 }
 
+// Whether a firing that the piece awaited was done while it was off its shelf. One on the day that
+// its wait began may have been over by then.
+pub fn Kiln.has_gone_without(self, piece: Piece) -> Bool {
+  (kind, since) = piece.awaited() else return false
+  @firings.any(it => {
+    it.status is :done and it.kind == kind and since < it.day and not it.left_out.has(piece.id)
+  })
+}
+
 // A piece's wait for the kiln. `next` is the day of the firing that it will go into.
 pub data Wait { kind: FiringKind, since: Day, next: Day? }
 

@@ -34,6 +34,14 @@ pub fn Piece.awaited(self) -> (FiringKind, Day)? {
   }
 }
 
+pub fn Piece.restart_wait(edit self, today: Day) {
+  @progress = match @progress {
+    :raw(_) => :raw(today)
+    :glazed(_, bisque) => :glazed(today, bisque)
+    else => panic("it awaits a firing")
+  }
+}
+
 // The progress of a piece that's recorded `today`, when it has already reached this stage.
 pub fn progress_at(stage: Stage, today: Day) -> Progress {
   fired = Fired { on: today, due: today }

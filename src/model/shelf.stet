@@ -142,17 +142,17 @@ pub fn Shelf.take_off(edit self, position: Int, outcome: Outcome, today: Day) {
   @past.truncate(max_pieces)
 }
 
-pub fn Shelf.put_back(edit self, position: Int) {
+// It wasn't the kiln that held up a piece which missed a firing meanwhile, so its wait begins again.
+pub fn Shelf.put_back(edit self, position: Int, kiln: Kiln) {
   require 0 <= position < @past.size
   claim identical(self, Shelf { ..old self, pieces: @pieces, past: @past })
-  claim every today: Day {
-    (@membership_has_ended(today) and (old @past)[position].on != today)
-      or gains_no_late_days(old self, self, today)
-  }
+  claim (@membership_has_ended(kiln.today) and (old @past)[position].on != kiln.today)
+    or gains_no_late_days(old self, self, kiln.today)
+  claim keeps_history(old self, self, kiln)
 
-  claim every kiln: Kiln { keeps_history(old self, self, kiln) }
-
-  @pieces.push(@past.remove(position).piece)
+  var piece = @past.remove(position).piece
+  if kiln.has_gone_without(piece) { piece.restart_wait(kiln.today) }
+  @pieces.push(piece)
 }
 
 // ## Firing
