@@ -173,6 +173,20 @@ test "staff see whom a cancellation delays, and the member's days move" with tes
   })
 }
 
+test "a day that a firing can't be moved to has no preview" with test_tabs {
+  play(() => {
+    (sam, ann) = (signed_in("admin"), joined("ann"))
+    _ = record_piece(ann, "Mug", :glazed)
+    leave_on(ann, march(3))
+    post_firing(sam, :glaze, march(5))
+    office = sam.open_tab("/kiln/{firing_on(sam, march(5))}")
+    office.click("Cancel this firing")
+    office.type("Fire instead on (optional)", each("2027-03-02", "2027-03-05", "9999-12-31"))
+    expect office.count(css(".delays li")) == 0
+    expect not office.is_visible("This delays nobody who is leaving.")
+  })
+}
+
 test "a firing that nobody marked done is flagged, and doesn't hold up today's" with test_tabs {
   play(() => {
     (sam, ann) = (signed_in("admin"), joined("ann"))

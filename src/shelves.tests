@@ -113,6 +113,17 @@ test "a member gives a leaving date, and sees their extra days" {
   })
 }
 
+test "a leaving date that would be refused has no preview" {
+  play(() => {
+    tab = joined("ann").open_tab("/shelf")
+    tab.click("Give a leaving date")
+    tab.type("Last day as a member", "2027-03-06")
+    expect tab.has_text(css("dialog"), "could be cleared")
+    tab.type("Last day as a member", each("9999-12-31", "2027-02-28"))
+    expect not tab.has_text(css("dialog"), "could be cleared") and tab.count(role(:alert)) == 0
+  })
+}
+
 test "a former member's screen counts down their days" {
   play(() => {
     ann = joined("ann")
