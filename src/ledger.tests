@@ -51,6 +51,8 @@ pub fn Pot.fits(self, booking: Booking) -> Bool {
 
 // ## Days
 
+fn Ledger.is_near(self, day: Day) -> Bool { (day - @today).abs() <= 731 }
+
 // Looks through the calendar, a day at a time.
 fn Ledger.first_day(self, kind: FiringKind, from: Day, counts: fn(Booking) -> Bool) -> Day? {
   for day in from..@today + 30 {
@@ -167,7 +169,7 @@ pub fn Ledger.put_back(edit self, actor: Actor, index: Int) -> Bool {
 
 pub fn Ledger.leave(edit self, actor: Actor, last_day: Day) -> Bool {
   if @lockers[actor.shelf].is_released or @is_former(actor) { return false }
-  if last_day < @today and not actor.is_staff { return false }
+  if (last_day < @today and not actor.is_staff) or not @is_near(last_day) { return false }
   if @lockers[actor.shelf].notice?.last_day != last_day {
     @lockers[actor.shelf].notice = Notice { last_day, given_on: @today }
   }
@@ -195,6 +197,7 @@ pub fn Ledger.release(edit self, shelf: Int) -> Bool {
 
 pub fn Ledger.may_post(self, kind: FiringKind, day: Day) -> Bool {
   day >= @today
+    and @is_near(day)
     and not @bookings.any(it => it.status is :planned and it.kind == kind and it.day == day)
 }
 

@@ -1,5 +1,6 @@
 // Runs the studio at random for a few weeks, on the real server and in the model of ledger.tests.
-// They have to agree on what's allowed, and on every piece's stage and days.
+// They have to agree on what's allowed, and on every piece's stage and days. A preview has to be
+// refused just if its change is, and otherwise say what then happens.
 import calls { Edit, ExportCall, Seen }
 import random
 import server/scenarios { TestClient, kill, move_clock, start }
@@ -70,6 +71,13 @@ fn answer<T: Owned>(client: TestClient, call: ExportCall<T>) -> T? {
 
 fn works(client: TestClient, call: ExportCall<()>) -> Bool { answer(client, call) is not none }
 
+// One of the next few days, or yesterday. Now and then it's over two years off, and can be the
+// first or the last that a date field takes.
+fn Season.draw_day(edit self, choices: Int) -> Day {
+  if @dice.below(8) > 0 { return @model.today - 1 + @dice.below(choices) }
+  [@model.today + 732, @model.today - 732, -719_528, 2_932_896][@dice.below(4)]
+}
+
 // Each of these takes a step in both, and returns whether the server and the model allowed it.
 fn Season.change_shelf(edit self, step: Step) -> (Bool, Bool) {
   actor = Actor { shelf: @dice.below(2), is_staff: @dice.below(3) == 0 }
@@ -84,11 +92,12 @@ fn Season.change_shelf(edit self, step: Step) -> (Bool, Bool) {
       (made is not none, @model.record(actor, made else "", stage, begun))
     }
     :leave => {
-      day = @model.today - 1 + @dice.below(7)
-      (
-        works(client, Server.departures.set_last_day(id, seen, date_of(day))),
-        @model.leave(actor, day),
-      )
+      day = @draw_day(7)
+      preview = answer(client, Server.departures.preview(id, date_of(day)))
+      is_saved = works(client, Server.departures.set_last_day(id, seen, date_of(day)))
+      expect (preview is not none) == is_saved
+      if preview is some(it) { expect it.clear_on == shelf_of(owner).clear_on }
+      (is_saved, @model.leave(actor, day))
     }
     :stay => (works(client, Server.departures.stay(id, seen)), @model.stay(actor))
     :release => (works(@staff, releasing(owner)), @model.release(actor.shelf))
@@ -125,7 +134,7 @@ fn Season.change_piece(edit self, step: Step, actor: Actor, client: TestClient) 
 }
 
 fn Season.change_kiln(edit self, step: Step) -> (Bool, Bool) {
-  day = @model.today - 1 + @dice.below(6)
+  day = @draw_day(6)
   if step is :post {
     kind = FiringKind.all[@dice.below(2)]
     allowed =
@@ -149,10 +158,26 @@ fn Season.change_kiln(edit self, step: Step) -> (Bool, Bool) {
   }
 
   later = if step is :move { some(day) } else { none }
-  call = Server.firings.cancel(id, later.map(it => date_of(it)))
-  allowed = (works(@staff, call), @model.cancel(index, later))
+  allowed = (@cancel_as_previewed(id, later), @model.cancel(index, later))
   if allowed.0 and step is :move { @book(@model.bookings[index].kind, day) }
   allowed
+}
+
+fn Season.cancel_as_previewed(self, id: Str, later: Day?) -> Bool {
+  (date, before) = (later.map(it => date_of(it)), @members.map(it => shelf_of(it)))
+  preview = answer(@staff, Server.firings.delays_if_canceled(id, date))
+  is_saved = works(@staff, Server.firings.cancel(id, date))
+  expect (preview is not none) == is_saved
+
+  delays = preview else return false
+  for i, was in before {
+    now = shelf_of(@members[i])
+    is_delayed = was.last_day is not none and was.pieces != now.pieces
+    listed = delays.filter(it => it.owner_id == was.owner_id).map(it => (it.was, it.becomes))
+    expect listed == if is_delayed { [(was.clear_on, now.clear_on)] } else { [] }
+  }
+
+  true
 }
 
 // Tells the model of a new firing, under the id that the server gave it.
