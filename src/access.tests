@@ -5,7 +5,10 @@ import server/two_worlds
 import ../share/days { date_of }
 import ../share/pottery { Description }
 import ./account { joined, signed_in }
-import ./helpers { leave_on, march, own_id, piece_named, post_firing, record_piece, take_off_piece }
+import ./firings
+import ./helpers {
+  firing_on, leave_on, march, own_id, piece_named, post_firing, record_piece, take_off_piece,
+}
 import ./main { play }
 import ./people { invited }
 import ./pieces
@@ -77,6 +80,7 @@ fn set_up_users(name: Str) -> Customer {
   ((clerk, _), (leaver, leaver_id)) =
     (invited("clerk-{name}", :staff), invited("left-{name}", :staff))
   use_shelf(user, name)
+  _ = admin.send(Server.firings.delays_if_canceled(firing_on(admin, march(40)), date_of(march(41))))
   Customer {
     people: [user],
     staff: [copy admin, copy clerk],  // They may see every user's data.

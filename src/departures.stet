@@ -6,6 +6,8 @@ import ../share/days { Day, day_of, day_text }
 import ./access
 import ./account
 import ./dates
+import ./model/shelf { Shelf }
+import ./model/studio { Allowance }
 import ./model/wording
 import ./news
 import ./state { State }
@@ -14,9 +16,8 @@ import ./state { State }
 pub data Preview { owner_name: Text, clear_on: Day? }
 
 export query preview(user: User, db: State, now: Now, owner_id: Text, date: time.Date) -> Preview {
-  var shelf = access.shelf(db, user, owner_id)
-  kiln = db.kiln(now)
-  shelf.give_notice(day_of(date), kiln.today, db.studio.allowance)
+  (held, kiln) = (access.shelf_in_use(db, user, owner_id), db.kiln(now))
+  shelf = with_notice(held, user, date, kiln.today, db.studio.allowance)
   Preview { owner_name: account.name_of(db, owner_id), clear_on: shelf.clear_on(kiln) }
 }
 
@@ -29,17 +30,27 @@ export mutation set_last_day(
   seen: Seen<Day?>,
   date: time.Date,
 ) {
-  var shelf = access.shelf_in_use(db, user, owner_id)
-  today = db.today(tx.now)
-  access.check_may_change_last_day(user, shelf, today)
-  seen.check_unchanged(shelf.last_day())
+  held = access.shelf_in_use(db, user, owner_id)
+  shelf = with_notice(held, user, date, db.today(tx.now), db.studio.allowance)
+  seen.check_unchanged(held.last_day())
+  db.save_shelf(owner_id, shelf)
+  headline = "Staff set your last day to {day_text(day_of(date))}."
+  news.tell(edit db, edit tx, owner_id, headline, [wording.clearing(shelf, db.kiln(tx.now))])
+}
 
+// The shelf as it would be with this last day. It fails if the user may not choose that.
+fn with_notice(
+  take shelf: Shelf,
+  user: User,
+  date: time.Date,
+  today: Day,
+  allowance: Allowance,
+) -> Shelf {
+  access.check_may_change_last_day(user, shelf, today)
   last_day = dates.nearby_day(date, today, "date")
   access.check_may_leave_on(user, last_day, today)
-  shelf.give_notice(last_day, today, db.studio.allowance)
-  db.save_shelf(owner_id, shelf)
-  line = wording.clearing(shelf, db.kiln(tx.now))
-  news.tell(edit db, edit tx, owner_id, "Staff set your last day to {day_text(last_day)}.", [line])
+  shelf.give_notice(last_day, today, allowance)
+  shelf
 }
 
 // Staff also call this to welcome a former member back.

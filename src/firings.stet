@@ -2,7 +2,7 @@
 import calls { Seen }
 import time
 import server/backend { Now, Staff, Tx, User }
-import ../share/days { Day, day_of, day_text }
+import ../share/days { Day, day_text }
 import ./access
 import ./account
 import ./dates
@@ -168,15 +168,19 @@ export mutation cancel(staff: Staff, edit db: State, edit tx: Tx, id: Text, date
   earlier = news.plans_now(db, staff, tx.now)
   db.firings.put(id, Firing { ..firing, status: :canceled })
   if date is some(later) {
-    day = dates.nearby_day(later, db.today(tx.now), "date")
-    if day <= firing.day {
-      fail calls.invalid("Choose a day after {day_text(firing.day)}.", field: "date")
-    }
-
-    kiln.add_firing(edit db, edit tx, Firing { ..firing, day })
+    kiln.add_firing(edit db, edit tx, moved_to(later, firing, db.today(tx.now)))
   }
 
   news.tell_those_affected(edit db, edit tx, staff, earlier, "{title_of(firing)} is canceled.")
+}
+
+fn moved_to(date: time.Date, firing: Firing, today: Day) -> Firing {
+  day = dates.nearby_day(date, today, "date")
+  if day <= firing.day {
+    fail calls.invalid("Choose a day after {day_text(firing.day)}.", field: "date")
+  }
+
+  Firing { ..firing, day }
 }
 
 // How a cancellation would move the day for clearing one departing member's shelf.
@@ -189,13 +193,17 @@ export query delays_if_canceled(
   id: Text,
   date: time.Date?,
 ) -> List<Delay> {
-  (firing, before) = (find(db, id), db.kiln(now))
+  (firing, before) = (still_planned(db, id), db.kiln(now))
   var after = copy before
   for edit other in after.firings {
     if other == firing { other.status = :canceled }
   }
 
-  if date is some(later) { after.firings.push(Firing { ..firing, day: day_of(later) }) }
+  if date is some(later) {
+    moved = moved_to(later, firing, before.today)
+    kiln.check_may_post(db, moved, before.today)
+    after.firings.push(moved)
+  }
 
   var delays = List<Delay>()
   for owner_id, shelf in access.all_shelves(db, User.of_staff(staff)) {

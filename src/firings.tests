@@ -169,6 +169,7 @@ test "staff see whom a cancellation delays, and the member's days move" with tes
     expect office.texts(css(".delays li")) == ["ann Mar 13 → Mar 17"]
     office.click("Cancel the firing")
     expect office.texts(css(".settled li")) == ["Glaze firing, Fri, Mar 5 Canceled"]
+    expect not office.has_text(css("body"), "already been canceled")
     expect becomes_true(5s, () => home.texts(css(".runs li")) == ["Collect Mar 10–16"])
   })
 }
@@ -182,7 +183,7 @@ test "a day that a firing can't be moved to has no preview" with test_tabs {
     office = sam.open_tab("/kiln/{firing_on(sam, march(5))}")
     office.click("Cancel this firing")
     office.type("Fire instead on (optional)", each("2027-03-02", "2027-03-05", "9999-12-31"))
-    expect office.count(css(".delays li")) == 0
+    expect office.count(css(".delays li")) == 0 and office.count(css("dialog .warning")) == 1
     expect not office.is_visible("This delays nobody who is leaving.")
   })
 }

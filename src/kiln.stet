@@ -89,7 +89,12 @@ export mutation post(
 }
 
 pub fn add_firing(edit db: State, edit tx: Tx, firing: Firing) {
-  if firing.day < db.today(tx.now) { fail calls.invalid("That day has passed.", field: "date") }
+  check_may_post(db, firing, db.today(tx.now))
+  db.firings.insert(tx.new_id(), firing)
+}
+
+pub fn check_may_post(db: State, firing: Firing, today: Day) {
+  if firing.day < today { fail calls.invalid("That day has passed.", field: "date") }
 
   is_duplicate = db.firings.all().values().any(other => {
     other.status is :planned and other.kind == firing.kind and other.day == firing.day
@@ -101,6 +106,4 @@ pub fn add_firing(edit db: State, edit tx: Tx, firing: Firing) {
       field: "date",
     )
   }
-
-  db.firings.insert(tx.new_id(), firing)
 }

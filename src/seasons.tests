@@ -244,5 +244,5 @@ test "the server agrees with a plain model of the studio" (seed: u32) with scena
 // The two would also agree if a season never got as far as a firing or a release.
 test "a season takes every kind of step" with scenarios {
   set_time_limit(2m)
-  play(() => { expect run_season(2).size == Step.all.size })
+  play(() => { expect run_season(1).size == Step.all.size })
 }

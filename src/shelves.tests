@@ -121,6 +121,7 @@ test "a leaving date that would be refused has no preview" {
     expect tab.has_text(css("dialog"), "could be cleared")
     tab.type("Last day as a member", each("9999-12-31", "2027-02-28"))
     expect not tab.has_text(css("dialog"), "could be cleared") and tab.count(role(:alert)) == 0
+    expect tab.count(css("dialog .warning")) == 1
   })
 }
 

@@ -32,6 +32,9 @@ pub view CancelFiringDialog(firing: ListedFiring, on.close) {
         min="{date_of(firing.day + 1)}"
         value={edit @instead}
       />
+      if @delays.failure is some(refusal) {
+        <p class="alert warning" role="status">{refusal.message}</p>
+      }
       if @delays is some(delays) {
         if delays.is_empty() {
           <p class="alert">"This delays nobody who is leaving."</p>

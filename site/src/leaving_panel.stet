@@ -121,6 +121,9 @@ view LastDayDialog(shelf: ShelfView, on.close) {
 view Preview(owner_id: Text, date: time.Date) {
   live preview = Server.departures.preview(owner_id, date)
 
+  if @preview.failure is some(refusal) {
+    <p class="alert warning" role="status">{refusal.message}</p>
+  }
   if @preview is some(preview) {
     <p class="alert" role="status">
       if preview.clear_on is some(day) {
