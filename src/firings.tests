@@ -154,6 +154,19 @@ test "staff leave a piece out of a firing, and its owner sees it in the next" wi
   })
 }
 
+test "a piece that's unticked stays that way when staff come back to the list" with test_tabs {
+  play(() => {
+    (sam, ann) = (signed_in("admin"), joined("ann"))
+    _ = (record_piece(ann, "Mug", :raw), record_piece(ann, "Vase", :raw))
+    post_firing(sam, :bisque, march(1))
+    office = sam.open_tab("/kiln/{firing_on(sam, march(1))}")
+    office.click("ann's Vase")
+    office.click("ann")
+    office.back()
+    expect not office.is_checked("ann's Vase") and office.is_visible("Mark done with 1 piece")
+  })
+}
+
 test "staff see whom a cancellation delays, and the member's days move" with test_tabs {
   play(() => {
     (sam, ann) = (signed_in("admin"), joined("ann"))
