@@ -167,6 +167,52 @@ test "a piece that's unticked stays that way when staff come back to the list" w
   })
 }
 
+type Errand = tick_mug | tick_vase | look_at_shelf | untick_in_other_firing | reload | reopen_tab
+
+test "a firing takes just what staff last ticked, whatever else they do meanwhile" (
+  errands: [Errand; 6],
+) with test_tabs {
+  set_time_limit(2m)
+  play(() => {
+    (sam, ann) = (signed_in("admin"), joined("ann"))
+    _ = (record_piece(ann, "Mug", :raw), record_piece(ann, "Vase", :raw))
+    for day in [march(1), march(2)] { post_firing(sam, :bisque, day) }
+    skip_days(1)
+
+    var office = sam.open_tab("/kiln"), is_loaded = [true, true]
+    office.click("Open the bisque firing on Mar 1")
+    for errand in errands {
+      match errand {
+        :tick_mug | :tick_vase => {
+          i = if errand is :tick_mug { 0 } else { 1 }
+          office.click(["ann's Mug", "ann's Vase"][i])
+          is_loaded[i] = not is_loaded[i]
+        }
+        :look_at_shelf => {
+          office.click("ann")
+          office.back()
+        }
+        :untick_in_other_firing => {
+          office.click("Kiln")
+          office.click("Open the bisque firing on Mar 2")
+          office.click("ann's Mug")
+          office.click("Kiln")
+          office.click("Open the bisque firing on Mar 1")
+        }
+        :reload => office.reload()
+        :reopen_tab => {
+          office.close()
+          office = sam.open_tab("/kiln/{firing_on(sam, march(1))}")
+        }
+      }
+    }
+
+    office.click(css("button.primary"))
+    office.click("Yes, it's done")
+    expect shelf_of(ann).pieces.map(it => it.shown.stage is :bisqued) == is_loaded.list()
+  })
+}
+
 test "staff see whom a cancellation delays, and the member's days move" with test_tabs {
   play(() => {
     (sam, ann) = (signed_in("admin"), joined("ann"))
