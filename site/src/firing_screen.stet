@@ -2,6 +2,7 @@
 import calls
 import icons { Icon }
 import router
+import storage
 import widgets/dialog
 import widgets/toasts
 import ../../share/days { day_text, distance_text, month_and_day }
@@ -41,11 +42,21 @@ view FiringScreen(id: Text) at "/kiln/{id}" in Shell {
 }
 
 view LoadList(load: Load) {
-  var left_out = List<Text>()
+  // The ticks are kept on the device, since days can pass between loading the kiln and unloading it.
+  live unticked = storage.slot("left out of {load.firing.id}", List<Text>())
+  live left_out = @unticked.value
   live ids = load.shelves.flat_map(shelf => shelf.pieces.map(piece => piece.id))
   live decision = calls.deciding_on(@ids)
   live loaded = @ids.count(id => not @left_out.has(id)).with_noun("piece", "pieces")
   live is_due = load.firing.day <= load.today
+
+  fn toggle(piece_id: Text) {
+    is_ticked = not @left_out.has(piece_id)
+    @unticked.change(ids => {
+      ids.retain(id => id != piece_id)
+      if is_ticked { ids.push(copy piece_id) }
+    })
+  }
 
   fn mark_done() {
     detail = "{@loaded} will move on to the next step. This can't be undone."
@@ -61,7 +72,7 @@ view LoadList(load: Load) {
   }
   <div class="load">
     for shelf in load.shelves {
-      <ShelfGroup shelf={shelf} can_tick={@is_due} left_out={edit @left_out}/>
+      <ShelfGroup shelf={shelf} can_tick={@is_due} left_out={@left_out} on.toggle={toggle(value)}/>
     }
   </div>
   <div class="row">
@@ -78,7 +89,7 @@ view LoadList(load: Load) {
   </div>
 }
 
-view ShelfGroup(shelf: ShelfLoad, can_tick: Bool, edit left_out: List<Text>) {
+view ShelfGroup(shelf: ShelfLoad, can_tick: Bool, left_out: List<Text>, on.toggle: Text) {
   <div class="card small-pots">
     <div class="row">
       <h3><a href="/shelves/{shelf.owner_id}">{shelf.owner_name}</a></h3>
@@ -92,14 +103,8 @@ view ShelfGroup(shelf: ShelfLoad, can_tick: Bool, edit left_out: List<Text>) {
           <input
             type="checkbox"
             aria-label="{shelf.owner_name}'s {piece.description.name}"
-            checked={not @left_out.has(piece.id)}
-            on.change={
-              if checked {
-                @left_out.retain(id => id != piece.id)
-              } else {
-                @left_out.push(piece.id)
-              }
-            }
+            checked={not left_out.has(piece.id)}
+            on.change={on.toggle(piece.id)}
           />
         }
         <Pot shape={piece.description.shape} stage={piece.stage}/>
