@@ -58,6 +58,22 @@ test "staff are told which firings are missing, and can post them from there" {
   })
 }
 
+test "a piece that's ready for the kiln isn't put off for one that won't be until the fall" {
+  play(() => {
+    (sam, ann, bo) = (signed_in("admin"), joined("ann"), joined("bo"))
+    _ = (record_piece(ann, "Mug", :glazed), record_piece(bo, "Bowl", :bisqued))
+    leave_on(ann, march(1))
+    leave_on(bo, march(200))
+    tab = sam.open_tab("/today")
+    expect tab.texts(css(".alert p")) == ["2 pieces have no glaze firing to go into."]
+
+    post_firing(sam, :glaze, march(2))
+    wait(3s)
+    expect tab.texts(css(".alert p"))
+      == ["1 piece has no glaze firing to go into. Post one for Fri, Sep 17 or later."]
+  })
+}
+
 test "a former member is listed through their last extra day, and then their shelf is" {
   play(() => {
     (sam, ann) = (signed_in("admin"), joined("ann"))
