@@ -58,6 +58,16 @@ fn firing_needed(piece: Piece, plan: Plan) -> (FiringKind, Day)? {
 }
 
 fn gap(kind: FiringKind, needs: [(FiringKind, Day)], today: Day) -> Gap? {
+  // A firing on the day that staff are given takes a piece, and keeps none waiting for longer than
+  // it has to.
+  claim every need in needs {
+    if need.0 == kind { result is some(it) and it.from <= max(need.1, today) }
+  }
+
+  claim if result is some(it) {
+    it.from >= today and any need in needs { need.0 == kind and need.1 <= it.from }
+  }
+
   days = needs.filter(need => need.0 == kind).map(need => need.1)
   Gap { kind, pieces: days.size, from: max(try days.max(), today) }
 }
