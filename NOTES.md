@@ -46,6 +46,7 @@
 - A firing takes the pieces that were waiting for its kind by its date. Staff untick any that didn't go in, and those wait for the next. Until it's marked done, the ticks are kept in that person's browser, unless they sign out.
 - A firing can't be posted for a day that has passed, or marked done before its day. Two of one kind can't be planned for the same day.
 - A firing is moved by canceling it and naming a later day, which posts a new one. A piece that was too late for the old day can go into it, which can bring that piece's dates forward.
+- Staff are told on Today when pieces have no firing to go into, with the day on which the first of them will be ready.
 - A firing that's overdue is treated as today's until staff mark it done or canceled.
 
 ### Shelves

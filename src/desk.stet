@@ -21,7 +21,7 @@ pub data Visitor { key owner_id: Text, name: Text, runs: List<Run> }
 
 pub data Releasable { name: Text, label: Text, shelf: ShownShelf }
 
-// Pieces that have no firing to go into. One on or after the day `from` would take them all.
+// Pieces that have no firing to go into. The first of them is ready `from` that day.
 pub data Gap { key kind: FiringKind, pieces: Int, from: Day }
 
 export query overview(staff: Staff, db: State, now: Now) -> Desk {
@@ -69,5 +69,5 @@ fn gap(kind: FiringKind, needs: [(FiringKind, Day)], today: Day) -> Gap? {
   }
 
   days = needs.filter(need => need.0 == kind).map(need => need.1)
-  Gap { kind, pieces: days.size, from: max(try days.max(), today) }
+  Gap { kind, pieces: days.size, from: max(try days.min(), today) }
 }
