@@ -1,6 +1,7 @@
 // One firing, for staff: the list to load the kiln from, and the buttons that settle it.
 import calls
 import icons { Icon }
+import json { Json }
 import router
 import storage
 import widgets/dialog
@@ -41,10 +42,13 @@ view FiringScreen(id: Text) at "/kiln/{id}" in Shell {
   }
 }
 
+data Unticked { ids: List<Text> = [] }
+Unticked is Json
+
 view LoadList(load: Load) {
-  // The ticks are kept on the device, since days can pass between loading the kiln and unloading it.
-  live unticked = storage.slot("left out of {load.firing.id}", List<Text>())
-  live left_out = @unticked.value
+  // These are kept on the device, since days can pass between loading the kiln and unloading it.
+  live unticked = storage.slot("left out of {load.firing.id}", Unticked {})
+  live left_out = @unticked.value.ids
   live ids = load.shelves.flat_map(shelf => shelf.pieces.map(piece => piece.id))
   live decision = calls.deciding_on(@ids)
   live loaded = @ids.count(id => not @left_out.has(id)).with_noun("piece", "pieces")
@@ -52,9 +56,9 @@ view LoadList(load: Load) {
 
   fn toggle(piece_id: Text) {
     is_ticked = not @left_out.has(piece_id)
-    @unticked.change(ids => {
-      ids.retain(id => id != piece_id)
-      if is_ticked { ids.push(copy piece_id) }
+    @unticked.change(it => {
+      it.ids.retain(id => id != piece_id)
+      if is_ticked { it.ids.push(copy piece_id) }
     })
   }
 

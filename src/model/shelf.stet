@@ -142,7 +142,8 @@ pub fn Shelf.take_off(edit self, position: Int, outcome: Outcome, today: Day) {
   @past.truncate(max_pieces)
 }
 
-// It wasn't the kiln that held up a piece which missed a firing meanwhile, so its wait begins again.
+// It wasn't the kiln that held up a piece which missed a firing meanwhile, so its wait begins
+// again.
 pub fn Shelf.put_back(edit self, position: Int, kiln: Kiln) {
   require 0 <= position < @past.size
   claim identical(self, Shelf { ..old self, pieces: @pieces, past: @past })
