@@ -34,3 +34,11 @@ test "staff see every member's shelf, with those to act on first" with test_tabs
     expect cy.send(Server.roster.list()) fails e and e.kind is :forbidden
   })
 }
+
+test "one of the staff who becomes a member is listed" {
+  play(() => {
+    (sam, (_, id)) = (signed_in("admin"), invited("bo", :staff))
+    sam.send(Server.people.set_role(id, :member))
+    expect sam.send(Server.roster.list()).map(it => it.name) == ["bo"]
+  })
+}
