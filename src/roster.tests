@@ -4,6 +4,7 @@ import ./account { joined, signed_in }
 import ./helpers { leave_on, march, record_piece, releasing, skip_days }
 import ./main { play }
 import ./people { invited }
+import ./roles { Role }
 
 with scenarios
 
@@ -40,5 +41,29 @@ test "one of the staff who becomes a member is listed" {
     (sam, (_, id)) = (signed_in("admin"), invited("bo", :staff))
     sam.send(Server.people.set_role(id, :member))
     expect sam.send(Server.roster.list()).map(it => it.name) == ["bo"]
+  })
+}
+
+type Appointment = invite(Role) | set_role(Role) | withdraw
+
+test "every member is listed, however they came by that role" {
+  choices = Role.all.flat_map(role => [Appointment.invite(role), :set_role(role)]) + [:withdraw]
+  (first_role, next) = (Role.all[each(0..Role.all.size)], choices[each(0..choices.size)])
+  play(() => {
+    sam = signed_in("admin")
+    sam.send(Server.people.invite("Bo", "bo@example.com", first_role))
+    id = sam.send(Server.people.list()).first_where(it => it.is_invited)?.id else never
+    match next {
+      :invite(role) => sam.send(Server.people.invite("Bo", "bo@example.com", role))
+      :set_role(role) => sam.send(Server.people.set_role(id, role))
+      :withdraw => sam.send(Server.people.withdraw(id))
+    }
+
+    (everyone, rows) = (sam.send(Server.people.list()), sam.send(Server.roster.list()))
+    for person in everyone.filter(it => it.role is :member) {
+      expect rows.any(row => row.owner_id == person.id)
+    }
+
+    for row in rows { expect everyone.any(person => person.id == row.owner_id) }
   })
 }
