@@ -23,7 +23,7 @@ pub view CancelFiringDialog(firing: ListedFiring, on.close) {
       }
     >
       <p class="muted">
-        "Its pieces wait for the next one. Nobody loses a day for glazing or collecting."
+        "Its pieces wait for the next one, and each keeps its days for glazing and collecting."
       </p>
       <Field
         label="Fire instead on (optional)"
