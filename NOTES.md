@@ -1,15 +1,8 @@
 # Notes
 
 ## Open questions for the owner
-- **Are days counted for each piece, or for each member?** For each piece, so a cancellation can leave a member with fewer days in all. Say that one piece is to be collected on Mar 6–12 and another on Mar 13–19. If the first one's firing is canceled and it joins the second, its owner has 7 days to come in, and had 14. To count for each member, the lost days would be added at the end, and the shelf kept that much longer.
-- **May moving or posting a firing bring a deadline forward?** For now, yes, and the member is mailed. If a firing on Mar 5 is moved to Mar 8, a piece that was to wait for Mar 20 can go into it, and its shelf can be cleared from Mar 16 in place of Mar 28. The piece still has 7 days for collecting. To keep every date that a member has been shown, those dates would have to be saved.
-- **How long is "just enough"?** The brief gives no number. A piece gets at least 5 days for glazing and 7 for collecting, and an admin can change both.
 - **Do a member's ordinary days count among the days that a cancellation can't reduce?** We took the generous reading, and they do. If a piece comes out of the kiln a week late, its deadline moves a week, even if its owner is still a member then, and only gives notice months later. The other reading would keep only the days after the membership.
-- **Should staff be able to delete a firing that was posted by mistake?** They can only cancel it, and that counts as a delay. Posting Mar 3 by a slip for Mar 30, and canceling it at once, adds 27 days for a waiting piece whose owner leaves in April.
 - **Is a changed leaving date a new notice?** For now, yes, so the allowance is counted again from that day. A member who moves their last day from Mar 20 to Mar 19, on the 19th, keeps their shelf six days longer. If staff correct a former member's date, days that had run out begin again. It could be counted from the first notice instead.
-- **Is the studio closed on some days?** We assumed not. Every calendar day counts.
-- **Should a piece that was begun after the last day hold up a shelf?** The brief says that no shelf is released while a piece awaits a firing, so it does, until it's fired or someone takes it off the shelf. So a former member can keep their shelf by recording new pieces, unless recording them is left to staff.
-- **May anyone create an account?** For now, yes. They see only the kiln dates and their own shelf.
 
 ## Rules that always hold
 1. Only a piece that was begun on or before its owner's last day earns extra days.
@@ -25,20 +18,22 @@
 11. A firing that's marked done moves on every piece that was waiting for it, apart from those that staff left out, and no others.
 
 ## Who may do what
-- **A visitor** can only sign in or join.
+- **A visitor** can only sign in or join. Anyone may create an account.
 - **A member** sees the kiln dates and their own shelf. They record pieces, mark them glazed, take them off the shelf, and give, change or withdraw their leaving date.
 - **Staff** can do all that for any member. They also run the kiln, label and release shelves, welcome a former member back, and invite or disable members.
 - **An admin** can also give roles and change the settings.
 
 ## Other rules
 ### Days
-- A day is a day in the studio's time zone, which is UTC until an admin sets it. The last day is still a day of membership.
+- A day is a day in the studio's time zone, which is UTC until an admin sets it. The last day is still a day of membership. For now, every calendar day counts.
+- The allowances are 5 days for glazing and 7 for collecting. An admin can change both.
+- Days are counted for each piece. So a cancellation can put one piece's days on top of another's, which leaves their owner fewer days to come in.
 - The days for glazing or collecting begin the day after the piece comes out of the kiln. They run to the last day of membership, or for the studio's allowance if that ends later.
 - Someone who gives short notice still has the whole allowance, counted from the day after they gave it.
 - Those days are counted from the first firing that the piece could have been in. So none are lost if that firing is canceled, is marked done late, or leaves the piece out. A firing that was canceled before the piece was recorded counts too.
 - A piece that misses a firing by being off its shelf begins its wait again on the day that it's put back, as a new piece would. A firing on the day that its wait began doesn't count. Any other piece is put back as it was.
 - If no firing is posted for a piece, it keeps its number of days, and they have no dates yet. Nor has its shelf a day for clearing.
-- A plan assumes that a piece is glazed on its last glazing day. Glazing it sooner, or a newly posted firing, can bring the later dates forward.
+- A plan assumes that a piece is glazed on its last glazing day. Glazing it sooner can bring the later dates forward, and so can posting or moving a firing.
 - A piece that isn't glazed in time gets the collecting allowance, to be taken home unglazed. Only staff can still mark it glazed.
 - A piece whose collecting days are over can still be marked collected, until its shelf is released.
 - A glazed piece can be marked unglazed again, unless its glazing days are over. Its wait for the second firing then begins when it's next marked glazed, so it gains nothing from a firing that was canceled for an earlier day.
@@ -49,12 +44,14 @@
 - A firing takes the pieces that were waiting for its kind by its date. Staff untick any that didn't go in, and those wait for the next. Until it's marked done, the ticks are kept in that person's browser, unless they sign out.
 - A firing can't be posted for a day that has passed, or marked done before its day. Two of one kind can't be planned for the same day.
 - A firing is moved by canceling it and naming a later day, which posts a new one. A piece that was too late for the old day can go into it, which can bring that piece's dates forward.
+- For now, a firing can't be deleted. One that was posted by mistake can only be canceled, which counts as a delay.
 - Staff are told on Today when pieces have no firing to go into, with the day on which the first of them will be ready.
 - A firing that's overdue is treated as today's until staff mark it done or canceled.
 
 ### Shelves
 - A piece can be recorded at any stage. Its start date can't be in the future, and can't be edited. One that's recorded as already fired counts as having come out of the kiln that day.
 - A shelf holds at most 200 pieces. It remembers the last 200 that left it, which can be put back until it's released. A former member can only put one back on the day that it was taken off.
+- A piece that was begun after the last day holds its shelf until it's fired or taken off.
 - Releasing a shelf records what's still on it as left behind, and frees its label. No two shelves in use share a label.
 - An invitation can't be deleted while there are pieces on that person's shelf.
 - A member is told, on their shelf and by email, when posting, finishing or canceling a firing changes the plan for one of their pieces. They're also told when staff change their leaving date, take a piece off their shelf or release it. The shelf shows the latest ten updates.
