@@ -1,12 +1,13 @@
 import calls { Edit }
+import test_tabs { css }
 import server/scenarios { anonymous }
 import ../share/days { date_of }
 import ../share/pottery { Description }
 import ../share/plan { Visit, Window }
 import ./account { joined, signed_in }
 import ./helpers {
-  cancel_firing, finish_firing, leave_on, march, own_id, piece_named, post_firing, record_piece,
-  shelf_of, skip_days, take_off_piece,
+  between, set_last_day_for, cancel_firing, finish_firing, leave_on, march, own_id, piece_named,
+  post_firing, record_piece, shelf_of, skip_days, steps_shown, take_off_piece,
 }
 import ./main { play }
 import ./pieces
@@ -191,5 +192,76 @@ test "a smaller allowance takes nothing from someone who has already given a dat
     leave_on(ann, march(2))
     leave_on(bo, march(2))
     expect shelf_of(ann).clear_on == march(9) and shelf_of(bo).clear_on == march(4)
+  })
+}
+
+// ## Changing the date
+
+test "correcting a former member's last day doesn't bring back days that have run out" {
+  play(() => {
+    (sam, ann) = (signed_in("admin"), joined("ann"))
+    _ = record_piece(ann, "Mug", :bisqued)
+    leave_on(ann, march(3))
+    skip_days(19)
+    set_last_day_for(sam, ann, march(2))
+    plan = piece_named(ann, "Mug").plan
+    expect plan.glazing is :missed and plan.collecting == between(march(7), march(13))
+    expect shelf_of(ann).clear_on == march(14)
+  })
+}
+
+test "leaving a day sooner keeps the day that was promised, and adds none" with test_tabs {
+  play(() => {
+    ann = joined("ann")
+    _ = record_piece(ann, "Mug", :finished)
+    leave_on(ann, march(20))
+    skip_days(18)
+    tab = ann.open_tab("/shelf")
+    tab.click("Change the last day")
+    tab.type("Last day as a member", "2027-03-19")
+    expect tab.has_text(css("dialog .alert"), "could be cleared from Sun, Mar 21.")
+    tab.click("Save the date")
+    expect steps_shown(tab) == "Done | Done | Done | Until Mar 20"
+    expect shelf_of(ann).last_day == march(19) and shelf_of(ann).clear_on == march(21)
+  })
+}
+
+test "a last day that's brought a long way forward leaves the allowance, counted from the change" {
+  play(() => {
+    ann = joined("ann")
+    _ = record_piece(ann, "Mug", :finished)
+    leave_on(ann, march(122))  // June 30
+    skip_days(40)
+
+    // Everyone has been signed out by April 10.
+    (sam, ann_again) = (signed_in("admin"), signed_in("ann"))
+    set_last_day_for(sam, ann_again, march(31))
+    expect piece_named(ann_again, "Mug").plan.collecting == between(march(2), march(48))
+    expect shelf_of(ann_again).clear_on == march(49)
+  })
+}
+
+test "a last day that's put further into the past takes back no days that were promised" {
+  play(() => {
+    (sam, ann) = (signed_in("admin"), joined("ann"))
+    _ = record_piece(ann, "Mug", :bisqued)
+    leave_on(ann, march(20))
+    skip_days(21)
+    set_last_day_for(sam, ann, march(5))
+    plan = piece_named(ann, "Mug").plan
+    expect plan.glazing is :missed and plan.collecting == between(march(21), march(27))
+    expect shelf_of(ann).clear_on == march(28)
+  })
+}
+
+test "a date that's withdrawn and given again is a first notice" {
+  play(() => {
+    ann = joined("ann")
+    _ = record_piece(ann, "Mug", :finished)
+    leave_on(ann, march(20))
+    skip_days(18)
+    ann.send(Server.departures.stay(own_id(ann), Seen.of(some(march(20)))))
+    leave_on(ann, march(19))
+    expect shelf_of(ann).clear_on == march(27)
   })
 }

@@ -2,17 +2,14 @@ import tasks
 import test_tabs { css }
 import server/scenarios { becomes_true }
 import ../share/days { date_of }
-import ../share/plan { Visit, Window }
 import ./account { joined, signed_in }
 import ./helpers {
-  cancel_firing, finish_firing, firing_on, leave_on, march, marking_done, own_id, piece_named,
+  between, cancel_firing, finish_firing, firing_on, leave_on, march, marking_done, own_id, piece_named,
   post_firing, record_piece, shelf_of, skip_days,
 }
 import ./main { play }
 
 with scenarios
-
-fn between(first: Day, last: Day) -> Visit { :earned(Window { days: last - first + 1, first }) }
 
 test "a firing takes the pieces that were waiting for its kind by its day" {
   play(() => {

@@ -4,6 +4,7 @@ import test_tabs { BrowserTab, css }
 import time
 import server/scenarios { TestClient, move_clock, wait }
 import ../share/days { Day, date_of, day_of }
+import ../share/plan { Visit, Window }
 import ../share/pottery { Description, FiringKind, Outcome, Stage }
 import ./account
 import ./departures
@@ -17,6 +18,8 @@ import ./upkeep { ShownShelf }
 pub fn march(number: Int) -> Day {
   day_of(time.Date { year: 2027, month: 3, day: 1 }) + number - 1
 }
+
+pub fn between(first: Day, last: Day) -> Visit { :earned(Window { days: last - first + 1, first }) }
 
 pub fn skip_days(days: Int) {
   move_clock(24h * days)
@@ -67,6 +70,11 @@ pub fn take_off_piece(member: TestClient, name: Str, outcome: Outcome) {
 pub fn leave_on(member: TestClient, day: Day) {
   seen = Seen.of(shelf_of(member).last_day)
   member.send(Server.departures.set_last_day(own_id(member), seen, date_of(day)))
+}
+
+pub fn set_last_day_for(staff: TestClient, member: TestClient, day: Day) {
+  seen = Seen.of(shelf_of(member).last_day)
+  staff.send(Server.departures.set_last_day(own_id(member), seen, date_of(day)))
 }
 
 // The call that would release a member's shelf, as it is now.
