@@ -20,7 +20,8 @@ pub data Pot {
   has_missed_firing: Bool = false,  // since it was taken off
 }
 
-pub data Notice { last_day: Day, given_on: Day }
+// Each step is promised until a day, before any delay is added.
+pub data Notice { last_day: Day, glaze_until: Day, collect_until: Day }
 
 // `pots` includes those that have been taken off.
 pub data Locker { pots: List<Pot> = [], notice: Notice? = none, is_released: Bool = false }
@@ -67,7 +68,7 @@ fn Ledger.comes_out(self, kind: FiringKind, from: Day) -> Day? {
 }
 
 // The days that follow the firing that a pot awaits, or else the one that it last had.
-fn Ledger.next_days(self, pot: Pot, notice: Notice, allowance: Int) -> Window {
+fn Ledger.next_days(self, pot: Pot, promised: Day, allowance: Int) -> Window {
   var out: Day? = pot.out, due: Day? = pot.due
   if pot.awaits() is some(kind) {
     out = @comes_out(kind, pot.since)
@@ -76,7 +77,7 @@ fn Ledger.next_days(self, pot: Pot, notice: Notice, allowance: Int) -> Window {
 
   var days = allowance
   if due is some(day) {
-    while day + days < notice.last_day or day + days < notice.given_on + allowance { days += 1 }
+    while day + days < promised { days += 1 }
   }
 
   Window { days, first: out.map(day => day + 1) }
@@ -93,10 +94,10 @@ pub fn Ledger.visits(self, locker: Locker, pot: Pot) -> (Visit, Visit) {
   }
 
   if is_glazed {
-    return (:done, :earned(@next_days(pot, notice, collecting_days)))
+    return (:done, :earned(@next_days(pot, notice.collect_until, collecting_days)))
   }
 
-  glazing = @next_days(pot, notice, glazing_days)
+  glazing = @next_days(pot, notice.glaze_until, glazing_days)
   last = last_of(glazing)
     else return (:earned(glazing), :earned(Window { days: collecting_days, first: none }))
   if last < @today {
@@ -170,10 +171,16 @@ pub fn Ledger.put_back(edit self, actor: Actor, index: Int) -> Bool {
 pub fn Ledger.leave(edit self, actor: Actor, last_day: Day) -> Bool {
   if @lockers[actor.shelf].is_released or @is_former(actor) { return false }
   if (last_day < @today and not actor.is_staff) or not @is_near(last_day) { return false }
-  if @lockers[actor.shelf].notice?.last_day != last_day {
-    @lockers[actor.shelf].notice = Notice { last_day, given_on: @today }
+  var glaze_until = @today + glazing_days, collect_until = @today + collecting_days
+  if @lockers[actor.shelf].notice is some(earlier) {
+    if earlier.last_day == last_day { return true }
+    if earlier.glaze_until < glaze_until { glaze_until = earlier.glaze_until }
+    if earlier.collect_until < collect_until { collect_until = earlier.collect_until }
   }
 
+  if last_day > glaze_until { glaze_until = last_day }
+  if last_day > collect_until { collect_until = last_day }
+  @lockers[actor.shelf].notice = Notice { last_day, glaze_until, collect_until }
   true
 }
 

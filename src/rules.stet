@@ -44,6 +44,12 @@ fn nobody_gains_late_days(before: State, after: State, now: Moment) -> Bool {
   })
 }
 
+fn nobody_gains_by_leaving_sooner(before: State, after: State, now: Moment) -> Bool {
+  after.shelves.all_changes(before.shelves, (_, old_row, new_row) => {
+    changes.gains_nothing_by_leaving_sooner(opened(old_row), opened(new_row), before.kiln(now))
+  })
+}
+
 // ## Releasing a shelf
 
 fn is_release(old_shelf: Shelf, new_shelf: Shelf) -> Bool {

@@ -123,6 +123,10 @@ pub State is saved_state.Stored {
     kept_last_days = tx.keeps_rule("a former member can't give themselves days", no_late_days)
     proved require kept_last_days
 
+    none_later = nobody_gains_by_leaving_sooner(before, after, tx.now)
+    kept_deadlines = tx.keeps_rule("an earlier last day makes no deadline later", none_later)
+    proved require kept_deadlines
+
     // ## Releasing a shelf
     kiln_first = releases_wait_for_kiln(before, after)
     kept_waiting = tx.keeps_rule("no shelf is released while a piece awaits a firing", kiln_first)

@@ -104,6 +104,26 @@ test "a former member can only put back what was taken off today" {
   expect objection("ann", :member, emptied_on(9), anns_shelf()) == no_late_days
 }
 
+const none_later = "an earlier last day makes no deadline later"
+
+test "an earlier last day makes no deadline later" {
+  fired = Fired { on: 1, due: 1 }
+  was = Shelf { ..mug_at(each(:raw(1), :bisqued(fired), :finished(fired))), leaving: leaving_on(3) }
+  expect objection("sam", :staff, was, Shelf { ..was, leaving: leaving_on(2) }) is none
+  expect objection("sam", :staff, was, Shelf { ..was, leaving: leaving_on(30) }) is none
+
+  restarted = Shelf { ..was, leaving: Leaving { ..leaving_on(2), given_on: 12 } }
+  expect objection("sam", :staff, was, restarted) == none_later
+}
+
+test "nor does it put off the day for clearing the shelf, or take that away" {
+  was = Shelf { leaving: leaving_on(3) }
+  added = pot("new", 1, each(:finished(just_now), :glazed(10, just_now)))
+  expect objection("sam", :staff, was, with_piece(was, added)) is none
+  expect objection("sam", :staff, was, Shelf { leaving: leaving_on(2), pieces: [added] })
+    == none_later
+}
+
 test "a firing keeps its date, and is only settled once" {
   (staff, planned) = (Role.staff.rank(), Firing { kind: :bisque, day: 12 })
   expect objection_to_firing(Shelf {}, Shelf {}) is none

@@ -1,7 +1,7 @@
 // What a change may do to one shelf. `State.rules` asks these of every change. They're written
 // apart from the code that makes the changes, so that one slip can't get into both.
 import /share/days { Day }
-import /share/plan { Plan }
+import /share/plan { Plan, Visit }
 import /share/pottery { FiringKind }
 import ./firing { Firing, Kiln }
 import ./piece { Piece, Progress }
@@ -153,4 +153,32 @@ pub fn keeps_days(was: Shelf, before: Kiln, now: Shelf, after: Kiln) -> Bool {
         plan_for(now.pieces[i], now.leaving, after),
       )
   }
+}
+
+// ## Leaving sooner
+
+// A step that had run out stays that way, and one that had no dates gains no days.
+fn ends_no_later(was: Visit, now: Visit) -> Bool {
+  :earned(window) = now else return true
+  :earned(earlier) = was else return false
+  old_last = earlier.last() else return window.days <= earlier.days
+  window.last() is some(last) and last <= old_last
+}
+
+pub fn has_no_later_deadline(was: Plan, now: Plan) -> Bool {
+  ends_no_later(was.glazing, now.glazing) and ends_no_later(was.collecting, now.collecting)
+}
+
+// If the last day has been brought forward, no deadline is later than it was. Nor is the day for
+// clearing the shelf, which it still has if it had one.
+pub fn gains_nothing_by_leaving_sooner(was: Shelf, now: Shelf, kiln: Kiln) -> Bool {
+  (some(earlier), some(leaving)) = (was.leaving, now.leaving) else return true
+  if leaving.last_day >= earlier.last_day { return true }
+
+  keeps_deadlines = every _, piece in now.pieces {
+    has_no_later_deadline(plan_for(piece, earlier, kiln), plan_for(piece, leaving, kiln))
+  }
+
+  old_day = was.clear_on(kiln) else return keeps_deadlines
+  keeps_deadlines and now.clear_on(kiln) is some(day) and day <= old_day
 }
