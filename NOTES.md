@@ -2,7 +2,6 @@
 
 ## Open questions for the owner
 - **Do a member's ordinary days count among the days that a cancellation can't reduce?** We took the generous reading, and they do. If a piece comes out of the kiln a week late, its deadline moves a week, even if its owner is still a member then, and only gives notice months later. The other reading would keep only the days after the membership.
-- **Is a changed leaving date a new notice?** For now, yes, so the allowance is counted again from that day. A member who moves their last day from Mar 20 to Mar 19, on the 19th, keeps their shelf six days longer. If staff correct a former member's date, days that had run out begin again. It could be counted from the first notice instead.
 
 ## Rules that always hold
 1. Only a piece that was begun on or before its owner's last day earns extra days.
@@ -16,6 +15,7 @@
 9. Only an admin changes the studio's settings.
 10. A piece stops awaiting a firing only by a firing that staff mark done, by being marked unglazed, or by leaving the shelf. Its start date never changes.
 11. A firing that's marked done moves on every piece that was waiting for it, apart from those that staff left out, and no others.
+12. Bringing a last day forward never makes a deadline, or the day for clearing a shelf, later.
 
 ## Who may do what
 - **A visitor** can only sign in or join. Anyone may create an account.
@@ -28,16 +28,17 @@
 - A day is a day in the studio's time zone, which is UTC until an admin sets it. The last day is still a day of membership. For now, every calendar day counts.
 - The allowances are 5 days for glazing and 7 for collecting. An admin can change both.
 - Days are counted for each piece. So a cancellation can put one piece's days on top of another's, which leaves their owner fewer days to come in.
-- The days for glazing or collecting begin the day after the piece comes out of the kiln. They run to the last day of membership, or for the studio's allowance if that ends later.
-- Someone who gives short notice still has the whole allowance, counted from the day after they gave it.
-- Those days are counted from the first firing that the piece could have been in. So none are lost if that firing is canceled, is marked done late, or leaves the piece out. A firing that was canceled before the piece was recorded counts too.
+- The days for glazing or collecting begin the day after the piece comes out of the kiln. They run to the day that was promised for that step, or for the whole allowance if that ends later.
+- A first notice promises each step until the last day, or until its allowance ends, counted from the day after the notice, if that's later. A date that's withdrawn and then given again is a first notice.
+- After a change of date, take the earlier of the day that was promised before and the end of the allowance, counted from the change. The step is promised until then, or until the new last day if that's later.
+- A piece's days are counted from the first firing that the piece could have been in. So none are lost if that firing is canceled, is marked done late, or leaves the piece out. A firing that was canceled before the piece was recorded counts too.
 - A piece that misses a firing by being off its shelf begins its wait again on the day that it's put back, as a new piece would. A firing on the day that its wait began doesn't count. Any other piece is put back as it was.
 - If no firing is posted for a piece, it keeps its number of days, and they have no dates yet. Nor has its shelf a day for clearing.
 - A plan assumes that a piece is glazed on its last glazing day. Glazing it sooner can bring the later dates forward, and so can posting or moving a firing.
 - A piece that isn't glazed in time gets the collecting allowance, to be taken home unglazed. Only staff can still mark it glazed.
 - A piece whose collecting days are over can still be marked collected, until its shelf is released.
 - A glazed piece can be marked unglazed again, unless its glazing days are over. Its wait for the second firing then begins when it's next marked glazed, so it gains nothing from a firing that was canceled for an earlier day.
-- A leaving date keeps the allowances that applied when it was first given.
+- A leaving date keeps the allowances that applied when it was first given. One that an earlier release saved counts as first given on the day that it was last changed.
 - A member's leaving date is today or later. Staff can enter one that has passed. No date is over two years from today.
 
 ### The kiln

@@ -4,8 +4,8 @@ import server/scenarios { becomes_true }
 import ../share/days { date_of }
 import ./account { joined, signed_in }
 import ./helpers {
-  between, cancel_firing, finish_firing, firing_on, leave_on, march, marking_done, own_id, piece_named,
-  post_firing, record_piece, shelf_of, skip_days,
+  between, cancel_firing, finish_firing, firing_on, leave_on, march, marking_done, own_id,
+  piece_named, post_firing, record_piece, shelf_of, skip_days,
 }
 import ./main { play }
 

@@ -3,20 +3,53 @@
 import /share/days { Day }
 import /share/plan { Plan, Visit }
 import /share/pottery { FiringKind }
+import /share/visits { Purpose }
 import ./firing { Firing, Kiln }
 import ./leaving { Leaving }
 import ./piece { Piece }
 import ./planner { plan_for }
 import ./shelf { Shelf }
+import ./studio { Allowance }
+
+// ## What a notice promises
+
+spec fn days_for(allowance: Allowance, step: Purpose) -> Int {
+  if step is :glazing { allowance.glazing } else { allowance.collecting }
+}
+
+pub spec fn promised(leaving: Leaving, step: Purpose) -> Int {
+  max(leaving.last_day, match leaving.carried_over {
+    some(kept) => if step is :glazing { kept.glazing } else { kept.collecting }
+    none => leaving.given_on + days_for(leaving.allowance, step)
+  })
+}
+
+// `Shelf.give_notice` claims one or the other of these.
+pub spec fn is_first_notice(now: Leaving, today: Int, allowance: Allowance) -> Bool {
+  now.given_on == today and now.allowance == allowance and every step: Purpose {
+    promised(now, step) == max(now.last_day, today + days_for(allowance, step))
+  }
+}
+
+pub spec fn is_change_of_date(was: Leaving, now: Leaving, today: Int) -> Bool {
+  if now.last_day == was.last_day { return now == was }
+
+  now.given_on == was.given_on and now.allowance == was.allowance and every step: Purpose {
+    promised(now, step)
+      == max(now.last_day, min(promised(was, step), today + days_for(was.allowance, step)))
+  }
+}
+
+// ## The days that follow a firing
 
 // The last day for a step, if the piece comes out of the kiln on the day that it's `due`.
-spec fn deadline(leaving: Leaving, allowance: Int, due: Int) -> Int {
-  max(leaving.last_day, max(due, leaving.given_on) + allowance)
+spec fn deadline(leaving: Leaving, step: Purpose, due: Int) -> Int {
+  max(promised(leaving, step), due + days_for(leaving.allowance, step))
 }
 
 // The days begin once the piece is `out`, and the deadline moves by as much as it was delayed.
-spec fn follows_firing(visit: Visit, leaving: Leaving, allowance: Int, due: Int, out: Int) -> Bool {
-  runs(visit, out + 1, deadline(leaving, allowance, due) + (out - due))
+spec fn follows_firing(visit: Visit, leaving: Leaving, step: Purpose, due: Int, out: Int) -> Bool {
+  runs(visit, out + 1, deadline(leaving, step, due) + (out - due))
 }
 
 spec fn runs(visit: Visit, first: Int, last: Int) -> Bool {
@@ -31,17 +64,17 @@ pub proof fn fired_piece_gets_just_its_days(piece: Piece, leaving: Leaving, kiln
   require piece.begun_on <= leaving.last_day
 
   spec plan = plan_for(piece, leaving, kiln)
-  spec (glazing, collecting) = (leaving.allowance.glazing, leaving.allowance.collecting)
   claim if piece.progress is :finished(fired) {
-    follows_firing(plan.collecting, leaving, collecting, fired.due, fired.on)
+    follows_firing(plan.collecting, leaving, :collecting, fired.due, fired.on)
   }
 
   claim if piece.progress is :bisqued(fired) {
-    last = deadline(leaving, glazing, fired.due) + (fired.on - fired.due)
+    last = deadline(leaving, :glazing, fired.due) + (fired.on - fired.due)
     if kiln.today <= last {
       runs(plan.glazing, fired.on + 1, last)
     } else {
-      plan.glazing is :missed and runs(plan.collecting, last + 1, last + collecting)
+      plan.glazing is :missed
+        and runs(plan.collecting, last + 1, last + leaving.allowance.collecting)
     }
   }
 }
@@ -92,25 +125,21 @@ pub proof fn waiting_piece_gets_just_its_days(
   spec plan = plan_for(piece, leaving, kiln)
   spec step = if kind is :bisque { plan.first_firing } else { plan.second_firing }
   spec visit = if kind is :bisque { plan.glazing } else { plan.collecting }
-  spec allowance = if kind is :bisque {
-    leaving.allowance.glazing
-  } else {
-    leaving.allowance.collecting
-  }
+  spec purpose = if kind is :bisque { Purpose.glazing } else { Purpose.collecting }
 
   // An overdue firing counts as today's.
   spec out = max(next.day, kiln.today)
   claim if is_first(first, piece, kiln, kind, since) and is_next(next, kiln, kind, since) {
-    step == :booked(out) and follows_firing(visit, leaving, allowance, first.day, out)
+    step == :booked(out) and follows_firing(visit, leaving, purpose, first.day, out)
   }
 
   // It has the same number of days whether or not they have dates.
   claim if is_first(first, piece, kiln, kind, since) {
-    visit.days() == deadline(leaving, allowance, first.day) - first.day
+    visit.days() == deadline(leaving, purpose, first.day) - first.day
   }
 
   claim if not (any firing in kiln.firings { was_open(firing, piece, kind, since) }) {
-    visit.days() == allowance
+    visit.days() == days_for(leaving.allowance, purpose)
   }
 
   claim if not (any firing in kiln.firings { is_open(firing, kind, since) }) {

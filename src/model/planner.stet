@@ -45,31 +45,34 @@ fn firings_awaited(piece: Piece, kiln: Kiln) -> (KilnStep, KilnStep?) {
 }
 
 fn plan_with_days(piece: Piece, leaving: Leaving, kiln: Kiln) -> Plan {
+  (allowance, promised) = (leaving.allowance, leaving.promised())
   match piece.progress {
     :raw(since) => {
       (out, due) = (kiln.expected_out(:bisque, since), kiln.first_due(piece.id, :bisque, since))
-      glazing = window_after(out, due, leaving.allowance.glazing, leaving)
+      glazing = window_after(out, due, allowance.glazing, promised.glazing)
       plan_to_glaze(booking(out), glazing, leaving, kiln)
     }
     :bisqued(fired) => {
-      glazing = window_after(fired.on, fired.due, leaving.allowance.glazing, leaving)
+      glazing = window_after(fired.on, fired.due, allowance.glazing, promised.glazing)
       plan_to_glaze(:done, glazing, leaving, kiln)
     }
     :glazed(since, _) => {
       (out, due) = (kiln.expected_out(:glaze, since), kiln.first_due(piece.id, :glaze, since))
-      plan_to_collect(booking(out), window_after(out, due, leaving.allowance.collecting, leaving))
+      plan_to_collect(
+        booking(out),
+        window_after(out, due, allowance.collecting, promised.collecting),
+      )
     }
     :finished(fired) => plan_to_collect(
       :done,
-      window_after(fired.on, fired.due, leaving.allowance.collecting, leaving),
+      window_after(fired.on, fired.due, allowance.collecting, promised.collecting),
     )
   }
 }
 
 // The days that follow a firing. They're counted from when the piece was `due`, and begin when it's
 // `out`, so a delay moves them all and takes none away.
-fn window_after(out: Day?, due: Day?, allowance: Int, leaving: Leaving) -> Window {
-  promised_until = max(leaving.last_day, leaving.given_on + allowance)
+fn window_after(out: Day?, due: Day?, allowance: Int, promised_until: Day) -> Window {
   days = if due is some(day) { max(allowance, promised_until - day) } else { allowance }
   Window { days, first: day_after(out) }
 }

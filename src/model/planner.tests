@@ -2,6 +2,7 @@
 // is 5 days for glazing and 7 for collecting.
 import /share/pottery { Description, FiringKind, FiringStatus }
 import ./firing { Firing }
+import ./leaving { Promise }
 import ./piece { Fired, Progress }
 import ./studio { Allowance }
 
@@ -98,4 +99,12 @@ test "a member who is staying may come in on any day" {
     second_firing: :once_glazed,
     collecting: :any_day,
   }
+}
+
+// Such a row has no `carried_over`, and its `given_on` is the day of its latest change.
+test "a date that an earlier release saved keeps its promise, and can be changed like any other" {
+  saved = Leaving { last_day: 19, given_on: 19, allowance: Allowance {} }
+  expect saved.promised() == Promise { glazing: 24, collecting: 26 }
+  expect saved.changed_to(18, 30).promised() == saved.promised()
+  expect saved.changed_to(25, 30).promised() == Promise { glazing: 25, collecting: 26 }
 }

@@ -5,6 +5,7 @@ import /share/plan { Plan, Visit }
 import ./changes { follows, is_fired, keeps_days }
 import ./firing { Firing, Kiln }
 import ./leaving { Leaving }
+import ./limits { is_change_of_date, promised }
 import ./piece { Piece }
 import ./planner { plan_for }
 import ./shelf { Shelf }
@@ -54,20 +55,20 @@ pub proof fn waiting_uses_no_days(piece: Piece, leaving: Leaving, kiln: Kiln, da
   claim if plan.glazing.includes(day) or plan.collecting.includes(day) { day > kiln.today }
 }
 
-// A piece that has never been delayed gets no more than its allowance after the last day.
+// A piece that has never been delayed gets no more than it was promised, or its allowance.
 pub proof fn days_are_just_enough(piece: Piece, leaving: Leaving, kiln: Kiln, day: Day) {
   spec plan = plan_for(piece, leaving, kiln)
   spec (glazing, collecting) = (leaving.allowance.glazing, leaving.allowance.collecting)
   claim if piece.progress is :bisqued(fired)
       and fired.on == fired.due
       and plan.glazing.includes(day) {
-    day <= leaving.last_day or day <= max(fired.on, leaving.given_on) + glazing
+    day <= promised(leaving, :glazing) or day <= fired.on + glazing
   }
 
   claim if piece.progress is :finished(fired)
       and fired.on == fired.due
       and plan.collecting.includes(day) {
-    day <= leaving.last_day or day <= max(fired.on, leaving.given_on) + collecting
+    day <= promised(leaving, :collecting) or day <= fired.on + collecting
   }
 }
 
@@ -191,6 +192,21 @@ pub proof fn finishing_takes_no_days(
   claim now.collecting.days() >= was.collecting.days()
 }
 
+pub spec fn is_brought_forward(was: Leaving, now: Leaving, today: Day) -> Bool {
+  now.last_day < was.last_day and is_change_of_date(was, now, today)
+}
+
+pub proof fn leaving_sooner_puts_off_no_deadline(
+  piece: Piece,
+  was: Leaving,
+  now: Leaving,
+  today: Day,
+  kiln: Kiln,
+) {
+  require is_brought_forward(was, now, today)
+  claim changes.has_no_later_deadline(plan_for(piece, was, kiln), plan_for(piece, now, kiln))
+}
+
 // ## The same for a whole shelf, as `State.rules` asks it
 
 pub proof fn rescheduling_keeps_days(shelf: Shelf, before: Kiln, after: Kiln) {
@@ -218,6 +234,25 @@ pub proof fn finishing_keeps_days(was: Shelf, now: Shelf, before: Kiln, after: K
       )
     } by {
       finishing_takes_no_days(piece, now.pieces[i], leaving, before, after, done)
+    }
+  }
+}
+
+pub proof fn leaving_sooner_gains_nothing(was: Shelf, now: Shelf, today: Day, kiln: Kiln) {
+  require now.pieces == was.pieces
+  claim if was.leaving is some(earlier)
+      and now.leaving is some(leaving)
+      and is_change_of_date(earlier, leaving, today) {
+    changes.gains_nothing_by_leaving_sooner(was, now, kiln)
+  }
+
+  if was.leaving is some(earlier)
+      and now.leaving is some(leaving)
+      and is_brought_forward(earlier, leaving, today) {
+    prove every piece in was.pieces {
+      changes.has_no_later_deadline(plan_for(piece, earlier, kiln), plan_for(piece, leaving, kiln))
+    } by {
+      leaving_sooner_puts_off_no_deadline(piece, earlier, leaving, today, kiln)
     }
   }
 }

@@ -2,11 +2,16 @@
 import /share/days { Day }
 import /share/plan { Plan }
 import /share/pottery { Description, Outcome }
-import ./changes { follows, gains_no_late_days, is_fired, is_fresh, keeps_history, may_become }
+import ./changes {
+  follows, gains_no_late_days, gains_nothing_by_leaving_sooner, is_fired, is_fresh, keeps_history,
+  may_become,
+}
 import ./firing { Firing, Kiln }
 import ./leaving { Leaving }
+import ./limits { is_change_of_date, is_first_notice }
 import ./piece { Fired, Piece, Progress }
 import ./planner { plan_for }
+import ./promises
 import ./studio { Allowance }
 
 pub const max_pieces = 200
@@ -84,8 +89,27 @@ fn needed_until(piece: Piece, leaving: Leaving, kiln: Kiln) -> Day? {
 
 // `allowance` only applies to someone's first notice.
 pub fn Shelf.give_notice(edit self, last_day: Day, today: Day, allowance: Allowance) {
+  claim identical(self, Shelf { ..old self, leaving: @leaving })
+  claim @leaving is some(notice) and notice.last_day == last_day and match old @leaving {
+    some(earlier) => is_change_of_date(earlier, notice, today)
+    none => is_first_notice(notice, today, allowance)
+  }
+
+  claim every kiln: Kiln {
+    if gains_nothing_by_leaving_sooner(old self, self, kiln) returns is_kept { is_kept }
+  }
+
   if @last_day() == last_day { return }
-  @leaving = Leaving { last_day, given_on: today, allowance: @leaving?.allowance else allowance }
+  @leaving = match @leaving {
+    some(earlier) => earlier.changed_to(last_day, today)
+    none => Leaving { last_day, given_on: today, allowance }
+  }
+
+  prove every kiln: Kiln {
+    if gains_nothing_by_leaving_sooner(old self, self, kiln) returns is_kept { is_kept }
+  } by {
+    promises.leaving_sooner_gains_nothing(old self, self, today, kiln)
+  }
 }
 
 // ## Changing its pieces
