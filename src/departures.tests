@@ -1,13 +1,14 @@
 import calls { Edit }
 import test_tabs { css }
-import server/scenarios { anonymous }
+import server/scenarios { TestClient, anonymous }
 import ../share/days { date_of }
 import ../share/pottery { Description }
 import ../share/plan { Visit, Window }
 import ./account { joined, signed_in }
 import ./helpers {
-  between, set_last_day_for, cancel_firing, finish_firing, leave_on, march, own_id, piece_named,
-  post_firing, record_piece, shelf_of, skip_days, steps_shown, take_off_piece,
+  between, set_last_day_for, cancel_firing, finish_firing, leave_on, march, marking_done,
+  move_firing, own_id, piece_named, post_firing, record_piece, shelf_of, skip_days, steps_shown,
+  take_off_piece,
 }
 import ./main { play }
 import ./pieces
@@ -263,5 +264,85 @@ test "a date that's withdrawn and given again is a first notice" {
     ann.send(Server.departures.stay(own_id(ann), Seen.of(some(march(20)))))
     leave_on(ann, march(19))
     expect shelf_of(ann).clear_on == march(27)
+  })
+}
+
+// ## Which delays add days
+
+// Returns staff, and a member whose glazed mug is due in a firing on March 5.
+fn awaiting_glaze_firing() -> (TestClient, TestClient) {
+  (sam, ann) = (signed_in("admin"), joined("ann"))
+  _ = record_piece(ann, "Mug", :glazed)
+  post_firing(sam, :glaze, march(5))
+  (sam, ann)
+}
+
+test "a delay that was over before the notice adds no days" with test_tabs {
+  play(() => {
+    (sam, _) = awaiting_glaze_firing()
+    move_firing(sam, march(5), march(19))
+    skip_days(18)
+    finish_firing(sam, march(19))
+
+    skip_days(13)
+    ann = signed_in("ann")
+    leave_on(ann, march(122))  // June 30
+    expect steps_shown(ann.open_tab("/shelf")) == "Done | Done | Done | Until Jun 30"
+    expect shelf_of(ann).clear_on == march(123)
+  })
+}
+
+test "only the part of a delay that follows the notice counts, even once the date is changed" {
+  play(() => {
+    (sam, ann) = awaiting_glaze_firing()
+    move_firing(sam, march(5), march(19))
+    skip_days(11)
+    leave_on(ann, march(31))
+    expect piece_named(ann, "Mug").plan.collecting == between(march(20), march(38))
+
+    skip_days(7)
+    finish_firing(sam, march(19))
+    expect piece_named(ann, "Mug").plan.collecting == between(march(20), march(38))
+
+    skip_days(6)
+    leave_on(ann, march(41))
+    expect piece_named(ann, "Mug").plan.collecting == between(march(20), march(48))
+  })
+}
+
+test "all of a delay that follows the notice counts" {
+  play(() => {
+    (sam, ann) = awaiting_glaze_firing()
+    leave_on(ann, march(31))
+    expect piece_named(ann, "Mug").plan.collecting == between(march(6), march(31))
+    move_firing(sam, march(5), march(19))
+    expect piece_named(ann, "Mug").plan.collecting == between(march(20), march(45))
+
+    skip_days(18)
+    finish_firing(sam, march(19))
+    expect piece_named(ann, "Mug").plan.collecting == between(march(20), march(45))
+  })
+}
+
+type Holdup = canceled | left_out | done_late
+
+test "a first firing's delay counts from the notice too, whatever held the piece up" {
+  holdup = each(Holdup.canceled, Holdup.left_out, Holdup.done_late)
+  play(() => {
+    (sam, ann) = (signed_in("admin"), joined("ann"))
+    mug = record_piece(ann, "Mug", :raw)
+    post_firing(sam, :bisque, march(5))
+    skip_days(4)
+    if holdup is :canceled { cancel_firing(sam, march(5)) }
+    if holdup is :left_out { sam.send(marking_done(sam, march(5), left_out: [mug])) }
+
+    skip_days(7)
+    leave_on(ann, march(31))
+    expect piece_named(ann, "Mug").plan.glazing.days() == 19
+
+    skip_days(7)
+    post_firing(sam, :bisque, march(19))
+    finish_firing(sam, if holdup is :done_late { march(5) } else { march(19) })
+    expect piece_named(ann, "Mug").plan.glazing == between(march(20), march(38))
   })
 }

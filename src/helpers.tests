@@ -49,6 +49,10 @@ pub fn cancel_firing(staff: TestClient, day: Day) {
   staff.send(Server.firings.cancel(firing_on(staff, day), none))
 }
 
+pub fn move_firing(staff: TestClient, day: Day, later: Day) {
+  staff.send(Server.firings.cancel(firing_on(staff, day), date_of(later)))
+}
+
 pub fn own_id(member: TestClient) -> Text { member.send(Server.account.me()).id }
 pub fn shelf_of(member: TestClient) -> ShelfView { member.send(Server.shelves.one(none)) }
 
