@@ -21,7 +21,7 @@ pub data Pot {
 }
 
 // Each step is promised until a day, before any delay is added.
-pub data Notice { last_day: Day, glaze_until: Day, collect_until: Day }
+pub data Notice { last_day: Day, first_given: Day, glaze_until: Day, collect_until: Day }
 
 // `pots` includes those that have been taken off.
 pub data Locker { pots: List<Pot> = [], notice: Notice? = none, is_released: Bool = false }
@@ -68,19 +68,24 @@ fn Ledger.comes_out(self, kind: FiringKind, from: Day) -> Day? {
 }
 
 // The days that follow the firing that a pot awaits, or else the one that it last had.
-fn Ledger.next_days(self, pot: Pot, promised: Day, allowance: Int) -> Window {
+fn Ledger.next_days(self, pot: Pot, notice: Notice, promised: Day, allowance: Int) -> Window {
   var out: Day? = pot.out, due: Day? = pot.due
   if pot.awaits() is some(kind) {
     out = @comes_out(kind, pot.since)
     due = @first_day(kind, pot.since, it => it.status is not :done or it.left_out.has(pot.id))
   }
 
-  var days = allowance
-  if due is some(day) {
-    while day + days < promised { days += 1 }
+  first = out.map(day => day + 1)
+  due_on = due else return Window { days: allowance, first }
+
+  // With no firing to wait for, it has as many days as if it came out today.
+  out_on = out else max(due_on, @today)
+  var last = promised
+  for day in due_on + 1..=out_on {
+    if day > notice.first_given { last += 1 }
   }
 
-  Window { days, first: out.map(day => day + 1) }
+  Window { days: max(allowance, last - out_on), first }
 }
 
 fn last_of(window: Window) -> Day? { window.first.map(first => first + window.days - 1) }
@@ -94,10 +99,10 @@ pub fn Ledger.visits(self, locker: Locker, pot: Pot) -> (Visit, Visit) {
   }
 
   if is_glazed {
-    return (:done, :earned(@next_days(pot, notice.collect_until, collecting_days)))
+    return (:done, :earned(@next_days(pot, notice, notice.collect_until, collecting_days)))
   }
 
-  glazing = @next_days(pot, notice.glaze_until, glazing_days)
+  glazing = @next_days(pot, notice, notice.glaze_until, glazing_days)
   last = last_of(glazing)
     else return (:earned(glazing), :earned(Window { days: collecting_days, first: none }))
   if last < @today {
@@ -171,16 +176,18 @@ pub fn Ledger.put_back(edit self, actor: Actor, index: Int) -> Bool {
 pub fn Ledger.leave(edit self, actor: Actor, last_day: Day) -> Bool {
   if @lockers[actor.shelf].is_released or @is_former(actor) { return false }
   if (last_day < @today and not actor.is_staff) or not @is_near(last_day) { return false }
+  var first_given = @today
   var glaze_until = @today + glazing_days, collect_until = @today + collecting_days
   if @lockers[actor.shelf].notice is some(earlier) {
     if earlier.last_day == last_day { return true }
+    first_given = earlier.first_given
     if earlier.glaze_until < glaze_until { glaze_until = earlier.glaze_until }
     if earlier.collect_until < collect_until { collect_until = earlier.collect_until }
   }
 
   if last_day > glaze_until { glaze_until = last_day }
   if last_day > collect_until { collect_until = last_day }
-  @lockers[actor.shelf].notice = Notice { last_day, glaze_until, collect_until }
+  @lockers[actor.shelf].notice = Notice { last_day, first_given, glaze_until, collect_until }
   true
 }
 

@@ -13,7 +13,7 @@ import ./studio { Allowance }
 
 // ## What a notice promises
 
-spec fn days_for(allowance: Allowance, step: Purpose) -> Int {
+pub spec fn days_for(allowance: Allowance, step: Purpose) -> Int {
   if step is :glazing { allowance.glazing } else { allowance.collecting }
 }
 

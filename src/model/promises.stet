@@ -2,10 +2,11 @@
 // date and any list of firings.
 import /share/days { Day }
 import /share/plan { Plan, Visit }
+import /share/visits { Purpose }
 import ./changes { follows, is_fired, keeps_days }
 import ./firing { Firing, Kiln }
 import ./leaving { Leaving }
-import ./limits { is_change_of_date, promised }
+import ./limits { days_for, is_change_of_date, promised }
 import ./piece { Piece }
 import ./planner { plan_for }
 import ./shelf { Shelf }
@@ -70,6 +71,27 @@ pub proof fn days_are_just_enough(piece: Piece, leaving: Leaving, kiln: Kiln, da
       and plan.collecting.includes(day) {
     day <= promised(leaving, :collecting) or day <= fired.on + collecting
   }
+}
+
+// A step is longer than its allowance only to reach its promised day, or to make up for the days
+// that the piece has spent waiting since the notice.
+spec fn only_repays_since_notice(visit: Visit, leaving: Leaving, step: Purpose) -> Bool {
+  if visit is :earned(window) and window.days > days_for(leaving.allowance, step) {
+    match window.first {
+      some(first) => {
+        (out, last) = (first - 1, first + window.days - 1)
+        last <= promised(leaving, step) + max(0, out - leaving.given_on)
+      }
+      none => window.days <= promised(leaving, step) - leaving.given_on
+    }
+  }
+}
+
+// That goes for either firing, whether the piece is out or still waiting, and whatever held it up.
+pub proof fn earlier_delay_adds_no_days(piece: Piece, leaving: Leaving, kiln: Kiln) {
+  spec plan = plan_for(piece, leaving, kiln)
+  claim only_repays_since_notice(plan.glazing, leaving, :glazing)
+  claim only_repays_since_notice(plan.collecting, leaving, :collecting)
 }
 
 // `after` is `before` with any number of its planned firings canceled.
