@@ -1,7 +1,7 @@
 # Notes
 
 ## Open questions for the owner
-- **Do a member's ordinary days count among the days that a cancellation can't reduce?** We took the generous reading, and they do. If a piece comes out of the kiln a week late, its deadline moves a week, even if its owner is still a member then, and only gives notice months later. The other reading would keep only the days after the membership.
+There are none.
 
 ## Rules that always hold
 1. Only a piece that was begun on or before its owner's last day earns extra days.
@@ -16,6 +16,7 @@
 10. A piece stops awaiting a firing only by a firing that staff mark done, by being marked unglazed, or by leaving the shelf. Its start date never changes.
 11. A firing that's marked done moves on every piece that was waiting for it, apart from those that staff left out, and no others.
 12. Bringing a last day forward never makes a deadline, or the day for clearing a shelf, later.
+13. A delay that was over before notice was given adds no days.
 
 ## Who may do what
 - **A visitor** can only sign in or join. Anyone may create an account.
@@ -31,7 +32,8 @@
 - The days for glazing or collecting begin the day after the piece comes out of the kiln. They run to the day that was promised for that step, or for the whole allowance if that ends later.
 - A first notice promises each step until the last day, or until its allowance ends, counted from the day after the notice, if that's later. A date that's withdrawn and then given again is a first notice.
 - After a change of date, take the earlier of the day that was promised before and the end of the allowance, counted from the change. The step is promised until then, or until the new last day if that's later.
-- A piece's days are counted from the first firing that the piece could have been in. So none are lost if that firing is canceled, is marked done late, or leaves the piece out. A firing that was canceled before the piece was recorded counts too.
+- A piece is delayed from the first firing that it could have been in until it comes out, whether that firing is canceled, is moved, is marked done late, or leaves the piece out. A firing that was canceled before the piece was recorded counts too.
+- The part of a delay that comes after the day on which the leaving date was first given is added to the promised day, for either firing. Changing the date doesn't move that day.
 - A piece that misses a firing by being off its shelf begins its wait again on the day that it's put back, as a new piece would. A firing on the day that its wait began doesn't count. Any other piece is put back as it was.
 - If no firing is posted for a piece, it keeps its number of days, and they have no dates yet. Nor has its shelf a day for clearing.
 - A plan assumes that a piece is glazed on its last glazing day. Glazing it sooner can bring the later dates forward, and so can posting or moving a firing.

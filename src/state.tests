@@ -1,7 +1,7 @@
 // These tests break each rule in `State.rules` on purpose. The mutations never do, so nothing else
 // would notice if a rule were weakened or removed.
 import ../share/pottery { Description }
-import ./model/leaving { Leaving }
+import ./model/leaving { Leaving, Promise }
 import ./model/piece { Fired, Piece, Progress }
 import ./model/shelf { PastPiece }
 import ./model/studio { Allowance }
@@ -112,7 +112,8 @@ test "an earlier last day makes no deadline later" {
   expect objection("sam", :staff, was, Shelf { ..was, leaving: leaving_on(2) }) is none
   expect objection("sam", :staff, was, Shelf { ..was, leaving: leaving_on(30) }) is none
 
-  restarted = Shelf { ..was, leaving: Leaving { ..leaving_on(2), given_on: 12 } }
+  carried_over = Promise { glazing: 17, collecting: 19 }
+  restarted = Shelf { ..was, leaving: Leaving { ..leaving_on(2), carried_over } }
   expect objection("sam", :staff, was, restarted) == none_later
 }
 

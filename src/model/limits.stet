@@ -42,14 +42,16 @@ pub spec fn is_change_of_date(was: Leaving, now: Leaving, today: Int) -> Bool {
 
 // ## The days that follow a firing
 
-// The last day for a step, if the piece comes out of the kiln on the day that it's `due`.
-spec fn deadline(leaving: Leaving, step: Purpose, due: Int) -> Int {
-  max(promised(leaving, step), due + days_for(leaving.allowance, step))
+// The last day for a step, if the piece was `due` on one day and comes `out` on another. Only the
+// part of that delay which follows the notice is added, and the piece has its whole allowance.
+spec fn deadline(leaving: Leaving, step: Purpose, due: Int, out: Int) -> Int {
+  delay = max(0, out - max(due, leaving.given_on))
+  max(promised(leaving, step) + delay, out + days_for(leaving.allowance, step))
 }
 
-// The days begin once the piece is `out`, and the deadline moves by as much as it was delayed.
+// The days begin once the piece is `out`.
 spec fn follows_firing(visit: Visit, leaving: Leaving, step: Purpose, due: Int, out: Int) -> Bool {
-  runs(visit, out + 1, deadline(leaving, step, due) + (out - due))
+  runs(visit, out + 1, deadline(leaving, step, due, out))
 }
 
 spec fn runs(visit: Visit, first: Int, last: Int) -> Bool {
@@ -69,7 +71,7 @@ pub proof fn fired_piece_gets_just_its_days(piece: Piece, leaving: Leaving, kiln
   }
 
   claim if piece.progress is :bisqued(fired) {
-    last = deadline(leaving, :glazing, fired.due) + (fired.on - fired.due)
+    last = deadline(leaving, :glazing, fired.due, fired.on)
     if kiln.today <= last {
       runs(plan.glazing, fired.on + 1, last)
     } else {
@@ -127,15 +129,19 @@ pub proof fn waiting_piece_gets_just_its_days(
   spec visit = if kind is :bisque { plan.glazing } else { plan.collecting }
   spec purpose = if kind is :bisque { Purpose.glazing } else { Purpose.collecting }
 
-  // An overdue firing counts as today's.
+  // An overdue firing counts as today's. That's only before the notice if the studio's day has gone
+  // back, as it can with its time zone.
   spec out = max(next.day, kiln.today)
   claim if is_first(first, piece, kiln, kind, since) and is_next(next, kiln, kind, since) {
-    step == :booked(out) and follows_firing(visit, leaving, purpose, first.day, out)
+    step == :booked(out)
+      and runs(visit, out + 1, out + visit.days())
+      and if leaving.given_on <= out { follows_firing(visit, leaving, purpose, first.day, out) }
   }
 
   // It has the same number of days whether or not they have dates.
   claim if is_first(first, piece, kiln, kind, since) {
-    visit.days() == deadline(leaving, purpose, first.day) - first.day
+    soonest = max(first.day, leaving.given_on)
+    visit.days() == deadline(leaving, purpose, first.day, soonest) - soonest
   }
 
   claim if not (any firing in kiln.firings { was_open(firing, piece, kind, since) }) {

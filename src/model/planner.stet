@@ -2,6 +2,7 @@
 // saved, so none can be out of date. promises.stet and limits.stet prove what holds of them.
 import /share/days { Day }
 import /share/plan { KilnStep, Plan, Visit, Window }
+import /share/pottery { FiringKind }
 import ./firing { Kiln }
 import ./leaving { Leaving }
 import ./piece { Piece }
@@ -46,34 +47,35 @@ fn firings_awaited(piece: Piece, kiln: Kiln) -> (KilnStep, KilnStep?) {
 
 fn plan_with_days(piece: Piece, leaving: Leaving, kiln: Kiln) -> Plan {
   (allowance, promised) = (leaving.allowance, leaving.promised())
+  (out, counted_from) = timing(piece, leaving.given_on, kiln)
+  glazing = window_after(out, counted_from, allowance.glazing, promised.glazing)
+  collecting = window_after(out, counted_from, allowance.collecting, promised.collecting)
   match piece.progress {
-    :raw(since) => {
-      (out, due) = (kiln.expected_out(:bisque, since), kiln.first_due(piece.id, :bisque, since))
-      glazing = window_after(out, due, allowance.glazing, promised.glazing)
-      plan_to_glaze(booking(out), glazing, leaving, kiln)
-    }
-    :bisqued(fired) => {
-      glazing = window_after(fired.on, fired.due, allowance.glazing, promised.glazing)
-      plan_to_glaze(:done, glazing, leaving, kiln)
-    }
-    :glazed(since, _) => {
-      (out, due) = (kiln.expected_out(:glaze, since), kiln.first_due(piece.id, :glaze, since))
-      plan_to_collect(
-        booking(out),
-        window_after(out, due, allowance.collecting, promised.collecting),
-      )
-    }
-    :finished(fired) => plan_to_collect(
-      :done,
-      window_after(fired.on, fired.due, allowance.collecting, promised.collecting),
-    )
+    :raw(_) => plan_to_glaze(booking(out), glazing, leaving, kiln)
+    :bisqued(_) => plan_to_glaze(:done, glazing, leaving, kiln)
+    :glazed(_, _) => plan_to_collect(booking(out), collecting)
+    :finished(_) => plan_to_collect(:done, collecting)
   }
 }
 
-// The days that follow a firing. They're counted from when the piece was `due`, and begin when it's
-// `out`, so a delay moves them all and takes none away.
-fn window_after(out: Day?, due: Day?, allowance: Int, promised_until: Day) -> Window {
-  days = if due is some(day) { max(allowance, promised_until - day) } else { allowance }
+// The day on which a piece is out of its latest firing, or the one that it awaits, and the day from
+// which its days are counted. Between them lies the part of a delay that follows the notice.
+fn timing(piece: Piece, notice_on: Day, kiln: Kiln) -> (Day?, Day?) {
+  (kind, since) = match piece.progress {
+    :bisqued(fired) | :finished(fired) =>
+      return (fired.on, min(fired.on, max(fired.due, notice_on)))
+    :raw(since) => (FiringKind.bisque, since)
+    :glazed(since, _) => (FiringKind.glaze, since)
+  }
+
+  due = kiln.first_due(piece.id, kind, since)
+  (kiln.expected_out(kind, since), due.map(day => max(day, notice_on)))
+}
+
+// The days that follow a firing. They begin when the piece is `out`, which has no say in how many
+// there are, so a delay moves them all and takes none away.
+fn window_after(out: Day?, counted_from: Day?, allowance: Int, promised_until: Day) -> Window {
+  days = if counted_from is some(day) { max(allowance, promised_until - day) } else { allowance }
   Window { days, first: day_after(out) }
 }
 

@@ -1,6 +1,6 @@
 // Plans that were worked out by hand. Days are small numbers, the last day is 20, and the allowance
 // is 5 days for glazing and 7 for collecting.
-import /share/pottery { Description, FiringKind, FiringStatus }
+import /share/pottery { Description, FiringStatus }
 import ./firing { Firing }
 import ./leaving { Promise }
 import ./piece { Fired, Progress }
@@ -79,6 +79,24 @@ test "short notice still gives the whole allowance" {
   sudden = Leaving { ..notice, given_on: 20 }
   plan = plan_for(pot(:bisqued(Fired { on: 3, due: 3 })), sudden, Kiln { firings: [], today: 20 })
   expect plan.glazing == between(4, 25)
+}
+
+test "a piece has its whole allowance after a delay, even if little of that follows the notice" {
+  sudden = Leaving { ..notice, given_on: 18 }
+  late = pot(:finished(Fired { on: 19, due: 5 }))
+  expect plan_for(late, sudden, Kiln { firings: [], today: 19 }).collecting == between(20, 26)
+}
+
+// The studio's day goes back if an admin chooses a time zone that's further west.
+test "a cancellation takes no days from a notice that's dated tomorrow" {
+  (ahead, firings) = (Leaving { ..notice, given_on: 3 }, [at(:bisque, 2), at(:bisque, 9)])
+  was = plan_for(pot(:raw(2)), ahead, Kiln { firings, today: 2 })
+  canceled = Kiln { firings: [at(:bisque, 2, :canceled), at(:bisque, 9)], today: 2 }
+  expect was.glazing.days() == 17
+  expect plan_for(pot(:raw(2)), ahead, canceled).glazing == between(10, 26)
+
+  on_time = pot(:bisqued(Fired { on: 2, due: 2 }))
+  expect plan_for(on_time, ahead, Kiln { firings: [], today: 2 }).glazing == between(3, 20)
 }
 
 test "a piece begun on the last day earns days, and one begun a day later doesn't" {
