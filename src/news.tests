@@ -5,7 +5,7 @@ import ../share/days { date_of }
 import ./account { joined, signed_in }
 import ./helpers {
   cancel_firing, finish_firing, firing_on, leave_on, march, marking_done, own_id, piece_named,
-  post_firing, record_piece, releasing, shelf_of, skip_days,
+  post_firing, record_piece, releasing, shelf_of, skip_days, take_off_piece,
 }
 import ./main { play }
 import ./pieces
@@ -77,6 +77,54 @@ test "a member hears what staff do to their shelf, but not what they do themselv
     expect latest(ann) == "Your shelf has been released. 1 piece was left behind."
     sam.send(Server.departures.stay(own_id(ann), Seen.of(some(march(0)))))
     expect latest(ann).starts_with("Staff removed your leaving date.")
+  })
+}
+
+test "a member hears that staff put a piece back, but not that they did so themselves"
+    with test_tabs {
+  play(() => {
+    (sam, ann) = (signed_in("admin"), joined("ann"))
+    putting_back = Server.pieces.put_back(own_id(ann), record_piece(ann, "Mug", :finished))
+    since = checkpoint()
+    take_off_piece(ann, "Mug", :collected)
+    ann.send(putting_back)
+    wait(20s)
+    expect latest(ann) == "nothing" and since.outgoing_calls("MAIL ann@example.com").is_empty()
+
+    sam.send(
+      Server.pieces.take_off(own_id(ann), Seen.of(piece_named(ann, "Mug").shown), :collected)
+    )
+    wait(20s)
+    sam.send(putting_back)
+    wait(20s)
+    expect ann.open_tab("/shelf").texts(css(".updates li > *")) == [
+      "Mar 1",
+      "Staff put Mug back on your shelf.",
+      "Mug: ready to collect.",
+      "Mar 1",
+      "Staff took a piece off your shelf.",
+      "Mug: collected.",
+    ]
+    mails = since.outgoing_calls("MAIL ann@example.com")
+    expect mails.size == 2
+    expect last_as_reply(mails).body
+      .starts_with("Staff put Mug back on your shelf.\n\nMug: ready to collect.\n")
+  })
+}
+
+test "a departing member is given the dates of just the piece that was put back, as they are now" {
+  play(() => {
+    (sam, ann) = (signed_in("admin"), joined("ann"))
+    (mug, _) = (record_piece(ann, "Mug", :glazed), record_piece(ann, "Bowl", :finished))
+    leave_on(ann, march(10))
+    for day in [march(2), march(9)] { post_firing(sam, :glaze, day) }
+    take_off_piece(ann, "Mug", :discarded)
+    skip_days(2)
+    finish_firing(sam, march(2))
+
+    sam.send(Server.pieces.put_back(own_id(ann), mug))
+    expect latest(ann)
+      == "Staff put Mug back on your shelf. Mug: second firing Mar 9, collect Mar 10–16. Your shelf can be cleared from Wed, Mar 17."
   })
 }
 
