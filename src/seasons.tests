@@ -1,6 +1,7 @@
 // Runs the studio at random for a few weeks, on the real server and in the model of ledger.tests.
 // They have to agree on what's allowed, and on every piece's stage and days. A preview has to be
-// refused just if its change is, and otherwise say what then happens.
+// refused just if its change is, and otherwise say what then happens. A member has to be told when
+// someone else changes which pieces are on their shelf, or how long they have it.
 import calls { Edit, ExportCall, Seen }
 import random
 import server/scenarios { TestClient, kill, move_clock, start }
@@ -14,6 +15,7 @@ import ./kiln
 import ./ledger { Actor, Booking, Ledger, Locker, Pot }
 import ./main { play }
 import ./pieces { ShownPiece }
+import ./shelves { ShelfView }
 import ./studio_settings { Settings }
 
 type Step =
@@ -81,6 +83,27 @@ fn Season.draw_day(edit self, choices: Int) -> Day {
 // Each of these takes a step in both, and returns whether the server and the model allowed it.
 fn Season.change_shelf(edit self, step: Step) -> (Bool, Bool) {
   actor = Actor { shelf: @dice.below(2), is_staff: @dice.below(3) == 0 }
+  was = shelf_of(@members[actor.shelf])
+  allowed = @act_on_shelf(step, actor)
+  check_news(was, shelf_of(@members[actor.shelf]), actor.is_staff or step is :release)
+  allowed
+}
+
+// This goes by what has changed, and not by which call it was.
+fn check_news(was: ShelfView, now: ShelfView, is_by_staff: Bool) {
+  has_left = now.past.any(past => was.pieces.any(it => it.shown.id == past.shown.id))
+  is_back = now.pieces.any(it => was.past.any(past => past.shown.id == it.shown.id))
+  has_new_dates = (was.last_day, was.released_on) != (now.last_day, now.released_on)
+  if not is_by_staff {
+    expect now.updates == was.updates
+  } else if has_left or is_back or has_new_dates {
+    // There's one more update, and the latest ten are kept.
+    expect now.updates.size == min(was.updates.size + 1, 10)
+    expect now.updates[1..] == was.updates[..now.updates.size - 1]
+  }
+}
+
+fn Season.act_on_shelf(edit self, step: Step, actor: Actor) -> (Bool, Bool) {
   (owner, id) = (copy @members[actor.shelf], copy @ids[actor.shelf])
   client = if actor.is_staff { copy @staff } else { copy owner }
   seen = Seen.of(@model.lockers[actor.shelf].notice?.last_day)
