@@ -57,4 +57,4 @@ There are none.
 - A piece that was begun after the last day holds its shelf until it's fired or taken off.
 - Releasing a shelf records what's still on it as left behind, and frees its label. No two shelves in use share a label.
 - An invitation can't be deleted while there are pieces on that person's shelf.
-- A member is told, on their shelf and by email, when posting, finishing or canceling a firing changes the plan for one of their pieces. They're also told when staff change their leaving date, take a piece off their shelf or release it. The shelf shows the latest ten updates.
+- A member is told, on their shelf and by email, when posting, finishing or canceling a firing changes the plan for one of their pieces. They're also told when staff change their leaving date, take a piece off their shelf or release it. When staff put a piece back, they're told its plan, and the day for clearing if they're leaving. Nobody is told of what they do themselves. The shelf shows the latest ten updates.

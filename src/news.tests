@@ -128,6 +128,19 @@ test "a departing member is given the dates of just the piece that was put back,
   })
 }
 
+test "the mail is sent whatever is in the piece's name" {
+  name = each("Big\tmug", "Mug\r\nBcc: bo@example.com", "Théière 🫖")
+  play(() => {
+    (sam, ann) = (signed_in("admin"), joined("ann"))
+    putting_back = Server.pieces.put_back(own_id(ann), record_piece(ann, name, :finished))
+    take_off_piece(ann, name, :collected)
+    since = checkpoint()
+    sam.send(putting_back)
+    wait(20s)
+    expect since.outgoing_calls("MAIL ann@example.com").size == 1
+  })
+}
+
 test "a shelf keeps its ten latest updates, and each names up to six pieces" {
   play(() => {
     (sam, ann) = (signed_in("admin"), joined("ann"))

@@ -10,6 +10,7 @@ import ./model/firing { Kiln }
 import ./model/piece { Piece, progress_at }
 import ./model/planner { plan_for }
 import ./model/shelf { Shelf, max_pieces }
+import ./model/wording
 import ./news
 import ./state { State }
 
@@ -149,6 +150,9 @@ export mutation put_back(user: User, edit db: State, edit tx: Tx, owner_id: Text
   check_has_room(shelf)
   shelf.put_back(position, kiln)
   db.save_shelf(owner_id, shelf)
+  piece = shelf.pieces[position_of(shelf, id)]
+  headline = "Staff put {piece.description.name} back on your shelf."
+  news.tell(edit db, edit tx, owner_id, headline, wording.plan_of(piece, shelf, kiln))
 }
 
 // All that the proofs of `State.rules` need to know of a mutation that edits a shelf's pieces.

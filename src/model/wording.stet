@@ -3,6 +3,8 @@ import /share/days { day_text, range_text }
 import /share/plan { KilnStep, Plan, Visit }
 import /share/pottery { Stage }
 import ./firing { Kiln }
+import ./piece { Piece }
+import ./planner { plan_for }
 import ./shelf { Shelf }
 
 const most_pieces_named = 6
@@ -11,10 +13,7 @@ const most_pieces_named = 6
 pub fn changes(shelf: Shelf, was: [Plan], kiln: Kiln) -> List<Text> {
   var lines = List<Text>()
   for i, plan in shelf.plans(kiln) {
-    piece = shelf.pieces[i]
-    if was.get(i) != plan {
-      lines.push("{piece.description.name}: {next_steps(piece.stage(), plan)}.")
-    }
+    if was.get(i) != plan { lines.push(standing(shelf.pieces[i], plan)) }
   }
 
   if lines.size > most_pieces_named {
@@ -27,9 +26,19 @@ pub fn changes(shelf: Shelf, was: [Plan], kiln: Kiln) -> List<Text> {
   lines
 }
 
+// The same for one piece, whether or not its plan has changed.
+pub fn plan_of(piece: Piece, shelf: Shelf, kiln: Kiln) -> List<Text> {
+  line = standing(piece, plan_for(piece, shelf.leaving, kiln))
+  if shelf.leaving is none { [line] } else { [line, clearing(shelf, kiln)] }
+}
+
 pub fn clearing(shelf: Shelf, kiln: Kiln) -> Text {
   day = shelf.clear_on(kiln) else return "Your shelf is kept until the firings it needs are posted."
   "Your shelf can be cleared from {day_text(day)}."
+}
+
+fn standing(piece: Piece, plan: Plan) -> Text {
+  "{piece.description.name}: {next_steps(piece.stage(), plan)}."
 }
 
 fn next_steps(stage: Stage, plan: Plan) -> Text {
