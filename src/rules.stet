@@ -46,7 +46,11 @@ fn nobody_gains_late_days(before: State, after: State, now: Moment) -> Bool {
 
 fn nobody_gains_by_leaving_sooner(before: State, after: State, now: Moment) -> Bool {
   after.shelves.all_changes(before.shelves, (_, old_row, new_row) => {
-    changes.gains_nothing_by_leaving_sooner(opened(old_row), opened(new_row), before.kiln(now))
+    (old_shelf, new_shelf) = (opened(old_row), opened(new_row))
+
+    // This spares a firing from reading the whole kiln again for each shelf.
+    old_shelf.last_day() == new_shelf.last_day()
+      or changes.gains_nothing_by_leaving_sooner(old_shelf, new_shelf, before.kiln(now))
   })
 }
 
