@@ -5,35 +5,50 @@ There are none.
 
 ## Rules that always hold
 1. Only a piece that was begun on or before its owner's last day earns extra days.
-2. A canceled firing never leaves a piece with fewer days for glazing, or fewer for collecting. Nor does one that's moved, posted or marked done.
+2. A canceled firing never leaves a piece with fewer open days for glazing, or fewer for collecting. Nor does one that's moved, posted or marked done.
 3. A shelf is never released while one of its pieces awaits a firing, whatever the screen showed.
 4. A shelf is never released before its owner's last day and all their extra days are over.
 5. Once a membership has ended, only staff can change its last day, or record a piece as begun before it.
 6. A shelf, with its pieces and its leaving date, is seen and changed only by its owner and staff.
-7. Only staff post, finish or cancel a firing, and only staff release a shelf.
+7. Only staff post, finish or cancel a firing, post or call off a closure, or release a shelf.
 8. A firing keeps its date and its kind. Once it's done or canceled, it stays that way.
-9. Only an admin changes the studio's settings.
+9. Only an admin changes the studio's settings, or its opening days.
 10. A piece stops awaiting a firing only by a firing that staff mark done, by being marked unglazed, or by leaving the shelf. Its start date never changes.
 11. A firing that's marked done moves on every piece that was waiting for it, apart from those that staff left out, and no others.
 12. Bringing a last day forward never makes a deadline, or the day for clearing a shelf, later.
 13. A delay that was over before notice was given adds no days.
+14. Every day that's given for glazing or collecting is an open day, and each step of a piece that earns days has its whole allowance of them.
+15. Posting a closure never leaves a piece with fewer days, and never brings a deadline or a day for clearing forward.
+16. No change to opening days or closures alters a day that has passed, ends a step that's still running today, or brings back one that has run out.
 
 ## Who may do what
 - **A visitor** can only sign in or join. Anyone may create an account.
-- **A member** sees the kiln dates and their own shelf. They record pieces, mark them glazed, take them off the shelf, and give, change or withdraw their leaving date.
-- **Staff** can do all that for any member. They also run the kiln, label and release shelves, welcome a former member back, and invite or disable members.
-- **An admin** can also give roles and change the settings.
+- **A member** sees the kiln dates, the opening days, the closures that aren't over, and their own shelf. They record pieces, mark them glazed, take them off the shelf, and give, change or withdraw their leaving date.
+- **Staff** can do all that for any member. They also run the kiln, post and call off closures, label and release shelves, welcome a former member back, and invite or disable members.
+- **An admin** can also give roles, choose the opening days and change the settings.
 
 ## Other rules
+### Opening days and closures
+- A day is open if it's an opening day and no closure covers it.
+- The studio opens on at least one weekday, and on all seven to begin with. A change applies from tomorrow.
+- A closure begins today or later, ends within two years, and can't overlap another. Its note has up to 200 characters.
+- Calling a closure off ends it after today, or removes it if it hasn't begun. One that's over can't be called off.
+- Firings can be on closed days. Pieces can be marked, and shelves released, on closed days too.
+- On a closed day, every shelf and Today say so, and when the studio next opens. Today expects nobody.
+- Where a step's dates span closed days, the shelf and the emails say how many open days it has.
+
 ### Days
-- A day is a day in the studio's time zone, which is UTC until an admin sets it. The last day is still a day of membership. For now, every calendar day counts.
-- The allowances are 5 days for glazing and 7 for collecting. An admin can change both.
+- A day is a day in the studio's time zone, which is UTC until an admin sets it. The last day is still a day of membership. It needn't be an open day.
+- The allowances are 5 open days for glazing and 7 for collecting, whatever they're counted from. An admin can change both.
 - Days are counted for each piece. So a cancellation can put one piece's days on top of another's, which leaves their owner fewer days to come in.
-- The days for glazing or collecting begin the day after the piece comes out of the kiln. They run to the day that was promised for that step, or for the whole allowance if that ends later.
+- The days for glazing or collecting begin on the first open day after the piece comes out of the kiln. They run to the day that was promised for that step, or for the whole allowance if that ends later. A promised day that isn't open moves to the next open day.
 - A first notice promises each step until the last day, or until its allowance ends, counted from the day after the notice, if that's later. A date that's withdrawn and then given again is a first notice.
-- After a change of date, take the earlier of the day that was promised before and the end of the allowance, counted from the change. The step is promised until then, or until the new last day if that's later.
+- After a change of date, take the earlier of the day that was promised before and the end of the allowance, counted from the change. The step is promised until then, or until the new last day if that's later. The day that's carried over is saved as a date, and isn't counted again when opening days or closures change.
 - A piece is delayed from the first firing that it could have been in until it comes out, whether that firing is canceled, is moved, is marked done late, or leaves the piece out. A firing that was canceled before the piece was recorded counts too.
-- The part of a delay that comes after the day on which the leaving date was first given is added to the promised day, for either firing. Changing the date doesn't move that day.
+- The open days of a delay that come after the day on which the leaving date was first given are added to the promised day, for either firing. Changing the date doesn't move that day.
+- A closure is made up if it was posted on or after the day on which the leaving date was first given. That member's promises, and each step's number of days, are worked out as if it weren't there, and the step runs for that many days that are really open. A closure that was posted earlier isn't made up.
+- If a new time zone has put the studio's day back to before someone's notice, a closure counts as posted on the day of that notice, so that rule 15 holds.
+- Plans follow the opening days and closures as they now stand, so opening more often or calling off a closure can bring dates forward. Opening less often can leave a step with fewer days, but never fewer than its allowance.
 - A piece that misses a firing by being off its shelf begins its wait again on the day that it's put back, as a new piece would. A firing on the day that its wait began doesn't count. Any other piece is put back as it was.
 - If no firing is posted for a piece, it keeps its number of days, and they have no dates yet. Nor has its shelf a day for clearing.
 - A plan assumes that a piece is glazed on its last glazing day. Glazing it sooner can bring the later dates forward, and so can posting or moving a firing.
@@ -55,6 +70,7 @@ There are none.
 - A piece can be recorded at any stage. Its start date can't be in the future, and can't be edited. One that's recorded as already fired counts as having come out of the kiln that day.
 - A shelf holds at most 200 pieces. It remembers the last 200 that left it, which can be put back until it's released. A former member can only put one back on the day that it was taken off.
 - A piece that was begun after the last day holds its shelf until it's fired or taken off.
+- A shelf can be cleared from the calendar day after the last thing that holds it.
 - Releasing a shelf records what's still on it as left behind, and frees its label. No two shelves in use share a label.
 - An invitation can't be deleted while there are pieces on that person's shelf.
-- A member is told, on their shelf and by email, when posting, finishing or canceling a firing changes the plan for one of their pieces. They're also told when staff change their leaving date, take a piece off their shelf or release it. When staff put a piece back, they're told its plan, and the day for clearing if they're leaving. Nobody is told of what they do themselves. The shelf shows the latest ten updates.
+- A member is told, on their shelf and by email, when posting, finishing or canceling a firing changes the plan for one of their pieces, and likewise when opening days change or a closure is posted or called off. A step that keeps its first and last day, but has other open days between them, has changed too. They're also told when staff change their leaving date, take a piece off their shelf or release it. When staff put a piece back, they're told its plan, and the day for clearing if they're leaving. Nobody is told of what they do themselves. The shelf shows the latest ten updates.
