@@ -18,17 +18,17 @@ pub type Visit =
   | missed
   | not_earned
 
-// A run of days. `first` is none while it waits for a firing that has no date.
-pub data Window { days: Int, first: Day? }
+// A number of days. They have no `span` while they wait for a firing that has no date.
+pub data Window { days: Int, span: Span? }
 
-pub fn Window.last(self) -> Day? { (try @first) + @days - 1 }
+pub data Span { first: Day, last: Day }
 
-pub fn Window.includes(self, day: Day) -> Bool {
-  @first is some(first) and first <= day < first + @days
-}
+pub fn Window.last(self) -> Day? { @span?.last }
 
 pub fn Visit.days(self) -> Int {
   if self is :earned(window) { window.days } else { 0 }
 }
 
-pub fn Visit.includes(self, day: Day) -> Bool { self is :earned(window) and window.includes(day) }
+pub fn Visit.spans(self, day: Day) -> Bool {
+  self is :earned(window) and window.span is some(span) and span.first <= day <= span.last
+}

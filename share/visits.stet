@@ -18,7 +18,7 @@ pub fn visit_for(plan: Plan, purpose: Purpose) -> Visit {
 }
 
 pub fn purposes_on(plans: [Plan], day: Day) -> List<Purpose> {
-  Purpose.all.filter(purpose => plans.any(plan => visit_for(plan, purpose).includes(day)))
+  Purpose.all.filter(purpose => plans.any(plan => visit_for(plan, purpose).spans(day)))
 }
 
 // The days after `last_day` that have dates, soonest first. Those that overlap or touch are joined.
@@ -30,7 +30,8 @@ pub fn extra_days(plans: [Plan], last_day: Day) -> List<Run> {
 
 fn run_after(plan: Plan, purpose: Purpose, last_day: Day) -> Run? {
   :earned(window) = visit_for(plan, purpose) else return none
-  run = Run { purpose, first: max(try window.first, last_day + 1), last: try window.last() }
+  span = try window.span
+  run = Run { purpose, first: max(span.first, last_day + 1), last: span.last }
   if run.first <= run.last { run } else { none }
 }
 

@@ -1,11 +1,14 @@
-import ./plan { Window }
+import ./plan { Span, Window }
 
 type SmallDay = Int where 0 <= it <= 20
 type Length = Int where 1 <= it <= 6
 data Stretch { first: SmallDay, days: Length }
 
 fn earned(stretch: Stretch) -> Visit {
-  :earned(Window { days: stretch.days, first: stretch.first })
+  :earned(Window {
+    days: stretch.days,
+    span: Span { first: stretch.first, last: stretch.first + stretch.days - 1 },
+  })
 }
 
 test "the runs have each extra day once, and none could be joined" (

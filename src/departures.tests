@@ -3,7 +3,6 @@ import test_tabs { css }
 import server/scenarios { TestClient, anonymous }
 import ../share/days { date_of }
 import ../share/pottery { Description }
-import ../share/plan { Visit, Window }
 import ./account { joined, signed_in }
 import ./helpers {
   between, set_last_day_for, cancel_firing, finish_firing, leave_on, march, marking_done,
@@ -154,8 +153,7 @@ test "a piece earns nothing for the weeks that it spent at home while the kiln w
     skip_days(24)
     ann.send(Server.pieces.put_back(own_id(ann), mug))
     leave_on(ann, march(27))
-    expect piece_named(ann, "Mug").plan.glazing
-      == Visit.earned(Window { days: 5, first: march(29) })
+    expect piece_named(ann, "Mug").plan.glazing == between(march(29), march(33))
   })
 }
 
@@ -174,8 +172,7 @@ test "a piece that's put back before it has missed a firing keeps what a cancell
 
     skip_days(4)
     ann.send(Server.pieces.put_back(own_id(ann), mug))
-    expect piece_named(ann, "Mug").plan.glazing
-      == Visit.earned(Window { days: 18, first: march(10) })
+    expect piece_named(ann, "Mug").plan.glazing == between(march(10), march(27))
   })
 }
 

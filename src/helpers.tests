@@ -4,7 +4,7 @@ import test_tabs { BrowserTab, css }
 import time
 import server/scenarios { TestClient, move_clock, wait }
 import ../share/days { Day, date_of, day_of }
-import ../share/plan { Visit, Window }
+import ../share/plan { Span, Visit, Window }
 import ../share/pottery { Description, FiringKind, Outcome, Stage }
 import ./account
 import ./departures
@@ -19,7 +19,9 @@ pub fn march(number: Int) -> Day {
   day_of(time.Date { year: 2027, month: 3, day: 1 }) + number - 1
 }
 
-pub fn between(first: Day, last: Day) -> Visit { :earned(Window { days: last - first + 1, first }) }
+pub fn between(first: Day, last: Day) -> Visit {
+  :earned(Window { days: last - first + 1, span: Span { first, last } })
+}
 
 pub fn skip_days(days: Int) {
   move_clock(24h * days)

@@ -1,7 +1,7 @@
 // A slow, plain model of the studio, written from NOTES.md. It shares no logic with the server, and
 // seasons.tests compares the two. Each change returns whether it's allowed.
 import ../share/days { Day }
-import ../share/plan { Visit, Window }
+import ../share/plan { Span, Visit, Window }
 import ../share/pottery { FiringKind, FiringStatus, Stage }
 
 // These are short, so that they run out within a test.
@@ -75,8 +75,7 @@ fn Ledger.next_days(self, pot: Pot, notice: Notice, promised: Day, allowance: In
     due = @first_day(kind, pot.since, it => it.status is not :done or it.left_out.has(pot.id))
   }
 
-  first = out.map(day => day + 1)
-  due_on = due else return Window { days: allowance, first }
+  due_on = due else return @days_after(out, allowance)
 
   // With no firing to wait for, it has as many days as if it came out today.
   out_on = out else max(due_on, @today)
@@ -85,10 +84,12 @@ fn Ledger.next_days(self, pot: Pot, notice: Notice, promised: Day, allowance: In
     if day > notice.first_given { last += 1 }
   }
 
-  Window { days: max(allowance, last - out_on), first }
+  @days_after(out, max(allowance, last - out_on))
 }
 
-fn last_of(window: Window) -> Day? { window.first.map(first => first + window.days - 1) }
+fn Ledger.days_after(self, start: Day?, days: Int) -> Window {
+  Window { days, span: start.map(day => Span { first: day + 1, last: day + days }) }
+}
 
 // A pot's days for glazing, and for collecting.
 pub fn Ledger.visits(self, locker: Locker, pot: Pot) -> (Visit, Visit) {
@@ -103,20 +104,19 @@ pub fn Ledger.visits(self, locker: Locker, pot: Pot) -> (Visit, Visit) {
   }
 
   glazing = @next_days(pot, notice, notice.glaze_until, glazing_days)
-  last = last_of(glazing)
-    else return (:earned(glazing), :earned(Window { days: collecting_days, first: none }))
+  last =
+    glazing.span?.last else return (:earned(glazing), :earned(@days_after(none, collecting_days)))
   if last < @today {
-    return (:missed, :earned(Window { days: collecting_days, first: last + 1 }))
+    return (:missed, :earned(@days_after(last, collecting_days)))
   }
 
-  first = @comes_out(:glaze, last + 1).map(day => day + 1)
-  (:earned(glazing), :earned(Window { days: collecting_days, first }))
+  (:earned(glazing), :earned(@days_after(@comes_out(:glaze, last + 1), collecting_days)))
 }
 
 pub fn Ledger.clear_on(self, locker: Locker) -> Day? {
   var needed = [(try locker.notice).last_day].list()
   for pot in locker.on_shelf() {
-    if @visits(locker, pot).1 is :earned(window) { needed.push(try last_of(window)) }
+    if @visits(locker, pot).1 is :earned(window) { needed.push(try window.span?.last) }
     if pot.awaits() is some(kind) { needed.push(try @comes_out(kind, pot.since)) }
   }
 

@@ -1,7 +1,7 @@
 // A piece's four steps, each with its days.
 import icons { Icon }
 import ../../share/days { Day, day_text, distance_text, month_and_day, range_text }
-import ../../share/plan { KilnStep, Plan, Visit, Window }
+import ../../share/plan { KilnStep, Plan, Span, Visit, Window }
 import ../../share/pottery { Stage }
 
 type Standing = done | current | later | off
@@ -100,8 +100,7 @@ fn visit_wording(visit: Visit, is_next: Bool, today: Day) -> Wording {
 
 fn window_wording(window: Window, today: Day) -> Wording {
   length = window.days.with_noun("day", "days")
-  (some(first), some(last)) = (window.first, window.last())
-    else return Wording { when: length, detail: "once it's fired" }
+  Span { first, last } = window.span else return Wording { when: length, detail: "once it's fired" }
   if today < first {
     return Wording { when: range_text(first, last), detail: length }
   }

@@ -55,10 +55,14 @@ spec fn follows_firing(visit: Visit, leaving: Leaving, step: Purpose, due: Int, 
 }
 
 spec fn runs(visit: Visit, first: Int, last: Int) -> Bool {
-  visit is :earned(window) and window.first == some(first) and window.days == last - first + 1
+  visit is :earned(window)
+    and window.span is some(span)
+    and span.first == first
+    and span.last == last
+    and window.days == last - first + 1
 }
 
-spec fn has_no_dates(visit: Visit) -> Bool { visit is :earned(window) and window.first is none }
+spec fn has_no_dates(visit: Visit) -> Bool { visit is :earned(window) and window.span is none }
 
 // ## A piece that has come out of the kiln, on time or late
 
@@ -168,8 +172,8 @@ pub proof fn unglazed_piece_gets_just_the_allowance(
   claim if has_no_dates(plan.glazing) { has_no_dates(plan.collecting) }
 
   // It goes into the first glaze firing after its last day for glazing.
-  claim if plan.glazing is :earned(window) and window.first is some(first) {
-    ready = first + window.days
+  claim if plan.glazing is :earned(window) and window.span is some(span) {
+    ready = span.last + 1
     (if is_next(next, kiln, :glaze, ready) {
       plan.second_firing == :booked(next.day)
         and runs(plan.collecting, next.day + 1, next.day + leaving.allowance.collecting)
@@ -184,8 +188,8 @@ pub proof fn unglazed_piece_gets_just_the_allowance(
 
 spec fn needs_shelf_on(plan: Plan, day: Int) -> Bool {
   (plan.collecting is :earned(window)
-      and window.first is some(first)
-      and first <= day < first + window.days)
+      and window.span is some(span)
+      and span.first <= day <= span.last)
     or (plan.first_firing is :booked(bisque) and bisque == day)
     or (plan.second_firing is :booked(glaze) and glaze == day)
 }

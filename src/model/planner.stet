@@ -1,7 +1,7 @@
 // Works out a piece's remaining steps, and the days that its owner has for them. No plan is ever
 // saved, so none can be out of date. promises.stet and limits.stet prove what holds of them.
 import /share/days { Day }
-import /share/plan { KilnStep, Plan, Visit, Window }
+import /share/plan { KilnStep, Plan, Span, Visit, Window }
 import /share/pottery { FiringKind }
 import ./firing { Kiln }
 import ./leaving { Leaving }
@@ -76,7 +76,7 @@ fn timing(piece: Piece, notice_on: Day, kiln: Kiln) -> (Day?, Day?) {
 // there are, so a delay moves them all and takes none away.
 fn window_after(out: Day?, counted_from: Day?, allowance: Int, promised_until: Day) -> Window {
   days = if counted_from is some(day) { max(allowance, promised_until - day) } else { allowance }
-  Window { days, first: day_after(out) }
+  days_after(out, days)
 }
 
 // The owner may use every one of their glazing days, so the second firing comes after the last.
@@ -91,7 +91,7 @@ fn plan_to_glaze(first_firing: KilnStep, glazing: Window, leaving: Leaving, kiln
     }
   }
 
-  collecting = Window { days, first: day_after(collect_after) }
+  collecting = days_after(collect_after, days)
   Plan { first_firing, glazing: glazing_step, second_firing, collecting: :earned(collecting) }
 }
 
@@ -103,4 +103,6 @@ fn booking(out: Day?) -> KilnStep {
   if out is some(day) { :booked(day) } else { :not_posted }
 }
 
-fn day_after(day: Day?) -> Day? { (try day) + 1 }
+fn days_after(start: Day?, days: Int) -> Window {
+  Window { days, span: start.map(day => Span { first: day + 1, last: day + days }) }
+}

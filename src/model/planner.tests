@@ -16,8 +16,11 @@ fn at(kind: FiringKind, day: Day, status: FiringStatus = :planned) -> Firing {
   Firing { kind, day, status }
 }
 
-fn between(first: Day, last: Day) -> Visit { :earned(Window { days: last - first + 1, first }) }
-fn undated(days: Int) -> Visit { :earned(Window { days, first: none }) }
+fn between(first: Day, last: Day) -> Visit {
+  :earned(Window { days: last - first + 1, span: Span { first, last } })
+}
+
+fn undated(days: Int) -> Visit { :earned(Window { days, span: none }) }
 
 fn plan_on(today: Day, piece: Piece, firings: List<Firing>) -> Plan {
   plan_for(piece, notice, Kiln { firings, today })

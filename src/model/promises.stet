@@ -36,12 +36,12 @@ pub proof fn each_step_gets_its_allowance(piece: Piece, leaving: Leaving, kiln: 
 // Nobody is told to come for a pot that's still in the kiln, or to glaze after it has been fired.
 pub proof fn steps_come_in_order(piece: Piece, leaving: Leaving, kiln: Kiln, day: Day) {
   spec plan = plan_for(piece, leaving, kiln)
-  claim if plan.glazing.includes(day) {
+  claim if plan.glazing.spans(day) {
     (plan.first_firing is :done or (plan.first_firing is :booked(first) and first < day))
       and (if plan.second_firing is :booked(second) { day < second })
   }
 
-  claim if plan.collecting.includes(day) {
+  claim if plan.collecting.spans(day) {
     plan.second_firing is :done | :skipped
       or (plan.second_firing is :booked(second) and second < day)
   }
@@ -53,22 +53,20 @@ pub proof fn waiting_uses_no_days(piece: Piece, leaving: Leaving, kiln: Kiln, da
 
   spec plan = plan_for(piece, leaving, kiln)
   claim plan.glazing is not :missed
-  claim if plan.glazing.includes(day) or plan.collecting.includes(day) { day > kiln.today }
+  claim if plan.glazing.spans(day) or plan.collecting.spans(day) { day > kiln.today }
 }
 
 // A piece that has never been delayed gets no more than it was promised, or its allowance.
 pub proof fn days_are_just_enough(piece: Piece, leaving: Leaving, kiln: Kiln, day: Day) {
   spec plan = plan_for(piece, leaving, kiln)
   spec (glazing, collecting) = (leaving.allowance.glazing, leaving.allowance.collecting)
-  claim if piece.progress is :bisqued(fired)
-      and fired.on == fired.due
-      and plan.glazing.includes(day) {
+  claim if piece.progress is :bisqued(fired) and fired.on == fired.due and plan.glazing.spans(day) {
     day <= promised(leaving, :glazing) or day <= fired.on + glazing
   }
 
   claim if piece.progress is :finished(fired)
       and fired.on == fired.due
-      and plan.collecting.includes(day) {
+      and plan.collecting.spans(day) {
     day <= promised(leaving, :collecting) or day <= fired.on + collecting
   }
 }
@@ -77,9 +75,9 @@ pub proof fn days_are_just_enough(piece: Piece, leaving: Leaving, kiln: Kiln, da
 // that the piece has spent waiting since the notice.
 spec fn only_repays_since_notice(visit: Visit, leaving: Leaving, step: Purpose) -> Bool {
   if visit is :earned(window) and window.days > days_for(leaving.allowance, step) {
-    match window.first {
-      some(first) => {
-        (out, last) = (first - 1, first + window.days - 1)
+    match window.span {
+      some(span) => {
+        (out, last) = (span.first - 1, span.last)
         last <= promised(leaving, step) + max(0, out - leaving.given_on)
       }
       none => window.days <= promised(leaving, step) - leaving.given_on
@@ -106,10 +104,8 @@ spec fn only_cancels(before: Kiln, after: Kiln) -> Bool {
 
 // `later` ends no sooner than `earlier`, or has lost its dates.
 spec fn ends_no_sooner(later: Visit, earlier: Visit) -> Bool {
-  if later is :earned(moved) and moved.first is some(first) {
-    earlier is :earned(was)
-      and was.first is some(old_first)
-      and first + moved.days >= old_first + was.days
+  if later is :earned(moved) and moved.span is some(span) {
+    earlier is :earned(was) and was.span is some(old_span) and span.last >= old_span.last
   }
 }
 
@@ -160,8 +156,8 @@ spec fn only_catches_later(piece: Piece, plan: Plan, moved: Firing, day: Day) ->
   match (piece.progress, moved.kind) {
     (:raw(since), :bisque) | (:glazed(since, _), :glaze) => moved.day < since <= day
     (_, :glaze) => plan.glazing is :earned(window)
-      and window.first is some(first)
-      and moved.day < first + window.days <= day
+      and window.span is some(span)
+      and moved.day < span.last + 1 <= day
     else => false
   }
 }
@@ -291,8 +287,8 @@ pub proof fn clearing_comes_last(shelf: Shelf, kiln: Kiln, piece: Piece, day: Da
   claim if shelf.pieces.has(piece) and shelf.clear_on(kiln) is some(clear_on) {
     plan.first_firing is not :not_posted
       and plan.second_firing is not :not_posted
-      and if plan.glazing.includes(day)
-          or plan.collecting.includes(day)
+      and if plan.glazing.spans(day)
+          or plan.collecting.spans(day)
           or plan.first_firing == :booked(day)
           or plan.second_firing == :booked(day) {
             day < clear_on

@@ -63,9 +63,9 @@ fn firing_text(name: Str, step: KilnStep) -> Text? {
 fn visit_text(verb: Str, visit: Visit, is_next: Bool) -> Text? {
   match visit {
     :any_day if is_next => "ready to {verb}"
-    :earned(window) => match (window.first, window.last()) {
-      (some(first), some(last)) => "{verb} {range_text(first, last)}"
-      else => "{window.days.with_noun("day", "days")} to {verb}"
+    :earned(window) => match window.span {
+      some(span) => "{verb} {range_text(span.first, span.last)}"
+      none => "{window.days.with_noun("day", "days")} to {verb}"
     }
     else => none
   }
