@@ -18,9 +18,10 @@ pub type Visit =
   | missed
   | not_earned
 
-// A number of days. They have no `span` while they wait for a firing that has no date.
+// A number of open days. They have no `span` while they wait for a firing that has no date.
 pub data Window { days: Int, span: Span? }
 
+// Both of these days are open, but some between them may be closed.
 pub data Span { first: Day, last: Day }
 
 pub fn Window.last(self) -> Day? { @span?.last }

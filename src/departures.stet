@@ -6,6 +6,7 @@ import ../share/days { Day, day_of, day_text }
 import ./access
 import ./account
 import ./dates
+import ./model/firing { Kiln }
 import ./model/shelf { Shelf }
 import ./model/studio { Allowance }
 import ./model/wording
@@ -17,7 +18,7 @@ pub data Preview { owner_name: Text, clear_on: Day? }
 
 export query preview(user: User, db: State, now: Now, owner_id: Text, date: time.Date) -> Preview {
   (held, kiln) = (access.shelf_in_use(db, user, owner_id), db.kiln(now))
-  shelf = with_notice(held, user, date, kiln.today, db.studio.allowance)
+  shelf = with_notice(held, user, date, kiln, db.studio.allowance)
   Preview { owner_name: account.name_of(db, owner_id), clear_on: shelf.clear_on(kiln) }
 }
 
@@ -30,12 +31,12 @@ export mutation set_last_day(
   seen: Seen<Day?>,
   date: time.Date,
 ) {
-  held = access.shelf_in_use(db, user, owner_id)
-  shelf = with_notice(held, user, date, db.today(tx.now), db.studio.allowance)
+  (held, kiln) = (access.shelf_in_use(db, user, owner_id), db.kiln(tx.now))
+  shelf = with_notice(held, user, date, kiln, db.studio.allowance)
   seen.check_unchanged(held.last_day())
   db.save_shelf(owner_id, shelf)
   headline = "Staff set your last day to {day_text(day_of(date))}."
-  news.tell(edit db, edit tx, owner_id, headline, [wording.clearing(shelf, db.kiln(tx.now))])
+  news.tell(edit db, edit tx, owner_id, headline, [wording.clearing(shelf, kiln)])
 }
 
 // The shelf as it would be with this last day. It fails if the user may not choose that.
@@ -43,13 +44,13 @@ fn with_notice(
   take shelf: Shelf,
   user: User,
   date: time.Date,
-  today: Day,
+  kiln: Kiln,
   allowance: Allowance,
 ) -> Shelf {
-  access.check_may_change_last_day(user, shelf, today)
-  last_day = dates.nearby_day(date, today, "date")
-  access.check_may_leave_on(user, last_day, today)
-  shelf.give_notice(last_day, today, allowance)
+  access.check_may_change_last_day(user, shelf, kiln.today)
+  last_day = dates.nearby_day(date, kiln.today, "date")
+  access.check_may_leave_on(user, last_day, kiln.today)
+  shelf.give_notice(last_day, allowance, kiln)
   shelf
 }
 

@@ -42,7 +42,9 @@ spec fn lists_firings(kiln: Kiln, db: State) -> Bool {
 
 proof fn kiln_keeps_days(before: State, after: State, was: Kiln, now: Kiln, owner_id: Text) {
   require lists_firings(was, before) and lists_firings(now, after)
-  require if after.studio == before.studio { now.today == was.today }
+  require if after.studio == before.studio {
+    now.today == was.today and identical(now.calendar, was.calendar)
+  }
 
   spec (old_shelf, new_shelf) = (before.shelf_of(owner_id), after.shelf_of(owner_id))
 

@@ -1,5 +1,6 @@
 // The kiln's firings, and which of them a piece waits for.
 import /share/days { Day }
+import /share/opening { Calendar }
 import /share/pottery { FiringKind, FiringStatus, Note }
 import ./piece { Piece }
 
@@ -11,8 +12,9 @@ pub data Firing {
   left_out: List<Text> = [],  // the ids of the pieces that were waiting for it, but didn't go in
 }
 
-// Every firing that was ever posted, in any order, as they stand `today`.
-pub data Kiln { firings: List<Firing>, today: Day }
+// Every firing that was ever posted, in any order, as they stand `today`. A plan also needs the
+// `calendar` of open days, though a firing can be on any day.
+pub data Kiln { firings: List<Firing>, today: Day, calendar: Calendar = Calendar {} }
 
 // Whether a piece that has waited `since` that day can still go into this firing.
 pub fn Firing.can_take(self, kind: FiringKind, since: Day) -> Bool {

@@ -1,11 +1,12 @@
 // Exactly which days a departing member gets, so that they're never more than enough. These are
 // worded from NOTES.md, and share no helper with the planner.
 import /share/days { Day }
+import /share/opening { Calendar }
 import /share/plan { Plan, Visit }
 import /share/pottery { FiringKind }
 import /share/visits { Purpose }
 import ./firing { Firing, Kiln }
-import ./leaving { Leaving }
+import ./leaving { Leaving, Promise }
 import ./piece { Piece }
 import ./planner { plan_for }
 import ./shelf { Shelf }
@@ -17,49 +18,70 @@ pub spec fn days_for(allowance: Allowance, step: Purpose) -> Int {
   if step is :glazing { allowance.glazing } else { allowance.collecting }
 }
 
-pub spec fn promised(leaving: Leaving, step: Purpose) -> Int {
-  max(leaving.last_day, match leaving.carried_over {
-    some(kept) => if step is :glazing { kept.glazing } else { kept.collecting }
-    none => leaving.given_on + days_for(leaving.allowance, step)
+// A day's number among the open days, if no closure had been posted since the notice.
+pub spec fn counted(day: Int, leaving: Leaving, calendar: Calendar) -> Int {
+  calendar.number(day, leaving.given_on)
+}
+
+// The number of the day that's promised. One that isn't open moves to the next that is.
+pub spec fn promised(leaving: Leaving, step: Purpose, calendar: Calendar) -> Int {
+  max(counted(leaving.last_day - 1, leaving, calendar) + 1, match leaving.carried_over {
+    some(kept) => counted(day_for(kept, step) - 1, leaving, calendar) + 1
+    none => counted(leaving.given_on, leaving, calendar) + days_for(leaving.allowance, step)
   })
 }
 
-// `Shelf.give_notice` claims one or the other of these.
-pub spec fn is_first_notice(now: Leaving, today: Int, allowance: Allowance) -> Bool {
-  now.given_on == today and now.allowance == allowance and every step: Purpose {
-    promised(now, step) == max(now.last_day, today + days_for(allowance, step))
-  }
+spec fn day_for(promise: Promise, step: Purpose) -> Int {
+  if step is :glazing { promise.glazing } else { promise.collecting }
 }
 
-pub spec fn is_change_of_date(was: Leaving, now: Leaving, today: Int) -> Bool {
+// `Shelf.give_notice` claims one or the other of these.
+pub spec fn is_first_notice(
+  now: Leaving,
+  today: Int,
+  allowance: Allowance,
+  calendar: Calendar,
+) -> Bool {
+  last_day = counted(now.last_day - 1, now, calendar) + 1
+  now.given_on == today
+    and now.allowance == allowance
+    and now.carried_over is none
+    and every step: Purpose {
+      promised(now, step, calendar)
+        == max(last_day, counted(today, now, calendar) + days_for(allowance, step))
+    }
+}
+
+pub spec fn is_change_of_date(was: Leaving, now: Leaving, today: Int, calendar: Calendar) -> Bool {
   if now.last_day == was.last_day { return now == was }
 
+  kept = now.carried_over else return false
+  last_day = counted(now.last_day - 1, now, calendar) + 1
   now.given_on == was.given_on and now.allowance == was.allowance and every step: Purpose {
-    promised(now, step)
-      == max(now.last_day, min(promised(was, step), today + days_for(was.allowance, step)))
+    afresh = counted(today, was, calendar) + days_for(was.allowance, step)
+    earlier = min(promised(was, step, calendar), afresh)
+    calendar.has_number(day_for(kept, step), earlier, was.given_on)
+      and promised(now, step, calendar) == max(last_day, earlier)
   }
 }
 
 // ## The days that follow a firing
 
-// The last day for a step, if the piece was `due` on one day and comes `out` on another. Only the
+// How many days a step has, if the piece was `due` on one day and comes `out` on another. Only the
 // part of that delay which follows the notice is added, and the piece has its whole allowance.
-spec fn deadline(leaving: Leaving, step: Purpose, due: Int, out: Int) -> Int {
-  delay = max(0, out - max(due, leaving.given_on))
-  max(promised(leaving, step) + delay, out + days_for(leaving.allowance, step))
+spec fn length(leaving: Leaving, step: Purpose, due: Int, out: Int, calendar: Calendar) -> Int {
+  start = counted(out, leaving, calendar)
+  delay = max(0, start - counted(max(due, leaving.given_on), leaving, calendar))
+  max(promised(leaving, step, calendar) + delay - start, days_for(leaving.allowance, step))
 }
 
-// The days begin once the piece is `out`.
-spec fn follows_firing(visit: Visit, leaving: Leaving, step: Purpose, due: Int, out: Int) -> Bool {
-  runs(visit, out + 1, deadline(leaving, step, due, out))
-}
-
-spec fn runs(visit: Visit, first: Int, last: Int) -> Bool {
+// The step has this many days that are really open, and they're the first that come `after` a day.
+spec fn runs(visit: Visit, after: Int, days: Int, calendar: Calendar) -> Bool {
   visit is :earned(window)
+    and window.days == days
     and window.span is some(span)
-    and span.first == first
-    and span.last == last
-    and window.days == last - first + 1
+    and calendar.has_number(span.first, calendar.number(after, none) + 1, none)
+    and calendar.has_number(span.last, calendar.number(after, none) + days, none)
 }
 
 spec fn has_no_dates(visit: Visit) -> Bool { visit is :earned(window) and window.span is none }
@@ -70,17 +92,24 @@ pub proof fn fired_piece_gets_just_its_days(piece: Piece, leaving: Leaving, kiln
   require piece.begun_on <= leaving.last_day
 
   spec plan = plan_for(piece, leaving, kiln)
+  spec calendar = kiln.calendar
   claim if piece.progress is :finished(fired) {
-    follows_firing(plan.collecting, leaving, :collecting, fired.due, fired.on)
+    days = length(leaving, :collecting, fired.due, fired.on, calendar)
+    runs(plan.collecting, fired.on, days, calendar)
   }
 
   claim if piece.progress is :bisqued(fired) {
-    last = deadline(leaving, :glazing, fired.due, fired.on)
-    if kiln.today <= last {
-      runs(plan.glazing, fired.on + 1, last)
+    days = length(leaving, :glazing, fired.due, fired.on, calendar)
+    last = calendar.number(fired.on, none) + days
+    if calendar.number(kiln.today - 1, none) < last {
+      runs(plan.glazing, fired.on, days, calendar)
     } else {
       plan.glazing is :missed
-        and runs(plan.collecting, last + 1, last + leaving.allowance.collecting)
+        and plan.collecting is :earned(window)
+        and window.days == leaving.allowance.collecting
+        and window.span is some(span)
+        and calendar.has_number(span.first, last + 1, none)
+        and calendar.has_number(span.last, last + window.days, none)
     }
   }
 }
@@ -138,14 +167,16 @@ pub proof fn waiting_piece_gets_just_its_days(
   spec out = max(next.day, kiln.today)
   claim if is_first(first, piece, kiln, kind, since) and is_next(next, kiln, kind, since) {
     step == :booked(out)
-      and runs(visit, out + 1, out + visit.days())
-      and if leaving.given_on <= out { follows_firing(visit, leaving, purpose, first.day, out) }
+      and runs(visit, out, visit.days(), kiln.calendar)
+      and if leaving.given_on <= out {
+        visit.days() == length(leaving, purpose, first.day, out, kiln.calendar)
+      }
   }
 
   // It has the same number of days whether or not they have dates.
   claim if is_first(first, piece, kiln, kind, since) {
     soonest = max(first.day, leaving.given_on)
-    visit.days() == deadline(leaving, purpose, first.day, soonest) - soonest
+    visit.days() == length(leaving, purpose, first.day, soonest, kiln.calendar)
   }
 
   claim if not (any firing in kiln.firings { was_open(firing, piece, kind, since) }) {
@@ -176,7 +207,7 @@ pub proof fn unglazed_piece_gets_just_the_allowance(
     ready = span.last + 1
     (if is_next(next, kiln, :glaze, ready) {
       plan.second_firing == :booked(next.day)
-        and runs(plan.collecting, next.day + 1, next.day + leaving.allowance.collecting)
+        and runs(plan.collecting, next.day, leaving.allowance.collecting, kiln.calendar)
     })
       and if not (any firing in kiln.firings { is_open(firing, :glaze, ready) }) {
         plan.second_firing is :not_posted and has_no_dates(plan.collecting)

@@ -1,8 +1,10 @@
 // Works out a piece's remaining steps, and the days that its owner has for them. No plan is ever
 // saved, so none can be out of date. promises.stet and limits.stet prove what holds of them.
 import /share/days { Day }
+import /share/opening { Calendar }
 import /share/plan { KilnStep, Plan, Span, Visit, Window }
 import /share/pottery { FiringKind }
+import /share/visits { Purpose }
 import ./firing { Kiln }
 import ./leaving { Leaving }
 import ./piece { Piece }
@@ -46,15 +48,14 @@ fn firings_awaited(piece: Piece, kiln: Kiln) -> (KilnStep, KilnStep?) {
 }
 
 fn plan_with_days(piece: Piece, leaving: Leaving, kiln: Kiln) -> Plan {
-  (allowance, promised) = (leaving.allowance, leaving.promised())
   (out, counted_from) = timing(piece, leaving.given_on, kiln)
-  glazing = window_after(out, counted_from, allowance.glazing, promised.glazing)
-  collecting = window_after(out, counted_from, allowance.collecting, promised.collecting)
+  step: Purpose = if piece.progress is :raw(_) | :bisqued(_) { :glazing } else { :collecting }
+  window = days_after(out, days_earned(step, counted_from, leaving, kiln.calendar), kiln.calendar)
   match piece.progress {
-    :raw(_) => plan_to_glaze(booking(out), glazing, leaving, kiln)
-    :bisqued(_) => plan_to_glaze(:done, glazing, leaving, kiln)
-    :glazed(_, _) => plan_to_collect(booking(out), collecting)
-    :finished(_) => plan_to_collect(:done, collecting)
+    :raw(_) => plan_to_glaze(booking(out), window, leaving, kiln)
+    :bisqued(_) => plan_to_glaze(:done, window, leaving, kiln)
+    :glazed(_, _) => plan_to_collect(booking(out), window)
+    :finished(_) => plan_to_collect(:done, window)
   }
 }
 
@@ -72,11 +73,17 @@ fn timing(piece: Piece, notice_on: Day, kiln: Kiln) -> (Day?, Day?) {
   (kiln.expected_out(kind, since), due.map(day => max(day, notice_on)))
 }
 
-// The days that follow a firing. They begin when the piece is `out`, which has no say in how many
-// there are, so a delay moves them all and takes none away.
-fn window_after(out: Day?, counted_from: Day?, allowance: Int, promised_until: Day) -> Window {
-  days = if counted_from is some(day) { max(allowance, promised_until - day) } else { allowance }
-  days_after(out, days)
+// The number of days that follow a firing. The day on which the piece comes out has no say in it,
+// and nor has a closure that follows the notice. So those move the days, and take none away.
+fn days_earned(step: Purpose, counted_from: Day?, leaving: Leaving, calendar: Calendar) -> Int {
+  promised = leaving.promised(calendar)
+  (allowance, promised_until) = match step {
+    :glazing => (leaving.allowance.glazing, promised.glazing)
+    :collecting => (leaving.allowance.collecting, promised.collecting)
+  }
+
+  start = counted_from else return allowance
+  max(allowance, calendar.count_open(start, promised_until, leaving.given_on))
 }
 
 // The owner may use every one of their glazing days, so the second firing comes after the last.
@@ -91,7 +98,7 @@ fn plan_to_glaze(first_firing: KilnStep, glazing: Window, leaving: Leaving, kiln
     }
   }
 
-  collecting = days_after(collect_after, days)
+  collecting = days_after(collect_after, days, kiln.calendar)
   Plan { first_firing, glazing: glazing_step, second_firing, collecting: :earned(collecting) }
 }
 
@@ -103,6 +110,7 @@ fn booking(out: Day?) -> KilnStep {
   if out is some(day) { :booked(day) } else { :not_posted }
 }
 
-fn days_after(start: Day?, days: Int) -> Window {
-  Window { days, span: start.map(day => Span { first: day + 1, last: day + days }) }
+fn days_after(start: Day?, days: Int, calendar: Calendar) -> Window {
+  day = start else return Window { days, span: none }
+  Window { days, span: Span { first: calendar.next_open(day), last: calendar.nth_open(day, days) } }
 }

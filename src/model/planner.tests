@@ -1,5 +1,6 @@
 // Plans that were worked out by hand. Days are small numbers, the last day is 20, and the allowance
 // is 5 days for glazing and 7 for collecting.
+import /share/opening { OpeningDays }
 import /share/pottery { Description, FiringStatus }
 import ./firing { Firing }
 import ./leaving { Promise }
@@ -125,7 +126,79 @@ test "a member who is staying may come in on any day" {
 // Such a row has no `carried_over`, and its `given_on` is the day of its latest change.
 test "a date that an earlier release saved keeps its promise, and can be changed like any other" {
   saved = Leaving { last_day: 19, given_on: 19, allowance: Allowance {} }
-  expect saved.promised() == Promise { glazing: 24, collecting: 26 }
-  expect saved.changed_to(18, 30).promised() == saved.promised()
-  expect saved.changed_to(25, 30).promised() == Promise { glazing: 25, collecting: 26 }
+  calendar = Calendar {}
+  expect saved.promised(calendar) == Promise { glazing: 24, collecting: 26 }
+  expect saved.changed_to(18, 30, calendar).promised(calendar) == saved.promised(calendar)
+  expect saved.changed_to(25, 30, calendar).promised(calendar)
+    == Promise { glazing: 25, collecting: 26 }
+}
+
+// ## Closed days
+
+// These are days 2 and 3, 9 and 10, 16 and 17, 23 and 24, and so on.
+fn weekends() -> Calendar {
+  Calendar { openings: [OpeningDays { from: 0, weekdays: [:saturday, :sunday] }] }
+}
+
+fn closed(first: Day, last: Day, posted_on: Day) -> Calendar {
+  var calendar = Calendar {}
+  for day in first..=last { calendar.closed[day] = posted_on }
+  calendar
+}
+
+fn open_days(days: Int, first: Day, last: Day) -> Visit {
+  :earned(Window { days, span: Span { first, last } })
+}
+
+test "each step has its allowance of open days, and a firing can be on a closed one" {
+  firings = [at(:bisque, 18), at(:glaze, 37), at(:glaze, 39)]
+  expect plan_for(pot(:raw(2)), notice, Kiln { firings, today: 2, calendar: weekends() }) == Plan {
+    first_firing: :booked(18),
+    glazing: open_days(5, 23, 37),
+    second_firing: :booked(39),
+    collecting: open_days(7, 44, 65),
+  }
+}
+
+test "a last day that's closed promises the next open one, and a delay adds just its open days" {
+  kiln = Kiln { firings: [], today: 10, calendar: weekends() }
+  glazing_if_out_on =
+    [2, 3, 8, 10].map(on => plan_for(pot(:bisqued(Fired { on, due: 2 })), notice, kiln).glazing)
+  expect glazing_if_out_on
+    == [open_days(6, 3, 23), open_days(6, 9, 24), open_days(6, 9, 24), open_days(6, 16, 31)]
+}
+
+test "a closure is made up unless it was posted before the day of the notice" {
+  finished = pot(:finished(Fired { on: 5, due: 5 }))
+  collecting_if_posted_on = [0, 1, 2].map(posted_on => {
+    plan_for(finished, notice, Kiln {
+      firings: [],
+      today: 6,
+      calendar: closed(18, 22, posted_on),
+    }).collecting
+  })
+
+  expect collecting_if_posted_on
+    == [open_days(13, 6, 23), open_days(15, 6, 25), open_days(15, 6, 25)]
+}
+
+test "a change of date counts open days, and the day that it carries over isn't counted again" {
+  changed = Leaving { ..notice, last_day: 90 }.changed_to(5, 4, weekends())
+  expect changed.promised(weekends()) == Promise { glazing: 23, collecting: 30 }
+  expect changed.promised(Calendar {}) == Promise { glazing: 23, collecting: 30 }
+
+  mondays = Calendar { openings: [OpeningDays { from: 5, weekdays: [:monday] }] }
+  expect changed.promised(mondays) == Promise { glazing: 25, collecting: 32 }
+}
+
+test "a closure is only made up once, though the date is changed after it's posted" {
+  calendar = closed(6, 15, 2)
+  changed = notice.changed_to(5, 4, calendar)
+  plan = plan_for(pot(:finished(Fired { on: 1, due: 1 })), changed, Kiln {
+    firings: [],
+    today: 4,
+    calendar,
+  })
+
+  expect plan.collecting == open_days(10, 2, 21)
 }

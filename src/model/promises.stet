@@ -1,12 +1,13 @@
 // What every plan promises a departing member. `stet prove` proves these for any piece, any leaving
-// date and any list of firings.
+// date, any list of firings and any calendar.
 import /share/days { Day }
+import /share/opening { Calendar }
 import /share/plan { Plan, Visit }
 import /share/visits { Purpose }
 import ./changes { follows, is_fired, keeps_days }
 import ./firing { Firing, Kiln }
 import ./leaving { Leaving }
-import ./limits { days_for, is_change_of_date, promised }
+import ./limits { counted, days_for, is_change_of_date, promised }
 import ./piece { Piece }
 import ./planner { plan_for }
 import ./shelf { Shelf }
@@ -29,7 +30,8 @@ pub proof fn each_step_gets_its_allowance(piece: Piece, leaving: Leaving, kiln: 
     plan.glazing.days() >= leaving.allowance.glazing
       or (plan.glazing is :missed
         and kiln.today > leaving.last_day
-        and kiln.today > fired.on + leaving.allowance.glazing)
+        and kiln.calendar.number(kiln.today - 1, none)
+          >= kiln.calendar.number(fired.on, none) + leaving.allowance.glazing)
   }
 }
 
@@ -59,42 +61,53 @@ pub proof fn waiting_uses_no_days(piece: Piece, leaving: Leaving, kiln: Kiln, da
 // A piece that has never been delayed gets no more than it was promised, or its allowance.
 pub proof fn days_are_just_enough(piece: Piece, leaving: Leaving, kiln: Kiln, day: Day) {
   spec plan = plan_for(piece, leaving, kiln)
-  spec (glazing, collecting) = (leaving.allowance.glazing, leaving.allowance.collecting)
   claim if piece.progress is :bisqued(fired) and fired.on == fired.due and plan.glazing.spans(day) {
-    day <= promised(leaving, :glazing) or day <= fired.on + glazing
+    is_owed(day, fired.on, leaving, :glazing, kiln.calendar)
   }
 
   claim if piece.progress is :finished(fired)
       and fired.on == fired.due
       and plan.collecting.spans(day) {
-    day <= promised(leaving, :collecting) or day <= fired.on + collecting
+    is_owed(day, fired.on, leaving, :collecting, kiln.calendar)
   }
+}
+
+// Before this day, the studio hasn't yet opened as often as it had to since the piece came `out`.
+spec fn is_owed(day: Int, out: Int, leaving: Leaving, step: Purpose, calendar: Calendar) -> Bool {
+  used = calendar.number(day - 1, none) - calendar.number(out, none)
+  used < promised(leaving, step, calendar) - counted(out, leaving, calendar)
+    or used < days_for(leaving.allowance, step)
 }
 
 // A step is longer than its allowance only to reach its promised day, or to make up for the days
 // that the piece has spent waiting since the notice.
-spec fn only_repays_since_notice(visit: Visit, leaving: Leaving, step: Purpose) -> Bool {
-  if visit is :earned(window) and window.days > days_for(leaving.allowance, step) {
-    match window.span {
-      some(span) => {
-        (out, last) = (span.first - 1, span.last)
-        last <= promised(leaving, step) + max(0, out - leaving.given_on)
-      }
-      none => window.days <= promised(leaving, step) - leaving.given_on
-    }
+spec fn only_repays_since_notice(
+  visit: Visit,
+  piece: Piece,
+  leaving: Leaving,
+  step: Purpose,
+  calendar: Calendar,
+) -> Bool {
+  start = match piece.progress {
+    :bisqued(fired) | :finished(fired) => min(fired.on, leaving.given_on)
+    else => leaving.given_on
   }
+
+  visit.days() <= days_for(leaving.allowance, step)
+    or visit.days() <= promised(leaving, step, calendar) - counted(start, leaving, calendar)
 }
 
 // That goes for either firing, whether the piece is out or still waiting, and whatever held it up.
 pub proof fn earlier_delay_adds_no_days(piece: Piece, leaving: Leaving, kiln: Kiln) {
   spec plan = plan_for(piece, leaving, kiln)
-  claim only_repays_since_notice(plan.glazing, leaving, :glazing)
-  claim only_repays_since_notice(plan.collecting, leaving, :collecting)
+  claim only_repays_since_notice(plan.glazing, piece, leaving, :glazing, kiln.calendar)
+  claim only_repays_since_notice(plan.collecting, piece, leaving, :collecting, kiln.calendar)
 }
 
 // `after` is `before` with any number of its planned firings canceled.
 spec fn only_cancels(before: Kiln, after: Kiln) -> Bool {
   after.today == before.today
+    and identical(after.calendar, before.calendar)
     and after.firings.size == before.firings.size
     and every i, was in before.firings {
       after.firings[i] == was
@@ -122,10 +135,12 @@ pub proof fn canceling_takes_no_days(piece: Piece, leaving: Leaving, before: Kil
 // Each of the firings `before` is still there `after`, though a planned one may have been canceled.
 // Any others may have been posted.
 pub spec fn cancels_or_posts(before: Kiln, after: Kiln) -> Bool {
-  after.today == before.today and every was in before.firings {
-    after.firings.has(was)
-      or (was.status is :planned and after.firings.has(Firing { ..was, status: :canceled }))
-  }
+  after.today == before.today
+    and identical(after.calendar, before.calendar)
+    and every was in before.firings {
+      after.firings.has(was)
+        or (was.status is :planned and after.firings.has(Firing { ..was, status: :canceled }))
+    }
 }
 
 // This covers moving a firing, which cancels one and posts another.
@@ -183,6 +198,7 @@ pub proof fn moving_brings_no_deadline_forward(
 // `after` is `before` with a firing that was planned now `done`.
 pub spec fn finishes(before: Kiln, after: Kiln, done: Firing) -> Bool {
   after.today == before.today
+    and identical(after.calendar, before.calendar)
     and done.status is :done
     and done.day <= before.today
     and after.firings.has(done)
@@ -210,18 +226,17 @@ pub proof fn finishing_takes_no_days(
   claim now.collecting.days() >= was.collecting.days()
 }
 
-pub spec fn is_brought_forward(was: Leaving, now: Leaving, today: Day) -> Bool {
-  now.last_day < was.last_day and is_change_of_date(was, now, today)
+pub spec fn is_brought_forward(was: Leaving, now: Leaving, kiln: Kiln) -> Bool {
+  now.last_day < was.last_day and is_change_of_date(was, now, kiln.today, kiln.calendar)
 }
 
 pub proof fn leaving_sooner_puts_off_no_deadline(
   piece: Piece,
   was: Leaving,
   now: Leaving,
-  today: Day,
   kiln: Kiln,
 ) {
-  require is_brought_forward(was, now, today)
+  require is_brought_forward(was, now, kiln)
   claim changes.has_no_later_deadline(plan_for(piece, was, kiln), plan_for(piece, now, kiln))
 }
 
@@ -256,21 +271,21 @@ pub proof fn finishing_keeps_days(was: Shelf, now: Shelf, before: Kiln, after: K
   }
 }
 
-pub proof fn leaving_sooner_gains_nothing(was: Shelf, now: Shelf, today: Day, kiln: Kiln) {
+pub proof fn leaving_sooner_gains_nothing(was: Shelf, now: Shelf, kiln: Kiln) {
   require now.pieces == was.pieces
   claim if was.leaving is some(earlier)
       and now.leaving is some(leaving)
-      and is_change_of_date(earlier, leaving, today) {
+      and is_change_of_date(earlier, leaving, kiln.today, kiln.calendar) {
     changes.gains_nothing_by_leaving_sooner(was, now, kiln)
   }
 
   if was.leaving is some(earlier)
       and now.leaving is some(leaving)
-      and is_brought_forward(earlier, leaving, today) {
+      and is_brought_forward(earlier, leaving, kiln) {
     prove every piece in was.pieces {
       changes.has_no_later_deadline(plan_for(piece, earlier, kiln), plan_for(piece, leaving, kiln))
     } by {
-      leaving_sooner_puts_off_no_deadline(piece, earlier, leaving, today, kiln)
+      leaving_sooner_puts_off_no_deadline(piece, earlier, leaving, kiln)
     }
   }
 }

@@ -88,27 +88,23 @@ fn needed_until(piece: Piece, leaving: Leaving, kiln: Kiln) -> Day? {
 }
 
 // `allowance` only applies to someone's first notice.
-pub fn Shelf.give_notice(edit self, last_day: Day, today: Day, allowance: Allowance) {
+pub fn Shelf.give_notice(edit self, last_day: Day, allowance: Allowance, kiln: Kiln) {
   claim identical(self, Shelf { ..old self, leaving: @leaving })
   claim @leaving is some(notice) and notice.last_day == last_day and match old @leaving {
-    some(earlier) => is_change_of_date(earlier, notice, today)
-    none => is_first_notice(notice, today, allowance)
+    some(earlier) => is_change_of_date(earlier, notice, kiln.today, kiln.calendar)
+    none => is_first_notice(notice, kiln.today, allowance, kiln.calendar)
   }
 
-  claim every kiln: Kiln {
-    if gains_nothing_by_leaving_sooner(old self, self, kiln) returns is_kept { is_kept }
-  }
+  claim if gains_nothing_by_leaving_sooner(old self, self, kiln) returns is_kept { is_kept }
 
   if @last_day() == last_day { return }
   @leaving = match @leaving {
-    some(earlier) => earlier.changed_to(last_day, today)
-    none => Leaving { last_day, given_on: today, allowance }
+    some(earlier) => earlier.changed_to(last_day, kiln.today, kiln.calendar)
+    none => Leaving { last_day, given_on: kiln.today, allowance }
   }
 
-  prove every kiln: Kiln {
-    if gains_nothing_by_leaving_sooner(old self, self, kiln) returns is_kept { is_kept }
-  } by {
-    promises.leaving_sooner_gains_nothing(old self, self, today, kiln)
+  prove if gains_nothing_by_leaving_sooner(old self, self, kiln) returns is_kept { is_kept } by {
+    promises.leaving_sooner_gains_nothing(old self, self, kiln)
   }
 }
 
