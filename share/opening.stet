@@ -1,5 +1,5 @@
 // The days on which the studio is open, and how to count them.
-import ./days { Day }
+import ./days { Day, range_text }
 
 pub table Weekday | title: Str {
   monday          | "Monday"
@@ -13,6 +13,16 @@ pub table Weekday | title: Str {
 
 pub type Weekdays = List<Weekday> where not it.is_empty(), "Choose at least one day."
 
+// As in "on Tuesday, Thursday and Saturday".
+pub fn weekdays_text(weekdays: Weekdays) -> Text {
+  names = weekdays.map(it => Text(it.title))
+  match names.size {
+    1 => "on {names[0]}"
+    7 => "every day"
+    else => "on {names[..names.size - 1].join(", ")} and {names[names.size - 1]}"
+  }
+}
+
 // The weekdays on which the studio opens, `from` that day until a later choice applies.
 pub data OpeningDays { from: Day, weekdays: Weekdays }
 
@@ -22,6 +32,10 @@ pub data Calendar {
 
   // Each day that a closure covers, with the day on which that was posted.
   closed: Map<Day, Day> = Map(),
+}
+
+pub fn Calendar.weekdays_on(self, day: Day) -> Weekdays {
+  @openings.last_where(it => it.from <= day)?.weekdays else Weekday.all.list()
 }
 
 // Day 0 was a Thursday.
@@ -90,6 +104,14 @@ pub fn Calendar.nth_open(self, after: Day, count: Int, notice_on: Day? = none) -
 }
 
 pub fn Calendar.next_open(self, after: Day) -> Day { @nth_open(after, 1) }
+
+pub fn Calendar.open_between(self, first: Day, last: Day) -> Int { @count_open(first - 1, last) }
+
+// As in "Mar 8–12", or "Mar 13–27 (5 open days)" if some of them are closed.
+pub fn open_range_text(first: Day, last: Day, open_days: Int) -> Text {
+  dates = range_text(first, last)
+  if open_days == last - first + 1 { dates } else { "{dates} ({open_days} open days)" }
+}
 
 // ## The words that claims use
 // The open days are numbered in order, so a rule about counting them is plain arithmetic.

@@ -31,6 +31,12 @@ test "a closure is left out for a notice that was given by the day on which it w
   expect open_days(calendar, 4, 10, each(4, 5)) == [9, 10]
 }
 
+test weekdays_text {
+  [:monday]                        => "on Monday"
+  [:tuesday, :thursday, :saturday] => "on Tuesday, Thursday and Saturday"
+  Weekday.all.list()               => "every day"
+}
+
 type SmallDay = Int where -5 <= it <= 25
 type Count = Int where 1 <= it <= 12
 

@@ -13,6 +13,7 @@ import ./main { play }
 import ./people { invited }
 import ./pieces
 import ./departures
+import ./studio_settings
 
 // This fails if a user can see or change what's another's, or use what's only for staff. It finds
 // each export by itself, and what's meant for everyone is listed here.
@@ -37,6 +38,9 @@ test "only staff can tell what a member's email address is" with scenarios {
       () => admin.post_call(Server.people.invite("Ann", "ann@example.com", :member)),
       () => admin.post_call(Server.people.invite("Ann", "amy@example.com", :member)),
     )
+
+    choosing = Server.studio_settings.set_opening_days(Edit.of([:monday], [:friday]))
+    _ = (bo.post_call(choosing), anonymous().post_call(choosing))
   })
 }
 

@@ -1,9 +1,10 @@
 // What the scenes share. Each starts on Monday, March 1, 2027, just after 09:00 UTC.
-import calls { ExportCall, Seen }
+import calls { Edit, ExportCall, Seen }
 import test_tabs { BrowserTab, css }
 import time
 import server/scenarios { TestClient, move_clock, wait }
 import ../share/days { Day, date_of, day_of }
+import ../share/opening { Weekdays }
 import ../share/plan { Span, Visit, Window }
 import ../share/pottery { Description, FiringKind, Outcome, Stage }
 import ./account
@@ -12,6 +13,7 @@ import ./firings
 import ./kiln
 import ./pieces
 import ./shelves { PlannedPiece, ShelfView }
+import ./studio_settings
 import ./upkeep { ShownShelf }
 
 // The count runs on into April, so `march(32)` is April 1, and `march(0)` is February 28.
@@ -23,9 +25,18 @@ pub fn between(first: Day, last: Day) -> Visit {
   :earned(Window { days: last - first + 1, span: Span { first, last } })
 }
 
+pub fn open_days(days: Int, first: Day, last: Day) -> Visit {
+  :earned(Window { days, span: Span { first, last } })
+}
+
 pub fn skip_days(days: Int) {
   move_clock(24h * days)
   wait(3s)  // for open screens to catch up
+}
+
+pub fn open_on(admin: TestClient, weekdays: Weekdays) {
+  saved = admin.send(Server.studio_settings.opening_days())
+  _ = admin.send(Server.studio_settings.set_opening_days(Edit.of(saved, weekdays)))
 }
 
 pub fn post_firing(staff: TestClient, kind: FiringKind, day: Day) {
@@ -57,6 +68,12 @@ pub fn move_firing(staff: TestClient, day: Day, later: Day) {
 
 pub fn own_id(member: TestClient) -> Text { member.send(Server.account.me()).id }
 pub fn shelf_of(member: TestClient) -> ShelfView { member.send(Server.shelves.one(none)) }
+
+// The latest update on a member's shelf.
+pub fn latest(member: TestClient) -> Text {
+  update = shelf_of(member).updates.first() else return "nothing"
+  "{update.headline} {update.lines.join(" ")}"
+}
 
 pub fn piece_named(member: TestClient, name: Str) -> PlannedPiece {
   shelf_of(member).pieces.first_where(it => it.shown.description.name == name)

@@ -6,6 +6,7 @@ import server/backend { Staff, Tx, User }
 import server/jobs
 import server/mail
 import server/private_rows { Private }
+import ../share/opening { Calendar }
 import ../share/plan { Plan }
 import ./access
 import ./mail_settings
@@ -30,8 +31,8 @@ pub fn tell(edit db: State, edit tx: Tx, owner_id: Str, headline: Str, lines: [T
   Letters {}.add(edit tx, owner_id, Letter { to: owner_id, subject: headline, text })
 }
 
-// Every shelf's plans, by its owner's id, from before a change to the kiln.
-pub type EarlierPlans = Map<Text, List<Plan>>
+// Every shelf's plans, by its owner's id, from before a change to the kiln or the calendar.
+pub type EarlierPlans { plans: Map<Text, List<Plan>>, calendar: Calendar }
 
 pub fn plans_now(db: State, staff: Staff, now: Moment) -> EarlierPlans {
   kiln = db.kiln(now)
@@ -40,7 +41,7 @@ pub fn plans_now(db: State, staff: Staff, now: Moment) -> EarlierPlans {
     plans[owner_id] = shelf.plans(kiln)
   }
 
-  plans
+  EarlierPlans { plans, calendar: kiln.calendar }
 }
 
 pub fn tell_those_affected(
@@ -54,7 +55,8 @@ pub fn tell_those_affected(
 
   kiln = db.kiln(tx.now)
   for owner_id, shelf in access.all_shelves(db, User.of_staff(staff)) {
-    lines = wording.changes(shelf, earlier.get(owner_id) else continue, kiln)
+    was = earlier.plans.get(owner_id) else continue
+    lines = wording.changes(shelf, was, earlier.calendar, kiln)
     if not lines.is_empty() { tell(edit db, edit tx, owner_id, headline, lines) }
   }
 }

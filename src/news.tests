@@ -1,22 +1,17 @@
 import calls { Seen }
 import test_tabs { css }
-import server/scenarios { TestClient, becomes_true, checkpoint, last_as_reply, wait }
+import server/scenarios { becomes_true, checkpoint, last_as_reply, wait }
 import ../share/days { date_of }
 import ./account { joined, signed_in }
 import ./helpers {
-  cancel_firing, finish_firing, firing_on, leave_on, march, marking_done, own_id, piece_named,
-  post_firing, record_piece, releasing, shelf_of, skip_days, take_off_piece,
+  cancel_firing, finish_firing, firing_on, latest, leave_on, march, marking_done, own_id,
+  piece_named, post_firing, record_piece, releasing, shelf_of, skip_days, take_off_piece,
 }
 import ./main { play }
 import ./pieces
 import ./departures
 
 with scenarios
-
-fn latest(member: TestClient) -> Text {
-  update = shelf_of(member).updates.first() else return "nothing"
-  "{update.headline} {update.lines.join(" ")}"
-}
 
 test "a cancellation is shown and mailed to those it delays, and to nobody else" with test_tabs {
   play(() => {

@@ -8,6 +8,7 @@ import server/private_rows { Private }
 import server/saved_state
 import server/store
 import ../share/days { Day }
+import ../share/opening { Calendar }
 import ./model/changes
 import ./model/firing { Firing, Kiln }
 import ./model/promises
@@ -39,8 +40,10 @@ pub State is store.Tables
 pub fn State.today(self, now: Moment) -> Day { @studio.today(now) }
 
 pub fn State.kiln(self, now: Moment) -> Kiln {
-  Kiln { firings: @firings.all().values(), today: @today(now) }
+  Kiln { firings: @firings.all().values(), today: @today(now), calendar: @calendar() }
 }
+
+pub fn State.calendar(self) -> Calendar { Calendar { openings: @studio.openings } }
 
 pub fn State.save_shelf(edit self, owner_id: Str, take shelf: Shelf) {
   claim identical(self, State { ..old self, shelves: @shelves })

@@ -1,8 +1,11 @@
 // The settings that an admin chooses.
 import calls { Edit }
 import tzdata
-import server/backend { Staff }
+import server/backend { Now, Staff, Tx }
+import ../share/days { day_text }
+import ../share/opening { Weekday, Weekdays, weekdays_text }
 import ./model/studio { Allowance, DayCount, Studio }
+import ./news
 import ./roles
 import ./state { State }
 
@@ -31,6 +34,30 @@ export mutation update(staff: Staff, edit db: State, change: Edit<Settings>) -> 
   }
 
   allowance = Allowance { glazing: glazing_days, collecting: collecting_days }
-  db.studio = Studio { time_zone, allowance }
+  db.studio = Studio { ..db.studio, time_zone, allowance }
   Settings(db.studio)
+}
+
+// These are the ones that apply from tomorrow.
+export query opening_days(staff: Staff, db: State, now: Now) -> Weekdays {
+  roles.check_at_least(staff.role, :admin)
+  db.calendar().weekdays_on(db.today(now) + 1)
+}
+
+export mutation set_opening_days(
+  staff: Staff,
+  edit db: State,
+  edit tx: Tx,
+  change: Edit<Weekdays>,
+) -> Weekdays {
+  roles.check_at_least(staff.role, :admin)
+  today = db.today(tx.now)
+  chosen = change.over(db.calendar().weekdays_on(today + 1))
+  weekdays: Weekdays = Weekday.all.filter(it => chosen.has(it))
+
+  earlier = news.plans_now(db, staff, tx.now)
+  db.studio.open_on(weekdays, today)
+  headline = "From {day_text(today + 1)}, the studio opens {weekdays_text(weekdays)}."
+  news.tell_those_affected(edit db, edit tx, staff, earlier, headline)
+  weekdays
 }

@@ -3,12 +3,14 @@ import editing { Draft }
 import text_search
 import widgets/combobox { Combobox }
 import widgets/toasts
+import ../../share/opening { Weekday, Weekdays }
 import ../../src/studio_settings
 import ./layout { Field, Shell }
 
 view SettingsScreen() at "/settings" in Shell {
   live saved = await Server.studio_settings.current()
   live zones = await Server.studio_settings.time_zones()
+  live weekdays = await Server.studio_settings.opening_days()
   var draft = Draft.of(@saved)
   live typed_zone = @draft.time_zone.text()
 
@@ -50,5 +52,35 @@ view SettingsScreen() at "/settings" in Shell {
       </Combobox>
     </div>
     <footer><button class="primary">"Save"</button></footer>
+  </form>
+  <OpeningDaysForm saved={@weekdays}/>
+}
+
+view OpeningDaysForm(saved: Weekdays) {
+  var draft = Draft.of(saved)
+
+  <form
+    class="card short-form"
+    edits={edit @draft}
+    key="opening-days"
+    on.submit={
+      await Server.studio_settings.set_opening_days(form)
+      toasts.show("The opening days are saved.", kind: :success)
+    }
+  >
+    <hgroup>
+      <h2>"Opening days"</h2>
+      <p class="muted">
+        "Only these count for glazing and collecting. A change applies to everyone from tomorrow, and members whose plans change are told."
+      </p>
+    </hgroup>
+    <div class="row" role="group" aria-label="Opening days">
+      for weekday in Weekday.all {
+        <label>
+          <input type="checkbox" value={weekday.name} checked={edit @draft}/> {weekday.title}
+        </label>
+      }
+    </div>
+    <footer><button>"Save the opening days"</button></footer>
   </form>
 }

@@ -1,5 +1,6 @@
 // Puts a change of plans into words, for the member whose shelf it is.
 import /share/days { day_text, range_text }
+import /share/opening { Calendar, open_range_text }
 import /share/plan { KilnStep, Plan, Visit }
 import /share/pottery { Stage }
 import ./firing { Kiln }
@@ -10,10 +11,14 @@ import ./shelf { Shelf }
 const most_pieces_named = 6
 
 // Says where each piece stands if its plan isn't what it `was`. It's empty if none has changed.
-pub fn changes(shelf: Shelf, was: [Plan], kiln: Kiln) -> List<Text> {
+pub fn changes(shelf: Shelf, was: [Plan], old_calendar: Calendar, kiln: Kiln) -> List<Text> {
   var lines = List<Text>()
+  has_new_calendar = kiln.calendar != old_calendar
   for i, plan in shelf.plans(kiln) {
-    if was.get(i) != plan { lines.push(standing(shelf.pieces[i], plan)) }
+    if was.get(i) != plan
+        or (has_new_calendar and has_other_days(plan, old_calendar, kiln.calendar)) {
+      lines.push(standing(shelf.pieces[i], plan))
+    }
   }
 
   if lines.size > most_pieces_named {
@@ -26,7 +31,20 @@ pub fn changes(shelf: Shelf, was: [Plan], kiln: Kiln) -> List<Text> {
   lines
 }
 
-// The same for one piece, whether or not its plan has changed.
+// A step can keep its dates and its number of days when one opening day is swapped for another.
+fn has_other_days(plan: Plan, before: Calendar, after: Calendar) -> Bool {
+  for visit in [plan.glazing, plan.collecting] {
+    :earned(window) = visit else continue
+    span = window.span else continue
+    for day in span.first..=span.last {
+      if before.is_open(day) != after.is_open(day) { return true }
+    }
+  }
+
+  false
+}
+
+// Says where one piece stands, whether or not its plan has changed.
 pub fn plan_of(piece: Piece, shelf: Shelf, kiln: Kiln) -> List<Text> {
   line = standing(piece, plan_for(piece, shelf.leaving, kiln))
   if shelf.leaving is none { [line] } else { [line, clearing(shelf, kiln)] }
@@ -64,7 +82,7 @@ fn visit_text(verb: Str, visit: Visit, is_next: Bool) -> Text? {
   match visit {
     :any_day if is_next => "ready to {verb}"
     :earned(window) => match window.span {
-      some(span) => "{verb} {range_text(span.first, span.last)}"
+      some(span) => "{verb} {open_range_text(span.first, span.last, window.days)}"
       none => "{window.days.with_noun("day", "days")} to {verb}"
     }
     else => none
