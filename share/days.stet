@@ -46,3 +46,20 @@ pub fn range_text(first: Day, last: Day) -> Text {
 
 expect range_text(3, 3) == "Jan 4" and range_text(3, 8) == "Jan 4–9"
 expect range_text(29, 32) == "Jan 30 – Feb 2"
+
+// The same, but with years if either day isn't in this one, so that a slip in the year is seen.
+pub fn far_range_text(first: Day, last: Day, today: Day) -> Text {
+  (from, until) = (date_of(first).year, date_of(last).year)
+  if from != until {
+    return "{month_and_day(first)}, {from} – {month_and_day(last)}, {until}"
+  }
+
+  if from == date_of(today).year {
+    range_text(first, last)
+  } else {
+    "{range_text(first, last)}, {from}"
+  }
+}
+
+expect far_range_text(3, 8, 0) == "Jan 4–9" and far_range_text(365, 366, 0) == "Jan 1–2, 1971"
+expect far_range_text(3, 373, 0) == "Jan 4, 1970 – Jan 9, 1971"

@@ -23,6 +23,7 @@ test "each route keeps users apart" with scenarios {
     :shared("/_calls/account/join"),
     :shared("/_calls/reset/*"),
     :shared("/_calls/kiln/schedule"),
+    :shared("/_calls/closures/timetable"),
   ])
 }
 
@@ -90,7 +91,8 @@ fn set_up_users(name: Str) -> Customer {
     staff: [copy admin, copy clerk],  // They may see every user's data.
     staff_only: [
       "/_calls/people/*", "/_calls/studio_settings/*", "/_calls/kiln/post", "/_calls/firings/*",
-      "/_calls/upkeep/*", "/_calls/desk/*", "/_calls/roster/*",
+      "/_calls/upkeep/*", "/_calls/desk/*", "/_calls/roster/*", "/_calls/closures/post",
+      "/_calls/closures/call_off",
     ],
     refused: [(signed_out, "/_calls/account/me"), (clerk, only_for_admins)],
     leavers: [(leaver, admin.new_call(Server.people.set_disabled(leaver_id, true)))],

@@ -8,6 +8,7 @@ import ../share/opening { Weekdays }
 import ../share/plan { Span, Visit, Window }
 import ../share/pottery { Description, FiringKind, Outcome, Stage }
 import ./account
+import ./closures
 import ./departures
 import ./firings
 import ./kiln
@@ -37,6 +38,16 @@ pub fn skip_days(days: Int) {
 pub fn open_on(admin: TestClient, weekdays: Weekdays) {
   saved = admin.send(Server.studio_settings.opening_days())
   _ = admin.send(Server.studio_settings.set_opening_days(Edit.of(saved, weekdays)))
+}
+
+pub fn close_studio(staff: TestClient, first: Day, last: Day) {
+  staff.send(Server.closures.post(date_of(first), date_of(last), ""))
+}
+
+pub fn call_off_closure(staff: TestClient, first: Day) {
+  closures = staff.send(Server.closures.timetable()).closures
+  id = closures.first_where(it => it.first == first)?.id else panic("none begins then")
+  staff.send(Server.closures.call_off(id))
 }
 
 pub fn post_firing(staff: TestClient, kind: FiringKind, day: Day) {

@@ -4,6 +4,7 @@
 import time
 import server/backend { Now, User }
 import ./account
+import ./closures
 import ./departures
 import ./kiln
 import ./model/shelf { Shelf }
@@ -69,6 +70,21 @@ pub fn schedule_keeps_secret(
   before = outcome(() => kiln.schedule(user, db, now))
   db.save_shelf(secret.owner_id, secret.shelf)
   after = outcome(() => kiln.schedule(user, db, now))
+  proof_only(identical(before, after))
+}
+
+pub fn timetable_keeps_secret(
+  edit db: State,
+  user: User,
+  now: Now,
+  secret: Secret,
+) -> ProofOnly<Bool> fails nothing {
+  claim result
+
+  if secret.is_open_to(user) { return proof_only(true) }
+  before = outcome(() => closures.timetable(user, db, now))
+  db.save_shelf(secret.owner_id, secret.shelf)
+  after = outcome(() => closures.timetable(user, db, now))
   proof_only(identical(before, after))
 }
 

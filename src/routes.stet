@@ -3,6 +3,7 @@ import server/backend
 import server/http
 import ./account
 import ./account_mail
+import ./closures
 import ./departures
 import ./desk
 import ./firings
@@ -27,6 +28,7 @@ pub fn config() -> http.Config {
 // A file's add_routes serves its queries and mutations.
 pub fn add(edit router: backend.Router) {
   account.add_routes(edit router)
+  closures.add_routes(edit router)
   departures.add_routes(edit router)
   desk.add_routes(edit router)
   firings.add_routes(edit router)

@@ -10,6 +10,7 @@ import server/store
 import ../share/days { Day }
 import ../share/opening { Calendar }
 import ./model/changes
+import ./model/closure { Closure, closed_days }
 import ./model/firing { Firing, Kiln }
 import ./model/promises
 import ./model/shelf { Shelf }
@@ -29,6 +30,7 @@ pub type State {
   // By user id. Show these to others, and not email addresses.
   pub names: store.Table<Text, UserName> = store.Table(),
   pub firings: store.Table<Text, Firing> = store.Table(),          // by id
+  pub closures: store.Table<Text, Closure> = store.Table(),        // by id
   pub shelves: store.Table<Text, Private<Shelf>> = store.Table(),  // by owner's id
 
   // By their owner's id, and then their own.
@@ -43,7 +45,9 @@ pub fn State.kiln(self, now: Moment) -> Kiln {
   Kiln { firings: @firings.all().values(), today: @today(now), calendar: @calendar() }
 }
 
-pub fn State.calendar(self) -> Calendar { Calendar { openings: @studio.openings } }
+pub fn State.calendar(self) -> Calendar {
+  Calendar { openings: @studio.openings, closed: closed_days(@closures.all().values()) }
+}
 
 pub fn State.save_shelf(edit self, owner_id: Str, take shelf: Shelf) {
   claim identical(self, State { ..old self, shelves: @shelves })
@@ -87,7 +91,7 @@ pub State is saved_state.Stored {
   // This runs after every change, whichever mutation, job or sign-up made it. If a rule is broken,
   // nothing is saved. A rule with a `proved require` is also proved for every mutation.
   fn rules(before: State, after: State, edit tx: saved_state.Tx) {
-    State { studio, names, firings, shelves, updates } = after
+    State { studio, names, firings, closures, shelves, updates } = after
     is_staff = tx.role >= Role.staff.rank()
 
     // ## Who may change what
@@ -104,6 +108,10 @@ pub State is saved_state.Stored {
     staff_run_kiln = firings.all_changes(before.firings, (_, _, _) => is_staff)
     kept_kiln = tx.keeps_rule("only staff run the kiln", staff_run_kiln)
     proved require kept_kiln
+
+    staff_close = closures.all_changes(before.closures, (_, _, _) => is_staff)
+    kept_closures = tx.keeps_rule("only staff post or call off a closure", staff_close)
+    proved require kept_closures
 
     only_own_shelf = shelves.all_changes(before.shelves, (id, _, _) => id == tx.user_id or is_staff)
     kept_own_shelf = tx.keeps_rule("only its owner and staff change a shelf", only_own_shelf)

@@ -50,6 +50,12 @@ test "only staff run the kiln" {
   expect not is_allowed("ann", current => current.firings.put("new", firing))
 }
 
+test "only staff post or call off a closure" {
+  holiday = Closure { first: 20, last: 25, posted_on: 10 }
+  expect is_allowed("sam", Role.staff.rank(), current => current.closures.put("new", holiday))
+  expect not is_allowed("ann", current => current.closures.put("new", holiday))
+}
+
 test "only an admin changes the settings" {
   tokyo = Studio { time_zone: "Asia/Tokyo" }
   expect is_allowed("ada", Role.admin.rank(), current => { current.studio = tokyo })
