@@ -1,10 +1,12 @@
 import calls { Edit }
 import tasks
+import test_tabs { css }
 import server/scenarios { checkpoint, last_as_reply, wait }
 import ./account { joined, signed_in }
 import ./helpers {
   between, call_off_closure, close_studio, finish_firing, latest, leave_on, march, move_firing,
-  open_days, own_id, piece_named, post_firing, record_piece, releasing, shelf_of, skip_days,
+  open_days, open_on, own_id, piece_named, post_firing, record_piece, releasing, shelf_of,
+  skip_days,
 }
 import ./main { play }
 import ./people { invited }
@@ -152,5 +154,40 @@ test "a closure is made up even if a new time zone has put the day back to befor
 
     close_studio(admin, march(10), march(19))
     expect piece_named(ann, "Mug").plan.collecting == open_days(30, march(2), march(41))
+  })
+}
+
+// ## Through the page
+
+test "everyone sees the opening days and the closures, which staff post and call off"
+    with test_tabs {
+  play(() => {
+    office = invited("sam", :staff).0.open_tab("/opening")
+    home = joined("ann").open_tab("/shelf")
+    home.click("Opening")
+    expect home.is_visible("No closures are posted.") and not home.is_visible("Post a closure")
+
+    open_on(signed_in("admin"), [:saturday, :sunday])
+    office.click("Post a closure")
+    office.type("First day", "2027-03-10")
+    office.type("Last day", "2027-03-09")
+    office.type("Note (optional)", "New floor")
+    office.click("Post")
+    expect office.is_visible("A closure can't end before it begins.")
+    office.type("Last day", "2027-03-19")
+    office.click("Post")
+    wait(3s)
+    expect home.is_visible("The studio opens every day.")
+    expect home.is_visible("From tomorrow, it opens on Saturday and Sunday.")
+    expect home.texts(css(".closures h3")) == ["Mar 10–19 in 9 days"]
+      and home.is_visible("New floor")
+    expect home.count(css(".closures button")) == 0
+
+    skip_days(1)
+    office.click("Call off the closure for Mar 10–19")
+    office.click("Call it off")
+    wait(3s)
+    expect home.is_visible("The studio opens on Saturday and Sunday.")
+    expect home.is_visible("No closures are posted.") and home.count(css(".alert")) == 0
   })
 }

@@ -1,12 +1,14 @@
 // The shelf's screen.
 import test_tabs { css, role }
 import server/scenarios { wait }
+import ../share/days { date_of }
 import ../share/pottery { Stage }
 import ./account { joined, signed_in }
 import ./helpers {
   firing_on, leave_on, march, own_id, skip_days, post_firing, record_piece, shelf_of, steps_shown,
 }
 import ./main { play }
+import ./closures
 
 with scenarios, test_tabs
 
@@ -170,6 +172,7 @@ test "every screen fits a phone, even with the longest names" {
     _ = (record_piece(ann, "W".repeat(60), :raw), record_piece(ann, "Bowl", :finished))
     post_firing(sam, :bisque, march(1))
     leave_on(ann, march(1))
+    sam.send(Server.closures.post(date_of(march(3)), date_of(march(400)), "W".repeat(200)))
     skip_days(1)
     tab = sam.open_tab("/today")
     tab.resize(360, 740)
@@ -181,6 +184,8 @@ test "every screen fits a phone, even with the longest names" {
       "/shelves",
       "/shelves/{shelf}",
       "/people",
+      "/opening",
+      "/settings",
     ]
     for path in paths {
       tab.visit(path)

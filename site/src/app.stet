@@ -7,6 +7,7 @@ import ./layout { Layout, Shell }
 import ./account_screen
 import ./firing_screen
 import ./kiln_screen
+import ./opening_screen
 import ./people_screen
 import ./reset_screens
 import ./roster_screen

@@ -43,6 +43,7 @@ pub view Shell(children: view()) in Layout {
           <NavLink section="shelf" icon={icons.coffee} label="My shelf"/>
           <NavLink section="kiln" icon={icons.flame} label="Kiln"/>
         }
+        <NavLink section="opening" icon={icons.door_open} label="Opening"/>
         if @me.is_admin {
           <NavLink section="settings" icon={icons.settings} label="Settings"/>
         }
