@@ -56,7 +56,7 @@ pub fn Calendar.is_open(self, day: Day, notice_on: Day? = none) -> Bool {
   notice_on is some(given_on) and given_on <= posted_on
 }
 
-fn Calendar.never_closes(self) -> Bool { @openings.is_empty() and @closed.is_empty() }
+pub fn Calendar.never_closes(self) -> Bool { @openings.is_empty() and @closed.is_empty() }
 
 // The number of open days `after` one day, `through` another.
 pub fn Calendar.count_open(self, after: Day, through: Day, notice_on: Day? = none) -> Int {
@@ -104,6 +104,11 @@ pub fn Calendar.nth_open(self, after: Day, count: Int, notice_on: Day? = none) -
 }
 
 pub fn Calendar.next_open(self, after: Day) -> Day { @nth_open(after, 1) }
+
+// This is none if the studio is open today.
+pub fn Calendar.reopens_on(self, today: Day) -> Day? {
+  if @is_open(today) { none } else { @next_open(today) }
+}
 
 pub fn Calendar.open_between(self, first: Day, last: Day) -> Int { @count_open(first - 1, last) }
 

@@ -11,6 +11,7 @@ import ./state { State }
 import ./upkeep { ShownShelf }
 
 pub data Desk {
+  reopens_on: Day? = none,  // It's none if the studio is open today.
   visitors: List<Visitor> = [],
   to_release: List<Releasable> = [],
   gaps: List<Gap> = [],
@@ -26,7 +27,8 @@ pub data Gap { key kind: FiringKind, pieces: Int, from: Day }
 
 export query overview(staff: Staff, db: State, now: Now) -> Desk {
   kiln = db.kiln(now)
-  var desk = Desk {}, needs = List<(FiringKind, Day)>()
+  var desk = Desk { reopens_on: kiln.calendar.reopens_on(kiln.today) }
+  var needs = List<(FiringKind, Day)>()
   for owner_id, shelf in access.all_shelves(db, User.of_staff(staff)) {
     (name, plans) = (account.name_of(db, owner_id), shelf.plans(kiln))
     for i, piece in shelf.pieces {
@@ -34,8 +36,12 @@ export query overview(staff: Staff, db: State, now: Now) -> Desk {
     }
 
     last_day = shelf.last_day() else continue
-    runs = extra_days(plans, last_day).filter(run => run.first <= kiln.today <= run.last)
-    if not runs.is_empty() { desk.visitors.push(Visitor { owner_id, name, runs }) }
+    runs =
+      extra_days(plans, last_day, kiln.calendar).filter(run => run.first <= kiln.today <= run.last)
+    if desk.reopens_on is none and not runs.is_empty() {
+      desk.visitors.push(Visitor { owner_id, name, runs })
+    }
+
     if shelf.hold(kiln) is none {
       desk.to_release.push(Releasable {
         name,

@@ -1,6 +1,7 @@
 // A shelf as its owner and staff see it.
 import server/backend { Now, User }
 import ../share/days { Day }
+import ../share/opening { Calendar }
 import ../share/plan { Plan }
 import ../share/pottery { Outcome }
 import ./access
@@ -18,6 +19,7 @@ pub data ShelfView {
   is_mine: Bool,
   label: Label,
   today: Day,
+  calendar: Calendar,
   last_day: Day?,
   clear_on: Day?,
   released_on: Day?,
@@ -44,6 +46,7 @@ export query one(user: User, db: State, now: Now, owner_id: Text?) -> ShelfView 
     is_mine: id == user.id,
     label: shelf.label,
     today: kiln.today,
+    calendar: kiln.calendar,
     last_day: shelf.last_day(),
     clear_on: shelf.clear_on(kiln),
     released_on: shelf.released_on,

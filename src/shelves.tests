@@ -5,7 +5,8 @@ import ../share/days { date_of }
 import ../share/pottery { Stage }
 import ./account { joined, signed_in }
 import ./helpers {
-  firing_on, leave_on, march, own_id, skip_days, post_firing, record_piece, shelf_of, steps_shown,
+  close_studio, open_on, firing_on, leave_on, march, own_id, skip_days, post_firing, record_piece,
+  shelf_of, steps_shown,
 }
 import ./main { play }
 import ./closures
@@ -222,6 +223,57 @@ test "the calendar for a distant leaving date shows the weeks around it" {
     expect tab.count(css(".day")) == 14 and tab.is_visible("None are needed.")
     expect tab.is_visible(role(:img, "Wed, Jul 28: member"))
     expect tab.is_visible(role(:img, "Thu, Jul 29: shelf cleared"))
+  })
+}
+
+test "a shelf marks closed days, offers none of them, and counts those that are open" {
+  play(() => {
+    (sam, ann) = (signed_in("admin"), joined("ann"))
+    _ = record_piece(ann, "Mug", :bisqued)
+    post_firing(sam, :glaze, march(8))
+    leave_on(ann, march(3))
+    skip_days(3)
+    open_on(sam, [:saturday, :sunday])
+    tab = ann.open_tab("/shelf")
+    expect steps_shown(tab) == "Done | Until Mar 7 | Mon, Mar 8 | Mar 13 – Apr 3"
+    expect tab.is_visible("3 of 5 open days left") and tab.is_visible("7 open days")
+    expect tab.texts(css(".runs li"))
+      == ["Glaze Mar 4–7 (3 open days)", "Collect Mar 13 – Apr 3 (7 open days)"]
+    expect tab.texts(css(".day.glazing")) == ["4", "6", "7"]
+    expect tab.texts(css(".day.collecting")) == ["13", "14", "20", "21", "27", "28", "3"]
+    expect tab.is_visible(role(:img, "Wed, Mar 3: member"))
+    expect tab.is_visible(role(:img, "Fri, Mar 5: closed"))
+    expect tab.is_visible(role(:img, "Mon, Mar 8: closed, firing"))
+
+    skip_days(3)
+    expect tab.is_visible("today is the last of 5 open days")
+  })
+}
+
+test "on a closed day, every shelf and Today say when the studio opens, and nobody is expected" {
+  play(() => {
+    (sam, ann, bo) = (signed_in("admin"), joined("ann"), joined("bo"))
+    _ = (record_piece(ann, "Mug", :bisqued), record_piece(bo, "Bowl", :finished))
+    for day in [march(8), march(15)] { post_firing(sam, :glaze, day) }
+    leave_on(ann, march(3))
+    skip_days(3)
+    close_studio(sam, march(5), march(10))
+    skip_days(3)
+    (home, staying, office) =
+      (ann.open_tab("/shelf"), bo.open_tab("/shelf"), sam.open_tab("/today"))
+    notice = "The studio is closed today. It opens again on Thu, Mar 11 (in 4 days)."
+    expect home.texts(css(".closed-notice")) == [notice]
+    expect staying.texts(css(".closed-notice")) == [notice]
+    expect office.texts(css(".closed-notice")) == [notice]
+    expect home.is_visible("No visit") and home.is_visible("Next: glaze from Thu, Mar 11")
+    expect steps_shown(staying) == "Done | Done | Done | Any open day"
+    expect office.is_visible("Nobody is expected while the studio is closed.")
+    expect office.count(css(".visitors li")) == 0
+
+    skip_days(4)
+    expect home.count(css(".closed-notice")) == 0 and office.count(css(".closed-notice")) == 0
+    expect home.is_visible("Glazing only")
+    expect office.texts(css(".visitors .badge")) == ["Glaze until Mar 12"]
   })
 }
 

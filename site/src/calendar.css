@@ -12,6 +12,7 @@
 .day.glazing, :is(i, li).glazing { color: var(--glazing); background: var(--glazing-wash) }
 .day.collecting, :is(i, li).collecting { color: var(--collecting); background: var(--collecting-wash) }
 .day.glazing.collecting { color: var(--foreground); background: linear-gradient(135deg, var(--glazing-wash) 50%, var(--collecting-wash) 50%) }
+.day.closed, i.closed { color: var(--muted-foreground); background-image: repeating-linear-gradient(135deg, var(--border) 0 1px, transparent 1px 5px) }
 
 .legend { display: flex; flex-wrap: wrap; gap: .25rem .75rem; color: var(--muted-foreground); font-size: .75rem }
 .legend span { display: flex; align-items: center; gap: .3rem }

@@ -1,13 +1,20 @@
 // A departing member's last weeks, as a list of their extra days and as a calendar.
 import icons { Icon }
-import ../../share/days { Day, date_of, day_text, month_and_day, range_text }
+import ../../share/days { Day, date_of, day_text, month_and_day }
+import ../../share/opening { Calendar, open_range_text }
 import ../../share/plan { Plan }
 import ../../share/visits { extra_days, purposes_on }
 
 const max_weeks = 10
 
-pub view ExtraDays(plans: List<Plan>, last_day: Day, today: Day, clear_on: Day?) {
-  live runs = extra_days(plans, last_day).filter(run => run.last >= today)
+pub view ExtraDays(
+  plans: List<Plan>,
+  last_day: Day,
+  today: Day,
+  clear_on: Day?,
+  calendar: Calendar,
+) {
+  live runs = extra_days(plans, last_day, calendar).filter(run => run.last >= today)
 
   <div class="card stack">
     <h2>"Extra days"</h2>
@@ -20,7 +27,10 @@ pub view ExtraDays(plans: List<Plan>, last_day: Day, today: Day, clear_on: Day?)
       <ul class="runs">
         for run in @runs key (run.purpose, run.first) {
           <li class={run.purpose.name}>
-            "{run.purpose.title} " <b>{range_text(run.first, run.last)}</b>
+            "{run.purpose.title} "
+            <b>
+              {open_range_text(run.first, run.last, calendar.open_between(run.first, run.last))}
+            </b>
           </li>
         }
       </ul>
@@ -28,14 +38,14 @@ pub view ExtraDays(plans: List<Plan>, last_day: Day, today: Day, clear_on: Day?)
     if clear_on is none {
       <p class="muted">"Some days get their dates when a firing is posted."</p>
     }
-    <Calendar plans={plans} last_day={last_day} today={today} clear_on={clear_on}/>
+    <Weeks plans={plans} last_day={last_day} today={today} clear_on={clear_on} calendar={calendar}/>
   </div>
 }
 
 // It begins with this week, or the week before the last day if that's later.
-view Calendar(plans: List<Plan>, last_day: Day, today: Day, clear_on: Day?) {
+view Weeks(plans: List<Plan>, last_day: Day, today: Day, clear_on: Day?, calendar: Calendar) {
   live first = monday_of(max(today, last_day - 7))
-  live end = extra_days(plans, last_day).map(run => run.last).max() else last_day
+  live end = extra_days(plans, last_day, calendar).map(run => run.last).max() else last_day
   live weeks = ((max(@end, clear_on else last_day) - @first) / 7 + 1).clamp(2, max_weeks)
 
   <div class="calendar" role="group" aria-label="Calendar">
@@ -43,7 +53,7 @@ view Calendar(plans: List<Plan>, last_day: Day, today: Day, clear_on: Day?) {
       <small aria-hidden="true">{name}</small>
     }
     for day in @first..@first + 7 * @weeks {
-      marks = marks_on(plans, day, last_day, clear_on)
+      marks = marks_on(plans, day, last_day, clear_on, calendar)
       <span
         role="img"
         aria-label="{day_text(day)}: {marks.text()}"
@@ -52,6 +62,7 @@ view Calendar(plans: List<Plan>, last_day: Day, today: Day, clear_on: Day?) {
         class.member={marks.is_member}
         class.glazing={marks.may_glaze}
         class.collecting={marks.may_collect}
+        class.closed={marks.is_closed}
         class.past={day < today}
       >
         if day == @first or date_of(day).day == 1 { <i>{month_and_day(day).first_bytes(3)}</i> }
@@ -65,6 +76,7 @@ view Calendar(plans: List<Plan>, last_day: Day, today: Day, clear_on: Day?) {
     <span><i class="member"></i>"Member"</span>
     <span><i class="glazing"></i>"Glaze"</span>
     <span><i class="collecting"></i>"Collect"</span>
+    if not calendar.never_closes() { <span><i class="closed"></i>"Closed"</span> }
     <span><Icon name={icons.flame}/>"Firing"</span>
     <span><Icon name={icons.archive}/>"Shelf cleared"</span>
   </p>
@@ -72,16 +84,18 @@ view Calendar(plans: List<Plan>, last_day: Day, today: Day, clear_on: Day?) {
 
 data Marks {
   is_member: Bool,
+  is_closed: Bool,
   may_glaze: Bool,
   may_collect: Bool,
   has_firing: Bool,
   is_cleared: Bool,
 }
 
-fn marks_on(plans: [Plan], day: Day, last_day: Day, clear_on: Day?) -> Marks {
-  purposes = purposes_on(plans, day)
+fn marks_on(plans: [Plan], day: Day, last_day: Day, clear_on: Day?, calendar: Calendar) -> Marks {
+  purposes = purposes_on(plans, day, calendar)
   Marks {
     is_member: day <= last_day,
+    is_closed: not calendar.is_open(day),
     may_glaze: day > last_day and purposes.has(:glazing),
     may_collect: day > last_day and purposes.has(:collecting),
     has_firing: plans.any(
@@ -95,6 +109,7 @@ fn marks_on(plans: [Plan], day: Day, last_day: Day, clear_on: Day?) -> Marks {
 fn Marks.text(self) -> Text {
   var words = List<Text>()
   if @is_member { words.push("member") }
+  if @is_closed { words.push("closed") }
   if @may_glaze { words.push("glaze") }
   if @may_collect { words.push("collect") }
   if @has_firing { words.push("firing") }

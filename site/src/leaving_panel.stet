@@ -46,16 +46,21 @@ pub view LeavingPanel(shelf: ShelfView) {
 
 view TodayStat(shelf: ShelfView, last_day: Day) {
   live plans = shelf.pieces.map(piece => piece.plan)
-  live next = extra_days(@plans, last_day).first_where(run => run.first > shelf.today)
+
+  // On a closed day, the next visit can be in the middle of a run.
+  live after = if shelf.calendar.is_open(shelf.today) { last_day } else { shelf.today }
+  live next = extra_days(@plans, @after, shelf.calendar).first_where(run => run.first > shelf.today)
 
   <div>
     <dt>"Today"</dt>
     if shelf.today <= last_day {
       <dd>"Still a member"</dd>
-      <dd>"Welcome on any day"</dd>
+      <dd>
+        if shelf.calendar.never_closes() { "Welcome on any day" } else { "Welcome on any open day" }
+      </dd>
     } else {
       <dd>
-        match purposes_on(@plans, shelf.today) {
+        match purposes_on(@plans, shelf.today, shelf.calendar) {
           [] => "No visit"
           [:glazing] => "Glazing only"
           [:collecting] => "Collecting only"

@@ -4,6 +4,7 @@ import icons { Icon }
 import widgets/menus { Menu, MenuItem }
 import widgets/toasts
 import ../../share/days { Day, month_and_day }
+import ../../share/opening { Calendar }
 import ../../share/pottery { Outcome }
 import ../../src/pieces
 import ../../src/shelves { PlannedPiece }
@@ -11,7 +12,7 @@ import ./piece_forms { EditPieceDialog }
 import ./pot { Pot }
 import ./steps { Steps }
 
-pub view PieceCard(owner_id: Text, piece: PlannedPiece, today: Day) {
+pub view PieceCard(owner_id: Text, piece: PlannedPiece, today: Day, calendar: Calendar) {
   live id = piece.shown.id
   live stage = piece.shown.stage
   live description = piece.shown.description
@@ -71,7 +72,7 @@ pub view PieceCard(owner_id: Text, piece: PlannedPiece, today: Day) {
         "This was begun after the last day of membership, so it earns no extra days."
       </p>
     }
-    <Steps plan={piece.plan} stage={@stage} today={today}/>
+    <Steps plan={piece.plan} stage={@stage} today={today} calendar={calendar}/>
   </article>
   if @is_editing {
     <EditPieceDialog owner_id={owner_id} piece={piece.shown} on.close={@is_editing = false}/>

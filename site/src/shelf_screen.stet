@@ -4,6 +4,7 @@ import ../../share/days { day_text, month_and_day }
 import ../../src/pieces
 import ../../src/shelves { ShelfView }
 import ./calendar { ExtraDays }
+import ./closed_notice { ClosedNotice }
 import ./layout { Shell }
 import ./leaving_panel { LeavingPanel }
 import ./piece_card { PieceCard }
@@ -25,6 +26,7 @@ view MembersShelf(owner_id: Text) at "/shelves/{owner_id}" in Shell {
 
 view ShelfPage(shelf: ShelfView) {
   <ShelfHeader shelf={shelf}/>
+  <ClosedNotice reopens_on={shelf.calendar.reopens_on(shelf.today)} today={shelf.today}/>
   if shelf.released_on is some(day) {
     <div class="banner">
       <Icon name={icons.archive}/>
@@ -41,7 +43,12 @@ view ShelfPage(shelf: ShelfView) {
     <div class="stack">
       if shelf.pieces.is_empty() and shelf.released_on is none { <EmptyShelf/> }
       for piece in shelf.pieces key piece.shown.id {
-        <PieceCard owner_id={shelf.owner_id} piece={piece} today={shelf.today}/>
+        <PieceCard
+          owner_id={shelf.owner_id}
+          piece={piece}
+          today={shelf.today}
+          calendar={shelf.calendar}
+        />
       }
       if not shelf.past.is_empty() { <PastPieces shelf={shelf}/> }
     </div>
@@ -52,6 +59,7 @@ view ShelfPage(shelf: ShelfView) {
           last_day={last_day}
           today={shelf.today}
           clear_on={shelf.clear_on}
+          calendar={shelf.calendar}
         />
       }
       if not shelf.updates.is_empty() { <Updates shelf={shelf}/> }

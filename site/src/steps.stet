@@ -1,6 +1,7 @@
 // A piece's four steps, each with its days.
 import icons { Icon }
 import ../../share/days { Day, day_text, distance_text, month_and_day, range_text }
+import ../../share/opening { Calendar }
 import ../../share/plan { KilnStep, Plan, Span, Visit, Window }
 import ../../share/pottery { Stage }
 
@@ -8,7 +9,7 @@ type Standing = done | current | later | off
 
 data Wording { when: Text, detail: Text = "" }
 
-pub view Steps(plan: Plan, stage: Stage, today: Day) {
+pub view Steps(plan: Plan, stage: Stage, today: Day, calendar: Calendar) {
   live next = if plan.glazing is :missed { Stage.finished } else { stage }
 
   <ol class="steps">
@@ -24,6 +25,7 @@ pub view Steps(plan: Plan, stage: Stage, today: Day) {
       visit={plan.glazing}
       is_next={@next is :bisqued}
       today={today}
+      calendar={calendar}
     />
     <FiringStep
       title="Second firing"
@@ -37,6 +39,7 @@ pub view Steps(plan: Plan, stage: Stage, today: Day) {
       visit={plan.collecting}
       is_next={@next is :finished}
       today={today}
+      calendar={calendar}
     />
   </ol>
 }
@@ -47,7 +50,14 @@ view FiringStep(title: Str, step: KilnStep, is_next: Bool, today: Day) {
   <Step title={title} color="kiln" standing={@standing} wording={firing_wording(step, today)}/>
 }
 
-view VisitStep(title: Str, color: Literal, visit: Visit, is_next: Bool, today: Day) {
+view VisitStep(
+  title: Str,
+  color: Literal,
+  visit: Visit,
+  is_next: Bool,
+  today: Day,
+  calendar: Calendar,
+) {
   live has_run_out = visit is :earned(window) and window.last() is some(last) and last < today
   live standing =
     standing_of(visit is :done, visit is :missed | :not_earned or @has_run_out, is_next)
@@ -56,7 +66,7 @@ view VisitStep(title: Str, color: Literal, visit: Visit, is_next: Bool, today: D
     title={title}
     color={color}
     standing={@standing}
-    wording={visit_wording(visit, is_next, today)}
+    wording={visit_wording(visit, is_next, today, calendar)}
   />
 }
 
@@ -88,30 +98,39 @@ fn firing_wording(step: KilnStep, today: Day) -> Wording {
   }
 }
 
-fn visit_wording(visit: Visit, is_next: Bool, today: Day) -> Wording {
+fn visit_wording(visit: Visit, is_next: Bool, today: Day, calendar: Calendar) -> Wording {
   match visit {
     :done => Wording { when: "Done" }
-    :any_day => Wording { when: if is_next { "Any day" } else { "Once fired" } }
-    :earned(window) => window_wording(window, today)
+    :any_day if not is_next => Wording { when: "Once fired" }
+    :any_day => Wording { when: if calendar.never_closes() { "Any day" } else { "Any open day" } }
+    :earned(window) => window_wording(window, today, calendar)
     :missed => Wording { when: "Time ran out" }
     :not_earned => Wording { when: "No extra days" }
   }
 }
 
-fn window_wording(window: Window, today: Day) -> Wording {
+fn window_wording(window: Window, today: Day, calendar: Calendar) -> Wording {
   length = window.days.with_noun("day", "days")
   Span { first, last } = window.span else return Wording { when: length, detail: "once it's fired" }
-  if today < first {
-    return Wording { when: range_text(first, last), detail: length }
-  }
-
   if today > last {
     return Wording { when: "Time ran out", detail: "on {month_and_day(last)}" }
   }
 
-  left = last - today + 1
+  (spans_closed_days, open_length) = (window.days < last - first + 1, "{window.days} open days")
+  if today < first {
+    return Wording {
+      when: range_text(first, last),
+      detail: if spans_closed_days { open_length } else { length },
+    }
+  }
+
   Wording {
     when: "Until {month_and_day(last)}",
-    detail: if left == 1 { "today is the last day" } else { "{left} days left" },
+    detail: match (spans_closed_days, today == last) {
+      (false, true) => "today is the last day"
+      (false, false) => "{last - today + 1} days left"
+      (true, true) => "today is the last of {open_length}"
+      (true, false) => "{calendar.open_between(today, last)} of {open_length} left"
+    },
   }
 }

@@ -4,6 +4,7 @@ import locale
 import ../../share/days { Day, date_of, day_text, month_and_day }
 import ../../src/desk { Gap, Releasable, Visitor }
 import ../../src/kiln
+import ./closed_notice { ClosedNotice }
 import ./firing_row { FiringRow }
 import ./layout { Shell }
 import ./post_firing { PostFiringDialog }
@@ -19,11 +20,16 @@ view TodayScreen() at "/today" in Shell {
   <header>
     <hgroup><h1>"Today"</h1><p>{locale.date(date_of(@today), :full)}</p></hgroup>
   </header>
+  <ClosedNotice reopens_on={@desk.reopens_on} today={@today}/>
   for gap in @desk.gaps { <GapAlert gap={gap} today={@today}/> }
   <div class="columns">
     <section>
       <h2>"Former members who may come in"</h2>
-      if @desk.visitors.is_empty() { <p class="empty">"Nobody has an extra day today."</p> }
+      if @desk.reopens_on is not none {
+        <p class="empty">"Nobody is expected while the studio is closed."</p>
+      } else if @desk.visitors.is_empty() {
+        <p class="empty">"Nobody has an extra day today."</p>
+      }
       <ul class="list visitors">
         for visitor in @desk.visitors { <VisitorRow visitor={visitor}/> }
       </ul>
