@@ -1,6 +1,7 @@
 // A slow, plain model of the studio, written from NOTES.md. It shares no logic with the server, and
 // seasons.tests compares the two. Each change returns whether it's allowed.
-import ../share/days { Day }
+import ../share/days { Day, date_of }
+import ../share/opening { Weekday }
 import ../share/plan { Span, Visit, Window }
 import ../share/pottery { FiringKind, FiringStatus, Stage }
 
@@ -20,8 +21,8 @@ pub data Pot {
   has_missed_firing: Bool = false,  // since it was taken off
 }
 
-// Each step is promised until a day, before any delay is added.
-pub data Notice { last_day: Day, first_given: Day, glaze_until: Day, collect_until: Day }
+// `carried` has the days that the latest change of date kept, for glazing and for collecting.
+pub data Notice { last_day: Day, first_given: Day, carried: (Day, Day)? = none }
 
 // `pots` includes those that have been taken off.
 pub data Locker { pots: List<Pot> = [], notice: Notice? = none, is_released: Bool = false }
@@ -34,7 +35,10 @@ pub data Booking {
   left_out: List<Text> = [],
 }
 
-pub data Ledger { today: Day, lockers: List<Locker>, bookings: List<Booking> = [] }
+pub data Holiday { id: Text, first: Day, last: Day, posted: Day }
+
+// `choices` has each choice of opening days, with the day on which it was made.
+pub data Ledger { today: Day, lockers: List<Locker>, bookings: List<Booking> = [], choices: List<(Day, List<Weekday>)> = [], holidays: List<Holiday> = [] }
 
 pub fn Locker.on_shelf(self) -> List<Pot> { @pots.filter(pot => pot.off_on is none) }
 
@@ -53,6 +57,38 @@ pub fn Pot.fits(self, booking: Booking) -> Bool {
 // ## Days
 
 fn Ledger.is_near(self, day: Day) -> Bool { (day - @today).abs() <= 731 }
+
+// With a notice, this is as if no closure had been posted since that was first given.
+pub fn Ledger.is_open(self, day: Day, notice: Notice? = none) -> Bool {
+  var is_opening_day = true
+  for (chosen_on, weekdays) in @choices {
+    if chosen_on < day { is_opening_day = weekdays.has(Weekday.all[date_of(day).weekday() - 1]) }
+  }
+
+  is_opening_day and not @holidays.any(it => {
+    it.first <= day <= it.last and not (notice is some(given) and it.posted >= given.first_given)
+  })
+}
+
+fn Ledger.open_from(self, day: Day, notice: Notice?) -> Day {
+  if @is_open(day, notice) { day } else { @open_from(day + 1, notice) }
+}
+
+fn Ledger.plus_open_days(self, start: Day, days: Int, notice: Notice?) -> Day {
+  var day = start
+  for _ in 0..days { day = @open_from(day + 1, notice) }
+  day
+}
+
+fn Ledger.allowances_from(self, day: Day, notice: Notice) -> (Day, Day) {
+  (@plus_open_days(day, glazing_days, notice), @plus_open_days(day, collecting_days, notice))
+}
+
+// The days until which glazing and collecting are promised, before any delay is added.
+fn Ledger.promises(self, notice: Notice) -> (Day, Day) {
+  (glaze, collect) = notice.carried else @allowances_from(notice.first_given, notice)
+  (@open_from(max(glaze, notice.last_day), notice), @open_from(max(collect, notice.last_day), notice))
+}
 
 // Looks through the calendar, a day at a time.
 fn Ledger.first_day(self, kind: FiringKind, from: Day, counts: fn(Booking) -> Bool) -> Day? {
@@ -81,14 +117,19 @@ fn Ledger.next_days(self, pot: Pot, notice: Notice, promised: Day, allowance: In
   out_on = out else max(due_on, @today)
   var last = promised
   for day in due_on + 1..=out_on {
-    if day > notice.first_given { last += 1 }
+    if day > notice.first_given and @is_open(day, notice) { last = @open_from(last + 1, notice) }
   }
 
-  @days_after(out, max(allowance, last - out_on))
+  var days = 0
+  for day in out_on + 1..=last {
+    if @is_open(day, notice) { days += 1 }
+  }
+
+  @days_after(out, max(allowance, days))
 }
 
 fn Ledger.days_after(self, start: Day?, days: Int) -> Window {
-  Window { days, span: start.map(day => Span { first: day + 1, last: day + days }) }
+  Window { days, span: start.map(day => Span { first: @open_from(day + 1, none), last: @plus_open_days(day, days, none) }) }
 }
 
 // A pot's days for glazing, and for collecting.
@@ -100,10 +141,10 @@ pub fn Ledger.visits(self, locker: Locker, pot: Pot) -> (Visit, Visit) {
   }
 
   if is_glazed {
-    return (:done, :earned(@next_days(pot, notice, notice.collect_until, collecting_days)))
+    return (:done, :earned(@next_days(pot, notice, @promises(notice).1, collecting_days)))
   }
 
-  glazing = @next_days(pot, notice, notice.glaze_until, glazing_days)
+  glazing = @next_days(pot, notice, @promises(notice).0, glazing_days)
   last =
     glazing.span?.last else return (:earned(glazing), :earned(@days_after(none, collecting_days)))
   if last < @today {
@@ -176,18 +217,15 @@ pub fn Ledger.put_back(edit self, actor: Actor, index: Int) -> Bool {
 pub fn Ledger.leave(edit self, actor: Actor, last_day: Day) -> Bool {
   if @lockers[actor.shelf].is_released or @is_former(actor) { return false }
   if (last_day < @today and not actor.is_staff) or not @is_near(last_day) { return false }
-  var first_given = @today
-  var glaze_until = @today + glazing_days, collect_until = @today + collecting_days
+  var notice = Notice { last_day, first_given: @today }
   if @lockers[actor.shelf].notice is some(earlier) {
     if earlier.last_day == last_day { return true }
-    first_given = earlier.first_given
-    if earlier.glaze_until < glaze_until { glaze_until = earlier.glaze_until }
-    if earlier.collect_until < collect_until { collect_until = earlier.collect_until }
+    (before, afresh) = (@promises(earlier), @allowances_from(@today, earlier))
+    notice.first_given = earlier.first_given
+    notice.carried = (min(before.0, afresh.0), min(before.1, afresh.1))
   }
 
-  if last_day > glaze_until { glaze_until = last_day }
-  if last_day > collect_until { collect_until = last_day }
-  @lockers[actor.shelf].notice = Notice { last_day, first_given, glaze_until, collect_until }
+  @lockers[actor.shelf].notice = notice
   true
 }
 
@@ -250,5 +288,19 @@ pub fn Ledger.finish(edit self, index: Int, unticked: [Text]) -> Bool {
   }
 
   @bookings[index].status = :done
+  true
+}
+
+// ## Changes to the calendar
+
+pub fn Ledger.may_close(self, first: Day, last: Day) -> Bool {
+  if first < @today or last < first or not @is_near(last) { return false }
+  every day in first..last + 1 { not @holidays.any(it => it.first <= day <= it.last) }
+}
+
+pub fn Ledger.call_off(edit self, index: Int) -> Bool {
+  if @holidays[index].last < @today { return false }
+  @holidays[index].last = @today
+  @holidays.retain(it => it.first <= it.last)
   true
 }

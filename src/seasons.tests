@@ -1,18 +1,22 @@
 // Runs the studio at random for a few weeks, on the real server and in the model of ledger.tests.
 // They have to agree on what's allowed, and on every piece's stage and days. A preview has to be
 // refused just if its change is, and otherwise say what then happens. A member has to be told when
-// someone else changes which pieces are on their shelf, or how long they have it.
+// someone else changes which pieces are on their shelf, or how long they have it, and just if a
+// change to the calendar alters their days.
 import calls { Edit, ExportCall, Seen }
 import random
 import server/scenarios { TestClient, kill, move_clock, start }
 import ../share/days { Day, date_of }
+import ../share/opening { Weekday, Weekdays }
+import ../share/plan { Visit }
 import ../share/pottery { Description, FiringKind, Stage }
 import ./account { joined, signed_in }
+import ./closures
 import ./departures
 import ./firings
-import ./helpers { march, own_id, releasing, shelf_of }
+import ./helpers { march, open_on, own_id, releasing, shelf_of }
 import ./kiln
-import ./ledger { Actor, Booking, Ledger, Locker, Pot }
+import ./ledger { Actor, Booking, Holiday, Ledger, Locker, Pot }
 import ./main { play }
 import ./pieces { ShownPiece }
 import ./shelves { ShelfView }
@@ -31,6 +35,9 @@ type Step =
   | cancel
   | move
   | finish
+  | choose_days
+  | close
+  | call_off
   | sleep
   | restart
 
@@ -38,7 +45,8 @@ type Step =
 const mix: List<Step> = [
   :record, :record, :record, :glaze, :glaze, :glaze, :unglaze, :take_off, :put_back, :put_back,
   :leave, :leave, :leave, :stay, :release, :release, :release, :post, :post, :post, :cancel, :move,
-  :finish, :finish, :finish, :finish, :sleep, :sleep, :sleep, :sleep, :restart,
+  :finish, :finish, :finish, :finish, :sleep, :sleep, :sleep, :sleep, :restart, :choose_days,
+  :close, :close, :call_off,
 ]
 
 data Season {
@@ -211,9 +219,76 @@ fn Season.book(edit self, kind: FiringKind, day: Day) {
   @model.bookings.push(Booking { id: posted.id, kind, day })
 }
 
+fn Season.change_calendar(edit self, step: Step) -> (Bool, Bool) {
+  (before, old_model) = (@members.map(it => shelf_of(it)), copy @model)
+  allowed = @act_on_calendar(step)
+  for i, was in before {
+    now = shelf_of(@members[i])
+    (old_visits, new_visits) = (visits_on(was), visits_on(now))
+    expect old_visits.map(it => has_run_out(it, was.today))
+      == new_visits.map(it => has_run_out(it, now.today))
+
+    has_same_days =
+      old_visits.map(it => days_of(it, old_model)) == new_visits.map(it => days_of(it, @model))
+    if has_same_days and was.pieces == now.pieces {
+      expect now.updates == was.updates
+    } else {
+      expect now.updates.size == min(was.updates.size + 1, 10)
+      expect now.updates[1..] == was.updates[..now.updates.size - 1]
+    }
+  }
+
+  allowed
+}
+
+fn visits_on(shelf: ShelfView) -> List<Visit> {
+  shelf.pieces.flat_map(it => [it.plan.glazing, it.plan.collecting].list())
+}
+
+fn has_run_out(visit: Visit, today: Day) -> Bool {
+  visit is :missed or (visit is :earned(window) and window.span is some(span) and span.last < today)
+}
+
+fn days_of(visit: Visit, model: Ledger) -> List<Day> {
+  :earned(window) = visit else return []
+  span = window.span else return []
+  List.filled_by(span.last - span.first + 1, i => span.first + i).filter(day => model.is_open(day))
+}
+
+fn Season.act_on_calendar(edit self, step: Step) -> (Bool, Bool) {
+  if step is :choose_days {
+    kept = Weekday.all[@dice.below(7)]
+    weekdays: Weekdays = Weekday.all.filter(it => it == kept or @dice.below(3) > 0)
+    open_on(@staff, weekdays)
+    @model.choices.push((@model.today, weekdays))
+    return (true, true)
+  }
+
+  if step is :call_off {
+    if @model.holidays.is_empty() { return (false, false) }
+    index = @model.holidays.size - 1 - @dice.below(min(2, @model.holidays.size))
+    is_saved = works(@staff, Server.closures.call_off(@model.holidays[index].id))
+    return (is_saved, @model.call_off(index))
+  }
+
+  (first, last) = (@draw_day(7), @draw_day(9))
+  allowed = (
+    works(@staff, Server.closures.post(date_of(first), date_of(last), "")),
+    @model.may_close(first, last),
+  )
+  if allowed.0 {
+    listed = @staff.send(Server.closures.timetable()).closures
+    id = listed.first_where(it => it.first == first)?.id else panic("it isn't posted")
+    @model.holidays.push(Holiday { id, first, last, posted: @model.today })
+  }
+
+  allowed
+}
+
 fn Season.take_step(edit self, step: Step) -> Bool {
   (on_server, in_model) = match step {
     :post | :cancel | :move | :finish => @change_kiln(step)
+    :choose_days | :close | :call_off => @change_calendar(step)
     :sleep => {
       // Everyone would be signed out after 30 days.
       days = min(1, march(29) - @model.today)
@@ -250,7 +325,7 @@ fn Season.compare(self) {
 // Returns the steps that were allowed.
 fn run_season(seed: Int) -> Set<Step> {
   var season = Season(seed), allowed = Set<Step>()
-  for _ in 0..250 {
+  for _ in 0..280 {
     step = mix[season.dice.below(mix.size)]
     if season.take_step(step) { allowed.add(step) }
     season.compare()
