@@ -184,3 +184,38 @@ pub proof fn every_day_counts_if_never_closed(calendar: Calendar, day: Int, noti
     every_day_counts_if_never_closed(calendar, if day > 0 { day - 1 } else { day + 1 }, notice_on)
   }
 }
+
+// If one way of counting opens on no day that another doesn't, it counts no more days.
+pub proof fn counts_no_more(
+  fewer: Calendar,
+  fewer_notice: Int?,
+  more: Calendar,
+  more_notice: Int?,
+  after: Int,
+  through: Int,
+) {
+  require every day in after + 1..through + 1 {
+    if fewer.opens_on(day, fewer_notice) { more.opens_on(day, more_notice) }
+  }
+
+  decreases max(0, through - after)
+  claim if after <= through {
+    fewer.number(through, fewer_notice) - fewer.number(after, fewer_notice)
+      <= more.number(through, more_notice) - more.number(after, more_notice)
+  }
+
+  if after < through {
+    counts_no_more(fewer, fewer_notice, more, more_notice, after, through - 1)
+    open_day_takes_next_number(fewer, through, fewer_notice)
+    open_day_takes_next_number(more, through, more_notice)
+  }
+}
+
+pub proof fn made_up_days_count_too(calendar: Calendar, notice_on: Int, after: Int, through: Int) {
+  claim if after <= through {
+    calendar.number(through, none) - calendar.number(after, none)
+      <= calendar.number(through, notice_on) - calendar.number(after, notice_on)
+  }
+
+  counts_no_more(calendar, none, calendar, notice_on, after, through)
+}

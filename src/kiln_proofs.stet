@@ -1,9 +1,13 @@
 // Carries what model/promises.stet proves of a list of firings over to the saved table of them.
 part of state
 
-// Firings have been canceled or posted, and the shelves and the settings are as they were.
+spec fn has_same_calendar(before: State, after: State) -> Bool {
+  after.studio == before.studio and identical(after.closures, before.closures)
+}
+
+// Firings have been canceled or posted, and the shelves and the calendar are as they were.
 pub spec fn only_reschedules(before: State, after: State) -> Bool {
-  after.studio == before.studio and identical(after.shelves, before.shelves) and every id: Text {
+  has_same_calendar(before, after) and identical(after.shelves, before.shelves) and every id: Text {
     if before.firings.row(id) is some(was) {
       after.firings.row(id) == was
         or (was.status is :planned and after.firings.row(id) == Firing { ..was, status: :canceled })
@@ -13,7 +17,7 @@ pub spec fn only_reschedules(before: State, after: State) -> Bool {
 
 // One firing, whose day has come, has been marked done, and its pieces have moved on.
 pub spec fn only_fires(before: State, after: State, id: Text, kiln: Kiln) -> Bool {
-  after.studio == before.studio
+  has_same_calendar(before, after)
     and after.firings.differs_only_at(before.firings, id)
     and before.firings.row(id) is some(posted)
     and posted.status is :planned
@@ -42,7 +46,7 @@ spec fn lists_firings(kiln: Kiln, db: State) -> Bool {
 
 proof fn kiln_keeps_days(before: State, after: State, was: Kiln, now: Kiln, owner_id: Text) {
   require lists_firings(was, before) and lists_firings(now, after)
-  require if after.studio == before.studio {
+  require if has_same_calendar(before, after) {
     now.today == was.today and identical(now.calendar, was.calendar)
   }
 

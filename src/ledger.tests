@@ -38,7 +38,13 @@ pub data Booking {
 pub data Holiday { id: Text, first: Day, last: Day, posted: Day }
 
 // `choices` has each choice of opening days, with the day on which it was made.
-pub data Ledger { today: Day, lockers: List<Locker>, bookings: List<Booking> = [], choices: List<(Day, List<Weekday>)> = [], holidays: List<Holiday> = [] }
+pub data Ledger {
+  today: Day,
+  lockers: List<Locker>,
+  bookings: List<Booking> = [],
+  choices: List<(Day, List<Weekday>)> = [],
+  holidays: List<Holiday> = [],
+}
 
 pub fn Locker.on_shelf(self) -> List<Pot> { @pots.filter(pot => pot.off_on is none) }
 
@@ -62,7 +68,9 @@ fn Ledger.is_near(self, day: Day) -> Bool { (day - @today).abs() <= 731 }
 pub fn Ledger.is_open(self, day: Day, notice: Notice? = none) -> Bool {
   var is_opening_day = true
   for (chosen_on, weekdays) in @choices {
-    if chosen_on < day { is_opening_day = weekdays.has(Weekday.all[date_of(day).weekday() - 1]) }
+    if chosen_on < day {
+      is_opening_day = weekdays.has(Weekday.all[date_of(day).weekday() - 1])
+    }
   }
 
   is_opening_day and not @holidays.any(it => {
@@ -87,7 +95,10 @@ fn Ledger.allowances_from(self, day: Day, notice: Notice) -> (Day, Day) {
 // The days until which glazing and collecting are promised, before any delay is added.
 fn Ledger.promises(self, notice: Notice) -> (Day, Day) {
   (glaze, collect) = notice.carried else @allowances_from(notice.first_given, notice)
-  (@open_from(max(glaze, notice.last_day), notice), @open_from(max(collect, notice.last_day), notice))
+  (
+    @open_from(max(glaze, notice.last_day), notice),
+    @open_from(max(collect, notice.last_day), notice),
+  )
 }
 
 // Looks through the calendar, a day at a time.
@@ -129,7 +140,13 @@ fn Ledger.next_days(self, pot: Pot, notice: Notice, promised: Day, allowance: In
 }
 
 fn Ledger.days_after(self, start: Day?, days: Int) -> Window {
-  Window { days, span: start.map(day => Span { first: @open_from(day + 1, none), last: @plus_open_days(day, days, none) }) }
+  Window {
+    days,
+    span: start.map(day => Span {
+      first: @open_from(day + 1, none),
+      last: @plus_open_days(day, days, none),
+    }),
+  }
 }
 
 // A pot's days for glazing, and for collecting.

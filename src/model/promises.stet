@@ -10,7 +10,7 @@ import ./leaving { Leaving }
 import ./limits { counted, days_for, is_change_of_date, promised }
 import ./piece { Piece }
 import ./planner { plan_for }
-import ./shelf { Shelf }
+import ./shelf { Shelf, needed_until }
 
 pub proof fn only_earlier_pieces_earn_days(piece: Piece, leaving: Leaving, kiln: Kiln) {
   spec plan = plan_for(piece, leaving, kiln)
@@ -32,6 +32,10 @@ pub proof fn each_step_gets_its_allowance(piece: Piece, leaving: Leaving, kiln: 
         and kiln.today > leaving.last_day
         and kiln.calendar.number(kiln.today - 1, none)
           >= kiln.calendar.number(fired.on, none) + leaving.allowance.glazing)
+  }
+
+  if piece.progress is :bisqued(fired) {
+    opening.made_up_days_count_too(kiln.calendar, leaving.given_on, fired.on, kiln.today - 1)
   }
 }
 
@@ -287,7 +291,24 @@ pub proof fn leaving_sooner_gains_nothing(was: Shelf, now: Shelf, kiln: Kiln) {
     } by {
       leaving_sooner_puts_off_no_deadline(piece, earlier, leaving, kiln)
     }
+
+    prove every piece in was.pieces { is_needed_no_longer(piece, earlier, leaving, kiln) } by {
+      leaving_sooner_holds_no_longer(piece, earlier, leaving, kiln)
+    }
   }
+}
+
+spec fn is_needed_no_longer(piece: Piece, was: Leaving, now: Leaving, kiln: Kiln) -> Bool {
+  if needed_until(piece, was, kiln) is some(old_last) {
+    needed_until(piece, now, kiln) is some(last) and last <= max(old_last, was.last_day)
+  }
+}
+
+proof fn leaving_sooner_holds_no_longer(piece: Piece, was: Leaving, now: Leaving, kiln: Kiln) {
+  require is_brought_forward(was, now, kiln)
+  claim is_needed_no_longer(piece, was, now, kiln)
+
+  leaving_sooner_puts_off_no_deadline(piece, was, now, kiln)
 }
 
 // ## Clearing a shelf

@@ -75,7 +75,7 @@ pub fn Shelf.clear_on(self, kiln: Kiln) -> Day? {
 }
 
 // The last day on which a piece needs its shelf, if that's known.
-fn needed_until(piece: Piece, leaving: Leaving, kiln: Kiln) -> Day? {
+pub fn needed_until(piece: Piece, leaving: Leaving, kiln: Kiln) -> Day? {
   plan = plan_for(piece, leaving, kiln)
   if plan.collecting is :earned(window) { return window.last() }
 
