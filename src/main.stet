@@ -13,8 +13,9 @@ import server/http
 import server/private_rows
 import server/saved_state
 import ./access
-import ./model/limits    // so that a release proves them
-import ./model/promises  // and these
+import ./model/limits  // A release only proves these three if they're imported.
+import ./model/open_days
+import ./model/promises
 import ./people
 import ./privacy
 import ./routes

@@ -182,3 +182,29 @@ pub fn gains_nothing_by_leaving_sooner(was: Shelf, now: Shelf, kiln: Kiln) -> Bo
   old_day = was.clear_on(kiln) else return keeps_deadlines
   keeps_deadlines and now.clear_on(kiln) is some(day) and day <= old_day
 }
+
+// ## Posting a closure
+
+// A step can lose its dates, if it no longer has a firing to follow.
+fn ends_no_sooner(was: Visit, now: Visit) -> Bool {
+  :earned(earlier) = was else return true
+  :earned(window) = now else return false
+  last = window.last() else return true
+  earlier.last() is some(old_last) and old_last <= last
+}
+
+pub fn has_no_sooner_deadline(was: Plan, now: Plan) -> Bool {
+  ends_no_sooner(was.glazing, now.glazing) and ends_no_sooner(was.collecting, now.collecting)
+}
+
+// No piece has fewer days, and neither a deadline nor the day for clearing the shelf is sooner.
+pub fn loses_nothing(shelf: Shelf, before: Kiln, after: Kiln) -> Bool {
+  leaving = shelf.leaving else return true
+  keeps_plans = every _, piece in shelf.pieces {
+    (was, now) = (plan_for(piece, leaving, before), plan_for(piece, leaving, after))
+    has_as_many_days(was, now) and has_no_sooner_deadline(was, now)
+  }
+
+  day = shelf.clear_on(after) else return keeps_plans
+  keeps_plans and shelf.clear_on(before) is some(old_day) and old_day <= day
+}

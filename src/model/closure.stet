@@ -8,6 +8,15 @@ pub fn Closure.overlaps(self, first: Day, last: Day) -> Bool { @first <= last an
 
 // Each day that one of these covers, with the day on which that one was posted.
 pub fn closed_days(closures: [Closure]) -> Map<Day, Day> {
+  claim every day: Day {
+    match result.get(day) {
+      some(posted_on) => any it in closures {
+        it.first <= day <= it.last and it.posted_on == posted_on
+      }
+      none => every it in closures { not (it.first <= day <= it.last) }
+    }
+  }
+
   var closed = Map<Day, Day>()
   for closure in closures {
     for day in closure.first..closure.last + 1 { closed[day] = closure.posted_on }
