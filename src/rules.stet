@@ -54,6 +54,48 @@ fn nobody_gains_by_leaving_sooner(before: State, after: State, now: Moment) -> B
   })
 }
 
+// ## Opening days and closures
+
+// Today stays as it is too, except that a new closure can cover it.
+fn past_days_stay(before: State, after: State, now: Moment) -> Bool {
+  (old_openings, new_openings) = (before.studio.openings, after.studio.openings)
+  if new_openings != old_openings {
+    today = before.today(now)
+    if new_openings.filter(it => it.from <= today) != old_openings.filter(it => it.from <= today) {
+      return false
+    }
+  }
+
+  after.closures.all_changes(before.closures, (_, old_row, new_row) => {
+    today = before.today(now)
+    posted = old_row else return new_row is some(added) and added.first >= today
+    kept = new_row else return posted.first > today
+    posted.last >= today
+      and kept.last == today
+      and (kept.first, kept.posted_on) == (posted.first, posted.posted_on)
+  })
+}
+
+fn closures_are_apart(before: State, after: State) -> Bool {
+  after.closures.all_changes(before.closures, (_, _, row) => {
+    closure = row else return true
+    after.closures.all()
+        .values()
+        .count(it => max(it.first, closure.first) <= min(it.last, closure.last))
+      == 1
+  })
+}
+
+fn closing_takes_nothing(before: State, after: State, now: Moment) -> Bool {
+  none_is_new = after.closures.all_changes(before.closures, (_, old_row, _) => old_row is not none)
+  if none_is_new { return true }
+
+  (old_kiln, new_kiln) = (before.kiln(now), after.kiln(now))
+  before.shelves.all()
+    .keys()
+    .all(id => changes.loses_nothing(opened(before.shelves.get(id)), old_kiln, new_kiln))
+}
+
 // ## Releasing a shelf
 
 fn is_release(old_shelf: Shelf, new_shelf: Shelf) -> Bool {

@@ -138,6 +138,17 @@ pub State is saved_state.Stored {
     kept_deadlines = tx.keeps_rule("an earlier last day makes no deadline later", none_later)
     proved require kept_deadlines
 
+    // ## Opening days and closures
+    tx.guard_rule(
+      "a day that has passed stays open or closed",
+      past_days_stay(before, after, tx.now),
+    )
+    tx.guard_rule("no two closures overlap", closures_are_apart(before, after))
+    tx.guard_rule(
+      "a new closure takes nothing from anyone",
+      closing_takes_nothing(before, after, tx.now),
+    )
+
     // ## Releasing a shelf
     kiln_first = releases_wait_for_kiln(before, after)
     kept_waiting = tx.keeps_rule("no shelf is released while a piece awaits a firing", kiln_first)

@@ -27,6 +27,7 @@ fn broken_rule(user_id: Str, role: Int, shelf: Shelf, make_edit: fn(edit State))
   before.firings.insert("canceled", Firing { kind: :glaze, day: 11, status: :canceled })
   before.firings.insert("done", Firing { kind: :bisque, day: 1, status: :done, left_out: ["jar"] })
   before.firings.insert("done too", Firing { kind: :glaze, day: 1, status: :done })
+  before.closures.insert("over", Closure { first: -9, last: -5, posted_on: -9 })
   before.save_shelf("ann", shelf)
   var after = copy before, tx = saved_state.fake_tx(user_id, Moment.epoch() + 240h, role)
   make_edit(edit after)
@@ -210,6 +211,38 @@ test "only what staff do is reported to a member" {
   update = Private("ann", Update { on: 10, headline: "Hello", lines: [] })
   expect is_allowed("sam", Role.staff.rank(), current => current.updates.put(("ann", "1"), update))
   expect not is_allowed("bo", current => current.updates.put(("ann", "1"), update))
+}
+
+// ## Opening days and closures
+
+fn objection_to_calendar(make_edit: fn(edit State)) -> Text? {
+  shelf = Shelf { ..mug_at(:finished(just_now)), leaving: leaving_on(30) }
+  broken_rule("ada", Role.admin.rank(), shelf, make_edit)
+}
+
+fn objection_to_closure(first: Day, last: Day, posted_on: Day = 10, id: Str = "new") -> Text? {
+  objection_to_calendar(it => it.closures.put(id, Closure { first, last, posted_on }))
+}
+
+test "a day that has passed stays open or closed" {
+  stays = "a day that has passed stays open or closed"
+  expect objection_to_calendar(it => it.studio.open_on([:monday], 10)) is none
+  expect objection_to_calendar(it => it.studio.open_on([:monday], 9)) == stays
+  expect objection_to_closure(10, 12) is none and objection_to_closure(9, 12) == stays
+  expect objection_to_closure(-9, each(-6, 10), posted_on: -9, id: "over") == stays
+  expect objection_to_calendar(it => it.closures.remove("over")) == stays
+}
+
+test "no two closures overlap" {
+  expect objection_to_calendar(it => {
+    it.closures.put("one", Closure { first: 12, last: 15, posted_on: 10 })
+    it.closures.put("other", Closure { first: 15, last: 18, posted_on: 10 })
+  }) == "no two closures overlap"
+}
+
+test "a new closure takes nothing from anyone, as it would if it were dated before their notice" {
+  expect objection_to_closure(12, 15, posted_on: 0) is none
+  expect objection_to_closure(12, 15, posted_on: -1) == "a new closure takes nothing from anyone"
 }
 
 // ## Each piece's stage
