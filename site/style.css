@@ -23,6 +23,11 @@ main section { border-top-color: var(--border) }
 .list h3 { margin: 0 }
 
 .account-link { display: flex; align-items: center; gap: .5rem; color: inherit; text-decoration: none }
+@media (40rem <= width < 64rem) {
+  .shell > header { flex-wrap: wrap }
+  .shell > header nav svg, .account-link .wide-only { display: none }
+}
+.weekdays { display: grid; grid-template-columns: repeat(auto-fill, minmax(8.5rem, 1fr)); gap: .5rem }
 .short-form { max-width: 30rem }
 .form-dialog { width: 32rem }
 .form-dialog > h2 { margin-bottom: 1rem }

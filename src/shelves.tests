@@ -192,6 +192,12 @@ test "every screen fits a phone, even with the longest names" {
       tab.visit(path)
       expect not tab.overflows_horizontally(css("html"))
     }
+
+    // An admin's header has the most links.
+    for width in [650, 800, 1030] {
+      tab.resize(width, 740)
+      expect not tab.overflows_horizontally(css("html"))
+    }
   })
 }
 

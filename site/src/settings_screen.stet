@@ -28,7 +28,7 @@ view SettingsScreen() at "/settings" in Shell {
     <hgroup>
       <h2>"Time to finish"</h2>
       <p class="muted">
-        "The fewest days that a departing member gets once a piece is out of the kiln. Anyone who has already given a leaving date keeps the numbers that they had."
+        "The fewest open days that a departing member gets once a piece is out of the kiln. Anyone who has already given a leaving date keeps the numbers that they had."
       </p>
     </hgroup>
     <div class="field-pair">
@@ -74,7 +74,7 @@ view OpeningDaysForm(saved: Weekdays) {
         "Only these count for glazing and collecting. A change applies to everyone from tomorrow, and members whose plans change are told."
       </p>
     </hgroup>
-    <div class="row" role="group" aria-label="Opening days">
+    <div class="weekdays" role="group" aria-label="Opening days">
       for weekday in Weekday.all {
         <label>
           <input type="checkbox" value={weekday.name} checked={edit @draft}/> {weekday.title}
