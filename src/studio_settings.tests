@@ -167,6 +167,11 @@ test "only an admin chooses the opening days, and has to choose one" with test_t
     choosing = Server.studio_settings.set_opening_days(Edit.of(usual, [:monday]))
     expect sam.send(choosing) fails e and e.kind is :forbidden
 
+    // Counting open days would never end, so the server doesn't leave this to the page.
+    no_days = `{"change":{"was":["monday"],"now":[]}}`
+    refusal = admin.post("/_calls/studio_settings/set_opening_days", no_days)
+    expect refusal.status() == 400 and refusal.contains("Choose at least one day.")
+
     tab = admin.open_tab("/settings")
     for weekday in Weekday.all { tab.click(weekday.title) }
     tab.click("Save the opening days")
