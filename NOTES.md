@@ -47,6 +47,7 @@ There are none.
 - A piece is delayed from the first firing that it could have been in until it comes out, whether that firing is canceled, is moved, is marked done late, or leaves the piece out. A firing that was canceled before the piece was recorded counts too.
 - The open days of a delay that come after the day on which the leaving date was first given are added to the promised day, for either firing. Changing the date doesn't move that day.
 - A closure is made up if it was posted on or after the day on which the leaving date was first given. That member's promises, and each step's number of days, are worked out as if it weren't there, and the step runs for that many days that are really open. A closure that was posted earlier isn't made up.
+- A closure can put a piece's glazing days past the last glaze firing that's posted. Its collecting days then have no dates, and its shelf no day for clearing, until another is posted.
 - If a new time zone has put the studio's day back to before someone's notice, a closure counts as posted on the day of that notice, so that rule 15 holds.
 - Plans follow the opening days and closures as they now stand, so opening more often or calling off a closure can bring dates forward. Opening less often can leave a step with fewer days, but never fewer than its allowance.
 - A piece that misses a firing by being off its shelf begins its wait again on the day that it's put back, as a new piece would. A firing on the day that its wait began doesn't count. Any other piece is put back as it was.
