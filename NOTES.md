@@ -1,7 +1,7 @@
 # Notes
 
 ## Open questions for the owner
-There are none.
+- Should a former member be able to add more like a piece that they began before their last day? The ticket gives "Add more like this" to every piece's owner, but the new pieces would have that start date and earn days, which rule 5 forbids. So for now they're refused, and told to ask staff, who can.
 
 ## Rules that always hold
 1. Only a piece that was begun on or before its owner's last day earns extra days.
@@ -20,10 +20,12 @@ There are none.
 14. Every day that's given for glazing or collecting is an open day, and each step of a piece that earns days has its whole allowance of them.
 15. Posting a closure never leaves a piece with fewer days, and never brings a deadline or a day for clearing forward.
 16. No change to opening days or closures alters a day that has passed, ends a step that's still running today, or brings back one that has run out.
+17. When more pieces like one on a shelf are asked for, either all of them are added, or none is.
+18. Adding pieces changes no piece that was already on a shelf, nor its plan.
 
 ## Who may do what
 - **A visitor** can only sign in or join. Anyone may create an account.
-- **A member** sees the kiln dates, the opening days, the closures that aren't over, and their own shelf. They record pieces, mark them glazed, take them off the shelf, and give, change or withdraw their leaving date.
+- **A member** sees the kiln dates, the opening days, the closures that aren't over, and their own shelf. They record pieces, add more like one that's on the shelf, mark them glazed, take them off the shelf, and give, change or withdraw their leaving date.
 - **Staff** can do all that for any member. They also run the kiln, post and call off closures, label and release shelves, welcome a former member back, and invite or disable members.
 - **An admin** can also give roles, choose the opening days and change the settings.
 
@@ -72,6 +74,16 @@ There are none.
 - A shelf holds at most 200 pieces. It remembers the last 200 that left it, which can be put back until it's released. A former member can only put one back on the day that it was taken off.
 - A piece that was begun after the last day holds its shelf until it's fired or taken off.
 - A shelf can be cleared from the calendar day after the last thing that holds it.
+- A shelf's calendar shows at most ten weeks. If a day for glazing or collecting, a firing or the day for clearing comes after its end, it says that the plan runs on. A step that has no dates yet doesn't count.
 - Releasing a shelf records what's still on it as left behind, and frees its label. No two shelves in use share a label.
 - An invitation can't be deleted while there are pieces on that person's shelf.
 - A member is told, on their shelf and by email, when posting, finishing or canceling a firing changes the plan for one of their pieces, and likewise when opening days change or a closure is posted or called off. A step that keeps its first and last day, but has other open days between them, has changed too. They're also told when staff change their leaving date, take a piece off their shelf or release it. When staff put a piece back, they're told its plan, and the day for clearing if they're leaving. Nobody is told of what they do themselves. The shelf shows the latest ten updates.
+
+### Adding more like a piece
+- From 1 to 20 pieces can be added at once, like a piece at any stage. They go on the end of the shelf, in order, and nobody is told.
+- Each has the shape, note, start date and stage that the original has when the request is saved. It's planned like a piece that's recorded that day, so it gets nothing from a delay that the original had.
+- Its name is the original's, a space and the lowest number from 2 that gives a name which no piece on that shelf has. A space and digits at the end of the original's name are replaced. If the name would be over 60 characters, the end is cut off the part before the space.
+- Names are compared exactly as they were typed, so "mug 2" doesn't rule out "Mug 2". Nor does a piece that has left the shelf.
+- None is added if they wouldn't all fit, and the refusal says how many would. None is added if the original has left the shelf.
+- A former member can only add more like a piece that was begun after their last day (rule 5).
+- If a new time zone has put the studio's day back to before the original's start date, none can be added until that day comes, since a new piece's start date can't be in the future.
