@@ -5,6 +5,7 @@ import server/backend { User }
 import server/private_rows
 import ../share/days { Day }
 import ../share/plan { Plan }
+import ./model/piece { Piece }
 import ./model/shelf { PastPiece, Shelf }
 import ./roles { Role }
 import ./state { State, Update }
@@ -98,11 +99,24 @@ pub fn check_may_leave_on(user: User, last_day: Day, today: Day) {
 }
 
 // Otherwise a former member could earn days for a new piece by giving it an earlier date.
+fn may_record(user: User, held: Shelf, begun_on: Day, today: Day) -> Bool {
+  is_staff(user) or not (held.leaving is some(leaving) and begun_on <= leaving.last_day < today)
+}
+
 pub fn check_may_record(user: User, held: Shelf, begun_on: Day, today: Day) {
-  if held.leaving is some(leaving) and begun_on <= leaving.last_day < today and not is_staff(user) {
+  if not may_record(user, held, begun_on, today) {
     fail calls.invalid(
       "Your membership has ended. Ask staff to record a piece that you began before then.",
       field: "begun",
+    )
+  }
+}
+
+// The new pieces would have the original's start date, so this is the same as recording them.
+pub fn check_may_add_like(user: User, held: Shelf, original: Piece, today: Day) {
+  if not may_record(user, held, original.begun_on, today) {
+    fail calls.forbidden(
+      "Your membership has ended. Ask staff to add more like a piece that you began before then."
     )
   }
 }

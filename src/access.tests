@@ -106,6 +106,7 @@ fn use_shelf(member: TestClient, name: Str) {
   _ = member.send(Server.pieces.describe(owner_id, mug, renaming))
   member.send(Server.pieces.mark_glazed(owner_id, mug))
   member.send(Server.pieces.mark_unglazed(owner_id, mug))
+  member.send(Server.pieces.add_like(owner_id, mug, 1))
   take_off_piece(member, "{name} cup", :collected)
   member.send(Server.pieces.put_back(owner_id, mug))
   _ = record_piece(member, "{name} bowl", :raw)

@@ -12,7 +12,7 @@ import ./closures
 import ./departures
 import ./firings
 import ./kiln
-import ./pieces
+import ./pieces { HowMany }
 import ./shelves { PlannedPiece, ShelfView }
 import ./studio_settings
 import ./upkeep { ShownShelf }
@@ -94,6 +94,15 @@ pub fn piece_named(member: TestClient, name: Str) -> PlannedPiece {
 // Returns the piece's id.
 pub fn record_piece(member: TestClient, name: Str, stage: Stage, begun_on: Day = march(1)) -> Text {
   member.send(Server.pieces.record(own_id(member), Description { name }, stage, date_of(begun_on)))
+}
+
+// The call that would add more like one of a member's pieces.
+pub fn adding_like(member: TestClient, name: Str, count: HowMany) -> ExportCall<()> {
+  Server.pieces.add_like(own_id(member), piece_named(member, name).shown.id, count)
+}
+
+pub fn names_on_shelf(member: TestClient) -> List<Text> {
+  shelf_of(member).pieces.map(it => Text(it.shown.description.name))
 }
 
 pub fn take_off_piece(member: TestClient, name: Str, outcome: Outcome) {

@@ -2,6 +2,7 @@
 import calls { Edit, Seen }
 import time
 import server/backend { Tx, User }
+import ../share/days { day_text }
 import ../share/pottery { Description, Outcome, Stage }
 import ./access
 import ./dates
@@ -13,6 +14,8 @@ import ./model/shelf { Shelf, max_pieces }
 import ./model/wording
 import ./news
 import ./state { State }
+
+pub type HowMany = Int where 1 <= it <= 20, "Choose from 1 to 20."
 
 // A piece as someone saw it when they decided to take it off the shelf.
 pub data ShownPiece { id: Text, description: Description, stage: Stage }
@@ -47,6 +50,31 @@ export mutation record(
   shelf.add(Piece { id, description, begun_on, progress: progress_at(stage, today) })
   db.save_shelf(owner_id, shelf)
   id
+}
+
+// This takes an id and not a `Seen`, since the new pieces are like the original as it's now saved.
+export mutation add_like(
+  user: User,
+  edit db: State,
+  edit tx: Tx,
+  owner_id: Text,
+  id: Text,
+  count: HowMany,
+) {
+  var shelf = access.shelf_in_use(db, user, owner_id)
+  (original, today) = (copy shelf.pieces[position_of(shelf, id)], db.today(tx.now))
+  access.check_may_add_like(user, shelf, original, today)
+
+  // A new time zone can put the studio's day back.
+  if original.begun_on > today {
+    fail calls.invalid(
+      "That piece's start date, {day_text(original.begun_on)}, hasn't come yet in the studio's time zone. Add more then."
+    )
+  }
+
+  check_would_fit(shelf, count)
+  shelf.add_like(original, List.filled_by(count, _ => tx.new_id()), today)
+  db.save_shelf(owner_id, shelf)
 }
 
 export mutation describe(
@@ -180,5 +208,15 @@ fn position_of(shelf: Shelf, id: Str) -> Int {
 fn check_has_room(shelf: Shelf) {
   if shelf.pieces.size >= max_pieces {
     fail calls.invalid("A shelf holds {max_pieces} pieces. Take some off it first.")
+  }
+}
+
+fn check_would_fit(shelf: Shelf, count: HowMany) {
+  room = max_pieces - shelf.pieces.size
+  if count > room {
+    fitting = if room > 0 { "only {room} more" } else { "no more" }
+    fail calls.invalid(
+      "A shelf holds {max_pieces} pieces, so {fitting} would fit. None were added."
+    )
   }
 }

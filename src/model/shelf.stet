@@ -9,7 +9,8 @@ import ./changes {
 import ./firing { Firing, Kiln }
 import ./leaving { Leaving }
 import ./limits { is_change_of_date, is_first_notice }
-import ./piece { Fired, Piece, Progress }
+import ./naming
+import ./piece { Fired, Piece, Progress, progress_at }
 import ./planner { plan_for }
 import ./promises
 import ./studio { Allowance }
@@ -34,6 +35,8 @@ pub fn Shelf.last_day(self) -> Day? { @leaving?.last_day }
 pub fn Shelf.membership_has_ended(self, today: Day) -> Bool {
   @leaving is some(leaving) and leaving.last_day < today
 }
+
+fn Shelf.names(self) -> Set<Text> { Set.of(@pieces.map(piece => Text(piece.description.name))) }
 
 pub fn Shelf.plans(self, kiln: Kiln) -> List<Plan> {
   @pieces.map(piece => plan_for(piece, @leaving, kiln))
@@ -128,6 +131,19 @@ pub fn Shelf.add(edit self, take piece: Piece) {
   }
 
   @pieces.push(piece)
+}
+
+// Adds a piece for each id. They're recorded `today`, so they get nothing from the original's wait.
+pub fn Shelf.add_like(edit self, original: Piece, ids: [Text], today: Day) {
+  for id in ids {
+    name = naming.next_name(original.description.name, @names())
+    @add(Piece {
+      id,
+      description: Description { ..original.description, name },
+      begun_on: original.begun_on,
+      progress: progress_at(original.stage(), today),
+    })
+  }
 }
 
 pub fn Shelf.describe(edit self, position: Int, take description: Description) {
