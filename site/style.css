@@ -30,7 +30,7 @@ main section { border-top-color: var(--border) }
 .weekdays { display: grid; grid-template-columns: repeat(auto-fill, minmax(8.5rem, 1fr)); gap: .5rem }
 .short-form { max-width: 30rem }
 .form-dialog { width: 32rem }
-.form-dialog > h2 { margin-bottom: 1rem }
+.form-dialog > h2 { margin-bottom: 1rem; overflow-wrap: anywhere }
 .field-pair { display: grid; grid-template-columns: repeat(auto-fit, minmax(11rem, 1fr)); gap: 1rem; align-items: start }
 
 .with-aside { display: grid; gap: 1.5rem; align-items: start; margin-top: 1.5rem }

@@ -6,7 +6,7 @@ import ../share/pottery { Stage }
 import ./account { joined, signed_in }
 import ./helpers {
   close_studio, open_on, firing_on, leave_on, march, own_id, skip_days, post_firing, record_piece,
-  shelf_of, steps_shown,
+  shelf_of, steps_shown, names_on_shelf, take_off_piece,
 }
 import ./main { play }
 import ./closures
@@ -84,6 +84,85 @@ test "a piece is recorded once, whatever the network does" {
     tab.click("Put it on the shelf")
     wait(45s)
     expect shelf_of(ann).pieces.size == 1
+  })
+}
+
+test "its owner or staff add more like a piece, at any stage" {
+  play(() => {
+    (sam, ann) = (signed_in("admin"), joined("ann"))
+    stage = Stage.all[each(0..4)]
+    _ = (record_piece(ann, "Mug", stage), record_piece(ann, "Bowl", :raw))
+    tab = if each(true, false) {
+      ann.open_tab("/shelf")
+    } else {
+      sam.open_tab("/shelves/{own_id(ann)}")
+    }
+
+    tab.click("More for Mug")
+    tab.click("Add more like this")
+    expect tab.is_visible("Add more like Mug") and tab.value("How many") == "1"
+    tab.type("How many", "2")
+    tab.click("Add")
+    expect tab.texts(css(".piece h3")) == ["Mug", "Bowl", "Mug 2", "Mug 3"]
+    expect tab.is_visible("Added 2 pieces at the end of the shelf.")
+      and tab.count(css("dialog")) == 0
+    expect shelf_of(ann).pieces.map(it => it.shown.stage) == [stage, :raw, stage, stage]
+
+    tab.click("More for Mug 2")
+    tab.click("Add more like this")
+    tab.click("Add")
+    expect tab.texts(css(".piece h3")) == ["Mug", "Bowl", "Mug 2", "Mug 3", "Mug 4"]
+  })
+}
+
+test "the form for adding more takes 1 to 20, and starts at 1 again" {
+  play(() => {
+    ann = joined("ann")
+    _ = record_piece(ann, "Mug", :raw)
+    tab = ann.open_tab("/shelf")
+    tab.click("More for Mug")
+    tab.click("Add more like this")
+    tab.type("How many", each("0", "21", "1.5", ""))
+    tab.click("Add")
+    expect tab.count(css("dialog .field-error")) == 1 and names_on_shelf(ann) == ["Mug"]
+
+    tab.click("Never mind")
+    tab.click("More for Mug")
+    tab.click("Add more like this")
+    expect tab.value("How many") == "1"
+    tab.type("How many", "20")
+    tab.click("Add")
+    expect tab.is_visible("21 pieces")
+  })
+}
+
+test "the form for adding more says so if the original has left the shelf meanwhile" {
+  play(() => {
+    ann = joined("ann")
+    _ = record_piece(ann, "Mug", :finished)
+    tab = ann.open_tab("/shelf")
+    tab.click("More for Mug")
+    tab.click("Add more like this")
+    take_off_piece(ann, "Mug", :collected)
+    wait(3s)
+    expect tab.count(css(".piece")) == 0
+    tab.click("Add")
+    expect tab.has_text(css("dialog"), "That piece is no longer on the shelf.")
+    expect shelf_of(ann).pieces.is_empty()
+  })
+}
+
+test "more are added once, whatever the network does" {
+  play(() => {
+    ann = joined("ann")
+    _ = record_piece(ann, "Mug", :raw)
+    tab = ann.open_tab("/shelf")
+    tab.click("More for Mug")
+    tab.click("Add more like this")
+    tab.set_network(each(:lost_request(1), :lost_reply(1), :repeat(5s)))
+    tab.click("Add")
+    wait(45s)
+    expect names_on_shelf(ann) == ["Mug", "Mug 2"]
   })
 }
 
@@ -192,6 +271,12 @@ test "every screen fits a phone, even with the longest names" {
       tab.visit(path)
       expect not tab.overflows_horizontally(css("html"))
     }
+
+    tab.visit("/shelves/{shelf}")
+    tab.click("More for {"W".repeat(60)}")
+    tab.click("Add more like this")
+    expect not tab.overflows_horizontally(css("dialog"))
+    tab.click("Never mind")
 
     // An admin's header has the most links.
     for width in [650, 800, 1030] {

@@ -12,7 +12,13 @@ import ./piece_forms { EditPieceDialog }
 import ./pot { Pot }
 import ./steps { Steps }
 
-pub view PieceCard(owner_id: Text, piece: PlannedPiece, today: Day, calendar: Calendar) {
+pub view PieceCard(
+  owner_id: Text,
+  piece: PlannedPiece,
+  today: Day,
+  calendar: Calendar,
+  on.add_more,
+) {
   live id = piece.shown.id
   live stage = piece.shown.stage
   live description = piece.shown.description
@@ -55,6 +61,7 @@ pub view PieceCard(owner_id: Text, piece: PlannedPiece, today: Day, calendar: Ca
         <Menu class="ghost icon" aria-label="More for {@name}">
           view label() { <Icon name={icons.ellipsis}/> }
           <MenuItem on.click={@is_editing = true}>"Edit"</MenuItem>
+          <MenuItem on.click={on.add_more()}>"Add more like this"</MenuItem>
           if @stage is :glazed {
             <MenuItem on.click={await Server.pieces.mark_unglazed(owner_id, @id)}>
               "It isn't glazed yet"

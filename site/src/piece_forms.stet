@@ -1,8 +1,9 @@
-// The forms for recording a piece and for editing it.
+// The forms for recording a piece, for adding more like it and for editing it.
 import editing { Draft }
+import widgets/toasts
 import ../../share/days { Day, date_of, day_text }
 import ../../share/pottery { Description, Shape, Stage }
-import ../../src/pieces { ShownPiece }
+import ../../src/pieces { HowMany, ShownPiece }
 import ./layout { Field, FormButtons, FormDialog }
 
 pub view RecordPieceDialog(owner_id: Text, today: Day, last_day: Day?, on.close) {
@@ -40,6 +41,25 @@ pub view RecordPieceDialog(owner_id: Text, today: Day, last_day: Day?, on.close)
         </p>
       }
       <FormButtons accept="Put it on the shelf" on.close={on.close()}/>
+    </form>
+  </FormDialog>
+}
+
+pub view AddMoreDialog(owner_id: Text, original: ShownPiece, on.close) {
+  fn add(count: HowMany) {
+    await Server.pieces.add_like(owner_id, original.id, count)
+    added = count.with_noun("piece", "pieces")
+    toasts.show("Added {added} at the end of the shelf.", kind: :success)
+    await on.close()
+  }
+
+  <FormDialog title="Add more like {original.description.name}" on.close={on.close()}>
+    <form key={original.id} on.submit={await add(form)}>
+      <p class="muted">
+        "Each gets this piece's shape, note, start date and stage, and a number after its name."
+      </p>
+      <Field label="How many" name="count" type="number" value="1" min="1" max="20" required/>
+      <FormButtons accept="Add" on.close={on.close()}/>
     </form>
   </FormDialog>
 }

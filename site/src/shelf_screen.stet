@@ -1,14 +1,14 @@
 // A shelf. Members open their own, and staff open anyone's.
 import icons { Icon }
 import ../../share/days { day_text, month_and_day }
-import ../../src/pieces
+import ../../src/pieces { ShownPiece }
 import ../../src/shelves { ShelfView }
 import ./calendar { ExtraDays }
 import ./closed_notice { ClosedNotice }
 import ./layout { Shell }
 import ./leaving_panel { LeavingPanel }
 import ./piece_card { PieceCard }
-import ./piece_forms { RecordPieceDialog }
+import ./piece_forms { AddMoreDialog, RecordPieceDialog }
 import ./pot { Pot }
 import ./staff_tools { LabelButton, ReleaseButton, WelcomeBackButton }
 
@@ -25,6 +25,9 @@ view MembersShelf(owner_id: Text) at "/shelves/{owner_id}" in Shell {
 }
 
 view ShelfPage(shelf: ShelfView) {
+  // This dialog is outside the piece's card, so it can say so if the piece has left the shelf.
+  var adding_like: ShownPiece? = none
+
   <ShelfHeader shelf={shelf}/>
   <ClosedNotice reopens_on={shelf.calendar.reopens_on(shelf.today)} today={shelf.today}/>
   if shelf.released_on is some(day) {
@@ -48,6 +51,7 @@ view ShelfPage(shelf: ShelfView) {
           piece={piece}
           today={shelf.today}
           calendar={shelf.calendar}
+          on.add_more={@adding_like = piece.shown}
         />
       }
       if not shelf.past.is_empty() { <PastPieces shelf={shelf}/> }
@@ -65,6 +69,9 @@ view ShelfPage(shelf: ShelfView) {
       if not shelf.updates.is_empty() { <Updates shelf={shelf}/> }
     </aside>
   </div>
+  if @adding_like is some(original) {
+    <AddMoreDialog owner_id={shelf.owner_id} original={original} on.close={@adding_like = none}/>
+  }
 }
 
 view ShelfHeader(shelf: ShelfView) {
