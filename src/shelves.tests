@@ -6,7 +6,7 @@ import ../share/pottery { Stage }
 import ./account { joined, signed_in }
 import ./helpers {
   close_studio, open_on, firing_on, leave_on, march, own_id, skip_days, post_firing, record_piece,
-  shelf_of, steps_shown, names_on_shelf, take_off_piece,
+  shelf_of, steps_shown, names_on_shelf, take_off_piece, adding_like,
 }
 import ./main { play }
 import ./closures
@@ -314,6 +314,70 @@ test "the calendar for a distant leaving date shows the weeks around it" {
     expect tab.count(css(".day")) == 14 and tab.is_visible("None are needed.")
     expect tab.is_visible(role(:img, "Wed, Jul 28: member"))
     expect tab.is_visible(role(:img, "Thu, Jul 29: shelf cleared"))
+  })
+}
+
+test "a calendar that ends before the plan does says so" {
+  play(() => {
+    (sam, ann) = (signed_in("admin"), joined("ann"))
+    open_on(sam, [:wednesday])
+    _ = record_piece(ann, "Mug", :bisqued)
+    post_firing(sam, :glaze, march(33))
+    leave_on(ann, march(3))
+    tab = ann.open_tab("/shelf")
+    expect tab.texts(css(".runs li")).last() == "Collect Apr 7 – May 19 (7 open days)"
+    expect tab.count(css(".day")) == 70 and tab.is_visible(role(:img, "Sun, May 9: closed"))
+    expect tab.texts(css(".calendar + .runs-on"))
+      == ["The calendar ends on Sun, May 9, but the plan runs on."]
+
+    // It still does while another piece leaves the shelf with no day for clearing.
+    _ = record_piece(ann, "Bowl", :raw)
+    wait(3s)
+    expect shelf_of(ann).clear_on is none and tab.count(css(".runs-on")) == 1
+  })
+}
+
+test "a calendar that shows the whole plan doesn't say that it runs on" {
+  play(() => {
+    (sam, ann) = (signed_in("admin"), joined("ann"))
+    _ = record_piece(ann, "Mug", :raw)
+    leave_on(ann, march(6))
+    tab = ann.open_tab("/shelf")
+    expect tab.count(css(".day")) == 14 and tab.count(css(".runs-on")) == 0
+
+    for day in [march(7), march(14)] { post_firing(sam, :bisque, day) }
+    for day in [march(19), march(26)] { post_firing(sam, :glaze, day) }
+    skip_days(2)
+    ann.send(adding_like(ann, "Mug", 2))
+    wait(3s)
+    expect tab.is_visible(role(:img, "Sat, Mar 27: shelf cleared"))
+    expect tab.count(css(".runs-on")) == 0
+  })
+}
+
+test "the plan runs on if just the day for clearing is past the calendar's end" {
+  play(() => {
+    (sam, ann) = (signed_in("admin"), joined("ann"))
+    _ = record_piece(ann, "Mug", :glazed)
+    clear_on = march(each(70, 71))
+    post_firing(sam, :glaze, clear_on - 8)
+    leave_on(ann, march(1))
+    tab = ann.open_tab("/shelf")
+    expect shelf_of(ann).clear_on == clear_on and tab.count(css(".day")) == 70
+    expect tab.count(css(".runs-on")) == if clear_on == march(71) { 1 } else { 0 }
+  })
+}
+
+test "the plan runs on if just a firing is past the calendar's end" {
+  play(() => {
+    (sam, ann) = (signed_in("admin"), joined("ann"))
+    leave_on(ann, march(1))
+    skip_days(1)
+    for stage in [Stage.raw, :glazed] { _ = record_piece(ann, stage.name, stage, march(2)) }
+    post_firing(sam, each(:bisque, :glaze), march(80))
+    expect shelf_of(ann).clear_on is none
+    expect ann.open_tab("/shelf").texts(css(".runs-on"))
+      == ["The calendar ends on Sun, Mar 14, but the plan runs on."]
   })
 }
 

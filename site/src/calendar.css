@@ -14,6 +14,8 @@
 .day.glazing.collecting { color: var(--foreground); background: linear-gradient(135deg, var(--glazing-wash) 50%, var(--collecting-wash) 50%) }
 .day.closed, i.closed { color: var(--muted-foreground); background-image: repeating-linear-gradient(135deg, var(--border) 0 1px, transparent 1px 5px) }
 
+.runs-on { font-size: .875rem }
+
 .legend { display: flex; flex-wrap: wrap; gap: .25rem .75rem; color: var(--muted-foreground); font-size: .75rem }
 .legend span { display: flex; align-items: center; gap: .3rem }
 .legend i { width: .8rem; height: .8rem; border: 1px solid color-mix(in srgb, currentColor 40%, transparent); border-radius: 3px }

@@ -47,12 +47,15 @@ view Weeks(plans: List<Plan>, last_day: Day, today: Day, clear_on: Day?, calenda
   live first = monday_of(max(today, last_day - 7))
   live end = extra_days(plans, last_day, calendar).map(run => run.last).max() else last_day
   live weeks = ((max(@end, clear_on else last_day) - @first) / 7 + 1).clamp(2, max_weeks)
+  live last = @first + 7 * @weeks - 1
+  live runs_on =
+    max(@end, clear_on else last_day) > @last or plans.any(it => is_fired_after(it, @last))
 
   <div class="calendar" role="group" aria-label="Calendar">
     for name in ["Mon", "Tue", "Wed", "Thu", "Fri", "Sat", "Sun"] {
       <small aria-hidden="true">{name}</small>
     }
-    for day in @first..@first + 7 * @weeks {
+    for day in @first..=@last {
       marks = marks_on(plans, day, last_day, clear_on, calendar)
       <span
         role="img"
@@ -72,6 +75,9 @@ view Weeks(plans: List<Plan>, last_day: Day, today: Day, clear_on: Day?, calenda
       </span>
     }
   </div>
+  if @runs_on {
+    <p class="runs-on">"The calendar ends on {day_text(@last)}, but the plan runs on."</p>
+  }
   <p class="legend" aria-hidden="true">
     <span><i class="member"></i>"Member"</span>
     <span><i class="glazing"></i>"Glaze"</span>
@@ -80,6 +86,10 @@ view Weeks(plans: List<Plan>, last_day: Day, today: Day, clear_on: Day?, calenda
     <span><Icon name={icons.flame}/>"Firing"</span>
     <span><Icon name={icons.archive}/>"Shelf cleared"</span>
   </p>
+}
+
+fn is_fired_after(plan: Plan, last: Day) -> Bool {
+  [plan.first_firing, plan.second_firing].any(step => step is :booked(day) and day > last)
 }
 
 data Marks {
