@@ -12,6 +12,7 @@ pub const collecting_days = 3
 // `out` and `due` are of its latest firing. It has waited for the kiln `since` a day.
 pub data Pot {
   id: Text,
+  name: Text,
   begun: Day,
   stage: Stage,
   since: Day,
@@ -190,11 +191,41 @@ fn Ledger.is_former(self, actor: Actor) -> Bool {
   not actor.is_staff and @lockers[actor.shelf].notice is some(it) and it.last_day < @today
 }
 
-pub fn Ledger.record(edit self, actor: Actor, id: Str, stage: Stage, begun: Day) -> Bool {
+pub fn Ledger.record(
+  edit self,
+  actor: Actor,
+  id: Str,
+  name: Str,
+  stage: Stage,
+  begun: Day,
+) -> Bool {
   locker = @lockers[actor.shelf]
   would_earn = locker.notice is some(notice) and begun <= notice.last_day
   if locker.is_released or begun > @today or (@is_former(actor) and would_earn) { return false }
-  @lockers[actor.shelf].pots.push(Pot { id, begun, stage, since: @today, out: @today, due: @today })
+  @lockers[actor.shelf].pots.push(Pot {
+    id,
+    name,
+    begun,
+    stage,
+    since: @today,
+    out: @today,
+    due: @today,
+  })
+
+  true
+}
+
+// It's as if each were recorded in turn. A season only records "Pot", and fills no shelf.
+pub fn Ledger.add_like(edit self, actor: Actor, index: Int, ids: [Text]) -> Bool {
+  pot = copy @lockers[actor.shelf].pots[index]
+  if pot.off_on is not none { return false }
+  for id in ids {
+    taken = @lockers[actor.shelf].on_shelf().map(it => copy it.name)
+    names = List.filled_by(taken.size + 1, i => "Pot {i + 2}")
+    name = names.first_where(it => not taken.has(it)) else never
+    if not @record(actor, id, name, pot.stage, pot.begun) { return false }
+  }
+
   true
 }
 

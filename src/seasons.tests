@@ -1,8 +1,8 @@
 // Runs the studio at random for a few weeks, on the real server and in the model of ledger.tests.
-// They have to agree on what's allowed, and on every piece's stage and days. A preview has to be
-// refused just if its change is, and otherwise say what then happens. A member has to be told when
-// someone else changes which pieces are on their shelf, or how long they have it, and just if a
-// change to the calendar alters their days.
+// They have to agree on what's allowed, and on every piece's name, stage and days. A preview has to
+// be refused just if its change is, and otherwise say what then happens. A member has to be told
+// when someone else takes a piece off their shelf, puts one back or changes how long they have it,
+// and just if a change to the calendar alters their days.
 import calls { Edit, ExportCall, Seen }
 import random
 import server/scenarios { TestClient, kill, move_clock, start }
@@ -24,6 +24,7 @@ import ./studio_settings { Settings }
 
 type Step =
   | record
+  | add_like
   | glaze
   | unglaze
   | take_off
@@ -46,7 +47,7 @@ const mix: List<Step> = [
   :record, :record, :record, :glaze, :glaze, :glaze, :unglaze, :take_off, :put_back, :put_back,
   :leave, :leave, :leave, :stay, :release, :release, :release, :post, :post, :post, :cancel, :move,
   :finish, :finish, :finish, :finish, :sleep, :sleep, :sleep, :sleep, :restart, :choose_days,
-  :close, :close, :call_off,
+  :close, :close, :call_off, :add_like,
 ]
 
 data Season {
@@ -120,7 +121,7 @@ fn Season.act_on_shelf(edit self, step: Step, actor: Actor) -> (Bool, Bool) {
       (stage, begun) = (Stage.all[@dice.below(4)], @model.today + 1 - @dice.below(6))
       made =
         answer(client, Server.pieces.record(id, Description { name: "Pot" }, stage, date_of(begun)))
-      (made is not none, @model.record(actor, made else "", stage, begun))
+      (made is not none, @model.record(actor, made else "", "Pot", stage, begun))
     }
     :leave => {
       day = @draw_day(7)
@@ -140,6 +141,7 @@ fn suits(step: Step, pot: Pot) -> Bool {
   match step {
     :glaze => pot.stage is :bisqued
     :unglaze => pot.stage is :glazed
+    :add_like => true
     else => (pot.off_on is none) == (step is :take_off)
   }
 }
@@ -152,9 +154,22 @@ fn Season.change_piece(edit self, step: Step, actor: Actor, client: TestClient) 
   drawn = @dice.below(pots.size)
   index = drawn + (pots[drawn..].find_where(it => suits(step, it)) else 0)
   pot = pots[index]
-  seen =
-    Seen.of(ShownPiece { id: pot.id, description: Description { name: "Pot" }, stage: pot.stage })
+  seen = Seen.of(ShownPiece {
+    id: pot.id,
+    description: Description { name: pot.name },
+    stage: pot.stage,
+  })
+
   match step {
+    :add_like => {
+      (count, was) = (1 + @dice.below(3), shelf_of(@members[actor.shelf]))
+      is_saved = works(client, Server.pieces.add_like(id, pot.id, count))
+      now = shelf_of(@members[actor.shelf])
+      expect now.pieces[..was.pieces.size] == was.pieces and now.updates == was.updates
+      ids: List<Text> =
+        List.filled_by(count, i => now.pieces.get(was.pieces.size + i)?.shown.id else "")
+      (is_saved, @model.add_like(actor, index, ids))
+    }
     :glaze => (works(client, Server.pieces.mark_glazed(id, pot.id)), @model.glaze(actor, index))
     :unglaze =>
       (works(client, Server.pieces.mark_unglazed(id, pot.id)), @model.unglaze(actor, index))
@@ -315,8 +330,9 @@ fn Season.compare(self) {
     expect (shelf.released_on is not none) == locker.is_released
 
     (shown, pots) = (shelf.pieces.sorted_by(it => it.shown.id), locker.on_shelf())
-    expect shown.map(it => (it.shown.id, it.shown.stage, it.begun_on))
-      == pots.map(pot => (pot.id, pot.stage, pot.begun))
+    expect shown.map(
+      it => (it.shown.id, Text(it.shown.description.name), it.shown.stage, it.begun_on)
+    ) == pots.map(pot => (pot.id, pot.name, pot.stage, pot.begun))
     expect shown.map(it => (it.plan.glazing, it.plan.collecting))
       == pots.map(pot => @model.visits(locker, pot))
   }
@@ -342,5 +358,5 @@ test "the server agrees with a plain model of the studio" (seed: u32) with scena
 // The two would also agree if a season never got as far as a firing or a release.
 test "a season takes every kind of step" with scenarios {
   set_time_limit(2m)
-  play(() => { expect run_season(1).size == Step.all.size })
+  play(() => { expect run_season(6).size == Step.all.size })
 }
