@@ -61,6 +61,25 @@ export mutation add_like(
   id: Text,
   count: HowMany,
 ) {
+  claim if succeeds and (old db).kiln((old tx).now) returns kiln {
+    only_edits_pieces(old db, db, user, owner_id, kiln)
+  }
+
+  // All of them are added or none is, they fit, and nobody is told.
+  spec was = (old db).shelf_of(owner_id)
+  claim if fails { identical(db, old db) }
+  claim if succeeds and (old db).today((old tx).now) returns day {
+    any piece in was.pieces {
+      piece.id == id and changes.only_adds_like(was, db.shelf_of(owner_id), piece, count, day)
+    }
+  }
+
+  claim if succeeds { db.shelf_of(owner_id).pieces.size <= 200 }
+  claim identical(db, State { ..old db, shelves: db.shelves }) and news.tell never called
+
+  // No piece that was on a shelf changes, and nor does its plan.
+  claim every other: Text { keeps_pieces(old db, db, other, (old tx).now) }
+
   var shelf = access.shelf_in_use(db, user, owner_id)
   (original, today) = (copy shelf.pieces[position_of(shelf, id)], db.today(tx.now))
   access.check_may_add_like(user, shelf, original, today)
@@ -198,6 +217,15 @@ spec fn only_edits_pieces(
     and changes.keeps_history(was, now, kiln)
     and (access.is_staff(user)
       or (user.id == owner_id and changes.gains_no_late_days(was, now, kiln.today)))
+}
+
+spec fn keeps_pieces(before: State, after: State, owner_id: Str, at: Moment) -> Bool {
+  (was, now) = (before.shelf_of(owner_id), after.shelf_of(owner_id))
+  now.pieces.size >= was.pieces.size and every i, piece in was.pieces {
+    now.pieces[i] == piece
+      and plan_for(now.pieces[i], now.leaving, after.kiln(at))
+        == plan_for(piece, was.leaving, before.kiln(at))
+  }
 }
 
 fn position_of(shelf: Shelf, id: Str) -> Int {

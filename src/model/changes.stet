@@ -102,6 +102,37 @@ pub fn keeps_history(was: Shelf, now: Shelf, kiln: Kiln) -> Bool {
   none_vanishes and each_has_a_source and past_is_true
 }
 
+// ## Adding more like a piece
+
+// Just `count` pieces were put on the end of the shelf. Each is like the original, but was recorded
+// today, and has a name that no piece before it has.
+pub spec fn only_adds_like(
+  was: Shelf,
+  now: Shelf,
+  original: Piece,
+  count: Int,
+  today: Day,
+) -> Bool {
+  identical(now, Shelf { ..was, pieces: now.pieces })
+    and now.pieces.size == was.pieces.size + count
+    and (every i, piece in was.pieces { now.pieces[i] == piece })
+    and every i in was.pieces.size..now.pieces.size {
+      is_like(original, now.pieces[i])
+        and is_fresh(now.pieces[i], today)
+        and is_unknown(now.pieces[i], was)
+        and every j in 0..i {
+          now.pieces[j].description.name != now.pieces[i].description.name
+        }
+    }
+}
+
+spec fn is_like(a: Piece, b: Piece) -> Bool {
+  a.description.shape == b.description.shape
+    and a.description.note == b.description.note
+    and a.begun_on == b.begun_on
+    and a.stage() == b.stage()
+}
+
 // ## Marking a firing done
 
 pub fn waits_for(piece: Piece, firing: Firing) -> Bool {

@@ -5,6 +5,8 @@ const max_name_length = 60  // in characters, as `PieceName` has it
 
 // The name with the lowest number, from 2, that isn't `taken`.
 pub fn next_name(original: Str, taken: Set<Text>) -> PieceName {
+  claim not taken.has(result)
+
   stem = without_number(original)
   var number = 2
   while taken.has(numbered(stem, number)) { number += 1 }

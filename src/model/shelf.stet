@@ -4,7 +4,7 @@ import /share/plan { Plan }
 import /share/pottery { Description, Outcome }
 import ./changes {
   follows, gains_no_late_days, gains_nothing_by_leaving_sooner, is_fired, is_fresh, keeps_history,
-  may_become,
+  may_become, only_adds_like,
 }
 import ./firing { Firing, Kiln }
 import ./leaving { Leaving }
@@ -135,7 +135,17 @@ pub fn Shelf.add(edit self, take piece: Piece) {
 
 // Adds a piece for each id. They're recorded `today`, so they get nothing from the original's wait.
 pub fn Shelf.add_like(edit self, original: Piece, ids: [Text], today: Day) {
-  for id in ids {
+  proved require original.begun_on <= today
+  claim only_adds_like(old self, self, original, ids.size, today)
+  claim (@leaving is some(leaving) and original.begun_on <= leaving.last_day < today)
+    or gains_no_late_days(old self, self, today)
+  claim every kiln: Kiln {
+    if kiln.today == today { keeps_history(old self, self, kiln) }
+  }
+
+  for done, id in ids {
+    invariant only_adds_like(old self, self, original, done, today)
+
     name = naming.next_name(original.description.name, @names())
     @add(Piece {
       id,
