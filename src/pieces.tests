@@ -286,6 +286,25 @@ test "when several ask at once, each gets all their pieces or none, and no name 
   })
 }
 
+test "if the original is collected as more are added, they're all added first or none is" {
+  play(() => {
+    (sam, ann) = (signed_in("admin"), joined("ann"))
+    _ = record_piece(ann, "Mug", :finished)
+    seen = Seen.of(piece_named(ann, "Mug").shown)
+    sent = [
+      sam.new_call(adding_like(ann, "Mug", 2)),
+      ann.new_call(Server.pieces.take_off(own_id(ann), seen, :collected)),
+    ]
+    replies = simulate(only: [], () => tasks.map_index(2, i => sent[i].send()))
+    expect replies[1].status() == 200
+    if replies[0].status() == 200 {
+      expect names_on_shelf(ann) == ["Mug 2", "Mug 3"]
+    } else {
+      expect replies[0].contains("no longer on the shelf") and names_on_shelf(ann).is_empty()
+    }
+  })
+}
+
 test "all of the pieces are saved or none is, even if the server crashes" {
   play(() => {
     ann = joined("ann")
