@@ -1,5 +1,37 @@
 # Reviews
 
+## 2027-01-09, second review, of f15ad15
+The code is the same as in the review below, so its two bugs and nine questions still stand, and aren't repeated here. Dates and settings are as they are there, and each case was run as a scene.
+
+### Bugs
+**1. A piece that was at home on a firing's day goes into that firing, if it's put back before staff mark it done.**
+- Input: Ann has a glazed Mug, her last day is Mar 10, and glaze firings are posted for Mar 5 and 19. On Mar 2 she chooses "Taken home unfinished". The kiln is fired on Mar 5 without it. She puts it back on Mar 6, and staff unload the kiln and mark the firing done on Mar 7.
+- Right: the Mug isn't on that firing's list. It waits for Mar 19, is collected Mar 20–26, and holds the shelf until Mar 27. NOTES.md says that a piece which misses a firing by being off its shelf begins its wait again, as a new piece would, and that a firing takes the pieces that were waiting by its date. Those are the dates of a piece that's recorded on Mar 6, and of this Mug if staff mark the firing done just before she puts it back.
+- Seen: on Mar 7 the Mug was on the list for Mar 5, and ticked. Marking that done made the unfired Mug ready to collect, which can't be undone. Ann was told "Mug: collect Mar 8–14", and her shelf was released on Mar 15, four days before the firing that the Mug still needed.
+- Unticking it gives a wrong answer too, since the time at home then counts as a delay. With Mar 31 as her last day, she could collect until Apr 14. It should be Mar 31.
+
+### For the owner to decide
+These follow NOTES.md or look deliberate, but each could hurt someone. The worst are first.
+
+1. **Should an update name every piece that has different dates?** It names the first six that changed, which one set of mugs uses up, and NOTES.md doesn't give that limit. Ann leaves on Mar 6, and has six mugs and then a Teapot. The Mar 7 bisque firing takes only the Teapot. Her email said "glaze Mar 15–19" six times, and then "And 1 more." The Teapot's days were Mar 8–12, so on Mar 15 she was refused. Likewise, when the last two of eight mugs were left out, she was told "ready to collect" six times, and "And 2 more."
+2. **Should a piece start out ticked if it joined the list after the kiln was loaded?** Staff went through the list on the morning of Mar 5, and Ann marked her Mug glazed that afternoon. When they came back on Mar 7 it was ticked, with nothing to say that it was new. It was recorded as fired, and her shelf was released on Mar 15. A piece that staff left out on Mar 9 is also ticked in a Mar 2 firing that nobody has marked done, and its owner isn't told that it was left out.
+3. **Should a member be told the new day for clearing when staff take a piece off?** Ann leaves on Mar 2, with a finished Bowl and a glazed Mug, and is told that her shelf can be cleared from Apr 3. On Mar 12 staff mark the Mug broken. She was told only "Mug: broken or recycled", and her shelf was released that same day, with the Bowl on it.
+4. **Should days go by while a piece is off its shelf by a slip of the staff's?** Ann leaves on Mar 1, and on Mar 2 staff mark her Mug collected by mistake. Today no longer expected her. When they put it back on Mar 10, she was told "collect Mar 2–8", and her shelf was released at once.
+5. **Should a member be told when staff record a piece for them?** Once they've left, only staff can record one that earns days. Ann left on Mar 1, and on Mar 3 staff recorded her Mug as ready to glaze. Her only email came on Mar 16, and said "1 piece was left behind."
+6. **Should staff be warned that someone won't get the email?** A person who hasn't accepted their invitation is sent no updates, and NOTES.md doesn't give that exception. One whose last day was entered, whose Mug was fired and whose shelf was released got none. An email is also given up if the relay is down for three days, or refuses the address, which only the log says.
+7. **Should staff be able to tell two people with one name apart?** Anyone can join, and take any name. Shelves then lists two called "Ann", with no address, so staff could record pieces or a last day for the wrong one.
+8. **Should a firing that's canceled while a piece is at home add days?** Ann leaves on Mar 31, and takes her glazed Mug home on Mar 1. The Mar 5 firing is canceled, and she puts it back on Mar 25, for one on Mar 26. Her shelf is kept until Apr 22, where the allowance alone would keep it until Apr 3.
+9. **Should a release say which shelf to clear?** It erases the label, and neither the question before it nor the message after it gives that.
+
+### What else was tried, and held
+- Upgrading the built server's data from dfb2e08 and from fb71396, after a clean stop and after `kill -9`. Shelves, plans, updates and sessions came through, and the old builds then refused to start on the new data.
+- Each data file deleted, emptied, cut in half or with a byte changed, a second server on one folder, and a folder behind a link. The server kept every piece or refused to start, except with a journal that was cut short after `kill -9`. It then started without the later pieces, and its log said that the journal had been cut.
+- Mail through a relay on the loopback address, with control characters in names, and with a refused address and a full mailbox ahead of good mail. An email also outlasted an outage of 70 hours.
+- 150 random seasons of 150 steps in which the time zone and the allowances keep changing, with no panic or broken rule, and random clicks in Chromium after 40 more.
+- Joining with an invited address, inviting one that's taken or that outranks the inviter, labels that differ by case or outer spaces, Today left open past midnight, long names on a phone, and releasing 200 pieces with the longest names and notes.
+
+Backups weren't tried, since `stet deploy` needs tools that weren't installed. README.md wasn't checked again.
+
 ## 2027-01-09, of c29733e
 Dates are in 2027 unless a year is given, and anything with no date is done on Mar 1. The studio opens every day, and the allowances are 5 and 7. Each case below was run, as a scene.
 
