@@ -1,11 +1,11 @@
 import tasks
 import test_tabs { css }
-import server/scenarios { becomes_true }
-import ../share/days { date_of }
+import server/scenarios { TestClient, becomes_true }
+import ../share/days { Day, date_of }
 import ./account { joined, signed_in }
 import ./helpers {
   between, cancel_firing, finish_firing, firing_on, leave_on, march, marking_done, own_id,
-  piece_named, post_firing, record_piece, shelf_of, skip_days,
+  piece_named, post_firing, record_piece, shelf_of, skip_days, take_off_piece,
 }
 import ./main { play }
 
@@ -85,6 +85,50 @@ test "a piece that's recorded while the kiln's list is open isn't taken to have 
     _ = record_piece(ann, "Mug", :raw)
     expect sam.send(from_old_screen) fails e and e.message.contains("Check the list again.")
     expect piece_named(ann, "Mug").shown.stage is :raw
+  })
+}
+
+// Ann's Mug is glazed, and glaze firings are posted for Mar 5 and 19. She takes it off on one day,
+// and puts it back on another, which is where this leaves the clock.
+fn take_mug_home(sam: TestClient, ann: TestClient, last_day: Day, off_on: Day, back_on: Day) {
+  mug = record_piece(ann, "Mug", :glazed)
+  leave_on(ann, last_day)
+  for day in [march(5), march(19)] { post_firing(sam, :glaze, day) }
+  skip_days(off_on - march(1))
+  take_off_piece(ann, "Mug", :collected)
+  skip_days(back_on - off_on)
+  ann.send(Server.pieces.put_back(own_id(ann), mug))
+}
+
+test "a piece that was at home on a firing's day misses it, even if it isn't marked done yet" {
+  (last_day, collect_until) = each((march(10), march(26)), (march(31), march(31)))
+  play(() => {
+    (sam, ann) = (signed_in("admin"), joined("ann"))
+    take_mug_home(sam, ann, last_day, march(2), march(6))
+    expect sam.send(Server.firings.load(firing_on(sam, march(5)))).shelves.is_empty()
+
+    waiting = copy piece_named(ann, "Mug")
+    expect waiting.plan.second_firing == :booked(march(19))
+    expect waiting.plan.collecting == between(march(20), collect_until)
+    expect shelf_of(ann).clear_on == collect_until + 1
+
+    skip_days(1)
+    finish_firing(sam, march(5))
+    expect piece_named(ann, "Mug") == waiting and shelf_of(ann).clear_on == collect_until + 1
+  })
+}
+
+test "a piece that was on its shelf for some of a firing's day is still on its list" {
+  (off_on, back_on) = each((march(2), march(5)), (march(5), march(6)), (march(6), march(6)))
+  play(() => {
+    (sam, ann) = (signed_in("admin"), joined("ann"))
+    take_mug_home(sam, ann, march(10), off_on, back_on)
+    expect sam.send(Server.firings.load(firing_on(sam, march(5)))).shelves.size == 1
+
+    skip_days(march(7) - back_on)
+    finish_firing(sam, march(5))
+    expect piece_named(ann, "Mug").shown.stage is :finished
+    expect piece_named(ann, "Mug").plan.collecting == between(march(8), march(14))
   })
 }
 
