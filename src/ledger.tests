@@ -257,7 +257,11 @@ pub fn Ledger.put_back(edit self, actor: Actor, index: Int) -> Bool {
   off_on = @lockers[actor.shelf].pots[index].off_on else return false
   if @lockers[actor.shelf].is_released or (@is_former(actor) and off_on != @today) { return false }
   pot = copy @lockers[actor.shelf].pots[index]
-  since = if pot.has_missed_firing { @today } else { pot.since }
+  has_missed_day = @bookings.any(it => {
+    it.status is not :canceled and it.kind == pot.awaits() and off_on < it.day < @today
+  })
+
+  since = if pot.has_missed_firing or has_missed_day { @today } else { pot.since }
   @lockers[actor.shelf].pots[index] = Pot { ..pot, since, off_on: none, has_missed_firing: false }
   true
 }

@@ -1,6 +1,6 @@
 // These tests break each rule in `State.rules` on purpose. The mutations never do, so nothing else
 // would notice if a rule were weakened or removed.
-import ../share/pottery { Description }
+import ../share/pottery { Description, FiringKind, FiringStatus }
 import ./model/leaving { Leaving, Promise }
 import ./model/piece { Fired, Piece, Progress }
 import ./model/shelf { PastPiece }
@@ -20,8 +20,15 @@ fn anns_shelf() -> Shelf {
 }
 
 // Returns the name of the rule that stops `user_id` from making this edit on day 10, if one does.
-fn broken_rule(user_id: Str, role: Int, shelf: Shelf, make_edit: fn(edit State)) -> Text? {
+fn broken_rule(
+  user_id: Str,
+  role: Int,
+  shelf: Shelf,
+  make_edit: fn(edit State),
+  posted: [Firing] = [],
+) -> Text? {
   var before = State {}
+  for i, firing in posted { before.firings.insert("posted {i}", firing) }
   before.firings.insert("bisque", Firing { kind: :bisque, day: 12 })
   before.firings.insert("today's", Firing { kind: :bisque, day: 10 })
   before.firings.insert("canceled", Firing { kind: :glaze, day: 11, status: :canceled })
@@ -311,6 +318,21 @@ test "a piece that's put back begins its wait again just if it was away for a fi
 
   expect objection_to_return("jar", :raw(0), :raw(0)) is none
   expect objection_to_return("jar", :raw(0), :raw(10)) == skips_no_step
+}
+
+test "a firing that isn't marked done is missed just by being away for all of its day" {
+  (status, kind) = (each(FiringStatus.planned, :canceled), each(FiringKind.bisque, :glaze))
+  (day, since) = (each(5, 6, 9, 10), each(4, 10))
+  was = Shelf { past: [PastPiece { piece: pot("mug", 1, :raw(4)), outcome: :collected, on: 5 }] }
+  refusal = broken_rule(
+    "sam",
+    Role.staff.rank(),
+    was,
+    it => it.save_shelf("ann", mug_at(:raw(since))),
+    posted: [Firing { kind, day, status }],
+  )
+  is_missed = status is :planned and kind is :bisque and day is 6 | 9
+  expect refusal == if is_missed == (since == 10) { none } else { skips_no_step }
 }
 
 test "a piece only leaves its shelf by being listed as having left today" {

@@ -6,7 +6,7 @@ import /share/pottery { FiringKind }
 import ./firing { Firing, Kiln }
 import ./piece { Piece, Progress }
 import ./planner { plan_for }
-import ./shelf { Shelf }
+import ./shelf { PastPiece, Shelf }
 
 fn is_same(a: Piece, b: Piece) -> Bool { a.id == b.id and a.begun_on == b.begun_on }
 
@@ -54,23 +54,27 @@ fn is_unknown(piece: Piece, shelf: Shelf) -> Bool {
     and every _, past in shelf.past { past.piece.id != piece.id }
 }
 
-// A firing has been done that neither took the piece nor left it out, so it wasn't on its shelf.
-// One on the day that its wait began doesn't count, since that may have been over by then.
-fn was_away(piece: Piece, kiln: Kiln) -> Bool {
+// The piece was off its shelf for all of a firing's day, or one has been done that neither took it
+// nor left it out. One on the day that its wait began may have been over by then, so doesn't count.
+fn was_away(past: PastPiece, kiln: Kiln) -> Bool {
   any _, firing in kiln.firings {
-    firing.status is :done
-      and not firing.left_out.has(piece.id)
-      and match (piece.progress, firing.kind) {
-        (:raw(since), :bisque) | (:glazed(since, _), :glaze) => since < firing.day
-        else => false
+    match (past.piece.progress, firing.kind) {
+      (:raw(since), :bisque) | (:glazed(since, _), :glaze) => match firing.status {
+        :planned => past.on < firing.day < kiln.today
+        :done => since < firing.day and not firing.left_out.has(past.piece.id)
+        :canceled => false
       }
+      else => false
+    }
   }
 }
 
-// A wait earns days, so it mustn't reach back past a firing for which the piece was away. Any other
-// piece is put back as it was, and keeps what a cancellation gave it.
-fn comes_back(was: Piece, now: Piece, kiln: Kiln) -> Bool {
-  if not was_away(was, kiln) { return now == was }
+// A wait mustn't reach back past a firing for which the piece was away, or it would go into that
+// firing, or earn days from it. Any other piece is put back as it was, and keeps what a
+// cancellation gave it.
+fn comes_back(past: PastPiece, now: Piece, kiln: Kiln) -> Bool {
+  was = past.piece
+  if not was_away(past, kiln) { return now == was }
 
   is_same(was, now) and now.description == was.description and match (was.progress, now.progress) {
     (:raw(_), :raw(since)) => since == kiln.today
@@ -91,7 +95,7 @@ pub fn keeps_history(was: Shelf, now: Shelf, kiln: Kiln) -> Bool {
 
   each_has_a_source = every _, piece in now.pieces {
     (any _, earlier in was.pieces { continues(earlier, piece, today) })
-      or (any _, past in was.past { comes_back(past.piece, piece, kiln) })
+      or (any _, past in was.past { comes_back(past, piece, kiln) })
       or (is_fresh(piece, today) and is_unknown(piece, was))
   }
 

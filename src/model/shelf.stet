@@ -4,7 +4,7 @@ import /share/plan { Plan }
 import /share/pottery { Description, Outcome }
 import ./changes {
   follows, gains_no_late_days, gains_nothing_by_leaving_sooner, is_fired, is_fresh, keeps_history,
-  may_become, only_adds_like,
+  may_become, only_adds_like, waits_for,
 }
 import ./firing { Firing, Kiln }
 import ./leaving { Leaving }
@@ -196,6 +196,13 @@ pub fn Shelf.put_back(edit self, position: Int, kiln: Kiln) {
   claim (@membership_has_ended(kiln.today) and (old @past)[position].on != kiln.today)
     or gains_no_late_days(old self, self, kiln.today)
   claim keeps_history(old self, self, kiln)
+
+  // It can't go into a firing for all of whose day it was away.
+  claim @pieces.last() is some(back) and every firing in kiln.firings {
+    if firing.status is :planned and (old @past)[position].on < firing.day < kiln.today {
+      not waits_for(back, firing)
+    }
+  }
 
   var piece = @past.remove(position).piece
   if kiln.has_gone_without(piece) { piece.restart_wait(kiln.today) }

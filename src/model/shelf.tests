@@ -51,3 +51,38 @@ test "a piece that's left out on the day that it was recorded loses no days" {
   for step in steps { take_step(edit shelf, edit kiln, step) }
   expect shelf.plans(kiln)[0].glazing.days() == 20
 }
+
+// What happens on one day, in this order. A firing that's posted is for that day or the next few.
+data Doings { posts: Few?, moves_piece: Few, finishes: Few?, cancels: Few? }
+
+test "a piece is never fired on a day that it spent off its shelf" (
+  days: [Doings; 8],
+  is_glazed: Bool,
+) {
+  progress: Progress = if is_glazed { :glazed(0, Fired { on: 0, due: 0 }) } else { :raw(0) }
+  kind: FiringKind = if is_glazed { :glaze } else { :bisque }
+  var shelf = shelf_with(progress, 20), kiln = Kiln { firings: [], today: 0 }
+  var days_on_shelf = Set<Day>()
+  for doings in days {
+    if doings.posts is some(ahead) { take_step(edit shelf, edit kiln, :post(kind, ahead)) }
+    if not shelf.pieces.is_empty() or doings.moves_piece > 0 { days_on_shelf.add(kiln.today) }
+    for _ in 0..doings.moves_piece {
+      if shelf.pieces.is_empty() {
+        shelf.put_back(0, kiln)
+      } else {
+        shelf.take_off(0, :collected, kiln.today)
+      }
+    }
+
+    if doings.finishes is some(i) {
+      take_step(edit shelf, edit kiln, :finish(i, false))
+      if shelf.pieces.any(piece => piece.awaited() is none) {
+        expect days_on_shelf.has(kiln.firings[i].day)
+        return
+      }
+    }
+
+    if doings.cancels is some(i) { take_step(edit shelf, edit kiln, :cancel(i)) }
+    kiln.today += 1
+  }
+}
