@@ -22,6 +22,7 @@
 16. No change to opening days or closures alters a day that has passed, ends a step that's still running today, or brings back one that has run out.
 17. When more pieces like one on a shelf are asked for, either all of them are added, or none is.
 18. Adding pieces changes no piece that was already on a shelf, nor its plan.
+19. A piece that was off its shelf for all of a firing's day is never recorded as fired in it.
 
 ## Who may do what
 - **A visitor** can only sign in or join. Anyone may create an account.
@@ -52,7 +53,8 @@
 - A closure can put a piece's glazing days past the last glaze firing that's posted. Its collecting days then have no dates, and its shelf no day for clearing, until another is posted.
 - If a new time zone has put the studio's day back to before someone's notice, a closure counts as posted on the day of that notice, so that rule 15 holds.
 - Plans follow the opening days and closures as they now stand, so opening more often or calling off a closure can bring dates forward. Opening less often can leave a step with fewer days, but never fewer than its allowance.
-- A piece that misses a firing by being off its shelf begins its wait again on the day that it's put back, as a new piece would. A firing on the day that its wait began doesn't count. Any other piece is put back as it was.
+- A piece misses a firing of the kind that it awaits if it's taken off before that firing's day and put back after it, whether or not the firing has been marked done, or if that's marked done while the piece is off its shelf. A firing that's already canceled doesn't count, and nor does one on the day that its wait began.
+- A piece that has missed a firing isn't on its list, and begins its wait again on the day that it's put back, as a new piece would. Any other piece is put back as it was.
 - If no firing is posted for a piece, it keeps its number of days, and they have no dates yet. Nor has its shelf a day for clearing.
 - A plan assumes that a piece is glazed on its last glazing day. Glazing it sooner can bring the later dates forward, and so can posting or moving a firing.
 - A piece that isn't glazed in time gets the collecting allowance, to be taken home unglazed. Only staff can still mark it glazed.

@@ -62,12 +62,16 @@ pub fn Kiln.expected_out(self, kind: FiringKind, since: Day) -> Day? {
   max(try @next_firing(kind, since), @today)
 }
 
-// Whether a firing that the piece awaited was done while it was off its shelf. One on the day that
-// its wait began may have been over by then.
-pub fn Kiln.has_gone_without(self, piece: Piece) -> Bool {
+// Whether a piece that has been off its shelf since `off_on` has missed a firing that it awaited.
+// One on the day that its wait began may have been over by then.
+pub fn Kiln.has_gone_without(self, piece: Piece, off_on: Day) -> Bool {
   (kind, since) = piece.awaited() else return false
   @firings.any(it => {
-    it.status is :done and it.kind == kind and since < it.day and not it.left_out.has(piece.id)
+    it.kind == kind and match it.status {
+      :done => since < it.day and not it.left_out.has(piece.id)
+      :planned => off_on < it.day < @today  // Staff can mark a firing done days after it ran.
+      :canceled => false
+    }
   })
 }
 

@@ -204,8 +204,9 @@ pub fn Shelf.put_back(edit self, position: Int, kiln: Kiln) {
     }
   }
 
-  var piece = @past.remove(position).piece
-  if kiln.has_gone_without(piece) { piece.restart_wait(kiln.today) }
+  past = @past.remove(position)
+  var piece = past.piece
+  if kiln.has_gone_without(piece, past.on) { piece.restart_wait(kiln.today) }
   @pieces.push(piece)
 }
 
