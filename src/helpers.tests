@@ -2,7 +2,7 @@
 import calls { Edit, ExportCall, Seen }
 import test_tabs { BrowserTab, css }
 import time
-import server/scenarios { TestClient, move_clock, wait }
+import server/scenarios { Checkpoint, TestClient, move_clock, wait }
 import ../share/days { Day, date_of, day_of }
 import ../share/opening { Weekdays }
 import ../share/plan { Span, Visit, Window }
@@ -84,6 +84,15 @@ pub fn shelf_of(member: TestClient) -> ShelfView { member.send(Server.shelves.on
 pub fn latest(member: TestClient) -> Text {
   update = shelf_of(member).updates.first() else return "nothing"
   "{update.headline} {update.lines.join(" ")}"
+}
+
+// The emails that have reached someone `since` then, each on one line as `latest` has an update.
+pub fn mail_to(name: Str, since: Checkpoint) -> List<Text> {
+  since.outgoing_calls("MAIL {name}@example.com").map(mail => {
+    mail.body.cut_text("Your shelf has the latest dates").0.lines()
+      .filter(line => not line.is_empty())
+      .join(" ")
+  })
 }
 
 pub fn piece_named(member: TestClient, name: Str) -> PlannedPiece {

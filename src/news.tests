@@ -4,8 +4,9 @@ import server/scenarios { becomes_true, checkpoint, last_as_reply, wait }
 import ../share/days { date_of }
 import ./account { joined, signed_in }
 import ./helpers {
-  cancel_firing, finish_firing, firing_on, latest, leave_on, march, marking_done, own_id,
-  piece_named, post_firing, record_piece, releasing, shelf_of, skip_days, take_off_piece,
+  adding_like, mail_to, set_last_day_for, cancel_firing, finish_firing, firing_on, latest, leave_on,
+  march, marking_done, own_id, piece_named, post_firing, record_piece, releasing, shelf_of,
+  skip_days, take_off_piece,
 }
 import ./main { play }
 import ./pieces
@@ -143,5 +144,71 @@ test "a shelf keeps its ten latest updates, and each names up to six pieces" {
     for number in reverse 2..=13 { post_firing(sam, :bisque, march(number)) }
     expect shelf_of(ann).updates.size == 10
     expect latest(ann).ends_with("Mug 6: first firing Mar 2. And 2 more.")
+  })
+}
+
+test "an update names every piece, and those that stand alike share a line" with test_tabs {
+  play(() => {
+    (sam, ann) = (signed_in("admin"), joined("ann"))
+    _ = record_piece(ann, "Mug", :raw)
+    ann.send(adding_like(ann, "Mug", 5))
+    mugs = shelf_of(ann).pieces.map(it => it.shown.id)
+    _ = record_piece(ann, "Teapot", :raw)
+    leave_on(ann, march(6))
+    for day in [march(7), march(14)] { post_firing(sam, :bisque, day) }
+    post_firing(sam, :glaze, march(26))
+    skip_days(6)
+
+    since = checkpoint()
+    sam.send(marking_done(sam, march(7), left_out: mugs))
+    wait(20s)
+    expect ann.open_tab("/shelf").texts(css(".updates li:first-child p")) == [
+      "Mug, Mug 2, Mug 3, Mug 4, Mug 5, Mug 6: first firing Mar 14, glaze Mar 15–19, second firing Mar 26, collect Mar 27 – Apr 2.",
+      "Teapot: glaze Mar 8–12, second firing Mar 26, collect Mar 27 – Apr 2.",
+      "Your shelf can be cleared from Sat, Apr 3.",
+    ]
+    expect mail_to("ann", since) == [latest(ann)]
+  })
+}
+
+test "a full shelf is named in full, in shelf order, and mailed in full" {
+  set_time_limit(2m)
+  play(() => {
+    (sam, ann) = (signed_in("admin"), joined("ann"))
+    names: List<Text> = List.filled_by(200, i => "{"🫖".repeat(56)} {299 - i}")
+    for i, name in names {
+      _ = record_piece(ann, name, if i % 2 == 0 { :glazed } else { :raw })
+    }
+
+    since = checkpoint()
+    set_last_day_for(sam, ann, march(2))
+    wait(20s)
+    (glazed, raw) = (names.chunks(2).map(it => copy it[0]), names.chunks(2).map(it => copy it[1]))
+    expect shelf_of(ann).updates[0].lines == [
+      "{glazed.join(", ")}: second firing not posted yet, 7 days to collect.",
+      "{raw.join(", ")}: first firing not posted yet, 5 days to glaze, 7 days to collect.",
+      "Your shelf is kept until the firings it needs are posted.",
+    ]
+    expect mail_to("ann", since) == [latest(ann)]
+  })
+}
+
+test "when staff enter or remove a last day, the update gives each plan that this changed" {
+  play(() => {
+    (sam, ann) = (signed_in("admin"), joined("ann"))
+    _ = record_piece(ann, "Mug", :bisqued)
+    since = checkpoint()
+    set_last_day_for(sam, ann, march(2))
+    wait(20s)
+    expect latest(ann)
+      == "Staff set your last day to Tue, Mar 2. Mug: glaze Mar 2–6, second firing not posted yet, 7 days to collect. Your shelf is kept until the firings it needs are posted."
+    expect mail_to("ann", since) == [latest(ann)]
+
+    set_last_day_for(sam, ann, march(3))
+    expect latest(ann)
+      == "Staff set your last day to Wed, Mar 3. Your shelf is kept until the firings it needs are posted."
+
+    sam.send(Server.departures.stay(own_id(ann), Seen.of(some(march(3)))))
+    expect latest(ann) == "Staff removed your leaving date. Mug: ready to glaze."
   })
 }
