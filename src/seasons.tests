@@ -2,7 +2,8 @@
 // They have to agree on what's allowed, and on every piece's name, stage and days. A preview has to
 // be refused just if its change is, and otherwise say what then happens. A member has to be told
 // when someone else takes a piece off their shelf, puts one back or changes how long they have it,
-// and just if a change to the calendar alters their days.
+// and just if a change to the calendar alters their days. No update may leave out a piece whose
+// plan changed.
 import calls { Edit, ExportCall, Seen }
 import random
 import server/scenarios { TestClient, kill, move_clock, start }
@@ -300,7 +301,23 @@ fn Season.act_on_calendar(edit self, step: Step) -> (Bool, Bool) {
   allowed
 }
 
+// If there's a new update, whatever caused it, it names each piece whose plan has changed.
+fn check_names(was: ShelfView, now: ShelfView) {
+  if now.updates == was.updates { return }
+  named =
+    now.updates[0].lines.flat_map(line => line.cut(':').0.split_text(", ").map(it => Text(it)))
+  changed = now.pieces
+    .filter(piece => was.pieces.any(it => it.shown.id == piece.shown.id and it.plan != piece.plan))
+    .map(piece => Text(piece.shown.description.name))
+
+  // Pieces can share a name.
+  for name in changed {
+    expect named.count(it => it == name) >= changed.count(it => it == name)
+  }
+}
+
 fn Season.take_step(edit self, step: Step) -> Bool {
+  before = @members.map(it => shelf_of(it))
   (on_server, in_model) = match step {
     :post | :cancel | :move | :finish => @change_kiln(step)
     :choose_days | :close | :call_off => @change_calendar(step)
@@ -320,6 +337,7 @@ fn Season.take_step(edit self, step: Step) -> Bool {
   }
 
   expect (step, on_server) == (step, in_model)
+  for i, was in before { check_names(was, shelf_of(@members[i])) }
   on_server
 }
 

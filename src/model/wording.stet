@@ -12,6 +12,11 @@ const most_pieces_named = 6
 
 // Says where each piece stands if its plan isn't what it `was`. It's empty if none has changed.
 pub fn changes(shelf: Shelf, was: [Plan], old_calendar: Calendar, kiln: Kiln) -> List<Text> {
+  claim every i, piece in shelf.pieces {
+    was.get(i) == plan_for(piece, shelf.leaving, kiln)
+      or any line in result { line.contains(piece.description.name) }
+  }
+
   var lines = List<Text>()
   has_new_calendar = kiln.calendar != old_calendar
   for i, plan in shelf.plans(kiln) {
