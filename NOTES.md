@@ -23,6 +23,7 @@
 17. When more pieces like one on a shelf are asked for, either all of them are added, or none is.
 18. Adding pieces changes no piece that was already on a shelf, nor its plan.
 19. A piece that was off its shelf for all of a firing's day is never recorded as fired in it.
+20. An update leaves out no piece whose plan changed.
 
 ## Who may do what
 - **A visitor** can only sign in or join. Anyone may create an account.
@@ -79,7 +80,13 @@
 - A shelf's calendar shows at most ten weeks. If a day for glazing or collecting, a firing or the day for clearing comes after its end, it says that the plan runs on. A step that has no dates yet doesn't count.
 - Releasing a shelf records what's still on it as left behind, and frees its label. No two shelves in use share a label.
 - An invitation can't be deleted while there are pieces on that person's shelf.
-- A member is told, on their shelf and by email, when posting, finishing or canceling a firing changes the plan for one of their pieces, and likewise when opening days change or a closure is posted or called off. A step that keeps its first and last day, but has other open days between them, has changed too. They're also told when staff change their leaving date, take a piece off their shelf or release it. When staff put a piece back, they're told its plan, and the day for clearing if they're leaving. Nobody is told of what they do themselves. The shelf shows the latest ten updates.
+
+### Updates
+- A member is told, on their shelf and by email, when posting, finishing or canceling a firing changes the plan for one of their pieces, and likewise when opening days change or a closure is posted or called off. A step that keeps its first and last day, but has other open days between them, has changed too.
+- They're also told when staff enter, change or remove their leaving date, with the plan of each piece whose plan that changed, and when staff take a piece off their shelf or release it. When staff put a piece back, they're told its plan.
+- An update that gives a plan also gives the day for clearing, if its owner is leaving.
+- Pieces of which an update says the same thing share one line, with their names in shelf order, separated by commas. Lines are in the order of their first pieces.
+- Nobody is told of what they do themselves. The shelf shows the latest ten updates.
 
 ### Adding more like a piece
 - From 1 to 20 pieces can be added at once, like a piece at any stage. They go on the end of the shelf, in order, and nobody is told.

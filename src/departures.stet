@@ -36,7 +36,7 @@ export mutation set_last_day(
   seen.check_unchanged(held.last_day())
   db.save_shelf(owner_id, shelf)
   headline = "Staff set your last day to {day_text(day_of(date))}."
-  news.tell(edit db, edit tx, owner_id, headline, [wording.clearing(shelf, kiln)])
+  news.tell(edit db, edit tx, owner_id, headline, what_changed(held, shelf, kiln))
 }
 
 // The shelf as it would be with this last day. It fails if the user may not choose that.
@@ -56,11 +56,15 @@ fn with_notice(
 
 // Staff also call this to welcome a former member back.
 export mutation stay(user: User, edit db: State, edit tx: Tx, owner_id: Text, seen: Seen<Day?>) {
-  var shelf = access.shelf(db, user, owner_id)
-  access.check_may_change_last_day(user, shelf, db.today(tx.now))
-  seen.check_unchanged(shelf.last_day())
-  shelf.leaving = none
-  shelf.released_on = none
+  (held, kiln) = (access.shelf(db, user, owner_id), db.kiln(tx.now))
+  access.check_may_change_last_day(user, held, kiln.today)
+  seen.check_unchanged(held.last_day())
+  shelf = Shelf { ..held, leaving: none, released_on: none }
   db.save_shelf(owner_id, shelf)
-  news.tell(edit db, edit tx, owner_id, "Staff removed your leaving date.")
+  headline = "Staff removed your leaving date."
+  news.tell(edit db, edit tx, owner_id, headline, what_changed(held, shelf, kiln))
+}
+
+fn what_changed(was: Shelf, now: Shelf, kiln: Kiln) -> List<Text> {
+  wording.changes(now, was.plans(kiln), kiln.calendar, kiln) + wording.clearing(now, kiln)
 }

@@ -89,7 +89,8 @@ pub fn latest(member: TestClient) -> Text {
 // The emails that have reached someone `since` then, each on one line as `latest` has an update.
 pub fn mail_to(name: Str, since: Checkpoint) -> List<Text> {
   since.outgoing_calls("MAIL {name}@example.com").map(mail => {
-    mail.body.cut_text("Your shelf has the latest dates").0.lines()
+    mail.body.cut_text("Your shelf has the latest dates").0
+      .lines()
       .filter(line => not line.is_empty())
       .join(" ")
   })

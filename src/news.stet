@@ -57,7 +57,8 @@ pub fn tell_those_affected(
   for owner_id, shelf in access.all_shelves(db, User.of_staff(staff)) {
     was = earlier.plans.get(owner_id) else continue
     lines = wording.changes(shelf, was, earlier.calendar, kiln)
-    if not lines.is_empty() { tell(edit db, edit tx, owner_id, headline, lines) }
+    if lines.is_empty() { continue }
+    tell(edit db, edit tx, owner_id, headline, lines + wording.clearing(shelf, kiln))
   }
 }
 

@@ -43,8 +43,7 @@ test "a member hears when a firing is posted for their pieces, and which of them
     (sam, ann) = (signed_in("admin"), joined("ann"))
     (_, bowl) = (record_piece(ann, "Mug", :glazed), record_piece(ann, "Bowl", :glazed))
     post_firing(sam, :glaze, march(1))
-    expect latest(ann)
-      == "A glaze firing is posted for Mon, Mar 1. Mug: second firing Mar 1. Bowl: second firing Mar 1."
+    expect latest(ann) == "A glaze firing is posted for Mon, Mar 1. Mug, Bowl: second firing Mar 1."
     sam.send(marking_done(sam, march(1), left_out: [bowl]))
     expect latest(ann)
       == "The glaze firing on Mon, Mar 1 is done. Mug: ready to collect. Bowl: second firing not posted yet."
@@ -66,7 +65,7 @@ test "a member hears what staff do to their shelf, but not what they do themselv
       Server.departures.set_last_day(own_id(ann), Seen.of(some(march(9))), date_of(march(0)))
     )
     expect latest(ann)
-      == "Staff set your last day to Sun, Feb 28. Your shelf can be cleared from Tue, Mar 9."
+      == "Staff set your last day to Sun, Feb 28. Bowl: collect Mar 2–8. Your shelf can be cleared from Tue, Mar 9."
 
     skip_days(8)
     sam.send(releasing(ann))
@@ -137,13 +136,13 @@ test "the mail is sent whatever is in the piece's name" {
   })
 }
 
-test "a shelf keeps its ten latest updates, and each names up to six pieces" {
+test "a shelf keeps its ten latest updates" {
   play(() => {
     (sam, ann) = (signed_in("admin"), joined("ann"))
     for number in 1..=8 { _ = record_piece(ann, "Mug {number}", :raw) }
     for number in reverse 2..=13 { post_firing(sam, :bisque, march(number)) }
     expect shelf_of(ann).updates.size == 10
-    expect latest(ann).ends_with("Mug 6: first firing Mar 2. And 2 more.")
+    expect latest(ann).ends_with("Mug 6, Mug 7, Mug 8: first firing Mar 2.")
   })
 }
 

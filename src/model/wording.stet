@@ -8,8 +8,6 @@ import ./piece { Piece }
 import ./planner { plan_for }
 import ./shelf { Shelf }
 
-const most_pieces_named = 6
-
 // Says where each piece stands if its plan isn't what it `was`. It's empty if none has changed.
 pub fn changes(shelf: Shelf, was: [Plan], old_calendar: Calendar, kiln: Kiln) -> List<Text> {
   claim every i, piece in shelf.pieces {
@@ -17,23 +15,48 @@ pub fn changes(shelf: Shelf, was: [Plan], old_calendar: Calendar, kiln: Kiln) ->
       or any line in result { line.contains(piece.description.name) }
   }
 
-  var lines = List<Text>()
+  var remarks = List<Remark>()
   has_new_calendar = kiln.calendar != old_calendar
   for i, plan in shelf.plans(kiln) {
+    invariant every j in 0..i {
+      was.get(j) == plan_for(shelf.pieces[j], shelf.leaving, kiln)
+        or any it in remarks { it.name == shelf.pieces[j].description.name }
+    }
+
     if was.get(i) != plan
         or (has_new_calendar and has_other_days(plan, old_calendar, kiln.calendar)) {
-      lines.push(standing(shelf.pieces[i], plan))
+      remarks.push(standing(shelf.pieces[i], plan))
     }
   }
 
-  if lines.size > most_pieces_named {
-    others = lines.size - most_pieces_named
-    lines.truncate(most_pieces_named)
-    lines.push("And {others} more.")
+  lines_of(remarks)
+}
+
+// What an update says of one piece.
+data Remark { name: Text, text: Text }
+
+// Pieces of which the same is said share a line, which goes where the first of them would.
+fn lines_of(remarks: [Remark]) -> List<Text> {
+  claim every remark in remarks {
+    any line in result { line.contains(remark.name) }
   }
 
-  if not lines.is_empty() and shelf.leaving is not none { lines.push(clearing(shelf, kiln)) }
-  lines
+  var names = Map<Text, List<Text>>()
+  for done, remark in remarks {
+    invariant every it in remarks[..done] {
+      names.get(it.text) is some(sharing) and sharing.has(it.name)
+    }
+
+    names.get_or_insert(remark.text, []).push(remark.name)
+  }
+
+  names.map((text, sharing) => line_for(sharing, text))
+}
+
+fn line_for(names: [Text], text: Str) -> Text {
+  claim every name in names { result.contains(name) }
+
+  "{names.join(", ")}: {text}."
 }
 
 // A step can keep its dates and its number of days when one opening day is swapped for another.
@@ -51,17 +74,19 @@ fn has_other_days(plan: Plan, before: Calendar, after: Calendar) -> Bool {
 
 // Says where one piece stands, whether or not its plan has changed.
 pub fn plan_of(piece: Piece, shelf: Shelf, kiln: Kiln) -> List<Text> {
-  line = standing(piece, plan_for(piece, shelf.leaving, kiln))
-  if shelf.leaving is none { [line] } else { [line, clearing(shelf, kiln)] }
+  lines_of([standing(piece, plan_for(piece, shelf.leaving, kiln))]) + clearing(shelf, kiln)
 }
 
-pub fn clearing(shelf: Shelf, kiln: Kiln) -> Text {
-  day = shelf.clear_on(kiln) else return "Your shelf is kept until the firings it needs are posted."
-  "Your shelf can be cleared from {day_text(day)}."
+// Says when the shelf can be cleared. It's empty if its owner is staying.
+pub fn clearing(shelf: Shelf, kiln: Kiln) -> List<Text> {
+  if shelf.leaving is none { return [] }
+  day = shelf.clear_on(kiln)
+    else return ["Your shelf is kept until the firings it needs are posted."]
+  ["Your shelf can be cleared from {day_text(day)}."]
 }
 
-fn standing(piece: Piece, plan: Plan) -> Text {
-  "{piece.description.name}: {next_steps(piece.stage(), plan)}."
+fn standing(piece: Piece, plan: Plan) -> Remark {
+  Remark { name: piece.description.name, text: next_steps(piece.stage(), plan) }
 }
 
 fn next_steps(stage: Stage, plan: Plan) -> Text {
