@@ -43,6 +43,7 @@
 
 ### Days
 - A day is a day in the studio's time zone, which is UTC until an admin sets it. The last day is still a day of membership. It needn't be an open day.
+- A date that isn't in the studio's current year is written with its year, in updates, emails, refusals and screens, apart from the squares of a calendar. Days that span two years get both. An update goes by the year in which it's made, and keeps its words.
 - The allowances are 5 open days for glazing and 7 for collecting, whatever they're counted from. An admin can change both.
 - Days are counted for each piece. So a cancellation can put one piece's days on top of another's, which leaves their owner fewer days to come in.
 - The days for glazing or collecting begin on the first open day after the piece comes out of the kiln. They run to the day that was promised for that step, or for the whole allowance if that ends later. A promised day that isn't open moves to the next open day.

@@ -113,8 +113,8 @@ pub fn Calendar.reopens_on(self, today: Day) -> Day? {
 pub fn Calendar.open_between(self, first: Day, last: Day) -> Int { @count_open(first - 1, last) }
 
 // As in "Mar 8–12", or "Mar 13–27 (5 open days)" if some of them are closed.
-pub fn open_range_text(first: Day, last: Day, open_days: Int) -> Text {
-  dates = range_text(first, last)
+pub fn open_range_text(first: Day, last: Day, open_days: Int, today: Day) -> Text {
+  dates = range_text(first, last, today)
   if open_days == last - first + 1 { dates } else { "{dates} ({open_days} open days)" }
 }
 

@@ -2,7 +2,7 @@
 import calls
 import time
 import server/backend { Now, Staff, Tx, User }
-import ../share/days { Day, day_text, far_range_text }
+import ../share/days { Day, day_text, range_text }
 import ../share/opening { Weekdays }
 import ../share/pottery { Note }
 import ./access
@@ -50,15 +50,13 @@ export mutation post(
   }
 
   if db.closures.all().values().first_where(it => it.overlaps(first, last)) is some(other) {
-    fail calls.invalid(
-      "The studio is already closed {far_range_text(other.first, other.last, today)}."
-    )
+    fail calls.invalid("The studio is already closed {range_text(other.first, other.last, today)}.")
   }
 
   earlier = news.plans_now(db, staff, tx.now)
   closure = Closure { first, last, posted_on: posting_day(db, staff, today), note }
   db.closures.insert(tx.new_id(), closure)
-  headline = "The studio is closed {far_range_text(first, last, today)}."
+  headline = "The studio is closed {range_text(first, last, today)}."
   news.tell_those_affected(edit db, edit tx, staff, earlier, headline)
 }
 
@@ -85,7 +83,12 @@ export mutation call_off(staff: Staff, edit db: State, edit tx: Tx, id: Text) {
     db.closures.put(id, Closure { ..closure, last: today })
   }
 
-  outcome = if closure.first > today { "is called off" } else { "now ends on {day_text(today)}" }
-  headline = "The closure for {far_range_text(closure.first, closure.last, today)} {outcome}."
+  outcome = if closure.first > today {
+    "is called off"
+  } else {
+    "now ends on {day_text(today, today)}"
+  }
+
+  headline = "The closure for {range_text(closure.first, closure.last, today)} {outcome}."
   news.tell_those_affected(edit db, edit tx, staff, earlier, headline)
 }

@@ -35,7 +35,7 @@ export mutation set_last_day(
   shelf = with_notice(held, user, date, kiln, db.studio.allowance)
   seen.check_unchanged(held.last_day())
   db.save_shelf(owner_id, shelf)
-  headline = "Staff set your last day to {day_text(day_of(date))}."
+  headline = "Staff set your last day to {day_text(day_of(date), kiln.today)}."
   news.tell(edit db, edit tx, owner_id, headline, what_changed(held, shelf, kiln))
 }
 

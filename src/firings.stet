@@ -89,7 +89,7 @@ export mutation mark_done(
 
   (firing, kiln) = (still_planned(db, id), db.kiln(tx.now))
   if firing.day > kiln.today {
-    fail calls.invalid("That firing isn't until {day_text(firing.day)}.")
+    fail calls.invalid("That firing isn't until {day_text(firing.day, kiln.today)}.")
   }
 
   loads = to_load(db, staff, firing, kiln)
@@ -106,7 +106,8 @@ export mutation mark_done(
   missed = waiting.filter(piece_id => left_out.has(piece_id))
   fire_shelves(edit db, staff, loads.map(it => it.owner_id), firing, missed, kiln)
   db.firings.put(id, Firing { ..firing, status: :done, left_out: missed })
-  news.tell_those_affected(edit db, edit tx, staff, earlier, "{title_of(firing)} is done.")
+  headline = "{title_of(firing, kiln.today)} is done."
+  news.tell_those_affected(edit db, edit tx, staff, earlier, headline)
 }
 
 spec fn keeps_shelves_in_use(before: State, after: State) -> Bool {
@@ -164,20 +165,21 @@ fn fire_shelves(
 
 // With a `date`, this also posts a firing to take its place.
 export mutation cancel(staff: Staff, edit db: State, edit tx: Tx, id: Text, date: time.Date?) {
-  firing = still_planned(db, id)
+  (firing, today) = (still_planned(db, id), db.today(tx.now))
   earlier = news.plans_now(db, staff, tx.now)
   db.firings.put(id, Firing { ..firing, status: :canceled })
   if date is some(later) {
-    kiln.add_firing(edit db, edit tx, moved_to(later, firing, db.today(tx.now)))
+    kiln.add_firing(edit db, edit tx, moved_to(later, firing, today))
   }
 
-  news.tell_those_affected(edit db, edit tx, staff, earlier, "{title_of(firing)} is canceled.")
+  headline = "{title_of(firing, today)} is canceled."
+  news.tell_those_affected(edit db, edit tx, staff, earlier, headline)
 }
 
 fn moved_to(date: time.Date, firing: Firing, today: Day) -> Firing {
   day = dates.nearby_day(date, today, "date")
   if day <= firing.day {
-    fail calls.invalid("Choose a day after {day_text(firing.day)}.", field: "date")
+    fail calls.invalid("Choose a day after {day_text(firing.day, today)}.", field: "date")
   }
 
   Firing { ..firing, day }
@@ -215,7 +217,9 @@ export query delays_if_canceled(
   delays
 }
 
-fn title_of(firing: Firing) -> Text { "The {firing.kind.noun} on {day_text(firing.day)}" }
+fn title_of(firing: Firing, today: Day) -> Text {
+  "The {firing.kind.noun} on {day_text(firing.day, today)}"
+}
 
 fn find(db: State, id: Str) -> Firing {
   db.firings.get(id) else fail calls.not_found("There's no such firing.")

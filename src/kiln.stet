@@ -73,16 +73,17 @@ export mutation post(
   weeks: Weeks,
   note: Note,
 ) {
-  first = dates.nearby_day(date, db.today(tx.now), "date")
+  today = db.today(tx.now)
+  first = dates.nearby_day(date, today, "date")
   earlier = news.plans_now(db, staff, tx.now)
   for week in 0..weeks {
     add_firing(edit db, edit tx, Firing { kind, day: first + 7 * week, note })
   }
 
   headline = if weeks == 1 {
-    "A {kind.noun} is posted for {day_text(first)}."
+    "A {kind.noun} is posted for {day_text(first, today)}."
   } else {
-    "Weekly {kind.noun}s are posted from {day_text(first)}."
+    "Weekly {kind.noun}s are posted from {day_text(first, today)}."
   }
 
   news.tell_those_affected(edit db, edit tx, staff, earlier, headline)
@@ -102,7 +103,7 @@ pub fn check_may_post(db: State, firing: Firing, today: Day) {
 
   if is_duplicate {
     fail calls.invalid(
-      "There's already a {firing.kind.noun} on {day_text(firing.day)}.",
+      "There's already a {firing.kind.noun} on {day_text(firing.day, today)}.",
       field: "date",
     )
   }

@@ -87,7 +87,7 @@ export mutation add_like(
   // A new time zone can put the studio's day back.
   if original.begun_on > today {
     fail calls.invalid(
-      "That piece's start date, {day_text(original.begun_on)}, hasn't come yet in the studio's time zone. Add more then."
+      "That piece's start date, {day_text(original.begun_on, today)}, hasn't come yet in the studio's time zone. Add more then."
     )
   }
 

@@ -57,7 +57,7 @@ export mutation set_opening_days(
 
   earlier = news.plans_now(db, staff, tx.now)
   db.studio.open_on(weekdays, today)
-  headline = "From {day_text(today + 1)}, the studio opens {weekdays_text(weekdays)}."
+  headline = "From {day_text(today + 1, today)}, the studio opens {weekdays_text(weekdays)}."
   news.tell_those_affected(edit db, edit tx, staff, earlier, headline)
   weekdays
 }

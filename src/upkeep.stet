@@ -27,7 +27,7 @@ export mutation release(staff: Staff, edit db: State, edit tx: Tx, seen: Seen<Sh
   var shelf = access.shelf(db, User.of_staff(staff), owner_id)
 
   // This goes by the saved shelf, and comes first since it says more than "it has changed".
-  if shelf.hold(kiln) is some(hold) { fail calls.invalid(reason_for(hold)) }
+  if shelf.hold(kiln) is some(hold) { fail calls.invalid(reason_for(hold, kiln.today)) }
   seen.check_unchanged(ShownShelf(owner_id, shelf))
   line = match shelf.pieces.size {
     0 => "Nothing was left on it. Thank you for potting with us."
@@ -51,13 +51,13 @@ spec fn only_releases(before: State, after: State, owner_id: Str, kiln: Kiln) ->
     and changes.keeps_history(was, now, kiln)
 }
 
-fn reason_for(hold: Hold) -> Text {
+fn reason_for(hold: Hold, today: Day) -> Text {
   match hold {
     :already_released => "That shelf has already been released."
     :awaits_firing(name) => "That shelf can't be released, because “{name}” awaits a firing."
     :staying => "That shelf can't be released, because its owner isn't leaving."
     :no_date => "That shelf can't be released, because a piece needs a firing that isn't posted."
-    :until(day) => "That shelf can't be released until {day_text(day)}."
+    :until(day) => "That shelf can't be released until {day_text(day, today)}."
   }
 }
 

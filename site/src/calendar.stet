@@ -1,6 +1,6 @@
 // A departing member's last weeks, as a list of their extra days and as a calendar.
 import icons { Icon }
-import ../../share/days { Day, date_of, day_text, month_and_day }
+import ../../share/days { Day, date_of, day_text, month }
 import ../../share/opening { Calendar, open_range_text }
 import ../../share/plan { Plan }
 import ../../share/visits { extra_days, purposes_on }
@@ -29,7 +29,12 @@ pub view ExtraDays(
           <li class={run.purpose.name}>
             "{run.purpose.title} "
             <b>
-              {open_range_text(run.first, run.last, calendar.open_between(run.first, run.last))}
+              {open_range_text(
+                run.first,
+                run.last,
+                calendar.open_between(run.first, run.last),
+                today,
+              )}
             </b>
           </li>
         }
@@ -57,9 +62,11 @@ view Weeks(plans: List<Plan>, last_day: Day, today: Day, clear_on: Day?, calenda
     }
     for day in @first..=@last {
       marks = marks_on(plans, day, last_day, clear_on, calendar)
+
+      // A square never gives its year, so its date is written as if it were today's.
       <span
         role="img"
-        aria-label="{day_text(day)}: {marks.text()}"
+        aria-label="{day_text(day, day)}: {marks.text()}"
         aria-current={if day == today { "date" }}
         class="day"
         class.member={marks.is_member}
@@ -68,7 +75,7 @@ view Weeks(plans: List<Plan>, last_day: Day, today: Day, clear_on: Day?, calenda
         class.closed={marks.is_closed}
         class.past={day < today}
       >
-        if day == @first or date_of(day).day == 1 { <i>{month_and_day(day).first_bytes(3)}</i> }
+        if day == @first or date_of(day).day == 1 { <i>{month(day)}</i> }
         "{date_of(day).day}"
         if marks.has_firing { <Icon name={icons.flame}/> }
         if marks.is_cleared { <Icon name={icons.archive}/> }
@@ -76,7 +83,7 @@ view Weeks(plans: List<Plan>, last_day: Day, today: Day, clear_on: Day?, calenda
     }
   </div>
   if @runs_on {
-    <p class="runs-on">"The calendar ends on {day_text(@last)}, but the plan runs on."</p>
+    <p class="runs-on">"The calendar ends on {day_text(@last, today)}, but the plan runs on."</p>
   }
   <p class="legend" aria-hidden="true">
     <span><i class="member"></i>"Member"</span>

@@ -2,17 +2,17 @@
 import router
 import time
 import widgets/toasts
-import ../../share/days { Day, date_of, day_text, month_and_day }
+import ../../share/days { Day, date_of, date_text, day_text }
 import ../../src/firings
 import ../../src/kiln { ListedFiring }
 import ./layout { Field, FormButtons, FormDialog }
 
-pub view CancelFiringDialog(firing: ListedFiring, on.close) {
+pub view CancelFiringDialog(firing: ListedFiring, today: Day, on.close) {
   var instead: time.Date? = none
   live delays = Server.firings.delays_if_canceled(firing.id, @instead)
 
   <FormDialog
-    title="Cancel the {firing.kind.noun} on {day_text(firing.day)}?"
+    title="Cancel the {firing.kind.noun} on {day_text(firing.day, today)}?"
     on.close={on.close()}
   >
     <form
@@ -44,7 +44,7 @@ pub view CancelFiringDialog(firing: ListedFiring, on.close) {
             for delay in delays {
               <li>
                 <div>{delay.owner_name}</div> <span>
-                  " {change_text(delay.was, delay.becomes)}"
+                  " {change_text(delay.was, delay.becomes, today)}"
                 </span>
               </li>
             }
@@ -56,12 +56,12 @@ pub view CancelFiringDialog(firing: ListedFiring, on.close) {
   </FormDialog>
 }
 
-fn change_text(was: Day?, becomes: Day?) -> Text {
+fn change_text(was: Day?, becomes: Day?, today: Day) -> Text {
   if was == becomes {
-    "still {short_text(was)}"
+    "still {short_text(was, today)}"
   } else {
-    "{short_text(was)} → {short_text(becomes)}"
+    "{short_text(was, today)} → {short_text(becomes, today)}"
   }
 }
 
-fn short_text(day: Day?) -> Text { day.map(it => month_and_day(it)) else "no date" }
+fn short_text(day: Day?, today: Day) -> Text { day.map(it => date_text(it, today)) else "no date" }

@@ -5,7 +5,7 @@ pub view ClosedNotice(reopens_on: Day?, today: Day) {
   if reopens_on is some(day) {
     <p class="alert warning closed-notice">
       <b>"The studio is closed today. "</b>
-      "It opens again on {day_text(day)} ({distance_text(day, today)})."
+      "It opens again on {day_text(day, today)} ({distance_text(day, today)})."
     </p>
   }
 }

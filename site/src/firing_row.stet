@@ -1,6 +1,6 @@
 // A planned firing, as a row of a list.
 import icons { Icon }
-import ../../share/days { Day, distance_text, month_and_day, weekday }
+import ../../share/days { Day, date_text, distance_text, weekday }
 import ../../src/kiln { PlannedFiring }
 
 pub view FiringRow(planned: PlannedFiring, today: Day) {
@@ -9,7 +9,7 @@ pub view FiringRow(planned: PlannedFiring, today: Day) {
   <li>
     <p class="date-tile {@firing.kind.name}">
       <small>"{weekday(@firing.day)} "</small>
-      <b>{month_and_day(@firing.day)}</b>
+      <b>{date_text(@firing.day, today)}</b>
     </p>
     <div>
       <h3>
@@ -27,7 +27,7 @@ pub view FiringRow(planned: PlannedFiring, today: Day) {
       <a
         class="button"
         href="/kiln/{@firing.id}"
-        aria-label="Open the {@firing.kind.noun} on {month_and_day(@firing.day)}"
+        aria-label="Open the {@firing.kind.noun} on {date_text(@firing.day, today)}"
       >
         {count.with_noun("piece", "pieces")}
         <Icon name={icons.chevron_right}/>

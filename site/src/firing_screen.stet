@@ -6,7 +6,7 @@ import router
 import storage
 import widgets/dialog
 import widgets/toasts
-import ../../share/days { day_text, distance_text, month_and_day }
+import ../../share/days { Day, date_text, day_text, distance_text }
 import ../../src/firings { Load, ShelfLoad }
 import ./cancel_firing { CancelFiringDialog }
 import ./layout { Shell }
@@ -20,7 +20,7 @@ view FiringScreen(id: Text) at "/kiln/{id}" in Shell {
   <title>{@firing.kind.title}</title>
   <header>
     <hgroup>
-      <h1>"{@firing.kind.title}, {day_text(@firing.day)}"</h1>
+      <h1>"{@firing.kind.title}, {day_text(@firing.day, @load.today)}"</h1>
       <p>
         {distance_text(@firing.day, @load.today)}
         if not @firing.note.is_blank() { " · {@firing.note}" }
@@ -38,7 +38,7 @@ view FiringScreen(id: Text) at "/kiln/{id}" in Shell {
     <p class="empty">"This firing is {@firing.status.name}."</p>
   }
   if @is_canceling {
-    <CancelFiringDialog firing={@firing} on.close={@is_canceling = false}/>
+    <CancelFiringDialog firing={@firing} today={@load.today} on.close={@is_canceling = false}/>
   }
 }
 
@@ -76,7 +76,13 @@ view LoadList(load: Load) {
   }
   <div class="load">
     for shelf in load.shelves {
-      <ShelfGroup shelf={shelf} can_tick={@is_due} left_out={@left_out} on.toggle={toggle(value)}/>
+      <ShelfGroup
+        shelf={shelf}
+        today={load.today}
+        can_tick={@is_due}
+        left_out={@left_out}
+        on.toggle={toggle(value)}
+      />
     }
   </div>
   <div class="row">
@@ -87,18 +93,24 @@ view LoadList(load: Load) {
       </p>
     } else {
       <p class="muted">
-        "{@loaded} so far. It can be marked done from {day_text(load.firing.day)}."
+        "{@loaded} so far. It can be marked done from {day_text(load.firing.day, load.today)}."
       </p>
     }
   </div>
 }
 
-view ShelfGroup(shelf: ShelfLoad, can_tick: Bool, left_out: List<Text>, on.toggle: Text) {
+view ShelfGroup(
+  shelf: ShelfLoad,
+  today: Day,
+  can_tick: Bool,
+  left_out: List<Text>,
+  on.toggle: Text,
+) {
   <div class="card small-pots">
     <div class="row">
       <h3><a href="/shelves/{shelf.owner_id}">{shelf.owner_name}</a></h3>
       if shelf.last_day is some(day) {
-        <span class="badge warning end">"Last day {month_and_day(day)}"</span>
+        <span class="badge warning end">"Last day {date_text(day, today)}"</span>
       }
     </div>
     for piece in shelf.pieces key piece.id {

@@ -42,7 +42,7 @@ view KilnScreen() at "/kiln" in Shell {
       <ul class="list settled">
         for firing in @schedule.settled {
           <li>
-            <div>"{firing.kind.title}, {day_text(firing.day)} "</div>
+            <div>"{firing.kind.title}, {day_text(firing.day, @schedule.today)} "</div>
             if firing.status is :done {
               <span class="badge success">"Done"</span>
             } else {

@@ -15,7 +15,7 @@ pub view LeavingPanel(shelf: ShelfView) {
     <dl class="stats leaving">
       <div>
         <dt>"Last day as a member"</dt>
-        <dd>{day_text(last_day)}</dd>
+        <dd>{day_text(last_day, shelf.today)}</dd>
         <dd>
           {distance_text(last_day, shelf.today)}
           if shelf.may_change_last_day {
@@ -68,7 +68,7 @@ view TodayStat(shelf: ShelfView, last_day: Day) {
         }
       </dd>
       if @next is some(next) {
-        <dd>"Next: {next.purpose.title.lower_ascii()} from {day_text(next.first)}"</dd>
+        <dd>"Next: {next.purpose.title.lower_ascii()} from {day_text(next.first, shelf.today)}"</dd>
       }
     }
   </div>
@@ -78,7 +78,7 @@ view ClearingStat(shelf: ShelfView) {
   <div>
     <dt>"Shelf can be cleared from"</dt>
     if shelf.clear_on is some(day) {
-      <dd>{day_text(day)}</dd>
+      <dd>{day_text(day, shelf.today)}</dd>
       <dd>{distance_text(day, shelf.today)}</dd>
     } else {
       <dd>"No date yet"</dd>
@@ -102,7 +102,9 @@ view LastDayDialog(shelf: ShelfView, on.close) {
         "Pieces that are begun by this day earn the extra days they need. If a firing is canceled, those days move, and none are lost."
       </p>
       <Field label="Last day as a member" name="date" type="date" value={edit @typed} required/>
-      if @typed is some(date) { <Preview owner_id={shelf.owner_id} date={date}/> }
+      if @typed is some(date) {
+        <Preview owner_id={shelf.owner_id} date={date} today={shelf.today}/>
+      }
       <footer>
         <button class="primary">"Save the date"</button>
         <button type="button" class="ghost" on.click={on.close()}>"Never mind"</button>
@@ -123,7 +125,7 @@ view LastDayDialog(shelf: ShelfView, on.close) {
   </FormDialog>
 }
 
-view Preview(owner_id: Text, date: time.Date) {
+view Preview(owner_id: Text, date: time.Date, today: Day) {
   live preview = Server.departures.preview(owner_id, date)
 
   if @preview.failure is some(refusal) {
@@ -132,7 +134,7 @@ view Preview(owner_id: Text, date: time.Date) {
   if @preview is some(preview) {
     <p class="alert" role="status">
       if preview.clear_on is some(day) {
-        "With the kiln dates as they are, the shelf could be cleared from {day_text(day)}."
+        "With the kiln dates as they are, the shelf could be cleared from {day_text(day, today)}."
       } else {
         "Some pieces need a firing that isn't posted yet. The shelf is kept for them."
       }

@@ -1,7 +1,7 @@
 // The opening days, and the closures that aren't over.
 import icons { Icon }
 import widgets/dialog
-import ../../share/days { Day, date_of, distance_text, far_range_text }
+import ../../share/days { Day, date_of, distance_text, range_text }
 import ../../share/opening { weekdays_text }
 import ../../src/account
 import ../../src/closures { ListedClosure }
@@ -44,7 +44,7 @@ view OpeningScreen() at "/opening" in Shell {
 }
 
 view ClosureRow(closure: ListedClosure, today: Day, is_staff: Bool) {
-  live dates = far_range_text(closure.first, closure.last, today)
+  live dates = range_text(closure.first, closure.last, today)
   live has_begun = closure.first <= today
 
   <li>

@@ -3,7 +3,7 @@ import calls
 import icons { Icon }
 import widgets/menus { Menu, MenuItem }
 import widgets/toasts
-import ../../share/days { Day, month_and_day }
+import ../../share/days { Day, date_text }
 import ../../share/opening { Calendar }
 import ../../share/pottery { Outcome }
 import ../../src/pieces
@@ -38,7 +38,7 @@ pub view PieceCard(
       <div class="piece-title">
         <h3>{@name}</h3>
         <small>
-          "Begun {month_and_day(piece.begun_on)}"
+          "Begun {date_text(piece.begun_on, today)}"
           if not @description.note.is_blank() { " · {@description.note}" }
         </small>
       </div>

@@ -37,7 +37,7 @@ pub view RecordPieceDialog(owner_id: Text, today: Day, last_day: Day?, on.close)
       </div>
       if last_day is some(day) and day < today {
         <p class="alert warning">
-          "A piece that's begun after {day_text(day)} earns no extra days. Only staff can record an earlier one now."
+          "A piece that's begun after {day_text(day, today)} earns no extra days. Only staff can record an earlier one now."
         </p>
       }
       <FormButtons accept="Put it on the shelf" on.close={on.close()}/>

@@ -1,7 +1,8 @@
 // Every shelf in the studio, for staff.
 import time
 import extra/data_table { FilterOption }
-import ../../share/days { day_of, day_text }
+import ../../share/days { Day, day_of, day_text }
+import ../../src/closures
 import ../../src/roster { Standing }
 import ./layout { Shell }
 
@@ -22,6 +23,8 @@ table tone(standing: Standing) -> Literal {
 
 view RosterScreen() at "/shelves" in Shell {
   live rows = await Server.roster.list()
+  live timetable = await Server.closures.timetable()
+  live today = @timetable.today
   live standings = Standing.all.map(it => FilterOption { value: it.name, label: title(it) })
   live columns = [
     data_table.column("name", "Member"),
@@ -48,10 +51,10 @@ view RosterScreen() at "/shelves" in Shell {
       match field {
         "name" => <a class="row-link" href="/shelves/{row.owner_id}">{row.name}</a>
         "standing" => <span class="badge {tone(row.standing)}">{title(row.standing)}</span>
-        "last_day" => "{date_text(row.last_day)}"
+        "last_day" => "{date_cell(row.last_day, @today)}"
         "clear_on"
           if row.clear_on is none and row.standing is :finishing | :leaving => "Needs a firing"
-        "clear_on" => "{date_text(row.clear_on)}"
+        "clear_on" => "{date_cell(row.clear_on, @today)}"
         else => "{@table.cell_text(row, field)}"
       }
     }
@@ -59,4 +62,6 @@ view RosterScreen() at "/shelves" in Shell {
   <data_table.Footer table={@table}/>
 }
 
-fn date_text(date: time.Date?) -> Text { date.map(it => day_text(day_of(it))) else "" }
+fn date_cell(date: time.Date?, today: Day) -> Text {
+  date.map(it => day_text(day_of(it), today)) else ""
+}

@@ -1,6 +1,6 @@
 // A shelf. Members open their own, and staff open anyone's.
 import icons { Icon }
-import ../../share/days { day_text, month_and_day }
+import ../../share/days { date_text, day_text }
 import ../../src/pieces { ShownPiece }
 import ../../src/shelves { ShelfView }
 import ./calendar { ExtraDays }
@@ -34,7 +34,7 @@ view ShelfPage(shelf: ShelfView) {
     <div class="banner">
       <Icon name={icons.archive}/>
       <p>
-        <b>"This shelf was released on {day_text(day)}. "</b>
+        <b>"This shelf was released on {day_text(day, shelf.today)}. "</b>
         "Staff can open it again for a returning member."
       </p>
       if shelf.may_manage { <WelcomeBackButton shelf={shelf}/> }
@@ -127,7 +127,7 @@ view PastPieces(shelf: ShelfView) {
         name = past.shown.description.name
         <li>
           <Pot shape={past.shown.description.shape} stage={past.shown.stage}/>
-          <div>{name} <small>"{past.outcome.title}, {month_and_day(past.on)}"</small></div>
+          <div>{name} <small>"{past.outcome.title}, {date_text(past.on, shelf.today)}"</small></div>
           if past.may_put_back {
             <button
               class="ghost small"
@@ -149,7 +149,7 @@ view Updates(shelf: ShelfView) {
     <ul class="updates" tabindex="0" aria-label="Updates">
       for i, update in shelf.updates key i {
         <li>
-          <small>{month_and_day(update.on)}</small>
+          <small>{date_text(update.on, shelf.today)}</small>
           <b>{update.headline}</b>
           for j, line in update.lines key j { <p>{line}</p> }
         </li>

@@ -1,6 +1,6 @@
 // A piece's four steps, each with its days.
 import icons { Icon }
-import ../../share/days { Day, day_text, distance_text, month_and_day, range_text }
+import ../../share/days { Day, date_text, day_text, distance_text, range_text }
 import ../../share/opening { Calendar }
 import ../../share/plan { KilnStep, Plan, Span, Visit, Window }
 import ../../share/pottery { Stage }
@@ -91,7 +91,7 @@ table standing_of(is_done: Bool, is_off: Bool, is_next: Bool) -> Standing {
 fn firing_wording(step: KilnStep, today: Day) -> Wording {
   match step {
     :done => Wording { when: "Done" }
-    :booked(day) => Wording { when: day_text(day), detail: distance_text(day, today) }
+    :booked(day) => Wording { when: day_text(day, today), detail: distance_text(day, today) }
     :not_posted => Wording { when: "No date yet", detail: "until staff post one" }
     :once_glazed => Wording { when: "Once glazed" }
     :skipped => Wording { when: "Skipped" }
@@ -113,19 +113,19 @@ fn window_wording(window: Window, today: Day, calendar: Calendar) -> Wording {
   length = window.days.with_noun("day", "days")
   Span { first, last } = window.span else return Wording { when: length, detail: "once it's fired" }
   if today > last {
-    return Wording { when: "Time ran out", detail: "on {month_and_day(last)}" }
+    return Wording { when: "Time ran out", detail: "on {date_text(last, today)}" }
   }
 
   (spans_closed_days, open_length) = (window.days < last - first + 1, "{window.days} open days")
   if today < first {
     return Wording {
-      when: range_text(first, last),
+      when: range_text(first, last, today),
       detail: if spans_closed_days { open_length } else { length },
     }
   }
 
   Wording {
-    when: "Until {month_and_day(last)}",
+    when: "Until {date_text(last, today)}",
     detail: match (spans_closed_days, today == last) {
       (false, true) => "today is the last day"
       (false, false) => "{last - today + 1} days left"

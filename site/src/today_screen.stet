@@ -1,7 +1,7 @@
 // The first screen for staff.
 import avatar { Avatar }
 import locale
-import ../../share/days { Day, date_of, day_text, month_and_day }
+import ../../share/days { Day, date_of, date_text, day_text }
 import ../../src/desk { Gap, Releasable, Visitor }
 import ../../src/kiln
 import ./closed_notice { ClosedNotice }
@@ -31,7 +31,7 @@ view TodayScreen() at "/today" in Shell {
         <p class="empty">"Nobody has an extra day today."</p>
       }
       <ul class="list visitors">
-        for visitor in @desk.visitors { <VisitorRow visitor={visitor}/> }
+        for visitor in @desk.visitors { <VisitorRow visitor={visitor} today={@today}/> }
       </ul>
     </section>
     <section>
@@ -59,7 +59,7 @@ view GapAlert(gap: Gap, today: Day) {
   <div class="alert warning row">
     <p>
       <b>"{gap.pieces.with_noun("piece has", "pieces have")} no {gap.kind.noun} to go into."</b>
-      if gap.from > today { " Post one for {day_text(gap.from)} or later." }
+      if gap.from > today { " Post one for {day_text(gap.from, today)} or later." }
     </p>
     <button class="small end" on.click={@is_posting = true}>"Post a {gap.kind.noun}"</button>
   </div>
@@ -68,7 +68,7 @@ view GapAlert(gap: Gap, today: Day) {
   }
 }
 
-view VisitorRow(visitor: Visitor) {
+view VisitorRow(visitor: Visitor, today: Day) {
   <li>
     <Avatar name={visitor.name}/>
     <div>
@@ -76,7 +76,7 @@ view VisitorRow(visitor: Visitor) {
       <p class="badges">
         for run in visitor.runs key run.purpose {
           <span class="badge for-{run.purpose.name}">
-            "{run.purpose.title} until {month_and_day(run.last)}"
+            "{run.purpose.title} until {date_text(run.last, today)}"
           </span>
         }
       </p>

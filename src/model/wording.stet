@@ -1,5 +1,5 @@
 // Puts a change of plans into words, for the member whose shelf it is.
-import /share/days { day_text, range_text }
+import /share/days { Day, date_text, day_text }
 import /share/opening { Calendar, open_range_text }
 import /share/plan { KilnStep, Plan, Visit }
 import /share/pottery { Stage }
@@ -25,7 +25,7 @@ pub fn changes(shelf: Shelf, was: [Plan], old_calendar: Calendar, kiln: Kiln) ->
 
     if was.get(i) != plan
         or (has_new_calendar and has_other_days(plan, old_calendar, kiln.calendar)) {
-      remarks.push(standing(shelf.pieces[i], plan))
+      remarks.push(standing(shelf.pieces[i], plan, kiln.today))
     }
   }
 
@@ -74,7 +74,8 @@ fn has_other_days(plan: Plan, before: Calendar, after: Calendar) -> Bool {
 
 // Says where one piece stands, whether or not its plan has changed.
 pub fn plan_of(piece: Piece, shelf: Shelf, kiln: Kiln) -> List<Text> {
-  lines_of([standing(piece, plan_for(piece, shelf.leaving, kiln))]) + clearing(shelf, kiln)
+  lines_of([standing(piece, plan_for(piece, shelf.leaving, kiln), kiln.today)])
+    + clearing(shelf, kiln)
 }
 
 // Says when the shelf can be cleared. It's empty if its owner is staying.
@@ -82,37 +83,37 @@ pub fn clearing(shelf: Shelf, kiln: Kiln) -> List<Text> {
   if shelf.leaving is none { return [] }
   day = shelf.clear_on(kiln)
     else return ["Your shelf is kept until the firings it needs are posted."]
-  ["Your shelf can be cleared from {day_text(day)}."]
+  ["Your shelf can be cleared from {day_text(day, kiln.today)}."]
 }
 
-fn standing(piece: Piece, plan: Plan) -> Remark {
-  Remark { name: piece.description.name, text: next_steps(piece.stage(), plan) }
+fn standing(piece: Piece, plan: Plan, today: Day) -> Remark {
+  Remark { name: piece.description.name, text: next_steps(piece.stage(), plan, today) }
 }
 
-fn next_steps(stage: Stage, plan: Plan) -> Text {
+fn next_steps(stage: Stage, plan: Plan, today: Day) -> Text {
   steps = [
-    firing_text("first firing", plan.first_firing),
-    visit_text("glaze", plan.glazing, stage is :bisqued),
-    firing_text("second firing", plan.second_firing),
-    visit_text("collect", plan.collecting, stage is :finished),
+    firing_text("first firing", plan.first_firing, today),
+    visit_text("glaze", plan.glazing, stage is :bisqued, today),
+    firing_text("second firing", plan.second_firing, today),
+    visit_text("collect", plan.collecting, stage is :finished, today),
   ]
   said = steps.filter_map(step => step)
   if said.is_empty() { "out of the kiln, with no extra days" } else { said.join(", ") }
 }
 
-fn firing_text(name: Str, step: KilnStep) -> Text? {
+fn firing_text(name: Str, step: KilnStep, today: Day) -> Text? {
   match step {
-    :booked(day) => "{name} {range_text(day, day)}"
+    :booked(day) => "{name} {date_text(day, today)}"
     :not_posted => "{name} not posted yet"
     else => none
   }
 }
 
-fn visit_text(verb: Str, visit: Visit, is_next: Bool) -> Text? {
+fn visit_text(verb: Str, visit: Visit, is_next: Bool, today: Day) -> Text? {
   match visit {
     :any_day if is_next => "ready to {verb}"
     :earned(window) => match window.span {
-      some(span) => "{verb} {open_range_text(span.first, span.last, window.days)}"
+      some(span) => "{verb} {open_range_text(span.first, span.last, window.days, today)}"
       none => "{window.days.with_noun("day", "days")} to {verb}"
     }
     else => none
