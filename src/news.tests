@@ -1,6 +1,6 @@
 import calls { Seen }
 import test_tabs { css }
-import server/scenarios { becomes_true, checkpoint, last_as_reply, wait }
+import server/scenarios { TestClient, becomes_true, checkpoint, kill, last_as_reply, start, wait }
 import ../share/days { date_of }
 import ./account { joined, signed_in }
 import ./helpers {
@@ -209,5 +209,67 @@ test "when staff enter or remove a last day, the update gives each plan that thi
 
     sam.send(Server.departures.stay(own_id(ann), Seen.of(some(march(3)))))
     expect latest(ann) == "Staff removed your leaving date. Mug: ready to glaze."
+  })
+}
+
+// ## Glazing days that run out
+
+// Ann's Mug can be glazed Mar 8–12, for a firing on Mar 26. This leaves the clock on Mar 12.
+fn reach_last_glazing_day(sam: TestClient, ann: TestClient) -> Text {
+  mug = record_piece(ann, "Mug", :raw)
+  leave_on(ann, march(6))
+  post_firing(sam, :bisque, march(7))
+  post_firing(sam, :glaze, march(26))
+  skip_days(6)
+  finish_firing(sam, march(7))
+  skip_days(5)
+  mug
+}
+
+const mug_is_missed = "A piece wasn't marked glazed in time. Mug: glazing days are over, collect Mar 13–19. If you did glaze it, tell staff. Your shelf can be cleared from Sat, Mar 20."
+
+test "a member is told once, on the next day, that a piece's glazing days are over" with test_tabs {
+  play(() => {
+    (sam, ann) = (signed_in("admin"), joined("ann"))
+    _ = reach_last_glazing_day(sam, ann)
+    (since, earlier) = (checkpoint(), copy shelf_of(ann).updates)
+    wait(14h)
+    expect mail_to("ann", since) == []
+
+    wait(1h)
+    expect mail_to("ann", since) == [mug_is_missed]
+    expect ann.open_tab("/shelf").texts(css(".updates li:first-child > *")).join(" ")
+      == "Mar 13 {mug_is_missed}"
+
+    kill()
+    start([])
+    wait(1h)
+    skip_days(1)
+    wait(20s)
+    expect mail_to("ann", since) == [mug_is_missed] and shelf_of(ann).updates[1..] == earlier
+  })
+}
+
+test "they're told late if the server was down" {
+  play(() => {
+    (sam, ann) = (signed_in("admin"), joined("ann"))
+    _ = reach_last_glazing_day(sam, ann)
+    since = checkpoint()
+    kill()
+    skip_days(3)
+    start([])
+    wait(20s)
+    expect mail_to("ann", since) == [mug_is_missed] and latest(ann) == mug_is_missed
+    expect shelf_of(ann).updates[0].on == march(15)
+  })
+}
+
+test "nobody is told of a piece that was marked glazed on its last day" {
+  play(() => {
+    (sam, ann) = (signed_in("admin"), joined("ann"))
+    ann.send(Server.pieces.mark_glazed(own_id(ann), reach_last_glazing_day(sam, ann)))
+    (since, earlier) = (checkpoint(), copy shelf_of(ann).updates)
+    wait(48h)
+    expect mail_to("ann", since) == [] and shelf_of(ann).updates == earlier
   })
 }
