@@ -20,6 +20,7 @@ pub data Pot {
   due: Day,
   off_on: Day? = none,
   has_missed_firing: Bool = false,  // since it was taken off
+  told_of: Day? = none,  // the end of the glazing days that its owner has heard are over
 }
 
 // `carried` has the days that the latest change of date kept, for glazing and for collecting.
@@ -180,6 +181,21 @@ pub fn Ledger.clear_on(self, locker: Locker) -> Day? {
   }
 
   (try needed.max()) + 1
+}
+
+// The names of the pots whose glazing days are over, if their owner hasn't yet been told.
+pub fn Ledger.tell_of_glazing(edit self, shelf: Int) -> List<Text> {
+  locker = copy @lockers[shelf]
+  notice = locker.notice else return []
+  var names = List<Text>()
+  for i, pot in locker.pots {
+    if pot.off_on is not none or @visits(locker, pot).0 is not :missed { continue }
+    last = @next_days(pot, notice, @promises(notice).0, glazing_days).span?.last
+    if pot.told_of != last { names.push(pot.name) }
+    @lockers[shelf].pots[i].told_of = last
+  }
+
+  names
 }
 
 // ## Changes to a shelf

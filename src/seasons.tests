@@ -3,10 +3,10 @@
 // be refused just if its change is, and otherwise say what then happens. A member has to be told
 // when someone else takes a piece off their shelf, puts one back or changes how long they have it,
 // and just if a change to the calendar alters their days. No update may leave out a piece whose
-// plan changed.
+// plan changed, and no deadline may come forward overnight without one.
 import calls { Edit, ExportCall, Seen }
 import random
-import server/scenarios { TestClient, kill, move_clock, start }
+import server/scenarios { TestClient, kill, start }
 import ../share/days { Day, date_of }
 import ../share/opening { Weekday, Weekdays }
 import ../share/plan { Visit }
@@ -15,10 +15,11 @@ import ./account { joined, signed_in }
 import ./closures
 import ./departures
 import ./firings
-import ./helpers { march, open_on, own_id, releasing, shelf_of }
+import ./helpers { march, open_on, own_id, releasing, shelf_of, skip_days }
 import ./kiln
 import ./ledger { Actor, Booking, Holiday, Ledger, Locker, Pot }
 import ./main { play }
+import ./model/changes { has_no_sooner_deadline }
 import ./pieces { ShownPiece }
 import ./shelves { ShelfView }
 import ./studio_settings { Settings }
@@ -301,11 +302,41 @@ fn Season.act_on_calendar(edit self, step: Step) -> (Bool, Bool) {
   allowed
 }
 
-// If there's a new update, whatever caused it, it names each piece whose plan has changed.
+fn Season.sleep(edit self) -> (Bool, Bool) {
+  // Everyone would be signed out after 30 days.
+  if @model.today == march(29) { return (true, true) }
+
+  before = @members.map(it => shelf_of(it))
+  skip_days(1)
+  @model.today += 1
+  for i, was in before {
+    (now, missed) = (shelf_of(@members[i]), @model.tell_of_glazing(i))
+    if missed.is_empty() {
+      expect now.updates == was.updates
+    } else {
+      expect now.updates[1..] == was.updates[..min(was.updates.size, 9)]
+      lines = now.updates[0].lines.filter(line => line.contains("glazing days are over"))
+      expect names_in(lines).sorted() == missed.sorted()
+    }
+
+    for j, piece in now.pieces {
+      if not has_no_sooner_deadline(was.pieces[j].plan, piece.plan) {
+        expect missed.has(piece.shown.description.name)
+      }
+    }
+  }
+
+  (true, true)
+}
+
+fn names_in(lines: [Text]) -> List<Text> {
+  lines.flat_map(line => line.cut(':').0.split_text(", ").map(it => Text(it)))
+}
+
+// If there's a new update, whatever call made it, it names each piece whose plan has changed.
 fn check_names(was: ShelfView, now: ShelfView) {
   if now.updates == was.updates { return }
-  named =
-    now.updates[0].lines.flat_map(line => line.cut(':').0.split_text(", ").map(it => Text(it)))
+  named = names_in(now.updates[0].lines)
   changed = now.pieces
     .filter(piece => was.pieces.any(it => it.shown.id == piece.shown.id and it.plan != piece.plan))
     .map(piece => Text(piece.shown.description.name))
@@ -321,13 +352,7 @@ fn Season.take_step(edit self, step: Step) -> Bool {
   (on_server, in_model) = match step {
     :post | :cancel | :move | :finish => @change_kiln(step)
     :choose_days | :close | :call_off => @change_calendar(step)
-    :sleep => {
-      // Everyone would be signed out after 30 days.
-      days = min(1, march(29) - @model.today)
-      move_clock(24h * days)
-      @model.today += days
-      (true, true)
-    }
+    :sleep => @sleep()
     :restart => {
       kill()
       start([])
@@ -337,7 +362,10 @@ fn Season.take_step(edit self, step: Step) -> Bool {
   }
 
   expect (step, on_server) == (step, in_model)
-  for i, was in before { check_names(was, shelf_of(@members[i])) }
+  if step is not :sleep {
+    for i, was in before { check_names(was, shelf_of(@members[i])) }
+  }
+
   on_server
 }
 
