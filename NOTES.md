@@ -85,6 +85,8 @@
 ### Updates
 - A member is told, on their shelf and by email, when posting, finishing or canceling a firing changes the plan for one of their pieces, and likewise when opening days change or a closure is posted or called off. A step that keeps its first and last day, but has other open days between them, has changed too.
 - They're also told when staff enter, change or remove their leaving date, with the plan of each piece whose plan that changed, and when staff take a piece off their shelf or release it. When staff put a piece back, they're told its plan.
+- When a piece's glazing days run out and it isn't marked glazed, its owner is told as the next day begins, or late if the server was down. The update says that its glazing days are over and to tell staff if they did glaze it, and gives its days for collecting. Pieces on one shelf that are due such an update at the same time share it.
+- That's sent once for each last glazing day, so it's sent again if a new leaving date gives the piece later days and it misses those too. If the piece was off its shelf then, it's sent once the piece is back. It's also sent for a piece whose days ran out under an earlier release. Either can take a quarter of an hour.
 - An update that gives a plan also gives the day for clearing, if its owner is leaving.
 - Pieces of which an update says the same thing share one line, with their names in shelf order, separated by commas. Lines are in the order of their first pieces.
 - Nobody is told of what they do themselves. The shelf shows the latest ten updates.

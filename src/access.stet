@@ -3,6 +3,7 @@
 import calls
 import server/backend { User }
 import server/private_rows
+import server/saved_state { Operator }
 import ../share/days { Day }
 import ../share/plan { Plan }
 import ./model/piece { Piece }
@@ -45,17 +46,29 @@ pub fn shelf_in_use(db: State, user: User, owner_id: Str) -> Shelf {
 // Every shelf that has been used, by its owner's id.
 pub fn all_shelves(db: State, user: User) -> Map<Text, Shelf> {
   claim if succeeds { user.role >= Role.staff.rank() }
-  claim if succeeds {
-    every id: Text {
-      if db.shelves.row(id) is none {
-        not result.has(id)
-      } else {
-        result.get(id) == db.shelf_of(id)
-      }
-    }
-  }
+  claim if succeeds { has_every_shelf(result, db) }
 
   if not is_staff(user) { fail calls.forbidden("Only staff can see every shelf.") }
+  open_shelves(db)
+}
+
+// The same, for the server's own work. No query or mutation can get an Operator.
+pub fn all_shelves_for_server(db: State, _operator: Operator) -> Map<Text, Shelf> {
+  open_shelves(db)
+}
+
+spec fn has_every_shelf(shelves: Map<Text, Shelf>, db: State) -> Bool {
+  every id: Text {
+    if db.shelves.row(id) is none {
+      not shelves.has(id)
+    } else {
+      shelves.get(id) == db.shelf_of(id)
+    }
+  }
+}
+
+fn open_shelves(db: State) -> Map<Text, Shelf> {
+  claim has_every_shelf(result, db)
 
   var shelves = Map<Text, Shelf>()
   for (owner_id, stored) in db.shelves.all().to_list() {

@@ -20,7 +20,7 @@ pub data Pot {
   due: Day,
   off_on: Day? = none,
   has_missed_firing: Bool = false,  // since it was taken off
-  told_of: Day? = none,  // the end of the glazing days that its owner has heard are over
+  told_of: Day? = none,             // the end of the glazing days that its owner has heard are over
 }
 
 // `carried` has the days that the latest change of date kept, for glazing and for collecting.

@@ -25,6 +25,7 @@ import ./state { database }
 claim never uses private_rows.read_as except [
   access.shelf,
   access.all_shelves,
+  access.all_shelves_for_server,
   access.updates,
   state.State.rules,
 ]

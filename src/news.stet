@@ -1,15 +1,19 @@
-// Tells a member what staff have done that affects them. It's shown on their shelf, and mailed too,
-// since someone who has left won't be looking at the page.
+// Tells a member what staff have done that affects them, and when a piece's glazing days run out.
+// It's shown on their shelf, and mailed too, since someone who has left won't be looking at the
+// page.
 import json { Json }
 import smtp
 import server/backend { Staff, Tx, User }
 import server/jobs
 import server/mail
 import server/private_rows { Private }
+import server/saved_state { Operator }
 import ../share/opening { Calendar }
 import ../share/plan { Plan }
 import ./access
 import ./mail_settings
+import ./model/piece { Piece }
+import ./model/planner { glazing_ended_on }
 import ./model/wording
 import ./state { database, State, Update }
 
@@ -59,6 +63,34 @@ pub fn tell_those_affected(
     lines = wording.changes(shelf, was, earlier.calendar, kiln)
     if lines.is_empty() { continue }
     tell(edit db, edit tx, owner_id, headline, lines + wording.clearing(shelf, kiln))
+  }
+}
+
+// ## Glazing days that run out
+
+// An admin can change the time zone, and every zone's midnight is on a quarter of an hour.
+pub fn watch_glazing_days(operator: Operator) {
+  jobs.every(database, "missed glazing", 15m, (db, tx) => {
+    tell_of_missed_glazing(edit db, edit tx, operator)
+  })
+}
+
+fn tell_of_missed_glazing(edit db: State, edit tx: Tx, operator: Operator) {
+  claim identical(db, State { ..old db, updates: db.updates, missed_glazing: db.missed_glazing })
+
+  kiln = db.kiln(tx.now)
+  for owner_id, shelf in access.all_shelves_for_server(db, operator) {
+    var missed = List<Piece>()
+    for piece in shelf.pieces {
+      last = glazing_ended_on(piece, shelf.leaving, kiln) else continue
+      if db.missed_glazing.has((owner_id, piece.id, last)) { continue }
+      db.missed_glazing.insert((owner_id, piece.id, last), kiln.today)
+      missed.push(piece)
+    }
+
+    if missed.is_empty() { continue }
+    (headline, lines) = wording.missed_glazing(missed, shelf, kiln)
+    tell(edit db, edit tx, owner_id, headline, lines)
   }
 }
 

@@ -1,4 +1,4 @@
-import calls { Seen }
+import calls { Edit, Seen }
 import test_tabs { css }
 import server/scenarios { TestClient, becomes_true, checkpoint, kill, last_as_reply, start, wait }
 import ../share/days { date_of }
@@ -11,6 +11,7 @@ import ./helpers {
 import ./main { play }
 import ./pieces
 import ./departures
+import ./studio_settings { Settings }
 
 with scenarios
 
@@ -271,5 +272,76 @@ test "nobody is told of a piece that was marked glazed on its last day" {
     (since, earlier) = (checkpoint(), copy shelf_of(ann).updates)
     wait(48h)
     expect mail_to("ann", since) == [] and shelf_of(ann).updates == earlier
+  })
+}
+
+test "pieces that run out together share an update, at midnight in the studio's time zone" {
+  play(() => {
+    (sam, ann, bo) = (signed_in("admin"), joined("ann"), joined("bo"))
+    usual = sam.send(Server.studio_settings.current())
+    in_nepal = Settings { ..usual, time_zone: "Asia/Kathmandu" }
+    _ = sam.send(Server.studio_settings.update(Edit.of(usual, in_nepal)))
+    _ = (record_piece(ann, "Mug", :bisqued), record_piece(ann, "Jar", :bisqued))
+    _ = record_piece(bo, "Bowl", :bisqued)
+    leave_on(ann, march(2))
+    skip_days(1)
+    _ = record_piece(ann, "Vase", :bisqued)
+    skip_days(4)
+
+    // Midnight there is 18:15 UTC.
+    since = checkpoint()
+    wait(9h + 10m)
+    expect mail_to("ann", since) == []
+    wait(6m)
+    expect mail_to("ann", since) == [
+      "2 pieces weren't marked glazed in time. Mug, Jar: glazing days are over, collect Mar 7–13. If you did glaze them, tell staff. Your shelf is kept until the firings it needs are posted.",
+    ]
+
+    skip_days(1)
+    expect latest(ann)
+      == "A piece wasn't marked glazed in time. Vase: glazing days are over, collect Mar 8–14. If you did glaze it, tell staff. Your shelf can be cleared from Mon, Mar 15."
+    expect latest(bo) == "nothing"
+  })
+}
+
+test "they're told again if a piece is given more glazing days, and not if it's only put back" {
+  play(() => {
+    (sam, ann) = (signed_in("admin"), joined("ann"))
+    mug = reach_last_glazing_day(sam, ann)
+    skip_days(1)
+    take_off_piece(ann, "Mug", :collected)
+    skip_days(1)
+    sam.send(Server.pieces.put_back(own_id(ann), mug))
+    wait(1h)
+    expect latest(ann).starts_with("Staff put Mug back")
+
+    set_last_day_for(sam, ann, march(16))
+    skip_days(3)
+    expect latest(ann).contains("Mug: glazing days are over, collect Mar 17–23.")
+  })
+}
+
+test "a piece that's off its shelf when its glazing days run out is told of once it's back" {
+  play(() => {
+    (sam, ann) = (signed_in("admin"), joined("ann"))
+    mug = reach_last_glazing_day(sam, ann)
+    take_off_piece(ann, "Mug", :collected)
+    skip_days(1)
+    expect latest(ann).starts_with("The bisque firing")
+    sam.send(Server.pieces.put_back(own_id(ann), mug))
+    wait(16m)
+    expect latest(ann) == mug_is_missed
+  })
+}
+
+test "there's one update for missed glazing, even if the server crashes" {
+  play(() => {
+    (sam, ann) = (signed_in("admin"), joined("ann"))
+    _ = reach_last_glazing_day(sam, ann)
+    (since, earlier) = (checkpoint(), copy shelf_of(ann).updates)
+    _ = simulate(() => skip_days(1))
+    expect becomes_true(20m, () => mail_to("ann", since).has(mug_is_missed))
+    wait(20m)
+    expect latest(ann) == mug_is_missed and shelf_of(ann).updates[1..] == earlier
   })
 }

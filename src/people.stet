@@ -82,6 +82,7 @@ export mutation withdraw(staff: Staff, edit db: State, edit tx: Tx, id: Text) {
   }
 
   for key in db.updates.all().under(id).keys() { db.updates.remove(key) }
+  for key in db.missed_glazing.all().under(id).keys() { db.missed_glazing.remove(key) }
   db.shelves.remove(id)
   db.names.remove(id)
 }

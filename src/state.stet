@@ -35,6 +35,10 @@ pub type State {
 
   // By their owner's id, and then their own.
   pub updates: store.Table<(Text, Text), Private<Update>> = store.Table(),
+
+  // The day on which a member was told that a piece's glazing days were over. It's by their id, the
+  // piece's, and the last of those days, since a piece can be given more and miss those too.
+  pub missed_glazing: store.Table<(Text, Text, Day), Day> = store.Table(),
 }
 
 pub State is store.Tables
@@ -91,15 +95,24 @@ pub State is saved_state.Stored {
   // This runs after every change, whichever mutation, job or sign-up made it. If a rule is broken,
   // nothing is saved. A rule with a `proved require` is also proved for every mutation.
   fn rules(before: State, after: State, edit tx: saved_state.Tx) {
-    State { studio, names, firings, closures, shelves, updates } = after
+    State { studio, names, firings, closures, shelves, updates, missed_glazing } = after
     is_staff = tx.role >= Role.staff.rank()
 
     // ## Who may change what
     only_own_name = names.all_changes(before.names, (id, _, _) => id == tx.user_id)
     tx.guard_rule("only staff can set someone else's name", only_own_name or is_staff)
 
-    staff_tell = updates.all_changes(before.updates, (_, _, _) => is_staff)
-    tx.guard_rule("only what staff do is reported to a member", staff_tell)
+    may_tell = updates.all_changes(before.updates, ((id, _), _, _) => {
+      is_staff or missed_glazing.count_under(id) > before.missed_glazing.count_under(id)
+    })
+
+    tx.guard_rule("a member is only told of what staff do, and of missed glazing", may_tell)
+
+    server_records = missed_glazing.all_changes(before.missed_glazing, (_, _, row) => {
+      if row is none { is_staff } else { tx.user_id == "" }
+    })
+
+    tx.guard_rule("only the server records missed glazing", server_records)
 
     may_set_up = studio == before.studio or tx.role >= Role.admin.rank()
     kept_settings = tx.keeps_rule("only an admin changes the settings", may_set_up)

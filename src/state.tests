@@ -214,10 +214,21 @@ test "nothing is put on a released shelf" {
   ) == "nothing is put on a released shelf"
 }
 
-test "only what staff do is reported to a member" {
+test "a member is only told of what staff do, and of missed glazing" {
   update = Private("ann", Update { on: 10, headline: "Hello", lines: [] })
   expect is_allowed("sam", Role.staff.rank(), current => current.updates.put(("ann", "1"), update))
-  expect not is_allowed("bo", current => current.updates.put(("ann", "1"), update))
+  expect not is_allowed(each("bo", ""), current => current.updates.put(("ann", "1"), update))
+
+  (user_id, missed_by) = (each("", "ann", "bo"), each("ann", "bo"))
+  expect is_allowed(user_id, current => {
+    current.updates.put(("ann", "1"), update)
+    current.missed_glazing.put((missed_by, "mug", 9), 10)
+  }) == (user_id == "" and missed_by == "ann")
+}
+
+test "only the server records missed glazing" {
+  expect is_allowed("", current => current.missed_glazing.put(("ann", "mug", 9), 10))
+  expect not is_allowed("ann", current => current.missed_glazing.put(("ann", "mug", 9), 10))
 }
 
 // ## Opening days and closures

@@ -48,15 +48,30 @@ fn firings_awaited(piece: Piece, kiln: Kiln) -> (KilnStep, KilnStep?) {
 }
 
 fn plan_with_days(piece: Piece, leaving: Leaving, kiln: Kiln) -> Plan {
-  (out, counted_from) = timing(piece, leaving.given_on, kiln)
-  step: Purpose = if piece.progress is :raw(_) | :bisqued(_) { :glazing } else { :collecting }
-  window = days_after(out, days_earned(step, counted_from, leaving, kiln.calendar), kiln.calendar)
+  (out, window) = next_days(piece, leaving, kiln)
   match piece.progress {
     :raw(_) => plan_to_glaze(booking(out), window, leaving, kiln)
     :bisqued(_) => plan_to_glaze(:done, window, leaving, kiln)
     :glazed(_, _) => plan_to_collect(booking(out), window)
     :finished(_) => plan_to_collect(:done, window)
   }
+}
+
+// The last of a piece's glazing days, if they've run out and it isn't marked glazed.
+pub fn glazing_ended_on(piece: Piece, leaving: Leaving?, kiln: Kiln) -> Day? {
+  claim (result is not none) == (plan_for(piece, leaving, kiln).glazing is :missed)
+
+  notice = try leaving
+  if piece.progress is not :bisqued(_) or not notice.earns_days(piece) { return none }
+  last = try next_days(piece, notice, kiln).1.last()
+  if last < kiln.today { last } else { none }
+}
+
+// The day on which a piece is out of the kiln, and the days for the step that follows.
+fn next_days(piece: Piece, leaving: Leaving, kiln: Kiln) -> (Day?, Window) {
+  (out, counted_from) = timing(piece, leaving.given_on, kiln)
+  step: Purpose = if piece.progress is :raw(_) | :bisqued(_) { :glazing } else { :collecting }
+  (out, days_after(out, days_earned(step, counted_from, leaving, kiln.calendar), kiln.calendar))
 }
 
 // The day on which a piece is out of its latest firing, or the one that it awaits, and the day from

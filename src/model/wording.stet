@@ -78,6 +78,23 @@ pub fn plan_of(piece: Piece, shelf: Shelf, kiln: Kiln) -> List<Text> {
     + clearing(shelf, kiln)
 }
 
+// The headline and the lines for pieces whose glazing days have run out.
+pub fn missed_glazing(pieces: [Piece], shelf: Shelf, kiln: Kiln) -> (Text, List<Text>) {
+  remarks = pieces.map(piece => {
+    remark = standing(piece, plan_for(piece, shelf.leaving, kiln), kiln.today)
+    Remark { ..remark, text: "glazing days are over, {remark.text}" }
+  })
+
+  (subject, object) = if pieces.size == 1 {
+    ("A piece wasn't", "it")
+  } else {
+    ("{pieces.size} pieces weren't", "them")
+  }
+
+  advice = "If you did glaze {object}, tell staff."
+  ("{subject} marked glazed in time.", lines_of(remarks) + [advice] + clearing(shelf, kiln))
+}
+
 // Says when the shelf can be cleared. It's empty if its owner is staying.
 pub fn clearing(shelf: Shelf, kiln: Kiln) -> List<Text> {
   if shelf.leaving is none { return [] }
