@@ -1,6 +1,8 @@
 import calls { Edit, Seen }
 import test_tabs { css }
-import server/scenarios { TestClient, becomes_true, checkpoint, kill, last_as_reply, start, wait }
+import server/scenarios {
+  TestClient, becomes_true, checkpoint, kill, last_as_reply, set_peer, start, wait,
+}
 import ../share/days { date_of }
 import ./account { joined, signed_in }
 import ./helpers {
@@ -343,5 +345,36 @@ test "there's one update for missed glazing, even if the server crashes" {
     expect becomes_true(20m, () => mail_to("ann", since).has(mug_is_missed))
     wait(20m)
     expect latest(ann) == mug_is_missed and shelf_of(ann).updates[1..] == earlier
+  })
+}
+
+// ## The order of emails
+
+test "a cancellation arrives before the firing that was posted after it, despite an outage" {
+  (outage, restarts) = (each(2m, 40m), each(false, true))
+  play(() => {
+    (sam, ann) = (signed_in("admin"), joined("ann"))
+    _ = record_piece(ann, "Mug", :glazed)
+    leave_on(ann, march(2))
+    post_firing(sam, :glaze, march(26))
+    wait(20s)
+
+    since = checkpoint()
+    set_peer("smtp", :down)
+    cancel_firing(sam, march(26))
+    wait(1m)
+    post_firing(sam, :glaze, march(5))
+    if restarts {
+      kill()
+      start([])
+    }
+
+    wait(outage - 1m)
+    set_peer("smtp", :ok)
+    wait(20m)
+    expect mail_to("ann", since) == [
+      "The glaze firing on Fri, Mar 26 is canceled. Mug: second firing not posted yet, 7 days to collect. Your shelf is kept until the firings it needs are posted.",
+      "A glaze firing is posted for Fri, Mar 5. Mug: second firing Mar 5, collect Mar 6–12. Your shelf can be cleared from Sat, Mar 13.",
+    ]
   })
 }
