@@ -1,7 +1,8 @@
 import calls { Edit, Seen }
 import test_tabs { css }
 import server/scenarios {
-  TestClient, becomes_true, checkpoint, kill, last_as_reply, set_peer, start, wait,
+  Checkpoint, PeerResponse, TestClient, becomes_true, checkpoint, kill, last_as_reply, set_peer,
+  start, wait,
 }
 import ../share/days { date_of }
 import ./account { joined, signed_in }
@@ -376,5 +377,62 @@ test "a cancellation arrives before the firing that was posted after it, despite
       "The glaze firing on Fri, Mar 26 is canceled. Mug: second firing not posted yet, 7 days to collect. Your shelf is kept until the firings it needs are posted.",
       "A glaze firing is posted for Fri, Mar 5. Mug: second firing Mar 5, collect Mar 6–12. Your shelf can be cleared from Sat, Mar 13.",
     ]
+  })
+}
+
+type Trouble = down | stalls | hangs_up | defers | refuses | mended
+type Pause = seconds | minutes | an_hour
+type Mishap = tell(to_ann: Bool) | relay(Trouble) | pause(Pause) | restart
+type Mishaps = List<Mishap> where it.size <= 14
+
+table response_in(trouble: Trouble) -> PeerResponse {
+  :down     => :down
+  :stalls   => :stall
+  :hangs_up => :drop
+  :defers   => :status(452)
+  :refuses  => :status(550)
+  :mended   => :ok
+}
+
+// Each update that the tests below send is a last day in April, so its number shows its place.
+fn send_update(sam: TestClient, member: TestClient, number: Int) {
+  set_last_day_for(sam, member, march(31 + number))
+}
+
+fn numbers_mailed(name: Str, since: Checkpoint) -> List<Int> {
+  mail_to(name, since).map(mail => mail.cut_text("Apr ").1?.cut('.').0.to_int() else never)
+}
+
+test "whatever happens to the relay or the server, nobody gets an older update after a newer one" (
+  mishaps: Mishaps,
+) {
+  set_time_limit(2m)
+  play(() => {
+    (sam, ann, bo) = (signed_in("admin"), joined("ann"), joined("bo"))
+    since = checkpoint()
+    set_peer("smtp", :down, optional: true)
+    var sent = [List<Int>(), List<Int>()]
+    for i, mishap in [Mishap.tell(true), :pause(:minutes)].list() + mishaps + [:tell(true)] {
+      match mishap {
+        :tell(to_ann) => {
+          send_update(sam, if to_ann { ann } else { bo }, i + 1)
+          sent[if to_ann { 0 } else { 1 }].push(i + 1)
+        }
+        :relay(trouble) => set_peer("smtp", response_in(trouble), optional: true)
+        :pause(length) => wait([5s, 3m, 1h][Int(length)], jumps: 20)
+        :restart => {
+          kill()
+          start([])
+        }
+      }
+    }
+
+    set_peer("smtp", :ok, optional: true)
+    wait(30m)
+    for i, name in ["ann", "bo"] {
+      mailed = numbers_mailed(name, since)
+      expect mailed == mailed.sorted()
+      expect mishaps.has(:relay(:refuses)) or sent[i].all(number => mailed.has(number))
+    }
   })
 }
