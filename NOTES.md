@@ -24,6 +24,7 @@
 18. Adding pieces changes no piece that was already on a shelf, nor its plan.
 19. A piece that was off its shelf for all of a firing's day is never recorded as fired in it.
 20. An update leaves out no piece whose plan changed.
+21. A member is never mailed an older update after a newer one.
 
 ## Who may do what
 - **A visitor** can only sign in or join. Anyone may create an account.
@@ -89,6 +90,7 @@
 - That's sent once for each last glazing day, so it's sent again if a new leaving date gives the piece later days and it misses those too. If the piece was off its shelf then, it's sent once the piece is back. It's also sent for a piece whose days ran out under an earlier release. Either can take a quarter of an hour.
 - An update that gives a plan also gives the day for clearing, if its owner is leaving.
 - Pieces of which an update says the same thing share one line, with their names in shelf order, separated by commas. Lines are in the order of their first pieces.
+- Each of a member's emails waits until the one before it has gone or been given up, and holds up nobody else's. One is given up if the relay refuses it for good, or once it has been failing for three days, and only the log says so. One that was being sent when the server stopped can arrive twice.
 - Nobody is told of what they do themselves. The shelf shows the latest ten updates.
 
 ### Adding more like a piece

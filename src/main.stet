@@ -11,11 +11,13 @@ import server/config
 import server/earlier_pages
 import server/http
 import server/private_rows
+import server/rules
 import server/saved_state
 import ./access
 import ./model/limits  // A release only proves these three if they're imported.
 import ./model/open_days
 import ./model/promises
+import ./news
 import ./people
 import ./privacy
 import ./routes
@@ -27,6 +29,7 @@ claim never uses private_rows.read_as except [
   access.all_shelves,
   access.all_shelves_for_server,
   access.updates,
+  news.queue_next_letter,
   state.State.rules,
 ]
 
@@ -40,6 +43,7 @@ fn main() {
     // After a deploy, a returning visitor then downloads only what has changed in the scripts.
     earlier_pages.remember(edit page, database.upload_folder().path)
     people.add_first_admin()
+    database.change(rules.no_caller(), news.line_up_old_letters)
 
     // Up to four cores serve requests. They share what's provided above, and each has its own
     // copy of anything that's created inside this call (stet doc SERVICE.cores).

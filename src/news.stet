@@ -1,6 +1,7 @@
 // Tells a member what staff have done that affects them, and when a piece's glazing days run out.
 // It's shown on their shelf, and mailed too, since someone who has left won't be looking at the
 // page.
+import error
 import json { Json }
 import smtp
 import server/backend { Staff, Tx, User }
@@ -21,18 +22,19 @@ const updates_kept = 10
 
 // Nobody is told of what they did themselves.
 pub fn tell(edit db: State, edit tx: Tx, owner_id: Str, headline: Str, lines: [Text] = []) {
-  claim identical(db, State { ..old db, updates: db.updates })
+  claim identical(db, State { ..old db, updates: db.updates, outbox: db.outbox })
 
   if owner_id == tx.user_id { return }
 
   update = Update { on: db.today(tx.now), headline, lines: lines.map(line => copy line) }
-  db.updates.insert((owner_id, tx.new_id()), Private(owner_id, update))
+  id = tx.new_id()
+  db.updates.insert((owner_id, id), Private(owner_id, update))
   for i, key in db.updates.all().under(owner_id).reversed().keys() {
     if i >= updates_kept { db.updates.remove(key) }
   }
 
-  text = lines.map(line => "{line}\n").join("")
-  Letters {}.add(edit tx, owner_id, Letter { to: owner_id, subject: headline, text })
+  db.outbox.insert((owner_id, id), Private(owner_id, update))
+  queue_next_letter(edit db, edit tx, owner_id)
 }
 
 // Every shelf's plans, by its owner's id, from before a change to the kiln or the calendar.
@@ -55,7 +57,7 @@ pub fn tell_those_affected(
   earlier: EarlierPlans,
   headline: Str,
 ) {
-  claim identical(db, State { ..old db, updates: db.updates })
+  claim identical(db, State { ..old db, updates: db.updates, outbox: db.outbox })
 
   kiln = db.kiln(tx.now)
   for owner_id, shelf in access.all_shelves(db, User.of_staff(staff)) {
@@ -76,7 +78,12 @@ pub fn watch_glazing_days(operator: Operator) {
 }
 
 fn tell_of_missed_glazing(edit db: State, edit tx: Tx, operator: Operator) {
-  claim identical(db, State { ..old db, updates: db.updates, missed_glazing: db.missed_glazing })
+  claim identical(db, State {
+    ..old db,
+    updates: db.updates,
+    outbox: db.outbox,
+    missed_glazing: db.missed_glazing,
+  })
 
   kiln = db.kiln(tx.now)
   for owner_id, shelf in access.all_shelves_for_server(db, operator) {
@@ -107,16 +114,65 @@ Letters is jobs.Queue {
   Value = Letter
 }
 
+// The queue runs its jobs in any order, so it's given one of a member's letters at a time, and the
+// rest wait in the outbox. This may open anyone's update, since it only mails that to its owner.
+pub fn queue_next_letter(edit db: State, edit tx: Tx, owner_id: Str) {
+  claim identical(db, State { ..old db, outbox: db.outbox })
+
+  if Letters {}.count_for(tx, owner_id) > 0 { return }
+  [(key, stored)] = db.outbox.all().under(owner_id).limit(1).to_list() else return
+  update = stored.read(private_rows.read_as(owner_id)) else panic("it's saved under its owner's id")
+  text = update.lines.map(line => "{line}\n").join("")
+  Letters {}.add(edit tx, owner_id, Letter { to: owner_id, subject: update.headline, text })
+  db.outbox.remove(key)
+}
+
+// An earlier release put all of a member's letters in the queue at once.
+pub fn line_up_old_letters(edit db: State, edit tx: Tx) {
+  claim identical(db, State { ..old db, outbox: db.outbox })
+
+  for owner_id in db.names.all().keys() {
+    if Letters {}.count_for(tx, owner_id) <= 1 { continue }
+    var queued = List<jobs.Job<Letter>>()
+    while Letters {}.first_for(tx, owner_id) is some(job) {
+      Letters {}.cancel(edit tx, job)
+      queued.push(job)
+    }
+
+    for job in queued.sorted_by(it => it.added_at) {
+      (on, lines) = (db.today(job.added_at), job.value.text.lines().map(line => Text(line)))
+      update = Update { on, headline: job.value.subject, lines }
+      db.outbox.insert((owner_id, tx.new_id()), Private(owner_id, update))
+    }
+
+    queue_next_letter(edit db, edit tx, owner_id)
+  }
+}
+
 // Sends the letters until the server stops.
-pub fn send_letters() { Letters {}.run_calls(database, :one_peer, send) }
+pub fn send_letters() {
+  Letters {}.run(database, :one_peer, send_or_give_up, (db, tx, letter, _) => {
+    queue_next_letter(edit db, edit tx, letter.to)
+  })
+}
 
-// If mail isn't set up, which the log says at the start, the update is only on the shelf.
-fn send(job: jobs.Job<Letter>) {
-  (mailer, site_url) = (mail_settings.mailer(), mail_settings.site_url()) catch _ { return }
-  member = database.members().get(job.value.to) else return
-  if member.disabled or member.invited { return }
+// If it were left to the queue to give up on a letter, nothing would queue the member's next one.
+fn send_or_give_up(job: jobs.Job<Letter>) {
+  verdict = send(job) else return
+  jobs.require_sent(verdict) catch e {
+    if verdict is not :give_up(_, _) and not job.is_last_try { fail e }
+    Log.line("gave up on an email to member {job.value.to}: {e}")
+  }
+}
 
-  address = smtp.Address.parse_international(member.name) else return
+// This is none if there's nobody to send it to, or if mail isn't set up, which the log says at the
+// start. The update is then only on the shelf.
+fn send(job: jobs.Job<Letter>) -> error.Verdict<Text>? {
+  (mailer, site_url) = (mail_settings.mailer(), mail_settings.site_url()) catch _ { return none }
+  member = try database.members().get(job.value.to)
+  if member.disabled or member.invited { return none }
+
+  address = try smtp.Address.parse_international(member.name)
   link: Href = "{site_url}/shelf"
   message = smtp.Mail {
     sender: smtp.Mailbox { name: "Last Pots", address: mailer.sender },
@@ -125,5 +181,5 @@ fn send(job: jobs.Job<Letter>) {
     text: "{job.value.subject}\n\n{job.value.text}\nYour shelf has the latest dates: {link}\n",
   }
 
-  jobs.require_sent(mail.try_send_smtp(mailer.relay, job.idempotency_key, message))
+  mail.try_send_smtp(mailer.relay, job.idempotency_key, message)
 }

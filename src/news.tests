@@ -1,8 +1,9 @@
 import calls { Edit, Seen }
+import tasks
 import test_tabs { css }
 import server/scenarios {
-  Checkpoint, PeerResponse, TestClient, becomes_true, checkpoint, kill, last_as_reply, set_peer,
-  start, wait,
+  Behavior, Checkpoint, PeerResponse, TestClient, becomes_true, checkpoint, kill, last_as_reply,
+  listen_at, mail_relay_address, set_peer, set_peer_behavior, start, wait,
 }
 import ../share/days { date_of }
 import ./account { joined, signed_in }
@@ -435,4 +436,133 @@ test "whatever happens to the relay or the server, nobody gets an older update a
       expect mishaps.has(:relay(:refuses)) or sent[i].all(number => mailed.has(number))
     }
   })
+}
+
+test "an email that's given up after three days doesn't hold back the next" {
+  set_time_limit(2m)
+  trouble = each(Trouble.down, :stalls, :defers)
+  play(() => {
+    (sam, ann) = (signed_in("admin"), joined("ann"))
+    since = checkpoint()
+    set_peer("smtp", response_in(trouble))
+    for number in [1, 2] { send_update(sam, ann, number) }
+    wait(15m)  // A try that stalls takes ten minutes to fail.
+    skip_days(3)
+    wait(20m)
+    expect since.was_logged("gave up on an email")
+
+    mended = checkpoint()
+    set_peer("smtp", :ok)
+    wait(20m)
+    expect numbers_mailed("ann", mended) == [2]
+  })
+}
+
+test "nor does one whose last try times out, since the relay never greets it" {
+  set_time_limit(2m)
+  play(() => {
+    (sam, ann) = (signed_in("admin"), joined("ann"))
+    since = checkpoint()
+    listen_at("silent relay", 2525)
+    kill()
+    start(["SMTP=127.0.0.1:2525"])
+    for number in [1, 2] { send_update(sam, ann, number) }
+    wait(90s)
+    skip_days(3)
+    wait(5m)
+    expect since.was_logged("gave up on an email")
+
+    kill()
+    start(["SMTP={mail_relay_address("smtp")}"])
+    wait(20m)
+    expect numbers_mailed("ann", since) == [2]
+  })
+}
+
+test "an email that's refused doesn't hold back the next" {
+  play(() => {
+    (sam, ann) = (signed_in("admin"), joined("ann"))
+    since = checkpoint()
+    set_peer("smtp", :down)
+    for number in [1, 2] { send_update(sam, ann, number) }
+    set_peer("smtp", :status(550))
+    wait(20s)
+    expect since.log_lines().count(line => line.contains("gave up on an email")) == 2
+
+    set_peer("smtp", :ok)
+    send_update(sam, ann, 3)
+    wait(20s)
+    expect numbers_mailed("ann", since) == [3]
+  })
+}
+
+test "a member whose mail is refused or put off doesn't hold up anyone else's" {
+  trouble = each(Trouble.defers, :refuses)
+  play(() => {
+    (sam, ann, bo) = (signed_in("admin"), joined("ann"), joined("bo"))
+    since = checkpoint()
+    set_peer_behavior("smtp", Behavior { response: response_in(trouble), path: "ann@example.com" })
+    for number in [1, 2] { send_update(sam, ann, number) }
+    send_update(sam, bo, 3)
+    wait(20s)
+    expect numbers_mailed("ann", since) == [] and numbers_mailed("bo", since) == [3]
+
+    set_peer("smtp", :ok)
+    wait(15m)
+    expect numbers_mailed("ann", since) == if trouble is :defers { [1, 2] } else { [] }
+  })
+}
+
+test "updates that are made at the same time are mailed in the order that the shelf has them" {
+  play(() => {
+    (sam, ann) = (signed_in("admin"), joined("ann"))
+    for name in ["Mug", "Jar", "Vase"] { _ = record_piece(ann, name, :finished) }
+    (since, shelf) = (checkpoint(), shelf_of(ann))
+    _ = simulate(only: [], () => tasks.map(shelf.pieces, piece => {
+      sam.send(Server.pieces.take_off(shelf.owner_id, Seen.of(piece.shown), :discarded))
+    }))
+
+    wait(20s)
+    told = shelf_of(ann).updates.reversed().map(it => "{it.headline} {it.lines[0]}")
+    expect told.size == 3 and mail_to("ann", since) == told
+
+    // A mailbox hides an email whose id it has seen.
+    expect Set.of(since.outgoing_calls("MAIL").map(mail => mail.header("message-id"))).size == 3
+  })
+}
+
+test "every update is mailed, in order, though the shelf keeps only ten and the server crashes" {
+  set_time_limit(2m)
+  play(() => {
+    (sam, ann) = (signed_in("admin"), joined("ann"))
+    since = checkpoint()
+    set_peer("smtp", :down)
+    for number in 1..=12 { send_update(sam, ann, number) }
+    set_peer("smtp", :ok)
+    _ = simulate(except: [:outage], () => wait(10s))
+    expect becomes_true(20m, () => numbers_mailed("ann", since).has(12))
+
+    // One that was being sent at a crash can arrive twice.
+    mailed = numbers_mailed("ann", since)
+    expect mailed == mailed.sorted() and Set.of(mailed).size == 12
+  })
+}
+
+test "letters that an earlier release queued together are put in line" {
+  var db = State {}, tx = saved_state.fake_tx("", Moment.epoch(), 0)
+  db.names.put("ann", "Ann")
+  for subject in ["One", "Two", "Three"] {
+    Letters {}.add(edit tx, "ann", Letter { to: "ann", subject, text: "Mug.\nJar.\n" })
+  }
+
+  line_up_old_letters(edit db, edit tx)
+  var subjects = Set<Text>()
+  while Letters {}.first_for(tx, "ann") is some(job) {
+    expect Letters {}.count_for(tx, "ann") == 1 and job.value.text == "Mug.\nJar.\n"
+    subjects.add(job.value.subject)
+    Letters {}.cancel(edit tx, job)
+    queue_next_letter(edit db, edit tx, "ann")
+  }
+
+  expect subjects.size == 3 and db.outbox.size() == 0
 }

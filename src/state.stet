@@ -36,6 +36,9 @@ pub type State {
   // By their owner's id, and then their own.
   pub updates: store.Table<(Text, Text), Private<Update>> = store.Table(),
 
+  // Updates that are mailed once their owner's earlier ones have gone. They have the same keys.
+  pub outbox: store.Table<(Text, Text), Private<Update>> = store.Table(),
+
   // The day on which a member was told that a piece's glazing days were over. It's by their id, the
   // piece's, and the last of those days, since a piece can be given more and miss those too.
   pub missed_glazing: store.Table<(Text, Text, Day), Day> = store.Table(),
@@ -71,7 +74,7 @@ pub spec fn State.shelf_of(self, owner_id: Str) -> Shelf { opened(@shelves.row(o
 
 // Of the shelves, the kiln and the settings, only this shelf may have changed since `before`.
 pub spec fn State.only_saves_shelf(self, before: State, owner_id: Str) -> Bool {
-  identical(self, State { ..before, shelves: @shelves, updates: @updates })
+  identical(self, State { ..before, shelves: @shelves, updates: @updates, outbox: @outbox })
     and @shelves.differs_only_at(before.shelves, owner_id)
     and @shelves.row(owner_id) is not none
 }
@@ -95,7 +98,7 @@ pub State is saved_state.Stored {
   // This runs after every change, whichever mutation, job or sign-up made it. If a rule is broken,
   // nothing is saved. A rule with a `proved require` is also proved for every mutation.
   fn rules(before: State, after: State, edit tx: saved_state.Tx) {
-    State { studio, names, firings, closures, shelves, updates, missed_glazing } = after
+    State { studio, names, firings, closures, shelves, updates, outbox, missed_glazing } = after
     is_staff = tx.role >= Role.staff.rank()
 
     // ## Who may change what
@@ -107,6 +110,9 @@ pub State is saved_state.Stored {
     })
 
     tx.guard_rule("a member is only told of what staff do, and of missed glazing", may_tell)
+
+    may_mail = outbox.all_changes(before.outbox, (_, _, _) => is_staff or tx.user_id == "")
+    tx.guard_rule("a member can't change what's waiting to be mailed", may_mail)
 
     server_records = missed_glazing.all_changes(before.missed_glazing, (_, _, row) => {
       if row is none { is_staff } else { tx.user_id == "" }

@@ -226,6 +226,12 @@ test "a member is only told of what staff do, and of missed glazing" {
   }) == (user_id == "" and missed_by == "ann")
 }
 
+test "a member can't change what's waiting to be mailed" {
+  update = Private("ann", Update { on: 10, headline: "Hello", lines: [] })
+  expect is_allowed("sam", Role.staff.rank(), current => current.outbox.put(("ann", "1"), update))
+  expect not is_allowed("ann", current => current.outbox.put(("ann", "1"), update))
+}
+
 test "only the server records missed glazing" {
   expect is_allowed("", current => current.missed_glazing.put(("ann", "mug", 9), 10))
   expect not is_allowed("ann", current => current.missed_glazing.put(("ann", "mug", 9), 10))
