@@ -1,7 +1,7 @@
 # Notes
 
 ## Open questions for the owner
-- Should a former member be able to add more like a piece that they began before their last day? The ticket gives "Add more like this" to every piece's owner, but the new pieces would have that start date and earn days, which rule 5 forbids. So for now they're refused, and told to ask staff, who can.
+None.
 
 ## Rules that always hold
 1. Only a piece that was begun on or before its owner's last day earns extra days.
@@ -25,6 +25,7 @@
 19. A piece that was off its shelf for all of a firing's day is never recorded as fired in it.
 20. An update leaves out no piece whose plan changed.
 21. A member is never mailed an older update after a newer one.
+22. Nobody who's disabled, or hasn't accepted their invitation, is mailed an update.
 
 ## Who may do what
 - **A visitor** can only sign in or join. Anyone may create an account.
@@ -99,5 +100,5 @@
 - Its name is the original's, a space and the lowest number from 2 that gives a name which no piece on that shelf has. A space and digits at the end of the original's name are replaced. If the name would be over 60 characters, the end is cut off the part before the space.
 - Names are compared exactly as they were typed, so "mug 2" doesn't rule out "Mug 2". Nor does a piece that has left the shelf.
 - None is added if they wouldn't all fit, and the refusal says how many would. None is added if the original has left the shelf.
-- A former member can only add more like a piece that was begun after their last day (rule 5).
+- A former member may not add more like a piece that they began by their last day (rule 5). They're told to ask staff, who can.
 - If a new time zone has put the studio's day back to before the original's start date, none can be added until that day comes, since a new piece's start date can't be in the future.

@@ -16,6 +16,8 @@ import ./main { play }
 import ./pieces
 import ./departures
 import ./studio_settings { Settings }
+import ./people
+import ./shelves
 
 with scenarios
 
@@ -125,6 +127,38 @@ test "a departing member is given the dates of just the piece that was put back,
     sam.send(Server.pieces.put_back(own_id(ann), mug))
     expect latest(ann)
       == "Staff put Mug back on your shelf. Mug: second firing Mar 9, collect Mar 10–16. Your shelf can be cleared from Wed, Mar 17."
+  })
+}
+
+test "nobody who's disabled, or hasn't accepted their invitation, is mailed an update" {
+  play(() => {
+    (sam, ann, bo) = (signed_in("admin"), joined("ann"), joined("bo"))
+    sam.send(Server.people.invite("Cy", "cy@example.com", :member))
+    cy = sam.send(Server.people.list()).first_where(it => it.is_invited)?.id else never
+    (ids, bos_id) = ([own_id(ann), own_id(bo), cy], own_id(bo))
+    wait(20s)
+
+    // Bo is disabled while his first email is waiting.
+    since = checkpoint()
+    set_peer("smtp", :down)
+    for id in ids {
+      sam.send(Server.departures.set_last_day(id, Seen.of(none), date_of(march(9))))
+    }
+
+    sam.send(Server.people.set_disabled(bos_id, true))
+    for id in ids {
+      sam.send(Server.departures.stay(id, Seen.of(some(march(9)))))
+    }
+
+    set_peer("smtp", :ok)
+    wait(1m)
+    expect mail_to("ann", since).size == 2 and since.outgoing_calls("MAIL").size == 2
+    for id in ids { expect sam.send(Server.shelves.one(id)).updates.size == 2 }
+
+    sam.send(Server.people.set_disabled(bos_id, false))
+    sam.send(Server.departures.set_last_day(bos_id, Seen.of(none), date_of(march(32))))
+    wait(20s)
+    expect numbers_mailed("bo", since) == [1]
   })
 }
 
