@@ -3,7 +3,6 @@
 import calls
 import server/backend { User }
 import server/private_rows
-import server/saved_state { Operator }
 import ../share/days { Day }
 import ../share/plan { Plan }
 import ./model/piece { Piece }
@@ -52,11 +51,6 @@ pub fn all_shelves(db: State, user: User) -> Map<Text, Shelf> {
   open_shelves(db)
 }
 
-// The same, for the server's own work. No query or mutation can get an Operator.
-pub fn all_shelves_for_server(db: State, _operator: Operator) -> Map<Text, Shelf> {
-  open_shelves(db)
-}
-
 spec fn has_every_shelf(shelves: Map<Text, Shelf>, db: State) -> Bool {
   every id: Text {
     if db.shelves.row(id) is none {
@@ -67,7 +61,8 @@ spec fn has_every_shelf(shelves: Map<Text, Shelf>, db: State) -> Bool {
   }
 }
 
-fn open_shelves(db: State) -> Map<Text, Shelf> {
+// This doesn't ask who wants them, so only the functions that main.stet lists can call it.
+pub fn open_shelves(db: State) -> Map<Text, Shelf> {
   claim has_every_shelf(result, db)
 
   var shelves = Map<Text, Shelf>()

@@ -23,13 +23,14 @@ import ./privacy
 import ./routes
 import ./state { database }
 
-// Nothing else can look inside a saved shelf, or what its owner was told.
+// Nothing else can look inside a saved shelf, or what its owner was told. The two in news.stet
+// return nothing, and only tell a shelf's owner.
 claim never uses private_rows.read_as except [
   access.shelf,
   access.all_shelves,
-  access.all_shelves_for_server,
   access.updates,
   news.queue_next_letter,
+  news.watch_glazing_days,
   state.State.rules,
 ]
 

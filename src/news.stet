@@ -8,7 +8,6 @@ import server/backend { Staff, Tx, User }
 import server/jobs
 import server/mail
 import server/private_rows { Private }
-import server/saved_state { Operator }
 import ../share/opening { Calendar }
 import ../share/plan { Plan }
 import ./access
@@ -71,13 +70,11 @@ pub fn tell_those_affected(
 // ## Glazing days that run out
 
 // An admin can change the time zone, and every zone's midnight is on a quarter of an hour.
-pub fn watch_glazing_days(operator: Operator) {
-  jobs.every(database, "missed glazing", 15m, (db, tx) => {
-    tell_of_missed_glazing(edit db, edit tx, operator)
-  })
+pub fn watch_glazing_days() {
+  jobs.every(database, "missed glazing", 15m, tell_of_missed_glazing)
 }
 
-fn tell_of_missed_glazing(edit db: State, edit tx: Tx, operator: Operator) {
+fn tell_of_missed_glazing(edit db: State, edit tx: Tx) {
   claim identical(db, State {
     ..old db,
     updates: db.updates,
@@ -86,7 +83,7 @@ fn tell_of_missed_glazing(edit db: State, edit tx: Tx, operator: Operator) {
   })
 
   kiln = db.kiln(tx.now)
-  for owner_id, shelf in access.all_shelves_for_server(db, operator) {
+  for owner_id, shelf in access.open_shelves(db) {
     var missed = List<Piece>()
     for piece in shelf.pieces {
       last = glazing_ended_on(piece, shelf.leaving, kiln) else continue

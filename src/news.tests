@@ -1,6 +1,7 @@
 import calls { Edit, Seen }
 import tasks
 import test_tabs { css }
+import server/saved_state
 import server/scenarios {
   Behavior, Checkpoint, PeerResponse, TestClient, becomes_true, checkpoint, kill, last_as_reply,
   listen_at, mail_relay_address, set_peer, set_peer_behavior, start, wait,

@@ -44,7 +44,7 @@ pub fn add(edit router: backend.Router) {
   router.background(() => account_mail.send_codes(database))
   router.background(() => account_mail.send_links(database))
   router.background(() => news.send_letters())
-  database.background(edit router, operator => news.watch_glazing_days(operator))
+  router.background(() => news.watch_glazing_days())
 }
 
 // Says who sent each request.
