@@ -73,7 +73,7 @@ None.
 - A firing is moved by canceling it and naming a later day, which posts a new one. A piece that was too late for the old day can go into it, which can bring that piece's dates forward.
 - For now, a firing can't be deleted. One that was posted by mistake can only be canceled, which counts as a delay.
 - Staff are told on Today when pieces have no firing to go into, with the day on which the first of them will be ready.
-- A firing that's overdue is treated as today's until staff mark it done or canceled.
+- A firing that's overdue is treated as today's until staff mark it done or canceled. No update reports the days by which that puts plans off until then.
 
 ### Shelves
 - A piece can be recorded at any stage. Its start date can't be in the future, and can't be edited. One that's recorded as already fired counts as having come out of the kiln that day.

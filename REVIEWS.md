@@ -1,4 +1,5 @@
 # Reviews
+The three bugs below have since been fixed, and so has what each review's first question asks. The owner has decided that the other questions stay as built.
 
 ## 2027-01-09, second review, of f15ad15
 The code is the same as in the review below, so its two bugs and nine questions still stand, and aren't repeated here. Dates and settings are as they are there, and each case was run as a scene.
