@@ -20,7 +20,7 @@ import ./state { database, State, Update }
 const updates_kept = 10
 
 // Nobody is told of what they did themselves.
-pub fn tell(edit db: State, edit tx: Tx, owner_id: Str, headline: Str, lines: [Text] = []) {
+pub fn tell(edit db: State, edit tx: Tx, owner_id: Str, headline: Str, lines: [Text]) {
   claim identical(db, State { ..old db, updates: db.updates, outbox: db.outbox })
 
   if owner_id == tx.user_id { return }
