@@ -132,6 +132,21 @@ test "a piece that was on its shelf for some of a firing's day is still on its l
   })
 }
 
+test "a firing that's canceled while a piece is at home still counts as a delay" {
+  play(() => {
+    (sam, ann) = (signed_in("admin"), joined("ann"))
+    mug = record_piece(ann, "Mug", :glazed)
+    leave_on(ann, march(31))
+    for day in [march(5), march(26)] { post_firing(sam, :glaze, day) }
+    take_off_piece(ann, "Mug", :collected)
+    cancel_firing(sam, march(5))
+    skip_days(24)
+    ann.send(Server.pieces.put_back(own_id(ann), mug))
+    expect piece_named(ann, "Mug").plan.collecting == between(march(27), march(52))
+    expect shelf_of(ann).clear_on == march(53)
+  })
+}
+
 test "if one person marks a firing done as another cancels it, just one of those happens" {
   play(() => {
     simulate(only: [], () => {

@@ -7,17 +7,18 @@ import server/scenarios {
   listen_at, mail_relay_address, set_peer, set_peer_behavior, start, wait,
 }
 import ../share/days { date_of }
+import ../share/pottery { Description }
 import ./account { joined, signed_in }
 import ./helpers {
-  adding_like, mail_to, set_last_day_for, cancel_firing, finish_firing, firing_on, latest, leave_on,
-  march, marking_done, own_id, piece_named, post_firing, record_piece, releasing, shelf_of,
-  skip_days, take_off_piece,
+  adding_like, between, cancel_firing, finish_firing, firing_on, latest, leave_on, mail_to, march,
+  marking_done, open_on, own_id, piece_named, post_firing, record_piece, releasing,
+  set_last_day_for, shelf_of, skip_days, take_off_piece,
 }
 import ./main { play }
 import ./pieces
 import ./departures
 import ./studio_settings { Settings }
-import ./people
+import ./people { invited }
 import ./shelves
 
 with scenarios
@@ -80,6 +81,23 @@ test "a member hears what staff do to their shelf, but not what they do themselv
     expect latest(ann) == "Your shelf has been released. 1 piece was left behind."
     sam.send(Server.departures.stay(own_id(ann), Seen.of(some(march(0)))))
     expect latest(ann).starts_with("Staff removed your leaving date.")
+  })
+}
+
+test "when staff take a piece off, the update doesn't give the new day for clearing" {
+  play(() => {
+    (sam, ann) = (signed_in("admin"), joined("ann"))
+    _ = (record_piece(ann, "Bowl", :finished), record_piece(ann, "Mug", :glazed))
+    leave_on(ann, march(2))
+    post_firing(sam, :glaze, march(26))
+    expect shelf_of(ann).clear_on == march(34)
+
+    skip_days(11)
+    sam.send(
+      Server.pieces.take_off(own_id(ann), Seen.of(piece_named(ann, "Mug").shown), :discarded)
+    )
+    expect latest(ann) == "Staff took a piece off your shelf. Mug: broken or recycled."
+    expect shelf_of(ann).clear_on == march(9)
   })
 }
 
@@ -370,6 +388,105 @@ test "a piece that's off its shelf when its glazing days run out is told of once
     sam.send(Server.pieces.put_back(own_id(ann), mug))
     wait(16m)
     expect latest(ann) == mug_is_missed
+  })
+}
+
+// This is for glazing days that end on Mar 6.
+const missed_on_march_7 = "A piece wasn't marked glazed in time. Mug: glazing days are over, collect Mar 7–13. If you did glaze it, tell staff. Your shelf can be cleared from Sun, Mar 14."
+
+test "a member isn't told that staff unglazed or glazed a piece, only that its days ran out" {
+  play(() => {
+    (sam, ann) = (signed_in("admin"), joined("ann"))
+    mug = record_piece(ann, "Mug", :glazed)
+    post_firing(sam, :glaze, march(26))
+    leave_on(ann, march(2))
+    skip_days(3)
+    earlier = copy shelf_of(ann).updates
+    sam.send(Server.pieces.mark_unglazed(own_id(ann), mug))
+    expect shelf_of(ann).updates == earlier
+    expect piece_named(ann, "Mug").plan.glazing == between(march(2), march(6))
+
+    skip_days(3)
+    told = copy shelf_of(ann).updates
+    expect latest(ann) == missed_on_march_7 and told[1..] == earlier
+
+    sam.send(Server.pieces.mark_glazed(own_id(ann), mug))
+    expect shelf_of(ann).updates == told and shelf_of(ann).clear_on == march(34)
+    expect piece_named(ann, "Mug").plan.collecting == between(march(27), march(33))
+  })
+}
+
+test "they're told on the day after their last glazing day, even if the studio is closed then" {
+  play(() => {
+    (admin, ann) = (signed_in("admin"), joined("ann"))
+    open_on(admin, [:tuesday, :thursday, :saturday])
+    _ = record_piece(ann, "Mug", :bisqued)
+    leave_on(ann, march(2))
+    skip_days(10)
+    expect latest(ann) == "nothing"
+
+    skip_days(1)
+    expect shelf_of(ann).updates.map(it => (it.on, it.lines)) == [
+      (
+        march(12),
+        [
+          "Mug: glazing days are over, collect Mar 13–27 (7 open days).",
+          "If you did glaze it, tell staff.",
+          "Your shelf can be cleared from Sun, Mar 28.",
+        ],
+      ),
+    ]
+  })
+}
+
+test "one of the staff is told of their own piece, like any member" {
+  play(() => {
+    (sam, _) = invited("sam", :staff)
+    since = checkpoint()
+    _ = record_piece(sam, "Mug", :bisqued)
+    leave_on(sam, march(2))
+    skip_days(6)
+    wait(20s)
+    expect shelf_of(sam).updates.size == 1 and latest(sam) == missed_on_march_7
+    expect mail_to("sam", since) == [missed_on_march_7]
+  })
+}
+
+test "a piece that was begun too late for glazing days has none to run out" {
+  play(() => {
+    (sam, ann) = (signed_in("admin"), joined("ann"))
+    leave_on(ann, march(1))
+    skip_days(1)
+    _ = record_piece(ann, "Late", :raw, begun_on: march(2))
+    post_firing(sam, :bisque, march(3))
+    skip_days(1)
+    finish_firing(sam, march(3))
+    told = copy shelf_of(ann).updates
+    expect told[0].lines.has("Late: out of the kiln, with no extra days.")
+
+    for _ in march(3)..march(20) { skip_days(1) }
+    expect shelf_of(ann).updates == told
+  })
+}
+
+test "someone who's only invited is told on their shelf, and their invitation can still be deleted" {
+  play(() => {
+    (sam, since) = (signed_in("admin"), checkpoint())
+    sam.send(Server.people.invite("Cy", "cy@example.com", :member))
+    cy = sam.send(Server.people.list()).first_where(it => it.is_invited)?.id else never
+    _ = sam.send(Server.pieces.record(cy, Description { name: "Mug" }, :bisqued, date_of(march(1))))
+    sam.send(Server.departures.set_last_day(cy, Seen.of(none), date_of(march(2))))
+    wait(20s)
+    skip_days(6)
+    shelf = sam.send(Server.shelves.one(cy))
+    expect shelf.updates[0].on == march(7)
+    expect shelf.updates[0].headline == "A piece wasn't marked glazed in time."
+
+    sam.send(Server.pieces.take_off(cy, Seen.of(shelf.pieces[0].shown), :discarded))
+    sam.send(Server.people.withdraw(cy))
+    expect sam.send(Server.shelves.one(cy)) fails e and e.kind is :not_found
+    wait(20s)
+    expect mail_to("cy", since).map(mail => mail.contains("To choose a password")) == [true]
   })
 }
 

@@ -218,6 +218,23 @@ test "if they wouldn't all fit, none is added" {
   })
 }
 
+test "a full shelf refuses a piece that's put back or recorded, and more like one" {
+  play(() => {
+    ann = joined("ann")
+    putting_back = Server.pieces.put_back(own_id(ann), record_piece(ann, "Bowl", :raw))
+    take_off_piece(ann, "Bowl", :collected)
+    fill_shelf(ann, 200)
+
+    is_full = "A shelf holds 200 pieces. Take some off it first."
+    expect ann.send(putting_back) fails e and e.message == is_full
+    expect record_piece(ann, "Jar", :raw) fails e and e.message == is_full
+    expect ann.send(adding_like(ann, "Mug", 1)) fails e
+      and e.message == "A shelf holds 200 pieces, so no more would fit. None were added."
+    expect shelf_of(ann).pieces.size == 200
+    expect shelf_of(ann).past.map(it => it.shown.description.name) == ["Bowl"]
+  })
+}
+
 test "none is added for a bad count, a stranger, or a piece that has left the shelf" {
   play(() => {
     (ann, bo) = (joined("ann"), joined("bo"))
