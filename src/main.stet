@@ -14,6 +14,7 @@ import server/private_rows
 import server/rules
 import server/saved_state
 import ./access
+import ./letters
 import ./model/limits  // A release only proves these three if they're imported.
 import ./model/open_days
 import ./model/promises
@@ -23,13 +24,13 @@ import ./privacy
 import ./routes
 import ./state { database }
 
-// Nothing else can look inside a saved shelf, or what its owner was told. The two in news.stet
-// return nothing, and only tell a shelf's owner.
+// Nothing else can look inside a saved shelf, or what its owner was told. The two that address the
+// mail and find missed glazing return nothing, and only tell a shelf's owner.
 claim never uses private_rows.read_as except [
   access.shelf,
   access.all_shelves,
   access.updates,
-  news.queue_next_letter,
+  letters.queue_next_letter,
   news.watch_glazing_days,
   state.State.rules,
 ]
@@ -44,7 +45,7 @@ fn main() {
     // After a deploy, a returning visitor then downloads only what has changed in the scripts.
     earlier_pages.remember(edit page, database.upload_folder().path)
     people.add_first_admin()
-    database.change(rules.no_caller(), news.line_up_old_letters)
+    database.change(rules.no_caller(), letters.line_up_old_letters)
 
     // Up to four cores serve requests. They share what's provided above, and each has its own
     // copy of anything that's created inside this call (stet doc SERVICE.cores).

@@ -8,6 +8,7 @@ import ./departures
 import ./desk
 import ./firings
 import ./kiln
+import ./letters
 import ./news
 import ./people
 import ./pieces
@@ -43,7 +44,7 @@ pub fn add(edit router: backend.Router) {
   backend.add_sign_out(edit router, database)
   router.background(() => account_mail.send_codes(database))
   router.background(() => account_mail.send_links(database))
-  router.background(() => news.send_letters())
+  router.background(() => letters.send_letters())
   router.background(() => news.watch_glazing_days())
 }
 
