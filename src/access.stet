@@ -61,7 +61,8 @@ spec fn has_every_shelf(shelves: Map<Text, Shelf>, db: State) -> Bool {
   }
 }
 
-// This doesn't ask who wants them, so only the functions that main.stet lists can call it.
+// This doesn't ask who wants them, so the compiler only lets it be reached through a function that
+// main.stet lists. Those that do are `all_shelves` and the job `missed_glazing.tell_owners`.
 pub fn open_shelves(db: State) -> Map<Text, Shelf> {
   claim has_every_shelf(result, db)
 

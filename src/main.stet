@@ -15,10 +15,10 @@ import server/rules
 import server/saved_state
 import ./access
 import ./letters
+import ./missed_glazing
 import ./model/limits  // A release only proves these three if they're imported.
 import ./model/open_days
 import ./model/promises
-import ./news
 import ./people
 import ./privacy
 import ./routes
@@ -31,7 +31,7 @@ claim never uses private_rows.read_as except [
   access.all_shelves,
   access.updates,
   letters.queue_next_letter,
-  news.watch_glazing_days,
+  missed_glazing.tell_owners,
   state.State.rules,
 ]
 

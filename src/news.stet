@@ -1,17 +1,13 @@
-// Tells a member what staff have done that affects them, and when a piece's glazing days run out.
-// It's shown on their shelf, and mailed too, since someone who has left won't be looking at the
-// page.
+// Makes the updates that tell a member what has happened to their shelf. Each is shown there, and
+// letters.stet mails it too, since someone who has left won't be looking at the page.
 import server/backend { Staff, Tx, User }
-import server/jobs
 import server/private_rows { Private }
 import ../share/opening { Calendar }
 import ../share/plan { Plan }
 import ./access
 import ./letters
-import ./model/piece { Piece }
-import ./model/planner { glazing_ended_on }
 import ./model/wording
-import ./state { database, State, Update }
+import ./state { State, Update }
 
 const updates_kept = 10
 
@@ -60,36 +56,5 @@ pub fn tell_those_affected(
     lines = wording.changes(shelf, was, earlier.calendar, kiln)
     if lines.is_empty() { continue }
     tell(edit db, edit tx, owner_id, headline, lines + wording.clearing(shelf, kiln))
-  }
-}
-
-// ## Glazing days that run out
-
-// An admin can change the time zone, and every zone's midnight is on a quarter of an hour.
-pub fn watch_glazing_days() {
-  jobs.every(database, "missed glazing", 15m, tell_of_missed_glazing)
-}
-
-fn tell_of_missed_glazing(edit db: State, edit tx: Tx) {
-  claim identical(db, State {
-    ..old db,
-    updates: db.updates,
-    outbox: db.outbox,
-    missed_glazing: db.missed_glazing,
-  })
-
-  kiln = db.kiln(tx.now)
-  for owner_id, shelf in access.open_shelves(db) {
-    var missed = List<Piece>()
-    for piece in shelf.pieces {
-      last = glazing_ended_on(piece, shelf.leaving, kiln) else continue
-      if db.missed_glazing.has((owner_id, piece.id, last)) { continue }
-      db.missed_glazing.insert((owner_id, piece.id, last), kiln.today)
-      missed.push(piece)
-    }
-
-    if missed.is_empty() { continue }
-    (headline, lines) = wording.missed_glazing(missed, shelf, kiln)
-    tell(edit db, edit tx, owner_id, headline, lines)
   }
 }

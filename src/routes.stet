@@ -9,7 +9,7 @@ import ./desk
 import ./firings
 import ./kiln
 import ./letters
-import ./news
+import ./missed_glazing
 import ./people
 import ./pieces
 import ./reset
@@ -45,7 +45,7 @@ pub fn add(edit router: backend.Router) {
   router.background(() => account_mail.send_codes(database))
   router.background(() => account_mail.send_links(database))
   router.background(() => letters.send_letters())
-  router.background(() => news.watch_glazing_days())
+  router.background(() => missed_glazing.watch())
 }
 
 // Says who sent each request.
