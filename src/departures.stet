@@ -36,7 +36,7 @@ export mutation set_last_day(
   seen.check_unchanged(held.last_day())
   db.save_shelf(owner_id, shelf)
   headline = "Staff set your last day to {day_text(day_of(date), kiln.today)}."
-  news.tell(edit db, edit tx, owner_id, headline, what_changed(held, shelf, kiln))
+  news.tell(edit db, edit tx, owner_id, headline, wording.last_day_changed(held, shelf, kiln))
 }
 
 // The shelf as it would be with this last day. It fails if the user may not choose that.
@@ -62,9 +62,5 @@ export mutation stay(user: User, edit db: State, edit tx: Tx, owner_id: Text, se
   shelf = Shelf { ..held, leaving: none, released_on: none }
   db.save_shelf(owner_id, shelf)
   headline = "Staff removed your leaving date."
-  news.tell(edit db, edit tx, owner_id, headline, what_changed(held, shelf, kiln))
-}
-
-fn what_changed(was: Shelf, now: Shelf, kiln: Kiln) -> List<Text> {
-  wording.changes(now, was.plans(kiln), kiln.calendar, kiln) + wording.clearing(now, kiln)
+  news.tell(edit db, edit tx, owner_id, headline, wording.last_day_changed(held, shelf, kiln))
 }

@@ -53,8 +53,7 @@ pub fn tell_those_affected(
   kiln = db.kiln(tx.now)
   for owner_id, shelf in access.all_shelves(db, User.of_staff(staff)) {
     was = earlier.plans.get(owner_id) else continue
-    lines = wording.changes(shelf, was, earlier.calendar, kiln)
-    if lines.is_empty() { continue }
-    tell(edit db, edit tx, owner_id, headline, lines + wording.clearing(shelf, kiln))
+    lines = wording.changes(shelf, was, earlier.calendar, kiln) else continue
+    tell(edit db, edit tx, owner_id, headline, lines)
   }
 }

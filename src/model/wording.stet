@@ -8,11 +8,12 @@ import ./piece { Piece }
 import ./planner { plan_for }
 import ./shelf { Shelf }
 
-// Says where each piece stands if its plan isn't what it `was`. It's empty if none has changed.
-pub fn changes(shelf: Shelf, was: [Plan], old_calendar: Calendar, kiln: Kiln) -> List<Text> {
+// Says where each piece stands if its plan isn't what it `was`, and then when the shelf can be
+// cleared. It's none if no plan has changed.
+pub fn changes(shelf: Shelf, was: [Plan], old_calendar: Calendar, kiln: Kiln) -> List<Text>? {
   claim every i, piece in shelf.pieces {
     was.get(i) == plan_for(piece, shelf.leaving, kiln)
-      or any line in result { line.contains(piece.description.name) }
+      or (result is some(lines) and any line in lines { line.contains(piece.description.name) })
   }
 
   var remarks = List<Remark>()
@@ -29,7 +30,12 @@ pub fn changes(shelf: Shelf, was: [Plan], old_calendar: Calendar, kiln: Kiln) ->
     }
   }
 
-  lines_of(remarks)
+  if remarks.is_empty() { none } else { lines_of(remarks) + clearing(shelf, kiln) }
+}
+
+// A new last day can move the day for clearing by itself, so that's given even if no plan changed.
+pub fn last_day_changed(was: Shelf, now: Shelf, kiln: Kiln) -> List<Text> {
+  changes(now, was.plans(kiln), kiln.calendar, kiln) else clearing(now, kiln)
 }
 
 // What an update says of one piece.
@@ -96,7 +102,7 @@ pub fn missed_glazing(pieces: [Piece], shelf: Shelf, kiln: Kiln) -> (Text, List<
 }
 
 // Says when the shelf can be cleared. It's empty if its owner is staying.
-pub fn clearing(shelf: Shelf, kiln: Kiln) -> List<Text> {
+fn clearing(shelf: Shelf, kiln: Kiln) -> List<Text> {
   if shelf.leaving is none { return [] }
   day = shelf.clear_on(kiln)
     else return ["Your shelf is kept until the firings it needs are posted."]
