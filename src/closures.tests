@@ -1,17 +1,15 @@
-import calls { Edit }
 import tasks
 import test_tabs { css }
 import server/scenarios { checkpoint, last_as_reply, wait }
 import ./account { joined, signed_in }
 import ./helpers {
-  between, call_off_closure, close_studio, finish_firing, latest, leave_on, march, move_firing,
-  open_days, open_on, own_id, piece_named, post_firing, record_piece, releasing, shelf_of,
-  skip_days,
+  between, call_off_closure, change_settings, close_studio, finish_firing, latest, leave_on, march,
+  move_firing, open_days, open_on, own_id, piece_named, post_firing, record_piece, releasing,
+  shelf_of, skip_days,
 }
 import ./main { play }
 import ./people { invited }
 import ./pieces
-import ./studio_settings { Settings }
 
 with scenarios
 
@@ -147,9 +145,7 @@ test "a closure is made up even if a new time zone has put the day back to befor
     (admin, ann) = (signed_in("admin"), joined("ann"))
     _ = record_piece(ann, "Mug", :finished)
     leave_on(ann, march(31))
-    usual = admin.send(Server.studio_settings.current())
-    west = Settings { ..usual, time_zone: "Pacific/Honolulu" }
-    _ = admin.send(Server.studio_settings.update(Edit.of(usual, west)))
+    change_settings(admin, time_zone: "Pacific/Honolulu")
     expect shelf_of(ann).today == march(0)
 
     close_studio(admin, march(10), march(19))

@@ -1,17 +1,15 @@
-import calls { Edit }
 import test_tabs { css }
 import server/scenarios { TestClient, anonymous }
 import ../share/days { date_of }
 import ../share/pottery { Description }
 import ./account { joined, signed_in }
 import ./helpers {
-  between, set_last_day_for, cancel_firing, finish_firing, leave_on, march, marking_done,
-  move_firing, own_id, piece_named, post_firing, record_piece, shelf_of, skip_days, steps_shown,
-  take_off_piece,
+  between, cancel_firing, change_settings, finish_firing, leave_on, march, marking_done,
+  move_firing, own_id, piece_named, post_firing, record_piece, set_last_day_for, shelf_of,
+  skip_days, steps_shown, take_off_piece,
 }
 import ./main { play }
 import ./pieces
-import ./studio_settings { Settings }
 
 with scenarios
 
@@ -181,12 +179,7 @@ test "a smaller allowance takes nothing from someone who has already given a dat
     (admin, ann, bo) = (signed_in("admin"), joined("ann"), joined("bo"))
     _ = (record_piece(ann, "Mug", :finished), record_piece(bo, "Mug", :finished))
     leave_on(ann, march(1))
-    usual = admin.send(Server.studio_settings.current())
-    _ = admin.send(Server.studio_settings.update(Edit.of(usual, Settings {
-      ..usual,
-      collecting_days: 2,
-    })))
-
+    change_settings(admin, collecting_days: 2)
     leave_on(ann, march(2))
     leave_on(bo, march(2))
     expect shelf_of(ann).clear_on == march(9) and shelf_of(bo).clear_on == march(4)

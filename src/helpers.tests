@@ -2,7 +2,7 @@
 import calls { Edit, ExportCall, Seen }
 import test_tabs { BrowserTab, css }
 import time
-import server/scenarios { Checkpoint, TestClient, move_clock, wait }
+import server/scenarios { Checkpoint, TestClient, kill, move_clock, start, wait }
 import ../share/days { Day, date_of, day_of }
 import ../share/opening { Weekdays }
 import ../share/plan { Span, Visit, Window }
@@ -12,9 +12,10 @@ import ./closures
 import ./departures
 import ./firings
 import ./kiln
+import ./model/studio { DayCount }
 import ./pieces { HowMany }
 import ./shelves { PlannedPiece, ShelfView }
-import ./studio_settings
+import ./studio_settings { Settings }
 import ./upkeep { ShownShelf }
 
 // The count runs on into April, so `march(32)` is April 1, and `march(0)` is February 28.
@@ -33,6 +34,29 @@ pub fn open_days(days: Int, first: Day, last: Day) -> Visit {
 pub fn skip_days(days: Int) {
   move_clock(24h * days)
   wait(3s)  // for open screens to catch up
+}
+
+// Kills the server, and starts it again on what it had saved. Each of `settings` is "NAME=value".
+pub fn restart_server(settings: [Text] = []) {
+  kill()
+  start(settings)
+}
+
+// Keeps any setting that isn't given.
+pub fn change_settings(
+  admin: TestClient,
+  time_zone: Text? = none,
+  glazing_days: DayCount? = none,
+  collecting_days: DayCount? = none,
+) {
+  saved = admin.send(Server.studio_settings.current())
+  chosen = Settings {
+    time_zone: time_zone else saved.time_zone,
+    glazing_days: glazing_days else saved.glazing_days,
+    collecting_days: collecting_days else saved.collecting_days,
+  }
+
+  _ = admin.send(Server.studio_settings.update(Edit.of(saved, chosen)))
 }
 
 pub fn open_on(admin: TestClient, weekdays: Weekdays) {

@@ -2,14 +2,14 @@ import calls { Seen }
 import tasks
 import server/saved_state
 import server/scenarios {
-  Behavior, Checkpoint, PeerResponse, TestClient, becomes_true, checkpoint, kill, listen_at,
-  mail_relay_address, set_peer, set_peer_behavior, start, wait,
+  Behavior, Checkpoint, PeerResponse, TestClient, becomes_true, checkpoint, listen_at,
+  mail_relay_address, set_peer, set_peer_behavior, wait,
 }
 import ../share/days { date_of }
 import ./account { joined, signed_in }
 import ./helpers {
-  cancel_firing, leave_on, mail_to, march, own_id, post_firing, record_piece, set_last_day_for,
-  shelf_of, skip_days, take_off_piece,
+  cancel_firing, leave_on, mail_to, march, own_id, post_firing, record_piece, restart_server,
+  set_last_day_for, shelf_of, skip_days, take_off_piece,
 }
 import ./main { play }
 import ./pieces
@@ -80,11 +80,7 @@ test "a cancellation arrives before the firing that was posted after it, despite
     cancel_firing(sam, march(26))
     wait(1m)
     post_firing(sam, :glaze, march(5))
-    if restarts {
-      kill()
-      start([])
-    }
-
+    if restarts { restart_server() }
     wait(outage - 1m)
     set_peer("smtp", :ok)
     wait(20m)
@@ -135,10 +131,7 @@ test "whatever happens to the relay or the server, nobody gets an older update a
         }
         :relay(trouble) => set_peer("smtp", response_in(trouble), optional: true)
         :pause(length) => wait([5s, 3m, 1h][Int(length)], jumps: 20)
-        :restart => {
-          kill()
-          start([])
-        }
+        :restart => restart_server()
       }
     }
 
@@ -178,16 +171,14 @@ test "nor does one whose last try times out, since the relay never greets it" {
     (sam, ann) = (signed_in("admin"), joined("ann"))
     since = checkpoint()
     listen_at("silent relay", 2525)
-    kill()
-    start(["SMTP=127.0.0.1:2525"])
+    restart_server(["SMTP=127.0.0.1:2525"])
     for number in [1, 2] { send_update(sam, ann, number) }
     wait(90s)
     skip_days(3)
     wait(5m)
     expect since.was_logged("gave up on an email")
 
-    kill()
-    start(["SMTP={mail_relay_address("smtp")}"])
+    restart_server(["SMTP={mail_relay_address("smtp")}"])
     wait(20m)
     expect numbers_mailed("ann", since) == [2]
   })

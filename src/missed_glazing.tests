@@ -1,17 +1,17 @@
-import calls { Edit, Seen }
+import calls { Seen }
 import test_tabs { css }
 import server/scenarios { TestClient, becomes_true, checkpoint, kill, start, wait }
 import ../share/days { date_of }
 import ../share/pottery { Description }
 import ./account { joined, signed_in }
 import ./helpers {
-  between, finish_firing, latest, leave_on, mail_to, march, open_on, own_id, piece_named,
-  post_firing, record_piece, set_last_day_for, shelf_of, skip_days, take_off_piece,
+  between, change_settings, finish_firing, latest, leave_on, mail_to, march, open_on, own_id,
+  piece_named, post_firing, record_piece, restart_server, set_last_day_for, shelf_of, skip_days,
+  take_off_piece,
 }
 import ./main { play }
 import ./pieces
 import ./departures
-import ./studio_settings { Settings }
 import ./people { invited }
 import ./shelves
 
@@ -44,8 +44,7 @@ test "a member is told once, on the next day, that a piece's glazing days are ov
     expect ann.open_tab("/shelf").texts(css(".updates li:first-child > *")).join(" ")
       == "Mar 13 {mug_is_missed}"
 
-    kill()
-    start([])
+    restart_server()
     wait(1h)
     skip_days(1)
     wait(20s)
@@ -80,9 +79,7 @@ test "nobody is told of a piece that was marked glazed on its last day" {
 test "pieces that run out together share an update, at midnight in the studio's time zone" {
   play(() => {
     (sam, ann, bo) = (signed_in("admin"), joined("ann"), joined("bo"))
-    usual = sam.send(Server.studio_settings.current())
-    in_nepal = Settings { ..usual, time_zone: "Asia/Kathmandu" }
-    _ = sam.send(Server.studio_settings.update(Edit.of(usual, in_nepal)))
+    change_settings(sam, time_zone: "Asia/Kathmandu")
     _ = (record_piece(ann, "Mug", :bisqued), record_piece(ann, "Jar", :bisqued))
     _ = record_piece(bo, "Bowl", :bisqued)
     leave_on(ann, march(2))

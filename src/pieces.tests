@@ -1,14 +1,14 @@
 import tasks
-import server/scenarios { TestClient, anonymous, checkpoint, kill, start, wait }
+import server/scenarios { TestClient, anonymous, checkpoint, wait }
 import ../share/days { date_of }
 import ./account { joined, signed_in }
 import ./helpers {
-  adding_like, between, cancel_firing, latest, leave_on, march, marking_done, names_on_shelf,
-  own_id, piece_named, post_firing, record_piece, shelf_of, skip_days, take_off_piece,
+  adding_like, between, cancel_firing, change_settings, latest, leave_on, march, marking_done,
+  names_on_shelf, own_id, piece_named, post_firing, record_piece, restart_server, shelf_of,
+  skip_days, take_off_piece,
 }
 import ./main { play }
 import ./shelves
-import ./studio_settings { Settings }
 
 with scenarios
 
@@ -71,8 +71,7 @@ test "a piece is recorded once, even if it's sent again after the server is kill
     recording =
       Server.pieces.record(own_id(ann), Description { name: "Mug" }, :raw, date_of(march(1)))
     _ = same_call.send(recording)
-    kill()
-    start([])
+    restart_server()
     _ = same_call.send(recording)
     expect shelf_of(ann).pieces.size == 1
   })
@@ -278,9 +277,7 @@ test "none is added while a new time zone has put the original's start date in t
   play(() => {
     (admin, ann) = (signed_in("admin"), joined("ann"))
     _ = record_piece(ann, "Mug", :raw)
-    usual = admin.send(Server.studio_settings.current())
-    west = Settings { ..usual, time_zone: "Pacific/Honolulu" }
-    _ = admin.send(Server.studio_settings.update(Edit.of(usual, west)))
+    change_settings(admin, time_zone: "Pacific/Honolulu")
     expect ann.send(adding_like(ann, "Mug", 1)) fails e
       and e.message.contains("Mon, Mar 1, hasn't come yet")
     skip_days(1)

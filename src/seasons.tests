@@ -4,9 +4,9 @@
 // when someone else takes a piece off their shelf, puts one back or changes how long they have it,
 // and just if a change to the calendar alters their days. No update may leave out a piece whose
 // plan changed, and no deadline may come forward overnight without one.
-import calls { Edit, ExportCall, Seen }
+import calls { ExportCall, Seen }
 import random
-import server/scenarios { TestClient, kill, start }
+import server/scenarios { TestClient }
 import ../share/days { Day, date_of }
 import ../share/opening { Weekday, Weekdays }
 import ../share/plan { Visit }
@@ -15,14 +15,15 @@ import ./account { joined, signed_in }
 import ./closures
 import ./departures
 import ./firings
-import ./helpers { march, open_on, own_id, releasing, shelf_of, skip_days }
+import ./helpers {
+  change_settings, march, open_on, own_id, releasing, restart_server, shelf_of, skip_days,
+}
 import ./kiln
 import ./ledger { Actor, Booking, Holiday, Ledger, Locker, Pot }
 import ./main { play }
 import ./model/changes { has_no_sooner_deadline }
 import ./pieces { ShownPiece }
 import ./shelves { ShelfView }
-import ./studio_settings { Settings }
 
 type Step =
   | record
@@ -62,14 +63,7 @@ data Season {
 
 fn Season.new(seed: Int) -> Season {
   (staff, members) = (signed_in("admin"), [joined("ann"), joined("bo")].list())
-  usual = staff.send(Server.studio_settings.current())
-  short = Settings {
-    ..usual,
-    glazing_days: ledger.glazing_days,
-    collecting_days: ledger.collecting_days,
-  }
-
-  _ = staff.send(Server.studio_settings.update(Edit.of(usual, short)))
+  change_settings(staff, glazing_days: ledger.glazing_days, collecting_days: ledger.collecting_days)
   model = Ledger { today: march(1), lockers: [Locker {}, Locker {}] }
   Season { staff, ids: members.map(it => own_id(it)), members, model, dice: random.new(seed) }
 }
@@ -354,8 +348,7 @@ fn Season.take_step(edit self, step: Step) -> Bool {
     :choose_days | :close | :call_off => @change_calendar(step)
     :sleep => @sleep()
     :restart => {
-      kill()
-      start([])
+      restart_server()
       (true, true)
     }
     else => @change_shelf(step)
@@ -401,8 +394,17 @@ test "the server agrees with a plain model of the studio" (seed: u32) with scena
   play(() => { _ = run_season(seed) })
 }
 
+// This was picked because its season has every kind of step allowed at least once, which not every
+// seed's has. A change to `mix`, or to how the dice are used, gives it another season. If the test
+// below then fails, check that the missing step can still be allowed, and try other seeds there
+// until one passes. Don't ask for fewer steps.
+const seed_with_every_step = 6
+
 // The two would also agree if a season never got as far as a firing or a release.
 test "a season takes every kind of step" with scenarios {
   set_time_limit(2m)
-  play(() => { expect run_season(6).size == Step.all.size })
+  play(() => {
+    allowed = run_season(seed_with_every_step)
+    expect Step.all.filter(step => not allowed.has(step)) == []
+  })
 }

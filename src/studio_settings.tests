@@ -5,8 +5,8 @@ import ./account { joined, signed_in }
 import ./departures
 import ./firings
 import ./helpers {
-  between, firing_on, latest, leave_on, march, move_firing, open_days, open_on, own_id, piece_named,
-  post_firing, record_piece, shelf_of, skip_days,
+  between, change_settings, firing_on, latest, leave_on, march, move_firing, open_days, open_on,
+  own_id, piece_named, post_firing, record_piece, shelf_of, skip_days,
 }
 import ./main { play }
 import ./people { invited }
@@ -147,12 +147,7 @@ test "the opening days are kept when other settings are saved, and a slip can be
     _ = record_piece(ann, "Mug", :finished)
     leave_on(ann, march(1))
     open_on(admin, [:sunday])
-    usual = admin.send(Server.studio_settings.current())
-    _ = admin.send(Server.studio_settings.update(Edit.of(usual, Settings {
-      ..usual,
-      glazing_days: 2,
-    })))
-
+    change_settings(admin, glazing_days: 2)
     expect piece_named(ann, "Mug").plan.collecting == open_days(7, march(7), march(49))
 
     open_on(admin, Weekday.all.list())

@@ -1,15 +1,15 @@
 import tasks
 import test_tabs { css }
-import server/scenarios { TestClient, kill, start, wait }
+import server/scenarios { TestClient, wait }
 import ../share/days { date_of }
 import ../share/pottery { Description }
 import ./account { joined, signed_in }
 import ./helpers {
   cancel_firing, finish_firing, leave_on, march, own_id, post_firing, record_piece, releasing,
-  shelf_of, skip_days, take_off_piece,
+  restart_server, shelf_of, skip_days, take_off_piece,
 }
 import ./main { play }
-import ./people { invited }
+import ./people
 import ./departures
 import ./shelves
 
@@ -42,8 +42,7 @@ test "a shelf is kept through both firings and every extra day, and no longer" {
 
     post_firing(sam, :glaze, march(13))
     finish_firing(sam, march(13))
-    kill()
-    start([])
+    restart_server()
     skip_days(7)
     expect refusal(sam, ann) == "That shelf can't be released until Sun, Mar 21."
     skip_days(1)
