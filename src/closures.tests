@@ -1,11 +1,11 @@
 import tasks
 import test_tabs { css }
-import server/scenarios { checkpoint, last_as_reply, wait }
+import server/scenarios { checkpoint, wait }
 import ./account { joined, signed_in }
 import ./helpers {
-  between, call_off_closure, change_settings, close_studio, finish_firing, latest, leave_on, march,
-  move_firing, open_days, open_on, own_id, piece_named, post_firing, record_piece, releasing,
-  shelf_of, skip_days,
+  between, call_off_closure, change_settings, close_studio, finish_firing, latest, leave_on,
+  mail_to, march, move_firing, open_days, open_on, own_id, piece_named, post_firing, record_piece,
+  releasing, shelf_of, skip_days, wait_for_mail,
 }
 import ./main { play }
 import ./people { invited }
@@ -24,11 +24,11 @@ test "a closure puts off a member's days, and calling it off brings them forward
     skip_days(3)
     since = checkpoint()
     close_studio(sam, march(5), march(10))
-    wait(20s)
+    wait_for_mail()
     line = "Mug: glaze Mar 2–12 (5 open days), second firing Mar 15, collect Mar 16–22."
     expect latest(ann)
       == "The studio is closed Mar 5–10. {line} Your shelf can be cleared from Tue, Mar 23."
-    expect last_as_reply(since.outgoing_calls("MAIL ann@example.com")).body.contains(line)
+    expect mail_to("ann", since) == [latest(ann)]
 
     skip_days(3)
     call_off_closure(sam, march(5))

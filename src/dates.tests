@@ -8,7 +8,7 @@ import ./account { joined, signed_in }
 import ./helpers {
   cancel_firing, close_studio, firing_on, latest, leave_on, mail_to, march, marking_done,
   move_firing, open_on, own_id, post_firing, record_piece, releasing, set_last_day_for, shelf_of,
-  skip_days, steps_shown, take_off_piece,
+  skip_days, steps_shown, take_off_piece, wait_for_mail,
 }
 import ./main { play }
 import ./kiln
@@ -25,7 +25,7 @@ test "a firing that's posted for next year is told and shown with its year" {
     leave_on(ann, march(2))
     since = checkpoint()
     post_firing(sam, :glaze, on(2028, 3, 5))
-    wait(20s)
+    wait_for_mail()
     expect latest(ann)
       == "A glaze firing is posted for Sun, Mar 5, 2028. Mug: second firing Mar 5, 2028, collect Mar 6–12, 2028. Your shelf can be cleared from Mon, Mar 13, 2028."
     expect mail_to("ann", since) == [latest(ann)]

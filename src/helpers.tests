@@ -2,7 +2,7 @@
 import calls { Edit, ExportCall, Seen }
 import test_tabs { BrowserTab, css }
 import time
-import server/scenarios { Checkpoint, TestClient, kill, move_clock, start, wait }
+import server/scenarios { Checkpoint, OutgoingCall, TestClient, kill, move_clock, start, wait }
 import ../share/days { Day, date_of, day_of }
 import ../share/opening { Weekdays }
 import ../share/plan { Span, Visit, Window }
@@ -110,6 +110,9 @@ pub fn latest(member: TestClient) -> Text {
   "{update.headline} {update.lines.join(" ")}"
 }
 
+// Mail is sent in the background. This is long enough for all that's waiting, if the relay is up.
+pub fn wait_for_mail() { wait(20s) }
+
 // The emails that have reached someone `since` then, each on one line as `latest` has an update.
 pub fn mail_to(name: Str, since: Checkpoint) -> List<Text> {
   since.outgoing_calls("MAIL {name}@example.com").map(mail => {
@@ -119,6 +122,9 @@ pub fn mail_to(name: Str, since: Checkpoint) -> List<Text> {
       .join(" ")
   })
 }
+
+// Every email that has reached anyone `since` then, with its headers and its layout.
+pub fn all_mail(since: Checkpoint) -> List<OutgoingCall> { since.outgoing_calls("MAIL") }
 
 pub fn piece_named(member: TestClient, name: Str) -> PlannedPiece {
   shelf_of(member).pieces.first_where(it => it.shown.description.name == name)

@@ -8,8 +8,8 @@ import server/scenarios {
 import ../share/days { date_of }
 import ./account { joined, signed_in }
 import ./helpers {
-  cancel_firing, leave_on, mail_to, march, own_id, post_firing, record_piece, restart_server,
-  set_last_day_for, shelf_of, skip_days, take_off_piece,
+  all_mail, cancel_firing, leave_on, mail_to, march, own_id, post_firing, record_piece,
+  restart_server, set_last_day_for, shelf_of, skip_days, take_off_piece, wait_for_mail,
 }
 import ./main { play }
 import ./pieces
@@ -25,7 +25,7 @@ test "nobody who's disabled, or hasn't accepted their invitation, is mailed an u
     sam.send(Server.people.invite("Cy", "cy@example.com", :member))
     cy = sam.send(Server.people.list()).first_where(it => it.is_invited)?.id else never
     (ids, bos_id) = ([own_id(ann), own_id(bo), cy], own_id(bo))
-    wait(20s)
+    wait_for_mail()
 
     // Bo is disabled while his first email is waiting.
     since = checkpoint()
@@ -41,12 +41,12 @@ test "nobody who's disabled, or hasn't accepted their invitation, is mailed an u
 
     set_peer("smtp", :ok)
     wait(1m)
-    expect mail_to("ann", since).size == 2 and since.outgoing_calls("MAIL").size == 2
+    expect mail_to("ann", since).size == 2 and all_mail(since).size == 2
     for id in ids { expect sam.send(Server.shelves.one(id)).updates.size == 2 }
 
     sam.send(Server.people.set_disabled(bos_id, false))
     sam.send(Server.departures.set_last_day(bos_id, Seen.of(none), date_of(march(32))))
-    wait(20s)
+    wait_for_mail()
     expect numbers_mailed("bo", since) == [1]
   })
 }
@@ -59,8 +59,8 @@ test "the mail is sent whatever is in the piece's name" {
     take_off_piece(ann, name, :collected)
     since = checkpoint()
     sam.send(putting_back)
-    wait(20s)
-    expect since.outgoing_calls("MAIL ann@example.com").size == 1
+    wait_for_mail()
+    expect mail_to("ann", since).size == 1
   })
 }
 
@@ -73,7 +73,7 @@ test "a cancellation arrives before the firing that was posted after it, despite
     _ = record_piece(ann, "Mug", :glazed)
     leave_on(ann, march(2))
     post_firing(sam, :glaze, march(26))
-    wait(20s)
+    wait_for_mail()
 
     since = checkpoint()
     set_peer("smtp", :down)
@@ -191,12 +191,12 @@ test "an email that's refused doesn't hold back the next" {
     set_peer("smtp", :down)
     for number in [1, 2] { send_update(sam, ann, number) }
     set_peer("smtp", :status(550))
-    wait(20s)
+    wait_for_mail()
     expect since.log_lines().count(line => line.contains("gave up on an email")) == 2
 
     set_peer("smtp", :ok)
     send_update(sam, ann, 3)
-    wait(20s)
+    wait_for_mail()
     expect numbers_mailed("ann", since) == [3]
   })
 }
@@ -209,7 +209,7 @@ test "a member whose mail is refused or put off doesn't hold up anyone else's" {
     set_peer_behavior("smtp", Behavior { response: response_in(trouble), path: "ann@example.com" })
     for number in [1, 2] { send_update(sam, ann, number) }
     send_update(sam, bo, 3)
-    wait(20s)
+    wait_for_mail()
     expect numbers_mailed("ann", since) == [] and numbers_mailed("bo", since) == [3]
 
     set_peer("smtp", :ok)
@@ -227,12 +227,12 @@ test "updates that are made at the same time are mailed in the order that the sh
       sam.send(Server.pieces.take_off(shelf.owner_id, Seen.of(piece.shown), :discarded))
     }))
 
-    wait(20s)
+    wait_for_mail()
     told = shelf_of(ann).updates.reversed().map(it => "{it.headline} {it.lines[0]}")
     expect told.size == 3 and mail_to("ann", since) == told
 
     // A mailbox hides an email whose id it has seen.
-    expect Set.of(since.outgoing_calls("MAIL").map(mail => mail.header("message-id"))).size == 3
+    expect Set.of(all_mail(since).map(mail => mail.header("message-id"))).size == 3
   })
 }
 

@@ -7,7 +7,7 @@ import ./account { joined, signed_in }
 import ./helpers {
   between, change_settings, finish_firing, latest, leave_on, mail_to, march, open_on, own_id,
   piece_named, post_firing, record_piece, restart_server, set_last_day_for, shelf_of, skip_days,
-  take_off_piece,
+  take_off_piece, wait_for_mail,
 }
 import ./main { play }
 import ./pieces
@@ -47,7 +47,7 @@ test "a member is told once, on the next day, that a piece's glazing days are ov
     restart_server()
     wait(1h)
     skip_days(1)
-    wait(20s)
+    wait_for_mail()
     expect mail_to("ann", since) == [mug_is_missed] and shelf_of(ann).updates[1..] == earlier
   })
 }
@@ -60,7 +60,7 @@ test "they're told late if the server was down" {
     kill()
     skip_days(3)
     start([])
-    wait(20s)
+    wait_for_mail()
     expect mail_to("ann", since) == [mug_is_missed] and latest(ann) == mug_is_missed
     expect shelf_of(ann).updates[0].on == march(15)
   })
@@ -188,7 +188,7 @@ test "one of the staff is told of their own piece, like any member" {
     _ = record_piece(sam, "Mug", :bisqued)
     leave_on(sam, march(2))
     skip_days(6)
-    wait(20s)
+    wait_for_mail()
     expect shelf_of(sam).updates.size == 1 and latest(sam) == missed_on_march_7
     expect mail_to("sam", since) == [missed_on_march_7]
   })
@@ -218,7 +218,7 @@ test "someone who's only invited is told on their shelf, and their invitation ca
     cy = sam.send(Server.people.list()).first_where(it => it.is_invited)?.id else never
     _ = sam.send(Server.pieces.record(cy, Description { name: "Mug" }, :bisqued, date_of(march(1))))
     sam.send(Server.departures.set_last_day(cy, Seen.of(none), date_of(march(2))))
-    wait(20s)
+    wait_for_mail()
     skip_days(6)
     shelf = sam.send(Server.shelves.one(cy))
     expect shelf.updates[0].on == march(7)
@@ -227,7 +227,7 @@ test "someone who's only invited is told on their shelf, and their invitation ca
     sam.send(Server.pieces.take_off(cy, Seen.of(shelf.pieces[0].shown), :discarded))
     sam.send(Server.people.withdraw(cy))
     expect sam.send(Server.shelves.one(cy)) fails e and e.kind is :not_found
-    wait(20s)
+    wait_for_mail()
     expect mail_to("cy", since).map(mail => mail.contains("To choose a password")) == [true]
   })
 }

@@ -1,12 +1,12 @@
 import calls { Seen }
 import test_tabs { css }
-import server/scenarios { checkpoint, last_as_reply, wait }
+import server/scenarios { checkpoint }
 import ../share/days { date_of }
 import ./account { joined, signed_in }
 import ./helpers {
-  adding_like, cancel_firing, finish_firing, latest, leave_on, mail_to, march, marking_done, own_id,
-  piece_named, post_firing, record_piece, releasing, set_last_day_for, shelf_of, skip_days,
-  take_off_piece,
+  adding_like, all_mail, cancel_firing, finish_firing, latest, leave_on, mail_to, march,
+  marking_done, own_id, piece_named, post_firing, record_piece, releasing, set_last_day_for,
+  shelf_of, skip_days, take_off_piece, wait_for_mail,
 }
 import ./main { play }
 import ./pieces
@@ -23,7 +23,7 @@ test "a cancellation is shown and mailed to those it delays, and to nobody else"
 
     since = checkpoint()
     cancel_firing(sam, march(4))
-    wait(20s)
+    wait_for_mail()
     line =
       "Mug: first firing Mar 11, glaze Mar 12–16, second firing not posted yet, 7 days to collect."
     expect ann.open_tab("/shelf").texts(css(".updates li > *")) == [
@@ -32,9 +32,8 @@ test "a cancellation is shown and mailed to those it delays, and to nobody else"
       line,
       "Your shelf is kept until the firings it needs are posted.",
     ]
-    expect since.outgoing_calls("MAIL ann@example.com").size == 1
-    expect last_as_reply(since.outgoing_calls("MAIL ann@example.com")).body.contains(line)
-    expect latest(bo) == "nothing" and since.outgoing_calls("MAIL bo@example.com").is_empty()
+    expect mail_to("ann", since) == [latest(ann)]
+    expect latest(bo) == "nothing" and mail_to("bo", since) == []
   })
 }
 
@@ -100,15 +99,15 @@ test "a member hears that staff put a piece back, but not that they did so thems
     since = checkpoint()
     take_off_piece(ann, "Mug", :collected)
     ann.send(putting_back)
-    wait(20s)
-    expect latest(ann) == "nothing" and since.outgoing_calls("MAIL ann@example.com").is_empty()
+    wait_for_mail()
+    expect latest(ann) == "nothing" and mail_to("ann", since) == []
 
     sam.send(
       Server.pieces.take_off(own_id(ann), Seen.of(piece_named(ann, "Mug").shown), :collected)
     )
-    wait(20s)
+    wait_for_mail()
     sam.send(putting_back)
-    wait(20s)
+    wait_for_mail()
     expect ann.open_tab("/shelf").texts(css(".updates li > *")) == [
       "Mar 1",
       "Staff put Mug back on your shelf.",
@@ -117,9 +116,8 @@ test "a member hears that staff put a piece back, but not that they did so thems
       "Staff took a piece off your shelf.",
       "Mug: collected.",
     ]
-    mails = since.outgoing_calls("MAIL ann@example.com")
-    expect mails.size == 2
-    expect last_as_reply(mails).body
+    expect mail_to("ann", since).size == 2
+    expect all_mail(since)[1].body
       .starts_with("Staff put Mug back on your shelf.\n\nMug: ready to collect.\n")
   })
 }
@@ -164,7 +162,7 @@ test "an update names every piece, and those that stand alike share a line" with
 
     since = checkpoint()
     sam.send(marking_done(sam, march(7), left_out: mugs))
-    wait(20s)
+    wait_for_mail()
     expect ann.open_tab("/shelf").texts(css(".updates li:first-child p")) == [
       "Mug, Mug 2, Mug 3, Mug 4, Mug 5, Mug 6: first firing Mar 14, glaze Mar 15–19, second firing Mar 26, collect Mar 27 – Apr 2.",
       "Teapot: glaze Mar 8–12, second firing Mar 26, collect Mar 27 – Apr 2.",
@@ -185,7 +183,7 @@ test "a full shelf is named in full, in shelf order, and mailed in full" {
 
     since = checkpoint()
     set_last_day_for(sam, ann, march(2))
-    wait(20s)
+    wait_for_mail()
     (glazed, raw) = (names.chunks(2).map(it => copy it[0]), names.chunks(2).map(it => copy it[1]))
     expect shelf_of(ann).updates[0].lines == [
       "{glazed.join(", ")}: second firing not posted yet, 7 days to collect.",
@@ -202,7 +200,7 @@ test "when staff enter or remove a last day, the update gives each plan that thi
     _ = record_piece(ann, "Mug", :bisqued)
     since = checkpoint()
     set_last_day_for(sam, ann, march(2))
-    wait(20s)
+    wait_for_mail()
     expect latest(ann)
       == "Staff set your last day to Tue, Mar 2. Mug: glaze Mar 2–6, second firing not posted yet, 7 days to collect. Your shelf is kept until the firings it needs are posted."
     expect mail_to("ann", since) == [latest(ann)]

@@ -1,11 +1,11 @@
 import tasks
-import server/scenarios { TestClient, anonymous, checkpoint, wait }
+import server/scenarios { TestClient, anonymous, checkpoint }
 import ../share/days { date_of }
 import ./account { joined, signed_in }
 import ./helpers {
-  adding_like, between, cancel_firing, change_settings, latest, leave_on, march, marking_done,
-  names_on_shelf, own_id, piece_named, post_firing, record_piece, restart_server, shelf_of,
-  skip_days, take_off_piece,
+  adding_like, between, cancel_firing, change_settings, latest, leave_on, mail_to, march,
+  marking_done, names_on_shelf, own_id, piece_named, post_firing, record_piece, restart_server,
+  shelf_of, skip_days, take_off_piece, wait_for_mail,
 }
 import ./main { play }
 import ./shelves
@@ -140,11 +140,11 @@ test "a piece that staff add gets its days from today, and its owner isn't told"
     skip_days(7)
     since = checkpoint()
     sam.send(adding_like(ann, "Vase", 1))
-    wait(20s)
+    wait_for_mail()
     expect piece_named(ann, "Vase").plan.collecting == between(march(2), march(10))
     expect piece_named(ann, "Vase 2").plan.collecting == between(march(9), march(15))
     expect shelf_of(ann).clear_on == march(16)
-    expect latest(ann) == "nothing" and since.outgoing_calls("MAIL ann@example.com").is_empty()
+    expect latest(ann) == "nothing" and mail_to("ann", since) == []
   })
 }
 

@@ -1,12 +1,12 @@
 import test_tabs { css }
-import server/scenarios { checkpoint, last_as_reply, wait }
+import server/scenarios { checkpoint }
 import ../share/days { date_of }
 import ./account { joined, signed_in }
 import ./departures
 import ./firings
 import ./helpers {
-  between, change_settings, firing_on, latest, leave_on, march, move_firing, open_days, open_on,
-  own_id, piece_named, post_firing, record_piece, shelf_of, skip_days,
+  between, change_settings, firing_on, latest, leave_on, mail_to, march, move_firing, open_days,
+  open_on, own_id, piece_named, post_firing, record_piece, shelf_of, skip_days, wait_for_mail,
 }
 import ./main { play }
 import ./people { invited }
@@ -59,7 +59,7 @@ test "opening at weekends moves each step to open days, and its owner is told" w
     (tab, since) = (admin.open_tab("/settings"), checkpoint())
     for weekday in Weekday.all[..5] { tab.click(weekday.title) }
     tab.click("Save the opening days")
-    wait(20s)
+    wait_for_mail()
     plan = piece_named(ann, "Mug").plan
     expect plan.glazing == open_days(5, march(13), march(27))
     expect plan.second_firing == :booked(march(33))
@@ -72,8 +72,8 @@ test "opening at weekends moves each step to open days, and its owner is told" w
       line,
       "Your shelf can be cleared from Sun, Apr 25.",
     ]
-    expect last_as_reply(since.outgoing_calls("MAIL ann@example.com")).body.contains(line)
-    expect latest(bo) == "nothing" and since.outgoing_calls("MAIL bo@example.com").is_empty()
+    expect mail_to("ann", since) == [latest(ann)]
+    expect latest(bo) == "nothing" and mail_to("bo", since) == []
   })
 }
 
