@@ -6,9 +6,7 @@ import ../share/days { date_of }
 import ../share/pottery { Description }
 import ./account { joined, signed_in }
 import ./firings
-import ./helpers {
-  firing_on, leave_on, march, own_id, piece_named, post_firing, record_piece, take_off_piece,
-}
+import ./helpers { firing_on, leave_on, march, own_id, post_firing, record_piece, take_off_piece }
 import ./main { play }
 import ./people { invited }
 import ./pieces
@@ -54,8 +52,7 @@ test "only staff can tell when a member is leaving, or what they're making" with
       _ = (record_piece(ann, "Surprise", :raw), record_piece(ann, "Cracked", :raw))
 
       // This leaves an update on her shelf.
-      cracked = Seen.of(piece_named(ann, "Cracked").shown)
-      sam.send(Server.pieces.take_off(own_id(ann), cracked, :discarded))
+      take_off_piece(sam, "Cracked", :discarded, owner_id: own_id(ann))
       ann.post_call(Server.departures.set_last_day(own_id(ann), Seen.of(none), date_of(march(9))))
     })
 

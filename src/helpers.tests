@@ -127,7 +127,11 @@ pub fn mail_to(name: Str, since: Checkpoint) -> List<Text> {
 pub fn all_mail(since: Checkpoint) -> List<OutgoingCall> { since.outgoing_calls("MAIL") }
 
 pub fn piece_named(member: TestClient, name: Str) -> PlannedPiece {
-  shelf_of(member).pieces.first_where(it => it.shown.description.name == name)
+  piece_on(shelf_of(member), name)
+}
+
+fn piece_on(shelf: ShelfView, name: Str) -> PlannedPiece {
+  shelf.pieces.first_where(it => it.shown.description.name == name)
     else panic("it isn't on the shelf")
 }
 
@@ -145,9 +149,20 @@ pub fn names_on_shelf(member: TestClient) -> List<Text> {
   shelf_of(member).pieces.map(it => Text(it.shown.description.name))
 }
 
-pub fn take_off_piece(member: TestClient, name: Str, outcome: Outcome) {
-  seen = Seen.of(piece_named(member, name).shown)
-  member.send(Server.pieces.take_off(own_id(member), seen, outcome))
+// The call that would take a piece off a shelf, as it is now. It's the client's own shelf, unless
+// staff give an `owner_id`.
+pub fn taking_off(
+  client: TestClient,
+  name: Str,
+  outcome: Outcome,
+  owner_id: Text? = none,
+) -> ExportCall<()> {
+  shelf = client.send(Server.shelves.one(owner_id))
+  Server.pieces.take_off(shelf.owner_id, Seen.of(piece_on(shelf, name).shown), outcome)
+}
+
+pub fn take_off_piece(client: TestClient, name: Str, outcome: Outcome, owner_id: Text? = none) {
+  client.send(taking_off(client, name, outcome, owner_id))
 }
 
 pub fn leave_on(member: TestClient, day: Day) {

@@ -8,8 +8,9 @@ import server/scenarios {
 import ../share/days { date_of }
 import ./account { joined, signed_in }
 import ./helpers {
-  all_mail, cancel_firing, leave_on, mail_to, march, own_id, post_firing, record_piece,
-  restart_server, set_last_day_for, shelf_of, skip_days, take_off_piece, wait_for_mail,
+  all_mail, cancel_firing, leave_on, mail_to, march, names_on_shelf, own_id, post_firing,
+  record_piece, restart_server, set_last_day_for, shelf_of, skip_days, take_off_piece, taking_off,
+  wait_for_mail,
 }
 import ./main { play }
 import ./pieces
@@ -222,10 +223,9 @@ test "updates that are made at the same time are mailed in the order that the sh
   play(() => {
     (sam, ann) = (signed_in("admin"), joined("ann"))
     for name in ["Mug", "Jar", "Vase"] { _ = record_piece(ann, name, :finished) }
-    (since, shelf) = (checkpoint(), shelf_of(ann))
-    _ = simulate(only: [], () => tasks.map(shelf.pieces, piece => {
-      sam.send(Server.pieces.take_off(shelf.owner_id, Seen.of(piece.shown), :discarded))
-    }))
+    discarding = names_on_shelf(ann).map(name => taking_off(ann, name, :discarded))
+    since = checkpoint()
+    _ = simulate(only: [], () => tasks.map(discarding, call => sam.send(call)))
 
     wait_for_mail()
     told = shelf_of(ann).updates.reversed().map(it => "{it.headline} {it.lines[0]}")

@@ -224,7 +224,7 @@ test "someone who's only invited is told on their shelf, and their invitation ca
     expect shelf.updates[0].on == march(7)
     expect shelf.updates[0].headline == "A piece wasn't marked glazed in time."
 
-    sam.send(Server.pieces.take_off(cy, Seen.of(shelf.pieces[0].shown), :discarded))
+    take_off_piece(sam, "Mug", :discarded, owner_id: cy)
     sam.send(Server.people.withdraw(cy))
     expect sam.send(Server.shelves.one(cy)) fails e and e.kind is :not_found
     wait_for_mail()

@@ -1,12 +1,11 @@
 import calls { Seen }
 import test_tabs { css }
 import server/scenarios { checkpoint }
-import ../share/days { date_of }
 import ./account { joined, signed_in }
 import ./helpers {
   adding_like, all_mail, cancel_firing, finish_firing, latest, leave_on, mail_to, march,
-  marking_done, own_id, piece_named, post_firing, record_piece, releasing, set_last_day_for,
-  shelf_of, skip_days, take_off_piece, wait_for_mail,
+  marking_done, own_id, post_firing, record_piece, releasing, set_last_day_for, shelf_of, skip_days,
+  take_off_piece, wait_for_mail,
 }
 import ./main { play }
 import ./pieces
@@ -56,13 +55,9 @@ test "a member hears what staff do to their shelf, but not what they do themselv
     leave_on(ann, march(9))
     expect latest(ann) == "nothing"
 
-    sam.send(
-      Server.pieces.take_off(own_id(ann), Seen.of(piece_named(ann, "Mug").shown), :discarded)
-    )
+    take_off_piece(sam, "Mug", :discarded, owner_id: own_id(ann))
     expect latest(ann) == "Staff took a piece off your shelf. Mug: broken or recycled."
-    sam.send(
-      Server.departures.set_last_day(own_id(ann), Seen.of(some(march(9))), date_of(march(0)))
-    )
+    set_last_day_for(sam, ann, march(0))
     expect latest(ann)
       == "Staff set your last day to Sun, Feb 28. Bowl: collect Mar 2–8. Your shelf can be cleared from Tue, Mar 9."
 
@@ -83,9 +78,7 @@ test "when staff take a piece off, the update doesn't give the new day for clear
     expect shelf_of(ann).clear_on == march(34)
 
     skip_days(11)
-    sam.send(
-      Server.pieces.take_off(own_id(ann), Seen.of(piece_named(ann, "Mug").shown), :discarded)
-    )
+    take_off_piece(sam, "Mug", :discarded, owner_id: own_id(ann))
     expect latest(ann) == "Staff took a piece off your shelf. Mug: broken or recycled."
     expect shelf_of(ann).clear_on == march(9)
   })
@@ -102,9 +95,7 @@ test "a member hears that staff put a piece back, but not that they did so thems
     wait_for_mail()
     expect latest(ann) == "nothing" and mail_to("ann", since) == []
 
-    sam.send(
-      Server.pieces.take_off(own_id(ann), Seen.of(piece_named(ann, "Mug").shown), :collected)
-    )
+    take_off_piece(sam, "Mug", :collected, owner_id: own_id(ann))
     wait_for_mail()
     sam.send(putting_back)
     wait_for_mail()

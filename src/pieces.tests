@@ -5,7 +5,7 @@ import ./account { joined, signed_in }
 import ./helpers {
   adding_like, between, cancel_firing, change_settings, latest, leave_on, mail_to, march,
   marking_done, names_on_shelf, own_id, piece_named, post_firing, record_piece, restart_server,
-  shelf_of, skip_days, take_off_piece, wait_for_mail,
+  shelf_of, skip_days, take_off_piece, taking_off, wait_for_mail,
 }
 import ./main { play }
 import ./shelves
@@ -57,10 +57,9 @@ test "a piece isn't taken off from a screen that shows it at an earlier stage" {
   play(() => {
     ann = joined("ann")
     mug = record_piece(ann, "Mug", :bisqued)
-    seen = Seen.of(piece_named(ann, "Mug").shown)
+    discarding = taking_off(ann, "Mug", :discarded)
     ann.send(Server.pieces.mark_glazed(own_id(ann), mug))
-    expect signed_in("admin").send(Server.pieces.take_off(own_id(ann), seen, :discarded)) fails e
-      and e.code == "changed_elsewhere"
+    expect signed_in("admin").send(discarding) fails e and e.code == "changed_elsewhere"
   })
 }
 
@@ -304,10 +303,9 @@ test "if the original is collected as more are added, they're all added first or
   play(() => {
     (sam, ann) = (signed_in("admin"), joined("ann"))
     _ = record_piece(ann, "Mug", :finished)
-    seen = Seen.of(piece_named(ann, "Mug").shown)
     sent = [
       sam.new_call(adding_like(ann, "Mug", 2)),
-      ann.new_call(Server.pieces.take_off(own_id(ann), seen, :collected)),
+      ann.new_call(taking_off(ann, "Mug", :collected)),
     ]
     replies = simulate(only: [], () => tasks.map_index(2, i => sent[i].send()))
     expect replies[1].status() == 200

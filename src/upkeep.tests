@@ -144,8 +144,7 @@ test "an invitation isn't deleted while that person has pieces on their shelf" {
     expect sam.send(Server.people.withdraw(id)) fails e
       and e.message.contains("pieces on their shelf")
 
-    mug = Seen.of(sam.send(Server.shelves.one(id)).pieces[0].shown)
-    sam.send(Server.pieces.take_off(id, mug, :discarded))
+    take_off_piece(sam, "Mug", :discarded, owner_id: id)
     sam.send(Server.people.withdraw(id))
     expect sam.send(Server.shelves.one(id)) fails e and e.kind is :not_found
   })
