@@ -1,11 +1,12 @@
 import tasks
 import test_tabs { css }
 import server/scenarios { checkpoint, wait }
+import ../share/plan { between, open_days }
 import ./account { joined, signed_in }
 import ./helpers {
-  between, call_off_closure, change_settings, close_studio, finish_firing, latest, leave_on,
-  mail_to, march, move_firing, open_days, open_on, own_id, piece_named, post_firing, record_piece,
-  releasing, shelf_of, skip_days, wait_for_mail,
+  call_off_closure, change_settings, close_studio, finish_firing, latest, leave_on, mail_to, march,
+  move_firing, open_on, own_id, piece_named, post_firing, record_piece, releasing, shelf_of,
+  skip_days, wait_for_mail,
 }
 import ./main { play }
 import ./people { invited }

@@ -1,5 +1,4 @@
 // How dates are written, wherever someone reads one.
-import calls { ExportCall }
 import test_tabs { css }
 import server/scenarios { TestClient, checkpoint, wait }
 import ../share/days { date_of }
@@ -7,8 +6,8 @@ import ../share/pottery { Stage }
 import ./account { joined, signed_in }
 import ./helpers {
   cancel_firing, close_studio, firing_on, latest, leave_on, mail_to, march, marking_done,
-  move_firing, open_on, own_id, post_firing, record_piece, releasing, set_last_day_for, shelf_of,
-  skip_days, steps_shown, take_off_piece, wait_for_mail,
+  move_firing, open_on, own_id, post_firing, record_piece, refusal, releasing, set_last_day_for,
+  shelf_of, skip_days, steps_shown, take_off_piece, wait_for_mail,
 }
 import ./main { play }
 import ./kiln
@@ -102,11 +101,6 @@ fn read_screens(sam: TestClient, members: [TestClient], firing_id: Str) -> Text 
   text
 }
 
-fn refusal(client: TestClient, call: ExportCall<()>) -> Text {
-  client.send(call) catch e { return "{e.message}\n" }
-  panic("it's refused")
-}
-
 test "around New Year, no screen, update, email or refusal leaves out another year" {
   set_time_limit(2m)
   (start, today) = (on(2027, 12, 24), on(2027, 12, 24) + each(2, 7, 8, 20))
@@ -148,6 +142,6 @@ test "around New Year, no screen, update, email or refusal leaves out another ye
     ].join("\n")
 
     leave_on(sam, on(2028, 1, 28))
-    expect misleading_dates(text + refusal(sam, releasing(sam)), today) == []
+    expect misleading_dates("{text}\n{refusal(sam, releasing(sam))}", today) == []
   })
 }

@@ -1,12 +1,13 @@
 import test_tabs { css }
 import server/scenarios { TestClient, anonymous }
 import ../share/days { date_of }
+import ../share/plan { between }
 import ../share/pottery { Description }
 import ./account { joined, signed_in }
 import ./helpers {
-  between, cancel_firing, change_settings, finish_firing, leave_on, march, marking_done,
-  move_firing, own_id, piece_named, post_firing, record_piece, set_last_day_for, shelf_of,
-  skip_days, steps_shown, take_off_piece,
+  cancel_firing, change_settings, finish_firing, leave_on, march, marking_done, move_firing, own_id,
+  piece_named, post_firing, record_piece, set_last_day_for, shelf_of, skip_days, steps_shown,
+  take_off_piece,
 }
 import ./main { play }
 import ./pieces

@@ -2,10 +2,11 @@ import tasks
 import test_tabs { css }
 import server/scenarios { TestClient, becomes_true }
 import ../share/days { Day, date_of }
+import ../share/plan { between }
 import ./account { joined, signed_in }
 import ./helpers {
-  between, cancel_firing, finish_firing, firing_on, leave_on, march, marking_done, own_id,
-  piece_named, post_firing, record_piece, shelf_of, skip_days, take_off_piece,
+  cancel_firing, finish_firing, firing_on, leave_on, march, marking_done, own_id, piece_named,
+  post_firing, record_piece, shelf_of, skip_days, take_off_piece,
 }
 import ./main { play }
 

@@ -5,7 +5,6 @@ import time
 import server/scenarios { Checkpoint, OutgoingCall, TestClient, kill, move_clock, start, wait }
 import ../share/days { Day, date_of, day_of }
 import ../share/opening { Weekdays }
-import ../share/plan { Span, Visit, Window }
 import ../share/pottery { Description, FiringKind, Outcome, Stage }
 import ./account
 import ./closures
@@ -21,14 +20,6 @@ import ./upkeep { ShownShelf }
 // The count runs on into April, so `march(32)` is April 1, and `march(0)` is February 28.
 pub fn march(number: Int) -> Day {
   day_of(time.Date { year: 2027, month: 3, day: 1 }) + number - 1
-}
-
-pub fn between(first: Day, last: Day) -> Visit {
-  :earned(Window { days: last - first + 1, span: Span { first, last } })
-}
-
-pub fn open_days(days: Int, first: Day, last: Day) -> Visit {
-  :earned(Window { days, span: Span { first, last } })
 }
 
 pub fn skip_days(days: Int) {
@@ -99,6 +90,12 @@ pub fn cancel_firing(staff: TestClient, day: Day) {
 
 pub fn move_firing(staff: TestClient, day: Day, later: Day) {
   staff.send(Server.firings.cancel(firing_on(staff, day), date_of(later)))
+}
+
+// Sends a call that has to be refused, and returns the reason that's given.
+pub fn refusal(client: TestClient, call: ExportCall<()>) -> Text {
+  client.send(call) catch e { return e.message }
+  panic("it's refused")
 }
 
 pub fn own_id(member: TestClient) -> Text { member.send(Server.account.me()).id }

@@ -2,12 +2,13 @@ import calls { Seen }
 import test_tabs { css }
 import server/scenarios { TestClient, becomes_true, checkpoint, kill, start, wait }
 import ../share/days { date_of }
+import ../share/plan { between }
 import ../share/pottery { Description }
 import ./account { joined, signed_in }
 import ./helpers {
-  between, change_settings, finish_firing, latest, leave_on, mail_to, march, open_on, own_id,
-  piece_named, post_firing, record_piece, restart_server, set_last_day_for, shelf_of, skip_days,
-  take_off_piece, wait_for_mail,
+  change_settings, finish_firing, latest, leave_on, mail_to, march, open_on, own_id, piece_named,
+  post_firing, record_piece, restart_server, set_last_day_for, shelf_of, skip_days, take_off_piece,
+  wait_for_mail,
 }
 import ./main { play }
 import ./pieces

@@ -1,11 +1,12 @@
 import tasks
 import server/scenarios { TestClient, anonymous, checkpoint }
 import ../share/days { date_of }
+import ../share/plan { between }
 import ./account { joined, signed_in }
 import ./helpers {
-  adding_like, between, cancel_firing, change_settings, latest, leave_on, mail_to, march,
-  marking_done, names_on_shelf, own_id, piece_named, post_firing, record_piece, restart_server,
-  shelf_of, skip_days, take_off_piece, taking_off, wait_for_mail,
+  adding_like, cancel_firing, change_settings, latest, leave_on, mail_to, march, marking_done,
+  names_on_shelf, own_id, piece_named, post_firing, record_piece, restart_server, shelf_of,
+  skip_days, take_off_piece, taking_off, wait_for_mail,
 }
 import ./main { play }
 import ./shelves

@@ -1,12 +1,13 @@
 import test_tabs { css }
 import server/scenarios { checkpoint }
 import ../share/days { date_of }
+import ../share/plan { between, open_days }
 import ./account { joined, signed_in }
 import ./departures
 import ./firings
 import ./helpers {
-  between, change_settings, firing_on, latest, leave_on, mail_to, march, move_firing, open_days,
-  open_on, own_id, piece_named, post_firing, record_piece, shelf_of, skip_days, wait_for_mail,
+  change_settings, firing_on, latest, leave_on, mail_to, march, move_firing, open_on, own_id,
+  piece_named, post_firing, record_piece, shelf_of, skip_days, wait_for_mail,
 }
 import ./main { play }
 import ./people { invited }

@@ -1,12 +1,12 @@
 import tasks
 import test_tabs { css }
-import server/scenarios { TestClient, wait }
+import server/scenarios { wait }
 import ../share/days { date_of }
 import ../share/pottery { Description }
 import ./account { joined, signed_in }
 import ./helpers {
-  cancel_firing, finish_firing, leave_on, march, own_id, post_firing, record_piece, releasing,
-  restart_server, shelf_of, skip_days, take_off_piece,
+  cancel_firing, finish_firing, leave_on, march, own_id, post_firing, record_piece, refusal,
+  releasing, restart_server, shelf_of, skip_days, take_off_piece,
 }
 import ./main { play }
 import ./people
@@ -15,40 +15,35 @@ import ./shelves
 
 with scenarios
 
-fn refusal(staff: TestClient, member: TestClient) -> Text {
-  staff.send(releasing(member)) catch e { return e.message }
-  "none"
-}
-
 test "a shelf is kept through both firings and every extra day, and no longer" {
   play(() => {
     (sam, ann) = (signed_in("admin"), joined("ann"))
-    expect refusal(sam, ann).ends_with("its owner isn't leaving.")
+    expect refusal(sam, releasing(ann)).ends_with("its owner isn't leaving.")
     mug = record_piece(ann, "Mug", :raw)
     leave_on(ann, march(1))
     post_firing(sam, :bisque, march(2))
 
     skip_days(1)
-    expect refusal(sam, ann).ends_with("“Mug” awaits a firing.")
+    expect refusal(sam, releasing(ann)).ends_with("“Mug” awaits a firing.")
     finish_firing(sam, march(2))
-    expect refusal(sam, ann).ends_with("a piece needs a firing that isn't posted.")
+    expect refusal(sam, releasing(ann)).ends_with("a piece needs a firing that isn't posted.")
 
     skip_days(1)
     ann.send(Server.pieces.mark_glazed(own_id(ann), mug))
     post_firing(sam, :glaze, march(4))
     cancel_firing(sam, march(4))
     skip_days(10)
-    expect refusal(sam, ann).ends_with("“Mug” awaits a firing.")
+    expect refusal(sam, releasing(ann)).ends_with("“Mug” awaits a firing.")
 
     post_firing(sam, :glaze, march(13))
     finish_firing(sam, march(13))
     restart_server()
     skip_days(7)
-    expect refusal(sam, ann) == "That shelf can't be released until Sun, Mar 21."
+    expect refusal(sam, releasing(ann)) == "That shelf can't be released until Sun, Mar 21."
     skip_days(1)
-    expect refusal(sam, ann) == "none"
+    sam.send(releasing(ann))
     expect shelf_of(ann).pieces.is_empty() and shelf_of(ann).past[0].outcome is :left_behind
-    expect refusal(sam, ann) == "That shelf has already been released."
+    expect refusal(sam, releasing(ann)) == "That shelf has already been released."
   })
 }
 
@@ -58,10 +53,10 @@ test "collecting the last piece frees the shelf early" {
     _ = record_piece(ann, "Mug", :finished)
     leave_on(ann, march(1))
     take_off_piece(ann, "Mug", :collected)
-    expect refusal(sam, ann).ends_with("until Tue, Mar 2.")
+    expect refusal(sam, releasing(ann)).ends_with("until Tue, Mar 2.")
     skip_days(1)
     expect ann.send(releasing(ann)) fails e and e.kind is :forbidden
-    expect refusal(sam, ann) == "none"
+    sam.send(releasing(ann))
   })
 }
 
@@ -77,7 +72,7 @@ test "an old screen can't release a shelf that has a piece for the kiln, or one 
     post_firing(sam, :bisque, march(2))
     finish_firing(sam, march(2))
     expect sam.send(from_old_screen) fails e and e.code == "changed_elsewhere"
-    expect refusal(sam, ann) == "none"
+    sam.send(releasing(ann))
   })
 }
 

@@ -1,6 +1,7 @@
 // Plans that were worked out by hand. Days are small numbers, the last day is 20, and the allowance
 // is 5 days for glazing and 7 for collecting.
 import /share/opening { OpeningDays }
+import /share/plan { between, open_days }
 import /share/pottery { Description, FiringStatus }
 import ./firing { Firing }
 import ./leaving { Promise }
@@ -15,10 +16,6 @@ fn pot(progress: Progress, begun_on: Day = 0) -> Piece {
 
 fn at(kind: FiringKind, day: Day, status: FiringStatus = :planned) -> Firing {
   Firing { kind, day, status }
-}
-
-fn between(first: Day, last: Day) -> Visit {
-  :earned(Window { days: last - first + 1, span: Span { first, last } })
 }
 
 fn undated(days: Int) -> Visit { :earned(Window { days, span: none }) }
@@ -144,10 +141,6 @@ fn closed(first: Day, last: Day, posted_on: Day) -> Calendar {
   var calendar = Calendar {}
   for day in first..=last { calendar.closed[day] = posted_on }
   calendar
-}
-
-fn open_days(days: Int, first: Day, last: Day) -> Visit {
-  :earned(Window { days, span: Span { first, last } })
 }
 
 test "each step has its allowance of open days, and a firing can be on a closed one" {
