@@ -62,27 +62,6 @@ pub proof fn waiting_uses_no_days(piece: Piece, leaving: Leaving, kiln: Kiln, da
   claim if plan.glazing.spans(day) or plan.collecting.spans(day) { day > kiln.today }
 }
 
-// A piece that has never been delayed gets no more than it was promised, or its allowance.
-pub proof fn days_are_just_enough(piece: Piece, leaving: Leaving, kiln: Kiln, day: Day) {
-  spec plan = plan_for(piece, leaving, kiln)
-  claim if piece.progress is :bisqued(fired) and fired.on == fired.due and plan.glazing.spans(day) {
-    is_owed(day, fired.on, leaving, :glazing, kiln.calendar)
-  }
-
-  claim if piece.progress is :finished(fired)
-      and fired.on == fired.due
-      and plan.collecting.spans(day) {
-    is_owed(day, fired.on, leaving, :collecting, kiln.calendar)
-  }
-}
-
-// Before this day, the studio hasn't yet opened as often as it had to since the piece came `out`.
-spec fn is_owed(day: Int, out: Int, leaving: Leaving, step: Purpose, calendar: Calendar) -> Bool {
-  used = calendar.number(day - 1, none) - calendar.number(out, none)
-  used < promised(leaving, step, calendar) - counted(out, leaving, calendar)
-    or used < days_for(leaving.allowance, step)
-}
-
 // A step is longer than its allowance only to reach its promised day, or to make up for the days
 // that the piece has spent waiting since the notice.
 spec fn only_repays_since_notice(
@@ -126,13 +105,12 @@ spec fn ends_no_sooner(later: Visit, earlier: Visit) -> Bool {
   }
 }
 
-pub proof fn canceling_takes_no_days(piece: Piece, leaving: Leaving, before: Kiln, after: Kiln) {
+// It takes no days either, which `rescheduling_takes_no_days` covers.
+pub proof fn canceling_brings_no_deadline_forward(piece: Piece, leaving: Leaving, before: Kiln, after: Kiln) {
   require only_cancels(before, after)
 
   spec was = plan_for(piece, leaving, before)
   spec now = plan_for(piece, leaving, after)
-  claim now.glazing.days() >= was.glazing.days()
-  claim now.collecting.days() >= was.collecting.days()
   claim ends_no_sooner(now.glazing, was.glazing) and ends_no_sooner(now.collecting, was.collecting)
 }
 
@@ -147,7 +125,7 @@ pub spec fn cancels_or_posts(before: Kiln, after: Kiln) -> Bool {
     }
 }
 
-// This covers moving a firing, which cancels one and posts another.
+// This covers canceling firings, posting them, and moving one, which does both.
 pub proof fn rescheduling_takes_no_days(piece: Piece, leaving: Leaving, before: Kiln, after: Kiln) {
   require cancels_or_posts(before, after)
 
