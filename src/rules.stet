@@ -86,7 +86,7 @@ fn closures_are_apart(before: State, after: State) -> Bool {
   })
 }
 
-fn closing_takes_nothing(before: State, after: State, now: Moment) -> Bool {
+fn nobody_loses_by_a_closure(before: State, after: State, now: Moment) -> Bool {
   none_is_new = after.closures.all_changes(before.closures, (_, old_row, _) => old_row is not none)
   if none_is_new { return true }
 

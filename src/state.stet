@@ -165,7 +165,7 @@ pub State is saved_state.Stored {
     tx.guard_rule("no two closures overlap", closures_are_apart(before, after))
     tx.guard_rule(
       "a new closure takes nothing from anyone",
-      closing_takes_nothing(before, after, tx.now),
+      nobody_loses_by_a_closure(before, after, tx.now),
     )
 
     // ## Releasing a shelf

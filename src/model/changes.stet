@@ -220,7 +220,8 @@ pub fn gains_nothing_by_leaving_sooner(was: Shelf, now: Shelf, kiln: Kiln) -> Bo
 
 // ## Posting a closure
 
-// A step can lose its dates, if it no longer has a firing to follow.
+// A step that had days still has them. It can lose its dates, if it no longer has a firing to
+// follow.
 fn ends_no_sooner(was: Visit, now: Visit) -> Bool {
   :earned(earlier) = was else return true
   :earned(window) = now else return false

@@ -116,28 +116,28 @@ pub proof fn fired_piece_gets_just_its_days(piece: Piece, leaving: Leaving, kiln
 
 // ## A piece that awaits a firing
 
-spec fn is_open(firing: Firing, kind: FiringKind, since: Int) -> Bool {
+spec fn can_go_into(firing: Firing, kind: FiringKind, since: Int) -> Bool {
   firing.kind == kind and firing.day >= since and firing.status is :planned
 }
 
-spec fn was_open(firing: Firing, piece: Piece, kind: FiringKind, since: Int) -> Bool {
+spec fn could_have_gone_into(firing: Firing, piece: Piece, kind: FiringKind, since: Int) -> Bool {
   firing.kind == kind and firing.day >= since and match firing.status {
     :planned | :canceled => true
     :done => firing.left_out.has(piece.id)
   }
 }
 
-// The soonest firing that's still open to a piece that's ready `since` that day.
+// The soonest firing that a piece can still go into, if it's been ready `since` that day.
 spec fn is_next(next: Firing, kiln: Kiln, kind: FiringKind, since: Int) -> Bool {
-  kiln.firings.has(next) and is_open(next, kind, since) and every other in kiln.firings {
-    if is_open(other, kind, since) { next.day <= other.day }
+  kiln.firings.has(next) and can_go_into(next, kind, since) and every other in kiln.firings {
+    if can_go_into(other, kind, since) { next.day <= other.day }
   }
 }
 
-// The soonest firing that was ever open to the piece.
+// The soonest firing that the piece could ever have gone into.
 spec fn is_first(first: Firing, piece: Piece, kiln: Kiln, kind: FiringKind, since: Int) -> Bool {
-  kiln.firings.has(first) and was_open(first, piece, kind, since) and every other in kiln.firings {
-    if was_open(other, piece, kind, since) { first.day <= other.day }
+  kiln.firings.has(first) and could_have_gone_into(first, piece, kind, since) and every other in kiln.firings {
+    if could_have_gone_into(other, piece, kind, since) { first.day <= other.day }
   }
 }
 
@@ -179,11 +179,11 @@ pub proof fn waiting_piece_gets_just_its_days(
     visit.days() == length(leaving, purpose, first.day, soonest, kiln.calendar)
   }
 
-  claim if not (any firing in kiln.firings { was_open(firing, piece, kind, since) }) {
+  claim if not (any firing in kiln.firings { could_have_gone_into(firing, piece, kind, since) }) {
     visit.days() == days_for(leaving.allowance, purpose)
   }
 
-  claim if not (any firing in kiln.firings { is_open(firing, kind, since) }) {
+  claim if not (any firing in kiln.firings { can_go_into(firing, kind, since) }) {
     step is :not_posted and has_no_dates(visit)
   }
 }
@@ -209,7 +209,7 @@ pub proof fn unglazed_piece_gets_just_the_allowance(
       plan.second_firing == :booked(next.day)
         and runs(plan.collecting, next.day, leaving.allowance.collecting, kiln.calendar)
     })
-      and if not (any firing in kiln.firings { is_open(firing, :glaze, ready) }) {
+      and if not (any firing in kiln.firings { can_go_into(firing, :glaze, ready) }) {
         plan.second_firing is :not_posted and has_no_dates(plan.collecting)
       }
   }

@@ -98,10 +98,11 @@ spec fn only_cancels(before: Kiln, after: Kiln) -> Bool {
     }
 }
 
-// `later` ends no sooner than `earlier`, or has lost its dates.
-spec fn ends_no_sooner(later: Visit, earlier: Visit) -> Bool {
-  if later is :earned(moved) and moved.span is some(span) {
-    earlier is :earned(was) and was.span is some(old_span) and span.last >= old_span.last
+// A step that has dates `now` had them before, and ended no later then. This says nothing of one
+// that has no dates now.
+spec fn dates_only_move_later(was: Visit, now: Visit) -> Bool {
+  if now is :earned(window) and window.span is some(span) {
+    was is :earned(old_window) and old_window.span is some(old_span) and span.last >= old_span.last
   }
 }
 
@@ -111,7 +112,7 @@ pub proof fn canceling_brings_no_deadline_forward(piece: Piece, leaving: Leaving
 
   spec was = plan_for(piece, leaving, before)
   spec now = plan_for(piece, leaving, after)
-  claim ends_no_sooner(now.glazing, was.glazing) and ends_no_sooner(now.collecting, was.collecting)
+  claim dates_only_move_later(was.glazing, now.glazing) and dates_only_move_later(was.collecting, now.collecting)
 }
 
 // Each of the firings `before` is still there `after`, though a planned one may have been canceled.
@@ -173,7 +174,7 @@ pub proof fn moving_brings_no_deadline_forward(
   spec was = plan_for(piece, leaving, before)
   spec now = plan_for(piece, leaving, after)
   claim if not only_catches_later(piece, was, moved, day) {
-    ends_no_sooner(now.glazing, was.glazing) and ends_no_sooner(now.collecting, was.collecting)
+    dates_only_move_later(was.glazing, now.glazing) and dates_only_move_later(was.collecting, now.collecting)
   }
 }
 
