@@ -8,6 +8,27 @@ fn opened(row: Private<Shelf>?) -> Shelf {
   stored.read(private_rows.read_as(stored.owner)) else panic("an owner can read their row")
 }
 
+// ## Updates and their mail
+
+// Anyone whose updates have changed has a new record of missed glazing too.
+fn only_tells_of_missed_glazing(before: State, after: State) -> Bool {
+  after.updates.all_changes(before.updates, ((id, _), _, _) => {
+    after.missed_glazing.count_under(id) > before.missed_glazing.count_under(id)
+  })
+}
+
+fn leaves_outbox_alone(before: State, after: State) -> Bool {
+  after.outbox.all_changes(before.outbox, (_, _, _) => false)
+}
+
+fn records_no_missed_glazing(before: State, after: State) -> Bool {
+  after.missed_glazing.all_changes(before.missed_glazing, (_, _, row) => row is none)
+}
+
+fn forgets_no_missed_glazing(before: State, after: State) -> Bool {
+  after.missed_glazing.all_changes(before.missed_glazing, (_, _, row) => row is not none)
+}
+
 // ## A departing member's days
 
 fn firings_are_final(before: State, after: State) -> Bool {

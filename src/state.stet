@@ -98,27 +98,14 @@ pub State is saved_state.Stored {
   // This runs after every change, whichever mutation, job or sign-up made it. If a rule is broken,
   // nothing is saved. A rule with a `proved require` is also proved for every mutation.
   fn rules(before: State, after: State, edit tx: saved_state.Tx) {
-    State { studio, names, firings, closures, shelves, updates, outbox, missed_glazing } = after
+    // A new table won't compile until it's listed here, so that its rules aren't forgotten.
+    State { studio, names, firings, closures, shelves, updates: _, outbox: _, missed_glazing: _ } =
+      after
     is_staff = tx.role >= Role.staff.rank()
 
     // ## Who may change what
     only_own_name = names.all_changes(before.names, (id, _, _) => id == tx.user_id)
     tx.guard_rule("only staff can set someone else's name", only_own_name or is_staff)
-
-    may_tell = updates.all_changes(before.updates, ((id, _), _, _) => {
-      is_staff or missed_glazing.count_under(id) > before.missed_glazing.count_under(id)
-    })
-
-    tx.guard_rule("a member is only told of what staff do, and of missed glazing", may_tell)
-
-    may_mail = outbox.all_changes(before.outbox, (_, _, _) => is_staff or tx.user_id == "")
-    tx.guard_rule("a member can't change what's waiting to be mailed", may_mail)
-
-    server_records = missed_glazing.all_changes(before.missed_glazing, (_, _, row) => {
-      if row is none { is_staff } else { tx.user_id == "" }
-    })
-
-    tx.guard_rule("only the server records missed glazing", server_records)
 
     may_set_up = studio == before.studio or tx.role >= Role.admin.rank()
     kept_settings = tx.keeps_rule("only an admin changes the settings", may_set_up)
@@ -139,6 +126,23 @@ pub State is saved_state.Stored {
     staff_release = is_staff or no_release_changes(before, after)
     kept_releases = tx.keeps_rule("only staff release a shelf, or open it again", staff_release)
     proved require kept_releases
+
+    // ## Updates and their mail
+    // A change that's made for no user is the server's own, such as a job's.
+    is_server = tx.user_id == ""
+
+    may_tell = is_staff or only_tells_of_missed_glazing(before, after)
+    tx.guard_rule("a member is only told of what staff do, and of missed glazing", may_tell)
+
+    may_mail = is_staff or is_server or leaves_outbox_alone(before, after)
+    tx.guard_rule("a member can't change what's waiting to be mailed", may_mail)
+
+    may_record = is_server or records_no_missed_glazing(before, after)
+    tx.guard_rule("only the server records missed glazing", may_record)
+
+    // Staff do that when they delete an invitation, which takes that person's rows with it.
+    may_forget = is_staff or forgets_no_missed_glazing(before, after)
+    tx.guard_rule("only staff remove a record of missed glazing", may_forget)
 
     // ## A departing member's days
     are_final = firings_are_final(before, after)

@@ -35,6 +35,7 @@ fn broken_rule(
   before.firings.insert("done", Firing { kind: :bisque, day: 1, status: :done, left_out: ["jar"] })
   before.firings.insert("done too", Firing { kind: :glaze, day: 1, status: :done })
   before.closures.insert("over", Closure { first: -9, last: -5, posted_on: -9 })
+  before.missed_glazing.insert(("cy", "jar", 3), 4)
   before.save_shelf("ann", shelf)
   var after = copy before, tx = saved_state.fake_tx(user_id, Moment.epoch() + 240h, role)
   make_edit(edit after)
@@ -214,27 +215,45 @@ test "nothing is put on a released shelf" {
   ) == "nothing is put on a released shelf"
 }
 
+// ## Updates and their mail
+
+const the_server = ""  // Its own changes are made for no user.
+
 test "a member is only told of what staff do, and of missed glazing" {
   update = Private("ann", Update { on: 10, headline: "Hello", lines: [] })
   expect is_allowed("sam", Role.staff.rank(), current => current.updates.put(("ann", "1"), update))
-  expect not is_allowed(each("bo", ""), current => current.updates.put(("ann", "1"), update))
+  expect not is_allowed(
+    each("bo", the_server),
+    current => current.updates.put(("ann", "1"), update),
+  )
 
-  (user_id, missed_by) = (each("", "ann", "bo"), each("ann", "bo"))
+  (user_id, missed_by) = (each(the_server, "ann", "bo"), each("ann", "bo"))
   expect is_allowed(user_id, current => {
     current.updates.put(("ann", "1"), update)
     current.missed_glazing.put((missed_by, "mug", 9), 10)
-  }) == (user_id == "" and missed_by == "ann")
+  }) == (user_id == the_server and missed_by == "ann")
 }
 
 test "a member can't change what's waiting to be mailed" {
   update = Private("ann", Update { on: 10, headline: "Hello", lines: [] })
   expect is_allowed("sam", Role.staff.rank(), current => current.outbox.put(("ann", "1"), update))
+  expect is_allowed(the_server, current => current.outbox.put(("ann", "1"), update))
   expect not is_allowed("ann", current => current.outbox.put(("ann", "1"), update))
 }
 
 test "only the server records missed glazing" {
-  expect is_allowed("", current => current.missed_glazing.put(("ann", "mug", 9), 10))
+  expect is_allowed(the_server, current => current.missed_glazing.put(("ann", "mug", 9), 10))
   expect not is_allowed("ann", current => current.missed_glazing.put(("ann", "mug", 9), 10))
+  expect not is_allowed(
+    "sam",
+    Role.staff.rank(),
+    it => it.missed_glazing.put(("ann", "mug", 9), 10),
+  )
+}
+
+test "only staff remove a record of missed glazing" {
+  expect is_allowed("sam", Role.staff.rank(), it => it.missed_glazing.remove(("cy", "jar", 3)))
+  expect not is_allowed(each("cy", the_server), it => it.missed_glazing.remove(("cy", "jar", 3)))
 }
 
 // ## Opening days and closures
