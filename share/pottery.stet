@@ -10,8 +10,12 @@ pub type FiringStatus = planned | done | canceled
 // A form shows the message that follows each `where`.
 pub type Note = Text where it.char_count() <= 200, "Keep the note to 200 characters."
 
+// In characters. A message can't have a hole, so the one below spells it out.
+pub const max_name_length = 60
+
 pub type PieceName = Text
-  where not it.is_blank() and it.char_count() <= 60, "Name the piece, in up to 60 characters."
+  where not it.is_blank() and it.char_count() <= max_name_length,
+    "Name the piece, in up to 60 characters."
 
 pub table Shape | title: Str {
   mug           | "Mug"

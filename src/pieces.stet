@@ -234,14 +234,14 @@ fn position_of(shelf: Shelf, id: Str) -> Int {
 }
 
 fn check_has_room(shelf: Shelf) {
-  if shelf.pieces.size >= max_pieces {
+  if shelf.room() < 1 {
     fail calls.invalid("A shelf holds {max_pieces} pieces. Take some off it first.")
   }
 }
 
 fn check_would_fit(shelf: Shelf, count: HowMany) {
-  room = max_pieces - shelf.pieces.size
-  if count > room {
+  room = shelf.room()
+  if room < count {
     fitting = if room > 0 { "only {room} more" } else { "no more" }
     fail calls.invalid(
       "A shelf holds {max_pieces} pieces, so {fitting} would fit. None were added."

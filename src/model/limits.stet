@@ -136,9 +136,11 @@ spec fn is_next(next: Firing, kiln: Kiln, kind: FiringKind, since: Int) -> Bool 
 
 // The soonest firing that the piece could ever have gone into.
 spec fn is_first(first: Firing, piece: Piece, kiln: Kiln, kind: FiringKind, since: Int) -> Bool {
-  kiln.firings.has(first) and could_have_gone_into(first, piece, kind, since) and every other in kiln.firings {
-    if could_have_gone_into(other, piece, kind, since) { first.day <= other.day }
-  }
+  kiln.firings.has(first)
+    and could_have_gone_into(first, piece, kind, since)
+    and every other in kiln.firings {
+      if could_have_gone_into(other, piece, kind, since) { first.day <= other.day }
+    }
 }
 
 pub proof fn waiting_piece_gets_just_its_days(

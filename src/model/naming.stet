@@ -1,7 +1,5 @@
 // The names of pieces that are added like another: "Mug 2", "Mug 3" and so on.
-import /share/pottery { PieceName }
-
-const max_name_length = 60  // in characters, as `PieceName` has it
+import /share/pottery { PieceName, max_name_length }
 
 // The name with the lowest number, from 2, that isn't `taken`.
 pub fn next_name(original: Str, taken: Set<Text>) -> PieceName {

@@ -107,12 +107,18 @@ spec fn dates_only_move_later(was: Visit, now: Visit) -> Bool {
 }
 
 // It takes no days either, which `rescheduling_takes_no_days` covers.
-pub proof fn canceling_brings_no_deadline_forward(piece: Piece, leaving: Leaving, before: Kiln, after: Kiln) {
+pub proof fn canceling_brings_no_deadline_forward(
+  piece: Piece,
+  leaving: Leaving,
+  before: Kiln,
+  after: Kiln,
+) {
   require only_cancels(before, after)
 
   spec was = plan_for(piece, leaving, before)
   spec now = plan_for(piece, leaving, after)
-  claim dates_only_move_later(was.glazing, now.glazing) and dates_only_move_later(was.collecting, now.collecting)
+  claim dates_only_move_later(was.glazing, now.glazing)
+    and dates_only_move_later(was.collecting, now.collecting)
 }
 
 // Each of the firings `before` is still there `after`, though a planned one may have been canceled.
@@ -174,7 +180,8 @@ pub proof fn moving_brings_no_deadline_forward(
   spec was = plan_for(piece, leaving, before)
   spec now = plan_for(piece, leaving, after)
   claim if not only_catches_later(piece, was, moved, day) {
-    dates_only_move_later(was.glazing, now.glazing) and dates_only_move_later(was.collecting, now.collecting)
+    dates_only_move_later(was.glazing, now.glazing)
+      and dates_only_move_later(was.collecting, now.collecting)
   }
 }
 

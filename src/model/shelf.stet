@@ -17,6 +17,10 @@ import ./studio { Allowance }
 
 pub const max_pieces = 200
 
+// How many of the pieces that have left it a shelf remembers. A release can leave a full shelf
+// behind, and all of those are listed.
+const max_past_pieces = max_pieces
+
 // What's written on the shelf itself, such as "B4". It may be blank.
 pub type Label = Text where it.char_count() <= 20, "Keep the label to 20 characters."
 
@@ -35,6 +39,9 @@ pub fn Shelf.last_day(self) -> Day? { @leaving?.last_day }
 pub fn Shelf.membership_has_ended(self, today: Day) -> Bool {
   @leaving is some(leaving) and leaving.last_day < today
 }
+
+// How many more pieces would fit.
+pub fn Shelf.room(self) -> Int { max_pieces - @pieces.size }
 
 fn Shelf.names(self) -> Set<Text> { Set.of(@pieces.map(piece => Text(piece.description.name))) }
 
@@ -185,7 +192,7 @@ pub fn Shelf.take_off(edit self, position: Int, outcome: Outcome, today: Day) {
   }
 
   @past.insert(0, PastPiece { piece: @pieces.remove(position), outcome, on: today })
-  @past.truncate(max_pieces)
+  @past.truncate(max_past_pieces)
 }
 
 // It wasn't the kiln that held up a piece which missed a firing meanwhile, so its wait begins
@@ -268,7 +275,7 @@ pub fn Shelf.release(edit self, today: Day) {
 
   left_behind = @pieces.map(piece => PastPiece { piece, outcome: :left_behind, on: today })
   @past = left_behind + @past
-  @past.truncate(max_pieces)
+  @past.truncate(max_past_pieces)
   @pieces.clear()
   @label = ""
   @released_on = today

@@ -52,6 +52,18 @@ test "a piece that's left out on the day that it was recorded loses no days" {
   expect shelf.plans(kiln)[0].glazing.days() == 20
 }
 
+test "a shelf remembers the last 200 pieces that left it, taken off or left behind" {
+  var shelf = Shelf {}
+  for i in 0..202 {
+    shelf.add(Piece { ..shelf_with(:raw(0), 20).pieces[0], id: "{i}" })
+    if i < 201 { shelf.take_off(0, :collected, 0) }
+  }
+
+  expect shelf.past.map(it => it.piece.id) == List.filled_by(200, i => "{200 - i}")
+  shelf.release(0)
+  expect shelf.past.map(it => it.piece.id) == List.filled_by(200, i => "{201 - i}")
+}
+
 // What happens on one day, in this order. A firing that's posted is for that day or the next few.
 data Doings { posts: Few?, moves_piece: Few, finishes: Few?, cancels: Few? }
 
