@@ -26,23 +26,23 @@ pub data Releasable { name: Text, label: Text, shelf: ShownShelf }
 pub data Gap { key kind: FiringKind, pieces: Int, from: Day }
 
 export query overview(staff: Staff, db: State, now: Now) -> Desk {
-  kiln = db.kiln(now)
-  var desk = Desk { reopens_on: kiln.calendar.reopens_on(kiln.today) }
+  diary = db.diary(now)
+  var desk = Desk { reopens_on: diary.calendar.reopens_on(diary.today) }
   var needs = List<(FiringKind, Day)>()
   for owner_id, shelf in access.all_shelves(db, User.of_staff(staff)) {
-    (name, plans) = (account.name_of(db, owner_id), shelf.plans(kiln))
+    (name, plans) = (account.name_of(db, owner_id), shelf.plans(diary))
     for i, piece in shelf.pieces {
       if firing_needed(piece, plans[i]) is some(need) { needs.push(need) }
     }
 
     last_day = shelf.last_day() else continue
-    runs =
-      extra_days(plans, last_day, kiln.calendar).filter(run => run.first <= kiln.today <= run.last)
+    runs = extra_days(plans, last_day, diary.calendar)
+      .filter(run => run.first <= diary.today <= run.last)
     if desk.reopens_on is none and not runs.is_empty() {
       desk.visitors.push(Visitor { owner_id, name, runs })
     }
 
-    if shelf.hold(kiln) is none {
+    if shelf.hold(diary) is none {
       desk.to_release.push(Releasable {
         name,
         label: shelf.label,
@@ -52,7 +52,7 @@ export query overview(staff: Staff, db: State, now: Now) -> Desk {
   }
 
   desk.visitors.sort_by(visitor => visitor.name.lower_ascii())
-  desk.gaps = FiringKind.all.filter_map(kind => gap(kind, needs, kiln.today))
+  desk.gaps = FiringKind.all.filter_map(kind => gap(kind, needs, diary.today))
   desk
 }
 

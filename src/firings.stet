@@ -8,7 +8,7 @@ import ./account
 import ./dates
 import ./kiln { ListedFiring }
 import ./model/changes { is_fired, waits_for }
-import ./model/firing { Firing, Kiln }
+import ./model/firing { Diary, Firing }
 import ./model/shelf { Shelf }
 import ./news
 import ./pieces { ShownPiece }
@@ -25,17 +25,17 @@ pub data ShelfLoad {
 }
 
 export query load(staff: Staff, db: State, now: Now, id: Text) -> Load {
-  (firing, kiln) = (find(db, id), db.kiln(now))
+  (firing, diary) = (find(db, id), db.diary(now))
   Load {
     firing: ListedFiring(id, firing),
-    today: kiln.today,
-    shelves: to_load(db, staff, firing, kiln),
+    today: diary.today,
+    shelves: to_load(db, staff, firing, diary),
   }
 }
 
-fn to_load(db: State, staff: Staff, firing: Firing, kiln: Kiln) -> List<ShelfLoad> {
+fn to_load(db: State, staff: Staff, firing: Firing, diary: Diary) -> List<ShelfLoad> {
   // Once a firing's day has come, staff are shown every piece that's waiting for it.
-  spec is_due = firing.status is :planned and firing.day <= kiln.today
+  spec is_due = firing.status is :planned and firing.day <= diary.today
   claim if succeeds and is_due {
     every id: Text { lists_waiting(result, id, db.shelf_of(id), firing) }
   }
@@ -47,7 +47,7 @@ fn to_load(db: State, staff: Staff, firing: Firing, kiln: Kiln) -> List<ShelfLoa
       every id, held in shelves { _rest.has(id) or lists_waiting(loads, id, held, firing) }
     }
 
-    pieces = shelf.load_for(firing, kiln).map(piece => ShownPiece(piece))
+    pieces = shelf.load_for(firing, diary).map(piece => ShownPiece(piece))
     if pieces.is_empty() { continue }
     owner_name = account.name_of(db, owner_id)
     loads.push(ShelfLoad { owner_id, owner_name, last_day: shelf.last_day(), pieces })
@@ -78,7 +78,7 @@ export mutation mark_done(
   left_out: List<Text>,
 ) {
   claim if succeeds {
-    state.only_fires(old db, db, id, (old db).kiln((old tx).now))
+    state.only_fires(old db, db, id, (old db).diary((old tx).now))
   }
 
   claim if succeeds {
@@ -87,12 +87,12 @@ export mutation mark_done(
 
   claim if succeeds { keeps_shelves_in_use(old db, db) }
 
-  (firing, kiln) = (still_planned(db, id), db.kiln(tx.now))
-  if firing.day > kiln.today {
-    fail calls.invalid("That firing isn't until {day_text(firing.day, kiln.today)}.")
+  (firing, diary) = (still_planned(db, id), db.diary(tx.now))
+  if firing.day > diary.today {
+    fail calls.invalid("That firing isn't until {day_text(firing.day, diary.today)}.")
   }
 
-  loads = to_load(db, staff, firing, kiln)
+  loads = to_load(db, staff, firing, diary)
   waiting = loads.flat_map(it => it.pieces.map(piece => piece.id))
   prove every owner_id: Text {
     every piece in db.shelf_of(owner_id).pieces {
@@ -104,9 +104,9 @@ export mutation mark_done(
 
   earlier = news.plans_now(db, staff, tx.now)
   missed = waiting.filter(piece_id => left_out.has(piece_id))
-  fire_shelves(edit db, staff, loads.map(it => it.owner_id), firing, missed, kiln)
+  fire_shelves(edit db, staff, loads.map(it => it.owner_id), firing, missed, diary)
   db.firings.put(id, Firing { ..firing, status: :done, left_out: missed })
-  headline = "{title_of(firing, kiln.today)} is done."
+  headline = "{title_of(firing, diary.today)} is done."
   news.tell_those_affected(edit db, edit tx, staff, earlier, headline)
 }
 
@@ -132,7 +132,7 @@ fn fire_shelves(
   owner_ids: [Text],
   firing: Firing,
   left_out: [Text],
-  kiln: Kiln,
+  diary: Diary,
 ) {
   proved require firing.status is :planned
   proved require every id: Text {
@@ -143,7 +143,7 @@ fn fire_shelves(
   claim keeps_shelves_in_use(old db, db)
   claim if succeeds {
     every id: Text {
-      is_fired((old db).shelf_of(id), db.shelf_of(id), firing, left_out, kiln)
+      is_fired((old db).shelf_of(id), db.shelf_of(id), firing, left_out, diary)
     }
   }
 
@@ -151,14 +151,14 @@ fn fire_shelves(
     invariant keeps_shelves_in_use(old db, db)
     invariant every id: Text {
       if owner_ids[..done].has(id) {
-        is_fired((old db).shelf_of(id), db.shelf_of(id), firing, left_out, kiln)
+        is_fired((old db).shelf_of(id), db.shelf_of(id), firing, left_out, diary)
       } else {
         identical(db.shelves.row(id), (old db).shelves.row(id))
       }
     }
 
     var shelf = access.shelf_in_use(db, User.of_staff(staff), owner_id)
-    shelf.fire(firing, left_out, kiln)
+    shelf.fire(firing, left_out, diary)
     db.save_shelf(owner_id, shelf)
   }
 }
@@ -195,7 +195,7 @@ export query delays_if_canceled(
   id: Text,
   date: time.Date?,
 ) -> List<Delay> {
-  (firing, before) = (still_planned(db, id), db.kiln(now))
+  (firing, before) = (still_planned(db, id), db.diary(now))
   var after = copy before
   for edit other in after.firings {
     if other == firing { other.status = :canceled }

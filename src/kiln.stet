@@ -6,7 +6,7 @@ import ../share/days { Day, day_text }
 import ../share/pottery { FiringKind, FiringStatus, Note }
 import ./access
 import ./dates
-import ./model/firing { Firing, Kiln, Wait }
+import ./model/firing { Diary, Firing, Wait }
 import ./model/shelf { Shelf }
 import ./news
 import ./state { State }
@@ -28,15 +28,15 @@ pub fn ListedFiring.new(id: Str, firing: Firing) -> ListedFiring {
 }
 
 export query schedule(user: User, db: State, now: Now) -> Schedule {
-  (kiln, own_shelf) = (db.kiln(now), access.shelf(db, user, user.id))
-  waits = if access.is_staff(user) { some(all_waits(db, user, kiln)) } else { none }
-  schedule_of(db.firings.all().to_list(), kiln, own_shelf, waits)
+  (diary, own_shelf) = (db.diary(now), access.shelf(db, user, user.id))
+  waits = if access.is_staff(user) { some(all_waits(db, user, diary)) } else { none }
+  schedule_of(db.firings.all().to_list(), diary, own_shelf, waits)
 }
 
 // This isn't given the store, so it's easy to prove that it shows nobody else's shelf.
 fn schedule_of(
   firings: [(Text, Firing)],
-  kiln: Kiln,
+  diary: Diary,
   own_shelf: Shelf,
   waits: List<Wait>?,
 ) -> Schedule {
@@ -49,18 +49,18 @@ fn schedule_of(
 
     planned.push(PlannedFiring {
       firing: ListedFiring(id, firing),
-      own_pieces: own_shelf.load_for(firing, kiln).map(piece => Text(piece.description.name)),
-      piece_count: waits.map(all => all.count(wait => firing.loads(wait, kiln.today))),
+      own_pieces: own_shelf.load_for(firing, diary).map(piece => Text(piece.description.name)),
+      piece_count: waits.map(all => all.count(wait => firing.loads(wait, diary.today))),
     })
   }
 
   settled.truncate(settled_shown)
-  Schedule { today: kiln.today, planned, settled }
+  Schedule { today: diary.today, planned, settled }
 }
 
-fn all_waits(db: State, user: User, kiln: Kiln) -> List<Wait> {
+fn all_waits(db: State, user: User, diary: Diary) -> List<Wait> {
   shelves = access.all_shelves(db, user).values()
-  shelves.flat_map(shelf => shelf.pieces.filter_map(piece => kiln.wait_of(piece)))
+  shelves.flat_map(shelf => shelf.pieces.filter_map(piece => diary.wait_of(piece)))
 }
 
 // Posts a firing on `date`, and on the same weekday after that until there are `weeks` of them.

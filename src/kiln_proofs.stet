@@ -16,12 +16,12 @@ pub spec fn only_reschedules(before: State, after: State) -> Bool {
 }
 
 // One firing, whose day has come, has been marked done, and its pieces have moved on.
-pub spec fn only_fires(before: State, after: State, id: Text, kiln: Kiln) -> Bool {
+pub spec fn only_fires(before: State, after: State, id: Text, diary: Diary) -> Bool {
   has_same_calendar(before, after)
     and after.firings.differs_only_at(before.firings, id)
     and before.firings.row(id) is some(posted)
     and posted.status is :planned
-    and posted.day <= kiln.today
+    and posted.day <= diary.today
     and after.firings.row(id) is some(done)
     and done == Firing { ..posted, status: :done, left_out: done.left_out }
     and every owner_id: Text {
@@ -30,21 +30,21 @@ pub spec fn only_fires(before: State, after: State, id: Text, kiln: Kiln) -> Boo
         after.shelf_of(owner_id),
         done,
         done.left_out,
-        kiln,
+        diary,
       )
     }
 }
 
-spec fn lists_firings(kiln: Kiln, db: State) -> Bool {
+spec fn lists_firings(diary: Diary, db: State) -> Bool {
   (every id: Text {
-    if db.firings.row(id) is some(firing) { kiln.firings.has(firing) }
+    if db.firings.row(id) is some(firing) { diary.firings.has(firing) }
   })
-    and every firing in kiln.firings {
+    and every firing in diary.firings {
       any id: Text { db.firings.row(id) == firing }
     }
 }
 
-proof fn kiln_keeps_days(before: State, after: State, was: Kiln, now: Kiln, owner_id: Text) {
+proof fn kiln_keeps_days(before: State, after: State, was: Diary, now: Diary, owner_id: Text) {
   require lists_firings(was, before) and lists_firings(now, after)
   require if has_same_calendar(before, after) {
     now.today == was.today and identical(now.calendar, was.calendar)

@@ -21,18 +21,18 @@ fn tell_owners(edit db: State, edit tx: Tx) {
     missed_glazing: db.missed_glazing,
   })
 
-  kiln = db.kiln(tx.now)
+  diary = db.diary(tx.now)
   for owner_id, shelf in access.open_shelves(db) {
     var missed = List<Piece>()
     for piece in shelf.pieces {
-      last = glazing_ended_on(piece, shelf.leaving, kiln) else continue
+      last = glazing_ended_on(piece, shelf.leaving, diary) else continue
       if db.missed_glazing.has((owner_id, piece.id, last)) { continue }
-      db.missed_glazing.insert((owner_id, piece.id, last), kiln.today)
+      db.missed_glazing.insert((owner_id, piece.id, last), diary.today)
       missed.push(piece)
     }
 
     if missed.is_empty() { continue }
-    (headline, lines) = wording.missed_glazing(missed, shelf, kiln)
+    (headline, lines) = wording.missed_glazing(missed, shelf, diary)
     news.tell(edit db, edit tx, owner_id, headline, lines)
   }
 }

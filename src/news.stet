@@ -32,13 +32,13 @@ pub fn tell(edit db: State, edit tx: Tx, owner_id: Str, headline: Str, lines: [T
 pub type EarlierPlans { plans: Map<Text, List<Plan>>, calendar: Calendar }
 
 pub fn plans_now(db: State, staff: Staff, now: Moment) -> EarlierPlans {
-  kiln = db.kiln(now)
+  diary = db.diary(now)
   var plans = Map<Text, List<Plan>>()
   for owner_id, shelf in access.all_shelves(db, User.of_staff(staff)) {
-    plans[owner_id] = shelf.plans(kiln)
+    plans[owner_id] = shelf.plans(diary)
   }
 
-  EarlierPlans { plans, calendar: kiln.calendar }
+  EarlierPlans { plans, calendar: diary.calendar }
 }
 
 pub fn tell_those_affected(
@@ -50,10 +50,10 @@ pub fn tell_those_affected(
 ) {
   claim identical(db, State { ..old db, updates: db.updates, outbox: db.outbox })
 
-  kiln = db.kiln(tx.now)
+  diary = db.diary(tx.now)
   for owner_id, shelf in access.all_shelves(db, User.of_staff(staff)) {
     was = earlier.plans.get(owner_id) else continue
-    lines = wording.changes(shelf, was, earlier.calendar, kiln) else continue
+    lines = wording.changes(shelf, was, earlier.calendar, diary) else continue
     tell(edit db, edit tx, owner_id, headline, lines)
   }
 }

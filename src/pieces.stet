@@ -7,7 +7,7 @@ import ../share/pottery { Description, Outcome, Stage }
 import ./access
 import ./dates
 import ./model/changes
-import ./model/firing { Kiln }
+import ./model/firing { Diary }
 import ./model/piece { Piece, progress_at }
 import ./model/planner { plan_for }
 import ./model/shelf { Shelf, max_pieces }
@@ -33,8 +33,8 @@ export mutation record(
   stage: Stage,
   begun: time.Date,
 ) -> Text {
-  claim if succeeds and (old db).kiln((old tx).now) returns kiln {
-    only_edits_pieces(old db, db, user, owner_id, kiln)
+  claim if succeeds and (old db).diary((old tx).now) returns diary {
+    only_edits_pieces(old db, db, user, owner_id, diary)
   }
 
   var shelf = access.shelf_in_use(db, user, owner_id)
@@ -61,8 +61,8 @@ export mutation add_like(
   id: Text,
   count: HowMany,
 ) {
-  claim if succeeds and (old db).kiln((old tx).now) returns kiln {
-    only_edits_pieces(old db, db, user, owner_id, kiln)
+  claim if succeeds and (old db).diary((old tx).now) returns diary {
+    only_edits_pieces(old db, db, user, owner_id, diary)
   }
 
   // All of them are added or none is, they fit, and nobody is told.
@@ -113,29 +113,29 @@ export mutation describe(
 
 export mutation mark_glazed(user: User, edit db: State, edit tx: Tx, owner_id: Text, id: Text) {
   claim if succeeds {
-    only_edits_pieces(old db, db, user, owner_id, (old db).kiln((old tx).now))
+    only_edits_pieces(old db, db, user, owner_id, (old db).diary((old tx).now))
   }
 
   var shelf = access.shelf_in_use(db, user, owner_id)
-  (position, kiln) = (position_of(shelf, id), db.kiln(tx.now))
+  (position, diary) = (position_of(shelf, id), db.diary(tx.now))
   fired = match shelf.pieces[position].progress {
     :raw(_) => fail calls.invalid("That piece hasn't had its first firing yet.")
     :bisqued(bisque) => copy bisque
     else => fail calls.invalid("That piece is already glazed.")
   }
 
-  if not access.may_mark_glazed(user, plan_for(shelf.pieces[position], shelf.leaving, kiln)) {
+  if not access.may_mark_glazed(user, plan_for(shelf.pieces[position], shelf.leaving, diary)) {
     fail calls.forbidden("That piece has no glazing days left. If you did glaze it, tell staff.")
   }
 
-  shelf.set_progress(position, :glazed(kiln.today, fired))
+  shelf.set_progress(position, :glazed(diary.today, fired))
   db.save_shelf(owner_id, shelf)
 }
 
 // For a piece that was marked glazed by mistake.
 export mutation mark_unglazed(user: User, edit db: State, edit tx: Tx, owner_id: Text, id: Text) {
   claim if succeeds {
-    only_edits_pieces(old db, db, user, owner_id, (old db).kiln((old tx).now))
+    only_edits_pieces(old db, db, user, owner_id, (old db).diary((old tx).now))
   }
 
   var shelf = access.shelf_in_use(db, user, owner_id)
@@ -149,7 +149,7 @@ export mutation mark_unglazed(user: User, edit db: State, edit tx: Tx, owner_id:
   shelf.set_progress(position, :bisqued(fired))
 
   // Its days for collecting it unglazed may have passed too, while it waited for the kiln.
-  if plan_for(shelf.pieces[position], shelf.leaving, db.kiln(tx.now)).glazing is :missed {
+  if plan_for(shelf.pieces[position], shelf.leaving, db.diary(tx.now)).glazing is :missed {
     fail calls.invalid("Its glazing days are over, so it will be fired as it is.")
   }
 
@@ -164,8 +164,8 @@ export mutation take_off(
   seen: Seen<ShownPiece>,
   outcome: Outcome,
 ) {
-  claim if succeeds and (old db).kiln((old tx).now) returns kiln {
-    only_edits_pieces(old db, db, user, owner_id, kiln)
+  claim if succeeds and (old db).diary((old tx).now) returns diary {
+    only_edits_pieces(old db, db, user, owner_id, diary)
   }
 
   var shelf = access.shelf_in_use(db, user, owner_id)
@@ -183,23 +183,23 @@ export mutation take_off(
 
 export mutation put_back(user: User, edit db: State, edit tx: Tx, owner_id: Text, id: Text) {
   claim if succeeds {
-    only_edits_pieces(old db, db, user, owner_id, (old db).kiln((old tx).now))
+    only_edits_pieces(old db, db, user, owner_id, (old db).diary((old tx).now))
   }
 
   var shelf = access.shelf_in_use(db, user, owner_id)
   position = shelf.past.find_where(it => it.piece.id == id)
     else fail calls.not_found("That piece isn't among those that left the shelf.")
-  kiln = db.kiln(tx.now)
-  if not access.may_put_back(user, shelf, shelf.past[position], kiln.today) {
+  diary = db.diary(tx.now)
+  if not access.may_put_back(user, shelf, shelf.past[position], diary.today) {
     fail calls.forbidden("Your membership has ended, so ask staff to put that piece back.")
   }
 
   check_has_room(shelf)
-  shelf.put_back(position, kiln)
+  shelf.put_back(position, diary)
   db.save_shelf(owner_id, shelf)
   piece = shelf.pieces[position_of(shelf, id)]
   headline = "Staff put {piece.description.name} back on your shelf."
-  news.tell(edit db, edit tx, owner_id, headline, wording.plan_of(piece, shelf, kiln))
+  news.tell(edit db, edit tx, owner_id, headline, wording.plan_of(piece, shelf, diary))
 }
 
 // All that the proofs of `State.rules` need to know of a mutation that edits a shelf's pieces.
@@ -208,23 +208,23 @@ spec fn only_edits_pieces(
   after: State,
   user: User,
   owner_id: Str,
-  kiln: Kiln,
+  diary: Diary,
 ) -> Bool {
   (was, now) = (before.shelf_of(owner_id), after.shelf_of(owner_id))
   after.only_saves_shelf(before, owner_id)
     and was.released_on is none
     and now.released_on is none
-    and changes.keeps_history(was, now, kiln)
+    and changes.keeps_history(was, now, diary)
     and (access.is_staff(user)
-      or (user.id == owner_id and changes.gains_no_late_days(was, now, kiln.today)))
+      or (user.id == owner_id and changes.gains_no_late_days(was, now, diary.today)))
 }
 
 spec fn keeps_pieces(before: State, after: State, owner_id: Str, at: Moment) -> Bool {
   (was, now) = (before.shelf_of(owner_id), after.shelf_of(owner_id))
   now.pieces.size >= was.pieces.size and every i, piece in was.pieces {
     now.pieces[i] == piece
-      and plan_for(now.pieces[i], now.leaving, after.kiln(at))
-        == plan_for(piece, was.leaving, before.kiln(at))
+      and plan_for(now.pieces[i], now.leaving, after.diary(at))
+        == plan_for(piece, was.leaving, before.diary(at))
   }
 }
 

@@ -5,7 +5,7 @@ import server/backend { Now, Staff, User }
 import ../share/days { date_of }
 import ./access
 import ./account
-import ./model/firing { Kiln }
+import ./model/firing { Diary }
 import ./model/shelf { Shelf }
 import ./state { State }
 
@@ -26,26 +26,26 @@ pub data RosterRow {
 pub RosterRow is fields.Fields
 
 export query list(staff: Staff, db: State, now: Now) -> List<RosterRow> {
-  kiln = db.kiln(now)
+  diary = db.diary(now)
   access.all_shelves(db, User.of_staff(staff)).map((owner_id, shelf) => RosterRow {
     owner_id,
     name: account.name_of(db, owner_id),
     label: shelf.label,
-    standing: standing_of(shelf, kiln),
+    standing: standing_of(shelf, diary),
     last_day: shelf.last_day().map(day => date_of(day)),
     pieces: shelf.pieces.size,
     for_kiln: shelf.pieces.count(piece => piece.awaited() is not none),
     clear_on: if shelf.released_on is none {
-      shelf.clear_on(kiln).map(day => date_of(day))
+      shelf.clear_on(diary).map(day => date_of(day))
     } else {
       none
     },
   })
 }
 
-fn standing_of(shelf: Shelf, kiln: Kiln) -> Standing {
+fn standing_of(shelf: Shelf, diary: Diary) -> Standing {
   if shelf.released_on is not none { return :released }
   if shelf.leaving is none { return :member }
-  if not shelf.membership_has_ended(kiln.today) { return :leaving }
-  if shelf.hold(kiln) is none { :ready } else { :finishing }
+  if not shelf.membership_has_ended(diary.today) { return :leaving }
+  if shelf.hold(diary) is none { :ready } else { :finishing }
 }

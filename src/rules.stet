@@ -42,17 +42,17 @@ fn kiln_changes_keep_days(before: State, after: State, now: Moment) -> Bool {
   claim if identical(before.firings, after.firings) { result }
   claim if only_reschedules(before, after) { result }
   claim every id: Text {
-    if only_fires(before, after, id, before.kiln(now)) { result }
+    if only_fires(before, after, id, before.diary(now)) { result }
   }
 
   is_unchanged = after.firings.all_changes(before.firings, (_, _, _) => false)
   if is_unchanged { return true }
 
-  (old_kiln, new_kiln) = (before.kiln(now), after.kiln(now))
+  (old_diary, new_diary) = (before.diary(now), after.diary(now))
   for id in before.shelves.all().keys() {
     (old_shelf, new_shelf) = (opened(before.shelves.get(id)), opened(after.shelves.get(id)))
-    is_kept = changes.keeps_days(old_shelf, old_kiln, new_shelf, new_kiln)
-    proof kiln_keeps_days(before, after, old_kiln, new_kiln, id)
+    is_kept = changes.keeps_days(old_shelf, old_diary, new_shelf, new_diary)
+    proof kiln_keeps_days(before, after, old_diary, new_diary, id)
     if not is_kept { return false }
   }
 
@@ -69,9 +69,9 @@ fn nobody_gains_by_leaving_sooner(before: State, after: State, now: Moment) -> B
   after.shelves.all_changes(before.shelves, (_, old_row, new_row) => {
     (old_shelf, new_shelf) = (opened(old_row), opened(new_row))
 
-    // This spares a firing from reading the whole kiln again for each shelf.
+    // This spares a firing from reading the whole diary again for each shelf.
     old_shelf.last_day() == new_shelf.last_day()
-      or changes.gains_nothing_by_leaving_sooner(old_shelf, new_shelf, before.kiln(now))
+      or changes.gains_nothing_by_leaving_sooner(old_shelf, new_shelf, before.diary(now))
   })
 }
 
@@ -111,10 +111,10 @@ fn nobody_loses_by_a_closure(before: State, after: State, now: Moment) -> Bool {
   none_is_new = after.closures.all_changes(before.closures, (_, old_row, _) => old_row is not none)
   if none_is_new { return true }
 
-  (old_kiln, new_kiln) = (before.kiln(now), after.kiln(now))
+  (old_diary, new_diary) = (before.diary(now), after.diary(now))
   before.shelves.all()
     .keys()
-    .all(id => changes.loses_nothing(opened(before.shelves.get(id)), old_kiln, new_kiln))
+    .all(id => changes.loses_nothing(opened(before.shelves.get(id)), old_diary, new_diary))
 }
 
 // ## Releasing a shelf
@@ -141,8 +141,8 @@ fn releases_wait_for_kiln(before: State, after: State) -> Bool {
 fn releases_wait_for_days(before: State, after: State, now: Moment) -> Bool {
   after.shelves.all_changes(before.shelves, (_, old_row, new_row) => {
     if not is_release(opened(old_row), opened(new_row)) { return true }
-    kiln = before.kiln(now)
-    opened(old_row).clear_on(kiln) is some(day) and day <= kiln.today
+    diary = before.diary(now)
+    opened(old_row).clear_on(diary) is some(day) and day <= diary.today
   })
 }
 
@@ -164,7 +164,7 @@ fn pieces_keep_their_history(before: State, after: State, now: Moment) -> Bool {
   is_firing = marks_one_done(before, after)
   after.shelves.all_changes(before.shelves, (_, old_row, new_row) => {
     (is_firing and old_row is not none)
-      or changes.keeps_history(opened(old_row), opened(new_row), before.kiln(now))
+      or changes.keeps_history(opened(old_row), opened(new_row), before.diary(now))
   })
 }
 
@@ -173,10 +173,10 @@ fn done_firings_move_their_pieces(before: State, after: State, now: Moment) -> B
     firing = row else return true
     if firing.status is not :done { return true }
 
-    kiln = before.kiln(now)
-    firing.day <= kiln.today and before.shelves.all().keys().all(id => {
+    diary = before.diary(now)
+    firing.day <= diary.today and before.shelves.all().keys().all(id => {
       (old_shelf, new_shelf) = (opened(before.shelves.get(id)), opened(after.shelves.get(id)))
-      changes.is_fired(old_shelf, new_shelf, firing, firing.left_out, kiln)
+      changes.is_fired(old_shelf, new_shelf, firing, firing.left_out, diary)
     })
   })
 }

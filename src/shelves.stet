@@ -38,27 +38,27 @@ pub data UpdateView { on: Day, headline: Text, lines: List<Text> }
 // With no `owner_id`, this is the user's own shelf.
 export query one(user: User, db: State, now: Now, owner_id: Text?) -> ShelfView {
   id = owner_id else user.id
-  (shelf, kiln) = (access.shelf(db, user, id), db.kiln(now))
+  (shelf, diary) = (access.shelf(db, user, id), db.diary(now))
   may_manage = access.is_staff(user)
   ShelfView {
     owner_id: id,
     owner_name: account.name_of(db, id),
     is_mine: id == user.id,
     label: shelf.label,
-    today: kiln.today,
-    calendar: kiln.calendar,
+    today: diary.today,
+    calendar: diary.calendar,
     last_day: shelf.last_day(),
-    clear_on: shelf.clear_on(kiln),
+    clear_on: shelf.clear_on(diary),
     released_on: shelf.released_on,
-    may_change_last_day: access.may_change_last_day(user, shelf, kiln.today),
+    may_change_last_day: access.may_change_last_day(user, shelf, diary.today),
     may_manage,
-    to_release: if may_manage and shelf.hold(kiln) is none { ShownShelf(id, shelf) } else { none },
-    pieces: shelf.pieces.map(piece => planned(user, piece, plan_for(piece, shelf.leaving, kiln))),
+    to_release: if may_manage and shelf.hold(diary) is none { ShownShelf(id, shelf) } else { none },
+    pieces: shelf.pieces.map(piece => planned(user, piece, plan_for(piece, shelf.leaving, diary))),
     past: shelf.past.map(past => PastPieceView {
       shown: ShownPiece(past.piece),
       outcome: past.outcome,
       on: past.on,
-      may_put_back: access.may_put_back(user, shelf, past, kiln.today),
+      may_put_back: access.may_put_back(user, shelf, past, diary.today),
     }),
     updates: access.updates(db, user, id)
       .map(it => UpdateView { on: it.on, headline: it.headline, lines: it.lines }),

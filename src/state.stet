@@ -11,7 +11,7 @@ import ../share/days { Day }
 import ../share/opening { Calendar }
 import ./model/changes
 import ./model/closure { Closure, closed_days }
-import ./model/firing { Firing, Kiln }
+import ./model/firing { Diary, Firing }
 import ./model/promises
 import ./model/shelf { Shelf }
 import ./model/studio { Studio }
@@ -48,8 +48,8 @@ pub State is store.Tables
 
 pub fn State.today(self, now: Moment) -> Day { @studio.today(now) }
 
-pub fn State.kiln(self, now: Moment) -> Kiln {
-  Kiln { firings: @firings.all().values(), today: @today(now), calendar: @calendar() }
+pub fn State.diary(self, now: Moment) -> Diary {
+  Diary { firings: @firings.all().values(), today: @today(now), calendar: @calendar() }
 }
 
 pub fn State.calendar(self) -> Calendar {

@@ -5,7 +5,7 @@ import server/backend { Staff, Tx, User }
 import ../share/days { Day, day_text }
 import ./access
 import ./model/changes
-import ./model/firing { Kiln }
+import ./model/firing { Diary }
 import ./model/shelf { Hold, Label, Shelf }
 import ./news
 import ./pieces { ShownPiece }
@@ -20,14 +20,14 @@ pub fn ShownShelf.new(owner_id: Str, held: Shelf) -> ShownShelf {
 
 export mutation release(staff: Staff, edit db: State, edit tx: Tx, seen: Seen<ShownShelf>) {
   claim if succeeds {
-    only_releases(old db, db, seen.value.owner_id, (old db).kiln((old tx).now))
+    only_releases(old db, db, seen.value.owner_id, (old db).diary((old tx).now))
   }
 
-  (owner_id, kiln) = (seen.value.owner_id, db.kiln(tx.now))
+  (owner_id, diary) = (seen.value.owner_id, db.diary(tx.now))
   var shelf = access.shelf(db, User.of_staff(staff), owner_id)
 
   // This goes by the saved shelf, and comes first since it says more than "it has changed".
-  if shelf.hold(kiln) is some(hold) { fail calls.invalid(reason_for(hold, kiln.today)) }
+  if shelf.hold(diary) is some(hold) { fail calls.invalid(reason_for(hold, diary.today)) }
   seen.check_unchanged(ShownShelf(owner_id, shelf))
   line = match shelf.pieces.size {
     0 => "Nothing was left on it. Thank you for potting with us."
@@ -35,20 +35,20 @@ export mutation release(staff: Staff, edit db: State, edit tx: Tx, seen: Seen<Sh
     else => "{shelf.pieces.size} pieces were left behind."
   }
 
-  shelf.release(kiln.today)
+  shelf.release(diary.today)
   db.save_shelf(owner_id, shelf)
   news.tell(edit db, edit tx, owner_id, "Your shelf has been released.", [line])
 }
 
 // All that the proofs of `State.rules` need to know of a release.
-spec fn only_releases(before: State, after: State, owner_id: Str, kiln: Kiln) -> Bool {
+spec fn only_releases(before: State, after: State, owner_id: Str, diary: Diary) -> Bool {
   (was, now) = (before.shelf_of(owner_id), after.shelf_of(owner_id))
   after.only_saves_shelf(before, owner_id)
-    and was.clear_on(kiln) is some(day)
-    and day <= kiln.today
+    and was.clear_on(diary) is some(day)
+    and day <= diary.today
     and (every piece in was.pieces { piece.progress is :bisqued(_) | :finished(_) })
     and now.pieces.is_empty()
-    and changes.keeps_history(was, now, kiln)
+    and changes.keeps_history(was, now, diary)
 }
 
 fn reason_for(hold: Hold, today: Day) -> Text {

@@ -3,7 +3,7 @@
 import /share/days { Day }
 import /share/plan { Plan, Visit }
 import /share/pottery { FiringKind }
-import ./firing { Firing, Kiln }
+import ./firing { Diary, Firing }
 import ./piece { Piece, Progress }
 import ./planner { plan_for }
 import ./shelf { PastPiece, Shelf }
@@ -56,11 +56,11 @@ fn is_unknown(piece: Piece, shelf: Shelf) -> Bool {
 
 // The piece was off its shelf for all of a firing's day, or one has been done that neither took it
 // nor left it out. One on the day that its wait began may have been over by then, so doesn't count.
-fn was_away(past: PastPiece, kiln: Kiln) -> Bool {
-  any _, firing in kiln.firings {
+fn was_away(past: PastPiece, diary: Diary) -> Bool {
+  any _, firing in diary.firings {
     match (past.piece.progress, firing.kind) {
       (:raw(since), :bisque) | (:glazed(since, _), :glaze) => match firing.status {
-        :planned => past.on < firing.day < kiln.today
+        :planned => past.on < firing.day < diary.today
         :done => since < firing.day and not firing.left_out.has(past.piece.id)
         :canceled => false
       }
@@ -72,21 +72,21 @@ fn was_away(past: PastPiece, kiln: Kiln) -> Bool {
 // A wait mustn't reach back past a firing for which the piece was away, or it would go into that
 // firing, or earn days from it. Any other piece is put back as it was, and keeps what a
 // cancellation gave it.
-fn comes_back(past: PastPiece, now: Piece, kiln: Kiln) -> Bool {
+fn comes_back(past: PastPiece, now: Piece, diary: Diary) -> Bool {
   was = past.piece
-  if not was_away(past, kiln) { return now == was }
+  if not was_away(past, diary) { return now == was }
 
   is_same(was, now) and now.description == was.description and match (was.progress, now.progress) {
-    (:raw(_), :raw(since)) => since == kiln.today
-    (:glazed(_, earlier), :glazed(since, bisque)) => since == kiln.today and bisque == earlier
+    (:raw(_), :raw(since)) => since == diary.today
+    (:glazed(_, earlier), :glazed(since, bisque)) => since == diary.today and bisque == earlier
     else => false
   }
 }
 
 // What holds of any change that doesn't mark a firing done. The list of pieces that have left is
 // covered too, or a piece could be taken off, altered there and put back.
-pub fn keeps_history(was: Shelf, now: Shelf, kiln: Kiln) -> Bool {
-  today = kiln.today
+pub fn keeps_history(was: Shelf, now: Shelf, diary: Diary) -> Bool {
+  today = diary.today
   is_released = was.released_on is none and now.released_on is not none
   none_vanishes = is_released or every _, piece in was.pieces {
     (any _, kept in now.pieces { continues(piece, kept, today) })
@@ -95,7 +95,7 @@ pub fn keeps_history(was: Shelf, now: Shelf, kiln: Kiln) -> Bool {
 
   each_has_a_source = every _, piece in now.pieces {
     (any _, earlier in was.pieces { continues(earlier, piece, today) })
-      or (any _, past in was.past { comes_back(past, piece, kiln) })
+      or (any _, past in was.past { comes_back(past, piece, diary) })
       or (is_fresh(piece, today) and is_unknown(piece, was))
   }
 
@@ -147,29 +147,29 @@ pub fn waits_for(piece: Piece, firing: Firing) -> Bool {
 }
 
 // It came out today, and its days count from the first firing that it could have been in.
-fn has_come_out(was: Piece, now: Piece, kind: FiringKind, kiln: Kiln) -> Bool {
+fn has_come_out(was: Piece, now: Piece, kind: FiringKind, diary: Diary) -> Bool {
   is_same(was, now) and now.description == was.description and match (was.progress, now.progress) {
     (:raw(since), :bisqued(fired)) | (:glazed(since, _), :finished(fired)) =>
-      fired.on == kiln.today and kiln.first_due(was.id, kind, since) == fired.due
+      fired.on == diary.today and diary.first_due(was.id, kind, since) == fired.due
     else => false
   }
 }
 
 // A piece that was waiting for the firing has moved on by one stage, unless it was left out.
-// `kiln` still has the firing as planned.
-pub fn follows(was: Piece, now: Piece, firing: Firing, left_out: [Text], kiln: Kiln) -> Bool {
+// `diary` still has the firing as planned.
+pub fn follows(was: Piece, now: Piece, firing: Firing, left_out: [Text], diary: Diary) -> Bool {
   if waits_for(was, firing) and not left_out.has(was.id) {
-    has_come_out(was, now, firing.kind, kiln)
+    has_come_out(was, now, firing.kind, diary)
   } else {
     now == was
   }
 }
 
 // That's true of each piece, and nothing else has changed.
-pub fn is_fired(was: Shelf, now: Shelf, firing: Firing, left_out: [Text], kiln: Kiln) -> Bool {
+pub fn is_fired(was: Shelf, now: Shelf, firing: Firing, left_out: [Text], diary: Diary) -> Bool {
   now == Shelf { ..was, pieces: now.pieces }
     and now.pieces.size == was.pieces.size
-    and every i, piece in was.pieces { follows(piece, now.pieces[i], firing, left_out, kiln) }
+    and every i, piece in was.pieces { follows(piece, now.pieces[i], firing, left_out, diary) }
 }
 
 // ## A departing member's days
@@ -179,7 +179,7 @@ pub fn has_as_many_days(was: Plan, now: Plan) -> Bool {
 }
 
 // Every piece is still in its place, with at least as many days for glazing and for collecting.
-pub fn keeps_days(was: Shelf, before: Kiln, now: Shelf, after: Kiln) -> Bool {
+pub fn keeps_days(was: Shelf, before: Diary, now: Shelf, after: Diary) -> Bool {
   if was.leaving is none { return true }
   now.pieces.size >= was.pieces.size and every i, piece in was.pieces {
     now.pieces[i].id == piece.id
@@ -206,16 +206,16 @@ pub fn has_no_later_deadline(was: Plan, now: Plan) -> Bool {
 
 // If the last day has been brought forward, no deadline is later than it was. Nor is the day for
 // clearing the shelf, which it still has if it had one.
-pub fn gains_nothing_by_leaving_sooner(was: Shelf, now: Shelf, kiln: Kiln) -> Bool {
+pub fn gains_nothing_by_leaving_sooner(was: Shelf, now: Shelf, diary: Diary) -> Bool {
   (some(earlier), some(leaving)) = (was.leaving, now.leaving) else return true
   if leaving.last_day >= earlier.last_day { return true }
 
   keeps_deadlines = every _, piece in now.pieces {
-    has_no_later_deadline(plan_for(piece, earlier, kiln), plan_for(piece, leaving, kiln))
+    has_no_later_deadline(plan_for(piece, earlier, diary), plan_for(piece, leaving, diary))
   }
 
-  old_day = was.clear_on(kiln) else return keeps_deadlines
-  keeps_deadlines and now.clear_on(kiln) is some(day) and day <= old_day
+  old_day = was.clear_on(diary) else return keeps_deadlines
+  keeps_deadlines and now.clear_on(diary) is some(day) and day <= old_day
 }
 
 // ## Posting a closure
@@ -234,7 +234,7 @@ pub fn has_no_sooner_deadline(was: Plan, now: Plan) -> Bool {
 }
 
 // No piece has fewer days, and neither a deadline nor the day for clearing the shelf is sooner.
-pub fn loses_nothing(shelf: Shelf, before: Kiln, after: Kiln) -> Bool {
+pub fn loses_nothing(shelf: Shelf, before: Diary, after: Diary) -> Bool {
   leaving = shelf.leaving else return true
   keeps_plans = every _, piece in shelf.pieces {
     (was, now) = (plan_for(piece, leaving, before), plan_for(piece, leaving, after))

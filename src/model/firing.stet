@@ -1,4 +1,4 @@
-// The kiln's firings, and which of them a piece waits for.
+// The kiln's firings, the diary that they're posted in, and which of them a piece waits for.
 import /share/days { Day }
 import /share/opening { Calendar }
 import /share/pottery { FiringKind, FiringStatus, Note }
@@ -12,9 +12,10 @@ pub data Firing {
   left_out: List<Text> = [],  // the ids of the pieces that were waiting for it, but didn't go in
 }
 
-// Every firing that was ever posted, in any order, as they stand `today`. A plan also needs the
-// `calendar` of open days, though a firing can be on any day.
-pub data Kiln { firings: List<Firing>, today: Day, calendar: Calendar = Calendar {} }
+// The studio's dates as they stand `today`, which is all that a plan needs beyond its own shelf.
+// That's every firing that was ever posted, in any order, and the `calendar` of open days. A firing
+// can be on any day.
+pub data Diary { firings: List<Firing>, today: Day, calendar: Calendar = Calendar {} }
 
 // Whether a piece that has waited `since` that day can still go into this firing.
 pub fn Firing.can_take(self, kind: FiringKind, since: Day) -> Bool {
@@ -27,7 +28,7 @@ fn Firing.could_have_taken(self, piece_id: Text, kind: FiringKind, since: Day) -
 }
 
 // The day of the firing that the piece will go into, if one is posted.
-pub fn Kiln.next_firing(self, kind: FiringKind, since: Day) -> Day? {
+pub fn Diary.next_firing(self, kind: FiringKind, since: Day) -> Day? {
   claim if result is some(day) {
     any firing in @firings { firing.can_take(kind, since) and firing.day == day }
   }
@@ -40,7 +41,7 @@ pub fn Kiln.next_firing(self, kind: FiringKind, since: Day) -> Day? {
 }
 
 // The day of the first firing that the piece could have been in. Canceling one doesn't move it.
-pub fn Kiln.first_due(self, piece_id: Text, kind: FiringKind, since: Day) -> Day? {
+pub fn Diary.first_due(self, piece_id: Text, kind: FiringKind, since: Day) -> Day? {
   claim if result is some(day) {
     any firing in @firings {
       firing.could_have_taken(piece_id, kind, since) and firing.day == day
@@ -58,13 +59,13 @@ pub fn Kiln.first_due(self, piece_id: Text, kind: FiringKind, since: Day) -> Day
 }
 
 // The day on which the piece should come out. An overdue firing can't be done before today.
-pub fn Kiln.expected_out(self, kind: FiringKind, since: Day) -> Day? {
+pub fn Diary.expected_out(self, kind: FiringKind, since: Day) -> Day? {
   max(try @next_firing(kind, since), @today)
 }
 
 // Whether a piece that has been off its shelf since `off_on` has missed a firing that it awaited.
 // One on the day that its wait began may have been over by then.
-pub fn Kiln.has_gone_without(self, piece: Piece, off_on: Day) -> Bool {
+pub fn Diary.has_gone_without(self, piece: Piece, off_on: Day) -> Bool {
   (kind, since) = piece.awaited() else return false
   @firings.any(it => {
     it.kind == kind and match it.status {
@@ -78,7 +79,7 @@ pub fn Kiln.has_gone_without(self, piece: Piece, off_on: Day) -> Bool {
 // A piece's wait for the kiln. `next` is the day of the firing that it will go into.
 pub data Wait { kind: FiringKind, since: Day, next: Day? }
 
-pub fn Kiln.wait_of(self, piece: Piece) -> Wait? {
+pub fn Diary.wait_of(self, piece: Piece) -> Wait? {
   (kind, since) = try piece.awaited()
   Wait { kind, since, next: @next_firing(kind, since) }
 }

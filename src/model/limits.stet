@@ -5,7 +5,7 @@ import /share/opening { Calendar }
 import /share/plan { Plan, Visit }
 import /share/pottery { FiringKind }
 import /share/visits { Purpose }
-import ./firing { Firing, Kiln }
+import ./firing { Diary, Firing }
 import ./leaving { Leaving, Promise }
 import ./piece { Piece }
 import ./planner { plan_for }
@@ -88,11 +88,11 @@ spec fn has_no_dates(visit: Visit) -> Bool { visit is :earned(window) and window
 
 // ## A piece that has come out of the kiln, on time or late
 
-pub proof fn fired_piece_gets_just_its_days(piece: Piece, leaving: Leaving, kiln: Kiln) {
+pub proof fn fired_piece_gets_just_its_days(piece: Piece, leaving: Leaving, diary: Diary) {
   require piece.begun_on <= leaving.last_day
 
-  spec plan = plan_for(piece, leaving, kiln)
-  spec calendar = kiln.calendar
+  spec plan = plan_for(piece, leaving, diary)
+  spec calendar = diary.calendar
   claim if piece.progress is :finished(fired) {
     days = length(leaving, :collecting, fired.due, fired.on, calendar)
     runs(plan.collecting, fired.on, days, calendar)
@@ -101,7 +101,7 @@ pub proof fn fired_piece_gets_just_its_days(piece: Piece, leaving: Leaving, kiln
   claim if piece.progress is :bisqued(fired) {
     days = length(leaving, :glazing, fired.due, fired.on, calendar)
     last = calendar.number(fired.on, none) + days
-    if calendar.number(kiln.today - 1, none) < last {
+    if calendar.number(diary.today - 1, none) < last {
       runs(plan.glazing, fired.on, days, calendar)
     } else {
       plan.glazing is :missed
@@ -128,17 +128,17 @@ spec fn could_have_gone_into(firing: Firing, piece: Piece, kind: FiringKind, sin
 }
 
 // The soonest firing that a piece can still go into, if it's been ready `since` that day.
-spec fn is_next(next: Firing, kiln: Kiln, kind: FiringKind, since: Int) -> Bool {
-  kiln.firings.has(next) and can_go_into(next, kind, since) and every other in kiln.firings {
+spec fn is_next(next: Firing, diary: Diary, kind: FiringKind, since: Int) -> Bool {
+  diary.firings.has(next) and can_go_into(next, kind, since) and every other in diary.firings {
     if can_go_into(other, kind, since) { next.day <= other.day }
   }
 }
 
 // The soonest firing that the piece could ever have gone into.
-spec fn is_first(first: Firing, piece: Piece, kiln: Kiln, kind: FiringKind, since: Int) -> Bool {
-  kiln.firings.has(first)
+spec fn is_first(first: Firing, piece: Piece, diary: Diary, kind: FiringKind, since: Int) -> Bool {
+  diary.firings.has(first)
     and could_have_gone_into(first, piece, kind, since)
-    and every other in kiln.firings {
+    and every other in diary.firings {
       if could_have_gone_into(other, piece, kind, since) { first.day <= other.day }
     }
 }
@@ -146,7 +146,7 @@ spec fn is_first(first: Firing, piece: Piece, kiln: Kiln, kind: FiringKind, sinc
 pub proof fn waiting_piece_gets_just_its_days(
   piece: Piece,
   leaving: Leaving,
-  kiln: Kiln,
+  diary: Diary,
   kind: FiringKind,
   since: Day,
   first: Firing,
@@ -159,33 +159,33 @@ pub proof fn waiting_piece_gets_just_its_days(
     else => false
   }
 
-  spec plan = plan_for(piece, leaving, kiln)
+  spec plan = plan_for(piece, leaving, diary)
   spec step = if kind is :bisque { plan.first_firing } else { plan.second_firing }
   spec visit = if kind is :bisque { plan.glazing } else { plan.collecting }
   spec purpose = if kind is :bisque { Purpose.glazing } else { Purpose.collecting }
 
   // An overdue firing counts as today's. That's only before the notice if the studio's day has gone
   // back, as it can with its time zone.
-  spec out = max(next.day, kiln.today)
-  claim if is_first(first, piece, kiln, kind, since) and is_next(next, kiln, kind, since) {
+  spec out = max(next.day, diary.today)
+  claim if is_first(first, piece, diary, kind, since) and is_next(next, diary, kind, since) {
     step == :booked(out)
-      and runs(visit, out, visit.days(), kiln.calendar)
+      and runs(visit, out, visit.days(), diary.calendar)
       and if leaving.given_on <= out {
-        visit.days() == length(leaving, purpose, first.day, out, kiln.calendar)
+        visit.days() == length(leaving, purpose, first.day, out, diary.calendar)
       }
   }
 
   // It has the same number of days whether or not they have dates.
-  claim if is_first(first, piece, kiln, kind, since) {
+  claim if is_first(first, piece, diary, kind, since) {
     soonest = max(first.day, leaving.given_on)
-    visit.days() == length(leaving, purpose, first.day, soonest, kiln.calendar)
+    visit.days() == length(leaving, purpose, first.day, soonest, diary.calendar)
   }
 
-  claim if not (any firing in kiln.firings { could_have_gone_into(firing, piece, kind, since) }) {
+  claim if not (any firing in diary.firings { could_have_gone_into(firing, piece, kind, since) }) {
     visit.days() == days_for(leaving.allowance, purpose)
   }
 
-  claim if not (any firing in kiln.firings { can_go_into(firing, kind, since) }) {
+  claim if not (any firing in diary.firings { can_go_into(firing, kind, since) }) {
     step is :not_posted and has_no_dates(visit)
   }
 }
@@ -195,23 +195,23 @@ pub proof fn waiting_piece_gets_just_its_days(
 pub proof fn unglazed_piece_gets_just_the_allowance(
   piece: Piece,
   leaving: Leaving,
-  kiln: Kiln,
+  diary: Diary,
   next: Firing,
 ) {
   require piece.begun_on <= leaving.last_day and piece.progress is :raw(_) | :bisqued(_)
 
-  spec plan = plan_for(piece, leaving, kiln)
+  spec plan = plan_for(piece, leaving, diary)
   claim plan.collecting.days() == leaving.allowance.collecting
   claim if has_no_dates(plan.glazing) { has_no_dates(plan.collecting) }
 
   // It goes into the first glaze firing after its last day for glazing.
   claim if plan.glazing is :earned(window) and window.span is some(span) {
     ready = span.last + 1
-    (if is_next(next, kiln, :glaze, ready) {
+    (if is_next(next, diary, :glaze, ready) {
       plan.second_firing == :booked(next.day)
-        and runs(plan.collecting, next.day, leaving.allowance.collecting, kiln.calendar)
+        and runs(plan.collecting, next.day, leaving.allowance.collecting, diary.calendar)
     })
-      and if not (any firing in kiln.firings { can_go_into(firing, :glaze, ready) }) {
+      and if not (any firing in diary.firings { can_go_into(firing, :glaze, ready) }) {
         plan.second_firing is :not_posted and has_no_dates(plan.collecting)
       }
   }
@@ -229,14 +229,14 @@ spec fn needs_shelf_on(plan: Plan, day: Int) -> Bool {
 
 // The shelf was still needed on the day before its day for clearing. It only lacks that day while
 // its owner is staying, or a firing that it needs hasn't been posted.
-pub proof fn clearing_comes_no_later(shelf: Shelf, leaving: Leaving, kiln: Kiln) {
+pub proof fn clearing_comes_no_later(shelf: Shelf, leaving: Leaving, diary: Diary) {
   require shelf.leaving == leaving
 
-  claim match shelf.clear_on(kiln) {
+  claim match shelf.clear_on(diary) {
     some(day) => day - 1 == leaving.last_day
-      or any piece in shelf.pieces { needs_shelf_on(plan_for(piece, leaving, kiln), day - 1) }
+      or any piece in shelf.pieces { needs_shelf_on(plan_for(piece, leaving, diary), day - 1) }
     none => any piece in shelf.pieces {
-      plan = plan_for(piece, leaving, kiln)
+      plan = plan_for(piece, leaving, diary)
       plan.first_firing is :not_posted or plan.second_firing is :not_posted
     }
   }

@@ -6,15 +6,15 @@ import /share/plan { Plan, Visit }
 import /share/visits { Purpose, purposes_on, visit_for }
 import ./changes { has_as_many_days, has_no_sooner_deadline }
 import ./closure { Closure }
-import ./firing { Kiln }
+import ./firing { Diary }
 import ./leaving { Leaving }
 import ./piece { Piece }
 import ./planner { plan_for }
 import ./shelf { Shelf, needed_until }
 
 // A step begins and ends on open days, and the studio opens on just as many days as the step has.
-pub proof fn steps_fall_on_open_days(piece: Piece, leaving: Leaving, kiln: Kiln, step: Purpose) {
-  spec (visit, calendar) = (visit_for(plan_for(piece, leaving, kiln), step), kiln.calendar)
+pub proof fn steps_fall_on_open_days(piece: Piece, leaving: Leaving, diary: Diary, step: Purpose) {
+  spec (visit, calendar) = (visit_for(plan_for(piece, leaving, diary), step), diary.calendar)
   claim if visit is :earned(window) and window.span is some(span) {
     calendar.opens_on(span.first, none)
       and calendar.opens_on(span.last, none)
@@ -29,7 +29,7 @@ pub proof fn no_closed_day_is_offered(plans: [Plan], day: Day, calendar: Calenda
 // ## Posting a closure
 
 // `after` is `before` with one more closure, which begins today or later and overlaps no other.
-spec fn posts(before: Kiln, after: Kiln, closure: Closure) -> Bool {
+spec fn posts(before: Diary, after: Diary, closure: Closure) -> Bool {
   after.today == before.today
     and after.firings == before.firings
     and after.calendar.openings == before.calendar.openings
@@ -47,8 +47,8 @@ spec fn posts(before: Kiln, after: Kiln, closure: Closure) -> Bool {
 pub proof fn closing_takes_nothing(
   piece: Piece,
   leaving: Leaving,
-  before: Kiln,
-  after: Kiln,
+  before: Diary,
+  after: Diary,
   closure: Closure,
 ) {
   require posts(before, after, closure) and leaving.given_on <= closure.posted_on
@@ -92,8 +92,8 @@ pub proof fn closing_takes_nothing(
 pub proof fn closing_takes_nothing_from_a_shelf(
   shelf: Shelf,
   leaving: Leaving,
-  before: Kiln,
-  after: Kiln,
+  before: Diary,
+  after: Diary,
   closure: Closure,
 ) {
   require shelf.leaving == leaving
@@ -112,7 +112,7 @@ pub proof fn closing_takes_nothing_from_a_shelf(
   }
 }
 
-spec fn is_needed_as_long(piece: Piece, leaving: Leaving, before: Kiln, after: Kiln) -> Bool {
+spec fn is_needed_as_long(piece: Piece, leaving: Leaving, before: Diary, after: Diary) -> Bool {
   if needed_until(piece, leaving, after) is some(last) {
     needed_until(piece, leaving, before) is some(old_last) and old_last <= last
   }
@@ -121,8 +121,8 @@ spec fn is_needed_as_long(piece: Piece, leaving: Leaving, before: Kiln, after: K
 proof fn closing_holds_as_long(
   piece: Piece,
   leaving: Leaving,
-  before: Kiln,
-  after: Kiln,
+  before: Diary,
+  after: Diary,
   closure: Closure,
 ) {
   require posts(before, after, closure) and leaving.given_on <= closure.posted_on
@@ -133,7 +133,7 @@ proof fn closing_holds_as_long(
 
 // ## Any change to the opening days or the closures
 
-spec fn keeps_past_days(before: Kiln, after: Kiln, notice_on: Int?) -> Bool {
+spec fn keeps_past_days(before: Diary, after: Diary, notice_on: Int?) -> Bool {
   every day: Day {
     if day < before.today {
       after.calendar.opens_on(day, notice_on) == before.calendar.opens_on(day, notice_on)
@@ -146,7 +146,12 @@ spec fn has_run_out(visit: Visit, today: Day) -> Bool {
 }
 
 // No step that's still running is ended, and none that has run out is brought back.
-pub proof fn steps_keep_their_standing(piece: Piece, leaving: Leaving, before: Kiln, after: Kiln) {
+pub proof fn steps_keep_their_standing(
+  piece: Piece,
+  leaving: Leaving,
+  before: Diary,
+  after: Diary,
+) {
   require after.today == before.today and after.firings == before.firings
   require keeps_past_days(before, after, none) and keeps_past_days(before, after, leaving.given_on)
 
@@ -170,7 +175,7 @@ spec fn count(calendar: Calendar, notice_on: Int?, after: Int, through: Int) -> 
   calendar.number(through, notice_on) - calendar.number(after, notice_on)
 }
 
-proof fn past_counts_the_same(before: Kiln, after: Kiln, notice_on: Int?) {
+proof fn past_counts_the_same(before: Diary, after: Diary, notice_on: Int?) {
   require keeps_past_days(before, after, notice_on)
 
   spec yesterday = before.today - 1

@@ -21,7 +21,7 @@ fn at(kind: FiringKind, day: Day, status: FiringStatus = :planned) -> Firing {
 fn undated(days: Int) -> Visit { :earned(Window { days, span: none }) }
 
 fn plan_on(today: Day, piece: Piece, firings: List<Firing>) -> Plan {
-  plan_for(piece, notice, Kiln { firings, today })
+  plan_for(piece, notice, Diary { firings, today })
 }
 
 test "a raw piece gets a firing, days to glaze, the next firing after those, and days to collect" {
@@ -78,26 +78,26 @@ test "a piece that isn't glazed in time can be collected unglazed" {
 
 test "short notice still gives the whole allowance" {
   sudden = Leaving { ..notice, given_on: 20 }
-  plan = plan_for(pot(:bisqued(Fired { on: 3, due: 3 })), sudden, Kiln { firings: [], today: 20 })
+  plan = plan_for(pot(:bisqued(Fired { on: 3, due: 3 })), sudden, Diary { firings: [], today: 20 })
   expect plan.glazing == between(4, 25)
 }
 
 test "a piece has its whole allowance after a delay, even if little of that follows the notice" {
   sudden = Leaving { ..notice, given_on: 18 }
   late = pot(:finished(Fired { on: 19, due: 5 }))
-  expect plan_for(late, sudden, Kiln { firings: [], today: 19 }).collecting == between(20, 26)
+  expect plan_for(late, sudden, Diary { firings: [], today: 19 }).collecting == between(20, 26)
 }
 
 // The studio's day goes back if an admin chooses a time zone that's further west.
 test "a cancellation takes no days from a notice that's dated tomorrow" {
   (ahead, firings) = (Leaving { ..notice, given_on: 3 }, [at(:bisque, 2), at(:bisque, 9)])
-  was = plan_for(pot(:raw(2)), ahead, Kiln { firings, today: 2 })
-  canceled = Kiln { firings: [at(:bisque, 2, :canceled), at(:bisque, 9)], today: 2 }
+  was = plan_for(pot(:raw(2)), ahead, Diary { firings, today: 2 })
+  canceled = Diary { firings: [at(:bisque, 2, :canceled), at(:bisque, 9)], today: 2 }
   expect was.glazing.days() == 17
   expect plan_for(pot(:raw(2)), ahead, canceled).glazing == between(10, 26)
 
   on_time = pot(:bisqued(Fired { on: 2, due: 2 }))
-  expect plan_for(on_time, ahead, Kiln { firings: [], today: 2 }).glazing == between(3, 20)
+  expect plan_for(on_time, ahead, Diary { firings: [], today: 2 }).glazing == between(3, 20)
 }
 
 test "a piece begun on the last day earns days, and one begun a day later doesn't" {
@@ -112,7 +112,7 @@ test "a piece begun on the last day earns days, and one begun a day later doesn'
 }
 
 test "a member who is staying may come in on any day" {
-  expect plan_for(pot(:raw(2)), none, Kiln { firings: [at(:bisque, 5)], today: 2 }) == Plan {
+  expect plan_for(pot(:raw(2)), none, Diary { firings: [at(:bisque, 5)], today: 2 }) == Plan {
     first_firing: :booked(5),
     glazing: :any_day,
     second_firing: :once_glazed,
@@ -145,7 +145,7 @@ fn closed(first: Day, last: Day, posted_on: Day) -> Calendar {
 
 test "each step has its allowance of open days, and a firing can be on a closed one" {
   firings = [at(:bisque, 18), at(:glaze, 37), at(:glaze, 39)]
-  expect plan_for(pot(:raw(2)), notice, Kiln { firings, today: 2, calendar: weekends() }) == Plan {
+  expect plan_for(pot(:raw(2)), notice, Diary { firings, today: 2, calendar: weekends() }) == Plan {
     first_firing: :booked(18),
     glazing: open_days(5, 23, 37),
     second_firing: :booked(39),
@@ -154,9 +154,9 @@ test "each step has its allowance of open days, and a firing can be on a closed 
 }
 
 test "a last day that's closed promises the next open one, and a delay adds just its open days" {
-  kiln = Kiln { firings: [], today: 10, calendar: weekends() }
+  diary = Diary { firings: [], today: 10, calendar: weekends() }
   glazing_if_out_on =
-    [2, 3, 8, 10].map(on => plan_for(pot(:bisqued(Fired { on, due: 2 })), notice, kiln).glazing)
+    [2, 3, 8, 10].map(on => plan_for(pot(:bisqued(Fired { on, due: 2 })), notice, diary).glazing)
   expect glazing_if_out_on
     == [open_days(6, 3, 23), open_days(6, 9, 24), open_days(6, 9, 24), open_days(6, 16, 31)]
 }
@@ -164,7 +164,7 @@ test "a last day that's closed promises the next open one, and a delay adds just
 test "a closure is made up unless it was posted before the day of the notice" {
   finished = pot(:finished(Fired { on: 5, due: 5 }))
   collecting_if_posted_on = [0, 1, 2].map(posted_on => {
-    plan_for(finished, notice, Kiln {
+    plan_for(finished, notice, Diary {
       firings: [],
       today: 6,
       calendar: closed(18, 22, posted_on),
@@ -187,7 +187,7 @@ test "a change of date counts open days, and the day that it carries over isn't 
 test "a closure is only made up once, though the date is changed after it's posted" {
   calendar = closed(6, 15, 2)
   changed = notice.changed_to(5, 4, calendar)
-  plan = plan_for(pot(:finished(Fired { on: 1, due: 1 })), changed, Kiln {
+  plan = plan_for(pot(:finished(Fired { on: 1, due: 1 })), changed, Diary {
     firings: [],
     today: 4,
     calendar,

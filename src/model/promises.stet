@@ -5,43 +5,43 @@ import /share/opening { Calendar }
 import /share/plan { Plan, Visit }
 import /share/visits { Purpose }
 import ./changes { follows, is_fired, keeps_days }
-import ./firing { Firing, Kiln }
+import ./firing { Diary, Firing }
 import ./leaving { Leaving }
 import ./limits { counted, days_for, is_change_of_date, promised }
 import ./piece { Piece }
 import ./planner { plan_for }
 import ./shelf { Shelf, needed_until }
 
-pub proof fn only_earlier_pieces_earn_days(piece: Piece, leaving: Leaving, kiln: Kiln) {
-  spec plan = plan_for(piece, leaving, kiln)
+pub proof fn only_earlier_pieces_earn_days(piece: Piece, leaving: Leaving, diary: Diary) {
+  spec plan = plan_for(piece, leaving, diary)
   claim (plan.collecting is :earned(_)) == (piece.begun_on <= leaving.last_day)
   claim if piece.begun_on > leaving.last_day {
     plan.collecting is :not_earned and plan.glazing is :not_earned | :done
   }
 }
 
-pub proof fn each_step_gets_its_allowance(piece: Piece, leaving: Leaving, kiln: Kiln) {
+pub proof fn each_step_gets_its_allowance(piece: Piece, leaving: Leaving, diary: Diary) {
   require piece.begun_on <= leaving.last_day
 
-  spec plan = plan_for(piece, leaving, kiln)
+  spec plan = plan_for(piece, leaving, diary)
   claim plan.collecting.days() >= leaving.allowance.collecting
   claim if piece.progress is :raw(_) { plan.glazing.days() >= leaving.allowance.glazing }
   claim if piece.progress is :bisqued(fired) {
     plan.glazing.days() >= leaving.allowance.glazing
       or (plan.glazing is :missed
-        and kiln.today > leaving.last_day
-        and kiln.calendar.number(kiln.today - 1, none)
-          >= kiln.calendar.number(fired.on, none) + leaving.allowance.glazing)
+        and diary.today > leaving.last_day
+        and diary.calendar.number(diary.today - 1, none)
+          >= diary.calendar.number(fired.on, none) + leaving.allowance.glazing)
   }
 
   if piece.progress is :bisqued(fired) {
-    opening.made_up_days_count_too(kiln.calendar, leaving.given_on, fired.on, kiln.today - 1)
+    opening.made_up_days_count_too(diary.calendar, leaving.given_on, fired.on, diary.today - 1)
   }
 }
 
 // Nobody is told to come for a pot that's still in the kiln, or to glaze after it has been fired.
-pub proof fn steps_come_in_order(piece: Piece, leaving: Leaving, kiln: Kiln, day: Day) {
-  spec plan = plan_for(piece, leaving, kiln)
+pub proof fn steps_come_in_order(piece: Piece, leaving: Leaving, diary: Diary, day: Day) {
+  spec plan = plan_for(piece, leaving, diary)
   claim if plan.glazing.spans(day) {
     (plan.first_firing is :done or (plan.first_firing is :booked(first) and first < day))
       and (if plan.second_firing is :booked(second) { day < second })
@@ -54,12 +54,12 @@ pub proof fn steps_come_in_order(piece: Piece, leaving: Leaving, kiln: Kiln, day
 }
 
 // However long the kiln keeps a piece waiting, none of its days goes by meanwhile.
-pub proof fn waiting_uses_no_days(piece: Piece, leaving: Leaving, kiln: Kiln, day: Day) {
+pub proof fn waiting_uses_no_days(piece: Piece, leaving: Leaving, diary: Diary, day: Day) {
   require piece.progress is :raw(_) | :glazed(_, _)
 
-  spec plan = plan_for(piece, leaving, kiln)
+  spec plan = plan_for(piece, leaving, diary)
   claim plan.glazing is not :missed
-  claim if plan.glazing.spans(day) or plan.collecting.spans(day) { day > kiln.today }
+  claim if plan.glazing.spans(day) or plan.collecting.spans(day) { day > diary.today }
 }
 
 // A step is longer than its allowance only to reach its promised day, or to make up for the days
@@ -81,14 +81,14 @@ spec fn only_repays_since_notice(
 }
 
 // That goes for either firing, whether the piece is out or still waiting, and whatever held it up.
-pub proof fn earlier_delay_adds_no_days(piece: Piece, leaving: Leaving, kiln: Kiln) {
-  spec plan = plan_for(piece, leaving, kiln)
-  claim only_repays_since_notice(plan.glazing, piece, leaving, :glazing, kiln.calendar)
-  claim only_repays_since_notice(plan.collecting, piece, leaving, :collecting, kiln.calendar)
+pub proof fn earlier_delay_adds_no_days(piece: Piece, leaving: Leaving, diary: Diary) {
+  spec plan = plan_for(piece, leaving, diary)
+  claim only_repays_since_notice(plan.glazing, piece, leaving, :glazing, diary.calendar)
+  claim only_repays_since_notice(plan.collecting, piece, leaving, :collecting, diary.calendar)
 }
 
 // `after` is `before` with any number of its planned firings canceled.
-spec fn only_cancels(before: Kiln, after: Kiln) -> Bool {
+spec fn only_cancels(before: Diary, after: Diary) -> Bool {
   after.today == before.today
     and identical(after.calendar, before.calendar)
     and after.firings.size == before.firings.size
@@ -110,8 +110,8 @@ spec fn dates_only_move_later(was: Visit, now: Visit) -> Bool {
 pub proof fn canceling_brings_no_deadline_forward(
   piece: Piece,
   leaving: Leaving,
-  before: Kiln,
-  after: Kiln,
+  before: Diary,
+  after: Diary,
 ) {
   require only_cancels(before, after)
 
@@ -123,7 +123,7 @@ pub proof fn canceling_brings_no_deadline_forward(
 
 // Each of the firings `before` is still there `after`, though a planned one may have been canceled.
 // Any others may have been posted.
-pub spec fn cancels_or_posts(before: Kiln, after: Kiln) -> Bool {
+pub spec fn cancels_or_posts(before: Diary, after: Diary) -> Bool {
   after.today == before.today
     and identical(after.calendar, before.calendar)
     and every was in before.firings {
@@ -133,7 +133,12 @@ pub spec fn cancels_or_posts(before: Kiln, after: Kiln) -> Bool {
 }
 
 // This covers canceling firings, posting them, and moving one, which does both.
-pub proof fn rescheduling_takes_no_days(piece: Piece, leaving: Leaving, before: Kiln, after: Kiln) {
+pub proof fn rescheduling_takes_no_days(
+  piece: Piece,
+  leaving: Leaving,
+  before: Diary,
+  after: Diary,
+) {
   require cancels_or_posts(before, after)
 
   spec was = plan_for(piece, leaving, before)
@@ -143,7 +148,7 @@ pub proof fn rescheduling_takes_no_days(piece: Piece, leaving: Leaving, before: 
 }
 
 // `after` is `before` with one planned firing moved to a later `day`.
-spec fn moves(before: Kiln, after: Kiln, moved: Firing, day: Day) -> Bool {
+spec fn moves(before: Diary, after: Diary, moved: Firing, day: Day) -> Bool {
   cancels_or_posts(before, after)
     and before.firings.has(moved)
     and moved.status is :planned
@@ -170,8 +175,8 @@ spec fn only_catches_later(piece: Piece, plan: Plan, moved: Firing, day: Day) ->
 pub proof fn moving_brings_no_deadline_forward(
   piece: Piece,
   leaving: Leaving,
-  before: Kiln,
-  after: Kiln,
+  before: Diary,
+  after: Diary,
   moved: Firing,
   day: Day,
 ) {
@@ -186,7 +191,7 @@ pub proof fn moving_brings_no_deadline_forward(
 }
 
 // `after` is `before` with a firing that was planned now `done`.
-pub spec fn finishes(before: Kiln, after: Kiln, done: Firing) -> Bool {
+pub spec fn finishes(before: Diary, after: Diary, done: Firing) -> Bool {
   after.today == before.today
     and identical(after.calendar, before.calendar)
     and done.status is :done
@@ -204,8 +209,8 @@ pub proof fn finishing_takes_no_days(
   piece: Piece,
   fired: Piece,
   leaving: Leaving,
-  before: Kiln,
-  after: Kiln,
+  before: Diary,
+  after: Diary,
   done: Firing,
 ) {
   require finishes(before, after, done) and follows(piece, fired, done, done.left_out, before)
@@ -216,23 +221,23 @@ pub proof fn finishing_takes_no_days(
   claim now.collecting.days() >= was.collecting.days()
 }
 
-pub spec fn is_brought_forward(was: Leaving, now: Leaving, kiln: Kiln) -> Bool {
-  now.last_day < was.last_day and is_change_of_date(was, now, kiln.today, kiln.calendar)
+pub spec fn is_brought_forward(was: Leaving, now: Leaving, diary: Diary) -> Bool {
+  now.last_day < was.last_day and is_change_of_date(was, now, diary.today, diary.calendar)
 }
 
 pub proof fn leaving_sooner_puts_off_no_deadline(
   piece: Piece,
   was: Leaving,
   now: Leaving,
-  kiln: Kiln,
+  diary: Diary,
 ) {
-  require is_brought_forward(was, now, kiln)
-  claim changes.has_no_later_deadline(plan_for(piece, was, kiln), plan_for(piece, now, kiln))
+  require is_brought_forward(was, now, diary)
+  claim changes.has_no_later_deadline(plan_for(piece, was, diary), plan_for(piece, now, diary))
 }
 
 // ## The same for a whole shelf, as `State.rules` asks it
 
-pub proof fn rescheduling_keeps_days(shelf: Shelf, before: Kiln, after: Kiln) {
+pub proof fn rescheduling_keeps_days(shelf: Shelf, before: Diary, after: Diary) {
   require cancels_or_posts(before, after)
   claim keeps_days(shelf, before, shelf, after)
 
@@ -245,7 +250,13 @@ pub proof fn rescheduling_keeps_days(shelf: Shelf, before: Kiln, after: Kiln) {
   }
 }
 
-pub proof fn finishing_keeps_days(was: Shelf, now: Shelf, before: Kiln, after: Kiln, done: Firing) {
+pub proof fn finishing_keeps_days(
+  was: Shelf,
+  now: Shelf,
+  before: Diary,
+  after: Diary,
+  done: Firing,
+) {
   require finishes(before, after, done) and is_fired(was, now, done, done.left_out, before)
   claim keeps_days(was, before, now, after)
 
@@ -261,52 +272,55 @@ pub proof fn finishing_keeps_days(was: Shelf, now: Shelf, before: Kiln, after: K
   }
 }
 
-pub proof fn leaving_sooner_gains_nothing(was: Shelf, now: Shelf, kiln: Kiln) {
+pub proof fn leaving_sooner_gains_nothing(was: Shelf, now: Shelf, diary: Diary) {
   require now.pieces == was.pieces
   claim if was.leaving is some(earlier)
       and now.leaving is some(leaving)
-      and is_change_of_date(earlier, leaving, kiln.today, kiln.calendar) {
-    changes.gains_nothing_by_leaving_sooner(was, now, kiln)
+      and is_change_of_date(earlier, leaving, diary.today, diary.calendar) {
+    changes.gains_nothing_by_leaving_sooner(was, now, diary)
   }
 
   if was.leaving is some(earlier)
       and now.leaving is some(leaving)
-      and is_brought_forward(earlier, leaving, kiln) {
+      and is_brought_forward(earlier, leaving, diary) {
     prove every piece in was.pieces {
-      changes.has_no_later_deadline(plan_for(piece, earlier, kiln), plan_for(piece, leaving, kiln))
+      changes.has_no_later_deadline(
+        plan_for(piece, earlier, diary),
+        plan_for(piece, leaving, diary),
+      )
     } by {
-      leaving_sooner_puts_off_no_deadline(piece, earlier, leaving, kiln)
+      leaving_sooner_puts_off_no_deadline(piece, earlier, leaving, diary)
     }
 
-    prove every piece in was.pieces { is_needed_no_longer(piece, earlier, leaving, kiln) } by {
-      leaving_sooner_holds_no_longer(piece, earlier, leaving, kiln)
+    prove every piece in was.pieces { is_needed_no_longer(piece, earlier, leaving, diary) } by {
+      leaving_sooner_holds_no_longer(piece, earlier, leaving, diary)
     }
   }
 }
 
-spec fn is_needed_no_longer(piece: Piece, was: Leaving, now: Leaving, kiln: Kiln) -> Bool {
-  if needed_until(piece, was, kiln) is some(old_last) {
-    needed_until(piece, now, kiln) is some(last) and last <= max(old_last, was.last_day)
+spec fn is_needed_no_longer(piece: Piece, was: Leaving, now: Leaving, diary: Diary) -> Bool {
+  if needed_until(piece, was, diary) is some(old_last) {
+    needed_until(piece, now, diary) is some(last) and last <= max(old_last, was.last_day)
   }
 }
 
-proof fn leaving_sooner_holds_no_longer(piece: Piece, was: Leaving, now: Leaving, kiln: Kiln) {
-  require is_brought_forward(was, now, kiln)
-  claim is_needed_no_longer(piece, was, now, kiln)
+proof fn leaving_sooner_holds_no_longer(piece: Piece, was: Leaving, now: Leaving, diary: Diary) {
+  require is_brought_forward(was, now, diary)
+  claim is_needed_no_longer(piece, was, now, diary)
 
-  leaving_sooner_puts_off_no_deadline(piece, was, now, kiln)
+  leaving_sooner_puts_off_no_deadline(piece, was, now, diary)
 }
 
 // ## Clearing a shelf
 
 // The day for clearing a shelf comes after everything that's planned for every piece on it.
-pub proof fn clearing_comes_last(shelf: Shelf, kiln: Kiln, piece: Piece, day: Day) {
-  spec plan = plan_for(piece, shelf.leaving, kiln)
-  claim if shelf.clear_on(kiln) is some(clear_on) {
+pub proof fn clearing_comes_last(shelf: Shelf, diary: Diary, piece: Piece, day: Day) {
+  spec plan = plan_for(piece, shelf.leaving, diary)
+  claim if shelf.clear_on(diary) is some(clear_on) {
     shelf.leaving is some(leaving) and leaving.last_day < clear_on
   }
 
-  claim if shelf.pieces.has(piece) and shelf.clear_on(kiln) is some(clear_on) {
+  claim if shelf.pieces.has(piece) and shelf.clear_on(diary) is some(clear_on) {
     plan.first_firing is not :not_posted
       and plan.second_firing is not :not_posted
       and if plan.glazing.spans(day)

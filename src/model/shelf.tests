@@ -13,18 +13,20 @@ fn shelf_with(progress: Progress, last_day: Day) -> Shelf {
   }
 }
 
-fn take_step(edit shelf: Shelf, edit kiln: Kiln, step: Step) {
+fn take_step(edit shelf: Shelf, edit diary: Diary, step: Step) {
   match step {
-    :post(kind, ahead) => kiln.firings.push(Firing { kind, day: kiln.today + ahead })
-    :cancel(i) => if kiln.firings.get(i)?.status == :planned { kiln.firings[i].status = :canceled }
-    :finish(i, is_left_out) => {
-      firing = copy (kiln.firings.get(i) else return)
-      if firing.status is not :planned or firing.day > kiln.today { return }
-      left_out: List<Text> = if is_left_out { ["mug"] } else { [] }
-      shelf.fire(firing, left_out, kiln)
-      kiln.firings[i] = Firing { ..firing, status: :done, left_out }
+    :post(kind, ahead) => diary.firings.push(Firing { kind, day: diary.today + ahead })
+    :cancel(i) => if diary.firings.get(i)?.status == :planned {
+      diary.firings[i].status = :canceled
     }
-    :sleep => kiln.today += 1
+    :finish(i, is_left_out) => {
+      firing = copy (diary.firings.get(i) else return)
+      if firing.status is not :planned or firing.day > diary.today { return }
+      left_out: List<Text> = if is_left_out { ["mug"] } else { [] }
+      shelf.fire(firing, left_out, diary)
+      diary.firings[i] = Firing { ..firing, status: :done, left_out }
+    }
+    :sleep => diary.today += 1
   }
 }
 
@@ -34,11 +36,11 @@ test "nothing that happens to the kiln takes a day from a piece" (
   is_glazed: Bool,
 ) {
   progress: Progress = if is_glazed { :glazed(0, Fired { on: 0, due: 0 }) } else { :raw(0) }
-  var shelf = shelf_with(progress, last_day), kiln = Kiln { firings: [], today: 0 }
+  var shelf = shelf_with(progress, last_day), diary = Diary { firings: [], today: 0 }
   for step in steps {
-    was = copy shelf.plans(kiln)[0]
-    take_step(edit shelf, edit kiln, step)
-    now = copy shelf.plans(kiln)[0]
+    was = copy shelf.plans(diary)[0]
+    take_step(edit shelf, edit diary, step)
+    now = copy shelf.plans(diary)[0]
     has_run_out = now.glazing is :missed and (step is :sleep or was.glazing is :missed)
     expect now.glazing.days() >= was.glazing.days() or has_run_out
     expect now.collecting.days() >= was.collecting.days()
@@ -46,10 +48,10 @@ test "nothing that happens to the kiln takes a day from a piece" (
 }
 
 test "a piece that's left out on the day that it was recorded loses no days" {
-  var shelf = shelf_with(:raw(0), 20), kiln = Kiln { firings: [], today: 0 }
+  var shelf = shelf_with(:raw(0), 20), diary = Diary { firings: [], today: 0 }
   steps: List<Step> = [:post(:bisque, 0), :post(:bisque, 3), :finish(0, true)]
-  for step in steps { take_step(edit shelf, edit kiln, step) }
-  expect shelf.plans(kiln)[0].glazing.days() == 20
+  for step in steps { take_step(edit shelf, edit diary, step) }
+  expect shelf.plans(diary)[0].glazing.days() == 20
 }
 
 test "a shelf remembers the last 200 pieces that left it, taken off or left behind" {
@@ -73,28 +75,28 @@ test "a piece is never fired on a day that it spent off its shelf" (
 ) {
   progress: Progress = if is_glazed { :glazed(0, Fired { on: 0, due: 0 }) } else { :raw(0) }
   kind: FiringKind = if is_glazed { :glaze } else { :bisque }
-  var shelf = shelf_with(progress, 20), kiln = Kiln { firings: [], today: 0 }
+  var shelf = shelf_with(progress, 20), diary = Diary { firings: [], today: 0 }
   var days_on_shelf = Set<Day>()
   for doings in days {
-    if doings.posts is some(ahead) { take_step(edit shelf, edit kiln, :post(kind, ahead)) }
-    if not shelf.pieces.is_empty() or doings.moves_piece > 0 { days_on_shelf.add(kiln.today) }
+    if doings.posts is some(ahead) { take_step(edit shelf, edit diary, :post(kind, ahead)) }
+    if not shelf.pieces.is_empty() or doings.moves_piece > 0 { days_on_shelf.add(diary.today) }
     for _ in 0..doings.moves_piece {
       if shelf.pieces.is_empty() {
-        shelf.put_back(0, kiln)
+        shelf.put_back(0, diary)
       } else {
-        shelf.take_off(0, :collected, kiln.today)
+        shelf.take_off(0, :collected, diary.today)
       }
     }
 
     if doings.finishes is some(i) {
-      take_step(edit shelf, edit kiln, :finish(i, false))
+      take_step(edit shelf, edit diary, :finish(i, false))
       if shelf.pieces.any(piece => piece.awaited() is none) {
-        expect days_on_shelf.has(kiln.firings[i].day)
+        expect days_on_shelf.has(diary.firings[i].day)
         return
       }
     }
 
-    if doings.cancels is some(i) { take_step(edit shelf, edit kiln, :cancel(i)) }
-    kiln.today += 1
+    if doings.cancels is some(i) { take_step(edit shelf, edit diary, :cancel(i)) }
+    diary.today += 1
   }
 }

@@ -3,39 +3,39 @@ import /share/days { Day, date_text, day_text }
 import /share/opening { Calendar, open_range_text }
 import /share/plan { KilnStep, Plan, Visit }
 import /share/pottery { Stage }
-import ./firing { Kiln }
+import ./firing { Diary }
 import ./piece { Piece }
 import ./planner { plan_for }
 import ./shelf { Shelf }
 
 // Says where each piece stands if its plan isn't what it `was`, and then when the shelf can be
 // cleared. It's none if no plan has changed.
-pub fn changes(shelf: Shelf, was: [Plan], old_calendar: Calendar, kiln: Kiln) -> List<Text>? {
+pub fn changes(shelf: Shelf, was: [Plan], old_calendar: Calendar, diary: Diary) -> List<Text>? {
   claim every i, piece in shelf.pieces {
-    was.get(i) == plan_for(piece, shelf.leaving, kiln)
+    was.get(i) == plan_for(piece, shelf.leaving, diary)
       or (result is some(lines) and any line in lines { line.contains(piece.description.name) })
   }
 
   var remarks = List<Remark>()
-  has_new_calendar = kiln.calendar != old_calendar
-  for i, plan in shelf.plans(kiln) {
+  has_new_calendar = diary.calendar != old_calendar
+  for i, plan in shelf.plans(diary) {
     invariant every j in 0..i {
-      was.get(j) == plan_for(shelf.pieces[j], shelf.leaving, kiln)
+      was.get(j) == plan_for(shelf.pieces[j], shelf.leaving, diary)
         or any it in remarks { it.name == shelf.pieces[j].description.name }
     }
 
     if was.get(i) != plan
-        or (has_new_calendar and has_other_days(plan, old_calendar, kiln.calendar)) {
-      remarks.push(standing(shelf.pieces[i], plan, kiln.today))
+        or (has_new_calendar and has_other_days(plan, old_calendar, diary.calendar)) {
+      remarks.push(standing(shelf.pieces[i], plan, diary.today))
     }
   }
 
-  if remarks.is_empty() { none } else { lines_of(remarks) + clearing(shelf, kiln) }
+  if remarks.is_empty() { none } else { lines_of(remarks) + clearing(shelf, diary) }
 }
 
 // A new last day can move the day for clearing by itself, so that's given even if no plan changed.
-pub fn last_day_changed(was: Shelf, now: Shelf, kiln: Kiln) -> List<Text> {
-  changes(now, was.plans(kiln), kiln.calendar, kiln) else clearing(now, kiln)
+pub fn last_day_changed(was: Shelf, now: Shelf, diary: Diary) -> List<Text> {
+  changes(now, was.plans(diary), diary.calendar, diary) else clearing(now, diary)
 }
 
 // What an update says of one piece.
@@ -79,15 +79,15 @@ fn has_other_days(plan: Plan, before: Calendar, after: Calendar) -> Bool {
 }
 
 // Says where one piece stands, whether or not its plan has changed.
-pub fn plan_of(piece: Piece, shelf: Shelf, kiln: Kiln) -> List<Text> {
-  lines_of([standing(piece, plan_for(piece, shelf.leaving, kiln), kiln.today)])
-    + clearing(shelf, kiln)
+pub fn plan_of(piece: Piece, shelf: Shelf, diary: Diary) -> List<Text> {
+  lines_of([standing(piece, plan_for(piece, shelf.leaving, diary), diary.today)])
+    + clearing(shelf, diary)
 }
 
 // The headline and the lines for pieces whose glazing days have run out.
-pub fn missed_glazing(pieces: [Piece], shelf: Shelf, kiln: Kiln) -> (Text, List<Text>) {
+pub fn missed_glazing(pieces: [Piece], shelf: Shelf, diary: Diary) -> (Text, List<Text>) {
   remarks = pieces.map(piece => {
-    remark = standing(piece, plan_for(piece, shelf.leaving, kiln), kiln.today)
+    remark = standing(piece, plan_for(piece, shelf.leaving, diary), diary.today)
     Remark { ..remark, text: "glazing days are over, {remark.text}" }
   })
 
@@ -98,15 +98,15 @@ pub fn missed_glazing(pieces: [Piece], shelf: Shelf, kiln: Kiln) -> (Text, List<
   }
 
   advice = "If you did glaze {object}, tell staff."
-  ("{subject} marked glazed in time.", lines_of(remarks) + [advice] + clearing(shelf, kiln))
+  ("{subject} marked glazed in time.", lines_of(remarks) + [advice] + clearing(shelf, diary))
 }
 
 // Says when the shelf can be cleared. It's empty if its owner is staying.
-fn clearing(shelf: Shelf, kiln: Kiln) -> List<Text> {
+fn clearing(shelf: Shelf, diary: Diary) -> List<Text> {
   if shelf.leaving is none { return [] }
-  day = shelf.clear_on(kiln)
+  day = shelf.clear_on(diary)
     else return ["Your shelf is kept until the firings it needs are posted."]
-  ["Your shelf can be cleared from {day_text(day, kiln.today)}."]
+  ["Your shelf can be cleared from {day_text(day, diary.today)}."]
 }
 
 fn standing(piece: Piece, plan: Plan, today: Day) -> Remark {
