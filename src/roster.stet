@@ -2,7 +2,7 @@
 import fields
 import time
 import server/backend { Now, Staff, User }
-import ../share/days { date_of }
+import ../share/days { Day, date_of }
 import ./access
 import ./account
 import ./model/firing { Diary }
@@ -42,6 +42,9 @@ export query list(staff: Staff, db: State, now: Now) -> List<RosterRow> {
     },
   })
 }
+
+// The list's dates are written with their year unless it's the studio's current one.
+export query today(_staff: Staff, db: State, now: Now) -> Day { db.today(now) }
 
 fn standing_of(shelf: Shelf, diary: Diary) -> Standing {
   if shelf.released_on is not none { return :released }

@@ -33,6 +33,7 @@ test "staff see every member's shelf, with those to act on first" with test_tabs
     tab.click("cy")
     expect tab.is_visible("cy's shelf")
     expect cy.send(Server.roster.list()) fails e and e.kind is :forbidden
+    expect sam.send(Server.roster.today()) == march(2)
   })
 }
 

@@ -2,7 +2,6 @@
 import time
 import extra/data_table { FilterOption }
 import ../../share/days { Day, day_of, day_text }
-import ../../src/closures
 import ../../src/roster { Standing }
 import ./layout { Shell }
 
@@ -23,8 +22,7 @@ table tone(standing: Standing) -> Literal {
 
 view RosterScreen() at "/shelves" in Shell {
   live rows = await Server.roster.list()
-  live timetable = await Server.closures.timetable()
-  live today = @timetable.today
+  live today = await Server.roster.today()
   live standings = Standing.all.map(it => FilterOption { value: it.name, label: title(it) })
   live columns = [
     data_table.column("name", "Member"),
