@@ -57,7 +57,7 @@
 
 ### The kiln
 - A firing takes the pieces that were waiting for its kind by its date. Staff untick any that didn't go in, and those wait for the next. Their browser keeps the ticks until the firing is marked done, unless they sign out.
-- A piece misses a firing of the kind that it awaits if it's taken off before that firing's day and put back after it, or if the firing is marked done while it's off. It then isn't on that firing's list, and begins its wait again on the day that it's put back, as a new piece would. A firing that's already canceled doesn't count, and nor does one on the day that its wait began.
+- A piece misses a firing of the kind that it awaits if it's taken off before that firing's day and put back after it, even if that isn't marked done yet, or if it's marked done while the piece is off. It then isn't on that firing's list, and begins its wait again on the day that it's put back, as a new piece would. A firing that's already canceled doesn't count, and nor does one on the day that its wait began. A piece that missed none keeps its wait.
 - A firing can't be posted for a day that has passed, or marked done before its day. Two of one kind can't be planned for the same day.
 - A firing can be canceled but not deleted, so one that was posted by mistake counts as a delay. It's moved by canceling it and naming a later day, which posts a new one that can also take pieces that were too late for the old.
 - A firing that's overdue is treated as today's until staff mark it done or canceled. No update reports the days by which that puts plans off until then.
